@@ -1,0 +1,3 @@
+# citesweep
+
+Finds every citation of a renumbered section in a code of laws. SPEC.md describes it.

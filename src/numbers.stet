@@ -1,0 +1,89 @@
+// The numbers of sections and titles: where one ends in running text, and what order they come in.
+import ./prose { after_any, is_digit_at, is_letter_at, is_word_at, word_end }
+
+// The key is the number with plain hyphens, and with one ~ for each digit in front of each run of
+// digits. Keys then sort as a code does: 9, 10, 10.1, 10a, 11. A run that begins with 0 gets no ~,
+// so that 775.082 comes before 775.09.
+pub data Number { key: Text }
+
+pub Number is Ordered
+
+pub Number is Shown {
+  fn text(self) -> Text { @key.replace("~", "") }
+}
+
+// A section's place in the code.
+pub data Section { title: Number, number: Number }
+
+pub Section is Ordered
+
+pub const en_dash = "–"
+
+// Publishers set the hyphen of 12-104 as any of these.
+pub const dashes: List<Text> = ["-", "\u{2010}", "\u{2011}", en_dash]
+
+// Returns where the next part of a number begins, if the punctuation here leads to one. A dash may
+// lead to one or two letters, as in 104-a, but not to a word, as in "104-related".
+fn next_part(text: [u8], at: Int) -> Int? {
+  if text.get(at) is some('.' | ':') {
+    return if is_digit_at(text, at + 1) { at + 1 } else { none }
+  }
+
+  part = try after_any(text, at, dashes)
+  is_suffix = is_letter_at(text, part) and word_end(text, part) - part <= 2
+  if is_digit_at(text, part) or is_suffix { part } else { none }
+}
+
+// Returns the end of the whole number, or other word, that begins here.
+pub fn token_end(text: [u8], at: Int) -> Int {
+  var end = word_end(text, at)
+  while next_part(text, end) is some(part) { end = word_end(text, part) }
+  end
+}
+
+pub fn after_number(text: [u8], at: Int) -> Int? {
+  if is_digit_at(text, at) { token_end(text, at) } else { none }
+}
+
+// A title may also have a Roman numeral.
+pub fn after_title_number(text: [u8], at: Int) -> Int? {
+  if after_number(text, at) is some(end) { return end }
+  if not is_word_at(text, at) { return none }
+  end = word_end(text, at)
+  if text[at..end].all(letter => "IVXLC".has(letter)) { end } else { none }
+}
+
+pub fn Number.new(written: Str) -> Number {
+  var key = "", rest = written
+  while rest.chars.first() is some(first) {
+    var size = 0
+    while is_digit_at(rest, size) { size += 1 }
+    if first != '0' { key.add("~".repeat(size)) }
+    part = rest[..max(size, first.utf8_size())]
+    key.add(if dashes.any(dash => dash == part) { "-" } else { part })
+    rest = rest[part.size..]
+  }
+
+  Number { key }
+}
+
+// Titles 09-a and 9-A are the same title.
+pub fn Number.of_title(written: Str) -> Number {
+  var rest = written
+  while rest.starts_with("0") and is_digit_at(rest, 1) { rest = rest[1..] }
+  Number(rest.upper_ascii())
+}
+
+pub fn parse_section(written: Str) -> Number? {
+  if after_number(written, 0) == written.size { Number(written) } else { none }
+}
+
+pub fn parse_title(written: Str) -> Number? {
+  if after_title_number(written, 0) == written.size { Number.of_title(written) } else { none }
+}
+
+// Reads a number that carries its title, as 12-104 does for section 104 of title 12.
+pub fn Number.split_title(self) -> Section? {
+  (title, number) = @key.cut('-')
+  Section { title: Number.of_title(title.replace("~", "")), number: Number { key: try number } }
+}

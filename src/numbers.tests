@@ -1,0 +1,26 @@
+fn number_in(text: Str) -> Str? { text[..try after_number(text, 0)] }
+
+test "a number is read to its end" {
+  whole = each("12-104", "12-1041", "12-104a", "12-104.1", "12-104-2", "104-a", "2C:12-1", "12–104")
+  expect number_in(whole + each("", ".", ". The", ",", "(a)", ": 5", "-related", "—Fees")) == whole
+}
+
+test "numbers sort as a code does" {
+  in_order = ["9", "12-9", "12-104", "12-104.2", "12-104.10", "12-104a", "12-105", "12-1041", "101"]
+  expect in_order.map(written => Number(written)).is_sorted()
+  expect ["775.08", "775.082", "775.09", "775.13"].map(written => Number(written)).is_sorted()
+}
+
+test "whole numbers sort by their values, and print as they were written" (a: u32, b: u32) {
+  expect (Number("12-{a}") < Number("12-{b}")) == (a < b)
+  expect "{Number("12-{a}.0{b}")}" == "12-{a}.0{b}"
+}
+
+expect Number("12–104") == Number("12-104")
+expect parse_section("12-104(a)") is none
+expect parse_section("") is none
+expect parse_title("09-a") == Number("9-A")
+expect parse_title("XII") == Number("XII")
+expect parse_title("Courts") is none
+expect Number("12-1-104").split_title() == Section { title: Number("12"), number: Number("1-104") }
+expect Number("104").split_title() is none

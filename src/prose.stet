@@ -1,0 +1,65 @@
+// Steps through running text. A position is a byte offset, and a function whose name begins with
+// `after` returns the position that follows what it looked for, or none if that isn't there.
+
+pub data Span { start: Int, end: Int }
+
+pub fn Span.of(self, text: Str) -> Str { text[@start..@end] }
+
+// Statutes are often typeset with no-break and thin spaces, above all after a section sign.
+const wide_spaces: List<Text> = ["\u{a0}", "\u{2002}", "\u{2003}", "\u{2009}", "\u{202f}"]
+
+pub fn is_digit_at(text: [u8], at: Int) -> Bool { text.get(at) is some('0'..='9') }
+
+pub fn is_capital_at(text: [u8], at: Int) -> Bool { text.get(at) is some('A'..='Z') }
+
+pub fn is_letter_at(text: [u8], at: Int) -> Bool { text.get(at) is some('a'..='z' | 'A'..='Z') }
+
+// Whether there's a letter or a digit here.
+pub fn is_word_at(text: [u8], at: Int) -> Bool { is_digit_at(text, at) or is_letter_at(text, at) }
+
+// Returns the end of the run of letters and digits that begins here.
+pub fn word_end(text: [u8], at: Int) -> Int {
+  var end = at
+  while is_word_at(text, end) { end += 1 }
+  end
+}
+
+// Ignores case. A phrase that ends in a letter doesn't match the start of a longer word.
+pub fn after(text: [u8], at: Int, phrase: [u8]) -> Int? {
+  end = at + phrase.size
+  if not (try text.slice(at, end)).equals_no_case_ascii(phrase) { return none }
+  if is_letter_at(text, end - 1) and is_letter_at(text, end) { none } else { end }
+}
+
+// Takes the first of the phrases that matches.
+pub fn after_any(text: [u8], at: Int, phrases: [Text]) -> Int? {
+  for phrase in phrases {
+    if after(text, at, phrase) is some(end) { return end }
+  }
+
+  none
+}
+
+pub fn skip_space(text: [u8], at: Int) -> Int {
+  var end = at
+  while text.get(end) is some(byte) {
+    if byte.is_space() {
+      end += 1
+    } else if byte >= 0x80 and after_any(text, end, wide_spaces) is some(next) {
+      end = next
+    } else {
+      break
+    }
+  }
+
+  end
+}
+
+test "a phrase matches in any case, but only as a whole word" {
+  expect after("a Section 1", 2, "section") == 9
+  expect after("sections", 0, "section") is none
+  expect after("sec", 0, "section") is none
+  expect after_any("thru 5", 0, ["to", "thru"]) == 4
+}
+
+expect skip_space("§\u{a0}\r\n 12", 2) == 7
