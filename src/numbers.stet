@@ -82,6 +82,8 @@ pub fn parse_title(written: Str) -> Number? {
   if after_title_number(written, 0) == written.size { Number.of_title(written) } else { none }
 }
 
+pub fn Number.has_dash(self) -> Bool { @key.has('-') }
+
 // Reads a number that carries its title, as 12-104 does for section 104 of title 12.
 pub fn Number.split_title(self) -> Section? {
   (title, number) = @key.cut('-')

@@ -1,0 +1,259 @@
+// Recognizes citations of sections, whatever they cite. This module knows nothing of the table.
+import ./numbers { Number, after_number, dashes, en_dash }
+import ./prose {
+  Span, after, after_any, is_digit_at, is_letter_at, is_word_at, skip_space, word_end,
+}
+
+// One section number in a citation. Its pinpoint is what follows it, such as (a)(1) or "et seq."
+pub data Mention { number: Number, span: Span, pinpoint: Span }
+
+pub type Item = single(Mention) | range(Mention, Mention)
+
+pub fn Item.first(self) -> Mention {
+  match self {
+    :single(first) | :range(first, _) => first
+  }
+}
+
+pub fn Item.last(self) -> Mention {
+  match self {
+    :single(last) | :range(_, last) => last
+  }
+}
+
+// The word or sign that introduces the numbers.
+pub data Marker { span: Span, is_plural: Bool }
+
+pub data Citation {
+  span: Span,
+  marker: Marker?,
+  list: Span,  // the numbers and the words between them
+  items: List<Item>,
+  is_choice: Bool,  // whether they're joined by "or"
+}
+
+pub const plural_markers: List<Text> = ["§§", "sections", "subsections", "secs.", "secs"]
+const singular_markers: List<Text> = ["§", "section", "subsection", "sec.", "sec"]
+pub const range_words: List<Text> = ["through", "thru", "to", en_dash, "—"]
+const conjunctions: List<Text> = ["and/or", "and", "or", "&"]
+
+const subdivisions: List<Text> = [
+  "subsection", "subdivision", "paragraph", "subparagraph", "clause",
+]
+
+// What follows a number that counts something, as in "under section 104, 30 days after".
+const units: List<Text> = [
+  "%", ",000", "percent", "per", "dollars", "cents", "hours", "days", "weeks", "months", "years",
+  "business", "calendar", "working",
+]
+
+pub fn read_marker(text: Str, at: Int) -> Marker? {
+  if after_any(text, at, plural_markers) is some(end) {
+    return Marker { span: Span { start: at, end }, is_plural: true }
+  }
+
+  Marker {
+    span: Span { start: at, end: try after_any(text, at, singular_markers) },
+    is_plural: false,
+  }
+}
+
+// Skips spaces and at most one comma.
+fn skip_comma(text: Str, at: Int) -> Int {
+  next = skip_space(text, at)
+  skip_space(text, after(text, next, ",") else next)
+}
+
+// Reads a label such as (a) or (12), or a remark such as (relating to fees). A remark with a digit
+// in it is left alone, since it may hold a citation of its own.
+fn after_parentheses(text: Str, at: Int) -> Int? {
+  start = try after(text, at, "(")
+  if after(text, word_end(text, start), ")") is some(end) { return end }
+  var end = start
+  while text.get(end) is some(byte) and not "()0123456789".has(byte) { end += 1 }
+  after(text, end, ")")
+}
+
+// Reads the ", and (c)" of "104(a), and (c)", or the "-(3)" of "104(1)-(3)".
+fn after_further_label(text: Str, at: Int) -> Int? {
+  var next = skip_comma(text, at)
+  next = after_any(text, next, conjunctions)
+    else after_any(text, next, range_words)
+    else after(text, next, "-")
+    else next
+  if text[at..next].is_blank() { return none }
+  after_parentheses(text, skip_space(text, next))
+}
+
+// Reads the ", subsection A" of "section 12-104, subsection A".
+fn after_named_subdivision(text: Str, at: Int) -> Int? {
+  label = skip_space(text, try after_any(text, skip_comma(text, at), subdivisions))
+  end = word_end(text, label)
+  if 1 <= end - label <= 2 and numbers.token_end(text, label) == end { return end }
+  after_parentheses(text, label)
+}
+
+fn pinpoint_end(text: Str, at: Int) -> Int {
+  var end = at
+  loop {
+    if after_parentheses(text, after(text, end, " ") else end) is some(next) {
+      end = next
+    } else if text.get(end - 1) == ')' and after_further_label(text, end) is some(next) {
+      end = next
+    } else {
+      end = after_named_subdivision(text, end) else break
+    }
+  }
+
+  et = after(text, skip_comma(text, end), "et") else return end
+  after_any(text, skip_space(text, et), ["seq.", "seq"]) else end
+}
+
+fn mention_of(text: Str, start: Int, end: Int) -> Mention {
+  Mention {
+    number: Number(text[start..end]),
+    span: Span { start, end },
+    pinpoint: Span { start: end, end: pinpoint_end(text, end) },
+  }
+}
+
+fn read_mention(text: Str, at: Int) -> Mention? {
+  end = try after_number(text, at)
+  is_quantity = text[at..end].bytes.all(byte => byte.is_digit())
+    and after_any(text, skip_space(text, end), units) is not none
+  if is_quantity { none } else { mention_of(text, at, end) }
+}
+
+// Returns none unless the second number is the higher, since "moved from section 9 to section 4"
+// is no range. The 108 of "12-104 through 108" is short for 12-108.
+fn range_of(first: Mention, last: Mention) -> Item? {
+  var number = last.number
+  if "{first.number}".cut_last('-') is (prefix, some(part))
+      and not number.has_dash()
+      and "{number}".size >= part.size {
+    number = Number("{prefix}-{number}")
+  }
+
+  if first.number < number { :range(first, Mention { ..last, number }) } else { none }
+}
+
+fn split_at_dash(text: Str, whole: Mention, dash: Span) -> Item? {
+  if not is_digit_at(text, dash.end) { return none }
+  range_of(
+    mention_of(text, whole.span.start, dash.start),
+    mention_of(text, dash.end, whole.span.end),
+  )
+}
+
+fn dashes_in(text: Str, span: Span) -> List<Span> {
+  var found = List<Span>()
+  for start in span.start..span.end {
+    if after_any(text, start, dashes) is some(end) { found.push(Span { start, end }) }
+  }
+
+  found
+}
+
+// One en dash among hyphens, as in 12-104–12-108, is a range's.
+fn split_at_en_dash(text: Str, whole: Mention) -> Item? {
+  all_dashes = dashes_in(text, whole.span)
+  [dash] = all_dashes.filter(dash => dash.of(text) == en_dash) else return none
+  if all_dashes.size > 1 { split_at_dash(text, whole, dash) } else { none }
+}
+
+// "§§ 101-110" is a range in some codes and one number in others, so it's read as one number. This
+// returns the other reading, for a caller that knows which sections there are.
+pub fn Mention.as_range(self, text: Str) -> Item? {
+  all_dashes = dashes_in(text, @span)
+  if all_dashes.size % 2 == 0 { return none }
+  split_at_dash(text, self, all_dashes[all_dashes.size / 2])
+}
+
+// Reads a later number of a list or a range, which may have a marker of its own.
+fn read_later_mention(text: Str, at: Int) -> Mention? {
+  start = skip_space(text, at)
+  read_mention(text, skip_space(text, read_marker(text, start)?.span.end else start))
+}
+
+fn read_range(text: Str, first: Mention, is_plural: Bool) -> Item? {
+  next = skip_comma(text, first.pinpoint.end)
+  if is_plural and after(text, next, "-") is some(end) {
+    return range_of(first, try read_later_mention(text, end))
+  }
+
+  var end = try after_any(text, next, range_words)
+  if after(text, skip_space(text, end), "and including") is some(later) { end = later }
+  last = try read_later_mention(text, end)
+
+  // "A notice under section 12-104 to 500 owners" isn't a range.
+  is_unlike = first.number.has_dash() != last.number.has_dash()
+  if is_unlike and not is_plural and after(text, next, "to") is not none { return none }
+  range_of(first, last)
+}
+
+fn read_item(text: Str, first: Mention, is_plural: Bool) -> Item {
+  split_at_en_dash(text, first) else read_range(text, first, is_plural) else :single(first)
+}
+
+fn item_end(text: Str, item: Item) -> Int {
+  end = item.last().pinpoint.end
+  after(text, skip_comma(text, end), "inclusive") else end
+}
+
+// Reads the numbers that begin here, and what joins them.
+fn read_list(text: Str, start: Int, marker: Marker?) -> Citation? {
+  is_plural = marker?.is_plural == true
+  var items = List<Item>(), is_choice = false, end = start
+  var mention = try read_mention(text, start)
+  loop {
+    item = read_item(text, mention, is_plural)
+    end = item_end(text, item)
+    items.push(item)
+
+    // A range word that's left over here leads to a lower number, which is just one more item.
+    next = skip_comma(text, end)
+    joint_end =
+      after_any(text, next, conjunctions) else after_any(text, next, range_words) else next
+    if text[end..joint_end].is_blank() { break }
+    mention = read_later_mention(text, joint_end) else break
+    if after(text, next, "or") is not none { is_choice = true }
+  }
+
+  span = Span { start: marker?.span.start else start, end }
+  Citation { span, marker, list: Span { start, end }, items, is_choice }
+}
+
+// "Subsection 104(a)" cites a section, but "subsection 3" doesn't.
+fn is_subsection_label(text: Str, marker_start: Int, first: Mention) -> Bool {
+  after_any(text, marker_start, ["subsection", "subsections"]) is not none
+    and not first.number.has_dash()
+    and after(text, first.span.end, "(") is none
+}
+
+// Some codes cite with no marker, as in "under 12-104". That takes a number with a dash.
+fn read_citation(text: Str, at: Int) -> Citation? {
+  if read_marker(text, at) is some(marker) {
+    citation = try read_list(text, skip_space(text, marker.span.end), marker)
+    return if is_subsection_label(text, at, citation.items[0].first()) { none } else { citation }
+  }
+
+  number = Span { start: at, end: try after_number(text, at) }
+  if dashes_in(text, number).is_empty() { none } else { read_list(text, at, none) }
+}
+
+// Returns the citations that lie wholly within this part of the text, in order.
+pub fn find_all(whole_text: Str, within: Span) -> List<Citation> {
+  text = whole_text[..within.end]
+  var found = List<Citation>(), at = within.start
+  while at < text.size {
+    if read_citation(text, at) is some(citation) {
+      at = citation.span.end
+      found.push(citation)
+    } else {
+      // Stepping over a whole token keeps 12-104 from being found in 112-104 or A-12-104.
+      at = if is_word_at(text, at) { numbers.token_end(text, at) } else { at + 1 }
+    }
+  }
+
+  found
+}
