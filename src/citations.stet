@@ -1,8 +1,7 @@
 // Recognizes citations of sections, whatever they cite. This module knows nothing of the table.
 import ./numbers { Number, after_number, dashes, en_dash }
-import ./prose {
-  Span, after, after_any, is_digit_at, is_letter_at, is_word_at, skip_space, word_end,
-}
+import ./prose { Span, after, after_any, is_digit_at, is_word_at, skip_comma, skip_space, word_end }
+import ./scopes { Scope }
 
 // One section number in a citation. Its pinpoint is what follows it, such as (a)(1) or "et seq."
 pub data Mention { number: Number, span: Span, pinpoint: Span }
@@ -30,6 +29,7 @@ pub data Citation {
   list: Span,  // the numbers and the words between them
   items: List<Item>,
   is_choice: Bool,  // whether they're joined by "or"
+  scope: Scope = Scope {},
 }
 
 pub const plural_markers: List<Text> = ["§§", "sections", "subsections", "secs.", "secs"]
@@ -56,12 +56,6 @@ pub fn read_marker(text: Str, at: Int) -> Marker? {
     span: Span { start: at, end: try after_any(text, at, singular_markers) },
     is_plural: false,
   }
-}
-
-// Skips spaces and at most one comma.
-fn skip_comma(text: Str, at: Int) -> Int {
-  next = skip_space(text, at)
-  skip_space(text, after(text, next, ",") else next)
 }
 
 // Reads a label such as (a) or (12), or a remark such as (relating to fees). A remark with a digit
@@ -172,6 +166,13 @@ pub fn Mention.as_range(self, text: Str) -> Item? {
 // Reads a later number of a list or a range, which may have a marker of its own.
 fn read_later_mention(text: Str, at: Int) -> Mention? {
   start = skip_space(text, at)
+
+  // The 42 of "section 104 and 42 U.S.C. 1983" begins another citation.
+  if scopes.read_code_prefix(text, start) is some((_, next))
+      and (is_digit_at(text, next) or read_marker(text, next) is not none) {
+    return none
+  }
+
   read_mention(text, skip_space(text, read_marker(text, start)?.span.end else start))
 }
 
@@ -230,15 +231,44 @@ fn is_subsection_label(text: Str, marker_start: Int, first: Mention) -> Bool {
     and after(text, first.span.end, "(") is none
 }
 
-// Some codes cite with no marker, as in "under 12-104". That takes a number with a dash.
-fn read_citation(text: Str, at: Int) -> Citation? {
-  if read_marker(text, at) is some(marker) {
-    citation = try read_list(text, skip_space(text, marker.span.end), marker)
-    return if is_subsection_label(text, at, citation.items[0].first()) { none } else { citation }
-  }
+fn read_marked_list(text: Str, at: Int) -> Citation? {
+  marker = try read_marker(text, at)
+  citation = try read_list(text, skip_space(text, marker.span.end), marker)
+  if is_subsection_label(text, at, citation.items[0].first()) { none } else { citation }
+}
 
+// Some codes cite with no marker, as in "under 12-104". That takes a number with a dash.
+fn read_bare_list(text: Str, at: Int) -> Citation? {
   number = Span { start: at, end: try after_number(text, at) }
   if dashes_in(text, number).is_empty() { none } else { read_list(text, at, none) }
+}
+
+// Reads "12 U.S.C. § 104" or "12 U.S.C. 104".
+fn read_after_code(text: Str, at: Int) -> Citation? {
+  (scope, next) = try scopes.read_code_prefix(text, at)
+  citation = try (read_marked_list(text, next) else read_list(text, next, none))
+  Citation { ..citation, span: Span { start: at, end: citation.list.end }, scope }
+}
+
+// Reads "Title 12, section 104". In "under title 5, section 104 of this title applies", the first
+// title is no part of the citation.
+fn read_after_title(text: Str, at: Int) -> Citation? {
+  (scope, next) = try scopes.read_title_prefix(text, at)
+  citation = try read_marked_list(text, next)
+  (suffix, _) = scopes.read_suffix(text, citation.list.end)
+  if suffix.title is :this_title | :named(_, _) { return none }
+  Citation {
+    ..citation,
+    span: Span { start: at, end: citation.list.end },
+    scope: Scope { ..scope, names_law: suffix.names_law },
+  }
+}
+
+fn read_citation(text: Str, at: Int) -> Citation? {
+  if (read_after_code(text, at) else read_after_title(text, at)) is some(whole) { return whole }
+  citation = try (read_marked_list(text, at) else read_bare_list(text, at))
+  (scope, end) = scopes.read_suffix(text, citation.list.end)
+  Citation { ..citation, span: Span { start: at, end }, scope }
 }
 
 // Returns the citations that lie wholly within this part of the text, in order.

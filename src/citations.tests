@@ -85,3 +85,48 @@ test "a citation stops at the end of the part that's searched" {
   text = "§ 1; § 2 and 3"
   expect find_all(text, Span { start: 5, end: 11 }).map(found => found.span.of(text)) == ["§ 2"]
 }
+
+// Expects one citation that takes up all of the text, and returns its scope.
+fn scope_of(text: Str) -> Scope {
+  sentence = "Under {text}, a fee is due."
+  expect words_of(sentence) == [text]
+  all_in(sentence)[0].scope
+}
+
+test "this title and its parts" {
+  cited = each("section 104", "§§ 1 to 5, inclusive,", "sections 12-104(a) and 12-105", "12-104")
+  expect scope_of("{cited} of this\ntitle") == Scope { title: :this_title }
+  expect scope_of("{cited} of {each("this chapter", "This Part", "part B of this title")}")
+    == Scope { title: :this_title, names_division: true }
+}
+
+test "a title may be named before or after the numbers" {
+  cited = each(
+    "section 104 of title 12",
+    "section 104 of subchapter II of chapter 3 of Title 12",
+    "Title 12, section 104",
+    "tit. 12, chapter 3, § 104",
+    "12 U.S.C. 104",
+    "12 USC § 104(a)",
+    "12 Del. C. §§ 104, 105",
+  )
+  expect scope_of(cited).title is :named(title, _) and title == Number("12")
+}
+
+expect scope_of("section 104 of this code") == Scope {}
+expect scope_of("section 104 of such title") == Scope { title: :unclear }
+expect scope_of("42 U.S.C. 104").names_law
+
+test "the name of a law is noted" {
+  law = each(" of the Clean Air Act", " of Public Law 5", " of such Act")
+  expect all_in("section 104{law}")[0].scope.title == :unclear
+  expect all_in("section 104 of title 5, United States Code")[0].scope.names_law
+  expect all_in("a violation under section 104 of the permit")[0].scope == Scope {}
+}
+
+test "a neighbor's title isn't taken" {
+  expect words_of("under title 5, section 104 of this title") == ["section 104 of this title"]
+  expect words_of("section 104 and 42 U.S.C. 1983") == ["section 104", "42 U.S.C. 1983"]
+  expect words_of("section 1 of title 2 and section 3") == ["section 1 of title 2", "section 3"]
+  expect words_of("WITHIN 30 DAYS UNDER SECTION 104") == ["SECTION 104"]
+}

@@ -55,6 +55,12 @@ pub fn skip_space(text: [u8], at: Int) -> Int {
   end
 }
 
+// Skips spaces and at most one comma.
+pub fn skip_comma(text: [u8], at: Int) -> Int {
+  next = skip_space(text, at)
+  skip_space(text, after(text, next, ",") else next)
+}
+
 test "a phrase matches in any case, but only as a whole word" {
   expect after("a Section 1", 2, "section") == 9
   expect after("sections", 0, "section") is none

@@ -1,0 +1,127 @@
+// Reads the words before or after a citation's numbers that say which title they're in.
+import ./numbers { Number, after_title_number }
+import ./prose { Span, after, after_any, is_capital_at, is_letter_at, skip_comma, skip_space }
+
+pub type TitleWords =
+  | unstated
+  | this_title           // "of this title", or of this chapter or another part of it
+  | named(Number, Span)  // the span is the title's number
+  | unclear              // "of such title", or only the name of a law
+
+pub data Scope {
+  title: TitleWords = :unstated,
+  names_division: Bool = false,  // a chapter, a part or the like
+  names_law: Bool = false,       // an act or a code, which may or may not be this one
+}
+
+const divisions: List<Text> = [
+  "chapter", "subchapter", "article", "part", "subpart", "subtitle", "division", "act",
+]
+
+// Reads "title 12", and returns the span of its number.
+pub fn read_title(text: Str, at: Int) -> Span? {
+  start = skip_space(text, try after_any(text, at, ["title", "tit."]))
+  Span { start, end: try after_title_number(text, start) }
+}
+
+// Reads "chapter 3", "part B" or "subchapter II".
+pub fn after_division(text: Str, at: Int) -> Int? {
+  label = skip_space(text, try after_any(text, at, divisions))
+  if is_capital_at(text, label) and not is_letter_at(text, label + 1) { return label + 1 }
+  after_title_number(text, label)
+}
+
+fn named(text: Str, number: Span) -> TitleWords { :named(Number.of_title(number.of(text)), number) }
+
+// Reads "U.S.C.", "Del." or "USC". An ordinary word isn't taken for one, even in capitals.
+fn after_abbreviation(text: Str, at: Int) -> Int? {
+  if not is_capital_at(text, at) or after_any(text, at, ["sec", "secs", "section"]) is not none {
+    return none
+  }
+
+  var end = at
+  while is_letter_at(text, end) or text.get(end) == '.' { end += 1 }
+  is_short = text[at..end].split('.').all(part => part.size <= 4)
+  if is_short and text.get(end - 1) == '.' {
+    end
+  } else {
+    after_any(text, at, ["usc", "usca", "cfr", "code"])
+  }
+}
+
+// Reads the "12 U.S.C." or "6 Del. C." before a section's number, and returns where that goes on.
+pub fn read_code_prefix(text: Str, at: Int) -> (Scope, Int)? {
+  number = Span { start: at, end: try numbers.after_number(text, at) }
+  var end = try after_abbreviation(text, skip_space(text, number.end))
+  while after_abbreviation(text, skip_space(text, end)) is some(next) { end = next }
+  (Scope { title: named(text, number), names_law: true }, skip_space(text, end))
+}
+
+// Reads the "Title 12," or "title 12, chapter 3," before a marker, and returns where that goes on.
+pub fn read_title_prefix(text: Str, at: Int) -> (Scope, Int)? {
+  number = try read_title(text, at)
+  var scope = Scope { title: named(text, number) }, next = skip_comma(text, number.end)
+  while after_division(text, next) is some(end) {
+    scope.names_division = true
+    next = skip_comma(text, end)
+  }
+
+  (scope, next)
+}
+
+// Whether a name follows, as in "of the Clean Air Act", "of Public Law 5" or ", United States
+// Code".
+fn is_before_law(text: Str, at: Int) -> Bool {
+  next = skip_comma(text, at)
+  if after(text, next, "united states code") is not none { return true }
+  name = skip_space(text, after(text, next, "of") else return false)
+  is_capital_at(
+    text,
+    skip_space(text, after_any(text, name, ["the", "such", "that", "said"]) else name),
+  )
+}
+
+// Reads one link of a chain such as "of chapter 3 of this title", and notes what it says.
+fn Scope.read_link(edit self, text: Str, at: Int) -> Int? {
+  start = skip_space(text, try after(text, skip_comma(text, at), "of"))
+  if read_title(text, start) is some(number) {
+    @title = named(text, number)
+    return number.end
+  }
+
+  if after_division(text, start) is some(end) {
+    @names_division = true
+    return end
+  }
+
+  if after_any(text, start, ["such", "that", "said", "the same"]) is some(pointer) {
+    noun = skip_space(text, pointer)
+    end = try (after(text, noun, "title") else after_any(text, noun, divisions))
+    @title = :unclear
+    return end
+  }
+
+  noun = skip_space(text, try after(text, start, "this"))
+  if after_any(text, noun, divisions) is some(end) {
+    @title = :this_title
+    @names_division = true
+    return end
+  }
+
+  if after(text, noun, "title") is some(end) {
+    @title = :this_title
+    return end
+  }
+
+  after(text, noun, "code")
+}
+
+// Reads what follows a citation's numbers, and returns where that ends. The name of a law is noted,
+// but isn't read, since there's no telling where it ends.
+pub fn read_suffix(text: Str, at: Int) -> (Scope, Int) {
+  var scope = Scope {}, end = at
+  while scope.title is :unstated and scope.read_link(text, end) is some(next) { end = next }
+  scope.names_law = is_before_law(text, end)
+  if scope.names_law and scope.title is :unstated { scope.title = :unclear }
+  (scope, end)
+}
