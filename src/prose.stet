@@ -61,6 +61,13 @@ pub fn skip_comma(text: [u8], at: Int) -> Int {
   skip_space(text, after(text, next, ",") else next)
 }
 
+// Whether only indentation comes before this position on its line.
+pub fn starts_line(text: [u8], at: Int) -> Bool {
+  var start = at
+  while text.get(start - 1) is some(' ' | '\t') { start -= 1 }
+  text.get(start - 1) is none | some('\n' | '\r' | 0x0c) or text[..start] == "\u{feff}".bytes
+}
+
 test "a phrase matches in any case, but only as a whole word" {
   expect after("a Section 1", 2, "section") == 9
   expect after("sections", 0, "section") is none

@@ -1,0 +1,31 @@
+fn quoted(text: Str) -> List<Text> {
+  find_all(text).map(quotation => match quotation.closing {
+    some(closing) => text[quotation.opening.end..closing.start]
+    none => "unclosed"
+  })
+}
+
+test "each style of marks is paired" {
+  (left, right) = each(("\"", "\""), ("“", "”"), ("“", "\""), ("``", "''"), ("'", "'"), ("‘", "’"))
+  expect quoted("strike {left}a{right} and add {left}, or b.{right}") == ["a", ", or b."]
+}
+
+expect quoted(`add "the term "fee" and 'tax' here" after`)
+  == [`the term "fee" and 'tax' here`, "fee", "tax"]
+
+test "a space may come just inside a straight mark" {
+  expect quoted(`add " or b" after "a ", and strike "c " and "d"`) == [" or b", "a ", "c ", "d"]
+}
+
+test "an apostrophe or an inch mark is no quotation" {
+  expect quoted(`the owner's 6" pipe and the owners' duty`).is_empty()
+  expect quoted("add 'the owner's and the owners' duty'.") == ["the owner's and the owners' duty"]
+  expect quoted("strike 'fees' and add 'taxes' here") == ["fees", "taxes"]
+}
+
+test "a long quotation reopens at each paragraph, and closes once" {
+  expect quoted("to read:\n\"(a) One.\n  \"(b) Two.\". And")[0] == "(a) One.\n  \"(b) Two."
+  expect quoted("“(a) The term\n“fee” means a tax.” And")[0] == "(a) The term\n“fee” means a tax."
+}
+
+expect quoted(`strike "a, and add "b" here`) == ["unclosed", "b"]
