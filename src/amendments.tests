@@ -1,0 +1,40 @@
+fn quoted(text: Str) -> List<Text> {
+  find_all(text).map(quotation => match quotation.closing {
+    some(closing) => text[quotation.opening.end..closing.start]
+    none => "unclosed"
+  })
+}
+
+test "every quotation of an instruction is amending text" {
+  instruction = each(
+    `Section 5 is amended by striking "a" and inserting "b".`,
+    `Section 5 is amended in the matter preceding "a" by changing it to "b".`,
+    `Sec. 5 shall be amended so that "a" becomes "b".`,
+    `Amend section 5 by changing “a” to “b”.`,
+    `In subsection (c), strike out the words 'a' and put 'b'.`,
+    `(2) by adding at the end the following new subsection (e): "a"; and (3) by deleting "b".`,
+    `The words "a" are hereby struck, and "b" takes their place.`,
+    `For "a" substitute "b".`,
+    "Section 5 is renumbered to read as follows:\n\"a\"\n\"b\"",
+  )
+  expect quoted(instruction) == ["a", "b"]
+}
+
+test "other quotations aren't" {
+  sentence = each(
+    `The term "section 5 permit" means a permit to replace a well.`,
+    `In the Act, as amended, "permit" has its usual meaning.`,
+    `A notice to replace a well shall read as follows: "See section 5."`,
+    `The plan may be amended by a notice headed "Section 5".`,
+  )
+  expect quoted(sentence).is_empty()
+}
+
+test "an instruction ends with its sentence" {
+  expect quoted(`It is amended by striking "a". The term "b" means c.`) == ["a"]
+  expect quoted(`It is amended by adding "a." The term "b" means c.`) == ["a."]
+  expect quoted(`Strike "One. Two." and, in Sec. 5, "b".`) == ["One. Two.", "b"]
+}
+
+expect quoted(`Insert "the term "a" and 'b' here".`) == [`the term "a" and 'b' here`]
+expect quoted(`Strike "a and add "b".`) == ["unclosed", "b"]
