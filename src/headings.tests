@@ -1,0 +1,31 @@
+fn levels(text: Str) -> List<Level> {
+  find_all(text, Span { start: 0, end: text.size }).map(heading => heading.level)
+}
+
+test "a section's heading has many forms" {
+  label = each("§ 12-104", "§12-104", "  Sec. 12-104", "SECTION 12-104", "## Section 12-104")
+  caption = each(". Fees", ".", "", "\r", " Fees", " - Fees", "—Fees", " [Repealed]")
+  expect levels("Text.\n{label}{caption}\nText.") == [:section(Number("12-104"))]
+}
+
+expect levels("12-104. Fees\n\n3. A fee is due.") == [:section(Number("12-104"))]
+
+test "a heading may follow a caption that has no period" {
+  expect levels("\u{feff}TITLE 05—Courts\nChapter 1. General\nPart A\n§ 1. Repealed\n§ 2. Fees")
+    == [:title(Number("5")), :chapter, :part, :section(Number("1")), :section(Number("2"))]
+}
+
+test "a citation that begins a line is no heading" {
+  text = each(
+    "Section 12-104 applies.",
+    "§ 12-104(a) applies.",
+    "Title 12, section 104 applies.",
+    "section 12-104. Then",
+    "as provided in\n§ 12-104. Then",
+    "under Title 5,\nSection 12-104. Then",
+    "under 12 U.S.C.\n§ 104. Then",
+    "under §\n12-104. Then",
+  )
+  expect levels(text).is_empty()
+  expect levels("§ 1. Fees. Whoever violates\n§ 12-104. Then") == [:section(Number("1"))]
+}
