@@ -1,0 +1,95 @@
+// Divides a title's text into the passages that are searched: all but its amending quotations and
+// the numbers in its headings.
+import ./amendments
+import ./headings
+import ./numbers { Number }
+import ./prose { Span }
+
+// Text before a chapter's first section is in no section.
+pub data Passage { section: Number?, span: Span }
+
+// Something in a title that may make the sweep wrong.
+pub table Doubt      | message: Str {
+  unclosed_quotation | "a quotation in an amending instruction is never closed, so its text was searched"
+  quoted_heading     | "a quotation in an amending instruction runs over a section heading, so it may lack its closing mark"
+}
+
+pub data Warning { at: Int, doubt: Doubt }
+
+pub type Title {
+  pub readonly number: Number,
+  pub readonly text: Text,
+  pub readonly quoted: List<Span>,  // amending text, with its marks
+  pub readonly passages: List<Passage>,
+  pub readonly warnings: List<Warning>,
+}
+
+// Returns what lies between the spans, which are in order.
+fn gaps(spans: [Span], size: Int) -> List<Span> {
+  var found = List<Span>(), start = 0
+  for span in spans {
+    found.push(Span { start, end: span.start })
+    start = span.end
+  }
+
+  found.push(Span { start, end: size })
+  found
+}
+
+fn find_quoted(text: Str, edit warnings: List<Warning>) -> List<Span> {
+  var quoted = List<Span>()
+  for quotation in amendments.find_all(text) {
+    at = quotation.opening.start
+    closing = quotation.closing else {
+      warnings.push(Warning { at, doubt: :unclosed_quotation })
+      continue
+    }
+
+    span = Span { start: at, end: closing.end }
+    if headings.find_all(text, span).any(heading => heading.level is :section(_)) {
+      warnings.push(Warning { at, doubt: :quoted_heading })
+    }
+
+    quoted.push(span)
+  }
+
+  quoted
+}
+
+// Reads a name such as title-12.txt or 12.txt.
+fn number_in_name(file_name: Str) -> Number? {
+  name = file_name.cut_last('/').1 else file_name
+  stem = name.cut_last('.').0
+  start = prose.after(stem, 0, "title") else 0
+  numbers.parse_title(stem[start..].trim_start_chars(ascii_set("-_ ")))
+}
+
+// Returns none if neither a heading before the first section nor the file's name gives its number.
+pub fn read(take text: Text, file_name: Str) -> Title? {
+  var warnings = List<Warning>(), passages = List<Passage>()
+  var number: Number? = none, section: Number? = none, is_past_top = false
+  quoted = find_quoted(text, edit warnings)
+  for gap in gaps(quoted, text.size) {
+    var start = gap.start
+    for heading in headings.find_all(text, gap) {
+      passages.push(Passage { section, span: Span { start, end: heading.span.start } })
+      start = heading.span.end
+      match heading.level {
+        :title(named) => if not is_past_top {
+          number = named
+          is_past_top = true
+        }
+        :chapter => section = none
+        :part => {}  // A section may have parts or articles of its own, as a compact does.
+        :section(named) => {
+          section = named
+          is_past_top = true
+        }
+      }
+    }
+
+    passages.push(Passage { section, span: Span { start, end: gap.end } })
+  }
+
+  Title { number: try (number else number_in_name(file_name)), text, quoted, passages, warnings }
+}
