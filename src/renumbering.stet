@@ -14,6 +14,16 @@ pub fn Numbering.full_number(self, section: Section) -> Text {
   }
 }
 
+// Returns the section that a heading in this title stands for. In title 12, that may be written as
+// either 12-104 or 104.
+pub fn Numbering.locate(self, title: Number, number: Number) -> Section {
+  if self is :across_code and number.split_title() is some(section) and section.title == title {
+    return section
+  }
+
+  Section { title, number }
+}
+
 pub data Move { from: Section, to: Section }
 
 pub type Renumbering { pub readonly numbering: Numbering, pub readonly moves: List<Move> }

@@ -1,0 +1,103 @@
+// Works out which sections a citation means.
+import ./citations { Citation, Item }
+import ./code { Code }
+import ./numbers { Number, Section }
+import ./renumbering { Move }
+
+// For a single section, `first` and `last` are the same.
+pub data Reference { item: Item, first: Section, last: Section }
+
+// One way to read a citation.
+pub data Reading {
+  title: Number,  // the title of any number that doesn't carry its own
+  is_full: Bool,  // whether it writes 12-104, and not 104, for section 104 of title 12
+  is_guess: Bool = false,
+  references: List<Reference>,
+}
+
+// Returns the section that a number means if its first part is a title.
+fn in_full(code: Code, number: Number) -> Section? {
+  if code.changes.numbering is :across_code { number.split_title() } else { none }
+}
+
+fn is_known(code: Code, title: Number, number: Number) -> Bool {
+  code.has(Section { title, number })
+    or (in_full(code, number) is some(section) and code.has(section))
+}
+
+// "§§ 101-110" is a range if there's a section 101, and no section 101-110.
+fn settle_dash(code: Code, text: Str, title: Number, item: Item) -> Item {
+  :single(whole) = item else return item
+  range = whole.as_range(text) else return item
+  is_range = is_known(code, title, range.first().number) and not is_known(code, title, whole.number)
+  if is_range { range } else { item }
+}
+
+// Where the title is stated, 12-104 "of title 5" is title 5's, and not section 104 of title 12.
+fn carries_title(code: Code, title: Number, is_stated: Bool, number: Number) -> Bool {
+  section = in_full(code, number) else return false
+  section.title == title or not (is_stated or code.has(Section { title, number }))
+}
+
+fn read_in(code: Code, text: Str, citation: Citation, title: Number) -> Reading {
+  is_plural = citation.marker?.is_plural == true
+  items =
+    citation.items.map(item => if is_plural { settle_dash(code, text, title, item) } else { item })
+  is_stated = citation.scope.title is :this_title | :named(_, _)
+  is_full = items.any(item => carries_title(code, title, is_stated, item.last().number))
+
+  // The 105 of "sections 12-104 and 105" is in the same title as the number before it.
+  var references = List<Reference>(), nearest_title = title
+  for item in items {
+    first = locate(is_full, nearest_title, item.first().number)
+    last = locate(is_full, first.title, item.last().number)
+    nearest_title = last.title
+    references.push(Reference { item, first, last })
+  }
+
+  Reading { title, is_full, references }
+}
+
+fn locate(is_full: Bool, title: Number, number: Number) -> Section {
+  if is_full and number.split_title() is some(section) {
+    section
+  } else {
+    Section { title, number }
+  }
+}
+
+// Returns the renumbered sections that it cites, each once, in order.
+pub fn Reading.moves(self, code: Code) -> List<Move> {
+  var moves = @references.flat_map(cited => code.changes.covered(cited.first, cited.last))
+  moves.sort_with((a, b) => a.from < b.from)
+  moves.dedup()
+  moves
+}
+
+// `home` is the title that the citation stands in. If the citation doesn't say which title it
+// means, and may not mean that one, it's better to guess at a renumbered section than to miss one.
+pub fn resolve(code: Code, text: Str, home: Number, citation: Citation) -> Reading {
+  match citation.scope.title {
+    :this_title => read_in(code, text, citation, home)
+    :named(title, _) => read_in(code, text, citation, title)
+    :unstated => {
+      at_home = read_in(code, text, citation, home)
+      is_found = at_home.references.any(cited => code.has(cited.first) or code.has(cited.last))
+      if is_found { at_home } else { guess(code, text, citation, at_home) }
+    }
+    :unclear => {
+      at_home = read_in(code, text, citation, home)
+      guess(code, text, citation, Reading { ..at_home, is_guess: not at_home.is_full })
+    }
+  }
+}
+
+fn guess(code: Code, text: Str, citation: Citation, at_home: Reading) -> Reading {
+  if at_home.is_full or not at_home.moves(code).is_empty() { return at_home }
+  for title in code.renumbered_titles {
+    elsewhere = read_in(code, text, citation, title)
+    if not elsewhere.moves(code).is_empty() { return Reading { ..elsewhere, is_guess: true } }
+  }
+
+  at_home
+}

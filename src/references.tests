@@ -1,0 +1,66 @@
+import ./citations
+import ./prose { Span }
+import ./samples { code_of, title_with }
+
+// Lists the renumbered sections that a citation means, each as title/number, with ? for a guess.
+fn meant(code: Code, home: Str, text: Str) -> Text {
+  [citation] =
+    citations.find_all(text, Span { start: 0, end: text.size }) else panic("not one citation")
+  reading = resolve(code, text, Number(home), citation)
+  mark = if reading.is_guess { "?" } else { "" }
+  reading.moves(code).map(move => "{move.from.title}/{move.from.number}{mark}").join(" ")
+}
+
+fn by_title() -> Code {
+  code_of("title,old,new\n5,12-104,12-204\n5,12-106,12-206\n5,7,8\n", [
+    title_with("5", "3 7 9 12-104 12-106"),
+    title_with("6", "12-104"),
+    title_with("9", "1"),
+  ])
+}
+
+fn across_code() -> Code {
+  code_of("old,new\n12-104,12-204\n", [title_with("12", "12-101 12-104"), title_with("5", "5-104")])
+}
+
+test "this title is the one that the citation stands in" {
+  text = "section 12-104 of this {each("title", "chapter")}"
+  expect meant(by_title(), "5", text) == "5/12-104"
+  expect meant(by_title(), each("6", "9"), text) == ""
+}
+
+test "so it is where numbers carry their titles" {
+  text = "section {each("12-104", "104")} of this {each("title", "chapter")}"
+  expect meant(across_code(), "12", text) == "12/104"
+  expect meant(across_code(), "5", text) == ""
+}
+
+test "a named title is meant wherever the citation stands" {
+  expect meant(by_title(), "6", "section 12-104 of title 5") == "5/12-104"
+  expect meant(by_title(), "5", "section 12-104 of title 6") == ""
+  expect meant(across_code(), "5", each("12 U.S.C. 104", "§ 12-104 of title 12")) == "12/104"
+}
+
+test "a number that carries its title needs no other" {
+  expect meant(across_code(), "5", each("§ 12-104", "sections 12-101 and 104")) == "12/104"
+  expect meant(across_code(), "5", "section 12-104 and section 5-104 of this title") == "12/104"
+  expect meant(across_code(), "5", each("section 104", "section 12-1041")) == ""
+}
+
+test "with no title, another is guessed only if this one has no such section" {
+  expect meant(by_title(), "5", "section 12-104") == "5/12-104"
+  expect meant(by_title(), "6", "section 12-104") == ""
+  expect meant(by_title(), "9", "section 12-104") == "5/12-104?"
+  expect meant(by_title(), "6", "section 12-104 of such title") == "5/12-104?"
+}
+
+test "a range means each section in it, once" {
+  text = each("sections 12-100 through 12-110", "§§ 12-106 and 12-104 to 12-106")
+  expect meant(by_title(), "5", text) == "5/12-104 5/12-106"
+}
+
+test "a hyphen makes a range if it begins at a section" {
+  expect meant(by_title(), "5", "§§ 3-9") == "5/7"
+  expect meant(by_title(), "5", each("§ 3-9", "§§ 2-9")) == ""
+  expect meant(across_code(), "12", each("§§ 101–110", "§§ 12-101-12-110")) == "12/104"
+}
