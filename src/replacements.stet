@@ -1,0 +1,167 @@
+// Words a citation anew, keeping as much of the drafter's wording as it can.
+import ./citations { Citation, Mention }
+import ./code { Code, Run }
+import ./numbers { Number, Section, en_dash }
+import ./prose { Span }
+import ./references { Reading, Reference }
+
+// `is_reworded` says that more changed than its numbers and its title.
+pub data Replacement { text: Text, is_reworded: Bool }
+
+pub data Draft {
+  text: Str,  // the whole title's
+  citation: read Citation,
+  reading: read Reading,
+  home: Number,  // the title that the citation will stand in, since its own section may move too
+}
+
+// A run of sections, and the part of the citation that it comes from.
+data Piece { run: Run, cited: Reference }
+
+fn has_pinpoint(mention: Mention) -> Bool { mention.pinpoint.start < mention.pinpoint.end }
+
+fn pieces_of(code: Code, cited: Reference) -> List<Piece> {
+  runs = code.renumber_range(
+    cited.first,
+    cited.last,
+    has_pinpoint(cited.item.first()),
+    has_pinpoint(cited.item.last()),
+  )
+  runs.map(run => Piece { run, cited })
+}
+
+// Writes a section's number with the same kind of dash as the one that it replaces.
+fn Draft.spell(self, section: Section, like: Mention) -> Text {
+  number = if @reading.is_full { "{section.title}-{section.number}" } else { "{section.number}" }
+  if like.span.of(@text).contains(en_dash) { number.replace("-", en_dash) } else { number }
+}
+
+fn Draft.between(self, start: Int, end: Int) -> Str { @text[start..end] }
+
+// Returns the citation's list with new numbers, where there's one piece for each of its items.
+fn Draft.list_in_place(self, pieces: [Piece]) -> Text {
+  var list = "", at = @citation.list.start
+  for piece in pieces {
+    item = piece.cited.item
+    list.add(@between(at, item.first().span.start) + @spell(piece.run.first, item.first()))
+    at = item.first().span.end
+    if item is :range(_, last) {
+      list.add(@between(at, last.span.start) + @spell(piece.run.last, last))
+      at = last.span.end
+    }
+  }
+
+  list + @between(at, @citation.list.end)
+}
+
+fn Draft.conjunction(self) -> Str {
+  if @citation.is_choice { "or" } else { "and" }
+}
+
+fn join_in_prose(parts: [Text], conjunction: Str) -> Text {
+  if parts.size <= 2 { return parts.join(" {conjunction} ") }
+  "{parts[..parts.size - 1].join(", ")}, {conjunction} {parts[parts.size - 1]}"
+}
+
+// A pinpoint follows its section to wherever that goes.
+fn Draft.spell_piece(self, code: Code, piece: Piece) -> Text {
+  (first, last) = (piece.cited.item.first(), piece.cited.item.last())
+  var words = @spell(piece.run.first, first)
+  is_old_first = piece.run.first == code.changes.new_place(piece.cited.first)
+  if is_old_first { words.add(first.pinpoint.of(@text)) }
+  if piece.run.first != piece.run.last {
+    words.add(" through {@spell(piece.run.last, first)}")
+  } else if is_old_first {
+    return words
+  }
+
+  if piece.run.last == code.changes.new_place(piece.cited.last) {
+    words.add(last.pinpoint.of(@text))
+  }
+
+  words
+}
+
+// Turns "section" into "sections", "§§" into "§", and so on.
+fn with_number(marker: Str, is_plural: Bool) -> Text {
+  if marker.starts_with("§") {
+    return if is_plural { "§§" } else { "§" }
+  }
+
+  word = marker.trim_end_chars(ascii_set("sS."))
+  ending = if not is_plural { "" } else if word == word.upper_ascii() { "S" } else { "s" }
+  "{word}{ending}{if marker.ends_with(".") { "." } else { "" }}"
+}
+
+// Returns what stands between any title in front and the first number.
+fn Draft.marker(self, is_plural: Bool?) -> Text {
+  marker = @citation.marker else return ""
+  written = marker.span.of(@text)
+  word = if is_plural is some(wanted) { with_number(written, wanted) } else { written }
+  word + @between(marker.span.end, @citation.list.start)
+}
+
+// Whether the numbers alone say which title they're in.
+fn Draft.needs_no_title(self) -> Bool {
+  @reading.is_full and @citation.scope.title is :unstated | :unclear
+}
+
+// Whether the citation's words, as they are, will lead a reader to this title.
+fn Draft.leads_to(self, title: Number) -> Bool {
+  if @needs_no_title() { return true }
+  match @citation.scope.title {
+    :this_title => title == @home
+    :unstated => title == if @reading.is_guess { @reading.title } else { @home }
+    :named(_, _) | :unclear => title == @reading.title
+  }
+}
+
+// Puts the citation's words about its title around a marker and a list that are in this title.
+fn Draft.frame(self, title: Number, middle: Str) -> Text {
+  (whole, list) = (@citation.span, @citation.list)
+  middle_start = @citation.marker?.span.start else list.start
+  (head, tail) = (@between(whole.start, middle_start), @between(list.end, whole.end))
+  if @leads_to(title) { return "{head}{middle}{tail}" }
+  match @citation.scope.title {
+    :named(_, number) if number.start < list.start => "{@between(whole.start, number.start)}{title}{@between(number.end, middle_start)}{middle}{tail}"
+    :named(_, number) => "{head}{middle}{@between(list.end, number.start)}{title}"
+    :unstated | :this_title | :unclear =>
+      "{middle}{if tail.starts_with(",") { "," } else { "" }} of title {title}"
+  }
+}
+
+// Writes the list afresh, with a citation for each title that its sections are now in.
+fn Draft.reword(self, code: Code, pieces: [Piece]) -> Text {
+  var groups = Map<Number, List<Piece>>()
+  for piece in pieces {
+    title = if @needs_no_title() { @home } else { piece.run.first.title }
+    groups.get_or_insert(title, []).push(piece)
+  }
+
+  parts = groups.map((title, group) => {
+    is_plural = (group.size > 1 and not @citation.is_choice)
+      or group.any(piece => piece.run.first != piece.run.last)
+    list = join_in_prose(group.map(piece => @spell_piece(code, piece)), @conjunction())
+    part = @frame(title, @marker(is_plural) + list)
+
+    // Left bare, this part would seem to share the title of the next.
+    is_bare = groups.size > 1 and @citation.scope.title is :unstated and @leads_to(title)
+    if not is_bare { return part }
+    if title == @home { "{part} of this title" } else { "{part} of title {title}" }
+  })
+
+  join_in_prose(parts, @conjunction())
+}
+
+pub fn Draft.replacement(self, code: Code) -> Replacement {
+  pieces = @reading.references.flat_map(cited => pieces_of(code, cited))
+  title = pieces[0].run.first.title
+  keeps_shape = pieces.size == @reading.references.size
+    and pieces.all(piece => piece.cited.item is :single(_) or piece.run.first != piece.run.last)
+    and (@needs_no_title() or pieces.all(piece => piece.run.first.title == title))
+  if not keeps_shape {
+    return Replacement { text: @reword(code, pieces), is_reworded: true }
+  }
+
+  Replacement { text: @frame(title, @marker(none) + @list_in_place(pieces)), is_reworded: false }
+}

@@ -1,0 +1,67 @@
+import ./citations
+import ./references
+import ./samples { code_of, title_with }
+
+// The citation stands in title 12, in a section that ends up in `home`. A rewording begins with !.
+fn replaced(code: Code, text: Str, home: Str = "12") -> Text {
+  [citation] =
+    citations.find_all(text, Span { start: 0, end: text.size }) else panic("not one citation")
+  reading = references.resolve(code, text, Number("12"), citation)
+  replacement = Draft { text, citation, reading, home: Number(home) }.replacement(code)
+  if replacement.is_reworded { "!{replacement.text}" } else { replacement.text }
+}
+
+fn across_code() -> Code {
+  code_of("old,new\n12-104,12-204\n12-105,12-205\n12-107,14-7\n", [
+    title_with("12", "12-101 12-102 12-104 12-105 12-106 12-107 12-108"),
+  ])
+}
+
+fn by_title() -> Code {
+  code_of("title,old,new_title,new\n12,4,,40\n12,7,14,1\n", [title_with("12", "3 4 5 6 7 8")])
+}
+
+test "only the numbers change, where that's enough" {
+  for (before, after) in [
+    ("Section\n12-104(a)(1) of this title", "Section\n12-204(a)(1) of this title"),
+    ("§§ 12-101, 12-104(b), and 12-107", "§§ 12-101, 12-204(b), and 14-7"),
+    ("secs. 12-104 to 12-105, inclusive", "secs. 12-204 to 12-205, inclusive"),
+    ("§§ 12-104–105", "§§ 12-204–12-205"),
+    ("§ 12–104 et seq.", "§ 12–204 et seq."),
+    ("section 104 of title 12", "section 204 of title 12"),
+  ] {
+    expect replaced(across_code(), before) == after
+  }
+}
+
+test "the title changes with a section that leaves it" {
+  for (before, after) in [
+    ("section 7", "section 1 of title 14"),
+    ("section 7(a) of this chapter", "section 1(a) of title 14"),
+    ("section 7 of Title 12", "section 1 of Title 14"),
+    ("Title 12, section 7", "Title 14, section 1"),
+    ("12 U.S.C. 7", "14 U.S.C. 1"),
+  ] {
+    expect replaced(by_title(), before) == after
+  }
+
+  expect replaced(across_code(), "§ 12-107 of this title") == "§ 14-7 of title 14"
+}
+
+test "this title is judged from where the citing section ends up" {
+  expect replaced(by_title(), "section 7 of this title", home: "14") == "section 1 of this title"
+  expect replaced(by_title(), "section 4 of this title", home: "14") == "section 40 of title 12"
+  expect replaced(by_title(), "section 4", home: "14") == "section 40 of title 12"
+}
+
+test "a list that's split between titles names each" {
+  expect replaced(by_title(), "sections 3, 4(a), and 7{each("", " of this title")}")
+    == "!sections 3 and 40(a) of this title and section 1 of title 14"
+  expect replaced(by_title(), "12 U.S.C. §§ 4 or 7") == "!12 U.S.C. § 40 or 14 U.S.C. § 1"
+}
+
+test "a range that's broken up becomes a list" {
+  expect replaced(across_code(), "sections 12-101 through 12-108")
+    == "!sections 12-101 through 12-108, 12-204 through 12-205, and 14-7"
+  expect replaced(by_title(), "SEC. 4(b) to 6(a)") == "!SECS. 5 through 6(a) and 40(b)"
+}
