@@ -163,17 +163,24 @@ pub fn Mention.as_range(self, text: Str) -> Item? {
   split_at_dash(text, self, all_dashes[all_dashes.size / 2])
 }
 
-// Reads a later number of a list or a range, which may have a marker of its own.
+// Returns where the next number of a list or a range begins. It may have a marker of its own.
+pub fn later_number_start(text: Str, at: Int) -> Int? {
+  var start = skip_space(text, at)
+  start = skip_space(text, after(text, start, "and including") else start)
+  start = skip_space(text, read_marker(text, start)?.span.end else start)
+  if is_digit_at(text, start) { start } else { none }
+}
+
 fn read_later_mention(text: Str, at: Int) -> Mention? {
-  start = skip_space(text, at)
+  start = try later_number_start(text, at)
 
   // The 42 of "section 104 and 42 U.S.C. 1983" begins another citation.
   if scopes.read_code_prefix(text, start) is some((_, next))
-      and (is_digit_at(text, next) or read_marker(text, next) is not none) {
+      and later_number_start(text, next) is not none {
     return none
   }
 
-  read_mention(text, skip_space(text, read_marker(text, start)?.span.end else start))
+  read_mention(text, start)
 }
 
 fn read_range(text: Str, first: Mention, is_plural: Bool) -> Item? {
@@ -182,9 +189,7 @@ fn read_range(text: Str, first: Mention, is_plural: Bool) -> Item? {
     return range_of(first, try read_later_mention(text, end))
   }
 
-  var end = try after_any(text, next, range_words)
-  if after(text, skip_space(text, end), "and including") is some(later) { end = later }
-  last = try read_later_mention(text, end)
+  last = try read_later_mention(text, try after_any(text, next, range_words))
 
   // "A notice under section 12-104 to 500 owners" isn't a range.
   is_unlike = first.number.has_dash() != last.number.has_dash()

@@ -84,6 +84,12 @@ pub fn parse_title(written: Str) -> Number? {
 
 pub fn Number.has_dash(self) -> Bool { @key.has('-') }
 
+// Returns what follows the last dash, or all of it if there's none.
+pub fn Number.last_part(self) -> Text {
+  (whole, part) = @key.cut_last('-')
+  (part else whole).replace("~", "")
+}
+
 // Reads a number that carries its title, as 12-104 does for section 104 of title 12.
 pub fn Number.split_title(self) -> Section? {
   (title, number) = @key.cut('-')

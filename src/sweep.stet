@@ -1,0 +1,76 @@
+// Finds the citations of renumbered sections in a title.
+import ./citations { Citation }
+import ./clues { Clues }
+import ./code { Code }
+import ./numbers { Number }
+import ./prose { Span }
+import ./references { Reading }
+import ./renumbering { Move }
+import ./replacements { Draft }
+import ./titles { Title }
+
+// A reason for the drafter to look at a citation before using its replacement.
+pub table Check | message: Str {
+  no_marker     | "it has no \"section\" or §, so it may not be a citation"
+  names_law     | "it names a law, which may not be this code"
+  title_guessed | "it doesn't say which title it means"
+  division      | "it names a chapter or part, which the section may have left"
+  reworded      | "its sections no longer fit its list or range, so it was reworded"
+}
+
+pub data Finding {
+  section: Number?,  // the one that contains it
+  span: Span,
+  replacement: Text,
+  moves: List<Move>,
+  checks: List<Check>,
+}
+
+fn checks_for(
+  citation: Citation,
+  reading: Reading,
+  moves_along: Bool,
+  is_reworded: Bool,
+) -> List<Check> {
+  scope = citation.scope
+  Check.all.filter(check => match check {
+    :no_marker => citation.marker is none and scope.title is :unstated
+    :names_law => scope.names_law
+    :title_guessed => reading.is_guess or (scope.title is :unclear and not scope.names_law)
+    :division => scope.names_division and not (scope.title is :this_title and moves_along)
+    :reworded => is_reworded
+  })
+}
+
+// Returns none if it cites no renumbered section.
+fn examine(code: Code, title: Title, section: Number?, citation: Citation) -> Finding? {
+  reading = references.resolve(code, title.text, title.number, citation)
+  moves = reading.moves(code)
+  if moves.is_empty() { return none }
+
+  // "This chapter" stays true when a chapter moves with both the citing and the cited section.
+  var home = title.number, moves_along = false
+  if section is some(number) {
+    place = code.changes.numbering.locate(title.number, number)
+    new_place = code.changes.new_place(place)
+    home = new_place.title
+    moves_along = new_place != place and moves.all(move => move.to.title == home)
+  }
+
+  replacement = Draft { text: title.text, citation, reading, home }.replacement(code)
+  checks = checks_for(citation, reading, moves_along, replacement.is_reworded)
+  Finding { section, span: citation.span, replacement: replacement.text, moves, checks }
+}
+
+// Returns the findings in the order of the text.
+pub fn sweep(code: Code, clues: Clues, title: Title) -> List<Finding> {
+  var findings = List<Finding>()
+  for passage in title.passages {
+    if not clues.are_in(passage.span.of(title.text)) { continue }
+    for citation in citations.find_all(title.text, passage.span) {
+      if examine(code, title, passage.section, citation) is some(finding) { findings.push(finding) }
+    }
+  }
+
+  findings
+}

@@ -1,0 +1,61 @@
+import ./samples { code_of }
+
+const moved = "old,new\n12-104,12-204\n12-105,12-205\n"
+
+fn findings_in(text: Str) -> List<Finding> {
+  code = code_of(moved, [text])
+  sweep(code, Clues.of(code.changes) else panic("the table is small"), code.titles[0])
+}
+
+fn in_section(words: Str, number: Str = "12-101") -> Text { "TITLE 12\n§ {number}. A.\n{words}" }
+
+fn cited(words: Str) -> List<Text> {
+  text = in_section(words)
+  findings_in(text).map(finding => finding.span.of(text))
+}
+
+test "a finding has its section, its offsets and its replacement" {
+  [finding] = findings_in(in_section("See § 12-104(a).")) else panic("not one finding")
+  expect finding.section == Number("12-101")
+  expect finding.span == Span { start: 27, end: 39 }
+  expect finding.replacement == "§ 12-204(a)"
+  expect finding.checks.is_empty()
+}
+
+test "a heading isn't a citation" { expect findings_in(in_section("", "12-104")).is_empty() }
+
+test "a number matches only whole" {
+  expect cited("See section {each("12-1041", "112-104", "12-104a", "12-104.1", "12-104-1")}.")
+    .is_empty()
+}
+
+test "only an amending instruction hides what it quotes" {
+  expect cited(`Section 12-105 is amended by striking "section 12-104" and inserting "§ 12-105".`)
+    == ["Section 12-105"]
+  expect cited(`The term "section 12-104 permit" means a permit.`) == ["section 12-104"]
+}
+
+test "a range is found though it names no renumbered section" {
+  range = each(
+    "§ 12-101 to 12-110",
+    "12-101 THROUGH 12-110",
+    "§ 12-101–110",
+    "§§ 101-110",
+    "secs. 101 - 110",
+  )
+  [finding] = findings_in(in_section("See {range}.")) else panic("not one finding")
+  expect finding.moves.map(move => "{move.from.number}") == ["104", "105"]
+}
+
+fn checks(words: Str, number: Str = "12-101") -> List<Check> {
+  findings_in(in_section("See {words}.", number))[0].checks
+}
+
+test "a doubtful citation is listed, with the doubt" {
+  expect checks("Form 12-104") == [:no_marker]
+  expect checks("section 12-104 of the Clean Air Act") == [:names_law]
+  expect checks("section 104 of such title") == [:title_guessed]
+  expect checks("sections 12-101 to 12-104") == [:reworded]
+  expect checks("section 12-104 of this chapter") == [:division]
+  expect checks("section 12-104 of this chapter", "12-105").is_empty()
+}
