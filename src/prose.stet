@@ -68,6 +68,17 @@ pub fn starts_line(text: [u8], at: Int) -> Bool {
   text.get(start - 1) is none | some('\n' | '\r' | 0x0c) or text[..start] == "\u{feff}".bytes
 }
 
+// Numbers the lines of positions that come in order, reading the text only once.
+pub type LineCounter { at: Int, line: Int }
+
+pub fn LineCounter.new() -> LineCounter { LineCounter { at: 0, line: 1 } }
+
+pub fn LineCounter.line_at(edit self, text: [u8], at: Int) -> Int {
+  @line += text[@at..at].count(byte => byte == '\n')
+  @at = at
+  @line
+}
+
 test "a phrase matches in any case, but only as a whole word" {
   expect after("a Section 1", 2, "section") == 9
   expect after("sections", 0, "section") is none

@@ -18,6 +18,7 @@ pub data Warning { at: Int, doubt: Doubt }
 
 pub type Title {
   pub readonly number: Number,
+  pub readonly file_name: Text,
   pub readonly text: Text,
   pub readonly quoted: List<Span>,  // amending text, with its marks
   pub readonly passages: List<Passage>,
@@ -91,5 +92,12 @@ pub fn read(take text: Text, file_name: Str) -> Title? {
     passages.push(Passage { section, span: Span { start, end: gap.end } })
   }
 
-  Title { number: try (number else number_in_name(file_name)), text, quoted, passages, warnings }
+  Title {
+    number: try (number else number_in_name(file_name)),
+    file_name,
+    text,
+    quoted,
+    passages,
+    warnings,
+  }
 }

@@ -1,0 +1,84 @@
+// These tests run the real main on a simulated machine.
+import server/scenarios { CommandResult, read_file, run_command, write_file }
+
+const moves: [u8] = embed "../example/moves.csv"
+const navigation: [u8] = embed "../example/title-12.txt"
+const fisheries: [u8] = embed "../example/title-30.txt"
+
+fn with_tool(scene: fn()) {
+  files = [("moves.csv", moves), ("12.txt", navigation), ("30.txt", fisheries)]
+  scenarios.run(main, autostart: false, files: files, scene)
+}
+
+const example_report = """
+  Title 12, section 12-101 (12.txt)
+    line 4, bytes 72-103
+      citation:    section 12-104(a) of this title
+      replacement: section 12-204(a) of this title
+      renumbered:  12-104 -> 12-204
+
+  Title 30, section 12-107 (30.txt)
+    line 7, bytes 147-189
+      citation:    sections 12-101 through 12-110 of title 12
+      replacement: sections 12-101 through 12-110 and 12-204 through 12-205 of title 12
+      renumbered:  12-104 -> 12-204
+      renumbered:  12-105 -> 12-205
+      check:       its sections no longer fit its list or range, so it was reworded
+
+  2 citations found, 1 to check.
+
+  """
+
+test "the example, with its files in either order" with scenarios {
+  with_tool(() => {
+    expect run_command("moves.csv 12.txt 30.txt") == CommandResult { stdout: example_report }
+    expect run_command("moves.csv 30.txt 12.txt") == CommandResult { stdout: example_report }
+  })
+}
+
+test "a section's citations are listed together" with scenarios {
+  with_tool(() => {
+    write_file("5.txt", "See 12 USC 12-105.\n§ 1. See 12 USC 12-104; 12 USC 12-105.")
+    lines = run_command("moves.csv 5.txt 12.txt").stdout.lines().map(line => Text(line))
+    expect lines
+        .filter(line => line.starts_with("Title 5") or line.starts_with("  line"))
+        .first_items(5)
+      == [
+        "Title 5, outside any section (5.txt)",
+        "  line 1, bytes 4-17",
+        "Title 5, section 1 (5.txt)",
+        "  line 2, bytes 29-42",
+        "  line 2, bytes 44-57",
+      ]
+  })
+}
+
+test "an empty table finds nothing" with scenarios {
+  with_tool(() => {
+    write_file("none.csv", "old,new\n")
+    expect run_command("none.csv 12.txt")
+      == CommandResult { stdout: "0 citations found, 0 to check.\n" }
+  })
+}
+
+fn refused(exit_code: Int, message: Str) -> CommandResult {
+  CommandResult { exit_code, stderr: "citesweep: {message}\n" }
+}
+
+test "a mistake in the input lists nothing" with scenarios {
+  with_tool(() => {
+    write_file("bad.csv", "old,new\n12-104,soon\n")
+    write_file("notes.txt", "§ 1. Fees.")
+    write_file("7.txt", [u8(0xa7), ' ', '1'])
+    expect run_command("bad.csv 12.txt") == refused(1, `bad.csv:2: "soon" isn't a section number`)
+    expect run_command("moves.csv 12.txt 12.txt")
+      == refused(1, "12.txt and 12.txt are both title 12")
+    expect run_command("moves.csv notes.txt") == refused(
+      1,
+      `notes.txt: it needs a heading such as "Title 12", or a name such as title-12.txt`,
+    )
+    expect run_command("moves.csv 12.txt x") == refused(2, `"x": no such file or folder`)
+    expect run_command("moves.csv 7.txt").exit_code == 2
+    expect run_command("moves.csv").exit_code == 2
+  })
+}

@@ -1,0 +1,88 @@
+// The list for the drafter, grouped by the section that contains each citation.
+import printf
+import ./clues { Clues }
+import ./code { Code }
+import ./prose { LineCounter }
+import ./renumbering { Move, Numbering }
+import ./sweep
+import ./titles { Title }
+
+// The numbers are written as in the table.
+data Change { title: Text, old_number: Text, new_title: Text, new_number: Text }
+
+data Entry {
+  line: Int,
+  start: Int,
+  end: Int,
+  text: Text,
+  replacement: Text,
+  renumbered: List<Change>,
+  checks: List<sweep.Check>,
+}
+
+pub data Group { title: Text, section: Text?, file: Text, citations: List<Entry> }
+
+fn change_of(numbering: Numbering, move: Move) -> Change {
+  Change {
+    title: "{move.from.title}",
+    old_number: numbering.full_number(move.from),
+    new_title: "{move.to.title}",
+    new_number: numbering.full_number(move.to),
+  }
+}
+
+fn groups_in(code: Code, clues: Clues, title: Title) -> List<Group> {
+  var sections = Map<Text?, List<Entry>>(), lines = LineCounter()
+  for finding in sweep.sweep(code, clues, title) {
+    sections.get_or_insert(finding.section.map(number => "{number}"), []).push(Entry {
+      line: lines.line_at(title.text, finding.span.start),
+      start: finding.span.start,
+      end: finding.span.end,
+      text: finding.span.of(title.text),
+      replacement: finding.replacement,
+      renumbered: finding.moves.map(move => change_of(code.changes.numbering, move)),
+      checks: finding.checks,
+    })
+  }
+
+  sections.map((section, citations) => Group {
+    title: "{title.number}",
+    section,
+    file: title.file_name,
+    citations,
+  })
+}
+
+pub fn gather(code: Code, clues: Clues) -> List<Group> {
+  code.titles.flat_map(title => groups_in(code, clues, title))
+}
+
+// A citation may run over several lines, and is someone else's text.
+pub fn one_line(text: Str) -> Text { printf.replace_control_chars(text.words().list().join(" ")) }
+
+fn Change.describe(self) -> Text {
+  if @title == @new_title { return "{@old_number} -> {@new_number}" }
+  "{@old_number} (title {@title}) -> {@new_number} (title {@new_title})"
+}
+
+fn add_entry(edit out: Text, entry: Entry) {
+  out.add("  line {entry.line}, bytes {entry.start}-{entry.end}\n")
+  out.add("    citation:    {one_line(entry.text)}\n")
+  out.add("    replacement: {one_line(entry.replacement)}\n")
+  for change in entry.renumbered { out.add("    renumbered:  {change.describe()}\n") }
+  for check in entry.checks { out.add("    check:       {check.message}\n") }
+}
+
+pub fn as_text(groups: [Group]) -> Text {
+  var out = ""
+  for group in groups {
+    place = if group.section is some(number) { "section {number}" } else { "outside any section" }
+    out.add("Title {group.title}, {place} ({one_line(group.file)})\n")
+    for entry in group.citations { add_entry(edit out, entry) }
+    out.add("\n")
+  }
+
+  total = groups.sum(group => group.citations.size)
+  to_check = groups.sum(group => group.citations.count(entry => not entry.checks.is_empty()))
+  out + "{total.with_noun("citation", "citations")} found, {to_check} to check.\n"
+}
