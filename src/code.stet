@@ -33,6 +33,17 @@ pub fn Code.has(self, section: Section) -> Bool {
   @before.get(@before.partition_point(other => other < section)) == section
 }
 
+// Returns the places that more than one section ends up in.
+pub fn Code.shared_places(self) -> List<Section> {
+  var places = List<Section>()
+  for index in 1..@after.size {
+    if @after[index] == @after[index - 1] { places.push(@after[index]) }
+  }
+
+  places.dedup()
+  places
+}
+
 // Consecutive sections of the renumbered code. For a single one, `first` and `last` are the same.
 pub data Run { first: Section, last: Section }
 

@@ -7,6 +7,7 @@ import ./code { Code }
 import ./renumbering { Renumbering }
 import ./report
 import ./titles { Title }
+import ./warnings
 
 type TitleFiles = List<cli.File> where it.size > 0
 
@@ -51,6 +52,10 @@ fn run(options: Options) -> Text {
   changes = read_table(options.table_file)
   clues = Clues.of(changes) else fail BadInput { message: "the table is too large to search for" }
   code = Code(read_titles(options.title_files), changes)
+  for warning in warnings.find_all(code) {
+    io.print_error("citesweep: warning: {report.one_line(warning)}")
+  }
+
   report.as_text(report.gather(code, clues))
 }
 

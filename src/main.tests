@@ -82,3 +82,14 @@ test "a mistake in the input lists nothing" with scenarios {
     expect run_command("moves.csv").exit_code == 2
   })
 }
+
+test "a warning goes to standard error, and the sweep goes on" with scenarios {
+  with_tool(() => {
+    write_file("5.txt", "§ 1. A.\nStrike \"section 12-104 of title 12.")
+    ran = run_command("moves.csv 5.txt 12.txt")
+    expect ran.exit_code == 0 and ran.stdout.ends_with("2 citations found, 0 to check.\n")
+    expect ran.stderr
+      == "citesweep: warning: 5.txt:2: a quotation in an amending instruction is "
+        + "never closed, so its text was searched\n"
+  })
+}
