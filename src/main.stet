@@ -1,4 +1,4 @@
-// citesweep TABLE FILE...
+// citesweep [--json] TABLE FILE...
 import cli
 import io
 import system
@@ -15,6 +15,7 @@ type TitleFiles = List<cli.File> where it.size > 0
 data Options {
   table_file: cli.File,     // a CSV file with the columns old,new or title,old,new
   title_files: TitleFiles,  // the code, as one text file for each title
+  json: Bool,               // print the list as JSON
 }
 
 Options is cli.Cli { table_file as "TABLE", title_files as "FILE" }
@@ -56,7 +57,8 @@ fn run(options: Options) -> Text {
     io.print_error("citesweep: warning: {report.one_line(warning)}")
   }
 
-  report.as_text(report.gather(code, clues))
+  groups = report.gather(code, clues)
+  if options.json { report.as_json(groups) } else { report.as_text(groups) }
 }
 
 fn main() -> u8 {

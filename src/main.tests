@@ -93,3 +93,15 @@ test "a warning goes to standard error, and the sweep goes on" with scenarios {
         + "never closed, so its text was searched\n"
   })
 }
+
+test "JSON keeps a citation's exact text" with scenarios {
+  with_tool(() => {
+    write_file("12.txt", "See section\r\n12-104 of this chapter.\r\n§ 12-104. A.")
+    expected =
+      `[{"title":"12","section":null,"file":"12.txt","citations":[{"line":1,"start":4,"end":35,`
+        + `"text":"section\r\n12-104 of this chapter","replacement":"section\r\n12-204 of this chapter",`
+        + `"renumbered":[{"title":"12","old_number":"12-104","new_title":"12","new_number":"12-204"}],`
+        + `"checks":["division"]}]}]`
+    expect run_command("--json moves.csv 12.txt") == CommandResult { stdout: "{expected}\n" }
+  })
+}

@@ -1,4 +1,5 @@
 // The list for the drafter, grouped by the section that contains each citation.
+import json { Json }
 import printf
 import ./clues { Clues }
 import ./code { Code }
@@ -21,6 +22,8 @@ data Entry {
 }
 
 pub data Group { title: Text, section: Text?, file: Text, citations: List<Entry> }
+
+pub Group is Json { writes_null = true }
 
 fn change_of(numbering: Numbering, move: Move) -> Change {
   Change {
@@ -86,3 +89,6 @@ pub fn as_text(groups: [Group]) -> Text {
   to_check = groups.sum(group => group.citations.count(entry => not entry.checks.is_empty()))
   out + "{total.with_noun("citation", "citations")} found, {to_check} to check.\n"
 }
+
+// Unlike the text, this has each citation and replacement exactly, with its line breaks.
+pub fn as_json(groups: [Group]) -> Text { json.encode(groups) + "\n" }
