@@ -59,3 +59,56 @@ test "a doubtful citation is listed, with the doubt" {
   expect checks("section 12-104 of this chapter") == [:division]
   expect checks("section 12-104 of this chapter", "12-105").is_empty()
 }
+
+const scraps: List<Text> = [
+  "section ",
+  "§§",
+  "Sec. ",
+  "12-104",
+  "12-101",
+  "12–110",
+  "104",
+  "12",
+  "-",
+  "–",
+  " to ",
+  " and ",
+  ", ",
+  "(a)",
+  "(",
+  ")",
+  " of this title",
+  " of title ",
+  "Title ",
+  " U.S.C. ",
+  " et seq",
+  "\"",
+  "“",
+  "”",
+  "'",
+  "''",
+  "’",
+  "s",
+  "é",
+  " strike ",
+  ".",
+  ". The ",
+  " ",
+  "\u{a0}",
+  "\n",
+  "\n\n§ 12-105. ",
+]
+
+test "in any jumble, the clues rule out no citation, and no two findings overlap" (
+  picks: List<u8>,
+) {
+  text = in_section(picks.map(pick => scraps[Int(pick) % scraps.size][..]).join(""))
+  code = code_of(moved, [text])
+  title = code.titles[0]
+  everything = title.passages.flat_map(
+    passage => citations.find_all(text, passage.span)
+      .filter_map(citation => examine(code, title, passage.section, citation))
+  )
+  expect findings_in(text) == everything
+  expect everything.flat_map(finding => [finding.span.start, finding.span.end]).is_sorted()
+}
