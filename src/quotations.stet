@@ -22,7 +22,8 @@ data Mark { span: Span, kind: Kind, opens: Bool }
 // A straight mark opens if it stands before a word, and closes if it stands after one. One that
 // touches no word closes a quotation that has just been opened on its line, and otherwise opens.
 fn is_opening(text: Str, span: Span, kind: Kind, previous: Mark?) -> Bool {
-  before = text[..span.start].chars.last() else return true
+  var earlier = text[..span.start]
+  before = earlier.next_back() else return true
   is_before_text = is_word_at(text, span.end) or after_any(text, span.end, ["(", "§"]) is not none
   if before is ':' | '-' | '—' { return is_before_text }
   if not (before.is_space() or before is '\u{a0}' | '(' | '[') { return false }
