@@ -47,7 +47,15 @@ const units: List<Text> = [
   "business", "calendar", "working",
 ]
 
+// "Subsection 104(a)" and "subsection 12-104" cite a section, but "subsection 3" doesn't.
+fn is_subsection_label(text: Str, at: Int) -> Bool {
+  start = skip_space(text, after_any(text, at, ["subsection", "subsections"]) else return false)
+  end = after_number(text, start) else return true
+  dashes_in(text, Span { start, end }).is_empty() and after(text, end, "(") is none
+}
+
 pub fn read_marker(text: Str, at: Int) -> Marker? {
+  if is_subsection_label(text, at) { return none }
   if after_any(text, at, plural_markers) is some(end) {
     return Marker { span: Span { start: at, end }, is_plural: true }
   }
@@ -229,17 +237,9 @@ fn read_list(text: Str, start: Int, marker: Marker?) -> Citation? {
   Citation { span, marker, list: Span { start, end }, items, is_choice }
 }
 
-// "Subsection 104(a)" cites a section, but "subsection 3" doesn't.
-fn is_subsection_label(text: Str, marker_start: Int, first: Mention) -> Bool {
-  after_any(text, marker_start, ["subsection", "subsections"]) is not none
-    and not first.number.has_dash()
-    and after(text, first.span.end, "(") is none
-}
-
 fn read_marked_list(text: Str, at: Int) -> Citation? {
   marker = try read_marker(text, at)
-  citation = try read_list(text, skip_space(text, marker.span.end), marker)
-  if is_subsection_label(text, at, citation.items[0].first()) { none } else { citation }
+  read_list(text, skip_space(text, marker.span.end), marker)
 }
 
 // Some codes cite with no marker, as in "under 12-104". That takes a number with a dash.

@@ -54,6 +54,7 @@ test "a quantity isn't a section" {
 }
 
 expect items_of("subsection 3 of section 9; subsection 104(a)") == "9 | 104"
+expect items_of("section 104 or subsection 2 of this section") == "104"
 
 test "a range has many spellings" {
   joint = each(
