@@ -270,6 +270,8 @@ fn read_after_title(text: Str, at: Int) -> Citation? {
 }
 
 fn read_citation(text: Str, at: Int) -> Citation? {
+  // This only saves time. 0xc2 is the first byte of §.
+  if text.get(at) is not some('0'..='9' | 's' | 'S' | 't' | 'T' | 0xc2) { return none }
   if (read_after_code(text, at) else read_after_title(text, at)) is some(whole) { return whole }
   citation = try (read_marked_list(text, at) else read_bare_list(text, at))
   (scope, end) = scopes.read_suffix(text, citation.list.end)
