@@ -129,11 +129,12 @@ fn read_mention(text: Str, at: Int) -> Mention? {
 // Returns none unless the second number is the higher, since "moved from section 9 to section 4"
 // is no range. The 108 of "12-104 through 108" is short for 12-108.
 fn range_of(first: Mention, last: Mention) -> Item? {
-  var number = last.number
-  if "{first.number}".cut_last('-') is (prefix, some(part))
-      and not number.has_dash()
-      and "{number}".size >= part.size {
-    number = Number("{prefix}-{number}")
+  is_short =
+    not last.number.has_dash() and last.number.last_part().size >= first.number.last_part().size
+  number = if is_short {
+    first.number.with_last_part(last.number) else last.number
+  } else {
+    last.number
   }
 
   if first.number < number { :range(first, Mention { ..last, number }) } else { none }
@@ -176,11 +177,18 @@ pub fn later_number_start(text: Str, at: Int) -> Int? {
   var start = skip_space(text, at)
   start = skip_space(text, after(text, start, "and including") else start)
   start = skip_space(text, read_marker(text, start)?.span.end else start)
-  if is_digit_at(text, start) { start } else { none }
+  if is_digit_at(text, after(text, start, "-") else start) { start } else { none }
 }
 
-fn read_later_mention(text: Str, at: Int) -> Mention? {
+fn read_later_mention(text: Str, at: Int, previous: Mention) -> Mention? {
   start = try later_number_start(text, at)
+
+  // The -105 of "§§ 12-104, -105" is short for 12-105.
+  if after(text, start, "-") is some(digits) {
+    short = try read_mention(text, digits)
+    number = try previous.number.with_last_part(short.number)
+    return Mention { ..short, number, span: Span { start, end: short.span.end } }
+  }
 
   // The 42 of "section 104 and 42 U.S.C. 1983" begins another citation.
   if scopes.read_code_prefix(text, start) is some((_, next))
@@ -193,11 +201,11 @@ fn read_later_mention(text: Str, at: Int) -> Mention? {
 
 fn read_range(text: Str, first: Mention, is_plural: Bool) -> Item? {
   next = skip_comma(text, first.pinpoint.end)
-  if is_plural and after(text, next, "-") is some(end) {
-    return range_of(first, try read_later_mention(text, end))
+  if is_plural and after(text, skip_space(text, first.pinpoint.end), "-") is some(end) {
+    return range_of(first, try read_later_mention(text, end, first))
   }
 
-  last = try read_later_mention(text, try after_any(text, next, range_words))
+  last = try read_later_mention(text, try after_any(text, next, range_words), first)
 
   // "A notice under section 12-104 to 500 owners" isn't a range.
   is_unlike = first.number.has_dash() != last.number.has_dash()
@@ -229,7 +237,7 @@ fn read_list(text: Str, start: Int, marker: Marker?) -> Citation? {
     joint_end =
       after_any(text, next, conjunctions) else after_any(text, next, range_words) else next
     if text[end..joint_end].is_blank() { break }
-    mention = read_later_mention(text, joint_end) else break
+    mention = read_later_mention(text, joint_end, item.last()) else break
     if after(text, next, "or") is not none { is_choice = true }
   }
 

@@ -72,6 +72,11 @@ test "a range has many spellings" {
   expect items_of("sections 12-104{joint}{each("12-108", "108")}") == "12-104..12-108"
 }
 
+test "a later number may leave out its first part" {
+  expect items_of("§§ 12-104, -106, -110 to -115") == "12-104 12-106 12-110..12-115"
+  expect items_of("section 104, -5 degrees") == "104"
+}
+
 expect words_of("§§ 1 to 5, inclusive, and 9 apply") == ["§§ 1 to 5, inclusive, and 9"]
 expect items_of("moved from section 12-110 to section 12-104") == "12-110 12-104"
 

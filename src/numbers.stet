@@ -90,6 +90,12 @@ pub fn Number.last_part(self) -> Text {
   (part else whole).replace("~", "")
 }
 
+// Makes 12-108 from 12-104 and 108. Returns none if there's no dash.
+pub fn Number.with_last_part(self, part: Number) -> Number? {
+  (prefix, some(_)) = @key.cut_last('-') else return none
+  Number { key: "{prefix}-{part.key}" }
+}
+
 // Reads a number that carries its title, as 12-104 does for section 104 of title 12.
 pub fn Number.split_title(self) -> Section? {
   (title, number) = @key.cut('-')

@@ -27,6 +27,7 @@ test "only the numbers change, where that's enough" {
     ("§§ 12-101, 12-104(b), and 12-107", "§§ 12-101, 12-204(b), and 14-7"),
     ("secs. 12-104 to 12-105, inclusive", "secs. 12-204 to 12-205, inclusive"),
     ("§§ 12-104–105", "§§ 12-204–12-205"),
+    ("§§ 12-101, -104", "§§ 12-101, 12-204"),
     ("§ 12–104 et seq.", "§ 12–204 et seq."),
     ("section 104 of title 12", "section 204 of title 12"),
   ] {

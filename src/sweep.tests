@@ -40,6 +40,7 @@ test "a range is found though it names no renumbered section" {
     "§ 12-101 to 12-110",
     "12-101 THROUGH 12-110",
     "§ 12-101–110",
+    "§ 12-101 to -110",
     "§§ 101-110",
     "secs. 101 - 110",
   )
