@@ -10,7 +10,8 @@ const editing_verbs: List<Text> = [
   "strike", "strikes", "striking", "struck", "insert", "inserts", "inserting", "inserted",
   "substitute", "substitutes", "substituting", "substituted", "delete", "deletes", "deleting",
   "deleted", "replace", "replaces", "replacing", "replaced", "add", "adds", "adding", "added",
-  "omit", "omits", "omitting", "omitted", "stricken", "repealed",
+  "omit", "omits", "omitting", "omitted", "stricken", "repealed", "change", "changes", "changing",
+  "changed",
 ]
 
 // What may come between such a verb and its quotation, as in "inserting in lieu thereof the words".
@@ -21,6 +22,7 @@ const fillers: List<Text> = [
   "their", "therefor", "thereof", "thereto", "to", "word", "words",
 ]
 
+const provisions: List<Text> = ["section", "sec", "subsection", "paragraph", "clause"]
 const auxiliaries: List<Text> = ["is", "are", "shall", "be", "hereby", "there"]
 
 fn is_among(word: Str, words: [Text]) -> Bool { words.any(each_word => each_word == word) }
@@ -48,7 +50,10 @@ fn introduces_amendment(words: [Text]) -> Bool {
   }
 
   verb = words.find_last_where(word => not is_among(word, fillers)) else return false
-  is_among(words[verb], editing_verbs) or (words[verb] == "read" and words.get(verb - 1) == "to")
+  if words[verb] != "read" { return is_among(words[verb], editing_verbs) }
+
+  // "Section 5 shall read" amends it, but "the notice shall read" only prescribes a form.
+  words.get(verb - 1) == "to" or is_among(words[0], provisions)
 }
 
 // Whether the instruction follows the quotation, as in `"a" is struck` or `for "a" substitute "b"`.
@@ -60,7 +65,8 @@ fn is_before_instruction(text: Str, closing: Span) -> Bool {
 
 // A period ends a sentence if a capital, a label or a section sign follows, perhaps past a mark.
 fn next_sentence(text: Str, period: Int) -> Int? {
-  if text.get(period) != '.' { return none }
+  // An instruction goes on after "is amended as follows."
+  if text.get(period) != '.' or text[..period].ends_with("follows") { return none }
   end = after_any(text, period + 1, ["\"", "”", "''", "'", "’"]) else period + 1
   start = skip_space(text, end)
   is_start = is_capital_at(text, start) or after_any(text, start, ["(", "§"]) is not none

@@ -14,6 +14,9 @@ test "every quotation of an instruction is amending text" {
     `In subsection (c), strike out the words 'a' and put 'b'.`,
     `(2) by adding at the end the following new subsection (e): "a"; and (3) by deleting "b".`,
     `The words "a" are hereby struck, and "b" takes their place.`,
+    `In paragraph (2), "a" is changed to "b".`,
+    `Section 5 shall read as follows: "a" and "b".`,
+    `Section 5 is amended as follows. (1) In paragraph (2), "a" becomes "b".`,
     `For "a" substitute "b".`,
     "Section 5 is renumbered to read as follows:\n\"a\"\n\"b\"",
   )
