@@ -51,31 +51,61 @@ fn read_heading(line: Str) -> Heading? {
   if is_before_caption(line, end) { Heading { level, span: Span { start: 0, end } } } else { none }
 }
 
-// Whether a line breaks off in mid-sentence, so that a "§ 12-104." on the next is a citation.
-fn is_unfinished(line: Str, heading: Heading?) -> Bool {
-  last = line.words().last() else return false
-  if citations.read_marker(last, 0)?.span.end == last.size { return true }
+// How a line ends, which decides whether a "§ 12-104." on the next is a heading or a citation.
+type Ending = finished | without_period | mid_sentence
+
+const connectives: List<Text> = [
+  "and", "by", "from", "in", "of", "or", "see", "through", "to", "under", "violates", "with",
+]
+
+fn ending_of(line: Str, heading: Heading?) -> Ending {
+  last = line.words().last() else return :finished
+  if citations.read_marker(last, 0)?.span.end == last.size
+      or after_any(last, 0, connectives) == last.size {
+    return :mid_sentence
+  }
 
   // A caption needs no period, but a section's text may begin on its heading's line.
   if heading is some(found) and not line[found.span.end..].trim_prefix(".").contains(". ") {
-    return false
+    return :finished
   }
 
   is_initials = last.ends_with(".") and last.get(last.size - 3) == '.'  // as in U.S.C.
-  is_initials or last.get(last.size - 1) is some('a'..='z' | ',')
+  if is_initials or last.ends_with(",") { return :mid_sentence }
+  if last.get(last.size - 1) is some('a'..='z') { :without_period } else { :finished }
+}
+
+// A line that's filled with wrapped text has more words than this.
+const max_caption_words = 8
+
+fn heading_after(previous: Ending, line: Str) -> Heading? {
+  heading = try read_heading(line)
+  is_heading = match previous {
+    :finished => true
+    :without_period =>
+      1 <= line[heading.span.end..].trim_prefix(".").words().count() <= max_caption_words
+    :mid_sentence => false
+  }
+
+  if is_heading { heading } else { none }
 }
 
 // Returns the headings whose lines begin in this part of the text, in order.
 pub fn find_all(text: Str, within: Span) -> List<Heading> {
   var found = List<Heading>(), start = within.start
-  var is_mid_sentence = start > 0 and text.get(start - 1) != '\n'
+  var previous: Ending = if text.get(start - 1) is none | some('\n') {
+    :finished
+  } else {
+    :mid_sentence
+  }
+
   for line in within.of(text).split_inclusive('\n') {
-    heading = if is_mid_sentence { none } else { read_heading(line) }
+    heading = heading_after(previous, line)
     if heading is some(here) {
       found.push(Heading { ..here, span: Span { start, end: start + here.span.end } })
     }
 
-    is_mid_sentence = is_unfinished(line, heading)
+    previous = ending_of(line, heading)
     start += line.size
   }
 

@@ -29,3 +29,9 @@ test "a citation that begins a line is no heading" {
   expect levels(text).is_empty()
   expect levels("§ 1. Fees. Whoever violates\n§ 12-104. Then") == [:section(Number("1"))]
 }
+
+test "after a line with no period, only a short caption makes a heading" {
+  expect levels("A fee is due\n§ 2. Late fees") == [:section(Number("2"))]
+  wrapped = each("", " The court shall then decide whether the fee is to be paid at")
+  expect levels("A fee is due notwithstanding\n§ 2.{wrapped}").is_empty()
+}
