@@ -48,7 +48,17 @@ fn read_in(code: Code, text: Str, citation: Citation, title: Number) -> Reading 
 
   // The 105 of "sections 12-104 and 105" is in the same title as the number before it.
   var references = List<Reference>(), nearest_title = title
-  for item in items {
+  for index, item in items {
+    invariant references.size == index
+    invariant if not is_full {
+      nearest_title == title
+        and references.all(cited => cited.first.title == title and cited.last.title == title)
+    }
+
+    invariant if is_stated and items.size == 1 {
+      references.all(cited => cited.last.title == title)
+    }
+
     first = locate(is_full, nearest_title, item.first().number)
     last = locate(is_full, first.title, item.last().number)
     nearest_title = last.title
@@ -77,6 +87,22 @@ pub fn Reading.moves(self, code: Code) -> List<Move> {
 // `home` is the title that the citation stands in. If the citation doesn't say which title it
 // means, and may not mean that one, it's better to guess at a renumbered section than to miss one.
 pub fn resolve(code: Code, text: Str, home: Number, citation: Citation) -> Reading {
+  // Where each title numbers its own sections, a stated title is the only one that's cited.
+  claim if code.changes.numbering is :within_title {
+    every cited in result.references {
+      match citation.scope.title {
+        :this_title => cited.first.title == home and cited.last.title == home
+        :named(title, _) => cited.first.title == title and cited.last.title == title
+        :unstated | :unclear => true
+      }
+    }
+  }
+
+  // However sections are numbered, "section N of this title" is in no other title.
+  claim if citation.scope.title is :this_title and result.references is [only] {
+    only.last.title == home
+  }
+
   match citation.scope.title {
     :this_title => read_in(code, text, citation, home)
     :named(title, _) => read_in(code, text, citation, title)
