@@ -82,16 +82,29 @@ fn last_sentence(text: Str, span: Span) -> Int? {
   none
 }
 
+pub spec fn text_end(quotation: Quotation) -> Int {
+  quotation.closing?.end else quotation.opening.end
+}
+
 // Returns the quotations of amending instructions, in order, leaving out those inside another.
 pub fn find_all(text: Str) -> List<Quotation> {
+  claim every i in 0..result.size {
+    every j in i + 1..result.size { text_end(result[i]) <= result[j].opening.start }
+  }
+
   var found = List<Quotation>()
   var read_to = 0, is_instruction = false  // That says whether the sentence at read_to is one.
+  var next_period = 0  // the earliest place where that sentence's period could be
   for quotation in quotations.find_all(text) {
+    invariant every earlier in found { text_end(earlier) <= read_to }
+    invariant every i in 0..found.size {
+      every j in i + 1..found.size { text_end(found[i]) <= found[j].opening.start }
+    }
+
     if quotation.opening.start < read_to { continue }
 
-    // The byte before a closing mark may be the period that ends the sentence.
     var start = read_to
-    if last_sentence(text, Span { start: read_to - 1, end: quotation.opening.start })
+    if last_sentence(text, Span { start: next_period, end: quotation.opening.start })
         is some(later) {
       start = later
       is_instruction = false
@@ -101,9 +114,13 @@ pub fn find_all(text: Str) -> List<Quotation> {
       or introduces_amendment(words_of(text[start..quotation.opening.start]))
       or (quotation.closing is some(closing) and is_before_instruction(text, closing))
     read_to = quotation.opening.end
-    if is_instruction {
-      found.push(quotation)
-      read_to = quotation.closing?.start else read_to
+    next_period = read_to
+    if not is_instruction { continue }
+
+    found.push(quotation)
+    if quotation.closing is some(closing) {
+      read_to = closing.end
+      next_period = closing.start - 1  // The sentence may end just inside the mark.
     }
   }
 

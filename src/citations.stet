@@ -6,6 +6,10 @@ import ./scopes { Scope }
 // One section number in a citation. Its pinpoint is what follows it, such as (a)(1) or "et seq."
 pub data Mention { number: Number, span: Span, pinpoint: Span }
 
+spec fn lies_after(mention: Mention, at: Int, text: Str) -> Bool {
+  at <= mention.span.start <= mention.span.end <= mention.pinpoint.end <= text.size
+}
+
 pub type Item = single(Mention) | range(Mention, Mention)
 
 pub fn Item.first(self) -> Mention {
@@ -69,6 +73,8 @@ pub fn read_marker(text: Str, at: Int) -> Marker? {
 // Reads a label such as (a) or (12), or a remark such as (relating to fees). A remark with a digit
 // in it is left alone, since it may hold a citation of its own.
 fn after_parentheses(text: Str, at: Int) -> Int? {
+  claim if result is some(end) { at <= end <= text.size }
+
   start = try after(text, at, "(")
   if after(text, word_end(text, start), ")") is some(end) { return end }
   var end = start
@@ -96,6 +102,8 @@ fn after_named_subdivision(text: Str, at: Int) -> Int? {
 }
 
 fn pinpoint_end(text: Str, at: Int) -> Int {
+  claim at <= result <= max(at, text.size)
+
   var end = at
   loop {
     if after_parentheses(text, after(text, end, " ") else end) is some(next) {
@@ -120,6 +128,8 @@ fn mention_of(text: Str, start: Int, end: Int) -> Mention {
 }
 
 fn read_mention(text: Str, at: Int) -> Mention? {
+  claim if result is some(found) { lies_after(found, at, text) }
+
   end = try after_number(text, at)
   is_quantity = text[at..end].bytes.all(byte => byte.is_digit())
     and after_any(text, skip_space(text, end), units) is not none
@@ -129,6 +139,8 @@ fn read_mention(text: Str, at: Int) -> Mention? {
 // Returns none unless the second number is the higher, since "moved from section 9 to section 4"
 // is no range. The 108 of "12-104 through 108" is short for 12-108.
 fn range_of(first: Mention, last: Mention) -> Item? {
+  claim if result is some(item) { item.last().pinpoint == last.pinpoint }
+
   is_short =
     not last.number.has_dash() and last.number.last_part().size >= first.number.last_part().size
   number = if is_short {
@@ -141,6 +153,10 @@ fn range_of(first: Mention, last: Mention) -> Item? {
 }
 
 fn split_at_dash(text: Str, whole: Mention, dash: Span) -> Item? {
+  claim if result is some(item) {
+    whole.span.end <= item.last().pinpoint.end <= max(whole.span.end, text.size)
+  }
+
   if not is_digit_at(text, dash.end) { return none }
   range_of(
     mention_of(text, whole.span.start, dash.start),
@@ -181,6 +197,8 @@ pub fn later_number_start(text: Str, at: Int) -> Int? {
 }
 
 fn read_later_mention(text: Str, at: Int, previous: Mention) -> Mention? {
+  claim if result is some(found) { lies_after(found, at, text) }
+
   start = try later_number_start(text, at)
 
   // The -105 of "§§ 12-104, -105" is short for 12-105.
@@ -214,6 +232,10 @@ fn read_range(text: Str, first: Mention, is_plural: Bool) -> Item? {
 }
 
 fn read_item(text: Str, first: Mention, is_plural: Bool) -> Item {
+  claim if lies_after(first, first.span.start, text) {
+    first.span.start <= result.last().pinpoint.end <= text.size
+  }
+
   split_at_en_dash(text, first) else read_range(text, first, is_plural) else :single(first)
 }
 
@@ -224,10 +246,14 @@ fn item_end(text: Str, item: Item) -> Int {
 
 // Reads the numbers that begin here, and what joins them.
 fn read_list(text: Str, start: Int, marker: Marker?) -> Citation? {
+  claim if result is some(found) { start <= found.list.end <= text.size }
+
   is_plural = marker?.is_plural == true
   var items = List<Item>(), is_choice = false, end = start
   var mention = try read_mention(text, start)
   loop {
+    invariant lies_after(mention, start, text)
+
     item = read_item(text, mention, is_plural)
     end = item_end(text, item)
     items.push(item)
@@ -258,6 +284,8 @@ fn read_bare_list(text: Str, at: Int) -> Citation? {
 
 // Reads "12 U.S.C. § 104" or "12 U.S.C. 104".
 fn read_after_code(text: Str, at: Int) -> Citation? {
+  claim if result is some(found) { at == found.span.start <= found.span.end <= text.size }
+
   (scope, next) = try scopes.read_code_prefix(text, at)
   citation = try (read_marked_list(text, next) else read_list(text, next, none))
   Citation { ..citation, span: Span { start: at, end: citation.list.end }, scope }
@@ -266,6 +294,8 @@ fn read_after_code(text: Str, at: Int) -> Citation? {
 // Reads "Title 12, section 104". In "under title 5, section 104 of this title applies", the first
 // title is no part of the citation.
 fn read_after_title(text: Str, at: Int) -> Citation? {
+  claim if result is some(found) { at == found.span.start <= found.span.end <= text.size }
+
   (scope, next) = try scopes.read_title_prefix(text, at)
   citation = try read_marked_list(text, next)
   (suffix, _) = scopes.read_suffix(text, citation.list.end)
@@ -278,6 +308,8 @@ fn read_after_title(text: Str, at: Int) -> Citation? {
 }
 
 fn read_citation(text: Str, at: Int) -> Citation? {
+  claim if result is some(found) { at == found.span.start <= found.span.end <= text.size }
+
   // This only saves time. 0xc2 is the first byte of §.
   if text.get(at) is not some('0'..='9' | 's' | 'S' | 't' | 'T' | 0xc2) { return none }
   if (read_after_code(text, at) else read_after_title(text, at)) is some(whole) { return whole }
@@ -288,9 +320,26 @@ fn read_citation(text: Str, at: Int) -> Citation? {
 
 // Returns the citations that lie wholly within this part of the text, in order.
 pub fn find_all(whole_text: Str, within: Span) -> List<Citation> {
+  claim every found in result {
+    within.start <= found.span.start <= found.span.end <= within.end
+  }
+
+  claim every i in 0..result.size {
+    every j in i + 1..result.size { result[i].span.end <= result[j].span.start }
+  }
+
   text = whole_text[..within.end]
   var found = List<Citation>(), at = within.start
   while at < text.size {
+    invariant within.start <= at
+    invariant every earlier in found {
+      within.start <= earlier.span.start <= earlier.span.end <= min(at, within.end)
+    }
+
+    invariant every i in 0..found.size {
+      every j in i + 1..found.size { found[i].span.end <= found[j].span.start }
+    }
+
     if read_citation(text, at) is some(citation) {
       at = citation.span.end
       found.push(citation)

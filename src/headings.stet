@@ -45,6 +45,8 @@ fn read_label(line: Str, at: Int) -> (Level, Int)? {
 
 // The span is within the line.
 fn read_heading(line: Str) -> Heading? {
+  claim if result is some(heading) { 0 <= heading.span.end <= line.size }
+
   var start = skip_space(line, after(line, 0, "\u{feff}") else 0)
   while line.get(start) == '#' { start += 1 }
   (level, end) = try read_label(line, skip_space(line, start))
@@ -92,6 +94,14 @@ fn heading_after(previous: Ending, line: Str) -> Heading? {
 
 // Returns the headings whose lines begin in this part of the text, in order.
 pub fn find_all(text: Str, within: Span) -> List<Heading> {
+  claim every heading in result {
+    within.start <= heading.span.start <= heading.span.end <= within.end
+  }
+
+  claim every i in 0..result.size {
+    every j in i + 1..result.size { result[i].span.end <= result[j].span.start }
+  }
+
   var found = List<Heading>(), start = within.start
   var previous: Ending = if text.get(start - 1) is none | some('\n') {
     :finished
@@ -99,14 +109,24 @@ pub fn find_all(text: Str, within: Span) -> List<Heading> {
     :mid_sentence
   }
 
-  for line in within.of(text).split_inclusive('\n') {
+  while start < within.end {
+    invariant within.start <= start
+    invariant every earlier in found {
+      within.start <= earlier.span.start <= earlier.span.end <= min(start, within.end)
+    }
+
+    invariant every i in 0..found.size {
+      every j in i + 1..found.size { found[i].span.end <= found[j].span.start }
+    }
+
+    (line, _) = text[start..within.end].cut('\n')
     heading = heading_after(previous, line)
     if heading is some(here) {
       found.push(Heading { ..here, span: Span { start, end: start + here.span.end } })
     }
 
     previous = ending_of(line, heading)
-    start += line.size
+    start += line.size + 1
   }
 
   found

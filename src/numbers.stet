@@ -36,6 +36,8 @@ fn next_part(text: [u8], at: Int) -> Int? {
 
 // Returns the end of the whole number, or other word, that begins here.
 pub fn token_end(text: [u8], at: Int) -> Int {
+  claim at <= result <= max(at, text.size)
+
   // No letter or digit is left over, and nor is a further part such as the .1 of 12-104.1.
   claim text.get(result) is not some('0'..='9' | 'a'..='z' | 'A'..='Z')
   claim if text.get(result) is some('-' | '.' | ':') { text.get(result + 1) is not some('0'..='9') }

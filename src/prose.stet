@@ -5,6 +5,14 @@ pub data Span { start: Int, end: Int }
 
 pub fn Span.of(self, text: Str) -> Str { text[@start..@end] }
 
+pub spec fn are_in_order(spans: [Span]) -> Bool {
+  (every span in spans { span.start <= span.end }) and every i in 0..spans.size {
+    every j in i + 1..spans.size { spans[i].end <= spans[j].start }
+  }
+}
+
+pub spec fn are_apart(a: Span, b: Span) -> Bool { a.end <= b.start or b.end <= a.start }
+
 // Statutes are often typeset with no-break and thin spaces, above all after a section sign.
 const wide_spaces: List<Text> = ["\u{a0}", "\u{2002}", "\u{2003}", "\u{2009}", "\u{202f}"]
 
@@ -19,6 +27,8 @@ pub fn is_word_at(text: [u8], at: Int) -> Bool { is_digit_at(text, at) or is_let
 
 // Returns the end of the run of letters and digits that begins here.
 pub fn word_end(text: [u8], at: Int) -> Int {
+  claim at <= result <= max(at, text.size)
+
   var end = at
   while is_word_at(text, end) { end += 1 }
   end
@@ -33,6 +43,8 @@ pub fn after(text: [u8], at: Int, phrase: [u8]) -> Int? {
 
 // Takes the first of the phrases that matches.
 pub fn after_any(text: [u8], at: Int, phrases: [Text]) -> Int? {
+  claim if result is some(end) { at <= end <= text.size }
+
   for phrase in phrases {
     if after(text, at, phrase) is some(end) { return end }
   }
@@ -41,6 +53,8 @@ pub fn after_any(text: [u8], at: Int, phrases: [Text]) -> Int? {
 }
 
 pub fn skip_space(text: [u8], at: Int) -> Int {
+  claim at <= result <= max(at, text.size)
+
   var end = at
   while text.get(end) is some(byte) {
     if byte.is_space() {

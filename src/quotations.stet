@@ -92,6 +92,10 @@ fn may_continue(text: Str, mark: Mark, next: Mark) -> Bool {
 
 // Quotations nest, so one may lie inside another.
 pub data Quotation { opening: Span, closing: Span? }
+  where opening.start
+    <= opening.end
+    <= (closing?.start else opening.end)
+    <= (closing?.end else opening.end)
 
 // This goes backward, so that a mark that's never closed doesn't cost a search to the end.
 fn pair_marks(text: Str, marks: [Mark], edit quotations: List<Quotation>) {

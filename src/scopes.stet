@@ -26,6 +26,8 @@ pub fn read_title(text: Str, at: Int) -> Span? {
 
 // Reads "chapter 3", "part B" or "subchapter II".
 pub fn after_division(text: Str, at: Int) -> Int? {
+  claim if result is some(end) { at <= end <= text.size }
+
   label = skip_space(text, try after_any(text, at, divisions))
   if is_capital_at(text, label) and not is_letter_at(text, label + 1) { return label + 1 }
   after_title_number(text, label)
@@ -35,6 +37,8 @@ fn named(text: Str, number: Span) -> TitleWords { :named(Number.of_title(number.
 
 // Reads "U.S.C.", "Del." or "USC". An ordinary word isn't taken for one, even in capitals.
 fn after_abbreviation(text: Str, at: Int) -> Int? {
+  claim if result is some(end) { at <= end }
+
   if not is_capital_at(text, at) or after_any(text, at, ["sec", "secs", "section"]) is not none {
     return none
   }
@@ -51,6 +55,8 @@ fn after_abbreviation(text: Str, at: Int) -> Int? {
 
 // Reads the "12 U.S.C." or "6 Del. C." before a section's number, and returns where that goes on.
 pub fn read_code_prefix(text: Str, at: Int) -> (Scope, Int)? {
+  claim if result is some((_, next)) { at <= next }
+
   number = Span { start: at, end: try numbers.after_number(text, at) }
   var end = try after_abbreviation(text, skip_space(text, number.end))
   while after_abbreviation(text, skip_space(text, end)) is some(next) { end = next }
@@ -59,6 +65,8 @@ pub fn read_code_prefix(text: Str, at: Int) -> (Scope, Int)? {
 
 // Reads the "Title 12," or "title 12, chapter 3," before a marker, and returns where that goes on.
 pub fn read_title_prefix(text: Str, at: Int) -> (Scope, Int)? {
+  claim if result is some((_, next)) { at <= next }
+
   number = try read_title(text, at)
   var scope = Scope { title: named(text, number) }, next = skip_comma(text, number.end)
   while after_division(text, next) is some(end) {
@@ -83,6 +91,8 @@ fn is_before_law(text: Str, at: Int) -> Bool {
 
 // Reads one link of a chain such as "of chapter 3 of this title", and notes what it says.
 fn Scope.read_link(edit self, text: Str, at: Int) -> Int? {
+  claim if result is some(end) { at <= end <= text.size }
+
   start = skip_space(text, try after(text, skip_comma(text, at), "of"))
   if read_title(text, start) is some(number) {
     @title = named(text, number)
@@ -119,6 +129,8 @@ fn Scope.read_link(edit self, text: Str, at: Int) -> Int? {
 // Reads what follows a citation's numbers, and returns where that ends. The name of a law is noted,
 // but isn't read, since there's no telling where it ends.
 pub fn read_suffix(text: Str, at: Int) -> (Scope, Int) {
+  claim at <= result.1 <= max(at, text.size)
+
   var scope = Scope {}, end = at
   while scope.title is :unstated and scope.read_link(text, end) is some(next) { end = next }
   scope.names_law = is_before_law(text, end)

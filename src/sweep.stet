@@ -44,6 +44,8 @@ fn checks_for(
 
 // Returns none if it cites no renumbered section.
 fn examine(code: Code, title: Title, section: Number?, citation: Citation) -> Finding? {
+  claim if result is some(finding) { finding.span == citation.span }
+
   reading = references.resolve(code, title.text, title.number, citation)
   moves = reading.moves(code)
   if moves.is_empty() { return none }
@@ -64,10 +66,52 @@ fn examine(code: Code, title: Title, section: Number?, citation: Citation) -> Fi
 
 // Returns the findings in the order of the text.
 pub fn sweep(code: Code, clues: Clues, title: Title) -> List<Finding> {
+  // Nothing in amending text is listed, and no words are listed twice.
+  claim every finding in result {
+    every span in title.quoted { prose.are_apart(finding.span, span) }
+  }
+
+  claim every i in 0..result.size {
+    every j in i + 1..result.size { result[i].span.end <= result[j].span.start }
+  }
+
   var findings = List<Finding>()
-  for passage in title.passages {
+  for index, passage in title.passages {
+    invariant every finding in findings {
+      every span in title.quoted { prose.are_apart(finding.span, span) }
+    }
+
+    invariant every i in 0..findings.size {
+      every j in i + 1..findings.size { findings[i].span.end <= findings[j].span.start }
+    }
+
+    invariant every finding in findings {
+      every later in index..title.passages.size {
+        finding.span.end <= title.passages[later].span.start
+      }
+    }
+
     if not clues.are_in(passage.span.of(title.text)) { continue }
-    for citation in citations.find_all(title.text, passage.span) {
+    found = citations.find_all(title.text, passage.span)
+    for at, citation in found {
+      invariant every finding in findings {
+        every span in title.quoted { prose.are_apart(finding.span, span) }
+      }
+
+      invariant every i in 0..findings.size {
+        every j in i + 1..findings.size { findings[i].span.end <= findings[j].span.start }
+      }
+
+      invariant every finding in findings {
+        every later in index + 1..title.passages.size {
+          finding.span.end <= title.passages[later].span.start
+        }
+      }
+
+      invariant every finding in findings {
+        every later in at..found.size { finding.span.end <= found[later].span.start }
+      }
+
       if examine(code, title, passage.section, citation) is some(finding) { findings.push(finding) }
     }
   }

@@ -24,22 +24,30 @@ pub type Title {
   pub readonly passages: List<Passage>,
   pub readonly warnings: List<Warning>,
 }
-
-// Returns what lies between the spans, which are in order.
-fn gaps(spans: [Span], size: Int) -> List<Span> {
-  var found = List<Span>(), start = 0
-  for span in spans {
-    found.push(Span { start, end: span.start })
-    start = span.end
+  // No amending text is searched, and nothing is searched twice.
+  claim every passage in @passages {
+    every span in @quoted { prose.are_apart(passage.span, span) }
+  }
+  claim every i in 0..@passages.size {
+    every j in i + 1..@passages.size { @passages[i].span.end <= @passages[j].span.start }
   }
 
-  found.push(Span { start, end: size })
-  found
+// Returns what lies between the span with this index and the one before it.
+fn gap_before(spans: [Span], index: Int, size: Int) -> Span {
+  Span { start: spans.get(index - 1)?.end else 0, end: spans.get(index)?.start else size }
 }
 
 fn find_quoted(text: Str, edit warnings: List<Warning>) -> List<Span> {
+  claim prose.are_in_order(result)
+
   var quoted = List<Span>()
-  for quotation in amendments.find_all(text) {
+  amending = amendments.find_all(text)
+  for index, quotation in amending {
+    invariant prose.are_in_order(quoted)
+    invariant every span in quoted {
+      every later in index..amending.size { span.end <= amending[later].opening.start }
+    }
+
     at = quotation.opening.start
     closing = quotation.closing else {
       warnings.push(Warning { at, doubt: :unclosed_quotation })
@@ -70,9 +78,37 @@ pub fn read(take text: Text, file_name: Str) -> Title? {
   var warnings = List<Warning>(), passages = List<Passage>()
   var number: Number? = none, section: Number? = none, is_past_top = false
   quoted = find_quoted(text, edit warnings)
-  for gap in gaps(quoted, text.size) {
+  for index in 0..quoted.size + 1 {
+    invariant every passage in passages {
+      every span in quoted { prose.are_apart(passage.span, span) }
+    }
+
+    invariant every i in 0..passages.size {
+      every j in i + 1..passages.size { passages[i].span.end <= passages[j].span.start }
+    }
+
+    invariant index > 0 or passages.is_empty()
+    invariant index > quoted.size or every passage in passages {
+      passage.span.end <= gap_before(quoted, index, text.size).start
+    }
+
+    gap = gap_before(quoted, index, text.size)
+    found = headings.find_all(text, gap)
     var start = gap.start
-    for heading in headings.find_all(text, gap) {
+    for at, heading in found {
+      invariant every passage in passages {
+        every span in quoted { prose.are_apart(passage.span, span) }
+      }
+
+      invariant every i in 0..passages.size {
+        every j in i + 1..passages.size { passages[i].span.end <= passages[j].span.start }
+      }
+
+      invariant gap.start <= start
+      invariant every passage in passages { passage.span.end <= start }
+      invariant every later in at..found.size { start <= found[later].span.start }
+      invariant start <= max(gap.start, gap.end)
+
       passages.push(Passage { section, span: Span { start, end: heading.span.start } })
       start = heading.span.end
       match heading.level {
