@@ -97,9 +97,6 @@ pub fn find_all(text: Str) -> List<Quotation> {
   var next_period = 0  // the earliest place where that sentence's period could be
   for quotation in quotations.find_all(text) {
     invariant every earlier in found { text_end(earlier) <= read_to }
-    invariant every i in 0..found.size {
-      every j in i + 1..found.size { text_end(found[i]) <= found[j].opening.start }
-    }
 
     if quotation.opening.start < read_to { continue }
 

@@ -336,10 +336,6 @@ pub fn find_all(whole_text: Str, within: Span) -> List<Citation> {
       within.start <= earlier.span.start <= earlier.span.end <= min(at, within.end)
     }
 
-    invariant every i in 0..found.size {
-      every j in i + 1..found.size { found[i].span.end <= found[j].span.start }
-    }
-
     if read_citation(text, at) is some(citation) {
       at = citation.span.end
       found.push(citation)

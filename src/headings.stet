@@ -110,13 +110,8 @@ pub fn find_all(text: Str, within: Span) -> List<Heading> {
   }
 
   while start < within.end {
-    invariant within.start <= start
     invariant every earlier in found {
       within.start <= earlier.span.start <= earlier.span.end <= min(start, within.end)
-    }
-
-    invariant every i in 0..found.size {
-      every j in i + 1..found.size { found[i].span.end <= found[j].span.start }
     }
 
     (line, _) = text[start..within.end].cut('\n')

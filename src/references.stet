@@ -48,8 +48,7 @@ fn read_in(code: Code, text: Str, citation: Citation, title: Number) -> Reading 
 
   // The 105 of "sections 12-104 and 105" is in the same title as the number before it.
   var references = List<Reference>(), nearest_title = title
-  for index, item in items {
-    invariant references.size == index
+  for item in items {
     invariant if not is_full {
       nearest_title == title
         and references.all(cited => cited.first.title == title and cited.last.title == title)

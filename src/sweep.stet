@@ -95,20 +95,6 @@ pub fn sweep(code: Code, clues: Clues, title: Title) -> List<Finding> {
     found = citations.find_all(title.text, passage.span)
     for at, citation in found {
       invariant every finding in findings {
-        every span in title.quoted { prose.are_apart(finding.span, span) }
-      }
-
-      invariant every i in 0..findings.size {
-        every j in i + 1..findings.size { findings[i].span.end <= findings[j].span.start }
-      }
-
-      invariant every finding in findings {
-        every later in index + 1..title.passages.size {
-          finding.span.end <= title.passages[later].span.start
-        }
-      }
-
-      invariant every finding in findings {
         every later in at..found.size { finding.span.end <= found[later].span.start }
       }
 

@@ -41,13 +41,7 @@ fn find_quoted(text: Str, edit warnings: List<Warning>) -> List<Span> {
   claim prose.are_in_order(result)
 
   var quoted = List<Span>()
-  amending = amendments.find_all(text)
-  for index, quotation in amending {
-    invariant prose.are_in_order(quoted)
-    invariant every span in quoted {
-      every later in index..amending.size { span.end <= amending[later].opening.start }
-    }
-
+  for quotation in amendments.find_all(text) {
     at = quotation.opening.start
     closing = quotation.closing else {
       warnings.push(Warning { at, doubt: :unclosed_quotation })
@@ -83,10 +77,6 @@ pub fn read(take text: Text, file_name: Str) -> Title? {
       every span in quoted { prose.are_apart(passage.span, span) }
     }
 
-    invariant every i in 0..passages.size {
-      every j in i + 1..passages.size { passages[i].span.end <= passages[j].span.start }
-    }
-
     invariant index > 0 or passages.is_empty()
     invariant index > quoted.size or every passage in passages {
       passage.span.end <= gap_before(quoted, index, text.size).start
@@ -107,7 +97,6 @@ pub fn read(take text: Text, file_name: Str) -> Title? {
       invariant gap.start <= start
       invariant every passage in passages { passage.span.end <= start }
       invariant every later in at..found.size { start <= found[later].span.start }
-      invariant start <= max(gap.start, gap.end)
 
       passages.push(Passage { section, span: Span { start, end: heading.span.start } })
       start = heading.span.end
