@@ -36,6 +36,15 @@ test "the example, with its files in either order" with scenarios {
   })
 }
 
+test "a sweep leaves the files as they were" with scenarios {
+  with_tool(() => {
+    expect run_command("moves.csv 12.txt 30.txt").exit_code == 0
+    for (name, bytes) in [("moves.csv", moves), ("12.txt", navigation), ("30.txt", fisheries)] {
+      expect read_file(name) == bytes.utf8()
+    }
+  })
+}
+
 test "a section's citations are listed together" with scenarios {
   with_tool(() => {
     write_file("5.txt", "See 12 USC 12-105.\n§ 1. See 12 USC 12-104; 12 USC 12-105.")

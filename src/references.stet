@@ -55,7 +55,10 @@ fn read_in(code: Code, text: Str, citation: Citation, title: Number) -> Reading 
     }
 
     invariant if is_stated and items.size == 1 {
-      references.all(cited => cited.last.title == title)
+      references.all(
+        cited => cited.last.title == title
+          and (cited.item is :range(_, _) or cited.first.title == title)
+      )
     }
 
     first = locate(is_full, nearest_title, item.first().number)
@@ -99,7 +102,7 @@ pub fn resolve(code: Code, text: Str, home: Number, citation: Citation) -> Readi
 
   // However sections are numbered, "section N of this title" is in no other title.
   claim if citation.scope.title is :this_title and result.references is [only] {
-    only.last.title == home
+    only.last.title == home and (only.item is :range(_, _) or only.first.title == home)
   }
 
   match citation.scope.title {
