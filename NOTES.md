@@ -7,6 +7,9 @@
   a citation in any other quotation, such as a defined term, is reported.
 - **What replaces a range when only some of its sections move?** A list that cites the same
   sections as before, at their new numbers.
+- **Should a section that moves to another title have its own citations conformed?** Its "section 9
+  of this title" goes wrong if section 9 stays behind. The spec asks only for citations of moved
+  sections, so that one isn't listed. Nor is a range that a section only moves into.
 - **Are offsets in bytes or in characters?** In bytes from the start of the file, counted from 0,
   with the end excluded.
 
@@ -18,3 +21,41 @@
 5. A range is listed once, with every renumbered section that it covers and no other.
 6. The replacement cites the same sections as the words at its offsets did, at their new numbers.
 7. The drafter's files are never changed.
+
+## Other rules
+The table
+- All rows apply at once, so sections can swap numbers. A row that changes nothing is ignored.
+- Two new numbers for one section are refused. Two sections with one new number get a warning.
+- Commas, semicolons or tabs may separate the columns, and any other column is refused.
+
+Numbers
+- A number begins with a digit. 12-104a, 12-104A, 12-104.1 and 12-104-1 are all other sections than
+  12-104, and than each other. A hyphen and an en dash within a number are the same.
+- Each run of digits sorts by its value, so 104.2 comes before 104.10. One that begins with 0 sorts
+  as a fraction, so 775.082 comes before 775.09.
+- With no `title` column, "section 104 of title 12" cites 12-104, and its replacement is as short.
+
+Citations
+- A list is one citation, even if it repeats "section", and a title after it applies to all of it.
+- A citation with no title means the title that it stands in, unless its number carries one. If that
+  title has no such section, and another has a renumbered one, it's listed with a check.
+- A citation that may be of another law, or says "of such title", is listed with a check if its
+  number is renumbered. So is a number with no "section" or §, which needs a dash to count at all.
+- A number before a unit, as in "30 days", isn't a section. Nor is the 3 of "subsection 3".
+- "Et seq." cites only the section that it names. A range that runs downward cites only its ends.
+- "§§ 101-110" is a range if there's a section 101 and no section 101-110.
+- A section's heading isn't a citation, and neither is a line of contents that looks like one.
+- Text above the first section of a title or a chapter is listed as outside any section.
+
+Amending text
+- A sentence is an amending instruction if it says "is amended" or the like, or if a verb such as
+  strike, insert or substitute stands next to a quotation. Its quotations from there on are hidden.
+- Marks may be double or single, and straight or curly. They nest, and may reopen at each paragraph.
+- A quotation that's never closed hides nothing, and gets a warning. One that runs over a section
+  heading hides it, and gets a warning too.
+
+Replacements
+- The title in a citation changes if the section leaves it. "This title" is judged from where the
+  citing section itself ends up.
+- "This chapter" is kept, with a check unless the citing section is renumbered too.
+- A range is reworded from the sections that have headings, so supply every title that it touches.

@@ -1,3 +1,75 @@
 # citesweep
 
-Finds every citation of a renumbered section in a code of laws. SPEC.md describes it.
+When sections of a code of laws are renumbered, citesweep lists every citation of them across the
+whole code, with its offsets and the text to put in its place. It changes no file.
+
+    stet release -o out/citesweep
+    out/citesweep example/moves.csv example/title-*.txt
+
+```
+Title 12, section 12-101 (example/title-12.txt)
+  line 4, bytes 72-103
+    citation:    section 12-104(a) of this title
+    replacement: section 12-204(a) of this title
+    renumbered:  12-104 -> 12-204
+
+Title 30, section 12-107 (example/title-30.txt)
+  line 7, bytes 147-189
+    citation:    sections 12-101 through 12-110 of title 12
+    replacement: sections 12-101 through 12-110 and 12-204 through 12-205 of title 12
+    renumbered:  12-104 -> 12-204
+    renumbered:  12-105 -> 12-205
+    check:       its sections no longer fit its list or range, so it was reworded
+
+2 citations found, 1 to check.
+```
+
+Offsets are bytes from the start of the file, counted from 0, with the end excluded. A `check:` line
+means that you should read the citation before using its replacement. `--json` prints the same list
+for a program, with each citation's exact text. Warnings go to standard error.
+
+It exits with 0 after a sweep, 1 for a mistake in the table or the titles, 2 for a wrong command
+line or a file that can't be read, and 3 if output was lost.
+
+## The table
+A CSV file, whose first row is one of these:
+
+| Columns | For a code in which |
+|-|-|
+| `old,new` | a number begins with its title: 12-104 is section 104 of title 12 |
+| `title,old,new` | each title numbers its own sections, so several may have a 12-104 |
+| `title,old,new_title,new` | the same, and sections move between titles |
+
+## The titles
+One UTF-8 text file for each title. Its number comes from a heading such as `TITLE 12` above its
+first section, or else from a name such as title-12.txt. A section begins at a line such as
+`§ 12-104. Fees`, `Sec. 12-104.`, `Section 12-104 Fees` or `12-104.`
+
+| Citations | Such as |
+|-|-|
+| One section | `section 12-104`, `Sec. 12-104(a)(1)`, `§ 12-104 et seq.`, or just `12-104` |
+| Lists | `sections 12-104, 12-105, and 12-109`, `§§ 12-104, -105` |
+| Ranges | `sections 12-101 through 12-110`, `§§ 101 to 110, inclusive`, `§§ 12-101–110` |
+| With a title after | `of this title`, `of this chapter`, `of title 12`, `of chapter 3 of title 12` |
+| With a title before | `Title 12, section 104`, `12 U.S.C. § 104`, `6 Del. C. § 104` |
+
+NOTES.md says how doubtful cases are read.
+
+## What's proved, and what's tested
+Proved, for every input:
+- No listed citation overlaps a quotation that was found to be amending text, and no two listed
+  citations overlap. Finding those quotations is only tested.
+- The reader of numbers never stops inside one, as at the 12-104 of 12-1041 or 12-104.1. That it's
+  started at a number's beginning, and that all it read is looked up, is only tested.
+- With a `title` column, a citation that was read as "of this title", "of this chapter" or "of title
+  N" is resolved to sections of that title alone. Without one, that's proved for "this title" and
+  "this chapter" with a single section. Reading those words is only tested.
+- Given a range's ends, the table yields every renumbered section between them, and no other.
+
+The program is limited, when it's built and as it runs, to reading the files on its command line.
+
+Only tested: that every citation and heading is recognized, the order of section numbers, the
+offsets, the replacements, and the printed list. Generated codes are checked against the plan they
+were written from, including that each replacement cites the same sections as before. A script
+sweeps a code of 50 titles and about 50 MB. A code of 125 MB takes about 2 seconds and 160 MB of
+memory.
