@@ -1,17 +1,7 @@
 # Notes
 
 ## Open questions about the spec
-- **Is the 12 in 12-104 a title or a chapter?** Codes do it both ways, so the table says which. With
-  no `title` column it's the title. With one, each title numbers its sections by itself.
-- **Which quotations are amending text?** The spec hides only those "in an amending instruction", so
-  a citation in any other quotation, such as a defined term, is reported.
-- **What replaces a range when only some of its sections move?** A list that cites the same
-  sections as before, at their new numbers.
-- **Should a section that moves to another title have its own citations conformed?** Its "section 9
-  of this title" goes wrong if section 9 stays behind. The spec asks only for citations of moved
-  sections, so that one isn't listed. Nor is a range that a section only moves into.
-- **Are offsets in bytes or in characters?** In bytes from the start of the file, counted from 0,
-  with the end excluded.
+None.
 
 ## What must always hold
 1. Every citation of a renumbered section is listed, once, under the section that contains it.
@@ -24,6 +14,8 @@
 
 ## Other rules
 The table
+- With no `title` column, the 12 of 12-104 is the title. With one, each title numbers its sections
+  by itself.
 - All rows apply at once, so sections can swap numbers. A row that changes nothing is ignored.
 - Two new numbers for one section are refused. Two sections with one new number get a warning.
 - Commas, semicolons or tabs may separate the columns, and any other column is refused.
@@ -45,11 +37,15 @@ Citations
 - "Et seq." cites only the section that it names. A range that runs downward cites only its ends.
 - "§§ 101-110" is a range if there's a section 101 and no section 101-110.
 - A section's heading isn't a citation, and neither is a line of contents that looks like one.
+- Only citations of moved sections are listed. So a section that moves to another title keeps its
+  "section 9 of this title" though section 9 stays behind. Nor is a range listed that a section only
+  moves into.
 - Text above the first section of a title or a chapter is listed as outside any section.
 
 Amending text
 - A sentence is an amending instruction if it says "is amended" or the like, or if a verb such as
   strike, insert or substitute stands next to a quotation. Its quotations from there on are hidden.
+- A citation in any other quotation, such as a defined term, is listed.
 - Marks may be double or single, and straight or curly. They nest, and may reopen at each paragraph.
 - A quotation that's never closed hides nothing, and gets a warning. One that runs over a section
   heading hides it, and gets a warning too.
@@ -58,4 +54,5 @@ Replacements
 - The title in a citation changes if the section leaves it. "This title" is judged from where the
   citing section itself ends up.
 - "This chapter" is kept, with a check unless the citing section is renumbered too.
-- A range is reworded from the sections that have headings, so supply every title that it touches.
+- If only some of a range's sections move, it becomes a list that cites the same sections as before.
+  That's worked out from the sections that have headings, so supply every title that it touches.
