@@ -11,6 +11,7 @@ None.
 5. A range is listed once, with every renumbered section that it covers and no other.
 6. The replacement cites the same sections as the words at its offsets did, at their new numbers.
 7. The drafter's files are never changed.
+8. Wrapping a sentence after a lowercase word never loses a citation. README.md gives the limits.
 
 ## Other rules
 The table

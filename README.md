@@ -45,6 +45,18 @@ One UTF-8 text file for each title. Its number comes from a heading such as `TIT
 first section, or else from a name such as title-12.txt. A section begins at a line such as
 `§ 12-104. Fees`, `Sec. 12-104.`, `Section 12-104 Fees` or `12-104.`
 
+A line that looks like that may be a citation that was wrapped. It's read as one, and not as a
+heading, in these cases too:
+- Inside a section, the text on the line above ends in a lowercase letter or a colon. So a real
+  heading is missed below such a line, unless a blank line comes between. A caption isn't text. It's
+  the first sentence on a heading's own line, or up to six words below a bare `Article 2`.
+- With an `old,new` table, its number begins with another title that's among the files or in the
+  table, as 12-104 does in title 30. If title 30 really has a 12-104, use a `title` column.
+
+A citation such as `Section 104.` at the start of a line can still be taken for a heading, and
+missed: after a period or a blank line, outside any section, or after the first line of a section
+that has neither a caption nor a label such as (a).
+
 | Citations | Such as |
 |-|-|
 | One section | `section 12-104`, `Sec. 12-104(a)(1)`, `§ 12-104 et seq.`, or just `12-104` |

@@ -191,7 +191,7 @@ pub fn Mention.as_range(self, text: Str) -> Item? {
 // Returns where the next number of a list or a range begins. It may have a marker of its own.
 pub fn later_number_start(text: Str, at: Int) -> Int? {
   var start = skip_space(text, at)
-  start = skip_space(text, after(text, start, "and including") else start)
+  start = skip_space(text, prose.after_words(text, start, "and including") else start)
   start = skip_space(text, read_marker(text, start)?.span.end else start)
   if is_digit_at(text, after(text, start, "-") else start) { start } else { none }
 }

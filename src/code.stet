@@ -11,7 +11,25 @@ pub type Code {
   after: List<Section>,   // their new places, in order, with a repeat where two share one
 }
 
-pub fn Code.new(take titles: List<Title>, take changes: Renumbering) -> Code {
+// Where numbers carry their titles, a line of title 30 that begins with 12-104 cites title 12.
+fn without_stray_headings(take titles: List<Title>, changes: Renumbering) -> List<Title> {
+  if changes.numbering is :within_title { return titles }
+  var known = Set.of(titles.map(title => title.number))
+  for move in changes.moves { known.extend([move.from.title, move.to.title]) }
+
+  var settled = List<Title>()
+  for title in take titles {
+    // The sections of title 12-A begin with 12, and are its own.
+    own = title.number.split_title()?.title else title.number
+    others = known.keys().filter(number => number != own)
+    settled.push(title.apart_from(others))
+  }
+
+  settled
+}
+
+pub fn Code.new(take supplied: List<Title>, take changes: Renumbering) -> Code {
+  titles = without_stray_headings(supplied, changes)
   var before = changes.moves.map(move => move.from)
   var renumbered_titles = before.map(section => section.title)
   renumbered_titles.dedup()

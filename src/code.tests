@@ -41,3 +41,9 @@ test "an end that's cited in part stays an end" {
 }
 
 expect renumbered("2,9 3,9 4,9 5,9") == "9"
+
+test "a title keeps the headings that begin with its own number, and all if there's a title column" {
+  (header, title) = each(("old,new", "12-A"), ("title,old,new", "30"))
+  code = code_of(header, [title_with(title, "12-A-4"), title_with("12", "12-1")])
+  expect code.has(Section { title: Number(title), number: Number("12-A-4") })
+}

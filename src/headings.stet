@@ -1,4 +1,5 @@
 // Finds the lines that head a title, a chapter or a section.
+import unicode
 import ./citations
 import ./numbers { Number, after_number }
 import ./prose { Span, after, after_any, is_capital_at, skip_space }
@@ -9,6 +10,11 @@ pub type Level = title(Number) | chapter | part | section(Number)
 // The span runs from the start of the line to the end of the number. The caption after it is
 // ordinary text, which may hold a citation.
 pub data Heading { level: Level, span: Span }
+
+// Whether the number begins with one of these titles, as 12-104 does with 12.
+pub fn is_of_any(number: Number, titles: [Number]) -> Bool {
+  not titles.is_empty() and number.split_title() is some(section) and titles.has(section.title)
+}
 
 // Whether what follows a number suits a heading, and not a sentence such as "Section 5 applies".
 fn is_before_caption(line: Str, at: Int) -> Bool {
@@ -54,46 +60,101 @@ fn read_heading(line: Str) -> Heading? {
 }
 
 // How a line ends, which decides whether a "§ 12-104." on the next is a heading or a citation.
-type Ending = finished | without_period | mid_sentence
+type Ending =
+  | finished
+  | before_caption  // "Article 2", whose caption may have the next line to itself
+  | with_colon
+  | without_period
+  | mid_sentence
 
 const connectives: List<Text> = [
   "and", "by", "from", "in", "of", "or", "see", "through", "to", "under", "violates", "with",
 ]
 
-fn ending_of(line: Str, heading: Heading?) -> Ending {
-  last = line.words().last() else return :finished
+// A line that's filled with wrapped text has more words than this.
+const max_caption_words = 8
+
+// A caption with no number beside it has only its length to set it apart from text.
+const max_lone_caption_words = 6
+
+// Whether the word ends as U.S.C. does.
+fn is_initials(word: Str) -> Bool { word.ends_with(".") and word.get(word.size - 3) == '.' }
+
+// Whether a section's text begins in what follows its number, as in "§ 5. Fees. A fee is due".
+fn has_text(after_label: Str) -> Bool {
+  rest = after_label.trim_prefix(".").trim()
+  if rest.get(0) == '(' and rest.get(2) == ')' { return true }
+  is_short = rest.words().count() <= max_caption_words
+  for at, byte in rest.bytes {
+    if byte != '.' { continue }
+    if after_any(rest, at + 1, ["--", "–", "—"]) is some(end) and end < rest.size { return true }
+    next = skip_space(rest, at + 1)
+    is_abbreviation = is_initials(rest[..at + 1]) or rest.get(next) is some('a'..='z')
+    if next > at + 1 and not (is_short and is_abbreviation) { return true }
+  }
+
+  false
+}
+
+fn ending_of(previous: Ending, line: Str, heading: Heading?) -> Ending {
+  var last = line.words().last() else return :finished
   if citations.read_marker(last, 0)?.span.end == last.size
       or after_any(last, 0, connectives) == last.size {
     return :mid_sentence
   }
 
-  // A caption needs no period, but a section's text may begin on its heading's line.
-  if heading is some(found) and not line[found.span.end..].trim_prefix(".").contains(". ") {
+  // A caption needs no period.
+  if heading is some(found) {
+    rest = line[found.span.end..]
+    if found.level is :part and rest.trim_prefix(".").is_blank() { return :before_caption }
+    if not has_text(rest) { return :finished }
+  }
+
+  if is_initials(last) or last.ends_with(",") { return :mid_sentence }
+  if previous is :before_caption
+      and heading is none
+      and line.words().count() <= max_lone_caption_words {
     return :finished
   }
 
-  is_initials = last.ends_with(".") and last.get(last.size - 3) == '.'  // as in U.S.C.
-  if is_initials or last.ends_with(",") { return :mid_sentence }
-  if last.get(last.size - 1) is some('a'..='z') { :without_period } else { :finished }
+  if last.ends_with(":") { return :with_colon }
+  if last.next_back() is some(char) and unicode.is_lower(char) {
+    :without_period
+  } else {
+    :finished
+  }
 }
 
-// A line that's filled with wrapped text has more words than this.
-const max_caption_words = 8
-
-fn heading_after(previous: Ending, line: Str) -> Heading? {
+fn heading_after(
+  previous: Ending,
+  line: Str,
+  is_in_section: Bool,
+  other_titles: [Number],
+) -> Heading? {
   heading = try read_heading(line)
+  if heading.level is :section(number) and is_of_any(number, other_titles) { return none }
+
+  // In a section's text, "Section 5." or "Title 12" may be the rest of a sentence.
+  may_be_citation = is_in_section and heading.level is :section(_) | :title(_)
   is_heading = match previous {
-    :finished => true
-    :without_period =>
-      1 <= line[heading.span.end..].trim_prefix(".").words().count() <= max_caption_words
+    :finished | :before_caption => true
+    :with_colon => not may_be_citation
+    :without_period => not may_be_citation
+      and 1 <= line[heading.span.end..].trim_prefix(".").words().count() <= max_caption_words
     :mid_sentence => false
   }
 
   if is_heading { heading } else { none }
 }
 
-// Returns the headings whose lines begin in this part of the text, in order.
-pub fn find_all(text: Str, within: Span) -> List<Heading> {
+// Returns the headings whose lines begin in this part of the text, in order. A number that
+// begins with one of `other_titles` heads no section.
+pub fn find_all(
+  text: Str,
+  within: Span,
+  starts_in_section: Bool = false,
+  other_titles: [Number] = [],
+) -> List<Heading> {
   claim every heading in result {
     within.start <= heading.span.start <= heading.span.end <= within.end
   }
@@ -102,7 +163,7 @@ pub fn find_all(text: Str, within: Span) -> List<Heading> {
     every j in i + 1..result.size { result[i].span.end <= result[j].span.start }
   }
 
-  var found = List<Heading>(), start = within.start
+  var found = List<Heading>(), start = within.start, is_in_section = starts_in_section
   var previous: Ending = if text.get(start - 1) is none | some('\n') {
     :finished
   } else {
@@ -115,12 +176,13 @@ pub fn find_all(text: Str, within: Span) -> List<Heading> {
     }
 
     (line, _) = text[start..within.end].cut('\n')
-    heading = heading_after(previous, line)
+    heading = heading_after(previous, line, is_in_section, other_titles)
     if heading is some(here) {
       found.push(Heading { ..here, span: Span { start, end: start + here.span.end } })
+      if here.level is :section(_) | :chapter { is_in_section = here.level is :section(_) }
     }
 
-    previous = ending_of(line, heading)
+    previous = ending_of(previous, line, heading)
     start += line.size + 1
   }
 

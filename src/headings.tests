@@ -35,3 +35,25 @@ test "after a line with no period, only a short caption makes a heading" {
   wrapped = each("", " The court shall then decide whether the fee is to be paid at")
   expect levels("A fee is due notwithstanding\n§ 2.{wrapped}").is_empty()
 }
+
+fn levels_in_section(text: Str) -> List<Level> { copy levels("§ 1. A.\n{text}")[1..] }
+
+test "in a section, no section begins below a lowercase letter or a colon" {
+  above =
+    each("A fee is due", "Exempt are:", "Any café", "Part A\nA fee is due as is provided in Code")
+  expect not levels_in_section("{above}\n§ 2. Late fees").has(:section(Number("2")))
+  expect levels_in_section("{above}\n\n§ 2. Late fees").has(:section(Number("2")))
+}
+
+test "but one begins below a caption, or outside a section" {
+  above = each(
+    "§ 9. Repealed",
+    "§ 9. Fees:",
+    "§ 9. Fees of U.S. Marshals",
+    "§ 9. Fees, etc. of clerks",
+    "Part B. Late fees",
+    "Part B\nLate fees",
+    "A fee is due\nChapter 2. Fines\nIt has these sections:",
+  )
+  expect levels_in_section("{above}\n§ 2. Late fees").last() == :section(Number("2"))
+}

@@ -52,6 +52,15 @@ pub fn after_any(text: [u8], at: Int, phrases: [Text]) -> Int? {
   none
 }
 
+// Reads words that any space may separate, such as a line break.
+pub fn after_words(text: [u8], at: Int, phrase: Str) -> Int? {
+  claim if result is some(end) { at <= end <= max(at, text.size) }
+
+  var end = at
+  for word in phrase.words() { end = try after(text, skip_space(text, end), word) }
+  end
+}
+
 pub fn skip_space(text: [u8], at: Int) -> Int {
   claim at <= result <= max(at, text.size)
 

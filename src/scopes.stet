@@ -81,7 +81,7 @@ pub fn read_title_prefix(text: Str, at: Int) -> (Scope, Int)? {
 // Code".
 fn is_before_law(text: Str, at: Int) -> Bool {
   next = skip_comma(text, at)
-  if after(text, next, "united states code") is not none { return true }
+  if prose.after_words(text, next, "united states code") is not none { return true }
   name = skip_space(text, after(text, next, "of") else return false)
   is_capital_at(
     text,
@@ -104,7 +104,9 @@ fn Scope.read_link(edit self, text: Str, at: Int) -> Int? {
     return end
   }
 
-  if after_any(text, start, ["such", "that", "said", "the same"]) is some(pointer) {
+  pointer_end =
+    after_any(text, start, ["such", "that", "said"]) else prose.after_words(text, start, "the same")
+  if pointer_end is some(pointer) {
     noun = skip_space(text, pointer)
     end = try (after(text, noun, "title") else after_any(text, noun, divisions))
     @title = :unclear

@@ -48,12 +48,7 @@ fn find_quoted(text: Str, edit warnings: List<Warning>) -> List<Span> {
       continue
     }
 
-    span = Span { start: at, end: closing.end }
-    if headings.find_all(text, span).any(heading => heading.level is :section(_)) {
-      warnings.push(Warning { at, doubt: :quoted_heading })
-    }
-
-    quoted.push(span)
+    quoted.push(Span { start: at, end: closing.end })
   }
 
   quoted
@@ -68,7 +63,26 @@ fn number_in_name(file_name: Str) -> Number? {
 }
 
 // Returns none if neither a heading before the first section nor the file's name gives its number.
-pub fn read(take text: Text, file_name: Str) -> Title? {
+pub fn read(take text: Text, file_name: Str) -> Title? { divide(text, file_name, none, []) }
+
+// Returns the title without the headings that are numbered as sections of these other titles. Which
+// titles there are isn't known until all have been read.
+pub fn Title.apart_from(take self, other_titles: [Number]) -> Title {
+  // This only saves time.
+  has_stray = @warnings.any(warning => warning.doubt is :quoted_heading)
+    or @passages.any(
+      passage => passage.section is some(number) and headings.is_of_any(number, other_titles)
+    )
+  if not has_stray { return self }
+  divide(take @text, @file_name, @number, other_titles) else panic("its number was given")
+}
+
+fn divide(
+  take text: Text,
+  file_name: Str,
+  known_number: Number?,
+  other_titles: [Number],
+) -> Title? {
   var warnings = List<Warning>(), passages = List<Passage>()
   var number: Number? = none, section: Number? = none, is_past_top = false
   quoted = find_quoted(text, edit warnings)
@@ -83,7 +97,7 @@ pub fn read(take text: Text, file_name: Str) -> Title? {
     }
 
     gap = gap_before(quoted, index, text.size)
-    found = headings.find_all(text, gap)
+    found = headings.find_all(text, gap, section is not none, other_titles)
     var start = gap.start
     for at, heading in found {
       invariant every passage in passages {
@@ -115,10 +129,16 @@ pub fn read(take text: Text, file_name: Str) -> Title? {
     }
 
     passages.push(Passage { section, span: Span { start, end: gap.end } })
+    hidden = quoted.get(index) else continue
+    hidden_headings = headings.find_all(text, hidden, section is not none, other_titles)
+    if hidden_headings.any(heading => heading.level is :section(_)) {
+      warnings.push(Warning { at: hidden.start, doubt: :quoted_heading })
+    }
   }
 
+  warnings.sort_by_int(warning => warning.at)
   Title {
-    number: try (number else number_in_name(file_name)),
+    number: try (known_number else number else number_in_name(file_name)),
     file_name,
     text,
     quoted,
