@@ -243,3 +243,17 @@ test "a heading may follow a caption, but not an unfinished sentence" with scena
     """
   expect_report("title,old,new\n12,104,204\n", [title_12], expected)
 }
+
+test "a number may wrap at its hyphen" with scenarios {
+  title_30 = "TITLE 30\n\n§ 30-1. Fees.\nSee section 12-\n104(a). See section 12-\n1041. "
+    + "See section 12-104-\n1. See sections 12-101 through 12-\r\n  110.\n"
+  expected =
+    `[{"title":"30","section":"30-1","file":"title-30.txt","citations":[{"line":4,"start":29,`
+      + `"end":47,"text":"section 12-\n104(a)","replacement":"section 12-204(a)",`
+      + `"renumbered":[{"title":"12","old_number":"12-104","new_title":"12",`
+      + `"new_number":"12-204"}],"checks":[]},{"line":7,"start":98,"end":132,`
+      + `"text":"sections 12-101 through 12-\r\n  110",`
+      + `"replacement":"sections 12-101 through 12-110 and 12-204","renumbered":[{"title":"12",`
+      + `"old_number":"12-104","new_title":"12","new_number":"12-204"}],"checks":["reworded"]}]}]`
+  expect_report("old,new\n12-104,12-204\n", [vessels, title_30], "{expected}\n", "--json ")
+}
