@@ -34,6 +34,14 @@ fn next_part(text: [u8], at: Int) -> Int? {
   if is_digit_at(text, part) or is_suffix { part } else { none }
 }
 
+// Whether a hyphen here ends its line, and the next begins with a digit after any indentation.
+spec fn wraps_at(text: [u8], at: Int) -> Bool {
+  line = if text.get(at + 1) == '\r' { at + 3 } else { at + 2 }
+  text.get(at) == '-' and text.get(line - 1) == '\n' and any digit in line..text.size {
+    text[digit] is '0'..='9' and every i in line..digit { text[i] is ' ' | '\t' }
+  }
+}
+
 // Returns the end of the whole number, or other word, that begins here.
 pub fn token_end(text: [u8], at: Int) -> Int {
   claim at <= result <= max(at, text.size)
@@ -41,6 +49,9 @@ pub fn token_end(text: [u8], at: Int) -> Int {
   // No letter or digit is left over, and nor is a further part such as the .1 of 12-104.1.
   claim text.get(result) is not some('0'..='9' | 'a'..='z' | 'A'..='Z')
   claim if text.get(result) is some('-' | '.' | ':') { text.get(result + 1) is not some('0'..='9') }
+
+  // Nor is a part on the next line.
+  claim if is_digit_at(text, at) { not wraps_at(text, result) }
 
   var end = word_end(text, at)
   while next_part(text, end) is some(part) { end = word_end(text, part) }

@@ -1,5 +1,7 @@
 // Where a sentence's lines break makes no difference to what's listed.
 import ./clues { Clues }
+import ./numbers
+import ./prose
 import ./report
 import ./samples { code_of, title_with }
 import ./sweep
@@ -54,6 +56,51 @@ test "wrapping a sentence after a lowercase word or a colon changes nothing" {
   expect expected.size == 2
   for wrapped in wrapped_after_words(sentence, each(line_breaks)) {
     expect (wrapped, listing(table_text, start + wrapped)) == (wrapped, expected)
+  }
+}
+
+// Returns the text with a break after each dash that a digit follows, and then after all of them.
+fn wrapped_at_dashes(text: Str, line_break: Str) -> List<Text> {
+  var versions = List<Text>(), in_all = Text(text)
+  for at in reverse 0..text.size {
+    end = prose.after_any(text, at, numbers.dashes) else continue
+    if not prose.is_digit_at(text, end) { continue }
+    versions.push("{text[..end]}{line_break}{text[end..]}")
+    in_all.insert(end, line_break)
+  }
+
+  versions + [in_all]
+}
+
+const cited_with_more_dashes: List<Text> = [
+  "Section 12–104",
+  "section 12\u{2011}104",
+  "§§ 12-101, 12-104(a), or 12-110",
+  "§§ 12-101, -104",
+  "§§ 12-101-12-110",
+  "§§ 12-101(a)-12-110",
+  "§ 12-104–12-104.5",
+  "§ 12-101–110",
+  "12 U.S.C. 12-104",
+]
+
+const not_cited: List<Text> = [
+  "Section 12-1041",
+  "Section 112-104",
+  "Section 12-104-1",
+  "Section 5-12-104",
+  "Section 5a-12-104",
+  "Form A-12-104",
+]
+
+test "nor does wrapping it at a number's dash, and the number still matches only whole" {
+  table_text = each(tables)
+  words = each(cited + cited_with_more_dashes + not_cited)
+  sentence = " Fees.\n" + each("Obey {words}. A fine is due.", "{words}, if need be, applies.")
+  expected = listing(table_text, sentence)
+  expect expected.size == if not_cited.has(words) { 1 } else { 2 }
+  for wrapped in wrapped_at_dashes(sentence, each(line_breaks)) {
+    expect (wrapped, listing(table_text, wrapped)) == (wrapped, expected)
   }
 }
 
