@@ -7,11 +7,12 @@ None.
 1. Every citation of a renumbered section is listed, once, under the section that contains it.
 2. "This title" and "this chapter" mean the title that the citation stands in, and no other.
 3. Nothing between the quotation marks of an amending instruction is listed.
-4. A section number matches only whole: 12-104 is never found in 12-1041.
+4. A section number matches only whole, even across a line break: 12-104 is never found in 12-1041.
 5. A range is listed once, with every renumbered section that it covers and no other.
 6. The replacement cites the same sections as the words at its offsets did, at their new numbers.
 7. The drafter's files are never changed.
-8. Wrapping a sentence after a lowercase word never loses a citation. README.md gives the limits.
+8. Wrapping a sentence after a lowercase word, or at a number's hyphen, never loses a citation.
+   README.md gives the limits.
 
 ## Other rules
 The table

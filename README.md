@@ -65,14 +65,19 @@ that has neither a caption nor a label such as (a).
 | With a title after | `of this title`, `of this chapter`, `of title 12`, `of chapter 3 of title 12` |
 | With a title before | `Title 12, section 104`, `12 U.S.C. § 104`, `6 Del. C. § 104` |
 
+A number may wrap at its dash, if the next line begins with a digit after any indentation. The
+replacement has it unbroken. So a dash that only ends a line, as in `section 104-` above `1. Fees`,
+makes it 104-1. One that wraps before a letter, as 104-a may, is read as 104.
+
 NOTES.md says how doubtful cases are read.
 
 ## What's proved, and what's tested
 Proved, for every input:
 - No listed citation overlaps a quotation that was found to be amending text, and no two listed
   citations overlap. Finding those quotations is only tested.
-- The reader of numbers never stops inside one, as at the 12-104 of 12-1041 or 12-104.1. That it's
-  started at a number's beginning, and that all it read is looked up, is only tested.
+- The reader of numbers never stops inside one, as at the 12-104 of 12-1041 or 12-104.1, or at a
+  hyphen that ends a line above a digit. That it's started at a number's beginning, and that all it
+  read is looked up, is only tested.
 - With a `title` column, a citation that was read as "of this title", "of this chapter" or "of title
   N" is resolved to sections of that title alone. Without one, that's proved for "this title" and
   "this chapter" with a single section. Reading those words is only tested.

@@ -157,10 +157,10 @@ fn split_at_dash(text: Str, whole: Mention, dash: Span) -> Item? {
     whole.span.end <= item.last().pinpoint.end <= max(whole.span.end, text.size)
   }
 
-  if not is_digit_at(text, dash.end) { return none }
+  last_start = try numbers.digits_after_dash(text, dash.start)
   range_of(
     mention_of(text, whole.span.start, dash.start),
-    mention_of(text, dash.end, whole.span.end),
+    mention_of(text, last_start, whole.span.end),
   )
 }
 
@@ -188,21 +188,28 @@ pub fn Mention.as_range(self, text: Str) -> Item? {
   split_at_dash(text, self, all_dashes[all_dashes.size / 2])
 }
 
+// The -105 of "§§ 12-104, -105" is short for 12-105. This returns where its digits begin.
+fn short_number_digits(text: Str, at: Int) -> Int? {
+  if text.get(at) == '-' { numbers.digits_after_dash(text, at) } else { none }
+}
+
 // Returns where the next number of a list or a range begins. It may have a marker of its own.
 pub fn later_number_start(text: Str, at: Int) -> Int? {
   var start = skip_space(text, at)
   start = skip_space(text, prose.after_words(text, start, "and including") else start)
   start = skip_space(text, read_marker(text, start)?.span.end else start)
-  if is_digit_at(text, after(text, start, "-") else start) { start } else { none }
+  if is_digit_at(text, start) or short_number_digits(text, start) is not none {
+    start
+  } else {
+    none
+  }
 }
 
 fn read_later_mention(text: Str, at: Int, previous: Mention) -> Mention? {
   claim if result is some(found) { lies_after(found, at, text) }
 
   start = try later_number_start(text, at)
-
-  // The -105 of "§§ 12-104, -105" is short for 12-105.
-  if after(text, start, "-") is some(digits) {
+  if short_number_digits(text, start) is some(digits) {
     short = try read_mention(text, digits)
     number = try previous.number.with_last_part(short.number)
     return Mention { ..short, number, span: Span { start, end: short.span.end } }

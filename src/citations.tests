@@ -136,3 +136,5 @@ test "a neighbor's title isn't taken" {
   expect words_of("section 1 of title 2 and section 3") == ["section 1 of title 2", "section 3"]
   expect words_of("WITHIN 30 DAYS UNDER SECTION 104") == ["SECTION 104"]
 }
+
+expect items_of("as follows-\n12-104") == "12-104"

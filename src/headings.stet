@@ -147,6 +147,28 @@ fn heading_after(
   if is_heading { heading } else { none }
 }
 
+// Whether this line, which begins at `start`, ends inside a number.
+fn is_wrapped(text: Str, start: Int, line: Str) -> Bool {
+  trimmed = line.trim_end()
+  dash = numbers.dashes.first_where(dash => trimmed.ends_with(dash)) else return false
+  numbers.break_after_dash(text, start + trimmed.size - dash.size) is not none
+    and trimmed.words().last() is some(word)
+    and numbers.may_wrap_after(word.trim_suffix(dash))
+}
+
+// Lines that share a number count as one.
+fn line_at(text: Str, start: Int) -> Str {
+  claim start + result.size <= text.size
+
+  var last_start = start
+  loop {
+    (line, _) = text[last_start..].cut('\n')
+    end = last_start + line.size
+    if not is_wrapped(text, last_start, line) { return text[start..end] }
+    last_start = end + 1
+  }
+}
+
 // Returns the headings whose lines begin in this part of the text, in order. A number that
 // begins with one of `other_titles` heads no section.
 pub fn find_all(
@@ -175,7 +197,7 @@ pub fn find_all(
       within.start <= earlier.span.start <= earlier.span.end <= min(start, within.end)
     }
 
-    (line, _) = text[start..within.end].cut('\n')
+    line = line_at(text[..within.end], start)
     heading = heading_after(previous, line, is_in_section, other_titles)
     if heading is some(here) {
       found.push(Heading { ..here, span: Span { start, end: start + here.span.end } })

@@ -57,3 +57,8 @@ test "but one begins below a caption, or outside a section" {
   )
   expect levels_in_section("{above}\n§ 2. Late fees").last() == :section(Number("2"))
 }
+
+test "a dash that's no number's doesn't hide the heading below it" {
+  expect levels(each("-----", "- 5 -", "SECTIONS-") + "\n12-104. Fees")
+    == [:section(Number("12-104"))]
+}

@@ -1,5 +1,5 @@
 // The numbers of sections and titles: where one ends in running text, and what order they come in.
-import ./prose { after_any, is_digit_at, is_letter_at, is_word_at, word_end }
+import ./prose { Span, after_any, is_digit_at, is_letter_at, is_word_at, skip_space, word_end }
 
 // The key is the number with plain hyphens, and with one ~ for each digit in front of each run of
 // digits. Keys then sort as a code does: 9, 10, 10.1, 10a, 11. A run that begins with 0 gets no ~,
@@ -22,6 +22,37 @@ pub const en_dash = "–"
 // Publishers set the hyphen of 12-104 as any of these.
 pub const dashes: List<Text> = ["-", "\u{2010}", "\u{2011}", en_dash]
 
+// Whether a hyphen here ends its line, and the next begins with a digit after any indentation.
+spec fn wraps_at(text: [u8], at: Int) -> Bool {
+  line = if text.get(at + 1) == '\r' { at + 3 } else { at + 2 }
+  text.get(at) == '-' and text.get(line - 1) == '\n' and any digit in line..text.size {
+    text[digit] is '0'..='9' and every i in line..digit { text[i] is ' ' | '\t' }
+  }
+}
+
+// If a dash here ends its line and the next begins with a digit, returns the space between them.
+pub fn break_after_dash(text: [u8], at: Int) -> Span? {
+  claim if wraps_at(text, at) { result is not none }
+  claim if text.get(at) == '-' and is_digit_at(text, at + 1) { result is none }
+
+  start = try after_any(text, at, dashes)
+  end = skip_space(text, start)
+  line_end = try text[start..end].find('\n')
+  is_wrapped = is_digit_at(text, end) and text[start..end].find_last('\n') == line_end
+  if is_wrapped { Span { start, end } } else { none }
+}
+
+// 12-104 and A-12-104 may wrap at their first dash, but that of "as follows-" only ends its line.
+pub fn may_wrap_after(word: [u8]) -> Bool {
+  word.any(byte => byte.is_digit()) or (is_letter_at(word, 0) and word.size <= 2)
+}
+
+// Returns where the digits begin that follow a dash here, on its line or at the start of the next.
+pub fn digits_after_dash(text: [u8], at: Int) -> Int? {
+  end = try after_any(text, at, dashes)
+  if is_digit_at(text, end) { end } else { break_after_dash(text, at)?.end }
+}
+
 // Returns where the next part of a number begins, if the punctuation here leads to one. A dash may
 // lead to one or two letters, as in 104-a, but not to a word, as in "104-related".
 fn next_part(text: [u8], at: Int) -> Int? {
@@ -31,15 +62,7 @@ fn next_part(text: [u8], at: Int) -> Int? {
 
   part = try after_any(text, at, dashes)
   is_suffix = is_letter_at(text, part) and word_end(text, part) - part <= 2
-  if is_digit_at(text, part) or is_suffix { part } else { none }
-}
-
-// Whether a hyphen here ends its line, and the next begins with a digit after any indentation.
-spec fn wraps_at(text: [u8], at: Int) -> Bool {
-  line = if text.get(at + 1) == '\r' { at + 3 } else { at + 2 }
-  text.get(at) == '-' and text.get(line - 1) == '\n' and any digit in line..text.size {
-    text[digit] is '0'..='9' and every i in line..digit { text[i] is ' ' | '\t' }
-  }
+  if is_suffix { part } else { digits_after_dash(text, at) }
 }
 
 // Returns the end of the whole number, or other word, that begins here.
@@ -54,6 +77,7 @@ pub fn token_end(text: [u8], at: Int) -> Int {
   claim if is_digit_at(text, at) { not wraps_at(text, result) }
 
   var end = word_end(text, at)
+  if break_after_dash(text, end) is not none and not may_wrap_after(text[at..end]) { return end }
   while next_part(text, end) is some(part) { end = word_end(text, part) }
   end
 }
@@ -70,6 +94,7 @@ pub fn after_title_number(text: [u8], at: Int) -> Int? {
   if text[at..end].all(letter => "IVXLC".has(letter)) { end } else { none }
 }
 
+// It may have been wrapped at a dash.
 pub fn Number.new(written: Str) -> Number {
   var key = "", rest = written
   while rest.chars.first() is some(first) {
@@ -78,7 +103,7 @@ pub fn Number.new(written: Str) -> Number {
     if first != '0' { key.add("~".repeat(size)) }
     part = rest[..max(size, first.utf8_size())]
     key.add(if dashes.any(dash => dash == part) { "-" } else { part })
-    rest = rest[part.size..]
+    rest = rest[skip_space(rest, part.size)..]
   }
 
   Number { key }
@@ -92,11 +117,19 @@ pub fn Number.of_title(written: Str) -> Number {
 }
 
 pub fn parse_section(written: Str) -> Number? {
-  if after_number(written, 0) == written.size { Number(written) } else { none }
+  if after_number(written, 0) == written.size and not written.has('\n') {
+    Number(written)
+  } else {
+    none
+  }
 }
 
 pub fn parse_title(written: Str) -> Number? {
-  if after_title_number(written, 0) == written.size { Number.of_title(written) } else { none }
+  if after_title_number(written, 0) == written.size and not written.has('\n') {
+    Number.of_title(written)
+  } else {
+    none
+  }
 }
 
 pub fn Number.has_dash(self) -> Bool { @key.has('-') }

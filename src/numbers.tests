@@ -24,3 +24,11 @@ expect parse_title("XII") == Number("XII")
 expect parse_title("Courts") is none
 expect Number("12-1-104").split_title() == Section { title: Number("12"), number: Number("1-104") }
 expect Number("104").split_title() is none
+
+test "a number goes on only at a digit on the very next line" {
+  expect number_in("12-\r\n\u{a0} 104.") == "12-\r\n\u{a0} 104"
+  expect number_in("12-" + each("\n\n104", " 104", "\n(104)", "\na fee", "-\n104")) == "12"
+}
+
+expect Number("12-\r\n  104") == Number("12-104")
+expect parse_section("12-\n104") is none

@@ -63,6 +63,8 @@ pub fn after_words(text: [u8], at: Int, phrase: Str) -> Int? {
 
 pub fn skip_space(text: [u8], at: Int) -> Int {
   claim at <= result <= max(at, text.size)
+  claim text.get(result) is not some(' ' | '\t' | '\r' | '\n')
+  claim every i in at..result { not is_digit_at(text, i) }
 
   var end = at
   while text.get(end) is some(byte) {

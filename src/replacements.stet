@@ -38,6 +38,12 @@ fn Draft.spell(self, section: Section, like: Mention) -> Text {
 
 fn Draft.between(self, start: Int, end: Int) -> Str { @text[start..end] }
 
+// Returns what stands between a range's numbers. One that wraps at its dash is written unbroken.
+fn Draft.joint(self, first: Mention, last: Mention) -> Str {
+  line_break = numbers.break_after_dash(@text, first.pinpoint.end)
+  @between(first.span.end, line_break?.start else last.span.start)
+}
+
 // Returns the citation's list with new numbers, where there's one piece for each of its items.
 fn Draft.list_in_place(self, pieces: [Piece]) -> Text {
   var list = "", at = @citation.list.start
@@ -45,8 +51,8 @@ fn Draft.list_in_place(self, pieces: [Piece]) -> Text {
     item = piece.cited.item
     list.add(@between(at, item.first().span.start) + @spell(piece.run.first, item.first()))
     at = item.first().span.end
-    if item is :range(_, last) {
-      list.add(@between(at, last.span.start) + @spell(piece.run.last, last))
+    if item is :range(first, last) {
+      list.add(@joint(first, last) + @spell(piece.run.last, last))
       at = last.span.end
     }
   }
