@@ -257,3 +257,32 @@ test "a number may wrap at its hyphen" with scenarios {
       + `"old_number":"12-104","new_title":"12","new_number":"12-204"}],"checks":["reworded"]}]}]`
   expect_report("old,new\n12-104,12-204\n", [vessels, title_30], "{expected}\n", "--json ")
 }
+
+test "an instruction hides what it quotes before its verb, and reenacted text" with scenarios {
+  title_30 = """
+    TITLE 30
+
+    § 30-8. Amendments.
+    Section 30-1 is amended as follows:
+    (1) In subsection (a), strike "a toll".
+    (2) In subsection (b), after "section 12-104", insert "a fee".
+    (3) In subsection (c), for "section 12-104", in both places, substitute "this part".
+
+    § 30-9. More amendments.
+    Section 30-2 is repealed and reenacted as follows: "See section 12-104."
+    Section 30-3 reads as rewritten: "See section 12-104."
+    The term "permit under section 12-104" means a harbor permit. Strike "a toll".
+
+    """
+  expected = """
+    Title 30, section 30-9 (title-30.txt)
+      line 12, bytes 433-447
+        citation:    section 12-104
+        replacement: section 12-204
+        renumbered:  12-104 -> 12-204
+
+    1 citation found, 0 to check.
+
+    """
+  expect_report("old,new\n12-104,12-204\n", [vessels, title_30], expected)
+}
