@@ -23,6 +23,51 @@ test "every quotation of an instruction is amending text" {
   expect quoted(instruction) == ["a", "b"]
 }
 
+// Each is the part of a sentence that makes it an instruction, with the quotation that it needs.
+const instructions: List<Text> = [
+  `insert "v"`,
+  `substitute the words "v"`,
+  `"v" is struck`,
+  `"v", wherever it appears in subsection (b), is struck`,
+  `after "v", insert a comma`,
+  `section 5 is amended, as to "v"`,
+  `as to "v", section 5 is hereby amended`,
+  `section 5 is repealed and reenacted as follows: "v"`,
+  `sections 5 and 6 are repealed and re-enacted as follows: "v"`,
+  `section 5 reads as rewritten: "v"`,
+  "sections 5 and 6 read as\nrewritten: \"v\"",
+]
+
+// Each is a part of a sentence that gives no instruction by itself.
+table Aside | words: Str                                    | quoted: Str {
+  plain     | `near "a"`                                    | "a"
+  curly     | "near\n“b”"                                   | "b"
+  sentences | `near "One. Two."`                            | "One. Two."
+  nested    | `near "the 'c' fee"`                          | "the 'c' fee"
+  of_a_law  | `near 'd' in 12 U.S.C. § 5 or Pub. L. 93-406` | "d"
+}
+
+// No quotation of these is amending text.
+const neighbors: List<Text> = [
+  "",
+  `The term "n" means a fee.`,
+  `"N" means a fee.`,
+  `A sign says "No."`,
+  `A sign says "It is amended", or "n".`,
+]
+
+test "an instruction hides all its quotations wherever its verb stands, and no others" (
+  before: List<Aside>,
+  after: List<Aside>,
+) {
+  parts = before.map(aside => Text(aside.words))
+    + [each(instructions)]
+    + after.map(aside => Text(aside.words))
+  text = "{each(neighbors)} Here, {parts.join(", ")}, too. A fee is \"n\"."
+  expect quoted(text)
+    == before.map(aside => Text(aside.quoted)) + ["v"] + after.map(aside => Text(aside.quoted))
+}
+
 test "other quotations aren't" {
   sentence = each(
     `The term "section 5 permit" means a permit to replace a well.`,

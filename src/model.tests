@@ -26,11 +26,14 @@ type Where =
   | title_after(TitleNumber)
   | title_before(TitleNumber)
 
-table Frame | before: Str                   | after: Str            | is_amending: Bool {
-  plain     | "See "                        | "."                   | false
-  defined   | "The term \""                 | " fee\" means a fee." | false
-  struck    | "It is amended by striking “" | "”."                  | true
-  inserted  | "Insert \"(a) One.\n\"(b) "   | " applies.\"."        | true
+table Frame | before: Str                            | after: Str              | is_amending: Bool {
+  plain     | "See "                                 | "."                     | false
+  defined   | "The term \""                          | " fee\" means a fee."   | false
+  struck    | "It is amended by striking “"          | "”."                    | true
+  inserted  | "Insert \"(a) One.\n\"(b) "            | " applies.\"."          | true
+  anchor    | "After \""                             | "\", insert \"a fee\"." | true
+  reenacted | "It is repealed and reenacted: \"See " | ".\""                   | true
+  rewritten | "It reads as rewritten: “See "         | ".”"                    | true
 }
 
 data Sentence { title: TitleNumber, slot: Slot, frame: Frame, form: Form, scope: Where }
