@@ -6,7 +6,7 @@ None.
 ## What must always hold
 1. Every citation of a renumbered section is listed, once, under the section that contains it.
 2. "This title" and "this chapter" mean the title that the citation stands in, and no other.
-3. Nothing between the quotation marks of an amending instruction is listed.
+3. Nothing between the quotation marks of an amending instruction is listed, wherever its verb stands.
 4. A section number matches only whole, even across a line break: 12-104 is never found in 12-1041.
 5. A range is listed once, with every renumbered section that it covers and no other.
 6. The replacement cites the same sections as the words at its offsets did, at their new numbers.
@@ -45,8 +45,8 @@ Citations
 - Text above the first section of a title or a chapter is listed as outside any section.
 
 Amending text
-- A sentence is an amending instruction if it says "is amended" or the like, or if a verb such as
-  strike, insert or substitute stands next to a quotation. Its quotations from there on are hidden.
+- Words inside a quotation don't make the sentence around it an instruction, and nor does a period
+  there end it. A sentence that begins with a quotation, straight after an instruction, is part of it.
 - A citation in any other quotation, such as a defined term, is listed.
 - Marks may be double or single, and straight or curly. They nest, and may reopen at each paragraph.
 - A quotation that's never closed hides nothing, and gets a warning. One that runs over a section

@@ -71,6 +71,22 @@ makes it 104-1. One that wraps before a letter, as 104-a may, is read as 104.
 
 NOTES.md says how doubtful cases are read.
 
+## Amending text
+If a sentence is an amending instruction, none of its quotations is searched, before or after the
+verb. These words make one:
+- Anywhere in it: `amends`, `reads as rewritten` or `read as rewritten`. Also `amended` or
+  `repealed and reenacted`, after is, are, was, were, hereby, further, each or `shall be`.
+- As its first word: `Amend`.
+- Next to a quotation: a form of strike, insert, substitute, delete, replace, add, omit or change,
+  or `repealed`. Words such as `out the words` or `in lieu thereof` may come between.
+- Before a quotation: `to read`, or `read` in a sentence such as `Section 5 shall read`.
+- After a quotation and a comma or a place: one of those verbs as in `"a", in both places, is struck`,
+  or strike, insert, substitute, delete, add or omit as in `after "a", insert a comma`.
+
+The limits: an instruction in other words, or with its verb further off, as in `Insert a comma after
+"a"`, has its quotations searched. And any sentence with those words hides its quotations, even
+`"A" means a plan that is amended`. A sentence runs to its period, through any semicolons.
+
 ## What's proved, and what's tested
 Proved, for every input:
 - No listed citation overlaps a quotation that was found to be amending text, and no two listed

@@ -1,9 +1,16 @@
 // Tells the quotations in amending instructions from all the others.
-import ./prose { Span, after_any, is_capital_at, is_letter_at, skip_space, word_end }
+import ./prose { Span, after, after_any, is_capital_at, is_letter_at, skip_space, word_end }
 import ./quotations { Quotation }
 
 // "Is amended" gives an instruction, and "as amended" or "may be amended" doesn't.
 const before_amended: List<Text> = ["is", "are", "was", "were", "hereby", "further", "each"]
+
+// The ways to say "amended". The last is "repealed and re-enacted".
+const amended_words: List<List<Text>> = [
+  ["amended"],
+  ["repealed", "and", "reenacted"],
+  ["repealed", "and", "re", "enacted"],
+]
 
 // These have everyday meanings too, so they count only if they lead straight to the quotation.
 const editing_verbs: List<Text> = [
@@ -22,33 +29,69 @@ const fillers: List<Text> = [
   "their", "therefor", "thereof", "thereto", "to", "word", "words",
 ]
 
+// What may come between a quotation and a verb after it, as in
+// `"a", wherever it appears, is struck`.
+const place_words: List<Text> = [
+  "appear", "appears", "both", "clause", "each", "in", "it", "of", "paragraph", "place", "places",
+  "section", "subsection", "they", "where", "wherever",
+]
+
+// These make an instruction of `after "a", insert a comma`.
+const anchors: List<Text> = ["after", "before", "for"]
+const commands: List<Text> = ["strike", "insert", "substitute", "delete", "add", "omit"]
+
 const provisions: List<Text> = ["section", "sec", "subsection", "paragraph", "clause"]
 const auxiliaries: List<Text> = ["is", "are", "shall", "be", "hereby", "there"]
 
 fn is_among(word: Str, words: [Text]) -> Bool { words.any(each_word => each_word == word) }
 
 // Leaves out numbers, and labels such as (a).
-fn words_of(text: Str) -> List<Text> {
-  var words = List<Text>(), at = 0
+fn next_word(text: Str, from: Int) -> Span? {
+  var at = from
   while at < text.size {
     end = word_end(text, at)
     is_label = end - at == 1 or (text.get(at - 1) == '(' and text.get(end) == ')')
-    if is_letter_at(text, at) and not is_label { words.push(text[at..end].lower_ascii()) }
+    if is_letter_at(text, at) and not is_label { return Span { start: at, end } }
     at = end + 1
+  }
+
+  none
+}
+
+fn words_of(text: Str) -> List<Text> {
+  var words = List<Text>(), at = 0
+  while next_word(text, at) is some(word) {
+    words.push(word.of(text).lower_ascii())
+    at = word.end
   }
 
   words
 }
 
-// Whether these words, which come before a quotation in its sentence, give an instruction.
-fn introduces_amendment(words: [Text]) -> Bool {
-  if words.first() == "amend" or words.has("amends") { return true }
-  for index in 1..words.size {
-    if words[index] != "amended" { continue }
-    if is_among(words[index - 1], before_amended) { return true }
-    if index >= 2 and words[index - 2] == "shall" { return true }
+// Whether the text says "is amended" or the like, which counts anywhere in a sentence.
+fn says_amended(text: Str) -> Bool {
+  // This only saves time.
+  lower = text.lower_ascii()
+  if not ["amend", "enacted", "rewritten"].any(stem => lower.contains(stem)) { return false }
+
+  words = words_of(text)
+  for index, word in words {
+    rest = words[index + 1..]
+    if word == "amends" { return true }
+    if word is "read" | "reads" and rest.get(0) == "as" and rest.get(1) == "rewritten" {
+      return true
+    }
+
+    if not amended_words.any(phrase => rest.first_items(phrase.size) == phrase[..]) { continue }
+    if is_among(word, before_amended) or words.get(index - 1) == "shall" { return true }
   }
 
+  false
+}
+
+// Whether the text ends in a verb that leads to the quotation after it.
+fn leads_to_quotation(text: Str) -> Bool {
+  words = words_of(text)
   verb = words.find_last_where(word => not is_among(word, fillers)) else return false
   if words[verb] != "read" { return is_among(words[verb], editing_verbs) }
 
@@ -63,27 +106,138 @@ fn is_before_instruction(text: Str, closing: Span) -> Bool {
   not is_capital_at(text, at) and after_any(text, at, editing_verbs) is not none
 }
 
-// A period ends a sentence if a capital, a label or a section sign follows, perhaps past a mark.
-fn next_sentence(text: Str, period: Int) -> Int? {
-  // An instruction goes on after "is amended as follows."
-  if text.get(period) != '.' or text[..period].ends_with("follows") { return none }
-  end = after_any(text, period + 1, ["\"", "”", "''", "'", "’"]) else period + 1
-  start = skip_space(text, end)
-  is_start = is_capital_at(text, start) or after_any(text, start, ["(", "§"]) is not none
-  if start > end and is_start { start } else { none }
-}
-
-// Returns the start of the last sentence that begins in this span.
-fn last_sentence(text: Str, span: Span) -> Int? {
-  for at in reverse span.start..span.end {
-    if next_sentence(text, at) is some(start) { return start }
+// The same, where a comma or a place comes between. It takes more than the verb then, or
+// `"fee", added in 1990` would be an instruction.
+fn is_before_later_instruction(text_before: Str, text_after: Str) -> Bool {
+  (clause, _) = text_after.cut_in(ascii_set(";:"))
+  var at = 0, is_passive = false
+  while next_word(clause, at) is some(span) {
+    word = span.of(clause).lower_ascii()
+    if is_passive and is_among(word, editing_verbs) { return true }
+    if is_among(word, commands) { return ends_with_anchor(text_before) }
+    is_passive = is_among(word, auxiliaries)
+    if not is_passive and not is_among(word, place_words) { break }
+    at = span.end
   }
 
-  none
+  false
 }
 
-pub spec fn text_end(quotation: Quotation) -> Int {
-  quotation.closing?.end else quotation.opening.end
+// Whether the text ends as "after" or "for the words" does.
+fn ends_with_anchor(text: Str) -> Bool {
+  last = words_of(text).last_where(word => is_among(word, anchors) or not is_among(word, fillers))
+  last is some(word) and is_among(word, anchors)
+}
+
+// A sentence goes on after "is amended as follows." and after these abbreviations.
+const unfinished: List<Text> = [
+  "follows", "ann", "gen", "par", "para", "pub", "rev", "sec", "stat", "subd", "subsec",
+]
+
+// A sentence that begins with one of these may be the text of an instruction before it.
+const doubtful_starts: List<Text> = ["\"", "“", "``", "'", "‘", "[", "#"]
+
+// A period ends a sentence if a capital, a label, a section sign or a quotation follows, perhaps
+// past a closing mark.
+fn next_sentence(text: Str, period: Int) -> Int? {
+  end = after_any(text, period + 1, ["\"", "”", "''", "'", "’"]) else period + 1
+  start = skip_space(text, end)
+  is_start = is_capital_at(text, start)
+    or after_any(text, start, ["(", "§"]) is not none
+    or after_any(text, start, doubtful_starts) is not none
+  if start == end or not is_start { return none }
+
+  var word = period
+  while is_letter_at(text, word - 1) { word -= 1 }
+  is_code_name = text.get(word - 1) == '.' and after(text, start, "§") is not none  // U.S.C. § 5
+  if is_code_name or after_any(text, word, unfinished) == period { none } else { start }
+}
+
+pub fn text_end(quotation: Quotation) -> Int { quotation.closing?.end else quotation.opening.end }
+
+// Its quotations leave out those that are inside another.
+data Sentence { span: Span, quotations: List<Quotation> }
+
+// Reads the sentence at the start of `within`. A period inside a quotation doesn't end it.
+fn read_sentence(text: Str, all: [Quotation], within: Span) -> Sentence {
+  var sentence = Sentence { span: within, quotations: [] }
+  var read_to = within.start, next_period = within.start  // the earliest place where it could be
+  loop {
+    next = all.get(all.partition_point(quotation => quotation.opening.start < read_to))
+    end = min(next?.opening.start else within.end, within.end)
+    while text.bytes.slice(next_period, end)?.find('.') is some(offset) {
+      period = next_period + offset
+      next_period = period + 1
+      start = next_sentence(text, period) else continue
+      sentence.span.end = min(start, within.end)
+      return sentence
+    }
+
+    if end == within.end { return sentence }
+    quotation = next else panic("it begins before the end")
+    sentence.quotations.push(quotation)
+    read_to = text_end(quotation)
+
+    // The sentence may end just inside the mark.
+    next_period = if quotation.closing is some(closing) { closing.start - 1 } else { read_to }
+  }
+}
+
+// Returns what stands between the quotation with this index and the one before it. A single mark
+// may close beyond the double one around it, and so beyond the sentence.
+fn Sentence.text_before(self, text: Str, index: Int) -> Str {
+  start = if @quotations.get(index - 1) is some(earlier) { text_end(earlier) } else { @span.start }
+  end = @quotations.get(index)?.opening.start else @span.end
+  text[start..max(start, end)]
+}
+
+fn Sentence.is_instruction(self, text: Str) -> Bool {
+  var lead = @text_before(text, 0)
+  if next_word(lead, 0) is some(first) and after(lead, first.start, "amend") == first.end {
+    return true
+  }
+
+  for index, quotation in @quotations {
+    if says_amended(lead) or leads_to_quotation(lead) { return true }
+    rest = @text_before(text, index + 1)
+    if quotation.closing is some(closing)
+        and (is_before_instruction(text, closing) or is_before_later_instruction(lead, rest)) {
+      return true
+    }
+
+    lead = rest
+  }
+
+  says_amended(lead)
+}
+
+// Returns the quotations of the instructions, in no order. A quotation in any other sentence is
+// searched for instructions of its own.
+fn find_in_sentences(text: Str) -> List<Quotation> {
+  all = quotations.find_all(text)
+  var found = List<Quotation>(), unread: List<Span> = [Span { start: 0, end: text.size }]
+  while unread.pop() is some(span) {
+    var at = span.start, is_introduced = false
+    while at < span.end {
+      sentence = read_sentence(text, all, Span { start: at, end: span.end })
+      at = sentence.span.end
+      may_run_on = after_any(text, at, doubtful_starts) is not none
+      is_instruction = is_introduced
+        or ((may_run_on or not sentence.quotations.is_empty()) and sentence.is_instruction(text))
+      is_introduced = may_run_on
+        and (is_instruction
+          or leads_to_quotation(sentence.text_before(text, sentence.quotations.size)))
+      for quotation in sentence.quotations {
+        if is_instruction {
+          found.push(quotation)
+        } else if quotation.closing is some(closing) {
+          unread.push(Span { start: quotation.opening.end, end: min(closing.start, at) })
+        }
+      }
+    }
+  }
+
+  found
 }
 
 // Returns the quotations of amending instructions, in order, leaving out those inside another.
@@ -92,33 +246,13 @@ pub fn find_all(text: Str) -> List<Quotation> {
     every j in i + 1..result.size { text_end(result[i]) <= result[j].opening.start }
   }
 
-  var found = List<Quotation>()
-  var read_to = 0, is_instruction = false  // That says whether the sentence at read_to is one.
-  var next_period = 0  // the earliest place where that sentence's period could be
-  for quotation in quotations.find_all(text) {
+  var found = List<Quotation>(), read_to = 0
+  for quotation in find_in_sentences(text).sorted_by(quotation => quotation.opening.start) {
     invariant every earlier in found { text_end(earlier) <= read_to }
 
     if quotation.opening.start < read_to { continue }
-
-    var start = read_to
-    if last_sentence(text, Span { start: next_period, end: quotation.opening.start })
-        is some(later) {
-      start = later
-      is_instruction = false
-    }
-
-    is_instruction = is_instruction
-      or introduces_amendment(words_of(text[start..quotation.opening.start]))
-      or (quotation.closing is some(closing) and is_before_instruction(text, closing))
-    read_to = quotation.opening.end
-    next_period = read_to
-    if not is_instruction { continue }
-
     found.push(quotation)
-    if quotation.closing is some(closing) {
-      read_to = closing.end
-      next_period = closing.start - 1  // The sentence may end just inside the mark.
-    }
+    read_to = text_end(quotation)
   }
 
   found

@@ -74,6 +74,10 @@ test "other quotations aren't" {
     `In the Act, as amended, "permit" has its usual meaning.`,
     `A notice to replace a well shall read as follows: "See section 5."`,
     `The plan may be amended by a notice headed "Section 5".`,
+    `In the Act, as repealed and reenacted, "permit" has its usual meaning.`,
+    `The term "fee", added in 1990, means a toll.`,
+    `Take the "fee", add the tax, and pay it.`,
+    `It (1) isn't a "fee"; (2) is added to the tax.`,
   )
   expect quoted(sentence).is_empty()
 }
@@ -84,5 +88,15 @@ test "an instruction ends with its sentence" {
   expect quoted(`Strike "One. Two." and, in Sec. 5, "b".`) == ["One. Two.", "b"]
 }
 
+test "and it begins with its sentence" {
+  expect quoted(`"A" means a fee.` + each(" ", "\n## ") + `"B" is struck.`) == ["B"]
+}
+
+test "a quotation straight after an instruction is its text" {
+  lead = each("It is amended by adding a rule.", "Insert the following.")
+  expect quoted("{lead}\n\"(a) One.\"\n\"(b) Two.\"") == ["(a) One.", "(b) Two."]
+}
+
+expect quoted(`The bill "After 'a', insert 'b'" and the "c" bill failed.`) == ["a", "b"]
 expect quoted(`Insert "the term "a" and 'b' here".`) == [`the term "a" and 'b' here`]
 expect quoted(`Strike "a and add "b".`) == ["unclosed", "b"]

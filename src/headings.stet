@@ -77,6 +77,11 @@ const max_caption_words = 8
 // A caption with no number beside it has only its length to set it apart from text.
 const max_lone_caption_words = 6
 
+fn last_word(line: Str) -> Str {
+  trimmed = line.trim_end()
+  trimmed[(trimmed.bytes.find_last_where(byte => byte.is_space()) else -1) + 1..]
+}
+
 // Whether the word ends as U.S.C. does.
 fn is_initials(word: Str) -> Bool { word.ends_with(".") and word.get(word.size - 3) == '.' }
 
@@ -97,7 +102,8 @@ fn has_text(after_label: Str) -> Bool {
 }
 
 fn ending_of(previous: Ending, line: Str, heading: Heading?) -> Ending {
-  var last = line.words().last() else return :finished
+  var last = last_word(line)
+  if last.is_empty() { return :finished }
   if citations.read_marker(last, 0)?.span.end == last.size
       or after_any(last, 0, connectives) == last.size {
     return :mid_sentence
@@ -152,8 +158,7 @@ fn is_wrapped(text: Str, start: Int, line: Str) -> Bool {
   trimmed = line.trim_end()
   dash = numbers.dashes.first_where(dash => trimmed.ends_with(dash)) else return false
   numbers.break_after_dash(text, start + trimmed.size - dash.size) is not none
-    and trimmed.words().last() is some(word)
-    and numbers.may_wrap_after(word.trim_suffix(dash))
+    and numbers.may_wrap_after(last_word(line).trim_suffix(dash))
 }
 
 // Lines that share a number count as one.
@@ -198,7 +203,14 @@ pub fn find_all(
     }
 
     line = line_at(text[..within.end], start)
-    heading = heading_after(previous, line, is_in_section, other_titles)
+    var heading = heading_after(previous, line, is_in_section, other_titles)
+
+    // In `Section 5 "Fees" is amended`, the number only seems to end the line.
+    is_cut_short = start + line.size == within.end < text.size
+    if is_cut_short and heading is some(here) and line[here.span.end..].is_blank() {
+      heading = none
+    }
+
     if heading is some(here) {
       found.push(Heading { ..here, span: Span { start, end: start + here.span.end } })
       if here.level is :section(_) | :chapter { is_in_section = here.level is :section(_) }

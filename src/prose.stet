@@ -37,7 +37,11 @@ pub fn word_end(text: [u8], at: Int) -> Int {
 // Ignores case. A phrase that ends in a letter doesn't match the start of a longer word.
 pub fn after(text: [u8], at: Int, phrase: [u8]) -> Int? {
   end = at + phrase.size
-  if not (try text.slice(at, end)).equals_no_case_ascii(phrase) { return none }
+  found = try text.slice(at, end)
+
+  // This only saves time.
+  if phrase.size > 0 and found[0].lower_ascii() != phrase[0].lower_ascii() { return none }
+  if not found.equals_no_case_ascii(phrase) { return none }
   if is_letter_at(text, end - 1) and is_letter_at(text, end) { none } else { end }
 }
 

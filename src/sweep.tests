@@ -32,6 +32,7 @@ test "a number matches only whole" {
 test "only an amending instruction hides what it quotes" {
   expect cited(`Section 12-105 is amended by striking "section 12-104" and inserting "§ 12-105".`)
     == ["Section 12-105"]
+  expect cited(`Section 12-105 "Under section 12-104" is amended.`) == ["Section 12-105"]
   expect cited(`The term "section 12-104 permit" means a permit.`) == ["section 12-104"]
 }
 
