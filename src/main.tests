@@ -286,3 +286,46 @@ test "an instruction hides what it quotes before its verb, and reenacted text" w
     """
   expect_report("old,new\n12-104,12-204\n", [vessels, title_30], expected)
 }
+
+test "a citation in a history note gets a check" with scenarios {
+  title_12 = """
+    TITLE 12
+
+    § 101. Fees.
+    A fee is due under section 104.
+    (June 25, 1948, ch. 646, § 104, 62 Stat. 869; Pub. L. 93-406, § 104.)
+
+    § 104. Permits.
+    A permit is needed.
+    History: 1990 c. 12, § 104.
+
+    """
+  expected = """
+    Title 12, section 101 (title-12.txt)
+      line 4, bytes 43-54
+        citation:    section 104
+        replacement: section 204
+        renumbered:  104 -> 204
+      line 5, bytes 81-87
+        citation:    § 104
+        replacement: § 204
+        renumbered:  104 -> 204
+        check:       it names a law, which may not be this code
+      line 5, bytes 119-125
+        citation:    § 104
+        replacement: § 204
+        renumbered:  104 -> 204
+        check:       it names a law, which may not be this code
+
+    Title 12, section 104 (title-12.txt)
+      line 9, bytes 187-193
+        citation:    § 104
+        replacement: § 204
+        renumbered:  104 -> 204
+        check:       it names a law, which may not be this code
+
+    4 citations found, 3 to check.
+
+    """
+  expect_report("title,old,new\n12,104,204\n", [title_12], expected)
+}
