@@ -62,6 +62,34 @@ test "a doubtful citation is listed, with the doubt" {
   expect checks("section 12-104 of this chapter", "12-105").is_empty()
 }
 
+test "after an act's number, a citation is listed as it is alone, with a check for the law" {
+  act = each("ch. ", "Ch.", "c. ", "Pub. L. ", "Pub.\nL. No. ") + each("646", "93-406", "12-\n104")
+  lead = "({each("June 25, 1948,", "1990")} {act},{each(" ", "\n")}"
+  words = each(
+    "§ 104",
+    "Sec. 12-104(a)",
+    "§§ 104, 105",
+    "sections 101 to 110",
+    "section 104 of such title",
+    "title 12, § 104",
+    "12-104",
+  )
+  [alone] = findings_in(in_section("({words}, 62 Stat. 869.)")) else panic("not one finding")
+  start = in_section(lead).size
+  expect findings_in(in_section("{lead}{words}, 62 Stat. 869.)")) == [
+    Finding {
+      ..alone,
+      span: Span { start, end: start + words.size },
+      checks: Check.all.filter(check => check is :names_law or alone.checks.has(check)),
+    },
+  ]
+}
+
+test "what only looks like an act's number adds no check" {
+  lead = each("etc. 5,", "each. 5,", "ch. 646", "ch. 646, and", "ch. 646, § 3; see", "ch.,")
+  expect checks("{lead} § 104").is_empty()
+}
+
 const scraps: List<Text> = [
   "section ",
   "§§",
