@@ -34,6 +34,7 @@ pub data Citation {
   items: List<Item>,
   is_choice: Bool,  // whether they're joined by "or"
   scope: Scope = Scope {},
+  follows_act: Bool = false,  // as in the history note "ch. 646, § 104"
 }
 
 pub const plural_markers: List<Text> = ["§§", "sections", "subsections", "secs.", "secs"]
@@ -294,6 +295,12 @@ fn read_after_code(text: Str, at: Int) -> Citation? {
   claim if result is some(found) { at == found.span.start <= found.span.end <= text.size }
 
   (scope, next) = try scopes.read_code_prefix(text, at)
+
+  // The 1990 of "1990 Ch. 12, § 104" is a year, and not a title.
+  if scopes.after_act(text, skip_space(text, numbers.token_end(text, at))) is not none {
+    return none
+  }
+
   citation = try (read_marked_list(text, next) else read_list(text, next, none))
   Citation { ..citation, span: Span { start: at, end: citation.list.end }, scope }
 }
@@ -325,6 +332,12 @@ fn read_citation(text: Str, at: Int) -> Citation? {
   Citation { ..citation, span: Span { start: at, end }, scope }
 }
 
+// Reads "ch. 646, § 104". The act's own number is no part of the citation.
+fn read_after_act(text: Str, at: Int) -> Citation? {
+  citation = try read_citation(text, try scopes.after_act(text, at))
+  Citation { ..citation, follows_act: true }
+}
+
 // Returns the citations that lie wholly within this part of the text, in order.
 pub fn find_all(whole_text: Str, within: Span) -> List<Citation> {
   claim every found in result {
@@ -343,7 +356,7 @@ pub fn find_all(whole_text: Str, within: Span) -> List<Citation> {
       within.start <= earlier.span.start <= earlier.span.end <= min(at, within.end)
     }
 
-    if read_citation(text, at) is some(citation) {
+    if (read_citation(text, at) else read_after_act(text, at)) is some(citation) {
       at = citation.span.end
       found.push(citation)
     } else {

@@ -63,6 +63,22 @@ pub fn read_code_prefix(text: Str, at: Int) -> (Scope, Int)? {
   (Scope { title: named(text, number), names_law: true }, skip_space(text, end))
 }
 
+// Reads the "ch. 646," or "Pub. L. 93-406," of a history note, and returns where that goes on.
+pub fn after_act(text: Str, at: Int) -> Int? {
+  claim if result is some(next) { at <= next }
+
+  // A capital C. ends the name of a code, as in "Civ. C. 12-104, 12-105".
+  name_end = try match try text.get(at) {
+    'c' => after_any(text, at, ["ch.", "c."])
+    'C' => after(text, at, "ch.")
+    'p' | 'P' => prose.after_words(text, at, "pub. l.")
+    else => none
+  }
+
+  number = skip_space(text, prose.after_words(text, name_end, "no.") else name_end)
+  skip_space(text, try prose.after_words(text, try numbers.after_number(text, number), ","))
+}
+
 // Reads the "Title 12," or "title 12, chapter 3," before a marker, and returns where that goes on.
 pub fn read_title_prefix(text: Str, at: Int) -> (Scope, Int)? {
   claim if result is some((_, next)) { at <= next }

@@ -112,6 +112,7 @@ const scraps: List<Text> = [
   "Title ",
   " U.S.C. ",
   " et seq",
+  " ch. ",
   "\"",
   "“",
   "”",
