@@ -329,3 +329,59 @@ test "a citation in a history note gets a check" with scenarios {
     """
   expect_report("title,old,new\n12,104,204\n", [title_12], expected)
 }
+
+test "a comma alone doesn't make a list" with scenarios {
+  title_12 = """
+    TITLE 12
+
+    § 30. Buoys.
+    A buoy is marked.
+
+    § 101. Fees.
+    Subject to section 104, section 105 of title 30 applies.
+    See section 104, section 105, or section 110 of title 30.
+    Under section 110, 30 feet is the limit.
+    See section 110, 30, or 104.
+
+    § 104. Permits.
+    A permit is needed.
+
+    § 110. Limits.
+    The board sets limits.
+
+    """
+  title_30 = """
+    TITLE 30
+
+    § 104. Nets.
+    A net is marked.
+
+    § 105. Traps.
+    A trap is marked.
+
+    § 110. Lines.
+    A line is marked.
+
+    """
+  expected = """
+    Title 12, section 101 (title-12.txt)
+      line 7, bytes 68-79
+        citation:    section 104
+        replacement: section 204
+        renumbered:  104 -> 204
+      line 9, bytes 178-193
+        citation:    section 110, 30
+        replacement: section 110, 930
+        renumbered:  30 -> 930
+        check:       it has no "section" or §, so it may not be a citation
+      line 10, bytes 217-240
+        citation:    section 110, 30, or 104
+        replacement: section 110, 930, or 204
+        renumbered:  30 -> 930
+        renumbered:  104 -> 204
+
+    3 citations found, 1 to check.
+
+    """
+  expect_report("title,old,new\n12,104,204\n12,30,930\n", [title_12, title_30], expected)
+}
