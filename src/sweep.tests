@@ -143,3 +143,58 @@ test "in any jumble, the clues rule out no citation, and no two findings overlap
   expect findings_in(text) == everything
   expect everything.flat_map(finding => [finding.span.start, finding.span.end]).is_sorted()
 }
+
+table Joint     | words: Str      | is_conjunction: Bool {
+  comma         | ", "            | false
+  comma_section | ", section "    | false
+  comma_sec     | ",\nSec. "      | false
+  comma_sign    | ", § "          | false
+  bare_and      | " and "         | true
+  or_section    | ", or section " | true
+}
+
+data Link { joint: Joint, number: Cited }
+
+table Cited  | words: Str {
+  in_full    | "12-104"
+  short      | "105"
+  with_label | "104(a)"
+}
+
+// A citation's words, and whether one of its numbers may be no section.
+type Listed = (Text, Bool)
+
+// Says, from the parts that a list is made of, which citations it should give.
+fn citations_of(start: Str, is_plural: Bool, links: [Link]) -> List<Listed> {
+  is_one_list = is_plural or links.last()?.joint.is_conjunction == true
+  var listed: List<Listed> = [(Text(start), false)], has_loose_number = false
+  for link in links {
+    if not is_one_list and link.joint is :comma_section | :comma_sec | :comma_sign {
+      listed.push(("{link.joint.words[2..]}{link.number.words}", false))
+      has_loose_number = false
+      continue
+    }
+
+    edit last = listed[listed.size - 1]
+    last.0.add(link.joint.words + link.number.words)
+    if link.joint is :comma and link.number is not :in_full { has_loose_number = true }
+    last.1 = has_loose_number and not is_plural and not link.joint.is_conjunction
+  }
+
+  listed
+}
+
+test "a title after a list reaches back only as far as the list does" (links: List<Link>) {
+  (start, is_plural) =
+    each(("section 104", false), ("§ 12-104", false), ("Sec. 104", false), ("sections 104", true))
+  words = "Under {start}" + links.map(link => link.joint.words + link.number.words).join("")
+  expected = citations_of(start, is_plural, links)
+  for (ending, size) in [
+    (" feet apply.", expected.size),
+    (" of title 30 apply.", expected.size - 1),
+  ] {
+    text = in_section(words + ending)
+    expect findings_in(text).map(found => (Text(found.span.of(text)), found.checks.has(:no_marker)))
+      == expected[..size]
+  }
+}
