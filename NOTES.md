@@ -30,7 +30,9 @@ Numbers
 - With no `title` column, "section 104 of title 12" cites 12-104, and its replacement is as short.
 
 Citations
-- A list is one citation, even if it repeats "section", and a title after it applies to all of it.
+- A list is one citation, and a title after it applies to all of it. It may repeat "section", unless
+  README.md's rule for commas divides it. In that rule "subsection" counts as "section", and a plural
+  after the comma begins a new citation too.
 - A citation with no title means the title that it stands in, unless its number carries one. If that
   title has no such section, and another has a renumbered one, it's listed with a check.
 - A citation that may be of another law, or says "of such title", is listed with a check if its

@@ -65,6 +65,15 @@ that has neither a caption nor a label such as (a).
 | With a title after | `of this title`, `of this chapter`, `of title 12`, `of chapter 3 of title 12` |
 | With a title before | `Title 12, section 104`, `12 U.S.C. § 104`, `6 Del. C. § 104` |
 
+Where a list begins with a singular `section`, `Sec.` or `§`, and no `and` or `or` joins its last
+item, a comma may not mean a list:
+- A repeated `section`, `Sec.` or `§` after a comma begins a new citation. In `12 U.S.C. § 103, § 104`,
+  it's listed with a check if only title 12's 104 is renumbered.
+- A number with no dash after a comma alone, as in `section 110, 30 feet`, gets the citation a check.
+
+With that `and` or `or` it's always one list. So `Subject to section 104, sections 105 and 106 of
+title 30 apply` is read as citing title 30 alone.
+
 A number may wrap at its dash, if the next line begins with a digit after any indentation. The
 replacement has it unbroken. So a dash that only ends a line, as in `section 104-` above `1. Fees`,
 makes it 104-1. One that wraps before a letter, as 104-a may, is read as 104.

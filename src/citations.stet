@@ -32,9 +32,20 @@ pub data Citation {
   marker: Marker?,
   list: Span,  // the numbers and the words between them
   items: List<Item>,
-  is_choice: Bool,  // whether they're joined by "or"
+  is_choice: Bool,         // whether they're joined by "or"
+  has_loose_number: Bool,  // one that may be no section, as in "section 110, 30 feet"
+
+  // Where to divide it, if it's really several, as "section 104, section 105 applies" is.
+  // `find_all` does that.
+  dividers: List<Int>,
   scope: Scope = Scope {},
-  follows_act: Bool = false,  // as in the history note "ch. 646, § 104"
+  earlier_title: Number? = none,  // the 12 of "12 U.S.C. § 103, § 104", for its second part
+  follows_act: Bool = false,      // as in the history note "ch. 646, § 104"
+}
+
+fn Citation.title_in_front(self) -> Number? {
+  :named(title, number) = @scope.title else return none
+  if number.start < @list.start { title } else { none }
 }
 
 pub const plural_markers: List<Text> = ["§§", "sections", "subsections", "secs.", "secs"]
@@ -258,6 +269,7 @@ fn read_list(text: Str, start: Int, marker: Marker?) -> Citation? {
 
   is_plural = marker?.is_plural == true
   var items = List<Item>(), is_choice = false, end = start
+  var dividers = List<Int>(), has_loose_number = false, ends_with_conjunction = false
   var mention = try read_mention(text, start)
   loop {
     invariant lies_after(mention, start, text)
@@ -273,10 +285,23 @@ fn read_list(text: Str, start: Int, marker: Marker?) -> Citation? {
     if text[end..joint_end].is_blank() { break }
     mention = read_later_mention(text, joint_end, item.last()) else break
     if after(text, next, "or") is not none { is_choice = true }
+    ends_with_conjunction = after_any(text, next, conjunctions) is not none
+    is_after_comma = joint_end == next
+    if is_after_comma and read_marker(text, next) is not none {
+      dividers.push(end)
+    } else if is_after_comma and not mention.number.has_dash() {
+      has_loose_number = true
+    }
+  }
+
+  // Commas are in doubt only after a singular marker, with no "and" or "or" before the last item.
+  if marker is none or is_plural or ends_with_conjunction {
+    dividers.clear()
+    has_loose_number = false
   }
 
   span = Span { start: marker?.span.start else start, end }
-  Citation { span, marker, list: Span { start, end }, items, is_choice }
+  Citation { span, marker, list: Span { start, end }, items, is_choice, has_loose_number, dividers }
 }
 
 fn read_marked_list(text: Str, at: Int) -> Citation? {
@@ -313,7 +338,7 @@ fn read_after_title(text: Str, at: Int) -> Citation? {
   (scope, next) = try scopes.read_title_prefix(text, at)
   citation = try read_marked_list(text, next)
   (suffix, _) = scopes.read_suffix(text, citation.list.end)
-  if suffix.title is :this_title | :named(_, _) { return none }
+  if citation.dividers.is_empty() and suffix.title is :this_title | :named(_, _) { return none }
   Citation {
     ..citation,
     span: Span { start: at, end: citation.list.end },
@@ -350,18 +375,35 @@ pub fn find_all(whole_text: Str, within: Span) -> List<Citation> {
 
   text = whole_text[..within.end]
   var found = List<Citation>(), at = within.start
+  var dividers = List<Int>()     // those that lie ahead, with the nearest last
+  var divided: Citation? = none  // the last that had any
   while at < text.size {
     invariant within.start <= at
     invariant every earlier in found {
       within.start <= earlier.span.start <= earlier.span.end <= min(at, within.end)
     }
 
-    if (read_citation(text, at) else read_after_act(text, at)) is some(citation) {
-      at = citation.span.end
-      found.push(citation)
-    } else {
+    while dividers.last() is some(passed) and passed <= at { _ = dividers.pop() }
+    part = text[..(dividers.last() else text.size)]
+    citation = read_citation(part, at) else read_after_act(part, at) else {
       // Stepping over a whole token keeps 12-104 from being found in 112-104 or A-12-104.
       at = if is_word_at(text, at) { numbers.token_end(text, at) } else { at + 1 }
+      continue
+    }
+
+    if citation.dividers.is_empty() {
+      at = citation.span.end
+      earlier_title = if divided is some(whole) and at <= whole.span.end {
+        whole.title_in_front()
+      } else {
+        none
+      }
+
+      found.push(Citation { ..citation, earlier_title })
+    } else {
+      // Read it again, a part at a time.
+      dividers.extend(citation.dividers.reversed())
+      divided = citation
     }
   }
 

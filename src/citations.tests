@@ -138,3 +138,9 @@ test "a neighbor's title isn't taken" {
 }
 
 expect items_of("as follows-\n12-104") == "12-104"
+
+test "each side of a comma keeps its own title" {
+  first = each("section 104(a)", "Title 12, section 104", "12 U.S.C. § 104", "section 1 or 2")
+  second = each("section 105", "sections 105 to 110", "subsection 105(b)") + " of title 30"
+  expect words_of("Subject to {first}, {second} applies") == [first, second]
+}

@@ -110,6 +110,11 @@ pub fn resolve(code: Code, text: Str, home: Number, citation: Citation) -> Readi
     :named(title, _) => read_in(code, text, citation, title)
     :unstated => {
       at_home = read_in(code, text, citation, home)
+      if citation.earlier_title is some(title) and at_home.moves(code).is_empty() {
+        shared = read_in(code, text, citation, title)
+        if not shared.moves(code).is_empty() { return Reading { ..shared, is_guess: true } }
+      }
+
       is_found = at_home.references.any(cited => code.has(cited.first) or code.has(cited.last))
       if is_found { at_home } else { guess(code, text, citation, at_home) }
     }

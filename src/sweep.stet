@@ -34,7 +34,8 @@ fn checks_for(
 ) -> List<Check> {
   scope = citation.scope
   Check.all.filter(check => match check {
-    :no_marker => citation.marker is none and scope.title is :unstated
+    :no_marker =>
+      citation.has_loose_number or (citation.marker is none and scope.title is :unstated)
     :names_law => scope.names_law or citation.follows_act
     :title_guessed => reading.is_guess or (scope.title is :unclear and not scope.names_law)
     :division => scope.names_division and not (scope.title is :this_title and moves_along)

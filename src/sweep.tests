@@ -144,6 +144,15 @@ test "in any jumble, the clues rule out no citation, and no two findings overlap
   expect everything.flat_map(finding => [finding.span.start, finding.span.end]).is_sorted()
 }
 
+test "a title in front of a divided list may be meant for the rest of it" {
+  text =
+    "TITLE 30\n§ 104. A.\nSee " + each("12 U.S.C.", "Title 12,") + " § 103, § 104(a). See § 104."
+  code = code_of("title,old,new\n12,104,204", [text])
+  findings = sweep(code, Clues.of(code.changes) else panic("the table is small"), code.titles[0])
+  [finding] = findings else panic("not one finding")
+  expect finding.replacement == "§ 204(a)" and finding.checks == [:title_guessed]
+}
+
 table Joint     | words: Str      | is_conjunction: Bool {
   comma         | ", "            | false
   comma_section | ", section "    | false
