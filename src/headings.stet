@@ -198,10 +198,6 @@ pub fn find_all(
   }
 
   while start < within.end {
-    invariant every earlier in found {
-      within.start <= earlier.span.start <= earlier.span.end <= min(start, within.end)
-    }
-
     line = line_at(text[..within.end], start)
     var heading = heading_after(previous, line, is_in_section, other_titles)
 

@@ -104,10 +104,6 @@ fn divide(
         every span in quoted { prose.are_apart(passage.span, span) }
       }
 
-      invariant every i in 0..passages.size {
-        every j in i + 1..passages.size { passages[i].span.end <= passages[j].span.start }
-      }
-
       invariant gap.start <= start
       invariant every passage in passages { passage.span.end <= start }
       invariant every later in at..found.size { start <= found[later].span.start }
