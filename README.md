@@ -55,7 +55,8 @@ heading, in these cases too:
 
 A citation such as `Section 104.` at the start of a line can still be taken for a heading, and
 missed: after a period or a blank line, outside any section, or after the first line of a section
-that has neither a caption nor a label such as (a).
+that has neither a caption nor a label such as (a). A wrapped `Chapter 3.` can be taken for one too,
+and then ends its section.
 
 | Citations | Such as |
 |-|-|
@@ -105,8 +106,9 @@ Proved, for every input:
 - No listed citation overlaps a quotation that was found to be amending text, and no two listed
   citations overlap. Finding those quotations is only tested.
 - The reader of numbers never stops inside one, as at the 12-104 of 12-1041 or 12-104.1, or at a
-  hyphen that ends a line above a digit. That it's started at a number's beginning, and that all it
-  read is looked up, is only tested.
+  plain hyphen that's the last character of its line, where the next begins with a digit after any
+  spaces or tabs. That it's started at a number's beginning, and that all it read is looked up, is
+  only tested.
 - With a `title` column, a citation that was read as "of this title", "of this chapter" or "of title
   N" is resolved to sections of that title alone. Without one, that's proved for "this title" and
   "this chapter" with a single section. Reading those words is only tested.
@@ -115,7 +117,8 @@ Proved, for every input:
 The program is limited, when it's built and as it runs, to reading the files on its command line.
 
 Only tested: that every citation and heading is recognized, the order of section numbers, the
-offsets, the replacements, and the printed list. Generated codes are checked against the plan they
-were written from, including that each replacement cites the same sections as before. A script
-sweeps a code of 50 titles and about 50 MB. A code of 125 MB takes about 2 seconds and 160 MB of
-memory.
+offsets, the checks, the replacements, and the printed list. Generated codes are checked against the
+plan they were written from, including that each replacement cites the same sections as before.
+Sample sentences are wrapped after each lowercase word and at each dash, and have to give the same
+list. A script sweeps a code of 50 titles and about 50 MB. A code of 125 MB takes about 2 seconds
+and 180 MB of memory.
