@@ -5,7 +5,13 @@ import ./numbers { Number, Section }
 import ./renumbering { Move }
 
 // For a single section, `first` and `last` are the same.
-pub data Reference { item: Item, first: Section, last: Section }
+pub type Reference {
+  pub readonly item: Item,
+  pub readonly first: Section,
+  pub readonly last: Section,
+}
+  // One that ran downward would cover nothing, not even its ends.
+  claim @first <= @last
 
 // One way to read a citation.
 pub data Reading {
@@ -44,7 +50,10 @@ fn read_in(code: Code, text: Str, citation: Citation, title: Number) -> Reading 
   items =
     citation.items.map(item => if is_plural { settle_dash(code, text, title, item) } else { item })
   is_stated = citation.scope.title is :this_title | :named(_, _)
-  is_full = items.any(item => carries_title(code, title, is_stated, item.last().number))
+  is_full = items.any(
+    item => carries_title(code, title, is_stated, item.first().number)
+      or carries_title(code, title, is_stated, item.last().number)
+  )
 
   // The 105 of "sections 12-104 and 105" is in the same title as the number before it.
   var references = List<Reference>(), nearest_title = title
@@ -64,7 +73,12 @@ fn read_in(code: Code, text: Str, citation: Citation, title: Number) -> Reading 
     first = locate(is_full, nearest_title, item.first().number)
     last = locate(is_full, first.title, item.last().number)
     nearest_title = last.title
-    references.push(Reference { item, first, last })
+    if first <= last {
+      references.push(Reference { item, first, last })
+    } else {
+      references.push(Reference { item: :single(item.first()), first, last: first })
+      references.push(Reference { item: :single(item.last()), first: last, last })
+    }
   }
 
   Reading { title, is_full, references }

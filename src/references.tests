@@ -64,3 +64,9 @@ test "a hyphen makes a range if it begins at a section" {
   expect meant(by_title(), "5", each("§ 3-9", "§§ 2-9")) == ""
   expect meant(across_code(), "12", each("§§ 101–110", "§§ 12-101-12-110")) == "12/104"
 }
+
+test "a range whose short end is the lower cites its two ends" {
+  expect meant(across_code(), each("5", "12"), "sections 12-104 through 99") == "12/104"
+  expect meant(across_code(), "30", "sections 3 to 12-104") == "12/104"
+  expect meant(across_code(), "12", "sections 12-110 through 99") == ""
+}

@@ -28,6 +28,7 @@ test "only the numbers change, where that's enough" {
     ("secs. 12-104 to 12-105, inclusive", "secs. 12-204 to 12-205, inclusive"),
     ("§§ 12-104–105", "§§ 12-204–12-205"),
     ("§§ 12-101, -104", "§§ 12-101, 12-204"),
+    ("§§ 12-104(a) through 99", "§§ 12-204(a) through 12-99"),
     ("§ 12–104 et seq.", "§ 12–204 et seq."),
     ("section 104 of title 12", "section 204 of title 12"),
   ] {
