@@ -1,7 +1,10 @@
 # Notes
 
 ## Open questions about the spec
-None.
+- With an `old,new` table, title 5 may say "section 12-104 and section 5-104 of this title". Is
+  12-104 title 12's there, against rule 2? Leaving it out could lose a citation, so it's listed with
+  a check. That takes a number that begins with the other title, in a list or a range where another
+  begins with this one. Any other number stays in this title.
 
 ## What must always hold
 1. Every citation of a renumbered section is listed, once, under the section that contains it.
@@ -33,6 +36,7 @@ Citations
 - A list is one citation, and a title after it applies to all of it. It may repeat "section", unless
   README.md's rule for commas divides it. In that rule "subsection" counts as "section", and a plural
   after the comma begins a new citation too.
+- "Of title 5" is read as "of this title" would be in title 5, as in the open question above.
 - A citation with no title means the title that it stands in, unless its number carries one. If that
   title has no such section, and another has a renumbered one, it's listed with a check.
 - A citation that may be of another law, or says "of such title", is listed with a check if its

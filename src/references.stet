@@ -45,6 +45,23 @@ fn carries_title(code: Code, title: Number, is_stated: Bool, number: Number) -> 
   section.title == title or not (is_stated or code.has(Section { title, number }))
 }
 
+fn locate(is_full: Bool, title: Number, number: Number) -> Section {
+  if is_full and number.split_title() is some(section) {
+    section
+  } else {
+    Section { title, number }
+  }
+}
+
+// Whether the section is in this title, or else its own number begins with the title that it's in.
+spec fn keeps_to(title: Number, section: Section, number: Number) -> Bool {
+  section.title == title or number.split_title() == section
+}
+
+fn Reference.is_within(self, title: Number) -> Bool {
+  @first.title == title and @last.title == title
+}
+
 fn read_in(code: Code, text: Str, citation: Citation, title: Number) -> Reading {
   is_plural = citation.marker?.is_plural == true
   items =
@@ -55,24 +72,34 @@ fn read_in(code: Code, text: Str, citation: Citation, title: Number) -> Reading 
       or carries_title(code, title, is_stated, item.last().number)
   )
 
-  // The 105 of "sections 12-104 and 105" is in the same title as the number before it.
+  // Unless a title is stated, the 105 of "sections 12-104 and 105" is in that of the number before
+  // it.
   var references = List<Reference>(), nearest_title = title
-  for item in items {
+  for index, item in items {
+    invariant if is_stated or not is_full { nearest_title == title }
     invariant if not is_full {
-      nearest_title == title
-        and references.all(cited => cited.first.title == title and cited.last.title == title)
+      every cited in references { cited.is_within(title) }
     }
 
-    invariant if is_stated and items.size == 1 {
-      references.all(
-        cited => cited.last.title == title
-          and (cited.item is :range(_, _) or cited.first.title == title)
-      )
+    invariant if is_stated {
+      every cited in references {
+        keeps_to(title, cited.first, cited.item.first().number)
+          and keeps_to(title, cited.last, cited.item.last().number)
+      }
+    }
+
+    invariant references.size >= index
+    invariant if is_stated
+        and items.size == 1
+        and references is [only]
+        and only.item is :single(_) {
+      only.is_within(title)
     }
 
     first = locate(is_full, nearest_title, item.first().number)
-    last = locate(is_full, first.title, item.last().number)
-    nearest_title = last.title
+    if not is_stated { nearest_title = first.title }
+    last = locate(is_full, nearest_title, item.last().number)
+    if not is_stated { nearest_title = last.title }
     if first <= last {
       references.push(Reference { item, first, last })
     } else {
@@ -81,23 +108,46 @@ fn read_in(code: Code, text: Str, citation: Citation, title: Number) -> Reading 
     }
   }
 
-  Reading { title, is_full, references }
+  // "Sections 12-104 and 5-104 of title 5" names two titles for one section.
+  is_guess = is_stated and not references.all(cited => cited.is_within(title))
+  Reading { title, is_full, is_guess, references }
 }
 
-fn locate(is_full: Bool, title: Number, number: Number) -> Section {
-  if is_full and number.split_title() is some(section) {
-    section
-  } else {
-    Section { title, number }
-  }
+pub spec fn Reading.cites(self, section: Section) -> Bool {
+  any cited in @references { cited.first <= section <= cited.last }
 }
 
 // Returns the renumbered sections that it cites, each once, in order.
 pub fn Reading.moves(self, code: Code) -> List<Move> {
-  var moves = @references.flat_map(cited => code.changes.covered(cited.first, cited.last))
+  claim every move in result { code.changes.moves.has(move) and @cites(move.from) }
+  claim every move in code.changes.moves {
+    if @cites(move.from) { result.has(move) }
+  }
+
+  var moves = List<Move>()
+  for index, cited in @references {
+    invariant every move in moves { code.changes.moves.has(move) and @cites(move.from) }
+    invariant every move in code.changes.moves {
+      every earlier in @references[..index] {
+        if earlier.first <= move.from <= earlier.last { moves.has(move) }
+      }
+    }
+
+    moves.append(code.changes.covered(cited.first, cited.last))
+  }
+
   moves.sort_with((a, b) => a.from < b.from)
   moves.dedup()
   moves
+}
+
+// The title that a citation's words state, where it stands in `home`.
+pub spec fn stated_title(citation: Citation, home: Number) -> Number? {
+  match citation.scope.title {
+    :this_title => home
+    :named(title, _) => title
+    :unstated | :unclear => none
+  }
 }
 
 // `home` is the title that the citation stands in. If the citation doesn't say which title it
@@ -115,8 +165,23 @@ pub fn resolve(code: Code, text: Str, home: Number, citation: Citation) -> Readi
   }
 
   // However sections are numbered, "section N of this title" is in no other title.
-  claim if citation.scope.title is :this_title and result.references is [only] {
-    only.last.title == home and (only.item is :range(_, _) or only.first.title == home)
+  claim if stated_title(citation, home) is some(title)
+      and result.references is [only]
+      and only.item is :single(_) {
+    only.first.title == title and only.last.title == title
+  }
+
+  // In a list or a range, only a number that itself begins with another title leaves the stated
+  // one, and then the citation is marked as doubtful.
+  claim if stated_title(citation, home) is some(title) {
+    every cited in result.references {
+      keeps_to(title, cited.first, cited.item.first().number)
+        and keeps_to(title, cited.last, cited.item.last().number)
+    }
+  }
+
+  claim if stated_title(citation, home) is some(title) and not result.is_guess {
+    every cited in result.references { cited.first.title == title and cited.last.title == title }
   }
 
   match citation.scope.title {

@@ -43,7 +43,6 @@ test "a named title is meant wherever the citation stands" {
 
 test "a number that carries its title needs no other" {
   expect meant(across_code(), "5", each("§ 12-104", "sections 12-101 and 104")) == "12/104"
-  expect meant(across_code(), "5", "section 12-104 and section 5-104 of this title") == "12/104"
   expect meant(across_code(), "5", each("section 104", "section 12-1041")) == ""
 }
 
@@ -69,4 +68,15 @@ test "a range whose short end is the lower cites its two ends" {
   expect meant(across_code(), each("5", "12"), "sections 12-104 through 99") == "12/104"
   expect meant(across_code(), "30", "sections 3 to 12-104") == "12/104"
   expect meant(across_code(), "12", "sections 12-110 through 99") == ""
+}
+
+test "in a list, a number with no title of its own is in the stated one" {
+  stated = each("this title", "this chapter", "title 5")
+  expect meant(across_code(), "5", "sections 5-104, 12-101, and 104 of {stated}") == ""
+  expect meant(across_code(), "12", "sections 12-101, 5-101, and 104 of this title") == "12/104?"
+}
+
+test "a number that begins with another title than the stated one is in doubt" {
+  list = each("section 12-104 and section 5-104", "sections 5-104 through 12-110")
+  expect meant(across_code(), "5", "{list} of {each("this title", "title 5")}") == "12/104?"
 }

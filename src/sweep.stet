@@ -47,6 +47,13 @@ fn checks_for(
 fn examine(code: Code, title: Title, section: Number?, citation: Citation) -> Finding? {
   claim if result is some(finding) { finding.span == citation.span }
 
+  // No section outside a stated title is listed without a check, in any list or range.
+  claim if result is some(finding)
+      and references.stated_title(citation, title.number) is some(stated)
+      and not finding.checks.has(:title_guessed) {
+    every move in finding.moves { move.from.title == stated }
+  }
+
   reading = references.resolve(code, title.text, title.number, citation)
   moves = reading.moves(code)
   if moves.is_empty() { return none }
