@@ -12,6 +12,14 @@ pub type Reference {
 }
   // One that ran downward would cover nothing, not even its ends.
   claim @first <= @last
+  // What's looked up is all of each number, and nothing beyond a single one.
+  claim has_number(@first, @item.first().number) and has_number(@last, @item.last().number)
+  claim if @item is :single(_) { @first == @last }
+
+// Whether this is the section's whole number, with or without its title in front.
+pub spec fn has_number(section: Section, number: Number) -> Bool {
+  section.number == number or number.split_title() == section
+}
 
 // One way to read a citation.
 pub data Reading {
@@ -33,6 +41,8 @@ fn is_known(code: Code, title: Number, number: Number) -> Bool {
 
 // "§§ 101-110" is a range if there's a section 101, and no section 101-110.
 fn settle_dash(code: Code, text: Str, title: Number, item: Item) -> Item {
+  claim result == item or (item is :single(whole) and not is_known(code, title, whole.number))
+
   :single(whole) = item else return item
   range = whole.as_range(text) else return item
   is_range = is_known(code, title, range.first().number) and not is_known(code, title, whole.number)
@@ -62,7 +72,38 @@ fn Reference.is_within(self, title: Number) -> Bool {
   @first.title == title and @last.title == title
 }
 
+// Whether it stands for this item of a list, or for one end of it.
+pub spec fn Reference.is_from(self, item: Item) -> Bool {
+  @item == item or @item == :single(item.first()) or @item == :single(item.last())
+}
+
+// Whether both ends of the item are looked up, and all between them unless it runs downward.
+spec fn looks_up(references: [Reference], item: Item) -> Bool {
+  references.any(cited => cited.item == item) or any first in references {
+    any last in references {
+      first.item == :single(item.first())
+        and last.item == :single(item.last())
+        and last.last < first.first
+    }
+  }
+}
+
+// Whether it looks up the citation's items and no others. After a plural marker, a number that's
+// no section's may be looked up as a range instead.
+pub spec fn Reading.follows(self, code: Code, citation: Citation) -> Bool {
+  is_plural = citation.marker?.is_plural == true
+  (every item in citation.items {
+    looks_up(@references, item)
+      or (is_plural and item is :single(whole) and not is_known(code, @title, whole.number))
+  })
+    and every cited in @references {
+      is_plural or any item in citation.items { cited.is_from(item) }
+    }
+}
+
 fn read_in(code: Code, text: Str, citation: Citation, title: Number) -> Reading {
+  claim result.follows(code, citation)
+
   is_plural = citation.marker?.is_plural == true
   items =
     citation.items.map(item => if is_plural { settle_dash(code, text, title, item) } else { item })
@@ -89,6 +130,11 @@ fn read_in(code: Code, text: Str, citation: Citation, title: Number) -> Reading 
     }
 
     invariant references.size >= index
+    invariant every done in 0..index { looks_up(references, items[done]) }
+    invariant every cited in references {
+      any done in 0..index { cited.is_from(items[done]) }
+    }
+
     invariant if is_stated
         and items.size == 1
         and references is [only]
@@ -153,6 +199,8 @@ pub spec fn stated_title(citation: Citation, home: Number) -> Number? {
 // `home` is the title that the citation stands in. If the citation doesn't say which title it
 // means, and may not mean that one, it's better to guess at a renumbered section than to miss one.
 pub fn resolve(code: Code, text: Str, home: Number, citation: Citation) -> Reading {
+  claim result.follows(code, citation)
+
   // Where each title numbers its own sections, a stated title is the only one that's cited.
   claim if code.changes.numbering is :within_title {
     every cited in result.references {
@@ -205,6 +253,8 @@ pub fn resolve(code: Code, text: Str, home: Number, citation: Citation) -> Readi
 }
 
 fn guess(code: Code, text: Str, citation: Citation, at_home: Reading) -> Reading {
+  claim if at_home.follows(code, citation) { result.follows(code, citation) }
+
   if at_home.is_full or not at_home.moves(code).is_empty() { return at_home }
   for title in code.renumbered_titles {
     elsewhere = read_in(code, text, citation, title)
