@@ -10,6 +10,15 @@ pub type Code {
   before: List<Section>,  // each section that has a heading or a row in the table, in order
   after: List<Section>,   // their new places, in order, with a repeat where two share one
 }
+  claim is_in_order(@before) and is_in_order(@after)
+  claim every move in @changes.moves { @before.has(move.from) }
+  claim every section in @before { @after.has(@changes.new_place(section)) }
+
+spec fn is_in_order(sections: [Section]) -> Bool {
+  every i in 0..sections.size {
+    every j in i..sections.size { sections[i] <= sections[j] }
+  }
+}
 
 // Where numbers carry their titles, a line of title 30 that begins with 12-104 cites title 12.
 fn without_stray_headings(take titles: List<Title>, changes: Renumbering) -> List<Title> {
@@ -29,6 +38,14 @@ fn without_stray_headings(take titles: List<Title>, changes: Renumbering) -> Lis
 }
 
 pub fn Code.new(take supplied: List<Title>, take changes: Renumbering) -> Code {
+  claim every title in result.titles {
+    every passage in title.passages {
+      if passage.section is some(number) {
+        result.before.has(result.changes.numbering.locate(title.number, number))
+      }
+    }
+  }
+
   titles = without_stray_headings(supplied, changes)
   var before = changes.moves.map(move => move.from)
   var renumbered_titles = before.map(section => section.title)
@@ -48,6 +65,8 @@ pub fn Code.new(take supplied: List<Title>, take changes: Renumbering) -> Code {
 }
 
 pub fn Code.has(self, section: Section) -> Bool {
+  claim result == @before.has(section)
+
   @before.get(@before.partition_point(other => other < section)) == section
 }
 
@@ -65,19 +84,82 @@ pub fn Code.shared_places(self) -> List<Section> {
 // Consecutive sections of the renumbered code. For a single one, `first` and `last` are the same.
 pub data Run { first: Section, last: Section }
 
+pub spec fn Run.holds(self, section: Section) -> Bool { @first <= section <= @last }
+
+// The sections that a range cites: its ends, and each one of the code's that lies between them.
+pub spec fn Code.is_member(self, section: Section, first: Section, last: Section) -> Bool {
+  section == first or section == last or (first < section < last and @before.has(section))
+}
+
+// Whether one of the range's sections ends up in this place.
+pub spec fn Code.gets_member(self, place: Section, first: Section, last: Section) -> Bool {
+  place == @changes.new_place(first)
+    or place == @changes.new_place(last)
+    or any section in @before {
+      first < section < last and place == @changes.new_place(section)
+    }
+}
+
 // Whether no section comes between these two in the renumbered code.
 fn Code.are_neighbors(self, lower: Section, higher: Section) -> Bool {
+  claim if result {
+    every place in @after { not (lower < place < higher) }
+  }
+
   next = @after.get(@after.partition_point(other => other <= lower)) else return true
   next >= higher
 }
 
 // The ends are always kept, since a heading that wasn't recognized mustn't drop one.
 fn Code.members(self, first: Section, last: Section) -> List<Section> {
+  claim every section: Section { result.has(section) == @is_member(section, first, last) }
+
   start = @before.partition_point(other => other <= first)
   end = @before.partition_point(other => other < last)
   var members: List<Section> = [first]
   if start < end { members.extend(@before[start..end]) }
   members + [last]
+}
+
+// Returns a move for each place that the range's sections end up in, in the order of those places.
+fn Code.moves_of_members(self, first: Section, last: Section) -> List<Move> {
+  claim every i in 0..result.size {
+    every j in i..result.size { result[i].to <= result[j].to }
+  }
+
+  claim every move in result { @gets_member(move.to, first, last) }
+  claim every section: Section {
+    if @is_member(section, first, last) {
+      any move in result { move.to == @changes.new_place(section) }
+    }
+  }
+
+  members = @members(first, last)
+  prove every section in members { @is_member(section, first, last) }
+  prove every section in members { @gets_member(@changes.new_place(section), first, last) }
+  var moves = members.map(from => Move { from, to: @changes.new_place(from) })
+  prove every move in moves { @gets_member(move.to, first, last) }
+  prove every section in members {
+    any move in moves { move.to == @changes.new_place(section) }
+  }
+
+  moves.sort_with((a, b) => a.to < b.to)
+  prove every move in moves { @gets_member(move.to, first, last) }
+  prove every section in members {
+    any move in moves { move.to == @changes.new_place(section) }
+  }
+
+  spec sorted = moves
+  moves.dedup_by(move => move.to)
+  prove every earlier in sorted {
+    any move in moves { move.to == earlier.to }
+  }
+
+  prove every section in members {
+    any move in moves { move.to == @changes.new_place(section) }
+  }
+
+  moves
 }
 
 // Returns the runs that hold what was from `first` to `last`, and nothing else. An end that's cited
@@ -89,12 +171,48 @@ pub fn Code.renumber_range(
   is_first_partial: Bool = false,
   is_last_partial: Bool = false,
 ) -> List<Run> {
-  var moves = @members(first, last).map(from => Move { from, to: @changes.new_place(from) })
-  moves.sort_with((a, b) => a.to < b.to)
-  moves.dedup_by(move => move.to)
+  // No section is dropped from the range, and no other is taken in.
+  claim every section: Section {
+    if @is_member(section, first, last) {
+      any run in result { run.holds(@changes.new_place(section)) }
+    }
+  }
 
+  claim every run in result {
+    every place in @after {
+      if run.holds(place) { @gets_member(place, first, last) }
+    }
+  }
+
+  claim every run in result {
+    run.first <= run.last
+      and @gets_member(run.first, first, last)
+      and @gets_member(run.last, first, last)
+  }
+
+  moves = @moves_of_members(first, last)
   var runs = List<Run>()
   for index, move in moves {
+    invariant if index > 0 {
+      runs.size > 0 and runs[runs.size - 1].last == moves[index - 1].to
+    }
+
+    invariant every done in 0..index {
+      any run in runs { run.holds(moves[done].to) }
+    }
+
+    invariant every run in runs {
+      every place in @after {
+        if run.holds(place) { @gets_member(place, first, last) }
+      }
+    }
+
+    invariant every run in runs {
+      run.first <= run.last
+        and @gets_member(run.first, first, last)
+        and @gets_member(run.last, first, last)
+    }
+
     is_joined = moves.get(index - 1) is some(previous)
       and @are_neighbors(previous.to, move.to)
       and belong_together(previous, move, Run { first, last })
