@@ -100,6 +100,17 @@ pub spec fn Code.gets_member(self, place: Section, first: Section, last: Section
     }
 }
 
+// Whether the run's ends, and all the sections that the renumbered code has between them, come
+// from the range.
+pub spec fn Code.holds_only_members(self, run: Run, first: Section, last: Section) -> Bool {
+  run.first <= run.last
+    and @gets_member(run.first, first, last)
+    and @gets_member(run.last, first, last)
+    and every place in @after {
+      if run.holds(place) { @gets_member(place, first, last) }
+    }
+}
+
 // Whether no section comes between these two in the renumbered code.
 fn Code.are_neighbors(self, lower: Section, higher: Section) -> Bool {
   claim if result {
@@ -113,6 +124,7 @@ fn Code.are_neighbors(self, lower: Section, higher: Section) -> Bool {
 // The ends are always kept, since a heading that wasn't recognized mustn't drop one.
 fn Code.members(self, first: Section, last: Section) -> List<Section> {
   claim every section: Section { result.has(section) == @is_member(section, first, last) }
+  claim if first == last { result == [first, last] }
 
   start = @before.partition_point(other => other <= first)
   end = @before.partition_point(other => other < last)
@@ -128,6 +140,7 @@ fn Code.moves_of_members(self, first: Section, last: Section) -> List<Move> {
   }
 
   claim every move in result { @gets_member(move.to, first, last) }
+  claim if first == last { result.size == 1 }
   claim every section: Section {
     if @is_member(section, first, last) {
       any move in result { move.to == @changes.new_place(section) }
@@ -178,17 +191,9 @@ pub fn Code.renumber_range(
     }
   }
 
-  claim every run in result {
-    every place in @after {
-      if run.holds(place) { @gets_member(place, first, last) }
-    }
-  }
+  claim every run in result { @holds_only_members(run, first, last) }
 
-  claim every run in result {
-    run.first <= run.last
-      and @gets_member(run.first, first, last)
-      and @gets_member(run.last, first, last)
-  }
+  claim if first == last { result.size == 1 }
 
   moves = @moves_of_members(first, last)
   var runs = List<Run>()
@@ -197,6 +202,7 @@ pub fn Code.renumber_range(
       runs.size > 0 and runs[runs.size - 1].last == moves[index - 1].to
     }
 
+    invariant runs.size <= index
     invariant every done in 0..index {
       any run in runs { run.holds(moves[done].to) }
     }

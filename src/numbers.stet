@@ -8,8 +8,14 @@ pub data Number { key: Text }
 
 pub Number is Ordered
 
+pub spec fn Number.written(self) -> [u8] { @key.bytes.replace("~", "") }
+
 pub Number is Shown {
-  fn text(self) -> Text { @key.replace("~", "") }
+  fn text(self) -> Text {
+    claim result == @written()
+
+    @key.replace("~", "")
+  }
 }
 
 // A section's place in the code.

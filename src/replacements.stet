@@ -20,18 +20,80 @@ data Piece { run: Run, cited: Reference }
 
 fn has_pinpoint(mention: Mention) -> Bool { mention.pinpoint.start < mention.pinpoint.end }
 
-fn pieces_of(code: Code, cited: Reference) -> List<Piece> {
-  runs = code.renumber_range(
-    cited.first,
-    cited.last,
-    has_pinpoint(cited.item.first()),
-    has_pinpoint(cited.item.last()),
-  )
-  runs.map(run => Piece { run, cited })
+// Whether the pieces hold the new place of each section that was cited, and no other section.
+spec fn cite_the_same(code: Code, references: [Reference], pieces: [Piece]) -> Bool {
+  (every cited in references {
+    every section: Section {
+      if code.is_member(section, cited.first, cited.last) {
+        any piece in pieces { piece.run.holds(code.changes.new_place(section)) }
+      }
+    }
+  })
+    and every piece in pieces {
+      references.has(piece.cited)
+        and code.holds_only_members(piece.run, piece.cited.first, piece.cited.last)
+    }
+}
+
+fn pieces_of(code: Code, references: [Reference]) -> List<Piece> {
+  claim cite_the_same(code, references, result)
+  claim if references is [only] and only.item is :single(_) { result.size == 1 }
+  claim result.size >= references.size
+  claim if result.size == references.size {
+    every i in 0..result.size { result[i].cited == references[i] }
+  }
+
+  var pieces = List<Piece>()
+  for index, cited in references {
+    invariant every done in 0..index {
+      every section: Section {
+        if code.is_member(section, references[done].first, references[done].last) {
+          any piece in pieces { piece.run.holds(code.changes.new_place(section)) }
+        }
+      }
+    }
+
+    invariant every piece in pieces {
+      references.has(piece.cited)
+        and code.holds_only_members(piece.run, piece.cited.first, piece.cited.last)
+    }
+
+    invariant if references is [only] and only.item is :single(_) { pieces.size == index }
+
+    invariant pieces.size >= index
+    invariant if pieces.size == index {
+      every i in 0..index { pieces[i].cited == references[i] }
+    }
+
+    runs = code.renumber_range(
+      cited.first,
+      cited.last,
+      has_pinpoint(cited.item.first()),
+      has_pinpoint(cited.item.last()),
+    )
+    pieces.append(runs.map(run => Piece { run, cited }))
+  }
+
+  pieces
+}
+
+// The old words, from one offset to another.
+spec fn Draft.words(self, start: Int, end: Int) -> [u8] { @text.bytes.slice(start, end) else [] }
+
+spec fn Draft.new_number(self, section: Section, old_number: Span) -> [u8] {
+  title = if @reading.is_full { section.title.written() + ['-'] } else { [] }
+  number = title + section.number.written()
+  if @words(old_number.start, old_number.end).contains(en_dash) {
+    number.replace("-", en_dash)
+  } else {
+    number
+  }
 }
 
 // Writes a section's number with the same kind of dash as the one that it replaces.
 fn Draft.spell(self, section: Section, like: Mention) -> Text {
+  claim result == @new_number(section, like.span)
+
   number = if @reading.is_full { "{section.title}-{section.number}" } else { "{section.number}" }
   if like.span.of(@text).contains(en_dash) { number.replace("-", en_dash) } else { number }
 }
@@ -44,10 +106,36 @@ fn Draft.joint(self, first: Mention, last: Mention) -> Str {
   @between(first.span.end, line_break?.start else last.span.start)
 }
 
+// Where the last of these pieces' old numbers ends.
+spec fn Draft.numbers_end(self, pieces: [Piece]) -> Int {
+  pieces.last()?.cited.item.last().span.end else @citation.list.start
+}
+
+// The old list as far as there, with each run's ends in place of its old numbers.
+spec fn Draft.renumbered(self, pieces: [Piece]) -> [u8] {
+  piece = pieces.last() else return []
+  earlier = pieces[..pieces.size - 1]
+  first = piece.cited.item.first()
+  to_first = @renumbered(earlier)
+    + @words(@numbers_end(earlier), first.span.start)
+    + @new_number(piece.run.first, first.span)
+  :range(_, last) = piece.cited.item else return to_first
+  joint_end = numbers.break_after_dash(@text, first.pinpoint.end)?.start else last.span.start
+  to_first + @words(first.span.end, joint_end) + @new_number(piece.run.last, last.span)
+}
+
+spec fn Draft.renumbered_list(self, pieces: [Piece]) -> [u8] {
+  @renumbered(pieces) + @words(@numbers_end(pieces), @citation.list.end)
+}
+
 // Returns the citation's list with new numbers, where there's one piece for each of its items.
 fn Draft.list_in_place(self, pieces: [Piece]) -> Text {
+  claim result == @renumbered_list(pieces)
+
   var list = "", at = @citation.list.start
-  for piece in pieces {
+  for index, piece in pieces {
+    invariant list == @renumbered(pieces[..index]) and at == @numbers_end(pieces[..index])
+
     item = piece.cited.item
     list.add(@between(at, item.first().span.start) + @spell(piece.run.first, item.first()))
     at = item.first().span.end
@@ -159,8 +247,56 @@ fn Draft.reword(self, code: Code, pieces: [Piece]) -> Text {
   join_in_prose(parts, @conjunction())
 }
 
+// Whether the text is the old citation around this list, with words that lead to this title.
+spec fn Draft.is_in_title(self, text: [u8], list: [u8], title: Number) -> Bool {
+  (whole, old_list) = (@citation.span, @citation.list)
+  (head, tail) = (@words(whole.start, old_list.start), @words(old_list.end, whole.end))
+  is_kept = text == head + list + tail
+  is_added = text.ends_with(" of title ".bytes + title.written())
+    and text.starts_with(
+      @words(@citation.marker?.span.start else old_list.start, old_list.start) + list
+    )
+  match @citation.scope.title {
+    :this_title => if title == @home { is_kept } else { is_added }
+    :unstated if not @reading.is_guess => if title == @home or @reading.is_full {
+      is_kept
+    } else {
+      is_added
+    }
+    :unstated | :unclear => if title == @reading.title or @reading.is_full {
+      is_kept
+    } else {
+      is_added
+    }
+    :named(_, _) if title == @reading.title => is_kept
+    :named(_, number) if number.start < old_list.start => text
+      == @words(whole.start, number.start)
+        + title.written()
+        + @words(number.end, old_list.start)
+        + list
+        + tail
+    :named(_, number) => text == head + list + @words(old_list.end, number.start) + title.written()
+  }
+}
+
 pub fn Draft.replacement(self, code: Code) -> Replacement {
-  pieces = @reading.references.flat_map(cited => pieces_of(code, cited))
+  // Unless it's reworded, only its numbers change, and its title if the old one would be wrong.
+  claim if not result.is_reworded {
+    spec pieces = pieces_of(code, @reading.references)
+    spec title = pieces[0].run.first.title
+    cite_the_same(code, @reading.references, pieces)
+      and pieces.map(piece => piece.cited) == @reading.references
+      and @is_in_title(result.text, @renumbered_list(pieces), title)
+      and every piece in pieces {
+        (piece.run.first.title == title
+          or (@reading.is_full and @citation.scope.title is :unstated | :unclear))
+      }
+  }
+
+  // A citation of one section is never reworded.
+  claim if @reading.references is [only] and only.item is :single(_) { not result.is_reworded }
+
+  pieces = pieces_of(code, @reading.references)
   title = pieces[0].run.first.title
   keeps_shape = pieces.size == @reading.references.size
     and pieces.all(piece => piece.cited.item is :single(_) or piece.run.first != piece.run.last)
