@@ -17,7 +17,7 @@ type TitleNumber = Int where 1 <= it <= 2
 type Place = (Int, Int)  // a title and a section
 
 data Row { title: TitleNumber, slot: Slot, new_title: TitleNumber, new_slot: NewSlot }
-type Form = one(Slot) | two(Slot, Slot) | range(Slot, Slot)
+type Form = one(Slot) | two(Slot, Slot) | range(Slot, Slot) | range_or_one(Slot, Slot, Slot)
 
 type Where =
   | unstated
@@ -25,6 +25,7 @@ type Where =
   | this_chapter
   | title_after(TitleNumber)
   | title_before(TitleNumber)
+  | code_before(TitleNumber)
 
 table Frame | before: Str                            | after: Str              | is_amending: Bool {
   plain     | "See "                                 | "."                     | false
@@ -36,7 +37,15 @@ table Frame | before: Str                            | after: Str              |
   rewritten | "It reads as rewritten: “See "         | ".”"                    | true
 }
 
-data Sentence { title: TitleNumber, slot: Slot, frame: Frame, form: Form, scope: Where }
+data Sentence {
+  title: TitleNumber,
+  slot: Slot,
+  frame: Frame,
+  form: Form,
+  scope: Where,
+  is_short: Bool,  // whether it writes 104 for 1-104, where numbers carry their titles
+}
+
 data Plan { is_across_code: Bool, rows: List<Row>, sentences: List<Sentence> }
 
 fn place(title: Int, slot: NewSlot) -> Place { (title, section_numbers[slot]) }
@@ -71,25 +80,33 @@ fn Plan.table_text(self) -> Text {
   text
 }
 
-// Returns a citation's words, and the sections that it cites.
-fn Plan.cite(self, sentence: Sentence) -> (Text, List<Place>) {
-  title = if sentence.scope is :title_after(named) | :title_before(named) {
+// The sections that some words cite, and those of them that have the pinpoint (c).
+data Meaning { cited: List<Place> = [], in_part: List<Place> = [] }
+
+// Returns a citation's words, and what they mean.
+fn Plan.cite(self, sentence: Sentence) -> (Text, Meaning) {
+  title = if sentence.scope is :title_after(named) | :title_before(named) | :code_before(named) {
     named
   } else {
     sentence.title
   }
 
-  (list, cited) = match sentence.form {
-    :range(a, b) if a < b => (
-      "sections {@number(place(title, a))} through {@number(place(title, b))}",
-      section_numbers[a..b + 1].map(number => (Int(title), number)),
+  places = all_places().filter(at => at.0 == title)
+  names =
+    places.map(at => if @is_across_code and sentence.is_short { "{at.1}" } else { @number(at) })
+  (list, meaning) = match sentence.form {
+    :range(a, b) if a < b =>
+      ("sections {names[a]} through {names[b]}", Meaning { cited: copy places[a..b + 1] })
+    :range_or_one(a, b, c) if a < b => (
+      "secs. {names[a]} to {names[b]}, or {names[c]}(c)",
+      Meaning { cited: places[a..b + 1] + [places[c]], in_part: [places[c]] },
     )
     :two(a, b) => (
-      "§§ {@number(place(title, a))}(c) and\n{@number(place(title, b))}",
-      [a, b].map(slot => place(title, slot)),
+      "§§ {names[a]}(c) and\n{names[b]}",
+      Meaning { cited: [places[a], places[b]], in_part: [places[a]] },
     )
-    :one(a) | :range(a, _) =>
-      ("section {@number(place(title, a))}", [a].map(slot => place(title, slot)))
+    :one(a) | :range(a, _) | :range_or_one(a, _, _) =>
+      ("section {names[a]}", Meaning { cited: [places[a]] })
   }
 
   words = match sentence.scope {
@@ -98,12 +115,13 @@ fn Plan.cite(self, sentence: Sentence) -> (Text, List<Place>) {
     :this_chapter => "{list} of this chapter"
     :title_after(_) => "{list} of title {title}"
     :title_before(_) => "Title {title}, {list}"
+    :code_before(_) => "{title} U.S.C. {list}"
   }
 
-  (words, cited)
+  (words, meaning)
 }
 
-data Expected { container: Place, span: Span, cited: List<Place> }
+data Expected { container: Place, span: Span, meaning: Meaning }
 
 // Returns a title's text, and the citations in it that have to be listed.
 fn Plan.write(self, title: Int) -> (Text, List<Expected>) {
@@ -111,11 +129,15 @@ fn Plan.write(self, title: Int) -> (Text, List<Expected>) {
   for container in all_places().filter(at => at.0 == title) {
     text.add("\n§ {@number(container)}. Caption.\n")
     for sentence in @sentences.filter(it => place(it.title, it.slot) == container) {
-      (words, cited) = @cite(sentence)
+      (words, meaning) = @cite(sentence)
       start = text.size + sentence.frame.before.size
       text.add("{sentence.frame.before}{words}{sentence.frame.after} ")
-      if not sentence.frame.is_amending and cited.any(at => @new_place(at) != at) {
-        expected.push(Expected { container, span: Span { start, end: start + words.size }, cited })
+      if not sentence.frame.is_amending and meaning.cited.any(at => @new_place(at) != at) {
+        expected.push(Expected {
+          container,
+          span: Span { start, end: start + words.size },
+          meaning,
+        })
       }
     }
   }
@@ -129,8 +151,68 @@ fn distinct(take places: List<Place>) -> List<Place> {
   places
 }
 
-// Returns what a replacement cites once the code has been renumbered. This alone uses the program's
-// own reader, which the first half of the test checks.
+// A number as a replacement has it, before its title is known.
+data Written { word: Text, ends_range: Bool }
+
+fn whole_number(word: Str) -> Int { word.to_int() else panic("\"{word}\" isn't a number") }
+
+// Adds what these numbers cite in the renumbered code.
+fn Plan.look_up(self, list: [Written], stated: Int?, home: Int, edit meaning: Meaning) {
+  for written in list {
+    (prefix, rest) = written.word.trim_suffix("(c)").cut('-')
+    carried = if @is_across_code and rest is not none { whole_number(prefix) } else { none }
+    if not @is_across_code { expect prefix == "12" }
+    if carried is not none and stated is not none { expect carried == stated }
+    at = (carried else stated else home, whole_number(rest else prefix))
+    if written.ends_range {
+      start = meaning.cited.last() else panic("the range has no start")
+      expect start.0 == at.0 and start < at
+      meaning.cited.append(all_places().map(from => @new_place(from)).filter(to => start < to < at))
+    }
+
+    meaning.cited.push(at)
+    if written.word.ends_with("(c)") { meaning.in_part.push(at) }
+  }
+}
+
+// Reads a replacement a word at a time, with none of the program's code. It knows only the words
+// that a drafter would expect there.
+fn Plan.meaning_of(self, replacement: Str, home: Int) -> Meaning {
+  words = replacement.words().map(word => Text(word.trim_suffix(",")))
+  var meaning = Meaning {}, list = List<Written>(), in_front: Int? = none, at = 0
+  while at < words.size {
+    word = words[at][..]
+    if word == "Title" or words.get(at + 1) == "U.S.C." {
+      @look_up(list, in_front, home, edit meaning)
+      list.clear()
+      in_front = whole_number(words[if word == "Title" { at + 1 } else { at }])
+      at += 2
+    } else if word == "of" {
+      expect in_front is none and not list.is_empty()
+      stated = match (words[at + 1][..], words[at + 2][..]) {
+        ("this", "title" | "chapter") => home
+        ("title", number) => whole_number(number)
+        else => panic("\"{replacement}\" names no title")
+      }
+
+      @look_up(list, stated, home, edit meaning)
+      list.clear()
+      at += 3
+    } else {
+      is_marker = word is "section" | "sections" | "sec." | "secs." | "§" | "§§"
+      if not is_marker and word is not "and" | "or" | "through" | "to" {
+        list.push(Written { word, ends_range: words[at - 1][..] is "through" | "to" })
+      }
+
+      at += 1
+    }
+  }
+
+  @look_up(list, in_front, home, edit meaning)
+  Meaning { cited: distinct(meaning.cited), in_part: distinct(meaning.in_part) }
+}
+
+// Returns what a replacement cites to the program's own reader, as it would in a later sweep.
 fn Plan.cited_by(self, replacement: Str, home: Int) -> List<Place> {
   places = distinct(all_places().map(at => @new_place(at)))
   texts = [1, 2].map(
@@ -154,12 +236,18 @@ fn check_title(plan: Plan, code: Code, index: Int) {
   expect findings.map(finding => finding.span) == expected.map(wanted => wanted.span)
   for at, finding in findings {
     wanted = expected[at]
-    moved = distinct(wanted.cited.filter(from => plan.new_place(from) != from))
+    moved = distinct(wanted.meaning.cited.filter(from => plan.new_place(from) != from))
     expect finding.section == Number(plan.number(wanted.container))
     expect finding.moves.map(move => (move.from, move.to))
       == moved.map(from => (plan.section(from), plan.section(plan.new_place(from))))
-    expect plan.cited_by(finding.replacement, plan.new_place(wanted.container).0)
-      == distinct(wanted.cited.map(from => plan.new_place(from)))
+    home = plan.new_place(wanted.container).0
+    renumbered = Meaning {
+      cited: distinct(wanted.meaning.cited.map(from => plan.new_place(from))),
+      in_part: wanted.meaning.in_part.map(from => plan.new_place(from)),
+    }
+
+    expect plan.meaning_of(finding.replacement, home) == renumbered
+    expect plan.cited_by(finding.replacement, home) == renumbered.cited
   }
 }
 
