@@ -153,8 +153,6 @@ fn next_sentence(text: Str, period: Int) -> Int? {
   if is_code_name or after_any(text, word, unfinished) == period { none } else { start }
 }
 
-pub fn text_end(quotation: Quotation) -> Int { quotation.closing?.end else quotation.opening.end }
-
 // Its quotations leave out those that are inside another.
 data Sentence { span: Span, quotations: List<Quotation> }
 
@@ -176,7 +174,7 @@ fn read_sentence(text: Str, all: [Quotation], within: Span) -> Sentence {
     if end == within.end { return sentence }
     quotation = next else panic("it begins before the end")
     sentence.quotations.push(quotation)
-    read_to = text_end(quotation)
+    read_to = quotation.end()
 
     // The sentence may end just inside the mark.
     next_period = if quotation.closing is some(closing) { closing.start - 1 } else { read_to }
@@ -186,7 +184,7 @@ fn read_sentence(text: Str, all: [Quotation], within: Span) -> Sentence {
 // Returns what stands between the quotation with this index and the one before it. A single mark
 // may close beyond the double one around it, and so beyond the sentence.
 fn Sentence.text_before(self, text: Str, index: Int) -> Str {
-  start = if @quotations.get(index - 1) is some(earlier) { text_end(earlier) } else { @span.start }
+  start = if @quotations.get(index - 1) is some(earlier) { earlier.end() } else { @span.start }
   end = @quotations.get(index)?.opening.start else @span.end
   text[start..max(start, end)]
 }
@@ -243,16 +241,16 @@ fn find_in_sentences(text: Str) -> List<Quotation> {
 // Returns the quotations of amending instructions, in order, leaving out those inside another.
 pub fn find_all(text: Str) -> List<Quotation> {
   claim every i in 0..result.size {
-    every j in i + 1..result.size { text_end(result[i]) <= result[j].opening.start }
+    every j in i + 1..result.size { result[i].end() <= result[j].opening.start }
   }
 
   var found = List<Quotation>(), read_to = 0
   for quotation in find_in_sentences(text).sorted_by(quotation => quotation.opening.start) {
-    invariant every earlier in found { text_end(earlier) <= read_to }
+    invariant every earlier in found { earlier.end() <= read_to }
 
     if quotation.opening.start < read_to { continue }
     found.push(quotation)
-    read_to = text_end(quotation)
+    read_to = quotation.end()
   }
 
   found

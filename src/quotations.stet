@@ -1,11 +1,11 @@
 // Pairs each opening quotation mark with its closing one.
-import extra/multi_search
 import ./prose { Span, after_any, is_letter_at, is_word_at, starts_line }
 
-type Kind = single | double
+pub type Kind = single | double
 type Facing = left | right | straight
 
-// `` and '' are how the Government Publishing Office types double marks in plain text.
+// `` and '' are how the Government Publishing Office types double marks in plain text. The first
+// row that fits is taken, so '' has to come before '.
 table Sign        | spelling: Str | kind: Kind | facing: Facing {
   straight_double | "\""          | :double    | :straight
   left_double     | "“"           | :double    | :left
@@ -19,9 +19,64 @@ table Sign        | spelling: Str | kind: Kind | facing: Facing {
 
 data Mark { span: Span, kind: Kind, opens: Bool }
 
+// Whether a straight or curly double mark begins here.
+spec fn is_double_at(text: [u8], at: Int) -> Bool {
+  text.get(at) == '"' or appears_at(text, "“", at) or appears_at(text, "”", at)
+}
+
+spec fn plainly_opens(text: [u8], at: Int) -> Bool {
+  appears_at(text, "“", at)
+    or (text.get(at) == '"'
+      and text.get(at - 1) is some(' ' | '\n')
+      and text.get(at + 1) is some('a'..='z' | 'A'..='Z' | '0'..='9' | '('))
+}
+
+spec fn plainly_closes(text: [u8], at: Int) -> Bool {
+  appears_at(text, "”", at)
+    or (text.get(at) == '"'
+      and text.get(at - 1) is some('a'..='z' | 'A'..='Z' | '0'..='9' | ')' | '.' | ',' | ';'))
+}
+
+// Whether double marks plainly open and close at these places, with no other between them.
+pub spec fn is_plain_pair(text: [u8], open: Int, close: Int) -> Bool {
+  open < close
+    and plainly_opens(text, open)
+    and plainly_closes(text, close)
+    and every at in open + 1..close {
+      not (is_double_at(text, at) or appears_at(text, "``", at) or appears_at(text, "''", at))
+    }
+}
+
+// Whether what ends here could be a mark.
+pub spec fn is_after_mark(text: [u8], at: Int) -> Bool {
+  text.get(at - 1) is some('"' | '\'' | '`' | 0x98 | 0x99 | 0x9c | 0x9d)
+}
+
+// Whether the text has such a mark there.
+spec fn Mark.is_in(self, text: [u8]) -> Bool {
+  at = @span.start
+  0 <= at < @span.end <= text.size
+    and is_after_mark(text, @span.end)
+    and (@kind is :double)
+      == (is_double_at(text, at) or appears_at(text, "``", at) or appears_at(text, "''", at))
+    and (if plainly_opens(text, at) { @opens })
+    and (if plainly_closes(text, at) { not @opens })
+}
+
+spec fn are_in_order(marks: [Mark]) -> Bool {
+  every i in 0..marks.size {
+    every j in i + 1..marks.size { marks[i].span.end <= marks[j].span.start }
+  }
+}
+
 // A straight mark opens if it stands before a word, and closes if it stands after one. One that
 // touches no word closes a quotation that has just been opened on its line, and otherwise opens.
 fn is_opening(text: Str, span: Span, kind: Kind, previous: Mark?) -> Bool {
+  claim if text.get(span.start) == '"' and span.end == span.start + 1 {
+    (if plainly_opens(text, span.start) { result })
+      and (if plainly_closes(text, span.start) { not result })
+  }
+
   var earlier = text[..span.start]
   before = earlier.next_back() else return true
   is_before_text = is_word_at(text, span.end) or after_any(text, span.end, ["(", "§"]) is not none
@@ -38,27 +93,57 @@ fn is_one_line(text: Str, first: Span, second: Span) -> Bool {
   not text[first.end..second.start].has('\n')
 }
 
+fn sign_at(text: [u8], at: Int) -> Sign? {
+  claim if result is some(sign) { appears_at(text, sign.spelling, at) }
+  claim if is_double_at(text, at) { result is not none }
+  claim if appears_at(text, "''", at) { result == :typed_right }
+
+  // This only saves time. 0xe2 is the first byte of each curly mark.
+  if text.get(at) is not some('"' | '\'' | '`' | 0xe2) { return none }
+  Sign.all.first_where(sign => text[at..].starts_with(sign.spelling))
+}
+
 fn find_marks(text: Str) -> List<Mark> {
-  signs = multi_search.compile(
-    Sign.all.map(sign => sign.spelling.bytes),
-    :longest,
-    ignore_case: false,
-  ) else panic("the signs are few, and none is empty")
-  var marks = List<Mark>()
-  signs.each_match(text, found => {
-    sign = Sign.all[found.index]
-    span = Span { start: found.start, end: found.end }
-    is_apostrophe =
-      sign.kind is :single and is_word_at(text, span.start - 1) and is_word_at(text, span.end)
-    if is_apostrophe { return }
+  claim are_in_order(result) and every mark in result { mark.is_in(text) }
+  claim every at in 0..text.size {
+    if is_double_at(text, at) {
+      any mark in result { mark.span.start == at }
+    }
+  }
+
+  var marks = List<Mark>(), at = 0
+  while at < text.size {
+    invariant are_in_order(marks)
+      and every mark in marks { mark.is_in(text) and mark.span.end <= at }
+    invariant every earlier in 0..at {
+      if is_double_at(text, earlier) {
+        any mark in marks { mark.span.start == earlier }
+      }
+    }
+
+    sign = sign_at(text, at) else {
+      at += 1
+      continue
+    }
+
+    span = Span { start: at, end: at + sign.spelling.size }
+    prove every inside in span.start + 1..span.end { not is_double_at(text, inside) } by {
+      cases sign
+    }
+
+    at = span.end
+    is_inside_word = is_word_at(text, span.start - 1) and is_word_at(text, span.end)
+    if sign.kind is :single and is_inside_word { continue }
     opens = match sign.facing {
       :left => true
       :right => false
       :straight => is_opening(text, span, sign.kind, copy marks.last())
     }
 
-    marks.push(Mark { span, kind: sign.kind, opens })
-  })
+    mark = Mark { span, kind: sign.kind, opens }
+    prove mark.is_in(text) by { cases sign }
+    marks.push(mark)
+  }
 
   marks
 }
@@ -91,35 +176,155 @@ fn may_continue(text: Str, mark: Mark, next: Mark) -> Bool {
 }
 
 // Quotations nest, so one may lie inside another.
-pub data Quotation { opening: Span, closing: Span? }
+pub data Quotation { kind: Kind, opening: Span, closing: Span? }
   where opening.start
     <= opening.end
     <= (closing?.start else opening.end)
     <= (closing?.end else opening.end)
 
-// This goes backward, so that a mark that's never closed doesn't cost a search to the end.
-fn pair_marks(text: Str, marks: [Mark], edit quotations: List<Quotation>) {
-  var closings = List<Span>()
-  for index, mark in reverse marks {
-    next = marks.get(index + 1)
-    if mark.opens {
-      shares_closing = next is some(later) and may_continue(text, mark, later)
-      closing = if shares_closing { copy closings.last() } else { closings.pop() }
-      quotations.push(Quotation { opening: mark.span, closing })
-    } else if not (next is some(later) and is_possessive(text, mark, later)) {
-      closings.push(mark.span)
+pub fn Quotation.end(self) -> Int { @closing?.end else @opening.end }
+
+type Role = opening | reopening | closing | apostrophe
+
+fn role_of(text: Str, marks: [Mark], index: Int) -> Role {
+  mark = marks[index]
+  next = marks.get(index + 1)
+  if mark.opens {
+    if next is some(later) and may_continue(text, mark, later) { :reopening } else { :opening }
+  } else {
+    if next is some(later) and is_possessive(text, mark, later) { :apostrophe } else { :closing }
+  }
+}
+
+// The mark that closes a quotation, for someone who reads on from this one with `depth` others open
+// inside it.
+spec fn closing_mark(marks: [(Span, Role)], from: Int, depth: Int) -> Span? {
+  decreases marks.size - from
+
+  (span, role) = marks.get(from) else return none
+  match role {
+    :opening => closing_mark(marks, from + 1, depth + 1)
+    :reopening | :apostrophe => closing_mark(marks, from + 1, depth)
+    :closing => if depth == 0 { span } else { closing_mark(marks, from + 1, depth - 1) }
+  }
+}
+
+// Whether the mark with this index has its quotation, if it opens one.
+spec fn is_paired(marks: [(Span, Role)], index: Int, kind: Kind, quotations: [Quotation]) -> Bool {
+  if marks.get(index) is some((span, :opening | :reopening)) {
+    any quotation in quotations {
+      quotation.kind == kind
+        and quotation.opening == span
+        and quotation.closing == closing_mark(marks, index + 1, 0)
     }
   }
 }
 
-// Returns a quotation for each opening mark, in order.
-pub fn find_all(text: Str) -> List<Quotation> {
-  marks = find_marks(text)
-  var quotations = List<Quotation>()
-  for kind in Kind.all {
-    pair_marks(text, marks.filter(mark => mark.kind == kind), edit quotations)
+spec fn Quotation.is_made_of(self, marks: [(Span, Role)]) -> Bool {
+  (any mark in marks { mark.0 == @opening })
+    and if @closing is some(closing) {
+      any mark in marks { mark.0 == closing }
+    }
+}
+
+// This goes backward, so that a mark that's never closed doesn't cost a search to the end.
+fn pair_marks(marks: [(Span, Role)], kind: Kind) -> List<Quotation> {
+  // Each opening mark has a quotation, which runs past those inside it to its own closing mark.
+  claim every index in 0..marks.size { is_paired(marks, index, kind, result) }
+  claim every quotation in result { quotation.is_made_of(marks) }
+
+  var quotations = List<Quotation>(), closings = List<Span>()
+  for index, (span, role) in reverse marks {
+    invariant every depth in 0..index + 1 {
+      closing_mark(marks, index, depth) == closings.get(closings.size - 1 - depth)
+    }
+
+    invariant every done in index..marks.size { is_paired(marks, done, kind, quotations) }
+    invariant every closing in closings {
+      any mark in marks { mark.0 == closing }
+    }
+
+    invariant every quotation in quotations { quotation.is_made_of(marks) }
+
+    match role {
+      :opening => quotations.push(Quotation { kind, opening: span, closing: closings.pop() })
+      :reopening =>
+        quotations.push(Quotation { kind, opening: span, closing: copy closings.last() })
+      :closing => closings.push(span)
+      :apostrophe => {}
+    }
   }
 
+  quotations
+}
+
+// Whether it begins and ends with a mark.
+pub spec fn Quotation.is_in(self, text: [u8]) -> Bool {
+  0 <= @opening.start < @opening.end <= @end() <= text.size
+    and is_after_mark(text, @opening.end)
+    and is_after_mark(text, @end())
+}
+
+fn find_of_kind(text: Str, all_marks: [Mark], kind: Kind) -> List<Quotation> {
+  proved require are_in_order(all_marks) and every mark in all_marks { mark.is_in(text) }
+  claim every quotation in result { quotation.is_in(text) }
+  claim every first in all_marks {
+    every second in all_marks {
+      if kind is :double and is_plain_pair(text, first.span.start, second.span.start) {
+        any quotation in result {
+          quotation.kind is :double
+            and quotation.opening == first.span
+            and quotation.closing == second.span
+        }
+      }
+    }
+  }
+
+  marks = all_marks.filter(mark => mark.kind == kind)
+  prove are_in_order(marks)
+  prove every mark in marks { mark.is_in(text) and mark.kind == kind }
+  roles = List.filled_by(marks.size, index => (marks[index].span, role_of(text, marks, index)))
+  prove every i in 0..marks.size {
+    roles[i].0 == marks[i].span
+      and (roles[i].1 is :opening | :reopening) == marks[i].opens
+      and (kind is :single or roles[i].1 is not :apostrophe)
+  }
+
+  found = pair_marks(roles, kind)
+  prove every i in 0..marks.size {
+    every j in 0..marks.size {
+      if kind is :double and is_plain_pair(text, marks[i].span.start, marks[j].span.start) {
+        j == i + 1 and marks[i].opens and closing_mark(roles, i + 1, 0) == marks[j].span
+      }
+    }
+  }
+
+  found
+}
+
+// Returns a quotation for each opening mark, in order.
+pub fn find_all(text: Str) -> List<Quotation> {
+  claim every quotation in result { quotation.is_in(text) }
+  claim every i in 0..result.size {
+    every j in i..result.size { result[i].opening.start <= result[j].opening.start }
+  }
+
+  claim every open in 0..text.size {
+    every close in 0..text.size {
+      if is_plain_pair(text, open, close) {
+        any quotation in result {
+          quotation.kind is :double
+            and quotation.opening.start == open
+            and quotation.closing is some(closing)
+            and closing.start == close
+            and close < closing.end
+        }
+      }
+    }
+  }
+
+  marks = find_marks(text)
+  var quotations = find_of_kind(text, marks, :single) + find_of_kind(text, marks, :double)
   quotations.sort_by_int(quotation => quotation.opening.start)
   quotations
 }
