@@ -209,11 +209,10 @@ fn Sentence.is_instruction(self, text: Str) -> Bool {
   says_amended(lead)
 }
 
-// Returns the quotations of the instructions, in no order. A quotation in any other sentence is
+// Returns where the quotations of the instructions open. A quotation in any other sentence is
 // searched for instructions of its own.
-fn find_in_sentences(text: Str) -> List<Quotation> {
-  all = quotations.find_all(text)
-  var found = List<Quotation>(), unread: List<Span> = [Span { start: 0, end: text.size }]
+fn find_in_sentences(text: Str, all: [Quotation]) -> Set<Int> {
+  var found = Set<Int>(), unread: List<Span> = [Span { start: 0, end: text.size }]
   while unread.pop() is some(span) {
     var at = span.start, is_introduced = false
     while at < span.end {
@@ -227,11 +226,87 @@ fn find_in_sentences(text: Str) -> List<Quotation> {
           or leads_to_quotation(sentence.text_before(text, sentence.quotations.size)))
       for quotation in sentence.quotations {
         if is_instruction {
-          found.push(quotation)
+          found.add(quotation.opening.start)
         } else if quotation.closing is some(closing) {
           unread.push(Span { start: quotation.opening.end, end: min(closing.start, at) })
         }
       }
+    }
+  }
+
+  found
+}
+
+// Whether all of the quotation, with its marks, lies in one of these that's closed.
+pub spec fn is_hidden(quotation: Quotation, amending: [Quotation]) -> Bool {
+  any outer in amending {
+    outer.closing is not none
+      and outer.opening.start <= quotation.opening.start
+      and quotation.end() <= outer.end()
+  }
+}
+
+spec fn opens_inside(quotation: Quotation, amending: [Quotation]) -> Bool {
+  any outer in amending { outer.opening.start < quotation.opening.start < outer.end() }
+}
+
+// An apostrophe can pass for a single mark, as in `the '90s, strike "the owners' duty"`. So a
+// double quotation that opens inside another may close beyond it, and then the two are taken as
+// one.
+fn merge(all: [Quotation], starts: Set<Int>) -> List<Quotation> {
+  proved require quotations.are_sorted(all)
+  claim every i in 0..result.size {
+    every j in i + 1..result.size { result[i].end() <= result[j].opening.start }
+  }
+
+  claim every quotation in all {
+    if quotation.kind is :double
+        and quotation.closing is not none
+        and opens_inside(quotation, result) {
+      is_hidden(quotation, result)
+    }
+  }
+
+  claim every quotation in all {
+    if starts.has(quotation.opening.start) {
+      is_hidden(quotation, result) or quotation.closing is none
+    }
+  }
+
+  var found = List<Quotation>()
+  for index, quotation in all {
+    invariant every i in 0..found.size {
+      every j in i + 1..found.size { found[i].end() <= found[j].opening.start }
+    }
+
+    invariant every outer in found {
+      every later in index..all.size {
+        outer.opening.start < outer.opening.end <= all[later].opening.start
+      }
+    }
+
+    invariant every done in 0..index {
+      if all[done].kind is :double
+          and all[done].closing is not none
+          and opens_inside(all[done], found) {
+        is_hidden(all[done], found)
+      }
+    }
+
+    invariant every done in 0..index {
+      if starts.has(all[done].opening.start) {
+        is_hidden(all[done], found) or all[done].closing is none
+      }
+    }
+
+    is_amending = starts.has(quotation.opening.start)
+    if found.last() is some(outer) and quotation.opening.start < outer.end() {
+      closing = quotation.closing else continue
+      if closing.end > outer.end() and (is_amending or quotation.kind is :double) {
+        found[found.size - 1] = Quotation { ..outer, closing }
+      }
+    } else if is_amending {
+      found.push(quotation)
     }
   }
 
@@ -244,14 +319,15 @@ pub fn find_all(text: Str) -> List<Quotation> {
     every j in i + 1..result.size { result[i].end() <= result[j].opening.start }
   }
 
-  var found = List<Quotation>(), read_to = 0
-  for quotation in find_in_sentences(text).sorted_by(quotation => quotation.opening.start) {
-    invariant every earlier in found { earlier.end() <= read_to }
-
-    if quotation.opening.start < read_to { continue }
-    found.push(quotation)
-    read_to = quotation.end()
+  // No double quotation is hidden only in part.
+  claim every quotation in quotations.find_all(text) {
+    if quotation.kind is :double
+        and quotation.closing is not none
+        and opens_inside(quotation, result) {
+      is_hidden(quotation, result)
+    }
   }
 
-  found
+  all = quotations.find_all(text)
+  merge(all, find_in_sentences(text, all))
 }

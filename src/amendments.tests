@@ -100,3 +100,12 @@ test "a quotation straight after an instruction is its text" {
 expect quoted(`The bill "After 'a', insert 'b'" and the "c" bill failed.`) == ["a", "b"]
 expect quoted(`Insert "the term "a" and 'b' here".`) == [`the term "a" and 'b' here`]
 expect quoted(`Strike "a and add "b".`) == ["unclosed", "b"]
+
+test "an apostrophe before a quotation doesn't leave part of it out" {
+  text = `It is amended, as of the '90s, by striking "the owners' duty under section 5".`
+  expect quoted(text) == [`90s, by striking "the owners' duty under section 5`]
+}
+
+test "and one inside it doesn't hide what follows" {
+  expect quoted(`Strike "the '90s". See section 5 for the owners' duty.`) == ["the '90s"]
+}

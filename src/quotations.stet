@@ -227,11 +227,18 @@ spec fn Quotation.is_made_of(self, marks: [(Span, Role)]) -> Bool {
     }
 }
 
+spec fn open_apart(all: [Quotation]) -> Bool {
+  every i in 0..all.size {
+    every j in 0..all.size { i == j or prose.are_apart(all[i].opening, all[j].opening) }
+  }
+}
+
 // This goes backward, so that a mark that's never closed doesn't cost a search to the end.
 fn pair_marks(marks: [(Span, Role)], kind: Kind) -> List<Quotation> {
   // Each opening mark has a quotation, which runs past those inside it to its own closing mark.
   claim every index in 0..marks.size { is_paired(marks, index, kind, result) }
-  claim every quotation in result { quotation.is_made_of(marks) }
+  claim every quotation in result { quotation.is_made_of(marks) and quotation.kind == kind }
+  claim if prose.are_in_order(marks.map(mark => mark.0)) { open_apart(result) }
 
   var quotations = List<Quotation>(), closings = List<Span>()
   for index, (span, role) in reverse marks {
@@ -244,7 +251,15 @@ fn pair_marks(marks: [(Span, Role)], kind: Kind) -> List<Quotation> {
       any mark in marks { mark.0 == closing }
     }
 
-    invariant every quotation in quotations { quotation.is_made_of(marks) }
+    invariant every quotation in quotations {
+      quotation.is_made_of(marks) and quotation.kind == kind
+    }
+
+    invariant every quotation in quotations {
+      any done in index..marks.size { quotation.opening == marks[done].0 }
+    }
+
+    invariant if prose.are_in_order(marks.map(mark => mark.0)) { open_apart(quotations) }
 
     match role {
       :opening => quotations.push(Quotation { kind, opening: span, closing: closings.pop() })
@@ -267,7 +282,11 @@ pub spec fn Quotation.is_in(self, text: [u8]) -> Bool {
 
 fn find_of_kind(text: Str, all_marks: [Mark], kind: Kind) -> List<Quotation> {
   proved require are_in_order(all_marks) and every mark in all_marks { mark.is_in(text) }
-  claim every quotation in result { quotation.is_in(text) }
+  claim open_apart(result) and every quotation in result {
+    quotation.is_in(text)
+      and any mark in all_marks { mark.span == quotation.opening and mark.kind == kind }
+  }
+
   claim every first in all_marks {
     every second in all_marks {
       if kind is :double and is_plain_pair(text, first.span.start, second.span.start) {
@@ -290,6 +309,7 @@ fn find_of_kind(text: Str, all_marks: [Mark], kind: Kind) -> List<Quotation> {
       and (kind is :single or roles[i].1 is not :apostrophe)
   }
 
+  prove prose.are_in_order(roles.map(mark => mark.0))
   found = pair_marks(roles, kind)
   prove every i in 0..marks.size {
     every j in 0..marks.size {
@@ -302,12 +322,18 @@ fn find_of_kind(text: Str, all_marks: [Mark], kind: Kind) -> List<Quotation> {
   found
 }
 
+pub spec fn are_sorted(all: [Quotation]) -> Bool {
+  every i in 0..all.size {
+    every j in i + 1..all.size {
+      all[i].opening.start < all[i].opening.end <= all[j].opening.start
+    }
+  }
+}
+
 // Returns a quotation for each opening mark, in order.
 pub fn find_all(text: Str) -> List<Quotation> {
   claim every quotation in result { quotation.is_in(text) }
-  claim every i in 0..result.size {
-    every j in i..result.size { result[i].opening.start <= result[j].opening.start }
-  }
+  claim are_sorted(result)
 
   claim every open in 0..text.size {
     every close in 0..text.size {
@@ -325,6 +351,8 @@ pub fn find_all(text: Str) -> List<Quotation> {
 
   marks = find_marks(text)
   var quotations = find_of_kind(text, marks, :single) + find_of_kind(text, marks, :double)
+  prove open_apart(quotations)
   quotations.sort_by_int(quotation => quotation.opening.start)
+  prove open_apart(quotations)
   quotations
 }
