@@ -45,10 +45,53 @@ const auxiliaries: List<Text> = ["is", "are", "shall", "be", "hereby", "there"]
 
 fn is_among(word: Str, words: [Text]) -> Bool { words.any(each_word => each_word == word) }
 
+// Whether the span holds one word and the space or line break after it.
+spec fn is_lone_word(text: [u8], span: Span) -> Bool {
+  0 <= span.start
+    and span.start + 2 < span.end <= text.size
+    and text.get(span.start - 1) is none | some(' ' | '\n')
+    and text[span.end - 1] is ' ' | '\n'
+    and every at in span.start..span.end - 1 { text[at] is 'a'..='z' | 'A'..='Z' }
+}
+
+// Whether that word is one of the commonest verbs of an instruction, in any case.
+pub spec fn is_plain_verb(text: [u8], span: Span) -> Bool {
+  is_lone_word(text, span) and is_plain_verb_word(text[span.start..span.end - 1].lower_ascii())
+}
+
+spec fn is_plain_verb_word(word: [u8]) -> Bool {
+  word == "strike"
+    or word == "striking"
+    or word == "insert"
+    or word == "inserting"
+    or word == "add"
+    or word == "adding"
+    or word == "delete"
+    or word == "deleting"
+    or word == "substitute"
+    or word == "substituting"
+}
+
 // Leaves out numbers, and labels such as (a).
 fn next_word(text: Str, from: Int) -> Span? {
+  claim if result is some(word) {
+    from <= word.start < word.end <= text.size and is_letter_at(text, word.start)
+  }
+
+  claim every lone: Span {
+    if is_lone_word(text, lone) and from <= lone.start {
+      result is some(word)
+        and (word.end < lone.start or (word.start == lone.start and word.end == lone.end - 1))
+    }
+  }
+
   var at = from
   while at < text.size {
+    invariant from <= at
+    invariant every lone: Span {
+      if is_lone_word(text, lone) and from <= lone.start { at <= lone.start }
+    }
+
     end = word_end(text, at)
     is_label = end - at == 1 or (text.get(at - 1) == '(' and text.get(end) == ')')
     if is_letter_at(text, at) and not is_label { return Span { start: at, end } }
@@ -59,8 +102,23 @@ fn next_word(text: Str, from: Int) -> Span? {
 }
 
 fn words_of(text: Str) -> List<Text> {
+  claim every lone: Span {
+    if is_lone_word(text, lone) and lone.end == text.size {
+      result.size > 0
+        and result[result.size - 1].bytes == text.bytes[lone.start..lone.end - 1].lower_ascii()
+    }
+  }
+
   var words = List<Text>(), at = 0
   while next_word(text, at) is some(word) {
+    invariant every lone: Span {
+      if is_lone_word(text, lone) and lone.end == text.size and at > lone.start {
+        at == lone.end - 1
+          and words.size > 0
+          and words[words.size - 1].bytes == text.bytes[lone.start..lone.end - 1].lower_ascii()
+      }
+    }
+
     words.push(word.of(text).lower_ascii())
     at = word.end
   }
@@ -91,6 +149,10 @@ fn says_amended(text: Str) -> Bool {
 
 // Whether the text ends in a verb that leads to the quotation after it.
 fn leads_to_quotation(text: Str) -> Bool {
+  claim every verb: Span {
+    if is_plain_verb(text, verb) and verb.end == text.size { result }
+  }
+
   words = words_of(text)
   verb = words.find_last_where(word => not is_among(word, fillers)) else return false
   if words[verb] != "read" { return is_among(words[verb], editing_verbs) }
@@ -140,6 +202,10 @@ const doubtful_starts: List<Text> = ["\"", "“", "``", "'", "‘", "[", "#"]
 // A period ends a sentence if a capital, a label, a section sign or a quotation follows, perhaps
 // past a closing mark.
 fn next_sentence(text: Str, period: Int) -> Int? {
+  claim if result is some(start) {
+    period < start and every at in period + 1..start { not is_letter_at(text, at) }
+  }
+
   end = after_any(text, period + 1, ["\"", "”", "''", "'", "’"]) else period + 1
   start = skip_space(text, end)
   is_start = is_capital_at(text, start)
@@ -156,23 +222,85 @@ fn next_sentence(text: Str, period: Int) -> Int? {
 // Its quotations leave out those that are inside another.
 data Sentence { span: Span, quotations: List<Quotation> }
 
+spec fn Sentence.start_of_text_before(self, index: Int) -> Int {
+  if @quotations.get(index - 1) is some(earlier) { earlier.end() } else { @span.start }
+}
+
+// Whether the verb leads to one of its quotations.
+spec fn Sentence.has_verb(self, verb: Span) -> Bool {
+  any index in 0..@quotations.size {
+    @start_of_text_before(index) <= verb.start and @quotations[index].opening.start == verb.end
+  }
+}
+
+// Whether the verb and the mark after it lie inside one of its quotations.
+spec fn Sentence.quotes_verb(self, verb: Span) -> Bool {
+  any outer in @quotations { outer.opening.end <= verb.start and verb.end < outer.end() }
+}
+
+// Whether it's a plain verb, with one of these quotations straight after it.
+spec fn leads_to_one(text: [u8], all: [Quotation], verb: Span) -> Bool {
+  is_plain_verb(text, verb) and any quotation in all { quotation.opening.start == verb.end }
+}
+
 // Reads the sentence at the start of `within`. A period inside a quotation doesn't end it.
 fn read_sentence(text: Str, all: [Quotation], within: Span) -> Sentence {
+  proved require quotations.are_sorted(all) and every quotation in all { quotation.is_in(text) }
+  claim every quotation in result.quotations { all.has(quotation) }
+  claim every verb: Span {
+    if leads_to_one(text, all, verb) and within.start <= verb.start and verb.end < within.end {
+      result.span.end <= verb.start
+        or (verb.end < result.span.end and (result.has_verb(verb) or result.quotes_verb(verb)))
+    }
+  }
+
   var sentence = Sentence { span: within, quotations: [] }
   var read_to = within.start, next_period = within.start  // the earliest place where it could be
   loop {
+    invariant sentence.span == within
+      and read_to == sentence.start_of_text_before(sentence.quotations.size)
+    invariant every quotation in sentence.quotations { all.has(quotation) }
+    invariant every verb: Span {
+      if leads_to_one(text, all, verb) and within.start <= verb.start {
+        read_to <= verb.start or sentence.has_verb(verb) or sentence.quotes_verb(verb)
+      }
+    }
+
     next = all.get(all.partition_point(quotation => quotation.opening.start < read_to))
     end = min(next?.opening.start else within.end, within.end)
+    prove every verb: Span {
+      if leads_to_one(text, all, verb) and read_to <= verb.start { end <= verb.end }
+    }
+
     while text.bytes.slice(next_period, end)?.find('.') is some(offset) {
       period = next_period + offset
       next_period = period + 1
       start = next_sentence(text, period) else continue
+      prove text.get(period) == '.' and period < end
+      prove every verb: Span {
+        if is_lone_word(text, verb) { start <= verb.start or verb.end <= period }
+      }
+
       sentence.span.end = min(start, within.end)
       return sentence
     }
 
     if end == within.end { return sentence }
     quotation = next else panic("it begins before the end")
+    prove quotation.is_in(text)
+    prove every verb: Span {
+      if is_lone_word(text, verb) {
+        not (verb.start < quotation.opening.end <= verb.end)
+          and not (verb.start < quotation.end() <= verb.end)
+      }
+    }
+
+    prove every verb: Span {
+      if leads_to_one(text, all, verb) and read_to <= verb.start {
+        quotation.opening.start == verb.end or quotation.opening.end <= verb.start
+      }
+    }
+
     sentence.quotations.push(quotation)
     read_to = quotation.end()
 
@@ -190,12 +318,33 @@ fn Sentence.text_before(self, text: Str, index: Int) -> Str {
 }
 
 fn Sentence.is_instruction(self, text: Str) -> Bool {
+  claim every verb: Span {
+    if is_plain_verb(text, verb) and @has_verb(verb) { result }
+  }
+
   var lead = @text_before(text, 0)
   if next_word(lead, 0) is some(first) and after(lead, first.start, "amend") == first.end {
     return true
   }
 
   for index, quotation in @quotations {
+    invariant lead == @text_before(text, index)
+    invariant every verb: Span {
+      every done in 0..index {
+        not (is_plain_verb(text, verb)
+          and @start_of_text_before(done) <= verb.start
+          and @quotations[done].opening.start == verb.end)
+      }
+    }
+
+    spec start = @start_of_text_before(index)
+    prove every verb: Span {
+      if is_plain_verb(text, verb) and start <= verb.start and quotation.opening.start == verb.end {
+        lead.size == verb.end - start
+          and is_plain_verb(lead, Span { start: verb.start - start, end: lead.size })
+      }
+    }
+
     if says_amended(lead) or leads_to_quotation(lead) { return true }
     rest = @text_before(text, index + 1)
     if quotation.closing is some(closing)
@@ -209,13 +358,41 @@ fn Sentence.is_instruction(self, text: Str) -> Bool {
   says_amended(lead)
 }
 
+// Whether this position is in a quotation that opens at one of these.
+spec fn is_taken(all: [Quotation], starts: Set<Int>, at: Int) -> Bool {
+  any outer in all {
+    starts.has(outer.opening.start) and outer.opening.start <= at < outer.end()
+  }
+}
+
+spec fn is_unread(unread: [Span], verb: Span) -> Bool {
+  any span in unread { span.start <= verb.start and verb.end < span.end }
+}
+
 // Returns where the quotations of the instructions open. A quotation in any other sentence is
 // searched for instructions of its own.
 fn find_in_sentences(text: Str, all: [Quotation]) -> Set<Int> {
+  proved require quotations.are_sorted(all) and every quotation in all { quotation.is_in(text) }
+  claim every verb: Span {
+    if leads_to_one(text, all, verb) { is_taken(all, result, verb.end) }
+  }
+
   var found = Set<Int>(), unread: List<Span> = [Span { start: 0, end: text.size }]
   while unread.pop() is some(span) {
+    invariant every verb: Span {
+      if leads_to_one(text, all, verb) { is_taken(all, found, verb.end) or is_unread(unread, verb) }
+    }
+
     var at = span.start, is_introduced = false
     while at < span.end {
+      invariant every verb: Span {
+        if leads_to_one(text, all, verb) {
+          is_taken(all, found, verb.end)
+            or is_unread(unread, verb)
+            or (at <= verb.start and verb.end < span.end)
+        }
+      }
+
       sentence = read_sentence(text, all, Span { start: at, end: span.end })
       at = sentence.span.end
       may_run_on = after_any(text, at, doubtful_starts) is not none
@@ -224,11 +401,24 @@ fn find_in_sentences(text: Str, all: [Quotation]) -> Set<Int> {
       is_introduced = may_run_on
         and (is_instruction
           or leads_to_quotation(sentence.text_before(text, sentence.quotations.size)))
-      for quotation in sentence.quotations {
+      for index, quotation in sentence.quotations {
+        invariant every verb: Span {
+          if leads_to_one(text, all, verb) {
+            is_taken(all, found, verb.end)
+              or is_unread(unread, verb)
+              or (at <= verb.start and verb.end < span.end)
+              or any later in index..sentence.quotations.size {
+                spec outer = sentence.quotations[later]
+                (is_instruction and outer.opening.start <= verb.end < outer.end())
+                  or (outer.opening.end <= verb.start and verb.end < min(outer.end(), at))
+              }
+          }
+        }
+
         if is_instruction {
           found.add(quotation.opening.start)
-        } else if quotation.closing is some(closing) {
-          unread.push(Span { start: quotation.opening.end, end: min(closing.start, at) })
+        } else {
+          unread.push(Span { start: quotation.opening.end, end: min(quotation.end(), at) })
         }
       }
     }
@@ -273,8 +463,18 @@ fn merge(all: [Quotation], starts: Set<Int>) -> List<Quotation> {
     }
   }
 
+  claim every outer in result {
+    (any first in all { first.opening == outer.opening })
+      and any last in all { last.end() == outer.end() }
+  }
+
   var found = List<Quotation>()
   for index, quotation in all {
+    invariant every outer in found {
+      (any first in all { first.opening == outer.opening })
+        and any last in all { last.end() == outer.end() }
+    }
+
     invariant every i in 0..found.size {
       every j in i + 1..found.size { found[i].end() <= found[j].opening.start }
     }
@@ -328,6 +528,42 @@ pub fn find_all(text: Str) -> List<Quotation> {
     }
   }
 
+  // Wherever it stands, a double quotation straight after a plain verb is hidden whole.
+  claim every quotation in quotations.find_all(text) {
+    every verb: Span {
+      if is_plain_verb(text, verb)
+          and quotation.opening.start == verb.end
+          and quotation.kind is :double
+          and quotation.closing is not none {
+        is_hidden(quotation, result)
+      }
+    }
+  }
+
+  // So is all between the marks of a plain pair there.
+  claim every verb: Span {
+    every close in 0..text.size {
+      if is_plain_verb(text, verb) and quotations.is_plain_pair(text, verb.end, close) {
+        any outer in result {
+          outer.closing is not none and outer.opening.start <= verb.end and close < outer.end()
+        }
+      }
+    }
+  }
+
+  // Only quotations are hidden.
+  claim every quotation in result { quotation.is_in(text) }
+
   all = quotations.find_all(text)
-  merge(all, find_in_sentences(text, all))
+  starts = find_in_sentences(text, all)
+  merged = merge(all, starts)
+  prove every quotation in all {
+    if is_taken(all, starts, quotation.opening.start)
+        and quotation.kind is :double
+        and quotation.closing is not none {
+      is_hidden(quotation, merged)
+    }
+  }
+
+  merged
 }

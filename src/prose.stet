@@ -28,6 +28,7 @@ pub fn is_word_at(text: [u8], at: Int) -> Bool { is_digit_at(text, at) or is_let
 // Returns the end of the run of letters and digits that begins here.
 pub fn word_end(text: [u8], at: Int) -> Int {
   claim at <= result <= max(at, text.size)
+  claim not is_word_at(text, result) and every i in at..result { is_word_at(text, i) }
 
   var end = at
   while is_word_at(text, end) { end += 1 }
@@ -68,7 +69,7 @@ pub fn after_words(text: [u8], at: Int, phrase: Str) -> Int? {
 pub fn skip_space(text: [u8], at: Int) -> Int {
   claim at <= result <= max(at, text.size)
   claim text.get(result) is not some(' ' | '\t' | '\r' | '\n')
-  claim every i in at..result { not is_digit_at(text, i) }
+  claim every i in at..result { not is_word_at(text, i) }
 
   var end = at
   while text.get(end) is some(byte) {
