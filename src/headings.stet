@@ -59,6 +59,15 @@ fn read_heading(line: Str) -> Heading? {
   if is_before_caption(line, end) { Heading { level, span: Span { start: 0, end } } } else { none }
 }
 
+// Whether the span begins a line that looks like a heading, and holds just its label.
+pub spec fn is_label(text: [u8], span: Span) -> Bool {
+  text.get(span.start - 1) is none | some('\n') and any line: Text {
+    appears_at(text, line, span.start)
+      and read_heading(line) is some(heading)
+      and heading.span.end == span.end - span.start
+  }
+}
+
 // How a line ends, which decides whether a "§ 12-104." on the next is a heading or a citation.
 type Ending =
   | finished
@@ -163,7 +172,8 @@ fn is_wrapped(text: Str, start: Int, line: Str) -> Bool {
 
 // Lines that share a number count as one.
 fn line_at(text: Str, start: Int) -> Str {
-  claim start + result.size <= text.size
+  claim appears_at(text, result, start)
+  claim text.get(start + result.size) is none | some('\n')
 
   var last_start = start
   loop {
@@ -190,6 +200,8 @@ pub fn find_all(
     every j in i + 1..result.size { result[i].span.end <= result[j].span.start }
   }
 
+  claim every heading in result { is_label(text, heading.span) }
+
   var found = List<Heading>(), start = within.start, is_in_section = starts_in_section
   var previous: Ending = if text.get(start - 1) is none | some('\n') {
     :finished
@@ -198,6 +210,11 @@ pub fn find_all(
   }
 
   while start < within.end {
+    invariant every heading in found { is_label(text, heading.span) }
+    invariant start >= within.end
+      or previous is :mid_sentence
+      or text.get(start - 1) is none | some('\n')
+
     line = line_at(text[..within.end], start)
     var heading = heading_after(previous, line, is_in_section, other_titles)
 
@@ -208,6 +225,8 @@ pub fn find_all(
     }
 
     if heading is some(here) {
+      prove appears_at(text, line, start) and read_heading(line) == here
+      prove is_label(text, Span { start, end: start + here.span.end })
       found.push(Heading { ..here, span: Span { start, end: start + here.span.end } })
       if here.level is :section(_) | :chapter { is_in_section = here.level is :section(_) }
     }

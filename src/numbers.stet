@@ -71,6 +71,12 @@ fn next_part(text: [u8], at: Int) -> Int? {
   if is_suffix { part } else { digits_after_dash(text, at) }
 }
 
+// Whether the text can be cut here without cutting a number short on its line.
+pub spec fn is_clean_cut(text: [u8], at: Int) -> Bool {
+  text.get(at - 1) is none | some('\n')
+    or text.get(at) is not some('0'..='9' | 'a'..='z' | 'A'..='Z' | '-' | '.' | ':')
+}
+
 // Returns the end of the whole number, or other word, that begins here.
 pub fn token_end(text: [u8], at: Int) -> Int {
   claim at <= result <= max(at, text.size)

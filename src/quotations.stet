@@ -52,11 +52,18 @@ pub spec fn is_after_mark(text: [u8], at: Int) -> Bool {
   text.get(at - 1) is some('"' | '\'' | '`' | 0x98 | 0x99 | 0x9c | 0x9d)
 }
 
+spec fn is_before_mark(text: [u8], at: Int) -> Bool {
+  text.get(at) is some('"' | '\'' | '`' | 0xe2)
+}
+
+pub spec fn is_between_marks(text: [u8], span: Span) -> Bool {
+  span.start < span.end and is_before_mark(text, span.start) and is_after_mark(text, span.end)
+}
+
 // Whether the text has such a mark there.
 spec fn Mark.is_in(self, text: [u8]) -> Bool {
   at = @span.start
-  0 <= at < @span.end <= text.size
-    and is_after_mark(text, @span.end)
+  is_between_marks(text, @span)
     and (@kind is :double)
       == (is_double_at(text, at) or appears_at(text, "``", at) or appears_at(text, "''", at))
     and (if plainly_opens(text, at) { @opens })
@@ -275,9 +282,7 @@ fn pair_marks(marks: [(Span, Role)], kind: Kind) -> List<Quotation> {
 
 // Whether it begins and ends with a mark.
 pub spec fn Quotation.is_in(self, text: [u8]) -> Bool {
-  0 <= @opening.start < @opening.end <= @end() <= text.size
-    and is_after_mark(text, @opening.end)
-    and is_after_mark(text, @end())
+  is_between_marks(text, @opening) and is_after_mark(text, @end())
 }
 
 fn find_of_kind(text: Str, all_marks: [Mark], kind: Kind) -> List<Quotation> {

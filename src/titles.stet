@@ -4,6 +4,7 @@ import ./amendments
 import ./headings
 import ./numbers { Number }
 import ./prose { Span }
+import ./quotations
 
 // Text before a chapter's first section is in no section.
 pub data Passage { section: Number?, span: Span }
@@ -31,6 +32,38 @@ pub type Title {
   claim every i in 0..@passages.size {
     every j in i + 1..@passages.size { @passages[i].span.end <= @passages[j].span.start }
   }
+  claim hides_plain_amendments(@text, @quoted)
+  // All the rest is searched, apart from the labels of headings.
+  claim every at in 0..@text.size {
+    is_searched(@passages, at) or is_left_out(@text, @quoted, at)
+  }
+  claim every span in @quoted { quotations.is_between_marks(@text, span) }
+  claim every passage in @passages {
+    0 <= passage.span.start
+      and passage.span.end <= @text.size
+      and numbers.is_clean_cut(@text, passage.span.end)
+  }
+
+// Whether each plain pair of marks after a plain verb, as in `striking "a"`, lies in one of these.
+spec fn hides_plain_amendments(text: [u8], quoted: [Span]) -> Bool {
+  every verb: Span {
+    every close in 0..text.size {
+      if amendments.is_plain_verb(text, verb) and quotations.is_plain_pair(text, verb.end, close) {
+        any span in quoted { span.start <= verb.end and close < span.end }
+      }
+    }
+  }
+}
+
+spec fn is_searched(passages: [Passage], at: Int) -> Bool {
+  any passage in passages { passage.span.start <= at < passage.span.end }
+}
+
+spec fn is_left_out(text: [u8], quoted: [Span], at: Int) -> Bool {
+  (any span in quoted { span.start <= at < span.end }) or any label: Span {
+    label.start <= at < label.end and headings.is_label(text, label)
+  }
+}
 
 // Returns what lies between the span with this index and the one before it.
 fn gap_before(spans: [Span], index: Int, size: Int) -> Span {
@@ -39,9 +72,24 @@ fn gap_before(spans: [Span], index: Int, size: Int) -> Span {
 
 fn find_quoted(text: Str, edit warnings: List<Warning>) -> List<Span> {
   claim prose.are_in_order(result)
+  claim hides_plain_amendments(text, result)
+  claim every span in result { quotations.is_between_marks(text, span) }
 
   var quoted = List<Span>()
-  for quotation in amendments.find_all(text) {
+  found = amendments.find_all(text)
+  for index, quotation in found {
+    invariant prose.are_in_order(quoted)
+    invariant every span in quoted {
+      quotations.is_between_marks(text, span)
+        and every later in index..found.size { span.end <= found[later].opening.start }
+    }
+
+    invariant every done in 0..index {
+      if found[done].closing is some(closing) {
+        quoted.has(Span { start: found[done].opening.start, end: closing.end })
+      }
+    }
+
     at = quotation.opening.start
     closing = quotation.closing else {
       warnings.push(Warning { at, doubt: :unclosed_quotation })
@@ -96,6 +144,20 @@ fn divide(
       passage.span.end <= gap_before(quoted, index, text.size).start
     }
 
+    invariant every at in 0..(if index > quoted.size {
+      text.size
+    } else {
+      gap_before(quoted, index, text.size).start
+    }) {
+      is_searched(passages, at) or is_left_out(text, quoted, at)
+    }
+
+    invariant every passage in passages {
+      0 <= passage.span.start
+        and passage.span.end <= text.size
+        and numbers.is_clean_cut(text, passage.span.end)
+    }
+
     gap = gap_before(quoted, index, text.size)
     found = headings.find_all(text, gap, section is not none, other_titles)
     var start = gap.start
@@ -107,6 +169,15 @@ fn divide(
       invariant gap.start <= start
       invariant every passage in passages { passage.span.end <= start }
       invariant every later in at..found.size { start <= found[later].span.start }
+      invariant every done in 0..start {
+        is_searched(passages, done) or is_left_out(text, quoted, done)
+      }
+
+      invariant every passage in passages {
+        0 <= passage.span.start
+          and passage.span.end <= text.size
+          and numbers.is_clean_cut(text, passage.span.end)
+      }
 
       passages.push(Passage { section, span: Span { start, end: heading.span.start } })
       start = heading.span.end
