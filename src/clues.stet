@@ -19,10 +19,9 @@ pub fn Clues.of(changes: Renumbering) -> Clues? {
   needles.sort()
   needles.dedup()
   number_count = needles.size
-  needles.extend(citations.range_words)
-  needles.extend(citations.plural_markers)
+  for sign in citations.range_words + citations.plural_markers { needles.push(copy sign.bytes) }
   searcher =
-    multi_search.compile(needles.map(needle => needle.bytes), :overlapping, ignore_case: true)
+    multi_search.compile(needles.map(needle => needle[..]), :overlapping, ignore_case: true)
   Clues { searcher: try searcher, number_count }
 }
 

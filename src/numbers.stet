@@ -8,12 +8,17 @@ pub data Number { key: Text }
 
 pub Number is Ordered
 
-pub spec fn Number.written(self) -> [u8] { @key.bytes.replace("~", "") }
+pub spec fn Number.written(self) -> [u8] { without_tildes(@key) }
+
+spec fn without_tildes(key: [u8]) -> [u8] { key.filter(byte => byte != '~') }
+
+proof fn tildes_are_replaced(key: [u8]) { claim key.replace("~", "") == without_tildes(key) }
 
 pub Number is Shown {
   fn text(self) -> Text {
     claim result == @written()
 
+    proof tildes_are_replaced(@key)
     @key.replace("~", "")
   }
 }
@@ -106,16 +111,46 @@ pub fn after_title_number(text: [u8], at: Int) -> Int? {
   if text[at..end].all(letter => "IVXLC".has(letter)) { end } else { none }
 }
 
+// All else in a number belongs to a dash, or to the line break after one.
+pub fn is_in_part(byte: u8) -> Bool { byte is '0'..='9' | 'a'..='z' | 'A'..='Z' | '.' | ':' }
+
+// The number with a plain hyphen for each dash, and for any line break after it.
+pub spec fn plain(number: [u8]) -> [u8] {
+  last = number.last() else return []
+  earlier = number[..number.size - 1]
+  if is_in_part(last) { return plain(earlier) + [last] }
+  if earlier.last() is some(byte) and is_in_part(byte) {
+    plain(earlier) + ['-']
+  } else {
+    plain(earlier)
+  }
+}
+
 // It may have been wrapped at a dash.
 pub fn Number.new(written: Str) -> Number {
-  var key = "", rest = written
-  while rest.chars.first() is some(first) {
-    var size = 0
-    while is_digit_at(rest, size) { size += 1 }
-    if first != '0' { key.add("~".repeat(size)) }
-    part = rest[..max(size, first.utf8_size())]
-    key.add(if dashes.any(dash => dash == part) { "-" } else { part })
-    rest = rest[skip_space(rest, part.size)..]
+  // No letter or digit is lost or added, so 12-1041 is never 12-104.
+  claim result.written() == plain(written)
+
+  var key = ""
+  for at, byte in written.bytes {
+    invariant without_tildes(key) == plain(written.bytes[..at])
+
+    if byte is '1'..='9' and not is_digit_at(written, at - 1) {
+      spec before = key
+      var end = at
+      while is_digit_at(written, end) {
+        invariant without_tildes(key) == without_tildes(before)
+
+        key.push('~')
+        end += 1
+      }
+    }
+
+    if is_in_part(byte) {
+      key.push(byte)
+    } else if at > 0 and is_in_part(written[at - 1]) {
+      key.push('-')
+    }
   }
 
   Number { key }
@@ -146,20 +181,64 @@ pub fn parse_title(written: Str) -> Number? {
 
 pub fn Number.has_dash(self) -> Bool { @key.has('-') }
 
-// Returns what follows the last dash, or all of it if there's none.
-pub fn Number.last_part(self) -> Text {
-  (whole, part) = @key.cut_last('-')
-  (part else whole).replace("~", "")
+// What follows the last hyphen, or all of it if there's none.
+pub spec fn last_part_of(number: [u8]) -> [u8] {
+  last = number.last() else return []
+  if last == '-' { [] } else { last_part_of(number[..number.size - 1]) + [last] }
 }
+
+pub proof fn last_part_is_last(prefix: [u8], rest: [u8]) {
+  claim last_part_of(prefix + ['-'] + rest) == last_part_of(rest)
+
+  if rest.size > 0 { last_part_is_last(prefix, rest[..rest.size - 1]) }
+}
+
+// A number's last part is in its text just as it is, however the dashes before it are set.
+pub proof fn last_part_is_written(number: [u8]) {
+  spec part = last_part_of(plain(number))
+  claim part.size <= number.size and part == number[number.size - part.size..]
+  claim part.size == number.size or not is_in_part(number[number.size - part.size - 1])
+
+  if number.size > 0 { last_part_is_written(number[..number.size - 1]) }
+}
+
+pub fn Number.last_part(self) -> List<u8> {
+  claim result == last_part_of(@written())
+
+  var part = List<u8>()
+  for at, byte in @key.bytes {
+    invariant part == last_part_of(without_tildes(@key.bytes[..at]))
+
+    if byte == '-' { part.clear() } else if byte != '~' { part.push(byte) }
+  }
+
+  part
+}
+
+// Whether it's this other number with some first parts in front, as 12-108 is 108.
+pub spec fn Number.completes(self, short: [u8]) -> Bool { @written().ends_with(['-'] + short) }
 
 // Makes 12-108 from 12-104 and 108. Returns none if there's no dash.
 pub fn Number.with_last_part(self, part: Number) -> Number? {
+  claim if result is some(number) { number.completes(part.written()) }
+
   (prefix, some(_)) = @key.cut_last('-') else return none
-  Number { key: "{prefix}-{part.key}" }
+  number = Number { key: "{prefix}-{part.key}" }
+  prove number.written() == without_tildes(prefix) + ['-'] + part.written()
+  number
 }
 
 // Reads a number that carries its title, as 12-104 does for section 104 of title 12.
 pub fn Number.split_title(self) -> Section? {
-  (title, number) = @key.cut('-')
-  Section { title: Number.of_title(title.replace("~", "")), number: Number { key: try number } }
+  // Only the first part is taken off.
+  claim (result is not none) == @key.has('-')
+  claim if result is some(section) {
+    @completes(section.number.written())
+      and not @written()[..@written().size - section.number.written().size - 1].has('-')
+  }
+
+  (title, some(number)) = @key.cut('-') else return none
+  prove @key.bytes == title.bytes + ['-'] + number.bytes
+  prove @written() == without_tildes(title) + ['-'] + without_tildes(number)
+  Section { title: Number.of_title(title.replace("~", "")), number: Number { key: number } }
 }
