@@ -142,6 +142,7 @@ fn mention_of(text: Str, start: Int, end: Int) -> Mention {
 fn read_mention(text: Str, at: Int) -> Mention? {
   claim if result is some(found) { lies_after(found, at, text) }
 
+  if numbers.joined_byte(text, at) is some('0'..='9') { return none }
   end = try after_number(text, at)
   is_quantity = text[at..end].bytes.all(byte => byte.is_digit())
     and after_any(text, skip_space(text, end), units) is not none
@@ -170,10 +171,16 @@ fn split_at_dash(text: Str, whole: Mention, dash: Span) -> Item? {
   }
 
   last_start = try numbers.digits_after_dash(text, dash.start)
-  range_of(
-    mention_of(text, whole.span.start, dash.start),
-    mention_of(text, last_start, whole.span.end),
-  )
+  var first = mention_of(text, whole.span.start, dash.start)
+
+  // The -104 of "§§ 12-101, -104–108" begins as the whole does.
+  if text.get(whole.span.start) == '-' {
+    var stem = whole.number
+    for _ in 1..dashes_in(text, whole.span).size { stem = stem.without_last_part() }
+    first.number = try stem.with_last_part(first.number)
+  }
+
+  range_of(first, mention_of(text, last_start, whole.span.end))
 }
 
 fn dashes_in(text: Str, span: Span) -> List<Span> {
@@ -351,6 +358,7 @@ fn read_citation(text: Str, at: Int) -> Citation? {
 
   // This only saves time. 0xc2 is the first byte of §.
   if text.get(at) is not some('0'..='9' | 's' | 'S' | 't' | 'T' | 0xc2) { return none }
+  if is_digit_at(text, at) and numbers.joined_byte(text, at) is not none { return none }
   if (read_after_code(text, at) else read_after_title(text, at)) is some(whole) { return whole }
   citation = try (read_marked_list(text, at) else read_bare_list(text, at))
   (scope, end) = scopes.read_suffix(text, citation.list.end)

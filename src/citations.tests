@@ -144,3 +144,18 @@ test "each side of a comma keeps its own title" {
   second = each("section 105", "sections 105 to 110", "subsection 105(b)") + " of title 30"
   expect words_of("Subject to {first}, {second} applies") == [first, second]
 }
+
+test "a label isn't left in the middle, so no number is found in the rest of it" {
+  label = each("A-12-104", "A12-104", "A–12-104", "A-\n12-104", "II-12-104", "A.12-104")
+  expect items_of("section 5 of part {label}") == "5"
+  expect scope_of("section 5 of part {label} of title 7").title is :named(title, _)
+    and title == Number("7")
+}
+
+test "a number with no marker isn't found at the end of a word" {
+  expect items_of(
+    "section 5 of " + each("this title", "this part-", "title V-") + each("12-104", "12 USC 104")
+  ) == "5"
+}
+
+expect items_of("§§ 12-101, -104–108, -110") == "12-101 12-104..12-108 12-110"

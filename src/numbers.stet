@@ -67,6 +67,13 @@ pub fn digits_after_dash(text: [u8], at: Int) -> Int? {
 // Returns where the next part of a number begins, if the punctuation here leads to one. A dash may
 // lead to one or two letters, as in 104-a, but not to a word, as in "104-related".
 fn next_part(text: [u8], at: Int) -> Int? {
+  claim if result is some(part) { at <= part and is_word_at(text, part) }
+  claim if text.get(at) is some('-' | '.' | ':') and is_digit_at(text, at + 1) {
+    result is not none
+  }
+
+  claim if wraps_at(text, at) { result is not none }
+
   if text.get(at) is some('.' | ':') {
     return if is_digit_at(text, at + 1) { at + 1 } else { none }
   }
@@ -82,20 +89,44 @@ pub spec fn is_clean_cut(text: [u8], at: Int) -> Bool {
     or text.get(at) is not some('0'..='9' | 'a'..='z' | 'A'..='Z' | '-' | '.' | ':')
 }
 
+// Whether no letter or digit follows, and nor does a further part such as the .1 of 12-104.1.
+pub spec fn ends_whole(text: [u8], end: Int) -> Bool {
+  text.get(end) is not some('0'..='9' | 'a'..='z' | 'A'..='Z')
+    and not (text.get(end) is some('-' | '.' | ':') and text.get(end + 1) is some('0'..='9'))
+}
+
+// Whether no digit comes before, and nor does an earlier part such as the 5- of 5-12-104.
+pub spec fn begins_whole(text: [u8], start: Int) -> Bool {
+  text.get(start - 1) is not some('0'..='9')
+    and not (text.get(start - 1) is some('-' | '.' | ':')
+      and text.get(start - 2) is some('0'..='9'))
+}
+
+// Returns the letter or digit that a number here would be the rest of, as in 112-104 or A-12-104.
+pub fn joined_byte(text: [u8], at: Int) -> u8? {
+  earlier = if text.get(at - 1) is some('-' | '.' | ':') { at - 2 } else { at - 1 }
+  if is_word_at(text, earlier) { text[earlier] } else { none }
+}
+
 // Returns the end of the whole number, or other word, that begins here.
 pub fn token_end(text: [u8], at: Int) -> Int {
   claim at <= result <= max(at, text.size)
 
-  // No letter or digit is left over, and nor is a further part such as the .1 of 12-104.1.
-  claim text.get(result) is not some('0'..='9' | 'a'..='z' | 'A'..='Z')
-  claim if text.get(result) is some('-' | '.' | ':') { text.get(result + 1) is not some('0'..='9') }
+  claim ends_whole(text, result)
+  claim if is_word_at(text, at) { at < result and is_word_at(text, result - 1) }
 
-  // Nor is a part on the next line.
+  // No part is left on the next line either.
   claim if is_digit_at(text, at) { not wraps_at(text, result) }
 
   var end = word_end(text, at)
   if break_after_dash(text, end) is not none and not may_wrap_after(text[at..end]) { return end }
-  while next_part(text, end) is some(part) { end = word_end(text, part) }
+  while next_part(text, end) is some(part) {
+    invariant at <= end and not is_word_at(text, end)
+    invariant if is_word_at(text, at) { at < end and is_word_at(text, end - 1) }
+
+    end = word_end(text, part)
+  }
+
   end
 }
 
@@ -217,6 +248,8 @@ pub fn Number.last_part(self) -> List<u8> {
 
 // Whether it's this other number with some first parts in front, as 12-108 is 108.
 pub spec fn Number.completes(self, short: [u8]) -> Bool { @written().ends_with(['-'] + short) }
+
+pub fn Number.without_last_part(self) -> Number { Number { key: @key.cut_last('-').0 } }
 
 // Makes 12-108 from 12-104 and 108. Returns none if there's no dash.
 pub fn Number.with_last_part(self, part: Number) -> Number? {

@@ -26,7 +26,7 @@ pub fn read_title(text: Str, at: Int) -> Span? {
 
 // Reads "chapter 3", "part B" or "subchapter II".
 pub fn after_division(text: Str, at: Int) -> Int? {
-  claim if result is some(end) { at <= end <= text.size }
+  claim if result is some(end) { at < end <= text.size }
 
   label = skip_space(text, try after_any(text, at, divisions))
   if is_capital_at(text, label) and not is_letter_at(text, label + 1) { return label + 1 }
@@ -117,7 +117,7 @@ fn Scope.read_link(edit self, text: Str, at: Int) -> Int? {
 
   if after_division(text, start) is some(end) {
     @names_division = true
-    return end
+    return numbers.token_end(text, end - 1)  // The label may go on, as in "part A-1".
   }
 
   pointer_end =
