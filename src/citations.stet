@@ -24,6 +24,38 @@ pub fn Item.last(self) -> Mention {
   }
 }
 
+// The number as the text has it, with plain hyphens.
+pub spec fn Mention.as_written(self, text: [u8]) -> [u8] {
+  numbers.plain(text.slice(@span.start, @span.end) else [])
+}
+
+// Whether its number is all that stands there, with no digit before and no letter or digit after.
+// A short one, such as the 108 of "12-104 through 108", gets its first parts from another.
+pub spec fn Mention.is_read_from(self, text: [u8]) -> Bool {
+  0 <= @span.start <= @span.end <= min(@pinpoint.end, text.size)
+    and (@number.written() == @as_written(text) or @number.completes(@as_written(text)))
+    and (text.get(@span.start) == '-' or text.get(@span.start - 1) is not some('0'..='9'))
+    and text.get(@span.end) is not some('0'..='9' | 'a'..='z' | 'A'..='Z')
+}
+
+// Whether it isn't cut out of a longer number. A single one is short only after a hyphen of its
+// own, as in "§§ 12-104, -105".
+pub spec fn Item.is_whole_in(self, text: [u8]) -> Bool {
+  (first, last) = (@first(), @last())
+  is_short = text.get(first.span.start) == '-'
+  first.is_read_from(text)
+    and last.is_read_from(text)
+    and (is_short
+      or (numbers.begins_whole(text, first.span.start)
+        and first.number.written() == first.as_written(text)))
+    and first.span.end <= last.span.end
+    and last.span.start < last.span.end
+    and prose.is_word_at(text, last.span.end - 1)
+    and numbers.ends_whole(text, last.span.end)
+}
+
+spec fn Mention.is_whole_in(self, text: [u8]) -> Bool { Item.single(self).is_whole_in(text) }
+
 // The word or sign that introduces the numbers.
 pub data Marker { span: Span, is_plural: Bool }
 
@@ -41,6 +73,25 @@ pub data Citation {
   scope: Scope = Scope {},
   earlier_title: Number? = none,  // the 12 of "12 U.S.C. § 103, § 104", for its second part
   follows_act: Bool = false,      // as in the history note "ch. 646, § 104"
+}
+
+// Whether its numbers are whole, and would be so in each of its parts.
+spec fn Citation.is_whole_in(self, text: [u8]) -> Bool {
+  (every item in @items { item.is_whole_in(text) })
+    and every at in @dividers { at < text.size and numbers.is_clean_cut(text, at) }
+}
+
+proof fn stays_whole(item: Item, text: [u8], cut: Int) {
+  require 0 <= cut <= text.size
+    and numbers.is_clean_cut(text, cut)
+    and item.is_whole_in(text[..cut])
+  claim item.is_whole_in(text)
+
+  prove item.first().as_written(text) == item.first().as_written(text[..cut])
+  prove item.last().as_written(text) == item.last().as_written(text[..cut])
+  prove item.first().is_read_from(text)
+  prove item.last().is_read_from(text)
+  prove numbers.ends_whole(text, item.last().span.end)
 }
 
 fn Citation.title_in_front(self) -> Number? {
@@ -132,6 +183,9 @@ fn pinpoint_end(text: Str, at: Int) -> Int {
 }
 
 fn mention_of(text: Str, start: Int, end: Int) -> Mention {
+  claim result.span == Span { start, end } and 0 <= start <= end <= result.pinpoint.end <= text.size
+  claim result.number.written() == result.as_written(text)
+
   Mention {
     number: Number(text[start..end]),
     span: Span { start, end },
@@ -141,6 +195,9 @@ fn mention_of(text: Str, start: Int, end: Int) -> Mention {
 
 fn read_mention(text: Str, at: Int) -> Mention? {
   claim if result is some(found) { lies_after(found, at, text) }
+  claim if result is some(found) {
+    found.span.start == at and is_digit_at(text, at) and found.is_whole_in(text)
+  }
 
   if numbers.joined_byte(text, at) is some('0'..='9') { return none }
   end = try after_number(text, at)
@@ -153,6 +210,12 @@ fn read_mention(text: Str, at: Int) -> Mention? {
 // is no range. The 108 of "12-104 through 108" is short for 12-108.
 fn range_of(first: Mention, last: Mention) -> Item? {
   claim if result is some(item) { item.last().pinpoint == last.pinpoint }
+  claim if result is some(item) {
+    item is :range(start, end)
+      and start == first
+      and end.span == last.span
+      and (end.number == last.number or end.number.completes(last.number.written()))
+  }
 
   is_short =
     not last.number.has_dash() and last.number.last_part().size >= first.number.last_part().size
@@ -168,6 +231,10 @@ fn range_of(first: Mention, last: Mention) -> Item? {
 fn split_at_dash(text: Str, whole: Mention, dash: Span) -> Item? {
   claim if result is some(item) {
     whole.span.end <= item.last().pinpoint.end <= max(whole.span.end, text.size)
+  }
+
+  claim if result is some(item) and whole.is_whole_in(text) {
+    item is :range(_, _) and item.is_whole_in(text)
   }
 
   last_start = try numbers.digits_after_dash(text, dash.start)
@@ -194,6 +261,8 @@ fn dashes_in(text: Str, span: Span) -> List<Span> {
 
 // One en dash among hyphens, as in 12-104–12-108, is a range's.
 fn split_at_en_dash(text: Str, whole: Mention) -> Item? {
+  claim if result is some(item) and whole.is_whole_in(text) { item.is_whole_in(text) }
+
   all_dashes = dashes_in(text, whole.span)
   [dash] = all_dashes.filter(dash => dash.of(text) == en_dash) else return none
   if all_dashes.size > 1 { split_at_dash(text, whole, dash) } else { none }
@@ -225,12 +294,13 @@ pub fn later_number_start(text: Str, at: Int) -> Int? {
 }
 
 fn read_later_mention(text: Str, at: Int, previous: Mention) -> Mention? {
-  claim if result is some(found) { lies_after(found, at, text) }
+  claim if result is some(found) { lies_after(found, at, text) and found.is_whole_in(text) }
 
   start = try later_number_start(text, at)
   if short_number_digits(text, start) is some(digits) {
     short = try read_mention(text, digits)
     number = try previous.number.with_last_part(short.number)
+    proof numbers.leading_dash_is_dropped(text.bytes[start..short.span.end], digits - start)
     return Mention { ..short, number, span: Span { start, end: short.span.end } }
   }
 
@@ -244,6 +314,8 @@ fn read_later_mention(text: Str, at: Int, previous: Mention) -> Mention? {
 }
 
 fn read_range(text: Str, first: Mention, is_plural: Bool) -> Item? {
+  claim if result is some(item) and first.is_whole_in(text) { item.is_whole_in(text) }
+
   next = skip_comma(text, first.pinpoint.end)
   if is_plural and after(text, skip_space(text, first.pinpoint.end), "-") is some(end) {
     return range_of(first, try read_later_mention(text, end, first))
@@ -262,6 +334,8 @@ fn read_item(text: Str, first: Mention, is_plural: Bool) -> Item {
     first.span.start <= result.last().pinpoint.end <= text.size
   }
 
+  claim if first.is_whole_in(text) { result.is_whole_in(text) }
+
   split_at_en_dash(text, first) else read_range(text, first, is_plural) else :single(first)
 }
 
@@ -272,14 +346,18 @@ fn item_end(text: Str, item: Item) -> Int {
 
 // Reads the numbers that begin here, and what joins them.
 fn read_list(text: Str, start: Int, marker: Marker?) -> Citation? {
-  claim if result is some(found) { start <= found.list.end <= text.size }
+  claim if result is some(found) {
+    start <= found.list.end <= text.size and found.is_whole_in(text)
+  }
 
   is_plural = marker?.is_plural == true
   var items = List<Item>(), is_choice = false, end = start
   var dividers = List<Int>(), has_loose_number = false, ends_with_conjunction = false
   var mention = try read_mention(text, start)
   loop {
-    invariant lies_after(mention, start, text)
+    invariant lies_after(mention, start, text) and mention.is_whole_in(text)
+    invariant every item in items { item.is_whole_in(text) }
+    invariant every at in dividers { at < text.size and numbers.is_clean_cut(text, at) }
 
     item = read_item(text, mention, is_plural)
     end = item_end(text, item)
@@ -325,6 +403,7 @@ fn read_bare_list(text: Str, at: Int) -> Citation? {
 // Reads "12 U.S.C. § 104" or "12 U.S.C. 104".
 fn read_after_code(text: Str, at: Int) -> Citation? {
   claim if result is some(found) { at == found.span.start <= found.span.end <= text.size }
+  claim if result is some(found) { found.is_whole_in(text) }
 
   (scope, next) = try scopes.read_code_prefix(text, at)
 
@@ -341,6 +420,7 @@ fn read_after_code(text: Str, at: Int) -> Citation? {
 // title is no part of the citation.
 fn read_after_title(text: Str, at: Int) -> Citation? {
   claim if result is some(found) { at == found.span.start <= found.span.end <= text.size }
+  claim if result is some(found) { found.is_whole_in(text) }
 
   (scope, next) = try scopes.read_title_prefix(text, at)
   citation = try read_marked_list(text, next)
@@ -355,6 +435,7 @@ fn read_after_title(text: Str, at: Int) -> Citation? {
 
 fn read_citation(text: Str, at: Int) -> Citation? {
   claim if result is some(found) { at == found.span.start <= found.span.end <= text.size }
+  claim if result is some(found) { found.is_whole_in(text) }
 
   // This only saves time. 0xc2 is the first byte of §.
   if text.get(at) is not some('0'..='9' | 's' | 'S' | 't' | 'T' | 0xc2) { return none }
@@ -381,6 +462,12 @@ pub fn find_all(whole_text: Str, within: Span) -> List<Citation> {
     every j in i + 1..result.size { result[i].span.end <= result[j].span.start }
   }
 
+  claim if numbers.is_clean_cut(whole_text, within.end) {
+    every found in result {
+      every item in found.items { item.is_whole_in(whole_text) }
+    }
+  }
+
   text = whole_text[..within.end]
   var found = List<Citation>(), at = within.start
   var dividers = List<Int>()     // those that lie ahead, with the nearest last
@@ -391,12 +478,29 @@ pub fn find_all(whole_text: Str, within: Span) -> List<Citation> {
       within.start <= earlier.span.start <= earlier.span.end <= min(at, within.end)
     }
 
+    invariant every divider in dividers {
+      divider < text.size and numbers.is_clean_cut(whole_text, divider)
+    }
+
+    invariant if numbers.is_clean_cut(whole_text, within.end) {
+      every earlier in found {
+        every item in earlier.items { item.is_whole_in(whole_text) }
+      }
+    }
+
     while dividers.last() is some(passed) and passed <= at { _ = dividers.pop() }
     part = text[..(dividers.last() else text.size)]
     citation = read_citation(part, at) else read_after_act(part, at) else {
       // Stepping over a whole token keeps 12-104 from being found in 112-104 or A-12-104.
       at = if is_word_at(text, at) { numbers.token_end(text, at) } else { at + 1 }
       continue
+    }
+
+    prove citation.is_whole_in(part) and part.bytes == whole_text.bytes[..part.size]
+    prove every item in citation.items {
+      if numbers.is_clean_cut(whole_text, within.end) { item.is_whole_in(whole_text) }
+    } by {
+      stays_whole(item, whole_text, part.size)
     }
 
     if citation.dividers.is_empty() {

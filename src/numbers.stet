@@ -60,6 +60,12 @@ pub fn may_wrap_after(word: [u8]) -> Bool {
 
 // Returns where the digits begin that follow a dash here, on its line or at the start of the next.
 pub fn digits_after_dash(text: [u8], at: Int) -> Int? {
+  claim if result is some(digits) {
+    0 <= at < digits
+      and is_digit_at(text, digits)
+      and every i in at..digits { not is_in_part(text[i]) }
+  }
+
   end = try after_any(text, at, dashes)
   if is_digit_at(text, end) { end } else { break_after_dash(text, at)?.end }
 }
@@ -154,6 +160,15 @@ pub spec fn plain(number: [u8]) -> [u8] {
     plain(earlier) + ['-']
   } else {
     plain(earlier)
+  }
+}
+
+pub proof fn leading_dash_is_dropped(number: [u8], start: Int) {
+  require 0 <= start <= number.size and every at in 0..start { not is_in_part(number[at]) }
+  claim plain(number) == plain(number[start..])
+
+  if number.size > 0 {
+    leading_dash_is_dropped(number[..number.size - 1], min(start, number.size - 1))
   }
 }
 

@@ -16,6 +16,11 @@ pub spec fn are_apart(a: Span, b: Span) -> Bool { a.end <= b.start or b.end <= a
 // Statutes are often typeset with no-break and thin spaces, above all after a section sign.
 const wide_spaces: List<Text> = ["\u{a0}", "\u{2002}", "\u{2003}", "\u{2009}", "\u{202f}"]
 
+// Whether the byte is a space, or could be part of a wide one.
+pub fn may_be_space(byte: u8) -> Bool {
+  byte.is_space() or byte is 0xc2 | 0xa0 | 0xe2 | 0x80 | 0x82 | 0x83 | 0x89 | 0xaf
+}
+
 pub fn is_digit_at(text: [u8], at: Int) -> Bool { text.get(at) is some('0'..='9') }
 
 pub fn is_capital_at(text: [u8], at: Int) -> Bool { text.get(at) is some('A'..='Z') }
@@ -35,8 +40,17 @@ pub fn word_end(text: [u8], at: Int) -> Int {
   end
 }
 
+// Whether the phrase is there, in any case.
+pub spec fn is_at(text: [u8], at: Int, phrase: [u8]) -> Bool {
+  0 <= at
+    and at + phrase.size <= text.size
+    and every k in 0..phrase.size { text[at + k].lower_ascii() == phrase[k].lower_ascii() }
+}
+
 // Ignores case. A phrase that ends in a letter doesn't match the start of a longer word.
 pub fn after(text: [u8], at: Int, phrase: [u8]) -> Int? {
+  claim if result is some(end) { end == at + phrase.size and is_at(text, at, phrase) }
+
   end = at + phrase.size
   found = try text.slice(at, end)
 
@@ -49,6 +63,9 @@ pub fn after(text: [u8], at: Int, phrase: [u8]) -> Int? {
 // Takes the first of the phrases that matches.
 pub fn after_any(text: [u8], at: Int, phrases: [Text]) -> Int? {
   claim if result is some(end) { at <= end <= text.size }
+  claim if result is some(end) {
+    any phrase in phrases { end == at + phrase.size and is_at(text, at, phrase) }
+  }
 
   for phrase in phrases {
     if after(text, at, phrase) is some(end) { return end }
@@ -69,10 +86,12 @@ pub fn after_words(text: [u8], at: Int, phrase: Str) -> Int? {
 pub fn skip_space(text: [u8], at: Int) -> Int {
   claim at <= result <= max(at, text.size)
   claim text.get(result) is not some(' ' | '\t' | '\r' | '\n')
-  claim every i in at..result { not is_word_at(text, i) }
+  claim every i in at..result { text.get(i) is some(byte) and may_be_space(byte) }
 
   var end = at
   while text.get(end) is some(byte) {
+    invariant every i in at..end { text.get(i) is some(passed) and may_be_space(passed) }
+
     if byte.is_space() {
       end += 1
     } else if byte >= 0x80 and after_any(text, end, wide_spaces) is some(next) {
