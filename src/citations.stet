@@ -2,6 +2,7 @@
 import ./numbers { Number, after_number, dashes, en_dash }
 import ./prose { Span, after, after_any, is_digit_at, is_word_at, skip_comma, skip_space, word_end }
 import ./scopes { Scope }
+import ./signs { has_sign, plural_markers, range_words, singular_markers }
 
 // One section number in a citation. Its pinpoint is what follows it, such as (a)(1) or "et seq."
 pub data Mention { number: Number, span: Span, pinpoint: Span }
@@ -81,6 +82,18 @@ spec fn Citation.is_whole_in(self, text: [u8]) -> Bool {
     and every at in @dividers { at < text.size and numbers.is_clean_cut(text, at) }
 }
 
+// Whether it has a range, or may turn out to.
+pub spec fn Citation.may_have_range(self) -> Bool {
+  @marker?.is_plural == true or any item in @items { item is :range(_, _) }
+}
+
+// Whether its numbers lie from here on, and so does a sign of any range.
+pub spec fn Citation.shows_from(self, text: [u8], from: Int) -> Bool {
+  (every item in @items {
+    from <= item.first().span.start and item.last().span.end <= text.size
+  }) and if @may_have_range() { has_sign(text, from) }
+}
+
 proof fn stays_whole(item: Item, text: [u8], cut: Int) {
   require 0 <= cut <= text.size
     and numbers.is_clean_cut(text, cut)
@@ -99,9 +112,6 @@ fn Citation.title_in_front(self) -> Number? {
   if number.start < @list.start { title } else { none }
 }
 
-pub const plural_markers: List<Text> = ["§§", "sections", "subsections", "secs.", "secs"]
-const singular_markers: List<Text> = ["§", "section", "subsection", "sec.", "sec"]
-pub const range_words: List<Text> = ["through", "thru", "to", en_dash, "—"]
 const conjunctions: List<Text> = ["and/or", "and", "or", "&"]
 
 const subdivisions: List<Text> = [
@@ -122,6 +132,13 @@ fn is_subsection_label(text: Str, at: Int) -> Bool {
 }
 
 pub fn read_marker(text: Str, at: Int) -> Marker? {
+  claim if result is some(marker) {
+    marker.span.start == at
+      and any word in (if marker.is_plural { plural_markers } else { singular_markers }) {
+        prose.is_at(text, at, word) and marker.span.end == at + word.size
+      }
+  }
+
   if is_subsection_label(text, at) { return none }
   if after_any(text, at, plural_markers) is some(end) {
     return Marker { span: Span { start: at, end }, is_plural: true }
@@ -237,6 +254,11 @@ fn split_at_dash(text: Str, whole: Mention, dash: Span) -> Item? {
     item is :range(_, _) and item.is_whole_in(text)
   }
 
+  claim if result is some(item) {
+    item.first().span.start == whole.span.start
+      and numbers.digits_after_dash(text, dash.start) is not none
+  }
+
   last_start = try numbers.digits_after_dash(text, dash.start)
   var first = mention_of(text, whole.span.start, dash.start)
 
@@ -251,6 +273,8 @@ fn split_at_dash(text: Str, whole: Mention, dash: Span) -> Item? {
 }
 
 fn dashes_in(text: Str, span: Span) -> List<Span> {
+  claim every dash in result { span.start <= dash.start }
+
   var found = List<Span>()
   for start in span.start..span.end {
     if after_any(text, start, dashes) is some(end) { found.push(Span { start, end }) }
@@ -262,9 +286,21 @@ fn dashes_in(text: Str, span: Span) -> List<Span> {
 // One en dash among hyphens, as in 12-104–12-108, is a range's.
 fn split_at_en_dash(text: Str, whole: Mention) -> Item? {
   claim if result is some(item) and whole.is_whole_in(text) { item.is_whole_in(text) }
+  claim if result is some(item) {
+    item.first().span.start == whole.span.start and has_sign(text, whole.span.start)
+  }
 
   all_dashes = dashes_in(text, whole.span)
   [dash] = all_dashes.filter(dash => dash.of(text) == en_dash) else return none
+  prove appears_at(text, en_dash, dash.start) and prose.is_at(text, dash.start, en_dash)
+  prove if numbers.digits_after_dash(text, dash.start) is not none {
+    signs.is_sign_at(text, dash.start)
+  } by {
+    if numbers.digits_after_dash(text, dash.start) is some(digits) {
+      signs.leads_directly(text, dash.start + en_dash.size, digits, signs.max_fillers)
+    }
+  }
+
   if all_dashes.size > 1 { split_at_dash(text, whole, dash) } else { none }
 }
 
@@ -281,20 +317,42 @@ fn short_number_digits(text: Str, at: Int) -> Int? {
   if text.get(at) == '-' { numbers.digits_after_dash(text, at) } else { none }
 }
 
+// Returns where a number begins, after any marker.
+fn number_start(text: Str, at: Int) -> Int? {
+  claim if result is some(start) { at <= start and signs.leads_to_number(text, at, 1) }
+
+  next = skip_space(text, at)
+  marker_end = read_marker(text, next)?.span.end else next
+  start = skip_space(text, marker_end)
+  if not is_digit_at(text, start) and short_number_digits(text, start) is none { return none }
+  proof signs.leads_directly(text, marker_end, start, 0)
+  prove if read_marker(text, next) is none { signs.is_space_between(text, at, start) }
+  start
+}
+
 // Returns where the next number of a list or a range begins. It may have a marker of its own.
 pub fn later_number_start(text: Str, at: Int) -> Int? {
-  var start = skip_space(text, at)
-  start = skip_space(text, prose.after_words(text, start, "and including") else start)
-  start = skip_space(text, read_marker(text, start)?.span.end else start)
-  if is_digit_at(text, start) or short_number_digits(text, start) is not none {
-    start
-  } else {
-    none
+  claim if result is some(start) {
+    at <= start and signs.leads_to_number(text, at, signs.max_fillers)
   }
+
+  first = skip_space(text, at)
+  if after(text, first, "and") is some(and_end) {
+    second = skip_space(text, and_end)
+    end = try after(text, second, "including")
+    start = try number_start(text, end)
+    proof signs.leads_past(text, and_end, second, "including", 1)
+    proof signs.leads_past(text, at, first, "and", 2)
+    return start
+  }
+
+  proof signs.still_leads(text, text.size, at, 1, signs.max_fillers)
+  number_start(text, at)
 }
 
 fn read_later_mention(text: Str, at: Int, previous: Mention) -> Mention? {
   claim if result is some(found) { lies_after(found, at, text) and found.is_whole_in(text) }
+  claim if result is not none { signs.leads_to_number(text, at, signs.max_fillers) }
 
   start = try later_number_start(text, at)
   if short_number_digits(text, start) is some(digits) {
@@ -315,6 +373,9 @@ fn read_later_mention(text: Str, at: Int, previous: Mention) -> Mention? {
 
 fn read_range(text: Str, first: Mention, is_plural: Bool) -> Item? {
   claim if result is some(item) and first.is_whole_in(text) { item.is_whole_in(text) }
+  claim if result is some(item) {
+    item.first() == first and (is_plural or has_sign(text, first.pinpoint.end))
+  }
 
   next = skip_comma(text, first.pinpoint.end)
   if is_plural and after(text, skip_space(text, first.pinpoint.end), "-") is some(end) {
@@ -335,6 +396,10 @@ fn read_item(text: Str, first: Mention, is_plural: Bool) -> Item {
   }
 
   claim if first.is_whole_in(text) { result.is_whole_in(text) }
+  claim result.first().span.start == first.span.start
+  claim if first.is_whole_in(text) and result is :range(_, _) {
+    is_plural or has_sign(text, first.span.start)
+  }
 
   split_at_en_dash(text, first) else read_range(text, first, is_plural) else :single(first)
 }
@@ -350,6 +415,13 @@ fn read_list(text: Str, start: Int, marker: Marker?) -> Citation? {
     start <= found.list.end <= text.size and found.is_whole_in(text)
   }
 
+  claim if result is some(found) {
+    found.marker == marker and is_digit_at(text, start) and every item in found.items {
+      start <= item.first().span.start
+        and (item is :single(_) or marker?.is_plural == true or has_sign(text, start))
+    }
+  }
+
   is_plural = marker?.is_plural == true
   var items = List<Item>(), is_choice = false, end = start
   var dividers = List<Int>(), has_loose_number = false, ends_with_conjunction = false
@@ -357,6 +429,11 @@ fn read_list(text: Str, start: Int, marker: Marker?) -> Citation? {
   loop {
     invariant lies_after(mention, start, text) and mention.is_whole_in(text)
     invariant every item in items { item.is_whole_in(text) }
+    invariant every item in items {
+      start <= item.first().span.start
+        and (item is :single(_) or is_plural or has_sign(text, start))
+    }
+
     invariant every at in dividers { at < text.size and numbers.is_clean_cut(text, at) }
 
     item = read_item(text, mention, is_plural)
@@ -390,8 +467,14 @@ fn read_list(text: Str, start: Int, marker: Marker?) -> Citation? {
 }
 
 fn read_marked_list(text: Str, at: Int) -> Citation? {
+  claim if result is some(found) { found.is_whole_in(text) and found.shows_from(text, at) }
+
   marker = try read_marker(text, at)
-  read_list(text, skip_space(text, marker.span.end), marker)
+  start = skip_space(text, marker.span.end)
+  citation = try read_list(text, start, marker)
+  proof signs.leads_directly(text, marker.span.end, start, signs.max_fillers)
+  prove if marker.is_plural { signs.is_sign_at(text, at) }
+  citation
 }
 
 // Some codes cite with no marker, as in "under 12-104". That takes a number with a dash.
@@ -403,7 +486,7 @@ fn read_bare_list(text: Str, at: Int) -> Citation? {
 // Reads "12 U.S.C. § 104" or "12 U.S.C. 104".
 fn read_after_code(text: Str, at: Int) -> Citation? {
   claim if result is some(found) { at == found.span.start <= found.span.end <= text.size }
-  claim if result is some(found) { found.is_whole_in(text) }
+  claim if result is some(found) { found.is_whole_in(text) and found.shows_from(text, at) }
 
   (scope, next) = try scopes.read_code_prefix(text, at)
 
@@ -420,7 +503,7 @@ fn read_after_code(text: Str, at: Int) -> Citation? {
 // title is no part of the citation.
 fn read_after_title(text: Str, at: Int) -> Citation? {
   claim if result is some(found) { at == found.span.start <= found.span.end <= text.size }
-  claim if result is some(found) { found.is_whole_in(text) }
+  claim if result is some(found) { found.is_whole_in(text) and found.shows_from(text, at) }
 
   (scope, next) = try scopes.read_title_prefix(text, at)
   citation = try read_marked_list(text, next)
@@ -435,7 +518,7 @@ fn read_after_title(text: Str, at: Int) -> Citation? {
 
 fn read_citation(text: Str, at: Int) -> Citation? {
   claim if result is some(found) { at == found.span.start <= found.span.end <= text.size }
-  claim if result is some(found) { found.is_whole_in(text) }
+  claim if result is some(found) { found.is_whole_in(text) and found.shows_from(text, at) }
 
   // This only saves time. 0xc2 is the first byte of §.
   if text.get(at) is not some('0'..='9' | 's' | 'S' | 't' | 'T' | 0xc2) { return none }
@@ -468,6 +551,10 @@ pub fn find_all(whole_text: Str, within: Span) -> List<Citation> {
     }
   }
 
+  claim every found in result {
+    found.shows_from(whole_text.bytes[..within.end], within.start)
+  }
+
   text = whole_text[..within.end]
   var found = List<Citation>(), at = within.start
   var dividers = List<Int>()     // those that lie ahead, with the nearest last
@@ -488,6 +575,8 @@ pub fn find_all(whole_text: Str, within: Span) -> List<Citation> {
       }
     }
 
+    invariant every earlier in found { earlier.shows_from(text, within.start) }
+
     while dividers.last() is some(passed) and passed <= at { _ = dividers.pop() }
     part = text[..(dividers.last() else text.size)]
     citation = read_citation(part, at) else read_after_act(part, at) else {
@@ -501,6 +590,11 @@ pub fn find_all(whole_text: Str, within: Span) -> List<Citation> {
       if numbers.is_clean_cut(whole_text, within.end) { item.is_whole_in(whole_text) }
     } by {
       stays_whole(item, whole_text, part.size)
+    }
+
+    prove citation.shows_from(part, within.start)
+    prove citation.shows_from(text, within.start) by {
+      signs.still_has_sign(text, part.size, within.start)
     }
 
     if citation.dividers.is_empty() {

@@ -4,6 +4,7 @@ import extra/multi_search
 import ./citations
 import ./prose { is_digit_at, is_letter_at }
 import ./renumbering { Renumbering }
+import ./signs
 
 // A range can cover a section without naming it, so the signs of a range are clues too. A hyphen
 // makes a range only after a plural marker, so those stand in for it.
@@ -19,7 +20,7 @@ pub fn Clues.of(changes: Renumbering) -> Clues? {
   needles.sort()
   needles.dedup()
   number_count = needles.size
-  for sign in citations.range_words + citations.plural_markers { needles.push(copy sign.bytes) }
+  for sign in signs.all { needles.push(copy sign.bytes) }
   searcher =
     multi_search.compile(needles.map(needle => needle[..]), :overlapping, ignore_case: true)
   Clues { searcher: try searcher, number_count }

@@ -66,6 +66,11 @@ pub fn digits_after_dash(text: [u8], at: Int) -> Int? {
       and every i in at..digits { not is_in_part(text[i]) }
   }
 
+  claim if result is some(digits) and appears_at(text, en_dash, at) {
+    at + en_dash.size <= digits
+      and every i in at + en_dash.size..digits { prose.may_be_space(text[i]) }
+  }
+
   end = try after_any(text, at, dashes)
   if is_digit_at(text, end) { end } else { break_after_dash(text, at)?.end }
 }

@@ -1,0 +1,97 @@
+// The signs that a citation may cover sections that it doesn't name: a range's word, or a plural
+// marker, after which a hyphen can make a range. Either counts only if a number may follow.
+import ./numbers { en_dash }
+import ./prose { is_at, may_be_space }
+
+pub const plural_markers: List<Text> = ["§§", "sections", "subsections", "secs.", "secs"]
+pub const singular_markers: List<Text> = ["§", "section", "subsection", "sec.", "sec"]
+pub const range_words: List<Text> = ["through", "thru", "to", en_dash, "—"]
+pub const all: List<Text> = range_words + plural_markers
+
+// What may come between a sign and its number, as in "to and including section 5".
+const fillers: List<Text> = ["and", "including"] + plural_markers + singular_markers
+pub const max_fillers = 3
+
+pub spec fn is_space_between(text: [u8], start: Int, end: Int) -> Bool {
+  start <= end and every at in start..end { text.get(at) is some(byte) and may_be_space(byte) }
+}
+
+// Whether a digit or a hyphen comes next, after any spaces and at most this many fillers.
+pub spec fn leads_to_number(text: [u8], at: Int, count: Int) -> Bool {
+  decreases count
+
+  any next in at..text.size {
+    is_space_between(text, at, next)
+      and (text.get(next) is some('0'..='9' | '-')
+        or (count > 0 and any filler in fillers {
+          is_at(text, next, filler) and leads_to_number(text, next + filler.size, count - 1)
+        }))
+  }
+}
+
+pub spec fn is_sign_at(text: [u8], at: Int) -> Bool {
+  any sign in all {
+    is_at(text, at, sign) and leads_to_number(text, at + sign.size, max_fillers)
+  }
+}
+
+pub spec fn has_sign(text: [u8], from: Int) -> Bool {
+  any at in from..text.size { is_sign_at(text, at) }
+}
+
+pub proof fn leads_directly(text: [u8], at: Int, next: Int, count: Int) {
+  require is_space_between(text, at, next) and text.get(next) is some('0'..='9' | '-')
+  claim leads_to_number(text, at, count)
+}
+
+pub proof fn leads_past(text: [u8], at: Int, next: Int, filler: Str, count: Int) {
+  require filler == "and"
+    or filler == "including"
+    or plural_markers.has(filler)
+    or singular_markers.has(filler)
+  require is_space_between(text, at, next) and is_at(text, next, filler) and count >= 0
+  require leads_to_number(text, next + filler.size, count)
+  claim leads_to_number(text, at, count + 1)
+
+  prove fillers.has(filler) and filler.size > 0
+}
+
+// More text after it, or leave for more fillers, takes nothing away.
+pub proof fn still_leads(text: [u8], cut: Int, at: Int, count: Int, more: Int) {
+  decreases count
+  require 0 <= cut <= text.size and count <= more
+  claim if leads_to_number(text[..cut], at, count) { leads_to_number(text, at, more) }
+
+  prove every next in at..cut {
+    if is_space_between(text[..cut], at, next) { is_space_between(text, at, next) }
+  }
+
+  if count > 0 {
+    prove every end in 0..=cut {
+      if leads_to_number(text[..cut], end, count - 1) { leads_to_number(text, end, more - 1) }
+    } by {
+      still_leads(text, cut, end, count - 1, more - 1)
+    }
+
+    prove every next in at..cut {
+      every filler in fillers {
+        if is_at(text[..cut], next, filler) { is_at(text, next, filler) }
+      }
+    }
+  }
+}
+
+pub proof fn still_has_sign(text: [u8], cut: Int, from: Int) {
+  require 0 <= cut <= text.size
+  claim if has_sign(text[..cut], from) { has_sign(text, from) }
+
+  prove every at in 0..=cut {
+    if leads_to_number(text[..cut], at, max_fillers) { leads_to_number(text, at, max_fillers) }
+  } by {
+    still_leads(text, cut, at, max_fillers, max_fillers)
+  }
+
+  prove every at in from..cut {
+    if is_sign_at(text[..cut], at) { is_sign_at(text, at) }
+  }
+}
