@@ -331,7 +331,7 @@ fn number_start(text: Str, at: Int) -> Int? {
 }
 
 // Returns where the next number of a list or a range begins. It may have a marker of its own.
-pub fn later_number_start(text: Str, at: Int) -> Int? {
+fn later_number_start(text: Str, at: Int) -> Int? {
   claim if result is some(start) {
     at <= start and signs.leads_to_number(text, at, signs.max_fillers)
   }

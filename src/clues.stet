@@ -1,44 +1,110 @@
 // Rules out, in one search for all the renumbered sections at once, the passages that can't cite
 // any of them. Only the rest are parsed.
 import extra/multi_search
-import ./citations
-import ./prose { is_digit_at, is_letter_at }
+import ./numbers { last_part_of }
+import ./prose { is_at, is_digit_at, is_word_at }
 import ./renumbering { Renumbering }
 import ./signs
 
-// A range can cover a section without naming it, so the signs of a range are clues too. A hyphen
-// makes a range only after a plural marker, so those stand in for it.
+// A number's last part is there however its dashes are set, and whether or not it's cut short. A
+// range can cover a section without naming it, so the signs of a range are clues too.
 pub type Clues {
+  last_parts: Set<List<u8>>,
+  longest: Size,  // of those parts
+  needles: List<List<u8>>,
   searcher: multi_search.Searcher,
-  number_count: Int,  // The numbers come first among its needles.
+}
+  claim identical(compile(@needles), @searcher)
+  claim every part in @last_parts { @needles.has(part) and part.size <= @longest }
+  claim every sign in signs.all { @needles.has(sign.bytes) }
+
+fn compile(needles: [List<u8>]) -> multi_search.Searcher? {
+  multi_search.compile(needles.map(needle => needle[..]), :first, ignore_case: true)
+}
+
+pub spec fn Clues.are_for(self, changes: Renumbering) -> Bool {
+  every move in changes.moves { @last_parts.has(last_part_of(move.from.number.written())) }
 }
 
 // Returns none if the table is too large to search for.
 pub fn Clues.of(changes: Renumbering) -> Clues? {
-  // A number's last part is there however its dashes are set, and whether or not it's cut short.
-  var needles = changes.moves.map(move => move.from.number.last_part())
-  needles.sort()
-  needles.dedup()
-  number_count = needles.size
-  for sign in signs.all { needles.push(copy sign.bytes) }
-  searcher =
-    multi_search.compile(needles.map(needle => needle[..]), :overlapping, ignore_case: true)
-  Clues { searcher: try searcher, number_count }
+  claim if result is some(clues) { clues.are_for(changes) }
+
+  last_parts = Set.of(changes.moves.map(move => move.from.number.last_part()))
+  needles = last_parts.keys() + signs.all.map(sign => copy sign.bytes)
+  longest = needles.map(needle => needle.size).max() else panic("there are signs")
+  Clues { searcher: try compile(needles), last_parts, longest, needles }
 }
 
-// Whether the match is more than a piece of a longer number or word.
-fn stands_alone(text: [u8], start: Int, end: Int) -> Bool {
-  not (is_digit_at(text, start - 1) and is_digit_at(text, start))
-    and not (is_digit_at(text, end - 1) and is_digit_at(text, end))
-    and not (is_letter_at(text, end - 1) and is_letter_at(text, end))
+// Returns where the next needle begins.
+fn Clues.find(self, text: [u8], from: Int) -> Int? {
+  require 0 <= from <= text.size
+  claim if result is some(start) { from <= start <= text.size }
+  claim every index in 0..@needles.size {
+    every at in from..(result else text.size + 1) {
+      at + @needles[index].size > text.size
+        or text[at..at + @needles[index].size].lower_ascii() != @needles[index].lower_ascii()
+    }
+  }
+
+  @searcher.find(text, from)?.start
 }
 
-pub fn Clues.are_in(self, text: Str) -> Bool {
-  var is_found = false
-  @searcher.each_end(text, (end, index) => {
-    if is_found or not stands_alone(text, end - @searcher.needle_size(index), end) { return }
-    is_found = index < @number_count or citations.later_number_start(text, end) is not none
-  })
+proof fn lowers_alike(text: [u8], at: Int, needle: [u8]) {
+  require is_at(text, at, needle)
+  claim text[at..at + needle.size].lower_ascii() == needle.lower_ascii()
+}
 
-  is_found
+// Whether these bytes are here, and are more than a piece of a longer number or word.
+spec fn stands_alone(text: [u8], at: Int, part: [u8]) -> Bool {
+  appears_at(text, part, at)
+    and not is_digit_at(text, at - 1)
+    and not is_word_at(text, at + part.size)
+}
+
+// Whether the text has a sign of a range, or the last part of a renumbered section's number.
+pub spec fn Clues.is_clue_at(self, text: [u8], at: Int) -> Bool {
+  signs.is_sign_at(text, at) or any part in @last_parts { stands_alone(text, at, part) }
+}
+
+fn Clues.begins_at(self, text: [u8], at: Int) -> Bool {
+  claim if @is_clue_at(text, at) { result }
+
+  if not is_digit_at(text, at - 1) {
+    for size in 0..@longest + 1 {
+      invariant every part in @last_parts {
+        if part.size < size { not stands_alone(text, at, part) }
+      }
+
+      if is_word_at(text, at + size) { continue }
+      if text.slice(at, at + size) is some(part) and @last_parts.has(part) { return true }
+    }
+  }
+
+  signs.begins_at(text, at)
+}
+
+// Whether there may be a clue from this position on.
+pub fn Clues.are_in(self, text: [u8], from: Int) -> Bool {
+  claim every at in from..text.size {
+    if @is_clue_at(text, at) { result }
+  }
+
+  var next = from
+  while next < text.size {
+    invariant from <= next and every at in from..next { not @is_clue_at(text, at) }
+
+    start = @find(text, next) else text.size
+    prove every at in next..start {
+      every needle in @needles { not is_at(text, at, needle) }
+    } by {
+      if is_at(text, at, needle) { lowers_alike(text, at, needle) }
+    }
+
+    prove every at in next..start { not @is_clue_at(text, at) }
+    if @begins_at(text, start) { return true }
+    next = start + 1
+  }
+
+  false
 }

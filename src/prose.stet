@@ -47,16 +47,22 @@ pub spec fn is_at(text: [u8], at: Int, phrase: [u8]) -> Bool {
     and every k in 0..phrase.size { text[at + k].lower_ascii() == phrase[k].lower_ascii() }
 }
 
+pub inline fn has_at(text: [u8], at: Int, phrase: [u8]) -> Bool {
+  claim result == is_at(text, at, phrase)
+
+  found = text.slice(at, at + phrase.size) else return false
+
+  // This only saves time.
+  if phrase.size > 0 and found[0].lower_ascii() != phrase[0].lower_ascii() { return false }
+  found.equals_no_case_ascii(phrase)
+}
+
 // Ignores case. A phrase that ends in a letter doesn't match the start of a longer word.
 pub fn after(text: [u8], at: Int, phrase: [u8]) -> Int? {
   claim if result is some(end) { end == at + phrase.size and is_at(text, at, phrase) }
 
+  if not has_at(text, at, phrase) { return none }
   end = at + phrase.size
-  found = try text.slice(at, end)
-
-  // This only saves time.
-  if phrase.size > 0 and found[0].lower_ascii() != phrase[0].lower_ascii() { return none }
-  if not found.equals_no_case_ascii(phrase) { return none }
   if is_letter_at(text, end - 1) and is_letter_at(text, end) { none } else { end }
 }
 

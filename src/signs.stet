@@ -39,6 +39,52 @@ pub spec fn has_sign(text: [u8], from: Int) -> Bool {
   any at in from..text.size { is_sign_at(text, at) }
 }
 
+fn is_before_number(text: [u8], at: Int, count: Int) -> Bool {
+  claim if leads_to_number(text, at, count) { result }
+
+  var next = at
+  while text.get(next) is some(byte) {
+    invariant at <= next and every passed in at..next {
+      text.get(passed) is not some('0'..='9' | '-')
+        and not (count > 0 and any filler in fillers {
+          is_at(text, passed, filler) and leads_to_number(text, passed + filler.size, count - 1)
+        })
+    }
+
+    if byte is '0'..='9' | '-' { return true }
+    if count > 0 and is_before(text, next, fillers, count - 1) { return true }
+    if not may_be_space(byte) { break }
+    next += 1
+  }
+
+  false
+}
+
+// Whether one of the words is here, and leads to a number.
+fn is_before(text: [u8], at: Int, words: [Text], count: Int) -> Bool {
+  claim every word in words {
+    if is_at(text, at, word) and leads_to_number(text, at + word.size, count) { result }
+  }
+
+  for index, word in words {
+    invariant every earlier in words[..index] {
+      not (is_at(text, at, earlier) and leads_to_number(text, at + earlier.size, count))
+    }
+
+    if prose.has_at(text, at, word) and is_before_number(text, at + word.size, count) {
+      return true
+    }
+  }
+
+  false
+}
+
+pub fn begins_at(text: [u8], at: Int) -> Bool {
+  claim if is_sign_at(text, at) { result }
+
+  is_before(text, at, all, max_fillers)
+}
+
 pub proof fn leads_directly(text: [u8], at: Int, next: Int, count: Int) {
   require is_space_between(text, at, next) and text.get(next) is some('0'..='9' | '-')
   claim leads_to_number(text, at, count)

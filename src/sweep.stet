@@ -99,7 +99,7 @@ pub fn sweep(code: Code, clues: Clues, title: Title) -> List<Finding> {
       }
     }
 
-    if not clues.are_in(passage.span.of(title.text)) { continue }
+    if not clues.are_in(title.text[..passage.span.end], passage.span.start) { continue }
     found = citations.find_all(title.text, passage.span)
     for at, citation in found {
       invariant every finding in findings {
