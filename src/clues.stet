@@ -1,9 +1,12 @@
 // Rules out, in one search for all the renumbered sections at once, the passages that can't cite
 // any of them. Only the rest are parsed.
 import extra/multi_search
-import ./numbers { last_part_of }
-import ./prose { is_at, is_digit_at, is_word_at }
-import ./renumbering { Renumbering }
+import ./citations { Citation, Item }
+import ./code { Code }
+import ./numbers { Section, last_part_of }
+import ./prose { Span, is_at, is_digit_at, is_word_at }
+import ./references { Reading }
+import ./renumbering { Move, Renumbering }
 import ./signs
 
 // A number's last part is there however its dashes are set, and whether or not it's cut short. A
@@ -107,4 +110,56 @@ pub fn Clues.are_in(self, text: [u8], from: Int) -> Bool {
   }
 
   false
+}
+
+// A number that's looked up leaves its last part in the text.
+proof fn shows_last_part(text: [u8], item: Item, section: Section) {
+  require item is :single(_)
+    and item.is_whole_in(text)
+    and references.has_number(section, item.first().number)
+
+  spec part = last_part_of(section.number.written())
+  spec span = item.first().span
+  claim span.start <= span.end - part.size < span.end
+    and stands_alone(text, span.end - part.size, part)
+
+  mention = item.first()
+  numbers.ends_alike(mention.number, section.number.written())
+  numbers.ends_alike(mention.number, mention.as_written(text))
+  prove part == last_part_of(mention.as_written(text))
+  numbers.last_part_is_written(text[span.start..span.end])
+  prove part.size > 0 and part[0] == text[span.end - part.size] and part[0] != '-'
+}
+
+// However a citation is read, it can't cite a renumbered section without leaving a clue.
+pub proof fn Clues.show(
+  self,
+  code: Code,
+  text: [u8],
+  within: Span,
+  citation: Citation,
+  reading: Reading,
+  move: Move,
+) {
+  require @are_for(code.changes)
+    and 0 <= within.start
+    and within.end <= text.size
+    and 0 <= within.end
+  require citation.shows_from(text[..within.end], within.start)
+    and every item in citation.items { item.is_whole_in(text) }
+  require reading.follows(code, citation)
+    and code.changes.moves.has(move)
+    and reading.cites(move.from)
+  claim any at in within.start..within.end { @is_clue_at(text[..within.end], at) }
+
+  if not citation.may_have_range()
+      and reading.references.first_where(cited => cited.first <= move.from <= cited.last)
+        is some(cited) {
+    prove cited.item is :single(_) and citation.items.has(cited.item) and cited.first == move.from
+    shows_last_part(text, cited.item, move.from)
+    part = last_part_of(move.from.number.written())
+    at = cited.item.first().span.end - part.size
+    prove stands_alone(text[..within.end], at, part)
+    prove @is_clue_at(text[..within.end], at)
+  }
 }

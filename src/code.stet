@@ -38,6 +38,7 @@ fn without_stray_headings(take titles: List<Title>, changes: Renumbering) -> Lis
 }
 
 pub fn Code.new(take supplied: List<Title>, take changes: Renumbering) -> Code {
+  claim result.changes == changes
   claim every title in result.titles {
     every passage in title.passages {
       if passage.section is some(number) {

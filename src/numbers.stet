@@ -234,11 +234,13 @@ pub fn Number.has_dash(self) -> Bool { @key.has('-') }
 
 // What follows the last hyphen, or all of it if there's none.
 pub spec fn last_part_of(number: [u8]) -> [u8] {
+  claim every byte in result { byte != '-' }
+
   last = number.last() else return []
   if last == '-' { [] } else { last_part_of(number[..number.size - 1]) + [last] }
 }
 
-pub proof fn last_part_is_last(prefix: [u8], rest: [u8]) {
+proof fn last_part_is_last(prefix: [u8], rest: [u8]) {
   claim last_part_of(prefix + ['-'] + rest) == last_part_of(rest)
 
   if rest.size > 0 { last_part_is_last(prefix, rest[..rest.size - 1]) }
@@ -248,6 +250,7 @@ pub proof fn last_part_is_last(prefix: [u8], rest: [u8]) {
 pub proof fn last_part_is_written(number: [u8]) {
   spec part = last_part_of(plain(number))
   claim part.size <= number.size and part == number[number.size - part.size..]
+  claim if number.last() is some(last) and is_in_part(last) { part.size > 0 }
   claim part.size == number.size or not is_in_part(number[number.size - part.size - 1])
 
   if number.size > 0 { last_part_is_written(number[..number.size - 1]) }
@@ -268,6 +271,16 @@ pub fn Number.last_part(self) -> List<u8> {
 
 // Whether it's this other number with some first parts in front, as 12-108 is 108.
 pub spec fn Number.completes(self, short: [u8]) -> Bool { @written().ends_with(['-'] + short) }
+
+pub proof fn ends_alike(number: Number, short: [u8]) {
+  claim if number.completes(short) { last_part_of(number.written()) == last_part_of(short) }
+
+  if number.completes(short) {
+    prefix = number.written()[..number.written().size - short.size - 1]
+    prove number.written() == prefix + ['-'] + short
+    last_part_is_last(prefix, short)
+  }
+}
 
 pub fn Number.without_last_part(self) -> Number { Number { key: @key.cut_last('-').0 } }
 

@@ -35,6 +35,8 @@ fn change_of(numbering: Numbering, move: Move) -> Change {
 }
 
 fn groups_in(code: Code, clues: Clues, title: Title) -> List<Group> {
+  proved require clues.are_for(code.changes)
+
   var sections = Map<Text?, List<Entry>>(), lines = LineCounter()
   for finding in sweep.sweep(code, clues, title) {
     sections.get_or_insert(finding.section.map(number => "{number}"), []).push(Entry {
@@ -57,6 +59,8 @@ fn groups_in(code: Code, clues: Clues, title: Title) -> List<Group> {
 }
 
 pub fn gather(code: Code, clues: Clues) -> List<Group> {
+  proved require clues.are_for(code.changes)
+
   code.titles.flat_map(title => groups_in(code, clues, title))
 }
 

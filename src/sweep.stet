@@ -7,7 +7,7 @@ import ./prose { Span }
 import ./references { Reading }
 import ./renumbering { Move }
 import ./replacements { Draft }
-import ./titles { Title }
+import ./titles { Passage, Title }
 
 // A reason for the drafter to look at a citation before using its replacement.
 pub table Check | message: Str {
@@ -45,7 +45,18 @@ fn checks_for(
 
 // Returns none if it cites no renumbered section.
 fn examine(code: Code, title: Title, section: Number?, citation: Citation) -> Finding? {
-  claim if result is some(finding) { finding.span == citation.span }
+  spec cited = references.resolve(code, title.text, title.number, citation).moves(code)
+  claim (result is none) == cited.is_empty()
+  claim if result is some(finding) {
+    finding.span == citation.span and finding.section == section and finding.moves == cited
+  }
+
+  // Outside a range, a section is listed only for a number that's all of its own.
+  claim if result is some(finding) and not citation.may_have_range() {
+    every move in finding.moves {
+      any item in citation.items { references.has_number(move.from, item.first().number) }
+    }
+  }
 
   // No section outside a stated title is listed without a check, in any list or range.
   claim if result is some(finding)
@@ -72,8 +83,56 @@ fn examine(code: Code, title: Title, section: Number?, citation: Citation) -> Fi
   Finding { section, span: citation.span, replacement: replacement.text, moves, checks }
 }
 
+// Whether each citation in the passage that cites a renumbered section is among the findings.
+spec fn lists_all(code: Code, title: Title, passage: Passage, findings: [Finding]) -> Bool {
+  if citations.find_all(title.text, passage.span) returns found {
+    every citation in found {
+      if examine(code, title, passage.section, citation) is some(finding) { findings.has(finding) }
+    }
+  }
+}
+
+// Whether it's the finding of a citation in the passage, whose numbers are whole in the title's
+// text.
+spec fn Finding.comes_from(self, code: Code, title: Title, passage: Passage) -> Bool {
+  any citation: Citation {
+    examine(code, title, passage.section, citation) == self
+      and passage.span.start <= citation.span.start
+      and citation.span.end <= passage.span.end
+      and every item in citation.items { item.is_whole_in(title.text) }
+  }
+}
+
+// A passage with no clue has nothing to list.
+proof fn needs_clue(code: Code, clues: Clues, title: Title, passage: Passage) {
+  require clues.are_for(code.changes) and title.passages.has(passage) and 0 <= passage.span.end
+  require every at in passage.span.start..passage.span.end {
+    not clues.is_clue_at(title.text.bytes[..passage.span.end], at)
+  }
+
+  claim lists_all(code, title, passage, [])
+
+  if citations.find_all(title.text, passage.span) returns found {
+    prove every citation in found { examine(code, title, passage.section, citation) is none } by {
+      if examine(code, title, passage.section, citation) is some(finding) {
+        reading = references.resolve(code, title.text, title.number, citation)
+        clues.show(code, title.text, passage.span, citation, reading, finding.moves[0])
+      }
+    }
+  }
+}
+
 // Returns the findings in the order of the text.
 pub fn sweep(code: Code, clues: Clues, title: Title) -> List<Finding> {
+  proved require clues.are_for(code.changes)
+
+  // No citation that the reader would find is lost, whatever the first search rules out.
+  claim every passage in title.passages { lists_all(code, title, passage, result) }
+
+  claim every finding in result {
+    any passage in title.passages { finding.comes_from(code, title, passage) }
+  }
+
   // Nothing in amending text is listed, and no words are listed twice.
   claim every finding in result {
     every span in title.quoted { prose.are_apart(finding.span, span) }
@@ -99,11 +158,32 @@ pub fn sweep(code: Code, clues: Clues, title: Title) -> List<Finding> {
       }
     }
 
-    if not clues.are_in(title.text[..passage.span.end], passage.span.start) { continue }
+    invariant every done in 0..index { lists_all(code, title, title.passages[done], findings) }
+
+    invariant every finding in findings {
+      any earlier in title.passages { finding.comes_from(code, title, earlier) }
+    }
+
+    if not clues.are_in(title.text[..passage.span.end], passage.span.start) {
+      proof needs_clue(code, clues, title, passage)
+      continue
+    }
+
     found = citations.find_all(title.text, passage.span)
     for at, citation in found {
       invariant every finding in findings {
         every later in at..found.size { finding.span.end <= found[later].span.start }
+      }
+
+      invariant every done in 0..index { lists_all(code, title, title.passages[done], findings) }
+      invariant every finding in findings {
+        any earlier in title.passages { finding.comes_from(code, title, earlier) }
+      }
+
+      invariant every done in 0..at {
+        if examine(code, title, passage.section, found[done]) is some(finding) {
+          findings.has(finding)
+        }
       }
 
       if examine(code, title, passage.section, citation) is some(finding) { findings.push(finding) }
