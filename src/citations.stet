@@ -79,7 +79,7 @@ pub data Citation {
 // Whether its numbers are whole, and would be so in each of its parts.
 spec fn Citation.is_whole_in(self, text: [u8]) -> Bool {
   (every item in @items { item.is_whole_in(text) })
-    and every at in @dividers { at < text.size and numbers.is_clean_cut(text, at) }
+    and every at in @dividers { at + 1 < text.size and is_divider(text, at) }
 }
 
 // Whether it has a range, or may turn out to.
@@ -124,6 +124,49 @@ const units: List<Text> = [
   "business", "calendar", "working",
 ]
 
+// Where the number would begin, if "section ", "Section " or "§ " begins a word here.
+spec fn after_plain_marker(text: [u8], at: Int) -> Int? {
+  if text.get(at - 1) is not some(' ' | '\n' | '(') { return none }
+  if appears_at(text, "section ", at) or appears_at(text, "Section ", at) { return at + 8 }
+  if appears_at(text, "§ ", at) { at + 3 } else { none }
+}
+
+// Whether digits begin here, and what follows them shows that they count nothing.
+spec fn is_plain_number(text: [u8], start: Int) -> Bool {
+  any end in start + 1..=text.size {
+    (every at in start..end { text.get(at) is some('0'..='9') })
+      and (text.get(end) is none | some('-' | '.' | ';' | '(' | ')')
+        or (text.get(end) == ' ' and text.get(end + 1) is none | some('o')))
+  }
+}
+
+// Whether words such as "section 12-104", "§ 104(a)" or "section 104 of" begin here.
+pub spec fn is_plain_citation(text: [u8], at: Int) -> Bool {
+  after_plain_marker(text, at) is some(start) and is_plain_number(text, start)
+}
+
+// Whether it's a space or a comma that no digit follows.
+spec fn is_divider(text: [u8], at: Int) -> Bool {
+  text.get(at) is some(byte)
+    and (byte == ',' or prose.may_be_space(byte))
+    and not (byte == ' ' and is_digit_at(text, at + 1))
+}
+
+proof fn stays_plain(text: [u8], at: Int, cut: Int) {
+  require is_plain_citation(text, at)
+    and at < cut <= text.size
+    and (cut == text.size or is_divider(text, cut))
+  claim is_plain_citation(text[..cut], at)
+
+  if after_plain_marker(text, at) is some(start) {
+    prove is_digit_at(text, start) and start < cut
+    prove after_plain_marker(text[..cut], at) == start
+    prove every end in start + 1..=text.size {
+      if every i in start..end { text.get(i) is some('0'..='9') } { end <= cut }
+    }
+  }
+}
+
 // "Subsection 104(a)" and "subsection 12-104" cite a section, but "subsection 3" doesn't.
 fn is_subsection_label(text: Str, at: Int) -> Bool {
   start = skip_space(text, after_any(text, at, ["subsection", "subsections"]) else return false)
@@ -137,6 +180,10 @@ pub fn read_marker(text: Str, at: Int) -> Marker? {
       and any word in (if marker.is_plural { plural_markers } else { singular_markers }) {
         prose.is_at(text, at, word) and marker.span.end == at + word.size
       }
+  }
+
+  claim if after_plain_marker(text, at) is some(start) {
+    result is some(marker) and marker.span.end == start - 1
   }
 
   if is_subsection_label(text, at) { return none }
@@ -215,6 +262,8 @@ fn read_mention(text: Str, at: Int) -> Mention? {
   claim if result is some(found) {
     found.span.start == at and is_digit_at(text, at) and found.is_whole_in(text)
   }
+
+  claim if text.get(at - 1) == ' ' and is_plain_number(text, at) { result is not none }
 
   if numbers.joined_byte(text, at) is some('0'..='9') { return none }
   end = try after_number(text, at)
@@ -422,6 +471,8 @@ fn read_list(text: Str, start: Int, marker: Marker?) -> Citation? {
     }
   }
 
+  claim if text.get(start - 1) == ' ' and is_plain_number(text, start) { result is not none }
+
   is_plural = marker?.is_plural == true
   var items = List<Item>(), is_choice = false, end = start
   var dividers = List<Int>(), has_loose_number = false, ends_with_conjunction = false
@@ -434,7 +485,7 @@ fn read_list(text: Str, start: Int, marker: Marker?) -> Citation? {
         and (item is :single(_) or is_plural or has_sign(text, start))
     }
 
-    invariant every at in dividers { at < text.size and numbers.is_clean_cut(text, at) }
+    invariant every at in dividers { at + 1 < text.size and is_divider(text, at) }
 
     item = read_item(text, mention, is_plural)
     end = item_end(text, item)
@@ -468,6 +519,8 @@ fn read_list(text: Str, start: Int, marker: Marker?) -> Citation? {
 
 fn read_marked_list(text: Str, at: Int) -> Citation? {
   claim if result is some(found) { found.is_whole_in(text) and found.shows_from(text, at) }
+
+  claim if is_plain_citation(text, at) { result is not none }
 
   marker = try read_marker(text, at)
   start = skip_space(text, marker.span.end)
@@ -520,6 +573,9 @@ fn read_citation(text: Str, at: Int) -> Citation? {
   claim if result is some(found) { at == found.span.start <= found.span.end <= text.size }
   claim if result is some(found) { found.is_whole_in(text) and found.shows_from(text, at) }
 
+  claim if result is not none { at < text.size }
+  claim if is_plain_citation(text, at) { result is not none }
+
   // This only saves time. 0xc2 is the first byte of §.
   if text.get(at) is not some('0'..='9' | 's' | 'S' | 't' | 'T' | 0xc2) { return none }
   if is_digit_at(text, at) and numbers.joined_byte(text, at) is not none { return none }
@@ -531,6 +587,14 @@ fn read_citation(text: Str, at: Int) -> Citation? {
 
 // Reads "ch. 646, § 104". The act's own number is no part of the citation.
 fn read_after_act(text: Str, at: Int) -> Citation? {
+  claim if result is some(found) {
+    at <= found.span.start <= found.span.end <= text.size
+      and found.span.start < text.size
+      and prose.passes_no_marker(text, at, found.span.start)
+  }
+
+  claim if result is some(found) { found.is_whole_in(text) and found.shows_from(text, at) }
+
   citation = try read_citation(text, try scopes.after_act(text, at))
   Citation { ..citation, follows_act: true }
 }
@@ -555,6 +619,13 @@ pub fn find_all(whole_text: Str, within: Span) -> List<Citation> {
     found.shows_from(whole_text.bytes[..within.end], within.start)
   }
 
+  // No plain citation is stepped over, whatever comes before it.
+  claim every start in within.start..within.end {
+    if is_plain_citation(whole_text.bytes[..within.end], start) {
+      any found in result { found.span.start <= start < found.span.end }
+    }
+  }
+
   text = whole_text[..within.end]
   var found = List<Citation>(), at = within.start
   var dividers = List<Int>()     // those that lie ahead, with the nearest last
@@ -565,9 +636,7 @@ pub fn find_all(whole_text: Str, within: Span) -> List<Citation> {
       within.start <= earlier.span.start <= earlier.span.end <= min(at, within.end)
     }
 
-    invariant every divider in dividers {
-      divider < text.size and numbers.is_clean_cut(whole_text, divider)
-    }
+    invariant every divider in dividers { divider < text.size and is_divider(text, divider) }
 
     invariant if numbers.is_clean_cut(whole_text, within.end) {
       every earlier in found {
@@ -577,8 +646,18 @@ pub fn find_all(whole_text: Str, within: Span) -> List<Citation> {
 
     invariant every earlier in found { earlier.shows_from(text, within.start) }
 
+    invariant every start in within.start..at {
+      if is_plain_citation(text, start) {
+        any earlier in found { earlier.span.start <= start < earlier.span.end }
+      }
+    }
+
     while dividers.last() is some(passed) and passed <= at { _ = dividers.pop() }
     part = text[..(dividers.last() else text.size)]
+    prove if is_plain_citation(text, at) { is_plain_citation(part, at) } by {
+      stays_plain(text, at, part.size)
+    }
+
     citation = read_citation(part, at) else read_after_act(part, at) else {
       // Stepping over a whole token keeps 12-104 from being found in 112-104 or A-12-104.
       at = if is_word_at(text, at) { numbers.token_end(text, at) } else { at + 1 }
@@ -596,6 +675,8 @@ pub fn find_all(whole_text: Str, within: Span) -> List<Citation> {
     prove citation.shows_from(text, within.start) by {
       signs.still_has_sign(text, part.size, within.start)
     }
+
+    prove prose.passes_no_marker(text, at, citation.span.start)
 
     if citation.dividers.is_empty() {
       at = citation.span.end

@@ -78,7 +78,10 @@ pub fn digits_after_dash(text: [u8], at: Int) -> Int? {
 // Returns where the next part of a number begins, if the punctuation here leads to one. A dash may
 // lead to one or two letters, as in 104-a, but not to a word, as in "104-related".
 fn next_part(text: [u8], at: Int) -> Int? {
-  claim if result is some(part) { at <= part and is_word_at(text, part) }
+  claim if result is some(part) {
+    at < part and is_word_at(text, part) and prose.passes_no_marker(text, at, part + 1)
+  }
+
   claim if text.get(at) is some('-' | '.' | ':') and is_digit_at(text, at + 1) {
     result is not none
   }
@@ -126,13 +129,15 @@ pub fn token_end(text: [u8], at: Int) -> Int {
   claim ends_whole(text, result)
   claim if is_word_at(text, at) { at < result and is_word_at(text, result - 1) }
 
+  claim prose.passes_no_marker(text, at + 1, result)
+
   // No part is left on the next line either.
   claim if is_digit_at(text, at) { not wraps_at(text, result) }
 
   var end = word_end(text, at)
   if break_after_dash(text, end) is not none and not may_wrap_after(text[at..end]) { return end }
   while next_part(text, end) is some(part) {
-    invariant at <= end and not is_word_at(text, end)
+    invariant at <= end and not is_word_at(text, end) and prose.passes_no_marker(text, at + 1, end)
     invariant if is_word_at(text, at) { at < end and is_word_at(text, end - 1) }
 
     end = word_end(text, part)

@@ -21,6 +21,16 @@ pub fn may_be_space(byte: u8) -> Bool {
   byte.is_space() or byte is 0xc2 | 0xa0 | 0xe2 | 0x80 | 0x82 | 0x83 | 0x89 | 0xaf
 }
 
+// Whether a § is here, or a word that could be "section".
+pub spec fn may_begin_marker(text: [u8], at: Int) -> Bool {
+  (text.get(at) == 0xc2 and text.get(at + 1) == 0xa7)
+    or (text.get(at) is some('s' | 'S') and text.get(at - 1) is some(' ' | '\n' | '('))
+}
+
+pub spec fn passes_no_marker(text: [u8], start: Int, end: Int) -> Bool {
+  every at in start..end { not may_begin_marker(text, at) }
+}
+
 pub fn is_digit_at(text: [u8], at: Int) -> Bool { text.get(at) is some('0'..='9') }
 
 pub fn is_capital_at(text: [u8], at: Int) -> Bool { text.get(at) is some('A'..='Z') }
@@ -73,6 +83,14 @@ pub fn after_any(text: [u8], at: Int, phrases: [Text]) -> Int? {
     any phrase in phrases { end == at + phrase.size and is_at(text, at, phrase) }
   }
 
+  claim if result is none {
+    every phrase in phrases { after(text, at, phrase) is none }
+  }
+
+  claim if result is some(end) {
+    any phrase in phrases { after(text, at, phrase) == end }
+  }
+
   for phrase in phrases {
     if after(text, at, phrase) is some(end) { return end }
   }
@@ -84,8 +102,21 @@ pub fn after_any(text: [u8], at: Int, phrases: [Text]) -> Int? {
 pub fn after_words(text: [u8], at: Int, phrase: Str) -> Int? {
   claim if result is some(end) { at <= end <= max(at, text.size) }
 
+  claim if result is some(end) and every byte in phrase.bytes { byte is not 's' | 'S' | 0xc2 } {
+    passes_no_marker(text, at, end)
+  }
+
   var end = at
-  for word in phrase.words() { end = try after(text, skip_space(text, end), word) }
+  for word in phrase.words() {
+    invariant at <= end <= max(at, text.size)
+    invariant if every byte in phrase.bytes { byte is not 's' | 'S' | 0xc2 } {
+      passes_no_marker(text, at, end)
+    }
+
+    prove every byte in word.bytes { phrase.bytes.has(byte) }
+    end = try after(text, skip_space(text, end), word)
+  }
+
   end
 }
 
@@ -93,10 +124,12 @@ pub fn skip_space(text: [u8], at: Int) -> Int {
   claim at <= result <= max(at, text.size)
   claim text.get(result) is not some(' ' | '\t' | '\r' | '\n')
   claim every i in at..result { text.get(i) is some(byte) and may_be_space(byte) }
+  claim passes_no_marker(text, at, result)
 
   var end = at
   while text.get(end) is some(byte) {
     invariant every i in at..end { text.get(i) is some(passed) and may_be_space(passed) }
+    invariant passes_no_marker(text, at, end)
 
     if byte.is_space() {
       end += 1

@@ -65,7 +65,7 @@ pub fn read_code_prefix(text: Str, at: Int) -> (Scope, Int)? {
 
 // Reads the "ch. 646," or "Pub. L. 93-406," of a history note, and returns where that goes on.
 pub fn after_act(text: Str, at: Int) -> Int? {
-  claim if result is some(next) { at <= next }
+  claim if result is some(next) { at <= next and prose.passes_no_marker(text, at, next) }
 
   // A capital C. ends the name of a code, as in "Civ. C. 12-104, 12-105".
   name_end = try match try text.get(at) {
