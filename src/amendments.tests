@@ -31,6 +31,7 @@ const instructions: List<Text> = [
   `"v", wherever it appears in subsection (b), is struck`,
   `after "v", insert a comma`,
   `section 5 is amended, as to "v"`,
+  `this act amends section 5, as to "v"`,
   `as to "v", section 5 is hereby amended`,
   `section 5 is repealed and reenacted as follows: "v"`,
   `sections 5 and 6 are repealed and re-enacted as follows: "v"`,

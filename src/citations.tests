@@ -159,3 +159,5 @@ test "a number with no marker isn't found at the end of a word" {
 }
 
 expect items_of("§§ 12-101, -104–108, -110") == "12-101 12-104..12-108 12-110"
+
+expect items_of("subsection (a) of section 9") == "9"

@@ -385,3 +385,18 @@ test "a comma alone doesn't make a list" with scenarios {
     """
   expect_report("title,old,new\n12,104,204\n12,30,930\n", [title_12, title_30], expected)
 }
+
+test "a section that moves to another title is listed with both" with scenarios {
+  expected = """
+    Title 12, section 101 (title-12.txt)
+      line 3, bytes 28-53
+        citation:    section 104 of this title
+        replacement: section 7 of title 14
+        renumbered:  104 (title 12) -> 7 (title 14)
+
+    1 citation found, 0 to check.
+
+    """
+  text = "TITLE 12\n§ 101. Fees.\nSee  section 104 of this title."
+  expect_report("title,old,new_title,new\n12,104,14,7\n", [text], expected)
+}

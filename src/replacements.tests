@@ -67,3 +67,16 @@ test "a range that's broken up becomes a list" {
     == "!sections 12-101 through 12-108, 12-204 through 12-205, and 14-7"
   expect replaced(by_title(), "SEC. 4(b) to 6(a)") == "!SECS. 5 through 6(a) and 40(b)"
 }
+
+test "a comma stays before a title that's added" {
+  expect replaced(by_title(), "section 7(a), of this title") == "section 1(a), of title 14"
+}
+
+test "a range that wraps at its own dash is written unbroken" {
+  expect replaced(across_code(), "§§ 12-104-\n  12-105") == "§§ 12-204-12-205"
+}
+
+test "a guessed title is named if its list is split" {
+  code = code_of("title,old,new_title,new\n5,4,,40\n5,7,14,1\n", [title_with("12", "1")])
+  expect replaced(code, "sections 4 and 7") == "!section 40 of title 5 and section 1 of title 14"
+}

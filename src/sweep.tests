@@ -102,6 +102,11 @@ const scraps: List<Text> = [
   "-",
   "–",
   " to ",
+  " to and including ",
+  "sections ",
+  "subsection ",
+  "—",
+  "105",
   " and ",
   ", ",
   "(a)",
