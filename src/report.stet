@@ -5,7 +5,7 @@ import ./clues { Clues }
 import ./code { Code }
 import ./prose { LineCounter }
 import ./renumbering { Move, Numbering }
-import ./sweep
+import ./sweep { Finding }
 import ./titles { Title }
 
 // The numbers are written as in the table.
@@ -34,18 +34,50 @@ fn change_of(numbering: Numbering, move: Move) -> Change {
   }
 }
 
-fn groups_in(code: Code, clues: Clues, title: Title) -> List<Group> {
-  proved require clues.are_for(code.changes)
+// Whether the entry has the finding's offsets, replacement and checks.
+spec fn Entry.shows(self, finding: Finding) -> Bool {
+  @start == finding.span.start
+    and @end == finding.span.end
+    and @replacement == finding.replacement
+    and @checks == finding.checks
+}
+
+spec fn is_heading_of(heading: Text?, finding: Finding) -> Bool {
+  if finding.section is some(number) {
+    heading is some(text) and text.bytes == number.written()
+  } else {
+    heading is none
+  }
+}
+
+fn group_by_section(numbering: Numbering, title: Title, findings: [Finding]) -> List<Group> {
+  // Each finding is listed under its own section, and nothing else is listed.
+  claim every finding in findings {
+    any group in result {
+      is_heading_of(group.section, finding)
+        and any entry in group.citations { entry.shows(finding) }
+    }
+  }
+
+  claim result.sum(group => group.citations.size) == findings.size
 
   var sections = Map<Text?, List<Entry>>(), lines = LineCounter()
-  for finding in sweep.sweep(code, clues, title) {
+  for index, finding in findings {
+    invariant sections.values().sum(entries => entries.size) == index
+    invariant every done in 0..index {
+      any heading, entries in sections {
+        is_heading_of(heading, findings[done])
+          and any entry in entries { entry.shows(findings[done]) }
+      }
+    }
+
     sections.get_or_insert(finding.section.map(number => "{number}"), []).push(Entry {
       line: lines.line_at(title.text, finding.span.start),
       start: finding.span.start,
       end: finding.span.end,
       text: finding.span.of(title.text),
       replacement: finding.replacement,
-      renumbered: finding.moves.map(move => change_of(code.changes.numbering, move)),
+      renumbered: finding.moves.map(move => change_of(numbering, move)),
       checks: finding.checks,
     })
   }
@@ -61,7 +93,9 @@ fn groups_in(code: Code, clues: Clues, title: Title) -> List<Group> {
 pub fn gather(code: Code, clues: Clues) -> List<Group> {
   proved require clues.are_for(code.changes)
 
-  code.titles.flat_map(title => groups_in(code, clues, title))
+  code.titles.flat_map(
+    title => group_by_section(code.changes.numbering, title, sweep.sweep(code, clues, title))
+  )
 }
 
 // A citation may run over several lines, and is someone else's text.

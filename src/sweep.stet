@@ -65,6 +65,20 @@ fn examine(code: Code, title: Title, section: Number?, citation: Citation) -> Fi
     every move in finding.moves { move.from.title == stated }
   }
 
+  // The replacement is worded for the title that the citing section ends up in.
+  claim if result is some(finding) {
+    spec ends_up_in = if section is some(number) {
+      code.changes.new_place(code.changes.numbering.locate(title.number, number)).title
+    } else {
+      title.number
+    }
+
+    spec meant = references.resolve(code, title.text, title.number, citation)
+    spec worded =
+      Draft { text: title.text, citation, reading: meant, home: ends_up_in }.replacement(code)
+    finding.replacement == worded.text and finding.checks.has(:reworded) == worded.is_reworded
+  }
+
   reading = references.resolve(code, title.text, title.number, citation)
   moves = reading.moves(code)
   if moves.is_empty() { return none }
