@@ -87,7 +87,6 @@ fn next_word(text: Str, from: Int) -> Span? {
 
   var at = from
   while at < text.size {
-    invariant from <= at
     invariant every lone: Span {
       if is_lone_word(text, lone) and from <= lone.start { at <= lone.start }
     }
@@ -259,7 +258,6 @@ fn read_sentence(text: Str, all: [Quotation], within: Span) -> Sentence {
   loop {
     invariant sentence.span == within
       and read_to == sentence.start_of_text_before(sentence.quotations.size)
-    invariant every quotation in sentence.quotations { all.has(quotation) }
     invariant every verb: Span {
       if leads_to_one(text, all, verb) and within.start <= verb.start {
         read_to <= verb.start or sentence.has_verb(verb) or sentence.quotes_verb(verb)
@@ -268,15 +266,11 @@ fn read_sentence(text: Str, all: [Quotation], within: Span) -> Sentence {
 
     next = all.get(all.partition_point(quotation => quotation.opening.start < read_to))
     end = min(next?.opening.start else within.end, within.end)
-    prove every verb: Span {
-      if leads_to_one(text, all, verb) and read_to <= verb.start { end <= verb.end }
-    }
 
     while text.bytes.slice(next_period, end)?.find('.') is some(offset) {
       period = next_period + offset
       next_period = period + 1
       start = next_sentence(text, period) else continue
-      prove text.get(period) == '.' and period < end
       prove every verb: Span {
         if is_lone_word(text, verb) { start <= verb.start or verb.end <= period }
       }
@@ -287,17 +281,12 @@ fn read_sentence(text: Str, all: [Quotation], within: Span) -> Sentence {
 
     if end == within.end { return sentence }
     quotation = next else panic("it begins before the end")
-    prove quotation.is_in(text)
+
+    // No mark ends inside a word, so a verb lies wholly before, inside or after the quotation.
     prove every verb: Span {
       if is_lone_word(text, verb) {
         not (verb.start < quotation.opening.end <= verb.end)
           and not (verb.start < quotation.end() <= verb.end)
-      }
-    }
-
-    prove every verb: Span {
-      if leads_to_one(text, all, verb) and read_to <= verb.start {
-        quotation.opening.start == verb.end or quotation.opening.end <= verb.start
       }
     }
 
@@ -328,7 +317,6 @@ fn Sentence.is_instruction(self, text: Str) -> Bool {
   }
 
   for index, quotation in @quotations {
-    invariant lead == @text_before(text, index)
     invariant every verb: Span {
       every done in 0..index {
         not (is_plain_verb(text, verb)
@@ -471,31 +459,8 @@ fn merge(all: [Quotation], starts: Set<Int>) -> List<Quotation> {
   var found = List<Quotation>()
   for index, quotation in all {
     invariant every outer in found {
-      (any first in all { first.opening == outer.opening })
-        and any last in all { last.end() == outer.end() }
-    }
-
-    invariant every i in 0..found.size {
-      every j in i + 1..found.size { found[i].end() <= found[j].opening.start }
-    }
-
-    invariant every outer in found {
       every later in index..all.size {
         outer.opening.start < outer.opening.end <= all[later].opening.start
-      }
-    }
-
-    invariant every done in 0..index {
-      if all[done].kind is :double
-          and all[done].closing is not none
-          and opens_inside(all[done], found) {
-        is_hidden(all[done], found)
-      }
-    }
-
-    invariant every done in 0..index {
-      if starts.has(all[done].opening.start) {
-        is_hidden(all[done], found) or all[done].closing is none
       }
     }
 
@@ -555,15 +520,5 @@ pub fn find_all(text: Str) -> List<Quotation> {
   claim every quotation in result { quotation.is_in(text) }
 
   all = quotations.find_all(text)
-  starts = find_in_sentences(text, all)
-  merged = merge(all, starts)
-  prove every quotation in all {
-    if is_taken(all, starts, quotation.opening.start)
-        and quotation.kind is :double
-        and quotation.closing is not none {
-      is_hidden(quotation, merged)
-    }
-  }
-
-  merged
+  merge(all, find_in_sentences(text, all))
 }

@@ -99,12 +99,6 @@ proof fn stays_whole(item: Item, text: [u8], cut: Int) {
     and numbers.is_clean_cut(text, cut)
     and item.is_whole_in(text[..cut])
   claim item.is_whole_in(text)
-
-  prove item.first().as_written(text) == item.first().as_written(text[..cut])
-  prove item.last().as_written(text) == item.last().as_written(text[..cut])
-  prove item.first().is_read_from(text)
-  prove item.last().is_read_from(text)
-  prove numbers.ends_whole(text, item.last().span.end)
 }
 
 fn Citation.title_in_front(self) -> Number? {
@@ -150,21 +144,6 @@ spec fn is_divider(text: [u8], at: Int) -> Bool {
   text.get(at) is some(byte)
     and (byte == ',' or prose.may_be_space(byte))
     and not (byte == ' ' and is_digit_at(text, at + 1))
-}
-
-proof fn stays_plain(text: [u8], at: Int, cut: Int) {
-  require is_plain_citation(text, at)
-    and at < cut <= text.size
-    and (cut == text.size or is_divider(text, cut))
-  claim is_plain_citation(text[..cut], at)
-
-  if after_plain_marker(text, at) is some(start) {
-    prove is_digit_at(text, start) and start < cut
-    prove after_plain_marker(text[..cut], at) == start
-    prove every end in start + 1..=text.size {
-      if every i in start..end { text.get(i) is some('0'..='9') } { end <= cut }
-    }
-  }
 }
 
 // "Subsection 104(a)" and "subsection 12-104" cite a section, but "subsection 3" doesn't.
@@ -341,14 +320,6 @@ fn split_at_en_dash(text: Str, whole: Mention) -> Item? {
 
   all_dashes = dashes_in(text, whole.span)
   [dash] = all_dashes.filter(dash => dash.of(text) == en_dash) else return none
-  prove appears_at(text, en_dash, dash.start) and prose.is_at(text, dash.start, en_dash)
-  prove if numbers.digits_after_dash(text, dash.start) is not none {
-    signs.is_sign_at(text, dash.start)
-  } by {
-    if numbers.digits_after_dash(text, dash.start) is some(digits) {
-      signs.leads_directly(text, dash.start + en_dash.size, digits, signs.max_fillers)
-    }
-  }
 
   if all_dashes.size > 1 { split_at_dash(text, whole, dash) } else { none }
 }
@@ -375,7 +346,6 @@ fn number_start(text: Str, at: Int) -> Int? {
   start = skip_space(text, marker_end)
   if not is_digit_at(text, start) and short_number_digits(text, start) is none { return none }
   proof signs.leads_directly(text, marker_end, start, 0)
-  prove if read_marker(text, next) is none { signs.is_space_between(text, at, start) }
   start
 }
 
@@ -388,14 +358,9 @@ fn later_number_start(text: Str, at: Int) -> Int? {
   first = skip_space(text, at)
   if after(text, first, "and") is some(and_end) {
     second = skip_space(text, and_end)
-    end = try after(text, second, "including")
-    start = try number_start(text, end)
-    proof signs.leads_past(text, and_end, second, "including", 1)
-    proof signs.leads_past(text, at, first, "and", 2)
-    return start
+    return number_start(text, try after(text, second, "including"))
   }
 
-  proof signs.still_leads(text, text.size, at, 1, signs.max_fillers)
   number_start(text, at)
 }
 
@@ -638,14 +603,6 @@ pub fn find_all(whole_text: Str, within: Span) -> List<Citation> {
 
     invariant every divider in dividers { divider < text.size and is_divider(text, divider) }
 
-    invariant if numbers.is_clean_cut(whole_text, within.end) {
-      every earlier in found {
-        every item in earlier.items { item.is_whole_in(whole_text) }
-      }
-    }
-
-    invariant every earlier in found { earlier.shows_from(text, within.start) }
-
     invariant every start in within.start..at {
       if is_plain_citation(text, start) {
         any earlier in found { earlier.span.start <= start < earlier.span.end }
@@ -654,9 +611,7 @@ pub fn find_all(whole_text: Str, within: Span) -> List<Citation> {
 
     while dividers.last() is some(passed) and passed <= at { _ = dividers.pop() }
     part = text[..(dividers.last() else text.size)]
-    prove if is_plain_citation(text, at) { is_plain_citation(part, at) } by {
-      stays_plain(text, at, part.size)
-    }
+    prove if is_plain_citation(text, at) { is_plain_citation(part, at) }
 
     citation = read_citation(part, at) else read_after_act(part, at) else {
       // Stepping over a whole token keeps 12-104 from being found in 112-104 or A-12-104.
@@ -664,19 +619,15 @@ pub fn find_all(whole_text: Str, within: Span) -> List<Citation> {
       continue
     }
 
-    prove citation.is_whole_in(part) and part.bytes == whole_text.bytes[..part.size]
     prove every item in citation.items {
       if numbers.is_clean_cut(whole_text, within.end) { item.is_whole_in(whole_text) }
     } by {
       stays_whole(item, whole_text, part.size)
     }
 
-    prove citation.shows_from(part, within.start)
     prove citation.shows_from(text, within.start) by {
       signs.still_has_sign(text, part.size, within.start)
     }
-
-    prove prose.passes_no_marker(text, at, citation.span.start)
 
     if citation.dividers.is_empty() {
       at = citation.span.end

@@ -104,7 +104,6 @@ pub fn Clues.are_in(self, text: [u8], from: Int) -> Bool {
       if is_at(text, at, needle) { lowers_alike(text, at, needle) }
     }
 
-    prove every at in next..start { not @is_clue_at(text, at) }
     if @begins_at(text, start) { return true }
     next = start + 1
   }
@@ -125,10 +124,7 @@ proof fn shows_last_part(text: [u8], item: Item, section: Section) {
 
   mention = item.first()
   numbers.ends_alike(mention.number, section.number.written())
-  numbers.ends_alike(mention.number, mention.as_written(text))
-  prove part == last_part_of(mention.as_written(text))
   numbers.last_part_is_written(text[span.start..span.end])
-  prove part.size > 0 and part[0] == text[span.end - part.size] and part[0] != '-'
 }
 
 // However a citation is read, it can't cite a renumbered section without leaving a clue.

@@ -210,7 +210,6 @@ pub fn find_all(
   }
 
   while start < within.end {
-    invariant every heading in found { is_label(text, heading.span) }
     invariant start >= within.end
       or previous is :mid_sentence
       or text.get(start - 1) is none | some('\n')
@@ -225,8 +224,6 @@ pub fn find_all(
     }
 
     if heading is some(here) {
-      prove appears_at(text, line, start) and read_heading(line) == here
-      prove is_label(text, Span { start, end: start + here.span.end })
       found.push(Heading { ..here, span: Span { start, end: start + here.span.end } })
       if here.level is :section(_) | :chapter { is_in_section = here.level is :section(_) }
     }

@@ -138,7 +138,6 @@ pub fn token_end(text: [u8], at: Int) -> Int {
   if break_after_dash(text, end) is not none and not may_wrap_after(text[at..end]) { return end }
   while next_part(text, end) is some(part) {
     invariant at <= end and not is_word_at(text, end) and prose.passes_no_marker(text, at + 1, end)
-    invariant if is_word_at(text, at) { at < end and is_word_at(text, end - 1) }
 
     end = word_end(text, part)
   }
@@ -189,6 +188,7 @@ pub fn Number.new(written: Str) -> Number {
 
   var key = ""
   for at, byte in written.bytes {
+    // The tildes only make it sort.
     invariant without_tildes(key) == plain(written.bytes[..at])
 
     if byte is '1'..='9' and not is_digit_at(written, at - 1) {
@@ -245,12 +245,6 @@ pub spec fn last_part_of(number: [u8]) -> [u8] {
   if last == '-' { [] } else { last_part_of(number[..number.size - 1]) + [last] }
 }
 
-proof fn last_part_is_last(prefix: [u8], rest: [u8]) {
-  claim last_part_of(prefix + ['-'] + rest) == last_part_of(rest)
-
-  if rest.size > 0 { last_part_is_last(prefix, rest[..rest.size - 1]) }
-}
-
 // A number's last part is in its text just as it is, however the dashes before it are set.
 pub proof fn last_part_is_written(number: [u8]) {
   spec part = last_part_of(plain(number))
@@ -283,7 +277,6 @@ pub proof fn ends_alike(number: Number, short: [u8]) {
   if number.completes(short) {
     prefix = number.written()[..number.written().size - short.size - 1]
     prove number.written() == prefix + ['-'] + short
-    last_part_is_last(prefix, short)
   }
 }
 
@@ -294,9 +287,7 @@ pub fn Number.with_last_part(self, part: Number) -> Number? {
   claim if result is some(number) { number.completes(part.written()) }
 
   (prefix, some(_)) = @key.cut_last('-') else return none
-  number = Number { key: "{prefix}-{part.key}" }
-  prove number.written() == without_tildes(prefix) + ['-'] + part.written()
-  number
+  Number { key: "{prefix}-{part.key}" }
 }
 
 // Reads a number that carries its title, as 12-104 does for section 104 of title 12.
@@ -309,7 +300,6 @@ pub fn Number.split_title(self) -> Section? {
   }
 
   (title, some(number)) = @key.cut('-') else return none
-  prove @key.bytes == title.bytes + ['-'] + number.bytes
   prove @written() == without_tildes(title) + ['-'] + without_tildes(number)
   Section { title: Number.of_title(title.replace("~", "")), number: Number { key: number } }
 }

@@ -107,15 +107,7 @@ pub fn after_words(text: [u8], at: Int, phrase: Str) -> Int? {
   }
 
   var end = at
-  for word in phrase.words() {
-    invariant at <= end <= max(at, text.size)
-    invariant if every byte in phrase.bytes { byte is not 's' | 'S' | 0xc2 } {
-      passes_no_marker(text, at, end)
-    }
-
-    prove every byte in word.bytes { phrase.bytes.has(byte) }
-    end = try after(text, skip_space(text, end), word)
-  }
+  for word in phrase.words() { end = try after(text, skip_space(text, end), word) }
 
   end
 }
@@ -128,9 +120,6 @@ pub fn skip_space(text: [u8], at: Int) -> Int {
 
   var end = at
   while text.get(end) is some(byte) {
-    invariant every i in at..end { text.get(i) is some(passed) and may_be_space(passed) }
-    invariant passes_no_marker(text, at, end)
-
     if byte.is_space() {
       end += 1
     } else if byte >= 0x80 and after_any(text, end, wide_spaces) is some(next) {

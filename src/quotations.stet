@@ -122,11 +122,6 @@ fn find_marks(text: Str) -> List<Mark> {
   while at < text.size {
     invariant are_in_order(marks)
       and every mark in marks { mark.is_in(text) and mark.span.end <= at }
-    invariant every earlier in 0..at {
-      if is_double_at(text, earlier) {
-        any mark in marks { mark.span.start == earlier }
-      }
-    }
 
     sign = sign_at(text, at) else {
       at += 1
@@ -134,9 +129,6 @@ fn find_marks(text: Str) -> List<Mark> {
     }
 
     span = Span { start: at, end: at + sign.spelling.size }
-    prove every inside in span.start + 1..span.end { not is_double_at(text, inside) } by {
-      cases sign
-    }
 
     at = span.end
     is_inside_word = is_word_at(text, span.start - 1) and is_word_at(text, span.end)
@@ -147,9 +139,7 @@ fn find_marks(text: Str) -> List<Mark> {
       :straight => is_opening(text, span, sign.kind, copy marks.last())
     }
 
-    mark = Mark { span, kind: sign.kind, opens }
-    prove mark.is_in(text) by { cases sign }
-    marks.push(mark)
+    marks.push(Mark { span, kind: sign.kind, opens })
   }
 
   marks
@@ -253,13 +243,8 @@ fn pair_marks(marks: [(Span, Role)], kind: Kind) -> List<Quotation> {
       closing_mark(marks, index, depth) == closings.get(closings.size - 1 - depth)
     }
 
-    invariant every done in index..marks.size { is_paired(marks, done, kind, quotations) }
     invariant every closing in closings {
       any mark in marks { mark.0 == closing }
-    }
-
-    invariant every quotation in quotations {
-      quotation.is_made_of(marks) and quotation.kind == kind
     }
 
     invariant every quotation in quotations {
@@ -356,8 +341,6 @@ pub fn find_all(text: Str) -> List<Quotation> {
 
   marks = find_marks(text)
   var quotations = find_of_kind(text, marks, :single) + find_of_kind(text, marks, :double)
-  prove open_apart(quotations)
   quotations.sort_by_int(quotation => quotation.opening.start)
-  prove open_apart(quotations)
   quotations
 }

@@ -118,22 +118,9 @@ fn read_in(code: Code, text: Str, citation: Citation, title: Number) -> Reading 
   var references = List<Reference>(), nearest_title = title
   for index, item in items {
     invariant if is_stated or not is_full { nearest_title == title }
-    invariant if not is_full {
-      every cited in references { cited.is_within(title) }
-    }
-
-    invariant if is_stated {
-      every cited in references {
-        keeps_to(title, cited.first, cited.item.first().number)
-          and keeps_to(title, cited.last, cited.item.last().number)
-      }
-    }
 
     invariant references.size >= index
     invariant every done in 0..index { looks_up(references, items[done]) }
-    invariant every cited in references {
-      any done in 0..index { cited.is_from(items[done]) }
-    }
 
     invariant if is_stated
         and items.size == 1

@@ -45,21 +45,6 @@ fn pieces_of(code: Code, references: [Reference]) -> List<Piece> {
 
   var pieces = List<Piece>()
   for index, cited in references {
-    invariant every done in 0..index {
-      every section: Section {
-        if code.is_member(section, references[done].first, references[done].last) {
-          any piece in pieces { piece.run.holds(code.changes.new_place(section)) }
-        }
-      }
-    }
-
-    invariant every piece in pieces {
-      references.has(piece.cited)
-        and code.holds_only_members(piece.run, piece.cited.first, piece.cited.last)
-    }
-
-    invariant if references is [only] and only.item is :single(_) { pieces.size == index }
-
     invariant pieces.size >= index
     invariant if pieces.size == index {
       every i in 0..index { pieces[i].cited == references[i] }

@@ -44,13 +44,6 @@ fn is_before_number(text: [u8], at: Int, count: Int) -> Bool {
 
   var next = at
   while text.get(next) is some(byte) {
-    invariant at <= next and every passed in at..next {
-      text.get(passed) is not some('0'..='9' | '-')
-        and not (count > 0 and any filler in fillers {
-          is_at(text, passed, filler) and leads_to_number(text, passed + filler.size, count - 1)
-        })
-    }
-
     if byte is '0'..='9' | '-' { return true }
     if count > 0 and is_before(text, next, fillers, count - 1) { return true }
     if not may_be_space(byte) { break }
@@ -66,11 +59,7 @@ fn is_before(text: [u8], at: Int, words: [Text], count: Int) -> Bool {
     if is_at(text, at, word) and leads_to_number(text, at + word.size, count) { result }
   }
 
-  for index, word in words {
-    invariant every earlier in words[..index] {
-      not (is_at(text, at, earlier) and leads_to_number(text, at + earlier.size, count))
-    }
-
+  for word in words {
     if prose.has_at(text, at, word) and is_before_number(text, at + word.size, count) {
       return true
     }
@@ -90,39 +79,17 @@ pub proof fn leads_directly(text: [u8], at: Int, next: Int, count: Int) {
   claim leads_to_number(text, at, count)
 }
 
-pub proof fn leads_past(text: [u8], at: Int, next: Int, filler: Str, count: Int) {
-  require filler == "and"
-    or filler == "including"
-    or plural_markers.has(filler)
-    or singular_markers.has(filler)
-  require is_space_between(text, at, next) and is_at(text, next, filler) and count >= 0
-  require leads_to_number(text, next + filler.size, count)
-  claim leads_to_number(text, at, count + 1)
-
-  prove fillers.has(filler) and filler.size > 0
-}
-
-// More text after it, or leave for more fillers, takes nothing away.
-pub proof fn still_leads(text: [u8], cut: Int, at: Int, count: Int, more: Int) {
+// More text after it, or room for more fillers, takes nothing away.
+proof fn still_leads(text: [u8], cut: Int, at: Int, count: Int, more: Int) {
   decreases count
   require 0 <= cut <= text.size and count <= more
   claim if leads_to_number(text[..cut], at, count) { leads_to_number(text, at, more) }
-
-  prove every next in at..cut {
-    if is_space_between(text[..cut], at, next) { is_space_between(text, at, next) }
-  }
 
   if count > 0 {
     prove every end in 0..=cut {
       if leads_to_number(text[..cut], end, count - 1) { leads_to_number(text, end, more - 1) }
     } by {
       still_leads(text, cut, end, count - 1, more - 1)
-    }
-
-    prove every next in at..cut {
-      every filler in fillers {
-        if is_at(text[..cut], next, filler) { is_at(text, next, filler) }
-      }
     }
   }
 }
@@ -135,9 +102,5 @@ pub proof fn still_has_sign(text: [u8], cut: Int, from: Int) {
     if leads_to_number(text[..cut], at, max_fillers) { leads_to_number(text, at, max_fillers) }
   } by {
     still_leads(text, cut, at, max_fillers, max_fillers)
-  }
-
-  prove every at in from..cut {
-    if is_sign_at(text[..cut], at) { is_sign_at(text, at) }
   }
 }

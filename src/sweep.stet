@@ -174,10 +174,6 @@ pub fn sweep(code: Code, clues: Clues, title: Title) -> List<Finding> {
 
     invariant every done in 0..index { lists_all(code, title, title.passages[done], findings) }
 
-    invariant every finding in findings {
-      any earlier in title.passages { finding.comes_from(code, title, earlier) }
-    }
-
     if not clues.are_in(title.text[..passage.span.end], passage.span.start) {
       proof needs_clue(code, clues, title, passage)
       continue

@@ -78,7 +78,6 @@ fn find_quoted(text: Str, edit warnings: List<Warning>) -> List<Span> {
   var quoted = List<Span>()
   found = amendments.find_all(text)
   for index, quotation in found {
-    invariant prose.are_in_order(quoted)
     invariant every span in quoted {
       quotations.is_between_marks(text, span)
         and every later in index..found.size { span.end <= found[later].opening.start }
@@ -139,7 +138,6 @@ fn divide(
       every span in quoted { prose.are_apart(passage.span, span) }
     }
 
-    invariant index > 0 or passages.is_empty()
     invariant index > quoted.size or every passage in passages {
       passage.span.end <= gap_before(quoted, index, text.size).start
     }
@@ -161,23 +159,13 @@ fn divide(
     gap = gap_before(quoted, index, text.size)
     found = headings.find_all(text, gap, section is not none, other_titles)
     var start = gap.start
-    for at, heading in found {
+    for heading in found {
       invariant every passage in passages {
         every span in quoted { prose.are_apart(passage.span, span) }
       }
 
       invariant gap.start <= start
       invariant every passage in passages { passage.span.end <= start }
-      invariant every later in at..found.size { start <= found[later].span.start }
-      invariant every done in 0..start {
-        is_searched(passages, done) or is_left_out(text, quoted, done)
-      }
-
-      invariant every passage in passages {
-        0 <= passage.span.start
-          and passage.span.end <= text.size
-          and numbers.is_clean_cut(text, passage.span.end)
-      }
 
       passages.push(Passage { section, span: Span { start, end: heading.span.start } })
       start = heading.span.end
