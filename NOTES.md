@@ -36,11 +36,13 @@ Citations
 - A list is one citation, and a title after it applies to all of it. It may repeat "section", unless
   README.md's rule for commas divides it. In that rule "subsection" counts as "section", and a plural
   after the comma begins a new citation too.
+- With no `title` column, a range whose ends are in two titles covers all that lies between them.
 - "Of title 5" is read as "of this title" would be in title 5, as in the open question above.
 - A citation with no title means the title that it stands in, unless its number carries one. If that
   title has no such section, and another has a renumbered one, it's listed with a check.
 - A citation that may be of another law, or says "of such title", is listed with a check if its
   number is renumbered. So is a number with no "section" or §, which needs a dash to count at all.
+- A number with no "section" or § doesn't count if it's joined to a word, as in A-12-104.
 - A number before a unit, as in "30 days", isn't a section. Nor is the 3 of "subsection 3".
 - "Et seq." cites only the section that it names. A range that runs downward cites only its ends.
 - "§§ 101-110" is a range if there's a section 101 and no section 101-110.
@@ -55,6 +57,7 @@ Amending text
   there end it. A sentence that begins with a quotation, straight after an instruction, is part of it.
 - A citation in any other quotation, such as a defined term, is listed.
 - Marks may be double or single, and straight or curly. They nest, and may reopen at each paragraph.
+- A double quotation that opens inside amending text is hidden to its end, even beyond that text.
 - A quotation that's never closed hides nothing, and gets a warning. One that runs over a section
   heading hides it, and gets a warning too.
 

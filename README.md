@@ -102,23 +102,63 @@ The limits: an instruction in other words, or with its verb further off, as in `
 `"A" means a plan that is amended`. A sentence runs to its period, through any semicolons.
 
 ## What's proved, and what's tested
-Proved, for every input:
-- No listed citation overlaps a quotation that was found to be amending text, and no two listed
-  citations overlap. Finding those quotations is only tested.
-- The reader of numbers never stops inside one, as at the 12-104 of 12-1041 or 12-104.1, or at a
-  plain hyphen that's the last character of its line, where the next begins with a digit after any
-  spaces or tabs. That it's started at a number's beginning, and that all it read is looked up, is
-  only tested.
+These hold for every input on which the sweep finishes. Each says where its proof stops.
+
+**The list**
+- All of a title is searched, except amending text and the label of a line that looks like a heading.
+  Which of those lines are headings, and so which section some text is in, is only tested.
+- The reader never steps over a plain citation in that text. That's `section `, `Section ` or `§ `
+  after a space, a line break or `(`, and then digits before one of `- . ; ( )` or ` of`. It becomes
+  part of a citation. That the rest is read rightly, and that other forms are found, is only tested.
+- Each citation that's read, and that cites a renumbered section, is in its title's list, under its
+  section and with its offsets. No two listed citations overlap. The first search never rules out a
+  passage that has one, given that extra/multi_search keeps its own proved claims.
+- Given a range's ends, every renumbered section between them is listed, and no other. One that runs
+  downward cites its two ends.
+
+**Amending text**
+- Nothing is listed from a plain quotation that follows strike, insert, add, delete or substitute,
+  or their forms in -ing. The verb has a space or a line break before it, and just one after. The
+  marks are double, with no other double mark between them. A straight one has to open before a
+  letter, a digit or `(`, and close after a letter, a digit or one of `) . , ;`.
+- Given which marks open, reopen and close, each quotation runs past those inside it to its own
+  closing mark. A double one that opens inside amending text is hidden whole, if it's closed.
+- No listed citation overlaps what was found to be amending text.
+- Only tested: the other wordings of an instruction, single and typed marks, telling which way any
+  other mark faces, and that an ordinary quotation isn't hidden.
+
+**Whole numbers**
+- No number or range of a listed citation has a digit before it, or a letter or a digit after it. Nor
+  is it part of a longer one that's joined by `-`, `.` or `:` and a digit, as in 5-12-104 or 12-104.1.
+  The start of a short one, such as the -105 of `§§ 12-104, -105`, is only tested. The reader of
+  numbers doesn't stop at a plain hyphen that ends a line above a digit either.
+- All of a number's letters and digits are looked up. Only its first part may be taken off, as its
+  title, and only a short one or a range's end gets parts put in front. After a plural marker, a
+  number that's no section's may be looked up as a range instead.
+- Only tested: a letter before a number, as in A-12-104, the other dashes, where a number is split
+  into a range and how that's looked up, and which parts a short one gets.
+
+**Titles**
 - With a `title` column, a citation that was read as "of this title", "of this chapter" or "of title
-  N" is resolved to sections of that title alone. Without one, that's proved for "this title" and
-  "this chapter" with a single section. Reading those words is only tested.
-- Given a range's ends, the table yields every renumbered section between them, and no other.
+  N" is resolved to sections of that title alone.
+- With an `old,new` table, so is a single section. In a list or a range, only a number that itself
+  begins with another title can leave the stated one, and the citation then gets a check.
+- Reading those words is only tested, and so is the title of a citation that states none.
+
+**Replacements**
+- The sections and ranges that a replacement is written from hold the new place of every section that
+  was cited, and of no other that has a heading or a row in the table, unless the two share it.
+- Unless it has the check that it was reworded, it's the old words with those numbers in place of the
+  old. If those words would lead to another title than the new one, the title's number is changed, or
+  `of title N` takes the place of what followed the list. "This title" is judged from where the citing
+  section ends up. A citation of one section is never reworded.
+- Only tested: the words of a reworded one, and whether a number is written with its title in front.
 
 The program is limited, when it's built and as it runs, to reading the files on its command line.
 
-Only tested: that every citation and heading is recognized, the order of section numbers, the
-offsets, the checks, the replacements, and the printed list. Generated codes are checked against the
-plan they were written from, including that each replacement cites the same sections as before.
-Sample sentences are wrapped after each lowercase word and at each dash, and have to give the same
-list. A script sweeps a code of 50 titles and about 50 MB. A code of 125 MB takes about 2 seconds
-and 180 MB of memory.
+Also only tested: reading the table, the order of section numbers, the other checks, the warnings,
+line numbers, and joining and printing the titles' lists. Generated codes are checked against the
+plan they were written from. Each replacement there has to cite the same sections as before, both to
+the program's reader and to one that shares no code with it. Sample sentences are wrapped after each
+lowercase word and at each dash, and have to give the same list. A script sweeps a code of 50 titles
+and about 50 MB. A code of 125 MB takes about 2 seconds and 180 MB of memory.
