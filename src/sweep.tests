@@ -212,3 +212,9 @@ test "a title after a list reaches back only as far as the list does" (links: Li
       == expected[..size]
   }
 }
+
+test "a pinpoint doesn't cut a citation off from its list or its title" {
+  pinpoint = each("(a-1)", " (other than subsection (b))", " (relating to class 1 felonies)")
+  expect cited("See sections 101{pinpoint} and 104.") == ["sections 101{pinpoint} and 104"]
+  expect cited("See section 104{pinpoint} of title 30.").is_empty()
+}
