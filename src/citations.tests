@@ -161,3 +161,42 @@ test "a number with no marker isn't found at the end of a word" {
 expect items_of("§§ 12-101, -104–108, -110") == "12-101 12-104..12-108 12-110"
 
 expect items_of("subsection (a) of section 9") == "9"
+
+// Each may follow a section's number, or another of these.
+table Pinpoint   | words: Str {
+  letter         | "(a)"
+  digits         | "(12)"
+  inserted       | "(a-1)"
+  lettered       | "(1-a)"
+  decimal        | "(1.5)"
+  spaced         | " (b)"
+  typeset        | "\u{a0}(b)"
+  several        | "(a), (b-2), or (c)"
+  remark         | " (relating to fees)"
+  wrapped_remark | "\n  (relating to\nfees)"
+  with_number    | " (relating to class 1 felonies)"
+  with_labels    | " (other than subsection (b)(1) of this section)"
+  named          | ", paragraph (2)"
+  named_several  | ", subsections (a) and (b)"
+  bare_digits    | ", subsection 1 or 2"
+  bare_letters   | ", subsections A, B, and C"
+}
+
+test "no pinpoint changes which sections are cited, or their title" (parts: List<Pinpoint>) {
+  pinpoint = parts.map(part => part.words).join("")
+  (joint, items) = each((" and ", "101 104"), (", ", "101 104"), (" through ", "101..104"))
+  text = "sections 101{pinpoint}{joint}104{pinpoint} of title 30"
+  expect items_of(text) == items
+  expect scope_of(text).title is :named(title, _) and title == Number("30")
+}
+
+test "a citation after a section's number isn't taken for its pinpoint" {
+  inner = each("section 104", "§ 104", "12-104", "12-104a", "12 U.S.C. 104")
+  (before, after) = each((" (", ")"), (" (see ", ")"), (" (but (a) and ", " apply)"))
+  expect words_of("section 101{before}{inner}{after}") == ["section 101", inner]
+  expect items_of("section 101, subsection 1 and 12 U.S.C. 104") == "101 | 104"
+}
+
+test "nor is the label of the next paragraph" {
+  expect words_of("section 101\n(b) Fees") == ["section 101"]
+}
