@@ -44,6 +44,8 @@ Citations
   number is renumbered. So is a number with no "section" or §, which needs a dash to count at all.
 - A number with no "section" or § doesn't count if it's joined to a word, as in A-12-104.
 - A number before a unit, as in "30 days", isn't a section. Nor is the 3 of "subsection 3".
+- Labels and remarks in parentheses belong to the number before them, but not a label that begins a
+  line. The 2 of "section 104, subsection 1 or 2" is a subsection.
 - "Et seq." cites only the section that it names. A range that runs downward cites only its ends.
 - "§§ 101-110" is a range if there's a section 101 and no section 101-110.
 - A section's heading isn't a citation, and neither is a line of contents that looks like one.

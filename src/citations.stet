@@ -109,7 +109,8 @@ fn Citation.title_in_front(self) -> Number? {
 const conjunctions: List<Text> = ["and/or", "and", "or", "&"]
 
 const subdivisions: List<Text> = [
-  "subsection", "subdivision", "paragraph", "subparagraph", "clause",
+  "subsection", "subsections", "subdivision", "subdivisions", "paragraph", "paragraphs",
+  "subparagraph", "subparagraphs", "clause", "clauses",
 ]
 
 // What follows a number that counts something, as in "under section 104, 30 days after".
@@ -176,16 +177,41 @@ pub fn read_marker(text: Str, at: Int) -> Marker? {
   }
 }
 
-// Reads a label such as (a) or (12), or a remark such as (relating to fees). A remark with a digit
-// in it is left alone, since it may hold a citation of its own.
+// Whether these could be the first words of a citation.
+fn may_begin_citation(text: Str, at: Int) -> Bool {
+  if read_marker(text, at) is some(marker) {
+    return is_digit_at(text, skip_space(text, marker.span.end))
+  }
+
+  end = after_number(text, at) else return false
+  scopes.read_code_prefix(text, at) is not none
+    or dashes_in(text, Span { start: at, end }).any(dash => not prose.is_letter_at(text, dash.end))
+}
+
+// Reads a label such as (a) or (b-1), or a remark such as (other than subsection (b)). A remark
+// that may hold a citation of its own is left alone.
 fn after_parentheses(text: Str, at: Int) -> Int? {
   claim if result is some(end) { at <= end <= text.size }
 
-  start = try after(text, at, "(")
-  if after(text, word_end(text, start), ")") is some(end) { return end }
-  var end = start
-  while text.get(end) is some(byte) and not "()0123456789".has(byte) { end += 1 }
-  after(text, end, ")")
+  var end = try after(text, at, "("), depth = 1
+  while depth > 0 {
+    byte = try text.get(end)
+    if may_begin_citation(text, end) { return none }
+    if byte == '(' { depth += 1 } else if byte == ')' { depth -= 1 }
+    end = if is_word_at(text, end) { numbers.token_end(text, end) } else { end + 1 }
+  }
+
+  end
+}
+
+// Reads parentheses that may have space before them. A label on a new line begins a paragraph.
+fn after_spaced_parentheses(text: Str, at: Int) -> Int? {
+  claim if result is some(end) { at <= end <= text.size }
+
+  start = skip_space(text, at)
+  end = try after_parentheses(text, start)
+  is_label = numbers.token_end(text, start + 1) + 1 == end
+  if is_label and prose.starts_line(text, start) { none } else { end }
 }
 
 // Reads the ", and (c)" of "104(a), and (c)", or the "-(3)" of "104(1)-(3)".
@@ -199,12 +225,39 @@ fn after_further_label(text: Str, at: Int) -> Int? {
   after_parentheses(text, skip_space(text, next))
 }
 
+// Reads the A or the 1 of "subsection A, paragraph 1".
+fn after_bare_label(text: Str, at: Int) -> Int? {
+  end = word_end(text, at)
+  if 1 <= end - at <= 2 and numbers.token_end(text, at) == end { end } else { none }
+}
+
+// Reads the " or 2" of "subsection 1 or 2". A comma leads to a further label only after a plural,
+// since the 12 of "sections 10, subsection 1, and 12" is a section.
+fn bare_labels_end(text: Str, at: Int, is_plural: Bool) -> Int {
+  var end = at
+  loop {
+    next = if is_plural { skip_comma(text, end) } else { skip_space(text, end) }
+    conjunction_end = after_any(text, next, conjunctions)
+    if text[end..(conjunction_end else next)].is_blank() { return end }
+    label = skip_space(text, conjunction_end else next)
+    is_alike = if is_digit_at(text, end - 1) {
+      is_digit_at(text, label)
+    } else {
+      prose.is_capital_at(text, label)
+    }
+
+    if not is_alike or may_begin_citation(text, label) { return end }
+    end = after_bare_label(text, label) else return end
+    if conjunction_end is not none { return end }
+  }
+}
+
 // Reads the ", subsection A" of "section 12-104, subsection A".
 fn after_named_subdivision(text: Str, at: Int) -> Int? {
-  label = skip_space(text, try after_any(text, skip_comma(text, at), subdivisions))
-  end = word_end(text, label)
-  if 1 <= end - label <= 2 and numbers.token_end(text, label) == end { return end }
-  after_parentheses(text, label)
+  noun_end = try after_any(text, skip_comma(text, at), subdivisions)
+  label = skip_space(text, noun_end)
+  end = after_bare_label(text, label) else return after_parentheses(text, label)
+  bare_labels_end(text, end, is_plural: prose.has_at(text, noun_end - 1, "s"))
 }
 
 fn pinpoint_end(text: Str, at: Int) -> Int {
@@ -212,7 +265,7 @@ fn pinpoint_end(text: Str, at: Int) -> Int {
 
   var end = at
   loop {
-    if after_parentheses(text, after(text, end, " ") else end) is some(next) {
+    if after_spaced_parentheses(text, end) is some(next) {
       end = next
     } else if text.get(end - 1) == ')' and after_further_label(text, end) is some(next) {
       end = next

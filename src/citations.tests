@@ -200,3 +200,6 @@ test "a citation after a section's number isn't taken for its pinpoint" {
 test "nor is the label of the next paragraph" {
   expect words_of("section 101\n(b) Fees") == ["section 101"]
 }
+
+expect items_of("sections 10, subsection 1, and 12") == "10 12"
+expect items_of("sections 10, subsections 1 and 2, and 12") == "10 12"
