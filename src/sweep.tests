@@ -218,3 +218,10 @@ test "a pinpoint doesn't cut a citation off from its list or its title" {
   expect cited("See sections 101{pinpoint} and 104.") == ["sections 101{pinpoint} and 104"]
   expect cited("See section 104{pinpoint} of title 30.").is_empty()
 }
+
+test "the end of the sentence before a citation isn't its title" {
+  lead = each("It's as under the 1986 Act. ", "File by 5 P.M. ", "(a) Relation to title 30\n\n")
+  expect cited("{lead}Section 12-104 applies.") == ["Section 12-104"]
+}
+
+expect checks("1976 Code Section 12-104") == [:names_law]
