@@ -225,3 +225,20 @@ test "the end of the sentence before a citation isn't its title" {
 }
 
 expect checks("1976 Code Section 12-104") == [:names_law]
+
+test "a citation that begins a sentence is listed as it is alone, however the last one ends" {
+  number = each("5", "30", "1986", "title 30", "chapter 3")
+  ending =
+    each(". ", " Act. ", " Code.\n", " Fee. ", " A. ", " A.M. ", " P.M.\n", "\n\n", " Code\n\n")
+  lead = "It's in {number}{ending}"
+  words = each("Section 12-104", "§ 104(a)", "Sections 101 to 110", "Sec. 104 of this title")
+  [alone] = findings_in(in_section("{words} will do.")) else panic("not one finding")
+  start = in_section(lead).size
+  expect findings_in(in_section("{lead}{words} will do."))
+    == [Finding { ..alone, span: Span { start, end: start + words.size } }]
+}
+
+test "the year of a code's edition is no title" {
+  name = each("1976 Code", "2019 Minn. Stat.", "1988 U.S.C.")
+  expect checks("{name} {each("§ 104", "section 12-104", "12-104")}") == [:names_law]
+}
