@@ -40,6 +40,9 @@ Citations
 - "Of title 5" is read as "of this title" would be in title 5, as in the open question above.
 - A citation with no title means the title that it stands in, unless its number carries one. If that
   title has no such section, and another has a renumbered one, it's listed with a check.
+- A number in front of a code's name is a title, unless it has four digits, as in "1976 Code § 104".
+  That citation gets a check. "5 P.M." names no code, and nor does "1986 Act." before a marker. No
+  title in front reaches across a blank line, unless it has a comma.
 - A citation that may be of another law, or says "of such title", is listed with a check if its
   number is renumbered. So is a number with no "section" or §, which needs a dash to count at all.
 - A number with no "section" or § doesn't count if it's joined to a word, as in A-12-104.

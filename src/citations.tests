@@ -203,3 +203,5 @@ test "nor is the label of the next paragraph" {
 
 expect items_of("sections 10, subsection 1, and 12") == "10 12"
 expect items_of("sections 10, subsections 1 and 2, and 12") == "10 12"
+
+expect words_of("Title 30,\n\nsection 104") == ["Title 30,\n\nsection 104"]

@@ -145,6 +145,12 @@ pub fn starts_line(text: [u8], at: Int) -> Bool {
   text.get(start - 1) is none | some('\n' | '\r' | 0x0c) or text[..start] == "\u{feff}".bytes
 }
 
+// Whether a paragraph ends here.
+pub fn has_blank_line(text: Str) -> Bool {
+  lines = text.split('\n').list()
+  lines.size > 2 and lines[1..lines.size - 1].any(line => line.is_blank())
+}
+
 // Numbers the lines of positions that come in order, reading the text only once.
 pub type LineCounter { at: Int, line: Int }
 

@@ -60,7 +60,21 @@ pub fn read_code_prefix(text: Str, at: Int) -> (Scope, Int)? {
   number = Span { start: at, end: try numbers.after_number(text, at) }
   var end = try after_abbreviation(text, skip_space(text, number.end))
   while after_abbreviation(text, skip_space(text, end)) is some(next) { end = next }
-  (Scope { title: named(text, number), names_law: true }, skip_space(text, end))
+  next = skip_space(text, end)
+  if ends_sentence(text, Span { start: skip_space(text, number.end), end }, next) { return none }
+
+  // The 1976 of "1976 Code § 104" is a year.
+  is_year = number.of(text).size == 4 and number.of(text).parse_digits(10) is not none
+  (Scope { title: if is_year { :unclear } else { named(text, number) }, names_law: true }, next)
+}
+
+// Whether what looks like a code's name ends a sentence, as in "the 1986 Act." or "by 5 P.M." One
+// word with a period is a name only before a number, as in "62 Stat. 869".
+fn ends_sentence(text: Str, name: Span, next: Int) -> Bool {
+  is_one_word = prose.word_end(text, name.start) + 1 == name.end
+  (is_one_word and not prose.is_digit_at(text, next))
+    or after_any(text, name.start, ["a.m.", "p.m."]) == name.end
+    or prose.has_blank_line(text[name.end..next])
 }
 
 // Reads the "ch. 646," or "Pub. L. 93-406," of a history note, and returns where that goes on.
@@ -90,7 +104,8 @@ pub fn read_title_prefix(text: Str, at: Int) -> (Scope, Int)? {
     next = skip_comma(text, end)
   }
 
-  (scope, next)
+  between = text[number.end..next]
+  if prose.has_blank_line(between) and not between.has(',') { none } else { (scope, next) }
 }
 
 // Whether a name follows, as in "of the Clean Air Act", "of Public Law 5" or ", United States

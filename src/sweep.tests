@@ -240,5 +240,6 @@ test "a citation that begins a sentence is listed as it is alone, however the la
 
 test "the year of a code's edition is no title" {
   name = each("1976 Code", "2019 Minn. Stat.", "1988 U.S.C.")
-  expect checks("{name} {each("§ 104", "section 12-104", "12-104")}") == [:names_law]
+  expect checks("{name} {each("section 12-104", "12-104")}") == [:names_law]
+  expect checks("{name} § 104") == [:names_law, :title_guessed]
 }
