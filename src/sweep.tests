@@ -243,3 +243,8 @@ test "the year of a code's edition is no title" {
   expect checks("{name} {each("section 12-104", "12-104")}") == [:names_law]
   expect checks("{name} § 104") == [:names_law, :title_guessed]
 }
+
+test "a section's number isn't a quantity, whatever word follows it" {
+  expect cited("A fee of $5 is due under section 104 per vessel.") == ["section 104"]
+  expect cited("Under sections 101 and 104 business owners file.") == ["sections 101 and 104"]
+}
