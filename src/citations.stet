@@ -126,18 +126,9 @@ spec fn after_plain_marker(text: [u8], at: Int) -> Int? {
   if appears_at(text, "§ ", at) { at + 3 } else { none }
 }
 
-// Whether digits begin here, and what follows them shows that they count nothing.
-spec fn is_plain_number(text: [u8], start: Int) -> Bool {
-  any end in start + 1..=text.size {
-    (every at in start..end { text.get(at) is some('0'..='9') })
-      and (text.get(end) is none | some('-' | '.' | ';' | '(' | ')')
-        or (text.get(end) == ' ' and text.get(end + 1) is none | some('o')))
-  }
-}
-
-// Whether words such as "section 12-104", "§ 104(a)" or "section 104 of" begin here.
+// Whether words such as "section 12-104" or "§ 104" begin here, whatever follows them.
 pub spec fn is_plain_citation(text: [u8], at: Int) -> Bool {
-  after_plain_marker(text, at) is some(start) and is_plain_number(text, start)
+  after_plain_marker(text, at) is some(start) and is_digit_at(text, start)
 }
 
 // Whether it's a space or a comma that no digit follows.
@@ -295,7 +286,7 @@ fn read_mention(text: Str, at: Int) -> Mention? {
     found.span.start == at and is_digit_at(text, at) and found.is_whole_in(text)
   }
 
-  claim if text.get(at - 1) == ' ' and is_plain_number(text, at) { result is not none }
+  claim if text.get(at - 1) == ' ' and is_digit_at(text, at) { result is not none }
 
   if numbers.joined_byte(text, at) is some('0'..='9') { return none }
   end = try after_number(text, at)
@@ -489,7 +480,7 @@ fn read_list(text: Str, start: Int, marker: Marker?) -> Citation? {
     }
   }
 
-  claim if text.get(start - 1) == ' ' and is_plain_number(text, start) { result is not none }
+  claim if text.get(start - 1) == ' ' and is_digit_at(text, start) { result is not none }
 
   is_plural = marker?.is_plural == true
   var items = List<Item>(), is_choice = false, end = start
