@@ -46,7 +46,8 @@ Citations
 - A citation that may be of another law, or says "of such title", is listed with a check if its
   number is renumbered. So is a number with no "section" or §, which needs a dash to count at all.
 - A number with no "section" or § doesn't count if it's joined to a word, as in A-12-104.
-- A number before a unit, as in "30 days", isn't a section. Nor is the 3 of "subsection 3".
+- A number before a unit, as in "30 days", isn't a section. With a "section" or § of its own, it's
+  listed with a check. The 3 of "subsection 3" isn't a section either.
 - Labels and remarks in parentheses belong to the number before them, but not a label that begins a
   line. The 2 of "section 104, subsection 1 or 2" is a subsection.
 - "Et seq." cites only the section that it names. A range that runs downward cites only its ends.

@@ -108,8 +108,8 @@ These hold for every input on which the sweep finishes. Each says where its proo
 - All of a title is searched, except amending text and the label of a line that looks like a heading.
   Which of those lines are headings, and so which section some text is in, is only tested.
 - The reader never steps over a plain citation in that text. That's `section `, `Section ` or `§ `
-  after a space, a line break or `(`, and then digits before one of `- . ; ( )` or ` of`. It becomes
-  part of a citation. That the rest is read rightly, and that other forms are found, is only tested.
+  after a space, a line break or `(`, and then a digit. It becomes part of a citation. That the rest
+  is read rightly, and that other forms are found, is only tested.
 - Each citation that's read, and that cites a renumbered section, is in its title's list, under its
   section and with its offsets. No two listed citations overlap. The first search never rules out a
   passage that has one, given that extra/multi_search keeps its own proved claims.

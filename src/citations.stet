@@ -101,6 +101,11 @@ proof fn stays_whole(item: Item, text: [u8], cut: Int) {
   claim item.is_whole_in(text)
 }
 
+// Whether a unit follows a number that has its own marker, as in "under this section 30 days".
+pub fn Citation.may_be_quantity(self, text: Str) -> Bool {
+  @items.any(item => is_quantity(text, item.last().span.start))
+}
+
 fn Citation.title_in_front(self) -> Number? {
   :named(title, number) = @scope.title else return none
   if number.start < @list.start { title } else { none }
@@ -115,9 +120,17 @@ const subdivisions: List<Text> = [
 
 // What follows a number that counts something, as in "under section 104, 30 days after".
 const units: List<Text> = [
-  "%", ",000", "percent", "per", "dollars", "cents", "hours", "days", "weeks", "months", "years",
-  "business", "calendar", "working",
+  "%", ",000", "percent", "per cent", "per centum", "dollars", "cents", "hours", "days", "weeks",
+  "months", "years", "business days", "working days", "calendar days", "calendar months",
+  "calendar years",
 ]
+
+// Whether the number that begins here has a unit.
+fn is_quantity(text: Str, at: Int) -> Bool {
+  end = after_number(text, at) else return false
+  text[at..end].bytes.all(byte => byte.is_digit())
+    and units.any(unit => prose.after_words(text, end, unit) is not none)
+}
 
 // Where the number would begin, if "section ", "Section " or "§ " begins a word here.
 spec fn after_plain_marker(text: [u8], at: Int) -> Int? {
@@ -289,10 +302,7 @@ fn read_mention(text: Str, at: Int) -> Mention? {
   claim if text.get(at - 1) == ' ' and is_digit_at(text, at) { result is not none }
 
   if numbers.joined_byte(text, at) is some('0'..='9') { return none }
-  end = try after_number(text, at)
-  is_quantity = text[at..end].bytes.all(byte => byte.is_digit())
-    and after_any(text, skip_space(text, end), units) is not none
-  if is_quantity { none } else { mention_of(text, at, end) }
+  mention_of(text, at, try after_number(text, at))
 }
 
 // Returns none unless the second number is the higher, since "moved from section 9 to section 4"
@@ -413,6 +423,11 @@ fn read_later_mention(text: Str, at: Int, previous: Mention) -> Mention? {
   claim if result is not none { signs.leads_to_number(text, at, signs.max_fillers) }
 
   start = try later_number_start(text, at)
+  has_marker = read_marker(text, skip_space(text, at)) is not none
+  if not has_marker and is_quantity(text, short_number_digits(text, start) else start) {
+    return none
+  }
+
   if short_number_digits(text, start) is some(digits) {
     short = try read_mention(text, digits)
     number = try previous.number.with_last_part(short.number)

@@ -12,6 +12,7 @@ import ./titles { Passage, Title }
 // A reason for the drafter to look at a citation before using its replacement.
 pub table Check | message: Str {
   no_marker     | "it has no \"section\" or §, so it may not be a citation"
+  quantity      | "a unit follows its number, so it may not be a citation"
   names_law     | "it names a law, which may not be this code"
   title_guessed | "it doesn't say which title it means"
   division      | "it names a chapter or part, which the section may have left"
@@ -27,6 +28,7 @@ pub data Finding {
 }
 
 fn checks_for(
+  text: Str,
   citation: Citation,
   reading: Reading,
   moves_along: Bool,
@@ -36,6 +38,7 @@ fn checks_for(
   Check.all.filter(check => match check {
     :no_marker =>
       citation.has_loose_number or (citation.marker is none and scope.title is :unstated)
+    :quantity => citation.may_be_quantity(text)
     :names_law => scope.names_law or citation.follows_act
     :title_guessed => reading.is_guess or (scope.title is :unclear and not scope.names_law)
     :division => scope.names_division and not (scope.title is :this_title and moves_along)
@@ -93,7 +96,7 @@ fn examine(code: Code, title: Title, section: Number?, citation: Citation) -> Fi
   }
 
   replacement = Draft { text: title.text, citation, reading, home }.replacement(code)
-  checks = checks_for(citation, reading, moves_along, replacement.is_reworded)
+  checks = checks_for(title.text, citation, reading, moves_along, replacement.is_reworded)
   Finding { section, span: citation.span, replacement: replacement.text, moves, checks }
 }
 

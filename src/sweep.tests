@@ -248,3 +248,8 @@ test "a section's number isn't a quantity, whatever word follows it" {
   expect cited("A fee of $5 is due under section 104 per vessel.") == ["section 104"]
   expect cited("Under sections 101 and 104 business owners file.") == ["sections 101 and 104"]
 }
+
+test "with a marker of its own, a number before a unit is listed with a check" {
+  expect checks(each("this section 104 days", "section 101 or section 104 hours")) == [:quantity]
+  expect cited("See section 101, 104 {each("days", "per centum", "business\ndays")}.").is_empty()
+}
