@@ -238,6 +238,8 @@ fn after_bare_label(text: Str, at: Int) -> Int? {
 // Reads the " or 2" of "subsection 1 or 2". A comma leads to a further label only after a plural,
 // since the 12 of "sections 10, subsection 1, and 12" is a section.
 fn bare_labels_end(text: Str, at: Int, is_plural: Bool) -> Int {
+  claim at <= result <= max(at, text.size)
+
   var end = at
   loop {
     next = if is_plural { skip_comma(text, end) } else { skip_space(text, end) }
@@ -258,6 +260,8 @@ fn bare_labels_end(text: Str, at: Int, is_plural: Bool) -> Int {
 
 // Reads the ", subsection A" of "section 12-104, subsection A".
 fn after_named_subdivision(text: Str, at: Int) -> Int? {
+  claim if result is some(end) { at <= end <= text.size }
+
   noun_end = try after_any(text, skip_comma(text, at), subdivisions)
   label = skip_space(text, noun_end)
   end = after_bare_label(text, label) else return after_parentheses(text, label)
