@@ -253,3 +253,8 @@ test "with a marker of its own, a number before a unit is listed with a check" {
   expect checks(each("this section 104 days", "section 101 or section 104 hours")) == [:quantity]
   expect cited("See section 101, 104 {each("days", "per centum", "business\ndays")}.").is_empty()
 }
+
+test "this article may be wider than this title" {
+  text = "TITLE 30\n§ 30-1. A.\nSee § 12-104 of this article."
+  expect findings_in(text).map(finding => finding.replacement) == ["§ 12-204 of this article"]
+}
