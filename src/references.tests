@@ -80,3 +80,13 @@ test "a number that begins with another title than the stated one is in doubt" {
   list = each("section 12-104 and section 5-104", "sections 5-104 through 12-110")
   expect meant(across_code(), "5", "{list} of {each("this title", "title 5")}") == "12/104?"
 }
+
+test "only a title or a piece of one keeps a citation out of the other titles" {
+  (code, home) = each((by_title(), "9"), (across_code(), "5"))
+  alone = meant(code, home, "section 12-104")
+  expect alone != ""
+  piece = each("title", "subtitle", "chapter", "subchapter", "part", "subpart")
+  expect meant(code, home, "section 12-104 of this {piece}") == ""
+  whole = each("article", "division", "Act", "code")
+  expect meant(code, home, "section 12-104 of this {whole}") == alone
+}
