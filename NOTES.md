@@ -38,6 +38,8 @@ Citations
   after the comma begins a new citation too.
 - With no `title` column, a range whose ends are in two titles covers all that lies between them.
 - "Of title 5" is read as "of this title" would be in title 5, as in the open question above.
+- "This part" and the like mean this title. "This article", "this division" and "this act" state no
+  title, since each may hold several.
 - A citation with no title means the title that it stands in, unless its number carries one. If that
   title has no such section, and another has a renumbered one, it's listed with a check.
 - A number in front of a code's name is a title, unless it has four digits, as in "1976 Code § 104".

@@ -14,9 +14,10 @@ pub data Scope {
   names_law: Bool = false,       // an act or a code, which may or may not be this one
 }
 
-const divisions: List<Text> = [
-  "chapter", "subchapter", "article", "part", "subpart", "subtitle", "division", "act",
-]
+const title_parts: List<Text> = ["chapter", "subchapter", "part", "subpart", "subtitle"]
+
+// In some codes, each of the last three holds several titles.
+const divisions: List<Text> = title_parts + ["article", "division", "act"]
 
 // Reads "title 12", and returns the span of its number.
 pub fn read_title(text: Str, at: Int) -> Span? {
@@ -146,7 +147,7 @@ fn Scope.read_link(edit self, text: Str, at: Int) -> Int? {
 
   noun = skip_space(text, try after(text, start, "this"))
   if after_any(text, noun, divisions) is some(end) {
-    @title = :this_title
+    if after_any(text, noun, title_parts) is not none { @title = :this_title }
     @names_division = true
     return end
   }
