@@ -258,3 +258,8 @@ test "this article may be wider than this title" {
   text = "TITLE 30\n§ 30-1. A.\nSee § 12-104 of this article."
   expect findings_in(text).map(finding => finding.replacement) == ["§ 12-204 of this article"]
 }
+
+test "a law's name needn't begin with a capital" {
+  law = each("the federal Clean Air Act", "the 1990 Act", "the act of June 5, 1990", "42 U.S.C.")
+  expect checks("section 12-104 of {law}") == [:names_law]
+}
