@@ -205,3 +205,11 @@ expect items_of("sections 10, subsection 1, and 12") == "10 12"
 expect items_of("sections 10, subsections 1 and 2, and 12") == "10 12"
 
 expect words_of("Title 30,\n\nsection 104") == ["Title 30,\n\nsection 104"]
+
+test "a law is noted whatever words lead up to its noun, and other things aren't" {
+  lead = each("", "the ", "the federal ", "the 1990 ", "said former ", "the state\nclean-air ")
+  noun = each("Act", "act of 1969", "code", "law", "statutes", "constitution", "regulations")
+  expect all_in("section 104 of {lead}{noun}")[0].scope.names_law
+  other = each("permit", "permit under this act", "permit. The act", "permit, as the law allows")
+  expect not all_in("section 104 of {lead}{other}")[0].scope.names_law
+}
