@@ -109,16 +109,32 @@ pub fn read_title_prefix(text: Str, at: Int) -> (Scope, Int)? {
   if prose.has_blank_line(between) and not between.has(',') { none } else { (scope, next) }
 }
 
+const law_nouns: List<Text> = ["act", "code", "law", "statutes", "constitution", "regulations"]
+const max_law_words = 8
+
+// Whether the words here run on to a law's noun, as "the federal clean air act" does.
+fn leads_to_law(text: Str, start: Int) -> Bool {
+  var at = start
+  for _ in 0..max_law_words {
+    if after_any(text, at, law_nouns) is not none { return true }
+    if after(text, at, "this") is not none { break }
+    end = prose.word_end(text, at)
+    at = skip_space(text, after(text, end, "-") else end)
+  }
+
+  false
+}
+
 // Whether a name follows, as in "of the Clean Air Act", "of Public Law 5" or ", United States
 // Code".
 fn is_before_law(text: Str, at: Int) -> Bool {
   next = skip_comma(text, at)
   if prose.after_words(text, next, "united states code") is not none { return true }
   name = skip_space(text, after(text, next, "of") else return false)
-  is_capital_at(
-    text,
-    skip_space(text, after_any(text, name, ["the", "such", "that", "said"]) else name),
-  )
+  first_word = skip_space(text, after_any(text, name, ["the", "such", "that", "said"]) else name)
+  is_capital_at(text, first_word)
+    or read_code_prefix(text, first_word) is not none
+    or leads_to_law(text, first_word)
 }
 
 // Reads one link of a chain such as "of chapter 3 of this title", and notes what it says.
