@@ -90,3 +90,13 @@ test "only a title or a piece of one keeps a citation out of the other titles" {
   whole = each("article", "division", "Act", "code")
   expect meant(code, home, "section 12-104 of this {whole}") == alone
 }
+
+test "a number with no dash, after one that has a dash, is the section that the code has" {
+  code = code_of("title,old,new\n5,12-105,1\n5,13-1,2\n5,105,3\n6,12-105,1", [
+    title_with("5", "12-101.5 12-105 12-110 13-1 104-a 105 106"),
+    title_with("6", "12-101 12-105 12-110"),
+  ])
+  expect meant(code, "5", "sections 104-a through 106") == "5/105"
+  expect meant(code, "5", "sections 12-101.5 through 110") == "5/12-105"
+  expect meant(code, "6", each("sections 12-101 and 105", "§§ 12-101-110")) == "6/12-105"
+}
