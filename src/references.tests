@@ -100,3 +100,29 @@ test "a number with no dash, after one that has a dash, is the section that the 
   expect meant(code, "5", "sections 12-101.5 through 110") == "5/12-105"
   expect meant(code, "6", each("sections 12-101 and 105", "§§ 12-101-110")) == "6/12-105"
 }
+
+// Each is a title's sections in order, with how a drafter would write each after the first.
+const styles: List<(Text, Text)> = [
+  ("12-5 12-9 12-15 12-104 13-1", "9 15 104"),
+  ("12-101.5 12-102 12-102a 12-110 13-1", "102 102a 110"),
+  ("120-4 120-5 120-108 121-1", "5 108"),
+  ("4-1-101 4-1-105 4-1-110 4-2-101", "105 110"),
+  ("46b-1 46b-15 46b-60 47-1", "15 60"),
+  ("104-a 105 110 111", "105 110"),
+  ("78j-1 78k 78u 79 80", "78k 78u 79"),
+]
+
+test "in each style of numbering, a list or a range cites the sections that it names" {
+  (all, later) = each(styles)
+  (sections, written) = (all.words().list(), later.words().list())
+  is_across_code = each(false, true)
+  prefix = if is_across_code { "7-" } else { "" }
+  rows = sections.map(number => "7{if is_across_code { "-" } else { "," }}{number},{prefix}900")
+  header = if is_across_code { "old,new" } else { "title,old,new" }
+  code = code_of("{header}\n{rows.join("\n")}", [title_with("7", all)])
+  index = each(0..written.size)
+  cited = sections[..index + 2].map(number => "7/{number}")
+  start = "sections {prefix}{sections[0]}"
+  expect meant(code, "7", "{start} and {written[index]}") == "{cited[0]} {cited[index + 1]}"
+  expect meant(code, "7", start + each(" through ", "–") + written[index]) == cited.join(" ")
+}
