@@ -53,7 +53,9 @@ Citations
 - Labels and remarks in parentheses belong to the number before them, but not a label that begins a
   line. The 2 of "section 104, subsection 1 or 2" is a subsection.
 - "Et seq." cites only the section that it names. A range that runs downward cites only its ends.
-- "§§ 101-110" is a range if there's a section 101 and no section 101-110.
+- "§§ 101-110" is a range if there's a section 101 and no section 101-110. "§§ 12-101-110" is too.
+- The 105 of "sections 12-101 and 105" is 12-105 if the title has that section and no 105. If it has
+  both or neither, only a range's end is short, and not after a letter, as in "104-a through 110".
 - A section's heading isn't a citation, and neither is a line of contents that looks like one.
 - Only citations of moved sections are listed. So a section that moves to another title keeps its
   "section 9 of this title" though section 9 stays behind. Nor is a range listed that a section only

@@ -31,7 +31,7 @@ pub spec fn Mention.as_written(self, text: [u8]) -> [u8] {
 }
 
 // Whether its number is all that stands there, with no digit before and no letter or digit after.
-// A short one, such as the 108 of "12-104 through 108", gets its first parts from another.
+// A short one, such as the -105 of "§§ 12-104, -105", gets its first parts from another.
 pub spec fn Mention.is_read_from(self, text: [u8]) -> Bool {
   0 <= @span.start <= @span.end <= min(@pinpoint.end, text.size)
     and (@number.written() == @as_written(text) or @number.completes(@as_written(text)))
@@ -309,26 +309,15 @@ fn read_mention(text: Str, at: Int) -> Mention? {
   mention_of(text, at, try after_number(text, at))
 }
 
-// Returns none unless the second number is the higher, since "moved from section 9 to section 4"
-// is no range. The 108 of "12-104 through 108" is short for 12-108.
+// Returns none unless the second number could be the higher, since "moved from section 9 to section
+// 4" is no range. It may be short, as the 9 of "12-5 through 9" is.
 fn range_of(first: Mention, last: Mention) -> Item? {
-  claim if result is some(item) { item.last().pinpoint == last.pinpoint }
-  claim if result is some(item) {
-    item is :range(start, end)
-      and start == first
-      and end.span == last.span
-      and (end.number == last.number or end.number.completes(last.number.written()))
-  }
+  claim if result is some(item) { item == :range(first, last) }
 
-  is_short =
-    not last.number.has_dash() and last.number.last_part().size >= first.number.last_part().size
-  number = if is_short {
-    first.number.with_last_part(last.number) else last.number
-  } else {
-    last.number
-  }
-
-  if first.number < number { :range(first, Mention { ..last, number }) } else { none }
+  is_short_and_higher = not last.number.has_dash()
+    and first.number.with_last_part(last.number) is some(in_full)
+    and first.number < in_full
+  if first.number < last.number or is_short_and_higher { :range(first, last) } else { none }
 }
 
 fn split_at_dash(text: Str, whole: Mention, dash: Span) -> Item? {
@@ -386,8 +375,9 @@ fn split_at_en_dash(text: Str, whole: Mention) -> Item? {
 // returns the other reading, for a caller that knows which sections there are.
 pub fn Mention.as_range(self, text: Str) -> Item? {
   all_dashes = dashes_in(text, @span)
-  if all_dashes.size % 2 == 0 { return none }
-  split_at_dash(text, self, all_dashes[all_dashes.size / 2])
+  is_short = all_dashes.size % 2 == 0  // as in "§§ 12-101-110"
+  dash = try if is_short { all_dashes.last() } else { all_dashes.get(all_dashes.size / 2) }
+  split_at_dash(text, self, dash)
 }
 
 // The -105 of "§§ 12-104, -105" is short for 12-105. This returns where its digits begin.
@@ -524,7 +514,8 @@ fn read_list(text: Str, start: Int, marker: Marker?) -> Citation? {
     joint_end =
       after_any(text, next, conjunctions) else after_any(text, next, range_words) else next
     if text[end..joint_end].is_blank() { break }
-    mention = read_later_mention(text, joint_end, item.last()) else break
+    previous = if item.last().number.has_dash() { item.last() } else { item.first() }
+    mention = read_later_mention(text, joint_end, previous) else break
     if after(text, next, "or") is not none { is_choice = true }
     ends_with_conjunction = after_any(text, next, conjunctions) is not none
     is_after_comma = joint_end == next

@@ -115,7 +115,7 @@ pub fn Clues.are_in(self, text: [u8], from: Int) -> Bool {
 proof fn shows_last_part(text: [u8], item: Item, section: Section) {
   require item is :single(_)
     and item.is_whole_in(text)
-    and references.has_number(section, item.first().number)
+    and references.may_mean(item.first().number, section)
 
   spec part = last_part_of(section.number.written())
   spec span = item.first().span
@@ -124,6 +124,7 @@ proof fn shows_last_part(text: [u8], item: Item, section: Section) {
 
   mention = item.first()
   numbers.ends_alike(mention.number, section.number.written())
+  numbers.ends_alike(section.number, mention.number.written())
   numbers.last_part_is_written(text[span.start..span.end])
 }
 

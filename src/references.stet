@@ -2,6 +2,7 @@
 import ./citations { Citation, Item }
 import ./code { Code }
 import ./numbers { Number, Section }
+import ./prose
 import ./renumbering { Move }
 
 // For a single section, `first` and `last` are the same.
@@ -13,12 +14,18 @@ pub type Reference {
   // One that ran downward would cover nothing, not even its ends.
   claim @first <= @last
   // What's looked up is all of each number, and nothing beyond a single one.
-  claim has_number(@first, @item.first().number) and has_number(@last, @item.last().number)
+  claim may_mean(@item.first().number, @first) and may_mean(@item.last().number, @last)
   claim if @item is :single(_) { @first == @last }
 
 // Whether this is the section's whole number, with or without its title in front.
 pub spec fn has_number(section: Section, number: Number) -> Bool {
   section.number == number or number.split_title() == section
+}
+
+// Whether it's that, or has no dash and is the section's last part, as 105 is of 12-105.
+pub spec fn may_mean(number: Number, section: Section) -> Bool {
+  has_number(section, number)
+    or (not number.has_dash() and section.number.completes(number.written()))
 }
 
 // One way to read a citation.
@@ -63,6 +70,28 @@ fn locate(is_full: Bool, title: Number, number: Number) -> Section {
   }
 }
 
+// The 105 of "12-101 and 105" is short for 12-105, but that of "104-a and 105" is whole. The code's
+// sections tell which. Where they don't, only a range's end is short, and only after digits.
+fn lengthen(code: Code, previous: Section, section: Section, ends_range: Bool) -> Section {
+  claim result.title == section.title
+  claim result == section
+    or (not section.number.has_dash() and result.number.completes(section.number.written()))
+
+  if section.number.has_dash() or section.title != previous.title { return section }
+  longer = Section {
+    ..section,
+    number: previous.number.with_last_part(section.number) else return section,
+  }
+
+  is_short = if code.has(longer) != code.has(section) {
+    code.has(longer)
+  } else {
+    ends_range and prose.is_digit_at(previous.number.last_part(), 0)
+  }
+
+  if is_short { longer } else { section }
+}
+
 // Whether the section is in this title, or else its own number begins with the title that it's in.
 spec fn keeps_to(title: Number, section: Section, number: Number) -> Bool {
   section.title == title or number.split_title() == section
@@ -101,8 +130,13 @@ pub spec fn Reading.follows(self, code: Code, citation: Citation) -> Bool {
     }
 }
 
+// Whether the first number isn't taken for a short one.
+spec fn begins_in_full(references: [Reference]) -> Bool {
+  references.is_empty() or has_number(references[0].first, references[0].item.first().number)
+}
+
 fn read_in(code: Code, text: Str, citation: Citation, title: Number) -> Reading {
-  claim result.follows(code, citation)
+  claim result.follows(code, citation) and begins_in_full(result.references)
 
   is_plural = citation.marker?.is_plural == true
   items =
@@ -129,9 +163,22 @@ fn read_in(code: Code, text: Str, citation: Citation, title: Number) -> Reading 
       only.is_within(title)
     }
 
-    first = locate(is_full, nearest_title, item.first().number)
+    var first = locate(is_full, nearest_title, item.first().number)
+    if references.last() is some(previous) and not item.first().number.has_dash() {
+      first = lengthen(code, previous.last, first, ends_range: false)
+    }
+
     if not is_stated { nearest_title = first.title }
-    last = locate(is_full, nearest_title, item.last().number)
+    var last = if item is :single(_) {
+      first
+    } else {
+      locate(is_full, nearest_title, item.last().number)
+    }
+
+    if item is :range(_, end) and not end.number.has_dash() {
+      last = lengthen(code, first, last, ends_range: true)
+    }
+
     if not is_stated { nearest_title = last.title }
     if first <= last {
       references.push(Reference { item, first, last })
@@ -186,7 +233,7 @@ pub spec fn stated_title(citation: Citation, home: Number) -> Number? {
 // `home` is the title that the citation stands in. If the citation doesn't say which title it
 // means, and may not mean that one, it's better to guess at a renumbered section than to miss one.
 pub fn resolve(code: Code, text: Str, home: Number, citation: Citation) -> Reading {
-  claim result.follows(code, citation)
+  claim result.follows(code, citation) and begins_in_full(result.references)
 
   // Where each title numbers its own sections, a stated title is the only one that's cited.
   claim if code.changes.numbering is :within_title {
@@ -241,6 +288,7 @@ pub fn resolve(code: Code, text: Str, home: Number, citation: Citation) -> Readi
 
 fn guess(code: Code, text: Str, citation: Citation, at_home: Reading) -> Reading {
   claim if at_home.follows(code, citation) { result.follows(code, citation) }
+  claim if begins_in_full(at_home.references) { begins_in_full(result.references) }
 
   if at_home.is_full or not at_home.moves(code).is_empty() { return at_home }
   for title in code.renumbered_titles {

@@ -54,10 +54,10 @@ fn examine(code: Code, title: Title, section: Number?, citation: Citation) -> Fi
     finding.span == citation.span and finding.section == section and finding.moves == cited
   }
 
-  // Outside a range, a section is listed only for a number that's all of its own.
+  // Outside a range, a section is listed only for its whole number, or its whole last part.
   claim if result is some(finding) and not citation.may_have_range() {
     every move in finding.moves {
-      any item in citation.items { references.has_number(move.from, item.first().number) }
+      any item in citation.items { references.may_mean(item.first().number, move.from) }
     }
   }
 
