@@ -126,3 +126,8 @@ test "in each style of numbering, a list or a range cites the sections that it n
   expect meant(code, "7", "{start} and {written[index]}") == "{cited[0]} {cited[index + 1]}"
   expect meant(code, "7", start + each(" through ", "–") + written[index]) == cited.join(" ")
 }
+
+test "a range that ends at a doubled letter covers the single ones" {
+  code = code_of("title,old,new\n15,77b,99", [title_with("15", "77a 77b 77z 77aa")])
+  expect meant(code, "15", "sections 77a to 77aa") == "15/77b"
+}
