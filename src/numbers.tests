@@ -32,3 +32,13 @@ test "a number goes on only at a digit on the very next line" {
 
 expect Number("12-\r\n  104") == Number("12-104")
 expect parse_section("12-\n104") is none
+
+// The letters go from a to z, then from aa to zz, and so on.
+fn letters(place: u8) -> Text { "{Char('a' + place % 26)}".repeat(Int(place) / 26 + 1) }
+
+test "lettered numbers sort in the order that they're given out" (a: u8, b: u8) {
+  (stem, ending) = (each("77", "12-104", "104-"), each("", "-1"))
+  (first, second) = ("{stem}{letters(a)}{ending}", "{stem}{letters(b)}")
+  expect (Number(first) < Number(second)) == (a < b)
+  expect (Number(first.upper_ascii()) < Number(second.upper_ascii())) == (a < b)
+}
