@@ -29,7 +29,7 @@ Numbers
 - A number begins with a digit. 12-104a, 12-104A, 12-104.1 and 12-104-1 are all other sections than
   12-104, and than each other. A hyphen and an en dash within a number are the same.
 - Each run of digits sorts by its value, so 104.2 comes before 104.10. One that begins with 0 sorts
-  as a fraction, so 775.082 comes before 775.09.
+  as a fraction, so 775.082 comes before 775.09. Doubled letters come after single ones: 77z, 77aa.
 - With no `title` column, "section 104 of title 12" cites 12-104, and its replacement is as short.
 
 Citations

@@ -3,7 +3,7 @@ import ./prose { Span, after_any, is_digit_at, is_letter_at, is_word_at, skip_sp
 
 // The key is the number with plain hyphens, and with one ~ for each digit in front of each run of
 // digits. Keys then sort as a code does: 9, 10, 10.1, 10a, 11. A run that begins with 0 gets no ~,
-// so that 775.082 comes before 775.09.
+// so that 775.082 comes before 775.09. Each repeat of a letter gets one, so that 77aa follows 77z.
 pub data Number { key: Text }
 
 pub Number is Ordered
@@ -181,6 +181,20 @@ pub proof fn leading_dash_is_dropped(number: [u8], start: Int) {
   }
 }
 
+// Returns how many ~ go in front of this byte of a number.
+fn tilde_count(number: [u8], at: Int) -> Int {
+  var end = at
+  if number[at] is '1'..='9' and not is_digit_at(number, at - 1) {
+    while is_digit_at(number, end) { end += 1 }
+    return end - at
+  }
+
+  // A title's Roman numeral begins its number, and is left alone.
+  if at == 0 or not is_letter_at(number, at) or is_letter_at(number, at - 1) { return 0 }
+  while number.get(end) == number[at] { end += 1 }
+  if is_letter_at(number, end) { 0 } else { end - at - 1 }
+}
+
 // It may have been wrapped at a dash.
 pub fn Number.new(written: Str) -> Number {
   // No letter or digit is lost or added, so 12-1041 is never 12-104.
@@ -191,15 +205,11 @@ pub fn Number.new(written: Str) -> Number {
     // The tildes only make it sort.
     invariant without_tildes(key) == plain(written.bytes[..at])
 
-    if byte is '1'..='9' and not is_digit_at(written, at - 1) {
-      spec before = key
-      var end = at
-      while is_digit_at(written, end) {
-        invariant without_tildes(key) == without_tildes(before)
+    spec before = key
+    for _ in 0..tilde_count(written, at) {
+      invariant without_tildes(key) == without_tildes(before)
 
-        key.push('~')
-        end += 1
-      }
+      key.push('~')
     }
 
     if is_in_part(byte) {
