@@ -400,3 +400,18 @@ test "a section that moves to another title is listed with both" with scenarios 
   text = "TITLE 12\n§ 101. Fees.\nSee  section 104 of this title."
   expect_report("title,old,new_title,new\n12,104,14,7\n", [text], expected)
 }
+
+test "a new number is written as the table has it" with scenarios {
+  expected = """
+    Title 46B, section 46b-1 (title-12.txt)
+      line 3, bytes 30-55
+        citation:    sections 17a-1 and 46b-15
+        replacement: sections 17a-1 and 46b-25
+        renumbered:  46b-15 -> 46b-25
+
+    1 citation found, 0 to check.
+
+    """
+  text = "TITLE 46b\n§ 46b-1. Fees.\nSee sections 17a-1 and 46b-15."
+  expect_report("old,new\n46b-15,46b-25\n", [text], expected)
+}
