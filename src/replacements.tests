@@ -80,3 +80,16 @@ test "a guessed title is named if its list is split" {
   code = code_of("title,old,new_title,new\n5,4,,40\n5,7,14,1\n", [title_with("12", "1")])
   expect replaced(code, "sections 4 and 7") == "!section 40 of title 5 and section 1 of title 14"
 }
+
+test "a title is spelled as the citation has it, or else as the table does" {
+  (kept, old_title) = (each("17a", "17A", "07"), each("46b", "46B", "05"))
+  new_title = each(old_title, "9c", "9C", "009")
+  code = code_of("old,new\n{old_title}-15,{new_title}-25", [title_with("12", "12-1")])
+  expect replaced(code, "§§ {kept}-1, 2, and {old_title}-15")
+    == "§§ {kept}-1, {kept}-2, and {new_title}-25"
+  expect replaced(code, "§ 15 of title {old_title}") == "§ 25 of title {new_title}"
+  expect replaced(code, "{old_title} U.S.C. 15") == "{new_title} U.S.C. 25"
+
+  by_column = code_of("title,old,new_title,new\n12,15,{new_title},25", [title_with("12", "15")])
+  expect replaced(by_column, "§ 15") == "§ 25 of title {new_title}"
+}
