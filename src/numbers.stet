@@ -229,6 +229,11 @@ pub fn Number.of_title(written: Str) -> Number {
   Number(rest.upper_ascii())
 }
 
+// Whether the text is a way to write this title.
+pub spec fn Number.is_spelled(self, text: Str) -> Bool {
+  text.bytes == @written() or Number.of_title(text) == self
+}
+
 pub fn parse_section(written: Str) -> Number? {
   if after_number(written, 0) == written.size and not written.has('\n') {
     Number(written)
@@ -289,6 +294,9 @@ pub proof fn ends_alike(number: Number, short: [u8]) {
     prove number.written() == prefix + ['-'] + short
   }
 }
+
+// Returns the 46b of 46b-15, as it's written.
+pub fn Number.first_part(self) -> Text { @key.cut('-').0.replace("~", "") }
 
 pub fn Number.without_last_part(self) -> Number { Number { key: @key.cut_last('-').0 } }
 

@@ -4,6 +4,7 @@ import ./code { Code, Run }
 import ./numbers { Number, Section, en_dash }
 import ./prose { Span }
 import ./references { Reading, Reference }
+import ./renumbering { Renumbering }
 
 // `is_reworded` says that more changed than its numbers and its title.
 pub data Replacement { text: Text, is_reworded: Bool }
@@ -12,6 +13,7 @@ pub data Draft {
   text: Str,  // the whole title's
   citation: read Citation,
   reading: read Reading,
+  changes: read Renumbering,
   home: Number,  // the title that the citation will stand in, since its own section may move too
 }
 
@@ -62,11 +64,27 @@ fn pieces_of(code: Code, references: [Reference]) -> List<Piece> {
   pieces
 }
 
+// Titles 46b and 46B are the same. This spells one as the citation's numbers do, or else the table.
+fn Draft.title_text(self, title: Number) -> Text {
+  claim title.is_spelled(result)
+
+  if @reading.is_full {
+    for item in @citation.items {
+      number = item.first().number
+      if number.has_dash() and Number.of_title(number.first_part()) == title {
+        return number.first_part()
+      }
+    }
+  }
+
+  @changes.title_text(title)
+}
+
 // The old words, from one offset to another.
 spec fn Draft.words(self, start: Int, end: Int) -> [u8] { @text.bytes.slice(start, end) else [] }
 
 spec fn Draft.new_number(self, section: Section, old_number: Span) -> [u8] {
-  title = if @reading.is_full { section.title.written() + ['-'] } else { [] }
+  title = if @reading.is_full { @title_text(section.title).bytes + ['-'] } else { [] }
   number = title + section.number.written()
   if @words(old_number.start, old_number.end).contains(en_dash) {
     number.replace("-", en_dash)
@@ -79,7 +97,12 @@ spec fn Draft.new_number(self, section: Section, old_number: Span) -> [u8] {
 fn Draft.spell(self, section: Section, like: Mention) -> Text {
   claim result == @new_number(section, like.span)
 
-  number = if @reading.is_full { "{section.title}-{section.number}" } else { "{section.number}" }
+  number = if @reading.is_full {
+    "{@title_text(section.title)}-{section.number}"
+  } else {
+    "{section.number}"
+  }
+
   if like.span.of(@text).contains(en_dash) { number.replace("-", en_dash) } else { number }
 }
 
@@ -201,11 +224,12 @@ fn Draft.frame(self, title: Number, middle: Str) -> Text {
   middle_start = @citation.marker?.span.start else list.start
   (head, tail) = (@between(whole.start, middle_start), @between(list.end, whole.end))
   if @leads_to(title) { return "{head}{middle}{tail}" }
+  name = @title_text(title)
   match @citation.scope.title {
-    :named(_, number) if number.start < list.start => "{@between(whole.start, number.start)}{title}{@between(number.end, middle_start)}{middle}{tail}"
-    :named(_, number) => "{head}{middle}{@between(list.end, number.start)}{title}"
+    :named(_, number) if number.start < list.start => "{@between(whole.start, number.start)}{name}{@between(number.end, middle_start)}{middle}{tail}"
+    :named(_, number) => "{head}{middle}{@between(list.end, number.start)}{name}"
     :unstated | :this_title | :unclear =>
-      "{middle}{if tail.starts_with(",") { "," } else { "" }} of title {title}"
+      "{middle}{if tail.starts_with(",") { "," } else { "" }} of title {name}"
   }
 }
 
@@ -226,7 +250,7 @@ fn Draft.reword(self, code: Code, pieces: [Piece]) -> Text {
     // Left bare, this part would seem to share the title of the next.
     is_bare = groups.size > 1 and @citation.scope.title is :unstated and @leads_to(title)
     if not is_bare { return part }
-    if title == @home { "{part} of this title" } else { "{part} of title {title}" }
+    if title == @home { "{part} of this title" } else { "{part} of title {@title_text(title)}" }
   })
 
   join_in_prose(parts, @conjunction())
@@ -237,7 +261,7 @@ spec fn Draft.is_in_title(self, text: [u8], list: [u8], title: Number) -> Bool {
   (whole, old_list) = (@citation.span, @citation.list)
   (head, tail) = (@words(whole.start, old_list.start), @words(old_list.end, whole.end))
   is_kept = text == head + list + tail
-  is_added = text.ends_with(" of title ".bytes + title.written())
+  is_added = text.ends_with(" of title ".bytes + @title_text(title).bytes)
     and text.starts_with(
       @words(@citation.marker?.span.start else old_list.start, old_list.start) + list
     )
@@ -256,11 +280,12 @@ spec fn Draft.is_in_title(self, text: [u8], list: [u8], title: Number) -> Bool {
     :named(_, _) if title == @reading.title => is_kept
     :named(_, number) if number.start < old_list.start => text
       == @words(whole.start, number.start)
-        + title.written()
+        + @title_text(title).bytes
         + @words(number.end, old_list.start)
         + list
         + tail
-    :named(_, number) => text == head + list + @words(old_list.end, number.start) + title.written()
+    :named(_, number) =>
+      text == head + list + @words(old_list.end, number.start) + @title_text(title).bytes
   }
 }
 

@@ -7,7 +7,8 @@ fn replaced(code: Code, text: Str, home: Str = "12") -> Text {
   [citation] =
     citations.find_all(text, Span { start: 0, end: text.size }) else panic("not one citation")
   reading = references.resolve(code, text, Number("12"), citation)
-  replacement = Draft { text, citation, reading, home: Number(home) }.replacement(code)
+  replacement =
+    Draft { text, citation, reading, changes: code.changes, home: Number(home) }.replacement(code)
   if replacement.is_reworded { "!{replacement.text}" } else { replacement.text }
 }
 

@@ -4,7 +4,7 @@ import printf
 import ./clues { Clues }
 import ./code { Code }
 import ./prose { LineCounter }
-import ./renumbering { Move, Numbering }
+import ./renumbering { Move, Renumbering }
 import ./sweep { Finding }
 import ./titles { Title }
 
@@ -25,12 +25,12 @@ pub data Group { title: Text, section: Text?, file: Text, citations: List<Entry>
 
 pub Group is Json { writes_null = true }
 
-fn change_of(numbering: Numbering, move: Move) -> Change {
+fn change_of(changes: Renumbering, move: Move) -> Change {
   Change {
-    title: "{move.from.title}",
-    old_number: numbering.full_number(move.from),
-    new_title: "{move.to.title}",
-    new_number: numbering.full_number(move.to),
+    title: changes.title_text(move.from.title),
+    old_number: changes.full_number(move.from),
+    new_title: changes.title_text(move.to.title),
+    new_number: changes.full_number(move.to),
   }
 }
 
@@ -50,7 +50,7 @@ spec fn is_heading_of(heading: Text?, finding: Finding) -> Bool {
   }
 }
 
-fn group_by_section(numbering: Numbering, title: Title, findings: [Finding]) -> List<Group> {
+fn group_by_section(changes: Renumbering, title: Title, findings: [Finding]) -> List<Group> {
   // Each finding is listed under its own section, and nothing else is listed.
   claim every finding in findings {
     any group in result {
@@ -77,7 +77,7 @@ fn group_by_section(numbering: Numbering, title: Title, findings: [Finding]) -> 
       end: finding.span.end,
       text: finding.span.of(title.text),
       replacement: finding.replacement,
-      renumbered: finding.moves.map(move => change_of(numbering, move)),
+      renumbered: finding.moves.map(move => change_of(changes, move)),
       checks: finding.checks,
     })
   }
@@ -94,7 +94,7 @@ pub fn gather(code: Code, clues: Clues) -> List<Group> {
   proved require clues.are_for(code.changes)
 
   code.titles.flat_map(
-    title => group_by_section(code.changes.numbering, title, sweep.sweep(code, clues, title))
+    title => group_by_section(code.changes, title, sweep.sweep(code, clues, title))
   )
 }
 

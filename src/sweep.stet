@@ -77,8 +77,14 @@ fn examine(code: Code, title: Title, section: Number?, citation: Citation) -> Fi
     }
 
     spec meant = references.resolve(code, title.text, title.number, citation)
-    spec worded =
-      Draft { text: title.text, citation, reading: meant, home: ends_up_in }.replacement(code)
+    spec worded = Draft {
+      text: title.text,
+      citation,
+      reading: meant,
+      changes: code.changes,
+      home: ends_up_in,
+    }.replacement(code)
+
     finding.replacement == worded.text and finding.checks.has(:reworded) == worded.is_reworded
   }
 
@@ -95,7 +101,8 @@ fn examine(code: Code, title: Title, section: Number?, citation: Citation) -> Fi
     moves_along = new_place != place and moves.all(move => move.to.title == home)
   }
 
-  replacement = Draft { text: title.text, citation, reading, home }.replacement(code)
+  replacement =
+    Draft { text: title.text, citation, reading, changes: code.changes, home }.replacement(code)
   checks = checks_for(title.text, citation, reading, moves_along, replacement.is_reworded)
   Finding { section, span: citation.span, replacement: replacement.text, moves, checks }
 }

@@ -34,7 +34,7 @@ pub fn find_all(code: Code) -> List<Text> {
   }
 
   for place in code.shared_places() {
-    number = code.changes.numbering.full_number(place)
+    number = code.changes.full_number(place)
     found.push("more than one section of title {place.title} would be numbered {number}")
   }
 
