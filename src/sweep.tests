@@ -263,3 +263,14 @@ test "a law's name needn't begin with a capital" {
   law = each("the federal Clean Air Act", "the 1990 Act", "the act of June 5, 1990", "42 U.S.C.")
   expect checks("section 12-104 of {law}") == [:names_law]
 }
+
+test "amending text stays hidden, however it's set and wherever its verb stands" {
+  instruction = each(
+    `Insert a comma after "section 12-104".`,
+    "It is amended by inserting “the term\n“permit”, as in section 12-104,”.",
+    `It is amended by striking ""fee" under section 12-104".`,
+    `It is amended by striking *"section 12-104"*.`,
+    `It is amended, in art. II, by redesignating "section 12-104".`,
+  )
+  expect cited(instruction).is_empty()
+}
