@@ -30,6 +30,8 @@ const instructions: List<Text> = [
   `"v" is struck`,
   `"v", wherever it appears in subsection (b), is struck`,
   `after "v", insert a comma`,
+  `insert a comma after "v"`,
+  `strike the dash before the word "v"`,
   `section 5 is amended, as to "v"`,
   `this act amends section 5, as to "v"`,
   `as to "v", section 5 is hereby amended`,
@@ -40,12 +42,13 @@ const instructions: List<Text> = [
 ]
 
 // Each is a part of a sentence that gives no instruction by itself.
-table Aside | words: Str                                    | quoted: Str {
-  plain     | `near "a"`                                    | "a"
-  curly     | "near\n“b”"                                   | "b"
-  sentences | `near "One. Two."`                            | "One. Two."
-  nested    | `near "the 'c' fee"`                          | "the 'c' fee"
-  of_a_law  | `near 'd' in 12 U.S.C. § 5 or Pub. L. 93-406` | "d"
+table Aside | words: Str                                       | quoted: Str {
+  plain     | `near "a"`                                       | "a"
+  curly     | "near\n“b”"                                      | "b"
+  sentences | `near "One. Two."`                               | "One. Two."
+  nested    | `near "the 'c' fee"`                             | "the 'c' fee"
+  of_a_law  | `near 'd' in 12 U.S.C. § 5 or Pub. L. 93-406`    | "d"
+  of_a_part | `near "e" in tit. V, subch. II, pt. B or art. I` | "e"
 }
 
 // No quotation of these is amending text.
@@ -78,6 +81,7 @@ test "other quotations aren't" {
     `In the Act, as repealed and reenacted, "permit" has its usual meaning.`,
     `The term "fee", added in 1990, means a toll.`,
     `Take the "fee", add the tax, and pay it.`,
+    `The board may add a fee for "late filing".`,
     `It (1) isn't a "fee"; (2) is added to the tax.`,
   )
   expect quoted(sentence).is_empty()

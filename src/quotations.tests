@@ -29,3 +29,13 @@ test "a long quotation reopens at each paragraph, and closes once" {
 }
 
 expect quoted(`strike "a, and add "b" here`) == ["unclosed", "b"]
+
+test "a quotation is whole, wherever one inside it stands and however its lines break" {
+  (left, right) = each(("\"", "\""), ("“", "”"), ("``", "''"))
+  (inner_left, inner_right) = each((left, right), ("'", "'"))
+  words = each("", "the ", "the\n", "the\r\n  ")
+    + "{inner_left}late{each(" ", "\n")}fee{inner_right}"
+    + each(" is due", "\nis due", ", if due")
+  around = each("", "*", "_", "/")
+  expect quoted("add {around}{left}{words}{right}{around} here")[0] == words
+}
