@@ -67,6 +67,7 @@ Amending text
   there end it. A sentence that begins with a quotation, straight after an instruction, is part of it.
 - A citation in any other quotation, such as a defined term, is listed.
 - Marks may be double or single, and straight or curly. They nest, and may reopen at each paragraph.
+  A mark that begins a line between two lowercase letters opens a quotation of its own.
 - A double quotation that opens inside amending text is hidden to its end, even beyond that text.
 - A quotation that's never closed hides nothing, and gets a warning. One that runs over a section
   heading hides it, and gets a warning too.

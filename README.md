@@ -96,9 +96,10 @@ verb. These words make one:
 - Before a quotation: `to read`, or `read` in a sentence such as `Section 5 shall read`.
 - After a quotation and a comma or a place: one of those verbs as in `"a", in both places, is struck`,
   or strike, insert, substitute, delete, add or omit as in `after "a", insert a comma`.
+- One of those six, and then `after` or `before` and a quotation, as in `Insert a comma after "a"`.
 
-The limits: an instruction in other words, or with its verb further off, as in `Insert a comma after
-"a"`, has its quotations searched. And any sentence with those words hides its quotations, even
+The limits: an instruction in other words, or with its verb further off, as in `Strike all but "a"`,
+has its quotations searched. And any sentence with those words hides its quotations, even
 `"A" means a plan that is amended`. A sentence runs to its period, through any semicolons.
 
 ## What's proved, and what's tested

@@ -175,7 +175,7 @@ fn is_before_later_instruction(text_before: Str, text_after: Str) -> Bool {
   while next_word(clause, at) is some(span) {
     word = span.of(clause).lower_ascii()
     if is_passive and is_among(word, editing_verbs) { return true }
-    if is_among(word, commands) { return ends_with_anchor(text_before) }
+    if is_among(word, commands) { return last_anchor(text_before) is not none }
     is_passive = is_among(word, auxiliaries)
     if not is_passive and not is_among(word, place_words) { break }
     at = span.end
@@ -184,15 +184,23 @@ fn is_before_later_instruction(text_before: Str, text_after: Str) -> Bool {
   false
 }
 
-// Whether the text ends as "after" or "for the words" does.
-fn ends_with_anchor(text: Str) -> Bool {
-  last = words_of(text).last_where(word => is_among(word, anchors) or not is_among(word, fillers))
-  last is some(word) and is_among(word, anchors)
+// Whether the text ends as "insert a comma after" does.
+fn leads_to_anchor(text: Str) -> Bool {
+  last_anchor(text) is some("after" | "before")
+    and words_of(text).any(word => is_among(word, commands))
+}
+
+// Returns the anchor that the text ends with, as "after" or "for the words" does.
+fn last_anchor(text: Str) -> Text? {
+  words = words_of(text)
+  last = try words.last_where(word => is_among(word, anchors) or not is_among(word, fillers))
+  if is_among(last, anchors) { copy last } else { none }
 }
 
 // A sentence goes on after "is amended as follows." and after these abbreviations.
 const unfinished: List<Text> = [
-  "follows", "ann", "gen", "par", "para", "pub", "rev", "sec", "stat", "subd", "subsec",
+  "follows", "ann", "art", "ch", "cl", "div", "gen", "par", "para", "pt", "pub", "rev", "sec",
+  "stat", "subch", "subd", "subsec", "tit",
 ]
 
 // A sentence that begins with one of these may be the text of an instruction before it.
@@ -333,7 +341,7 @@ fn Sentence.is_instruction(self, text: Str) -> Bool {
       }
     }
 
-    if says_amended(lead) or leads_to_quotation(lead) { return true }
+    if says_amended(lead) or leads_to_quotation(lead) or leads_to_anchor(lead) { return true }
     rest = @text_before(text, index + 1)
     if quotation.closing is some(closing)
         and (is_before_instruction(text, closing) or is_before_later_instruction(lead, rest)) {

@@ -86,8 +86,10 @@ fn is_opening(text: Str, span: Span, kind: Kind, previous: Mark?) -> Bool {
 
   var earlier = text[..span.start]
   before = earlier.next_back() else return true
-  is_before_text = is_word_at(text, span.end) or after_any(text, span.end, ["(", "§"]) is not none
-  if before is ':' | '-' | '—' { return is_before_text }
+  next = after_any(text, span.end, ["\"", "'"]) else span.end  // It may open with another.
+  is_before_text = is_word_at(text, next) or after_any(text, next, ["(", "§"]) is not none
+  if before is ':' | '-' | '—' | '/' | '*' | '_' { return is_before_text }
+  if before is '"' | '\'' | '`' | '“' | '‘' { return is_before_text and previous?.opens == true }
   if not (before.is_space() or before is '\u{a0}' | '(' | '[') { return false }
   if is_before_text { return true }
   not (previous is some(mark)
@@ -163,13 +165,17 @@ fn is_possessive(text: Str, mark: Mark, next: Mark) -> Bool {
 }
 
 // Each paragraph of a long quotation begins with an opening mark, and only the last is closed. But
-// a line may also begin with a term in marks of its own, as in `"Fee" means`.
+// a line may also begin with a term in marks of its own, as in `"Fee" means`, or mid-sentence.
 fn may_continue(text: Str, mark: Mark, next: Mark) -> Bool {
   is_term = not next.opens
     and is_letter_at(text, mark.span.end)
     and is_before_word(text, next)
     and is_one_line(text, mark.span, next.span)
-  starts_line(text, mark.span.start) and not is_term
+  if is_term or not starts_line(text, mark.span.start) { return false }
+  line_above = text[..mark.span.start].trim_end()
+  is_mid_sentence =
+    line_above.bytes.last() is some('a'..='z') and text.get(mark.span.end) is some('a'..='z')
+  not is_mid_sentence
 }
 
 // Quotations nest, so one may lie inside another.

@@ -39,3 +39,6 @@ test "a quotation is whole, wherever one inside it stands and however its lines 
   around = each("", "*", "_", "/")
   expect quoted("add {around}{left}{words}{right}{around} here")[0] == words
 }
+
+expect quoted(`add "the words 'as follows:'" and 'the "dash—"' here`)
+  == ["the words 'as follows:'", "as follows:", `the "dash—"`, "dash—"]
