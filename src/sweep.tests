@@ -274,3 +274,5 @@ test "amending text stays hidden, however it's set and wherever its verb stands"
   )
   expect cited(instruction).is_empty()
 }
+
+expect checks("sections 12-104 and 12-110 of this chapter", "12-105") == [:division]
