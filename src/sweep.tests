@@ -276,3 +276,13 @@ test "amending text stays hidden, however it's set and wherever its verb stands"
 }
 
 expect checks("sections 12-104 and 12-110 of this chapter", "12-105") == [:division]
+
+test "this chapter goes unchecked only if the citing section and all that it cites move" (
+  has_moved: List<Bool>,
+  citing_has_moved: Bool,
+) {
+  list = has_moved.map(it => if it { "12-105, " } else { "12-110, " }).join("") + "12-104"
+  citing = if citing_has_moved { "12-105" } else { "12-101" }
+  expect checks("sections {list} of this chapter", citing).is_empty()
+    == (citing_has_moved and not has_moved.has(false))
+}
