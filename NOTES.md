@@ -77,6 +77,7 @@ Replacements
   citing section itself ends up.
 - Titles 46b and 46B are the same, as are 05 and 5. A replacement spells one as the citation's
   numbers do, or else as the table does.
-- "This chapter" is kept, with a check unless the citing section is renumbered too.
+- "This chapter" is kept, with a check unless the citing section and all that it names are
+  renumbered into one title.
 - If only some of a range's sections move, it becomes a list that cites the same sections as before.
   That's worked out from the sections that have headings, so supply every title that it touches.

@@ -92,13 +92,16 @@ fn examine(code: Code, title: Title, section: Number?, citation: Citation) -> Fi
   moves = reading.moves(code)
   if moves.is_empty() { return none }
 
-  // "This chapter" stays true when a chapter moves with both the citing and the cited section.
+  // "This chapter" stays true when a chapter moves with the citing section and all that it cites.
   var home = title.number, moves_along = false
   if section is some(number) {
     place = code.changes.numbering.locate(title.number, number)
     new_place = code.changes.new_place(place)
     home = new_place.title
-    moves_along = new_place != place and moves.all(move => move.to.title == home)
+    ends = reading.references.flat_map(item => [item.first, item.last])
+    moves_along = new_place != place
+      and moves.all(move => move.to.title == home)
+      and ends.all(end => code.changes.new_place(end) != end)
   }
 
   replacement =
