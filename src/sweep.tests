@@ -286,3 +286,9 @@ test "this chapter goes unchecked only if the citing section and all that it cit
   expect checks("sections {list} of this chapter", citing).is_empty()
     == (citing_has_moved and not has_moved.has(false))
 }
+
+test "a heading may follow a sentence that ends with a decimal" {
+  [finding] = findings_in(in_section("See section 12-9.2.\n§ 12-104. B.\nSee § 12-105."))
+    else panic("not one finding")
+  expect finding.section == Number("12-104")
+}
