@@ -62,3 +62,8 @@ test "a dash that's no number's doesn't hide the heading below it" {
   expect levels(each("-----", "- 5 -", "SECTIONS-") + "\n12-104. Fees")
     == [:section(Number("12-104"))]
 }
+
+test "a section begins below any sentence that ends with a number" (parts: List<u8>) {
+  number = "12" + parts.map(part => ".{part % 12}").join("") + each("", ".5", "-5", ".5a", ".5(a)")
+  expect levels_in_section("See section {number}.\n§ 2. Late fees") == [:section(Number("2"))]
+}
