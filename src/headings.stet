@@ -92,7 +92,9 @@ fn last_word(line: Str) -> Str {
 }
 
 // Whether the word ends as U.S.C. does.
-fn is_initials(word: Str) -> Bool { word.ends_with(".") and word.get(word.size - 3) == '.' }
+fn is_initials(word: Str) -> Bool {
+  word.ends_with(".") and prose.is_letter_at(word, word.size - 2) and word.get(word.size - 3) == '.'
+}
 
 // Whether a section's text begins in what follows its number, as in "§ 5. Fees. A fee is due".
 fn has_text(after_label: Str) -> Bool {
