@@ -6,6 +6,30 @@
   a check. That takes a number that begins with the other title, in a list or a range where another
   begins with this one. Any other number stays in this title.
 
+Each of the rest gives no check and no warning today.
+- Should more forms of citation be read? Section 104 is missed in these:
+  - "s. 104", "sections 101; 104", "sections 101--110" and the singular "section 101–110"
+  - "section 101 of this title or 104 of this title"
+  - "sections 101 (as added by section 3) and 104", since two citations can't overlap
+  - "§§ 100-110", if there's no section 100
+  - "§ 101 et seq.", which could instead cite the rest of its chapter
+- Should these get a check? Each is listed as a section of the title that it stands in: "section 104,
+  title 30", "section 104 (as added by section 3) of title 30", "section 104 thereof" and "Internal
+  Revenue Code section 104".
+- Is "Except as in title 30, section 104 applies" a citation of title 30? It's read as one, and so is
+  "Section 104" straight below a caption that ends with "title 30". The alternative is to list it for
+  both titles, with a check, which would also flag every true "Title 30, section 104".
+- Should a renumbered section get a warning if it has no heading, or two? None would show a mistyped
+  row, or a title such as 12-A that needs a `title` column. Two would show a citation that was taken
+  for a heading, but every table of contents would set it off.
+- Should "this chapter" always get a check? It has none when the citing and cited sections all move
+  within a title, though they may go to different chapters. The table doesn't say.
+- Should a doubtful quotation be listed with a check? `"Section 104 plan" means a plan that is
+  amended` is hidden, though it amends nothing. And amending text ends early at an inch mark, or in
+  single marks at a possessive such as owners' if its closing mark isn't next on that line.
+- Does 104.15 come before 104.2 in your code? It's sorted after, so "104.1 to 104.2" leaves it out.
+  The order of the headings could decide instead.
+
 ## What must always hold
 1. Every citation of a renumbered section is listed, once, under the section that contains it.
 2. "This title" and "this chapter" mean the title that the citation stands in, and no other.

@@ -54,9 +54,10 @@ heading, in these cases too:
   table, as 12-104 does in title 30. If title 30 really has a 12-104, use a `title` column.
 
 A citation such as `Section 104.` at the start of a line can still be taken for a heading, and
-missed: after a period or a blank line, outside any section, or after the first line of a section
-that has neither a caption nor a label such as (a). A wrapped `Chapter 3.` can be taken for one too,
-and then ends its section.
+missed. That's so after a blank line, or one that ends in a period, a semicolon, a parenthesis, a
+digit or a capital. It's also so outside any section, and after the first line of a section that has
+neither a caption nor a label such as (a). A wrapped `Chapter 3.` can be taken for one too, and then
+ends its section.
 
 | Citations | Such as |
 |-|-|
@@ -83,7 +84,8 @@ A citation straight after `ch.`, `c.` or `Pub. L.`, a number and a comma, as in 
 `ch. 646, § 104`, is listed with a check, since it may be a section of that act. A note in another
 form gets no such check, and nor does a later citation in the same note.
 
-NOTES.md says how doubtful cases are read.
+NOTES.md says how doubtful cases are read, and begins with those that can be missed or listed wrongly
+with no check.
 
 ## Amending text
 If a sentence is an amending instruction, none of its quotations is searched, before or after the
@@ -109,8 +111,9 @@ These hold for every input on which the sweep finishes. Each says where its proo
 - All of a title is searched, except amending text and the label of a line that looks like a heading.
   Which of those lines are headings, and so which section some text is in, is only tested.
 - The reader never steps over a plain citation in that text. That's `section `, `Section ` or `§ `
-  after a space, a line break or `(`, and then a digit. It becomes part of a citation. That the rest
-  is read rightly, and that other forms are found, is only tested.
+  after a space, a line break or `(`, and then a digit. It becomes part of a citation's words. That
+  it's then read as the right section of the right title, and so listed, is only tested. So is
+  finding the other forms.
 - Each citation that's read, and that cites a renumbered section, is in its title's list, under its
   section and with its offsets. No two listed citations overlap. The first search never rules out a
   passage that has one, given that extra/multi_search keeps its own proved claims.
@@ -134,10 +137,10 @@ These hold for every input on which the sweep finishes. Each says where its proo
   The start of a short one, such as the -105 of `§§ 12-104, -105`, is only tested. The reader of
   numbers doesn't stop at a plain hyphen that ends a line above a digit either.
 - All of a number's letters and digits are looked up. Only its first part may be taken off, as its
-  title, and only a short one or a range's end gets parts put in front. After a plural marker, a
-  number that's no section's may be looked up as a range instead.
+  title. Only a short one, or a later one with no dash, gets parts put in front. After a plural
+  marker, a number that's no section's may be looked up as a range instead.
 - Only tested: a letter before a number, as in A-12-104, the other dashes, where a number is split
-  into a range and how that's looked up, and which parts a short one gets.
+  into a range and how that's looked up, whether a later number is short, and which parts it gets.
 
 **Titles**
 - With a `title` column, a citation that was read as "of this title", "of this chapter" or "of title
@@ -153,7 +156,8 @@ These hold for every input on which the sweep finishes. Each says where its proo
   old. If those words would lead to another title than the new one, the title's number is changed, or
   `of title N` takes the place of what followed the list. "This title" is judged from where the citing
   section ends up. A citation of one section is never reworded.
-- Only tested: the words of a reworded one, and whether a number is written with its title in front.
+- Only tested: the words of a reworded one, whether a number is written with its title in front, and
+  whether a title is spelled 46b or 46B.
 
 The program is limited, when it's built and as it runs, to reading the files on its command line.
 
