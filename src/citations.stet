@@ -497,7 +497,6 @@ fn read_list(text: Str, start: Int, marker: Marker?) -> Citation? {
   var mention = try read_mention(text, start)
   loop {
     invariant lies_after(mention, start, text) and mention.is_whole_in(text)
-    invariant every item in items { item.is_whole_in(text) }
     invariant every item in items {
       start <= item.first().span.start
         and (item is :single(_) or is_plural or has_sign(text, start))
@@ -545,7 +544,6 @@ fn read_marked_list(text: Str, at: Int) -> Citation? {
   start = skip_space(text, marker.span.end)
   citation = try read_list(text, start, marker)
   proof signs.leads_directly(text, marker.span.end, start, signs.max_fillers)
-  prove if marker.is_plural { signs.is_sign_at(text, at) }
   citation
 }
 

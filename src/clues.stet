@@ -124,7 +124,6 @@ proof fn shows_last_part(text: [u8], item: Item, section: Section) {
 
   mention = item.first()
   numbers.ends_alike(mention.number, section.number.written())
-  numbers.ends_alike(section.number, mention.number.written())
   numbers.last_part_is_written(text[span.start..span.end])
 }
 

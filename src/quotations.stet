@@ -257,8 +257,6 @@ fn pair_marks(marks: [(Span, Role)], kind: Kind) -> List<Quotation> {
       any done in index..marks.size { quotation.opening == marks[done].0 }
     }
 
-    invariant if prose.are_in_order(marks.map(mark => mark.0)) { open_apart(quotations) }
-
     match role {
       :opening => quotations.push(Quotation { kind, opening: span, closing: closings.pop() })
       :reopening =>

@@ -160,6 +160,7 @@ fn divide(
     found = headings.find_all(text, gap, section is not none, other_titles)
     var start = gap.start
     for heading in found {
+      // Each passage is cut from a gap, so none touches amending text.
       invariant every passage in passages {
         every span in quoted { prose.are_apart(passage.span, span) }
       }
