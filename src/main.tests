@@ -415,3 +415,31 @@ test "a new number is written as the table has it" with scenarios {
   text = "TITLE 46b\n§ 46b-1. Fees.\nSee sections 17a-1 and 46b-15."
   expect_report("old,new\n46b-15,46b-25\n", [text], expected)
 }
+
+// A title with these sections, which are separated by spaces, and a last one with these words.
+fn title_ending(title: Str, sections: Str, last: Str, words: Str) -> Text {
+  headed = sections.words().map(number => "§ {number}. Caption.\nText.\n\n").join("")
+  "TITLE {title}\n\n{headed}§ {last}. Last.\n{words}"
+}
+
+const decimal_move = "title,old,new\n12,609.185,609.3\n"
+
+fn decimal_title(words: Str) -> Text {
+  title_ending("12", "609.18 609.185 609.19 609.21", "610.01", words)
+}
+
+test "with --decimal, a range covers the fractions between its ends" with scenarios {
+  text = decimal_title("See sections 609.18 to 609.21, but not sections 609.19 to 609.21.\n")
+  expected = """
+    Title 12, section 610.01 (title-12.txt)
+      line 16, bytes 140-165
+        citation:    sections 609.18 to 609.21
+        replacement: sections 609.18 through 609.21 and 609.3
+        renumbered:  609.185 -> 609.3
+        check:       its sections no longer fit its list or range, so it was reworded
+
+    1 citation found, 1 to check.
+
+    """
+  expect_report(decimal_move, [text], expected, "--decimal ")
+}
