@@ -11,6 +11,10 @@ import ./sweep
 
 // Every title has the first five, whose digits overlap. The last two are free.
 const section_numbers = [4, 10, 104, 105, 1041, 7, 204]
+
+// A code with decimal numbers writes those as these, which are in the same order.
+const decimals: List<Text> = ["9.1", "9.10", "9.185", "9.19", "10.02", "9.1a", "9.3"]
+
 type Slot = Int where 0 <= it <= 4
 type NewSlot = Int where 0 <= it <= 6
 type TitleNumber = Int where 1 <= it <= 2
@@ -46,7 +50,7 @@ data Sentence {
   is_short: Bool,  // whether it writes 104 for 1-104, where numbers carry their titles
 }
 
-data Plan { is_across_code: Bool, rows: List<Row>, sentences: List<Sentence> }
+data Plan { is_across_code: Bool, is_decimal: Bool, rows: List<Row>, sentences: List<Sentence> }
 
 fn place(title: Int, slot: NewSlot) -> Place { (title, section_numbers[slot]) }
 
@@ -59,10 +63,17 @@ fn Plan.new_place(self, from: Place) -> Place {
   place(row.new_title, row.new_slot)
 }
 
-fn Plan.number(self, at: Place) -> Text { "{if @is_across_code { at.0 } else { 12 }}-{at.1}" }
+fn Plan.last_part(self, at: Place) -> Text {
+  if not @is_decimal { return "{at.1}" }
+  decimals[section_numbers.find(at.1) else panic("it's one of the sections")]
+}
+
+fn Plan.number(self, at: Place) -> Text {
+  "{if @is_across_code { at.0 } else { 12 }}-{@last_part(at)}"
+}
 
 fn Plan.section(self, at: Place) -> Section {
-  number = if @is_across_code { "{at.1}" } else { @number(at) }
+  number = if @is_across_code { @last_part(at) } else { @number(at) }
   Section { title: Number("{at.0}"), number: Number(number) }
 }
 
@@ -92,8 +103,12 @@ fn Plan.cite(self, sentence: Sentence) -> (Text, Meaning) {
   }
 
   places = all_places().filter(at => at.0 == title)
-  names =
-    places.map(at => if @is_across_code and sentence.is_short { "{at.1}" } else { @number(at) })
+  names = places.map(at => if @is_across_code and sentence.is_short {
+    @last_part(at)
+  } else {
+    @number(at)
+  })
+
   (list, meaning) = match sentence.form {
     :range(a, b) if a < b =>
       ("sections {names[a]} through {names[b]}", Meaning { cited: copy places[a..b + 1] })
@@ -156,6 +171,11 @@ data Written { word: Text, ends_range: Bool }
 
 fn whole_number(word: Str) -> Int { word.to_int() else panic("\"{word}\" isn't a number") }
 
+fn Plan.value_of(self, last_part: Str) -> Int {
+  if not @is_decimal { return whole_number(last_part) }
+  section_numbers[decimals.find(last_part) else panic("\"{last_part}\" is no section")]
+}
+
 // Adds what these numbers cite in the renumbered code.
 fn Plan.look_up(self, list: [Written], stated: Int?, home: Int, edit meaning: Meaning) {
   for written in list {
@@ -163,7 +183,7 @@ fn Plan.look_up(self, list: [Written], stated: Int?, home: Int, edit meaning: Me
     carried = if @is_across_code and rest is not none { whole_number(prefix) } else { none }
     if not @is_across_code { expect prefix == "12" }
     if carried is not none and stated is not none { expect carried == stated }
-    at = (carried else stated else home, whole_number(rest else prefix))
+    at = (carried else stated else home, @value_of(rest else prefix))
     if written.ends_range {
       start = meaning.cited.last() else panic("the range has no start")
       expect start.0 == at.0 and start < at
