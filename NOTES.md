@@ -27,15 +27,14 @@ Each of the rest gives no check and no warning today.
 - Should a doubtful quotation be listed with a check? `"Section 104 plan" means a plan that is
   amended` is hidden, though it amends nothing. And amending text ends early at an inch mark, or in
   single marks at a possessive such as owners' if its closing mark isn't next on that line.
-- Does 104.15 come before 104.2 in your code? It's sorted after, so "104.1 to 104.2" leaves it out.
-  The order of the headings could decide instead.
 
 ## What must always hold
 1. Every citation of a renumbered section is listed, once, under the section that contains it.
 2. "This title" and "this chapter" mean the title that the citation stands in, and no other.
 3. Nothing between the quotation marks of an amending instruction is listed, wherever its verb stands.
 4. A section number matches only whole, even across a line break: 12-104 is never found in 12-1041.
-5. A range is listed once, with every renumbered section that it covers and no other.
+5. A range is listed once, with every renumbered section that it covers and no other. With
+   `--decimal`, those are the ones between its ends in decimal order.
 6. The replacement cites the same sections as the words at its offsets did, at their new numbers.
 7. The drafter's files are never changed.
 8. Wrapping a sentence after a lowercase word, or at a number's hyphen, never loses a citation.
@@ -54,6 +53,8 @@ Numbers
   12-104, and than each other. A hyphen and an en dash within a number are the same.
 - Each run of digits sorts by its value, so 104.2 comes before 104.10. One that begins with 0 sorts
   as a fraction, so 775.082 comes before 775.09. Doubled letters come after single ones: 77z, 77aa.
+- With `--decimal`, a letter stays with its fraction: 104.1, 104.1a, 104.10, 104.15. The option
+  doesn't change the order of titles.
 - With no `title` column, "section 104 of title 12" cites 12-104, and its replacement is as short.
 
 Citations

@@ -40,6 +40,10 @@ A CSV file, whose first row is one of these:
 | `title,old,new` | each title numbers its own sections, so several may have a 12-104 |
 | `title,old,new_title,new` | the same, and sections move between titles |
 
+Digits after a period sort by their value, so 104.2 comes before 104.10. If your code has 609.185
+between 609.18 and 609.19, give `--decimal`. They then sort as a fraction, in ranges and replacements
+alike. 104.1 and 104.10 are still different sections, and the shorter comes first.
+
 ## The titles
 One UTF-8 text file for each title. Its number comes from a heading such as `TITLE 12` above its
 first section, or else from a name such as title-12.txt. A section begins at a line such as

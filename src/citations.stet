@@ -1,5 +1,5 @@
 // Recognizes citations of sections, whatever they cite. This module knows nothing of the table.
-import ./numbers { Number, after_number, dashes, en_dash }
+import ./numbers { Number, Order, after_number, dashes, en_dash }
 import ./prose { Span, after, after_any, is_digit_at, is_word_at, skip_comma, skip_space, word_end }
 import ./scopes { Scope }
 import ./signs { has_sign, plural_markers, range_words, singular_markers }
@@ -286,18 +286,18 @@ fn pinpoint_end(text: Str, at: Int) -> Int {
   after_any(text, skip_space(text, et), ["seq.", "seq"]) else end
 }
 
-fn mention_of(text: Str, start: Int, end: Int) -> Mention {
+fn mention_of(text: Str, order: Order, start: Int, end: Int) -> Mention {
   claim result.span == Span { start, end } and 0 <= start <= end <= result.pinpoint.end <= text.size
   claim result.number.written() == result.as_written(text)
 
   Mention {
-    number: Number(text[start..end]),
+    number: Number(text[start..end], order),
     span: Span { start, end },
     pinpoint: Span { start: end, end: pinpoint_end(text, end) },
   }
 }
 
-fn read_mention(text: Str, at: Int) -> Mention? {
+fn read_mention(text: Str, order: Order, at: Int) -> Mention? {
   claim if result is some(found) { lies_after(found, at, text) }
   claim if result is some(found) {
     found.span.start == at and is_digit_at(text, at) and found.is_whole_in(text)
@@ -306,7 +306,7 @@ fn read_mention(text: Str, at: Int) -> Mention? {
   claim if text.get(at - 1) == ' ' and is_digit_at(text, at) { result is not none }
 
   if numbers.joined_byte(text, at) is some('0'..='9') { return none }
-  mention_of(text, at, try after_number(text, at))
+  mention_of(text, order, at, try after_number(text, at))
 }
 
 // Returns none unless the second number could be the higher, since "moved from section 9 to section
@@ -320,7 +320,7 @@ fn range_of(first: Mention, last: Mention) -> Item? {
   if first.number < last.number or is_short_and_higher { :range(first, last) } else { none }
 }
 
-fn split_at_dash(text: Str, whole: Mention, dash: Span) -> Item? {
+fn split_at_dash(text: Str, order: Order, whole: Mention, dash: Span) -> Item? {
   claim if result is some(item) {
     whole.span.end <= item.last().pinpoint.end <= max(whole.span.end, text.size)
   }
@@ -335,7 +335,7 @@ fn split_at_dash(text: Str, whole: Mention, dash: Span) -> Item? {
   }
 
   last_start = try numbers.digits_after_dash(text, dash.start)
-  var first = mention_of(text, whole.span.start, dash.start)
+  var first = mention_of(text, order, whole.span.start, dash.start)
 
   // The -104 of "§§ 12-101, -104–108" begins as the whole does.
   if text.get(whole.span.start) == '-' {
@@ -344,7 +344,7 @@ fn split_at_dash(text: Str, whole: Mention, dash: Span) -> Item? {
     first.number = try stem.with_last_part(first.number)
   }
 
-  range_of(first, mention_of(text, last_start, whole.span.end))
+  range_of(first, mention_of(text, order, last_start, whole.span.end))
 }
 
 fn dashes_in(text: Str, span: Span) -> List<Span> {
@@ -359,7 +359,7 @@ fn dashes_in(text: Str, span: Span) -> List<Span> {
 }
 
 // One en dash among hyphens, as in 12-104–12-108, is a range's.
-fn split_at_en_dash(text: Str, whole: Mention) -> Item? {
+fn split_at_en_dash(text: Str, order: Order, whole: Mention) -> Item? {
   claim if result is some(item) and whole.is_whole_in(text) { item.is_whole_in(text) }
   claim if result is some(item) {
     item.first().span.start == whole.span.start and has_sign(text, whole.span.start)
@@ -368,16 +368,16 @@ fn split_at_en_dash(text: Str, whole: Mention) -> Item? {
   all_dashes = dashes_in(text, whole.span)
   [dash] = all_dashes.filter(dash => dash.of(text) == en_dash) else return none
 
-  if all_dashes.size > 1 { split_at_dash(text, whole, dash) } else { none }
+  if all_dashes.size > 1 { split_at_dash(text, order, whole, dash) } else { none }
 }
 
 // "§§ 101-110" is a range in some codes and one number in others, so it's read as one number. This
 // returns the other reading, for a caller that knows which sections there are.
-pub fn Mention.as_range(self, text: Str) -> Item? {
+pub fn Mention.as_range(self, text: Str, order: Order) -> Item? {
   all_dashes = dashes_in(text, @span)
   is_short = all_dashes.size % 2 == 0  // as in "§§ 12-101-110"
   dash = try if is_short { all_dashes.last() } else { all_dashes.get(all_dashes.size / 2) }
-  split_at_dash(text, self, dash)
+  split_at_dash(text, order, self, dash)
 }
 
 // The -105 of "§§ 12-104, -105" is short for 12-105. This returns where its digits begin.
@@ -412,7 +412,7 @@ fn later_number_start(text: Str, at: Int) -> Int? {
   number_start(text, at)
 }
 
-fn read_later_mention(text: Str, at: Int, previous: Mention) -> Mention? {
+fn read_later_mention(text: Str, order: Order, at: Int, previous: Mention) -> Mention? {
   claim if result is some(found) { lies_after(found, at, text) and found.is_whole_in(text) }
   claim if result is not none { signs.leads_to_number(text, at, signs.max_fillers) }
 
@@ -423,7 +423,7 @@ fn read_later_mention(text: Str, at: Int, previous: Mention) -> Mention? {
   }
 
   if short_number_digits(text, start) is some(digits) {
-    short = try read_mention(text, digits)
+    short = try read_mention(text, order, digits)
     number = try previous.number.with_last_part(short.number)
     proof numbers.leading_dash_is_dropped(text.bytes[start..short.span.end], digits - start)
     return Mention { ..short, number, span: Span { start, end: short.span.end } }
@@ -435,10 +435,10 @@ fn read_later_mention(text: Str, at: Int, previous: Mention) -> Mention? {
     return none
   }
 
-  read_mention(text, start)
+  read_mention(text, order, start)
 }
 
-fn read_range(text: Str, first: Mention, is_plural: Bool) -> Item? {
+fn read_range(text: Str, order: Order, first: Mention, is_plural: Bool) -> Item? {
   claim if result is some(item) and first.is_whole_in(text) { item.is_whole_in(text) }
   claim if result is some(item) {
     item.first() == first and (is_plural or has_sign(text, first.pinpoint.end))
@@ -446,10 +446,10 @@ fn read_range(text: Str, first: Mention, is_plural: Bool) -> Item? {
 
   next = skip_comma(text, first.pinpoint.end)
   if is_plural and after(text, skip_space(text, first.pinpoint.end), "-") is some(end) {
-    return range_of(first, try read_later_mention(text, end, first))
+    return range_of(first, try read_later_mention(text, order, end, first))
   }
 
-  last = try read_later_mention(text, try after_any(text, next, range_words), first)
+  last = try read_later_mention(text, order, try after_any(text, next, range_words), first)
 
   // "A notice under section 12-104 to 500 owners" isn't a range.
   is_unlike = first.number.has_dash() != last.number.has_dash()
@@ -457,7 +457,7 @@ fn read_range(text: Str, first: Mention, is_plural: Bool) -> Item? {
   range_of(first, last)
 }
 
-fn read_item(text: Str, first: Mention, is_plural: Bool) -> Item {
+fn read_item(text: Str, order: Order, first: Mention, is_plural: Bool) -> Item {
   claim if lies_after(first, first.span.start, text) {
     first.span.start <= result.last().pinpoint.end <= text.size
   }
@@ -468,7 +468,9 @@ fn read_item(text: Str, first: Mention, is_plural: Bool) -> Item {
     is_plural or has_sign(text, first.span.start)
   }
 
-  split_at_en_dash(text, first) else read_range(text, first, is_plural) else :single(first)
+  split_at_en_dash(text, order, first)
+    else read_range(text, order, first, is_plural)
+    else :single(first)
 }
 
 fn item_end(text: Str, item: Item) -> Int {
@@ -477,7 +479,7 @@ fn item_end(text: Str, item: Item) -> Int {
 }
 
 // Reads the numbers that begin here, and what joins them.
-fn read_list(text: Str, start: Int, marker: Marker?) -> Citation? {
+fn read_list(text: Str, order: Order, start: Int, marker: Marker?) -> Citation? {
   claim if result is some(found) {
     start <= found.list.end <= text.size and found.is_whole_in(text)
   }
@@ -494,7 +496,7 @@ fn read_list(text: Str, start: Int, marker: Marker?) -> Citation? {
   is_plural = marker?.is_plural == true
   var items = List<Item>(), is_choice = false, end = start
   var dividers = List<Int>(), has_loose_number = false, ends_with_conjunction = false
-  var mention = try read_mention(text, start)
+  var mention = try read_mention(text, order, start)
   loop {
     invariant lies_after(mention, start, text) and mention.is_whole_in(text)
     invariant every item in items {
@@ -504,7 +506,7 @@ fn read_list(text: Str, start: Int, marker: Marker?) -> Citation? {
 
     invariant every at in dividers { at + 1 < text.size and is_divider(text, at) }
 
-    item = read_item(text, mention, is_plural)
+    item = read_item(text, order, mention, is_plural)
     end = item_end(text, item)
     items.push(item)
 
@@ -514,7 +516,7 @@ fn read_list(text: Str, start: Int, marker: Marker?) -> Citation? {
       after_any(text, next, conjunctions) else after_any(text, next, range_words) else next
     if text[end..joint_end].is_blank() { break }
     previous = if item.last().number.has_dash() { item.last() } else { item.first() }
-    mention = read_later_mention(text, joint_end, previous) else break
+    mention = read_later_mention(text, order, joint_end, previous) else break
     if after(text, next, "or") is not none { is_choice = true }
     ends_with_conjunction = after_any(text, next, conjunctions) is not none
     is_after_comma = joint_end == next
@@ -535,26 +537,26 @@ fn read_list(text: Str, start: Int, marker: Marker?) -> Citation? {
   Citation { span, marker, list: Span { start, end }, items, is_choice, has_loose_number, dividers }
 }
 
-fn read_marked_list(text: Str, at: Int) -> Citation? {
+fn read_marked_list(text: Str, order: Order, at: Int) -> Citation? {
   claim if result is some(found) { found.is_whole_in(text) and found.shows_from(text, at) }
 
   claim if is_plain_citation(text, at) { result is not none }
 
   marker = try read_marker(text, at)
   start = skip_space(text, marker.span.end)
-  citation = try read_list(text, start, marker)
+  citation = try read_list(text, order, start, marker)
   proof signs.leads_directly(text, marker.span.end, start, signs.max_fillers)
   citation
 }
 
 // Some codes cite with no marker, as in "under 12-104". That takes a number with a dash.
-fn read_bare_list(text: Str, at: Int) -> Citation? {
+fn read_bare_list(text: Str, order: Order, at: Int) -> Citation? {
   number = Span { start: at, end: try after_number(text, at) }
-  if dashes_in(text, number).is_empty() { none } else { read_list(text, at, none) }
+  if dashes_in(text, number).is_empty() { none } else { read_list(text, order, at, none) }
 }
 
 // Reads "12 U.S.C. § 104" or "12 U.S.C. 104".
-fn read_after_code(text: Str, at: Int) -> Citation? {
+fn read_after_code(text: Str, order: Order, at: Int) -> Citation? {
   claim if result is some(found) { at == found.span.start <= found.span.end <= text.size }
   claim if result is some(found) { found.is_whole_in(text) and found.shows_from(text, at) }
 
@@ -565,18 +567,18 @@ fn read_after_code(text: Str, at: Int) -> Citation? {
     return none
   }
 
-  citation = try (read_marked_list(text, next) else read_list(text, next, none))
+  citation = try (read_marked_list(text, order, next) else read_list(text, order, next, none))
   Citation { ..citation, span: Span { start: at, end: citation.list.end }, scope }
 }
 
 // Reads "Title 12, section 104". In "under title 5, section 104 of this title applies", the first
 // title is no part of the citation.
-fn read_after_title(text: Str, at: Int) -> Citation? {
+fn read_after_title(text: Str, order: Order, at: Int) -> Citation? {
   claim if result is some(found) { at == found.span.start <= found.span.end <= text.size }
   claim if result is some(found) { found.is_whole_in(text) and found.shows_from(text, at) }
 
   (scope, next) = try scopes.read_title_prefix(text, at)
-  citation = try read_marked_list(text, next)
+  citation = try read_marked_list(text, order, next)
   (suffix, _) = scopes.read_suffix(text, citation.list.end)
   if citation.dividers.is_empty() and suffix.title is :this_title | :named(_, _) { return none }
   Citation {
@@ -586,7 +588,7 @@ fn read_after_title(text: Str, at: Int) -> Citation? {
   }
 }
 
-fn read_citation(text: Str, at: Int) -> Citation? {
+fn read_citation(text: Str, order: Order, at: Int) -> Citation? {
   claim if result is some(found) { at == found.span.start <= found.span.end <= text.size }
   claim if result is some(found) { found.is_whole_in(text) and found.shows_from(text, at) }
 
@@ -596,14 +598,17 @@ fn read_citation(text: Str, at: Int) -> Citation? {
   // This only saves time. 0xc2 is the first byte of §.
   if text.get(at) is not some('0'..='9' | 's' | 'S' | 't' | 'T' | 0xc2) { return none }
   if is_digit_at(text, at) and numbers.joined_byte(text, at) is not none { return none }
-  if (read_after_code(text, at) else read_after_title(text, at)) is some(whole) { return whole }
-  citation = try (read_marked_list(text, at) else read_bare_list(text, at))
+  if (read_after_code(text, order, at) else read_after_title(text, order, at)) is some(whole) {
+    return whole
+  }
+
+  citation = try (read_marked_list(text, order, at) else read_bare_list(text, order, at))
   (scope, end) = scopes.read_suffix(text, citation.list.end)
   Citation { ..citation, span: Span { start: at, end }, scope }
 }
 
 // Reads "ch. 646, § 104". The act's own number is no part of the citation.
-fn read_after_act(text: Str, at: Int) -> Citation? {
+fn read_after_act(text: Str, order: Order, at: Int) -> Citation? {
   claim if result is some(found) {
     at <= found.span.start <= found.span.end <= text.size
       and found.span.start < text.size
@@ -612,12 +617,12 @@ fn read_after_act(text: Str, at: Int) -> Citation? {
 
   claim if result is some(found) { found.is_whole_in(text) and found.shows_from(text, at) }
 
-  citation = try read_citation(text, try scopes.after_act(text, at))
+  citation = try read_citation(text, order, try scopes.after_act(text, at))
   Citation { ..citation, follows_act: true }
 }
 
 // Returns the citations that lie wholly within this part of the text, in order.
-pub fn find_all(whole_text: Str, within: Span) -> List<Citation> {
+pub fn find_all(whole_text: Str, within: Span, order: Order = :whole) -> List<Citation> {
   claim every found in result {
     within.start <= found.span.start <= found.span.end <= within.end
   }
@@ -665,7 +670,7 @@ pub fn find_all(whole_text: Str, within: Span) -> List<Citation> {
     part = text[..(dividers.last() else text.size)]
     prove if is_plain_citation(text, at) { is_plain_citation(part, at) }
 
-    citation = read_citation(part, at) else read_after_act(part, at) else {
+    citation = read_citation(part, order, at) else read_after_act(part, order, at) else {
       // Stepping over a whole token keeps 12-104 from being found in 112-104 or A-12-104.
       at = if is_word_at(text, at) { numbers.token_end(text, at) } else { at + 1 }
       continue

@@ -1,7 +1,7 @@
 // Finds the lines that head a title, a chapter or a section.
 import unicode
 import ./citations
-import ./numbers { Number, after_number }
+import ./numbers { Number, Order, after_number }
 import ./prose { Span, after, after_any, is_capital_at, skip_space }
 import ./scopes
 
@@ -24,7 +24,7 @@ fn is_before_caption(line: Str, at: Int) -> Bool {
   next == line.size or is_capital_at(line, next) or line.get(next) == '['
 }
 
-fn read_label(line: Str, at: Int) -> (Level, Int)? {
+fn read_label(line: Str, at: Int, order: Order) -> (Level, Int)? {
   if line.get(at) is some('a'..='z') { return none }
   if scopes.read_title(line, at) is some(number) {
     return (:title(Number.of_title(number.of(line))), number.end)
@@ -38,7 +38,7 @@ fn read_label(line: Str, at: Int) -> (Level, Int)? {
   marker = citations.read_marker(line, at)
   start = skip_space(line, marker?.span.end else at)
   end = try after_number(line, start)
-  number = Number(line[start..end])
+  number = Number(line[start..end], order)
 
   // With no marker, "12-104." is a heading, but "3." only labels a paragraph.
   is_section = match marker {
@@ -50,20 +50,20 @@ fn read_label(line: Str, at: Int) -> (Level, Int)? {
 }
 
 // The span is within the line.
-fn read_heading(line: Str) -> Heading? {
+fn read_heading(line: Str, order: Order) -> Heading? {
   claim if result is some(heading) { 0 <= heading.span.end <= line.size }
 
   var start = skip_space(line, after(line, 0, "\u{feff}") else 0)
   while line.get(start) == '#' { start += 1 }
-  (level, end) = try read_label(line, skip_space(line, start))
+  (level, end) = try read_label(line, skip_space(line, start), order)
   if is_before_caption(line, end) { Heading { level, span: Span { start: 0, end } } } else { none }
 }
 
 // Whether the span begins a line that looks like a heading, and holds just its label.
-pub spec fn is_label(text: [u8], span: Span) -> Bool {
+pub spec fn is_label(text: [u8], span: Span, order: Order) -> Bool {
   text.get(span.start - 1) is none | some('\n') and any line: Text {
     appears_at(text, line, span.start)
-      and read_heading(line) is some(heading)
+      and read_heading(line, order) is some(heading)
       and heading.span.end == span.end - span.start
   }
 }
@@ -147,8 +147,9 @@ fn heading_after(
   line: Str,
   is_in_section: Bool,
   other_titles: [Number],
+  order: Order,
 ) -> Heading? {
-  heading = try read_heading(line)
+  heading = try read_heading(line, order)
   if heading.level is :section(number) and is_of_any(number, other_titles) { return none }
 
   // In a section's text, "Section 5." or "Title 12" may be the rest of a sentence.
@@ -193,6 +194,7 @@ pub fn find_all(
   within: Span,
   starts_in_section: Bool = false,
   other_titles: [Number] = [],
+  order: Order = :whole,
 ) -> List<Heading> {
   claim every heading in result {
     within.start <= heading.span.start <= heading.span.end <= within.end
@@ -202,7 +204,7 @@ pub fn find_all(
     every j in i + 1..result.size { result[i].span.end <= result[j].span.start }
   }
 
-  claim every heading in result { is_label(text, heading.span) }
+  claim every heading in result { is_label(text, heading.span, order) }
 
   var found = List<Heading>(), start = within.start, is_in_section = starts_in_section
   var previous: Ending = if text.get(start - 1) is none | some('\n') {
@@ -217,7 +219,7 @@ pub fn find_all(
       or text.get(start - 1) is none | some('\n')
 
     line = line_at(text[..within.end], start)
-    var heading = heading_after(previous, line, is_in_section, other_titles)
+    var heading = heading_after(previous, line, is_in_section, other_titles, order)
 
     // In `Section 5 "Fees" is amended`, the number only seems to end the line.
     is_cut_short = start + line.size == within.end < text.size

@@ -1,9 +1,10 @@
-// citesweep [--json] TABLE FILE...
+// citesweep [--json] [--decimal] TABLE FILE...
 import cli
 import io
 import system
 import ./clues { Clues }
 import ./code { Code }
+import ./numbers { Order }
 import ./renumbering { Renumbering }
 import ./report
 import ./titles { Title }
@@ -16,6 +17,7 @@ data Options {
   table_file: cli.File,     // a CSV file with the columns old,new or title,old,new
   title_files: TitleFiles,  // the code, as one text file for each title
   json: Bool,               // print the list as JSON
+  decimal: Bool,            // sort the digits after a period as a fraction: 609.18, 609.185, 609.19
 }
 
 Options is cli.Cli { table_file as "TABLE", title_files as "FILE" }
@@ -23,18 +25,18 @@ Options is cli.Cli { table_file as "TABLE", title_files as "FILE" }
 // A mistake in what the drafter supplied.
 data BadInput { message: Text }
 
-fn read_table(file: cli.File) -> Renumbering {
+fn read_table(file: cli.File, order: Order) -> Renumbering {
   text = io.read_text(file.path())
-  renumbering.parse(text) catch e {
+  renumbering.parse(text, order) catch e {
     fail BadInput { message: "{file.text()}:{e.line}: {e.reason}" }
   }
 }
 
 // Returns them in the order of their numbers.
-fn read_titles(files: [cli.File]) -> List<Title> {
+fn read_titles(files: [cli.File], order: Order) -> List<Title> {
   var all = List<Title>()
   for file in files {
-    title = titles.read(io.read_text(file.path()), file.text()) else fail BadInput {
+    title = titles.read(io.read_text(file.path()), file.text(), order) else fail BadInput {
       message: "{file.text()}: it needs a heading such as \"Title 12\", or a name such as title-12.txt",
     }
 
@@ -50,9 +52,10 @@ fn read_titles(files: [cli.File]) -> List<Title> {
 }
 
 fn run(options: Options) -> Text {
-  changes = read_table(options.table_file)
+  order: Order = if options.decimal { :decimal } else { :whole }
+  changes = read_table(options.table_file, order)
   clues = Clues.of(changes) else fail BadInput { message: "the table is too large to search for" }
-  code = Code(read_titles(options.title_files), changes)
+  code = Code(read_titles(options.title_files, order), changes)
   for warning in warnings.find_all(code) {
     io.print_error("citesweep: warning: {report.one_line(warning)}")
   }

@@ -3,7 +3,7 @@
 import ./citations
 import ./clues { Clues }
 import ./code { Code }
-import ./numbers { Number, Section }
+import ./numbers { Number, Order, Section }
 import ./prose { Span }
 import ./references
 import ./samples { code_of, title_with }
@@ -63,6 +63,10 @@ fn Plan.new_place(self, from: Place) -> Place {
   place(row.new_title, row.new_slot)
 }
 
+fn Plan.order(self) -> Order {
+  if @is_decimal { :decimal } else { :whole }
+}
+
 fn Plan.last_part(self, at: Place) -> Text {
   if not @is_decimal { return "{at.1}" }
   decimals[section_numbers.find(at.1) else panic("it's one of the sections")]
@@ -74,7 +78,7 @@ fn Plan.number(self, at: Place) -> Text {
 
 fn Plan.section(self, at: Place) -> Section {
   number = if @is_across_code { @last_part(at) } else { @number(at) }
-  Section { title: Number("{at.0}"), number: Number(number) }
+  Section { title: Number("{at.0}"), number: Number(number, @order()) }
 }
 
 fn Plan.table_text(self) -> Text {
@@ -242,10 +246,11 @@ fn Plan.cited_by(self, replacement: Str, home: Int) -> List<Place> {
     )
   )
   header = if @is_across_code { "old,new" } else { "title,old,new" }
-  renumbered = code_of(header, [texts[0], texts[1]])
-  cited = citations.find_all(replacement, Span { start: 0, end: replacement.size }).flat_map(
-    citation => references.resolve(renumbered, replacement, Number("{home}"), citation).references
-  )
+  renumbered = code_of(header, [texts[0], texts[1]], @order())
+  cited = citations.find_all(replacement, Span { start: 0, end: replacement.size }, @order())
+    .flat_map(
+      citation => references.resolve(renumbered, replacement, Number("{home}"), citation).references
+    )
   places.filter(at => cited.any(range => range.first <= @section(at) <= range.last))
 }
 
@@ -257,7 +262,7 @@ fn check_title(plan: Plan, code: Code, index: Int) {
   for at, finding in findings {
     wanted = expected[at]
     moved = distinct(wanted.meaning.cited.filter(from => plan.new_place(from) != from))
-    expect finding.section == Number(plan.number(wanted.container))
+    expect finding.section == Number(plan.number(wanted.container), plan.order())
     expect finding.moves.map(move => (move.from, move.to))
       == moved.map(from => (plan.section(from), plan.section(plan.new_place(from))))
     home = plan.new_place(wanted.container).0
@@ -272,6 +277,6 @@ fn check_title(plan: Plan, code: Code, index: Int) {
 }
 
 test "the sweep lists what the plan cites, and its replacements cite the same" (plan: Plan) {
-  code = code_of(plan.table_text(), [plan.write(1).0, plan.write(2).0])
+  code = code_of(plan.table_text(), [plan.write(1).0, plan.write(2).0], plan.order())
   for index in 0..2 { check_title(plan, code, index) }
 }

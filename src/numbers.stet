@@ -1,25 +1,34 @@
 // The numbers of sections and titles: where one ends in running text, and what order they come in.
 import ./prose { Span, after_any, is_digit_at, is_letter_at, is_word_at, skip_space, word_end }
 
+// How the digits after a period in a section's number sort.
+pub type Order =
+  | whole    // 104.2, 104.10, 104.15
+  | decimal  // 104.1, 104.10, 104.15, 104.2
+
 // The key is the number with plain hyphens, and with one ~ for each digit in front of each run of
 // digits. Keys then sort as a code does: 9, 10, 10.1, 10a, 11. A run that begins with 0 gets no ~,
 // so that 775.082 comes before 775.09. Each repeat of a letter gets one, so that 77aa follows 77z.
+// In decimal order no fraction gets a ~, and a / after one keeps 104.1a before 104.15.
 pub data Number { key: Text }
 
 pub Number is Ordered
 
-pub spec fn Number.written(self) -> [u8] { without_tildes(@key) }
+pub spec fn Number.written(self) -> [u8] { without_padding(@key) }
 
-spec fn without_tildes(key: [u8]) -> [u8] { key.filter(byte => byte != '~') }
+spec fn without_padding(key: [u8]) -> [u8] { key.filter(byte => byte is not '~' | '/') }
 
-proof fn tildes_are_replaced(key: [u8]) { claim key.replace("~", "") == without_tildes(key) }
+fn unpadded(key: Str) -> Text {
+  claim result == without_padding(key)
+
+  key.replace("~", "").replace("/", "")
+}
 
 pub Number is Shown {
   fn text(self) -> Text {
     claim result == @written()
 
-    proof tildes_are_replaced(@key)
-    @key.replace("~", "")
+    unpadded(@key)
   }
 }
 
@@ -196,18 +205,22 @@ fn tilde_count(number: [u8], at: Int) -> Int {
 }
 
 // It may have been wrapped at a dash.
-pub fn Number.new(written: Str) -> Number {
+pub fn Number.new(written: Str, order: Order = :whole) -> Number {
   // No letter or digit is lost or added, so 12-1041 is never 12-104.
   claim result.written() == plain(written)
 
-  var key = ""
+  var key = "", is_in_fraction = false
   for at, byte in written.bytes {
-    // The tildes only make it sort.
-    invariant without_tildes(key) == plain(written.bytes[..at])
+    // The padding only makes it sort.
+    invariant without_padding(key) == plain(written.bytes[..at])
 
+    if is_in_fraction and (byte.is_letter() or byte == ':') { key.push('/') }
+    is_in_fraction =
+      order is :decimal and byte.is_digit() and (is_in_fraction or written.get(at - 1) == '.')
+    tildes = if is_in_fraction { 0 } else { tilde_count(written, at) }
     spec before = key
-    for _ in 0..tilde_count(written, at) {
-      invariant without_tildes(key) == without_tildes(before)
+    for _ in 0..tildes {
+      invariant without_padding(key) == without_padding(before)
 
       key.push('~')
     }
@@ -234,9 +247,9 @@ pub spec fn Number.is_spelled(self, text: Str) -> Bool {
   text.bytes == @written() or Number.of_title(text) == self
 }
 
-pub fn parse_section(written: Str) -> Number? {
+pub fn parse_section(written: Str, order: Order = :whole) -> Number? {
   if after_number(written, 0) == written.size and not written.has('\n') {
-    Number(written)
+    Number(written, order)
   } else {
     none
   }
@@ -275,9 +288,9 @@ pub fn Number.last_part(self) -> List<u8> {
 
   var part = List<u8>()
   for at, byte in @key.bytes {
-    invariant part == last_part_of(without_tildes(@key.bytes[..at]))
+    invariant part == last_part_of(without_padding(@key.bytes[..at]))
 
-    if byte == '-' { part.clear() } else if byte != '~' { part.push(byte) }
+    if byte == '-' { part.clear() } else if byte is not '~' | '/' { part.push(byte) }
   }
 
   part
@@ -296,7 +309,7 @@ pub proof fn ends_alike(number: Number, short: [u8]) {
 }
 
 // Returns the 46b of 46b-15, as it's written.
-pub fn Number.first_part(self) -> Text { @key.cut('-').0.replace("~", "") }
+pub fn Number.first_part(self) -> Text { unpadded(@key.cut('-').0) }
 
 pub fn Number.without_last_part(self) -> Number { Number { key: @key.cut_last('-').0 } }
 
@@ -318,6 +331,6 @@ pub fn Number.split_title(self) -> Section? {
   }
 
   (title, some(number)) = @key.cut('-') else return none
-  prove @written() == without_tildes(title) + ['-'] + without_tildes(number)
-  Section { title: Number.of_title(title.replace("~", "")), number: Number { key: number } }
+  prove @written() == without_padding(title) + ['-'] + without_padding(number)
+  Section { title: Number.of_title(unpadded(title)), number: Number { key: number } }
 }

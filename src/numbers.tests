@@ -42,3 +42,39 @@ test "lettered numbers sort in the order that they're given out" (a: u8, b: u8) 
   expect (Number(first) < Number(second)) == (a < b)
   expect (Number(first.upper_ascii()) < Number(second.upper_ascii())) == (a < b)
 }
+
+// Up to four digits after a period, and what may follow them.
+data Fraction { first: Digit, rest: List<Digit>, ending: Ending }
+type Digit = Int where 0 <= it <= 9
+
+// These are in order.
+table Ending | words: Str {
+  bare       | ""
+  dashed     | "-2"
+  dotted     | ".5"
+  with_colon | ":1"
+  lettered   | "z"
+  doubled    | "aa"
+}
+
+fn Fraction.digits(self) -> Text { "{@first}" + @rest.first_items(3).map(it => "{it}").join("") }
+
+fn Fraction.rank(self) -> (Int, Int, Int) {
+  value = @digits().pad_end(4, '0').to_int() else panic("they're digits")
+  (value, @digits().size, Int(@ending))
+}
+
+test "in decimal order, a fraction sorts by its value, and then the shorter first" (
+  a: Fraction,
+  b: Fraction,
+) {
+  stem = each("609.", "12-104.", "1.2.")
+  (first, second) = (stem + a.digits() + a.ending.words, stem + b.digits() + b.ending.words)
+  expect (Number(first, :decimal) < Number(second, :decimal)) == (a.rank() < b.rank())
+  expect "{Number(first, :decimal)}" == first
+}
+
+test "the digits before a period still sort by their value" {
+  in_order = ["9.9", "10.1", "10.1-9", "10.1-10", "10.1aa", "10.10", "10.185", "10.19", "100"]
+  expect in_order.map(written => Number(written, :decimal)).is_sorted()
+}

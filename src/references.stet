@@ -51,7 +51,7 @@ fn settle_dash(code: Code, text: Str, title: Number, item: Item) -> Item {
   claim result == item or (item is :single(whole) and not is_known(code, title, whole.number))
 
   :single(whole) = item else return item
-  range = whole.as_range(text) else return item
+  range = whole.as_range(text, code.changes.order) else return item
   is_range = is_known(code, title, range.first().number) and not is_known(code, title, whole.number)
   if is_range { range } else { item }
 }

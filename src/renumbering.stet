@@ -1,6 +1,6 @@
 // The drafter's table from old section numbers to new ones.
 import csv
-import ./numbers { Number, Section }
+import ./numbers { Number, Order, Section }
 
 pub type Numbering =
   | across_code   // 12-104 is section 104 of title 12
@@ -20,6 +20,7 @@ pub data Move { from: Section, to: Section }
 
 pub type Renumbering {
   pub readonly numbering: Numbering,
+  pub readonly order: Order,
   pub readonly moves: List<Move>,
   spellings: Map<Number, Text>,  // each title as the table first writes it, such as 46b or 05
 }
@@ -72,10 +73,16 @@ pub fn Renumbering.new_place(self, section: Section) -> Section {
 pub data BadTable { line: Int, reason: Text }
 
 // With no title, the number has to carry its own.
-fn read_section(title: Str?, cell: Str, line: Int, edit spellings: Map<Number, Text>) -> Section {
+fn read_section(
+  title: Str?,
+  cell: Str,
+  order: Order,
+  line: Int,
+  edit spellings: Map<Number, Text>,
+) -> Section {
   claim if spell_their_titles(old spellings) { spell_their_titles(spellings) }
 
-  number = numbers.parse_section(cell.trim_prefix("§").trim())
+  number = numbers.parse_section(cell.trim_prefix("§").trim(), order)
     else fail BadTable { line, reason: "\"{cell}\" isn't a section number" }
   section = if title is some(name) {
     parsed = numbers.parse_title(name)
@@ -95,7 +102,7 @@ fn read_section(title: Str?, cell: Str, line: Int, edit spellings: Map<Number, T
 
 fn cell(rows: csv.Reader, column: Str) -> Str? { (try rows.get(column)).trim() }
 
-fn read_move(rows: csv.Reader, edit spellings: Map<Number, Text>) -> Move {
+fn read_move(rows: csv.Reader, order: Order, edit spellings: Map<Number, Text>) -> Move {
   claim if spell_their_titles(old spellings) { spell_their_titles(spellings) }
 
   (some(old_number), some(new_number)) =
@@ -103,8 +110,8 @@ fn read_move(rows: csv.Reader, edit spellings: Map<Number, Text>) -> Move {
   title = cell(rows, "title")
   new_title = if cell(rows, "new_title") is some(name) and name != "" { name } else { title }
   Move {
-    from: read_section(title, old_number, rows.line, edit spellings),
-    to: read_section(new_title, new_number, rows.line, edit spellings),
+    from: read_section(title, old_number, order, rows.line, edit spellings),
+    to: read_section(new_title, new_number, order, rows.line, edit spellings),
   }
 }
 
@@ -120,7 +127,7 @@ fn read_header(names: [Text]) -> Numbering {
   }
 }
 
-fn read_rows(text: Str) -> Renumbering {
+fn read_rows(text: Str, order: Order) -> Renumbering {
   var rows = csv.named_reader(text, csv.guess_separator(text))
   rows.rename_columns(name => name.trim().lower_ascii())
   numbering = read_header(rows.names)
@@ -128,7 +135,7 @@ fn read_rows(text: Str) -> Renumbering {
   var places = Map<Section, Section>(), spellings = Map<Number, Text>()
   while rows.next() {
     if rows.row.all(each_cell => each_cell.is_blank()) { continue }
-    move = read_move(rows, edit spellings)
+    move = read_move(rows, order, edit spellings)
     if places.get(move.from) is some(earlier) and earlier != move.to {
       old_number = cell(rows, "old") else panic("the header was checked")
       reason = "{old_number} already has another new number"
@@ -141,11 +148,11 @@ fn read_rows(text: Str) -> Renumbering {
   var moves = places.map((from, to) => Move { from, to })
   moves.retain(move => move.from != move.to)
   moves.sort_with((a, b) => a.from < b.from)
-  Renumbering { numbering, moves, spellings }
+  Renumbering { numbering, order, moves, spellings }
 }
 
-pub fn parse(text: Str) -> Renumbering {
-  read_rows(text) catch csv.ParseError(e) {
+pub fn parse(text: Str, order: Order = :whole) -> Renumbering {
+  read_rows(text, order) catch csv.ParseError(e) {
     fail BadTable { line: e.line, reason: "{e.kind.message()}" }
   }
 }

@@ -1,12 +1,16 @@
 // Small codes for the other tests.
 import ./code { Code }
+import ./numbers { Order }
 import ./renumbering
 import ./titles
 
 // Each text is a title, with its heading.
-pub fn code_of(table_text: Str, texts: [Str]) -> Code {
-  changes = renumbering.parse(table_text) catch e { panic("the table is wrong: {e.reason}") }
-  Code(texts.map(text => titles.read(text, "") else panic("the title has no heading")), changes)
+pub fn code_of(table_text: Str, texts: [Str], order: Order = :whole) -> Code {
+  changes = renumbering.parse(table_text, order) catch e { panic("the table is wrong: {e.reason}") }
+  Code(
+    texts.map(text => titles.read(text, "", order) else panic("the title has no heading")),
+    changes,
+  )
 }
 
 // Returns the text of a title that has these sections, which are separated by spaces.

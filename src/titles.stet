@@ -2,7 +2,7 @@
 // the numbers in its headings.
 import ./amendments
 import ./headings
-import ./numbers { Number }
+import ./numbers { Number, Order }
 import ./prose { Span }
 import ./quotations
 
@@ -24,6 +24,7 @@ pub type Title {
   pub readonly quoted: List<Span>,  // amending text, with its marks
   pub readonly passages: List<Passage>,
   pub readonly warnings: List<Warning>,
+  order: Order,  // of the numbers in its headings
 }
   // No amending text is searched, and nothing is searched twice.
   claim every passage in @passages {
@@ -35,7 +36,7 @@ pub type Title {
   claim hides_plain_amendments(@text, @quoted)
   // All the rest is searched, apart from the labels of headings.
   claim every at in 0..@text.size {
-    is_searched(@passages, at) or is_left_out(@text, @quoted, at)
+    is_searched(@passages, at) or is_left_out(@text, @quoted, at, @order)
   }
   claim every span in @quoted { quotations.is_between_marks(@text, span) }
   claim every passage in @passages {
@@ -59,9 +60,9 @@ spec fn is_searched(passages: [Passage], at: Int) -> Bool {
   any passage in passages { passage.span.start <= at < passage.span.end }
 }
 
-spec fn is_left_out(text: [u8], quoted: [Span], at: Int) -> Bool {
+spec fn is_left_out(text: [u8], quoted: [Span], at: Int, order: Order) -> Bool {
   (any span in quoted { span.start <= at < span.end }) or any label: Span {
-    label.start <= at < label.end and headings.is_label(text, label)
+    label.start <= at < label.end and headings.is_label(text, label, order)
   }
 }
 
@@ -110,7 +111,9 @@ fn number_in_name(file_name: Str) -> Number? {
 }
 
 // Returns none if neither a heading before the first section nor the file's name gives its number.
-pub fn read(take text: Text, file_name: Str) -> Title? { divide(text, file_name, none, []) }
+pub fn read(take text: Text, file_name: Str, order: Order = :whole) -> Title? {
+  divide(text, file_name, none, [], order)
+}
 
 // Returns the title without the headings that are numbered as sections of these other titles. Which
 // titles there are isn't known until all have been read.
@@ -121,7 +124,7 @@ pub fn Title.apart_from(take self, other_titles: [Number]) -> Title {
       passage => passage.section is some(number) and headings.is_of_any(number, other_titles)
     )
   if not has_stray { return self }
-  divide(take @text, @file_name, @number, other_titles) else panic("its number was given")
+  divide(take @text, @file_name, @number, other_titles, @order) else panic("its number was given")
 }
 
 fn divide(
@@ -129,6 +132,7 @@ fn divide(
   file_name: Str,
   known_number: Number?,
   other_titles: [Number],
+  order: Order,
 ) -> Title? {
   var warnings = List<Warning>(), passages = List<Passage>()
   var number: Number? = none, section: Number? = none, is_past_top = false
@@ -147,7 +151,7 @@ fn divide(
     } else {
       gap_before(quoted, index, text.size).start
     }) {
-      is_searched(passages, at) or is_left_out(text, quoted, at)
+      is_searched(passages, at) or is_left_out(text, quoted, at, order)
     }
 
     invariant every passage in passages {
@@ -157,7 +161,7 @@ fn divide(
     }
 
     gap = gap_before(quoted, index, text.size)
-    found = headings.find_all(text, gap, section is not none, other_titles)
+    found = headings.find_all(text, gap, section is not none, other_titles, order)
     var start = gap.start
     for heading in found {
       // Each passage is cut from a gap, so none touches amending text.
@@ -186,7 +190,7 @@ fn divide(
 
     passages.push(Passage { section, span: Span { start, end: gap.end } })
     hidden = quoted.get(index) else continue
-    hidden_headings = headings.find_all(text, hidden, section is not none, other_titles)
+    hidden_headings = headings.find_all(text, hidden, section is not none, other_titles, order)
     if hidden_headings.any(heading => heading.level is :section(_)) {
       warnings.push(Warning { at: hidden.start, doubt: :quoted_heading })
     }
@@ -200,5 +204,6 @@ fn divide(
     quoted,
     passages,
     warnings,
+    order,
   }
 }
