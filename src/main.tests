@@ -116,12 +116,20 @@ test "JSON keeps a citation's exact text" with scenarios {
 }
 
 // The texts are title 12 and, if there's a second, title 30.
-fn expect_report(table_text: Str, texts: [Str], expected: Str, options: Str = "") {
+fn expect_report(
+  table_text: Str,
+  texts: [Str],
+  expected: Str,
+  options: Str = "",
+  warning: Str? = none,
+) {
   names = ["title-12.txt", "title-30.txt"][..texts.size]
+  stderr = if warning is some(message) { "citesweep: warning: {message}\n" } else { "" }
   with_tool(() => {
     write_file("moves.csv", table_text)
     for index, text in texts { write_file(names[index], text) }
-    expect run_command("{options}moves.csv {names.join(" ")}") == CommandResult { stdout: expected }
+    expect run_command("{options}moves.csv {names.join(" ")}")
+      == CommandResult { stdout: expected, stderr }
   })
 }
 
@@ -442,4 +450,19 @@ test "with --decimal, a range covers the fractions between its ends" with scenar
 
     """
   expect_report(decimal_move, [text], expected, "--decimal ")
+}
+
+test "without it, headings in decimal order get a warning" with scenarios {
+  expected = """
+    Title 12, section 610.01 (title-12.txt)
+      line 16, bytes 140-155
+        citation:    section 609.185
+        replacement: section 609.3
+        renumbered:  609.185 -> 609.3
+
+    1 citation found, 0 to check.
+
+    """
+  warning = "title-12.txt: section 609.19 follows 609.185, so this code may need --decimal"
+  expect_report(decimal_move, [decimal_title("See section 609.185.\n")], expected, warning: warning)
 }
