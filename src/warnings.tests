@@ -19,3 +19,33 @@ test "so is a title whose sections weren't recognized" {
   expect find_all(code_of("old,new", ["TITLE 1\nNo. 1: Fees"]))
     == [`: it has no section headings, such as "§ 12-104."`]
 }
+
+// Each has its place in both orders.
+table Headed | number: Str | whole: Int | decimal: Int {
+  plain      | "9"         | 0          | 0
+  tenth      | "9.1"       | 1          | 1
+  third      | "9.3"       | 2          | 5
+  padded     | "9.10"      | 3          | 2
+  short      | "9.19"      | 4          | 4
+  long       | "9.185"     | 5          | 3
+  next       | "10.02"     | 6          | 6
+}
+
+test "a title gets one warning if only --decimal puts a heading after the last" (
+  all: List<Headed>,
+) {
+  sections = [Headed.plain] + all
+  (header, prefix) = each(("title,old,new", ""), ("old,new", "1-"))
+  between = each("", "CHAPTER 2\n")
+  text = "TITLE 1\n" + sections.map(it => "§ {prefix}{it.number}. A.\n").join(between)
+  var is_decimal = false
+  for at, below in all {
+    if below.whole < sections[at].whole and below.decimal > sections[at].decimal {
+      is_decimal = true
+    }
+  }
+
+  expect find_all(code_of(header, [text])).map(warning => warning.ends_with("--decimal"))
+    == if is_decimal { [true] } else { [] }
+  expect find_all(code_of(header, [text], :decimal)).is_empty()
+}
