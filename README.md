@@ -42,7 +42,8 @@ A CSV file, whose first row is one of these:
 
 Digits after a period sort by their value, so 104.2 comes before 104.10. If your code has 609.185
 between 609.18 and 609.19, give `--decimal`. They then sort as a fraction, in ranges and replacements
-alike. 104.1 and 104.10 are still different sections, and the shorter comes first.
+alike. 104.1 and 104.10 are still different sections, and the shorter comes first. Without the option,
+a title gets a warning if one of its headings is out of order and wouldn't be with it.
 
 ## The titles
 One UTF-8 text file for each title. Its number comes from a heading such as `TITLE 12` above its

@@ -1,10 +1,33 @@
 // Points out what may have made the list incomplete or wrong, without stopping the sweep.
 import ./code { Code }
-import ./numbers { Number }
+import ./numbers { Number, Section }
 import ./prose { LineCounter }
 import ./titles { Title }
 
-fn about_title(title: Title) -> List<Text> {
+// Returns the sections that have headings, in the order of the text. Some are repeated.
+fn headed_sections(code: Code, title: Title) -> List<Section> {
+  title.passages.filter_map(
+    passage => passage.section.map(number => code.changes.numbering.locate(title.number, number))
+  )
+}
+
+fn as_decimal(section: Section) -> Number { Number("{section.number}", :decimal) }
+
+// Points out the first heading that's out of order, and wouldn't be with --decimal.
+fn about_order(code: Code, title: Title) -> Text? {
+  sections = headed_sections(code, title)
+  for index in 1..sections.size {
+    (above, below) = (sections[index - 1], sections[index])
+    if below < above and as_decimal(above) < as_decimal(below) {
+      pair = "{code.changes.full_number(below)} follows {code.changes.full_number(above)}"
+      return "{title.file_name}: section {pair}, so this code may need --decimal"
+    }
+  }
+
+  none
+}
+
+fn about_title(code: Code, title: Title) -> List<Text> {
   var lines = LineCounter()
   var found = title.warnings.map(
     warning => "{title.file_name}:{lines.line_at(title.text, warning.at)}: {warning.doubt.message}"
@@ -13,6 +36,7 @@ fn about_title(title: Title) -> List<Text> {
     found.push("{title.file_name}: it has no section headings, such as \"§ 12-104.\"")
   }
 
+  if about_order(code, title) is some(warning) { found.push(warning) }
   found
 }
 
@@ -26,7 +50,7 @@ fn missing_title(code: Code, number: Number) -> Text {
 }
 
 pub fn find_all(code: Code) -> List<Text> {
-  var found = code.titles.flat_map(title => about_title(title))
+  var found = code.titles.flat_map(title => about_title(code, title))
   for number in code.renumbered_titles {
     if not code.titles.any(title => title.number == number) {
       found.push(missing_title(code, number))
