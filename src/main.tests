@@ -466,3 +466,14 @@ test "without it, headings in decimal order get a warning" with scenarios {
   warning = "title-12.txt: section 609.19 follows 609.185, so this code may need --decimal"
   expect_report(decimal_move, [decimal_title("See section 609.185.\n")], expected, warning: warning)
 }
+
+fn title_12_ending(words: Str) -> Text { title_ending("12", "2 3 101 104 105 106", "120", words) }
+
+test "a mistyped row gets a warning" with scenarios {
+  expect_report(
+    "title,old,new\n12,140,204\n",
+    [title_12_ending("See section 104.\n")],
+    "0 citations found, 0 to check.\n",
+    warning: "title 12 has no section 140, which the table renumbers",
+  )
+}
