@@ -49,3 +49,22 @@ test "a title gets one warning if only --decimal puts a heading after the last" 
     == if is_decimal { [true] } else { [] }
   expect find_all(code_of(header, [text], :decimal)).is_empty()
 }
+
+type Small = Int where 1 <= it <= 6
+
+test "each renumbered section that has no heading in its own title is pointed out" (
+  headed: List<Small>,
+  moved: List<Small>,
+) {
+  (header, row_prefix, prefix) = each(("title,old,new", "1,", ""), ("old,new", "", "1-"))
+  rows = moved.map(number => "{row_prefix}{prefix}{number},{prefix}10{number}\n").join("")
+  unchanged = "{row_prefix}{prefix}7,{prefix}7"
+  heading_prefix = each("", prefix)
+  sections = (headed.map(number => "{heading_prefix}{number}") + ["50"]).join(" ")
+  texts = [title_with("1", sections), title_with("2", "1 2 3 4 5 6")]
+  missing = [1, 2, 3, 4, 5, 6].filter(
+    number => moved.any(it => it == number) and not headed.any(it => it == number)
+  )
+  expect find_all(code_of("{header}\n{rows}{unchanged}", [texts[0], texts[1]]))
+    == missing.map(number => "title 1 has no section {prefix}{number}, which the table renumbers")
+}
