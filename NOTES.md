@@ -19,9 +19,6 @@ Each of the rest gives no check and no warning today.
 - Is "Except as in title 30, section 104 applies" a citation of title 30? It's read as one, and so is
   "Section 104" straight below a caption that ends with "title 30". The alternative is to list it for
   both titles, with a check, which would also flag every true "Title 30, section 104".
-- Should a renumbered section get a warning if it has no heading, or two? None would show a mistyped
-  row, or a title such as 12-A that needs a `title` column. Two would show a citation that was taken
-  for a heading, but every table of contents would set it off.
 - Should "this chapter" always get a check? It has none when the citing and cited sections all move
   within a title, though they may go to different chapters. The table doesn't say.
 - Should a doubtful quotation be listed with a check? `"Section 104 plan" means a plan that is

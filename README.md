@@ -40,6 +40,10 @@ A CSV file, whose first row is one of these:
 | `title,old,new` | each title numbers its own sections, so several may have a 12-104 |
 | `title,old,new_title,new` | the same, and sections move between titles |
 
+A renumbered section gets a warning if its title was supplied and has no heading for it, since the row
+may be mistyped. Two headings with one number get none, so a citation that's taken for a heading is
+lost in silence.
+
 Digits after a period sort by their value, so 104.2 comes before 104.10. If your code has 609.185
 between 609.18 and 609.19, give `--decimal`. They then sort as a fraction, in ranges and replacements
 alike. 104.1 and 104.10 are still different sections, and the shorter comes first. Without the option,

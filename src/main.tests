@@ -111,7 +111,10 @@ test "JSON keeps a citation's exact text" with scenarios {
         + `"text":"section\r\n12-104 of this chapter","replacement":"section\r\n12-204 of this chapter",`
         + `"renumbered":[{"title":"12","old_number":"12-104","new_title":"12","new_number":"12-204"}],`
         + `"checks":["division"]}]}]`
-    expect run_command("--json moves.csv 12.txt") == CommandResult { stdout: "{expected}\n" }
+    expect run_command("--json moves.csv 12.txt") == CommandResult {
+      stdout: "{expected}\n",
+      stderr: "citesweep: warning: title 12 has no section 12-105, which the table renumbers\n",
+    }
   })
 }
 
@@ -406,7 +409,8 @@ test "a section that moves to another title is listed with both" with scenarios 
 
     """
   text = "TITLE 12\n§ 101. Fees.\nSee  section 104 of this title."
-  expect_report("title,old,new_title,new\n12,104,14,7\n", [text], expected)
+  warning = "title 12 has no section 104, which the table renumbers"
+  expect_report("title,old,new_title,new\n12,104,14,7\n", [text], expected, warning: warning)
 }
 
 test "a new number is written as the table has it" with scenarios {
@@ -421,7 +425,8 @@ test "a new number is written as the table has it" with scenarios {
 
     """
   text = "TITLE 46b\n§ 46b-1. Fees.\nSee sections 17a-1 and 46b-15."
-  expect_report("old,new\n46b-15,46b-25\n", [text], expected)
+  warning = "title 46B has no section 46b-15, which the table renumbers"
+  expect_report("old,new\n46b-15,46b-25\n", [text], expected, warning: warning)
 }
 
 // A title with these sections, which are separated by spaces, and a last one with these words.

@@ -49,10 +49,21 @@ fn missing_title(code: Code, number: Number) -> Text {
   "the table renumbers title {number}, which isn't among the files{advice}"
 }
 
+// A row for a section that has no heading may be mistyped.
+fn missing_sections(code: Code, title: Title) -> List<Text> {
+  headed = Set.of(headed_sections(code, title))
+  code.changes.moves
+    .filter(move => move.from.title == title.number and not headed.has(move.from))
+    .map(move => code.changes.full_number(move.from))
+    .map(number => "title {title.number} has no section {number}, which the table renumbers")
+}
+
 pub fn find_all(code: Code) -> List<Text> {
   var found = code.titles.flat_map(title => about_title(code, title))
   for number in code.renumbered_titles {
-    if not code.titles.any(title => title.number == number) {
+    if code.titles.first_where(title => title.number == number) is some(title) {
+      found.append(missing_sections(code, title))
+    } else {
       found.push(missing_title(code, number))
     }
   }
