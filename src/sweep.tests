@@ -292,3 +292,8 @@ test "a heading may follow a sentence that ends with a decimal" {
     else panic("not one finding")
   expect finding.section == Number("12-104")
 }
+
+test "two hyphens between numbers make a range" {
+  expect findings_in(in_section("See §§ 104--105.")).map(finding => finding.replacement)
+    == ["§§ 204--205"]
+}
