@@ -106,6 +106,7 @@ const scraps: List<Text> = [
   "sections ",
   "subsection ",
   "—",
+  "--",
   "105",
   " and ",
   ", ",
@@ -296,4 +297,28 @@ test "a heading may follow a sentence that ends with a decimal" {
 test "two hyphens between numbers make a range" {
   expect findings_in(in_section("See §§ 104--105.")).map(finding => finding.replacement)
     == ["§§ 204--205"]
+}
+
+// Returns each finding's words, replacement, moves and checks, with one spelling put for another.
+fn respelled(words: Str, from: Str, to: Str) -> List<Text> {
+  text = in_section(words)
+  findings_in(text).map(
+    found => "{found.span.of(text)} | {found.replacement} | {found.moves} {found.checks}".replace(
+      from, to,
+    )
+  )
+}
+
+test "wherever an em dash joins numbers, two hyphens do the same" {
+  marker = each("§§ ", "section ", "12 U.S.C. ", "")
+  (first, last) = each(
+    ("101", "110"),
+    ("12-104", "105"),
+    ("12-101(a)", "12-110"),
+    ("110", "104"),
+    ("101(1)", "(3)"),
+  )
+  dash = each("—", " — ", "—\n")
+  words = "See {marker}{first}{dash}{last}" + each(".", " and 105.", " of title 30.", " days.")
+  expect respelled(words.replace("—", "--"), "--", "—") == respelled(words, "--", "—")
 }
