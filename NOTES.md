@@ -8,7 +8,7 @@
 
 Each of the rest gives no check and no warning today.
 - Should more forms of citation be read? Section 104 is missed in these:
-  - "s. 104", "sections 101; 104", "sections 101--110" and the singular "section 101–110"
+  - "s. 104", "sections 101; 104" and the singular "section 101–110"
   - "section 101 of this title or 104 of this title"
   - "sections 101 (as added by section 3) and 104", since two citations can't overlap
   - "§§ 100-110", if there's no section 100

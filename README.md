@@ -63,8 +63,8 @@ heading, in these cases too:
   table, as 12-104 does in title 30. If title 30 really has a 12-104, use a `title` column.
 
 A citation such as `Section 104.` at the start of a line can still be taken for a heading, and
-missed. That's so after a blank line, or one that ends in a period, a semicolon, a parenthesis, a
-digit or a capital. It's also so outside any section, and after the first line of a section that has
+missed. That's so after a blank line, or one that ends in a period, a semicolon, a parenthesis, an
+em dash, a digit or a capital. It's also so outside any section, and after the first line of a section that has
 neither a caption nor a label such as (a). A wrapped `Chapter 3.` can be taken for one too, and then
 ends its section.
 
@@ -72,7 +72,7 @@ ends its section.
 |-|-|
 | One section | `section 12-104`, `Sec. 12-104(a)(1)`, `§ 12-104 et seq.`, or just `12-104` |
 | Lists | `sections 12-104, 12-105, and 12-109`, `§§ 12-104, -105` |
-| Ranges | `sections 12-101 through 12-110`, `§§ 101 to 110, inclusive`, `§§ 12-101–110` |
+| Ranges | `sections 12-101 through 12-110`, `§§ 101 to 110, inclusive`, `§§ 12-101–110`, `§§ 104--106` |
 | With a title after | `of this title`, `of this chapter`, `of title 12`, `of chapter 3 of title 12` |
 | With a title before | `Title 12, section 104`, `12 U.S.C. § 104`, `6 Del. C. § 104` |
 

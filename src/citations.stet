@@ -445,11 +445,14 @@ fn read_range(text: Str, order: Order, first: Mention, is_plural: Bool) -> Item?
   }
 
   next = skip_comma(text, first.pinpoint.end)
-  if is_plural and after(text, skip_space(text, first.pinpoint.end), "-") is some(end) {
+  joint_end = after_any(text, next, range_words)
+  if joint_end is none
+      and is_plural
+      and after(text, skip_space(text, first.pinpoint.end), "-") is some(end) {
     return range_of(first, try read_later_mention(text, order, end, first))
   }
 
-  last = try read_later_mention(text, order, try after_any(text, next, range_words), first)
+  last = try read_later_mention(text, order, try joint_end, first)
 
   // "A notice under section 12-104 to 500 owners" isn't a range.
   is_unlike = first.number.has_dash() != last.number.has_dash()

@@ -5,7 +5,7 @@ import ./prose { is_at, may_be_space }
 
 pub const plural_markers: List<Text> = ["§§", "sections", "subsections", "secs.", "secs"]
 pub const singular_markers: List<Text> = ["§", "section", "subsection", "sec.", "sec"]
-pub const range_words: List<Text> = ["through", "thru", "to", en_dash, "—"]
+pub const range_words: List<Text> = ["through", "thru", "to", en_dash, "—", "--"]
 pub const all: List<Text> = range_words + plural_markers
 
 // What may come between a sign and its number, as in "to and including section 5".

@@ -319,6 +319,7 @@ test "wherever an em dash joins numbers, two hyphens do the same" {
     ("101(1)", "(3)"),
   )
   dash = each("—", " — ", "—\n")
-  words = "See {marker}{first}{dash}{last}" + each(".", " and 105.", " of title 30.", " days.")
+  words = "See {marker}{first}{dash}{last}"
+    + each(if dash == "—\n" { " apply." } else { "." }, " and 105.", " of title 30.", " days.")
   expect respelled(words.replace("—", "--"), "--", "—") == respelled(words, "--", "—")
 }
