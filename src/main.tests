@@ -482,3 +482,32 @@ test "a mistyped row gets a warning" with scenarios {
     warning: "title 12 has no section 140, which the table renumbers",
   )
 }
+
+const three_moves = "title,old,new\n12,104,204\n12,105,205\n12,106,206\n"
+
+test "semicolons may divide a list, but don't lead to a paragraph's label" with scenarios {
+  words = "See §§ 104--106.\nA person who violates section 101; 104; or 105 needs:\n"
+    + "(a) 1. A permit under section 106; and\n2. A bond.\n"
+  expected = """
+    Title 12, section 120 (title-12.txt)
+      line 22, bytes 168-181
+        citation:    §§ 104--106
+        replacement: §§ 204--206
+        renumbered:  104 -> 204
+        renumbered:  105 -> 205
+        renumbered:  106 -> 206
+      line 23, bytes 205-229
+        citation:    section 101; 104; or 105
+        replacement: section 101; 204; or 205
+        renumbered:  104 -> 204
+        renumbered:  105 -> 205
+      line 24, bytes 259-270
+        citation:    section 106
+        replacement: section 206
+        renumbered:  106 -> 206
+
+    3 citations found, 0 to check.
+
+    """
+  expect_report("{three_moves}12,2,902\n", [title_12_ending(words)], expected)
+}
