@@ -110,6 +110,7 @@ const scraps: List<Text> = [
   "105",
   " and ",
   ", ",
+  "; ",
   "(a)",
   "(",
   ")",
