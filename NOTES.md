@@ -8,7 +8,7 @@
 
 Each of the rest gives no check and no warning today.
 - Should more forms of citation be read? Section 104 is missed in these:
-  - "s. 104", "sections 101; 104" and the singular "section 101–110"
+  - "s. 104" and the singular "section 101–110"
   - "section 101 of this title or 104 of this title"
   - "sections 101 (as added by section 3) and 104", since two citations can't overlap
   - "§§ 100-110", if there's no section 100
@@ -58,6 +58,8 @@ Citations
 - A list is one citation, and a title after it applies to all of it. It may repeat "section", unless
   README.md's rule for commas divides it. In that rule "subsection" counts as "section", and a plural
   after the comma begins a new citation too.
+- A list with semicolons runs to the first "and" or "or" before a third or later number. If every
+  later number repeats "section" or §, each stays a citation of its own.
 - With no `title` column, a range whose ends are in two titles covers all that lies between them.
 - "Of title 5" is read as "of this title" would be in title 5, as in the open question above.
 - "This part" and the like mean this title. "This article", "this division" and "this act" state no

@@ -71,7 +71,7 @@ ends its section.
 | Citations | Such as |
 |-|-|
 | One section | `section 12-104`, `Sec. 12-104(a)(1)`, `§ 12-104 et seq.`, or just `12-104` |
-| Lists | `sections 12-104, 12-105, and 12-109`, `§§ 12-104, -105` |
+| Lists | `sections 12-104, 12-105, and 12-109`, `§§ 12-104, -105`, `section 101; 104; or 105` |
 | Ranges | `sections 12-101 through 12-110`, `§§ 101 to 110, inclusive`, `§§ 12-101–110`, `§§ 104--106` |
 | With a title after | `of this title`, `of this chapter`, `of title 12`, `of chapter 3 of title 12` |
 | With a title before | `Title 12, section 104`, `12 U.S.C. § 104`, `6 Del. C. § 104` |
@@ -84,6 +84,9 @@ item, a comma may not mean a list:
 
 With that `and` or `or` it's always one list. So `Subject to section 104, sections 105 and 106 of
 title 30 apply` is read as citing title 30 alone.
+
+Three or more numbers or ranges that semicolons divide are one list, if `and` or `or` comes before
+the last. Any other semicolon ends a citation, so `sections 101; 104` cites only 101.
 
 A number may wrap at its dash, if the next line begins with a digit after any indentation. The
 replacement has it unbroken. So a dash that only ends a line, as in `section 104-` above `1. Fees`,

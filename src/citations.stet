@@ -69,7 +69,8 @@ pub data Citation {
   has_loose_number: Bool,  // one that may be no section, as in "section 110, 30 feet"
 
   // Where to divide it, if it's really several, as "section 104, section 105 applies" is.
-  // `find_all` does that.
+  // `find_all` does that. Any semicolons after it that divide no list are here too, so that a long
+  // run of them is looked along only once.
   dividers: List<Int>,
   scope: Scope = Scope {},
   earlier_title: Number? = none,  // the 12 of "12 U.S.C. § 103, § 104", for its second part
@@ -144,10 +145,10 @@ pub spec fn is_plain_citation(text: [u8], at: Int) -> Bool {
   after_plain_marker(text, at) is some(start) and is_digit_at(text, start)
 }
 
-// Whether it's a space or a comma that no digit follows.
+// Whether it's a comma, a semicolon, or a space that no digit follows.
 spec fn is_divider(text: [u8], at: Int) -> Bool {
   text.get(at) is some(byte)
-    and (byte == ',' or prose.may_be_space(byte))
+    and (byte is ',' | ';' or prose.may_be_space(byte))
     and not (byte == ' ' and is_digit_at(text, at + 1))
 }
 
@@ -481,6 +482,34 @@ fn item_end(text: Str, item: Item) -> Int {
   after(text, skip_comma(text, end), "inclusive") else end
 }
 
+// The number that a short one after this item gets its first parts from.
+fn Item.stem(self) -> Mention {
+  if @last().number.has_dash() { @last() } else { @first() }
+}
+
+fn semicolon_at(text: Str, at: Int) -> Int? {
+  next = skip_space(text, at)
+  if text.get(next) == ';' { next } else { none }
+}
+
+// Returns the semicolons that lead on from this item to others, and whether they divide a list such
+// as "101; 104; or 105". If each of the others has a marker, they're citations of their own.
+fn read_semicolons(text: Str, order: Order, first: Item, is_plural: Bool) -> (List<Int>, Bool) {
+  var semicolons = List<Int>(), item = first, has_unmarked = false
+  while semicolon_at(text, item_end(text, item)) is some(semicolon) {
+    next = skip_space(text, semicolon + 1)
+    conjunction_end = after_any(text, next, conjunctions)
+    start = skip_space(text, conjunction_end else next)
+    mention = read_later_mention(text, order, start, item.stem()) else break
+    semicolons.push(semicolon)
+    if read_marker(text, start) is none { has_unmarked = true }
+    if conjunction_end is not none and semicolons.size > 1 { return (semicolons, has_unmarked) }
+    item = read_item(text, order, mention, is_plural)
+  }
+
+  (semicolons, false)
+}
+
 // Reads the numbers that begin here, and what joins them.
 fn read_list(text: Str, order: Order, start: Int, marker: Marker?) -> Citation? {
   claim if result is some(found) {
@@ -499,6 +528,8 @@ fn read_list(text: Str, order: Order, start: Int, marker: Marker?) -> Citation? 
   is_plural = marker?.is_plural == true
   var items = List<Item>(), is_choice = false, end = start
   var dividers = List<Int>(), has_loose_number = false, ends_with_conjunction = false
+  var last_semicolon = start  // of the list, as far as that's known
+  var stray_semicolons = List<Int>()
   var mention = try read_mention(text, order, start)
   loop {
     invariant lies_after(mention, start, text) and mention.is_whole_in(text)
@@ -513,16 +544,30 @@ fn read_list(text: Str, order: Order, start: Int, marker: Marker?) -> Citation? 
     end = item_end(text, item)
     items.push(item)
 
+    var next = skip_comma(text, end)
+    semicolon = semicolon_at(text, end)
+    if semicolon is some(at) {
+      if at > last_semicolon {
+        (ahead, is_list) = read_semicolons(text, order, item, is_plural)
+        if not is_list {
+          stray_semicolons = ahead
+          break
+        }
+
+        last_semicolon = ahead.last() else panic("a list has two")
+      }
+
+      next = skip_space(text, at + 1)
+    }
+
     // A range word that's left over here leads to a lower number, which is just one more item.
-    next = skip_comma(text, end)
     joint_end =
       after_any(text, next, conjunctions) else after_any(text, next, range_words) else next
     if text[end..joint_end].is_blank() { break }
-    previous = if item.last().number.has_dash() { item.last() } else { item.first() }
-    mention = read_later_mention(text, order, joint_end, previous) else break
+    mention = read_later_mention(text, order, joint_end, item.stem()) else break
     if after(text, next, "or") is not none { is_choice = true }
     ends_with_conjunction = after_any(text, next, conjunctions) is not none
-    is_after_comma = joint_end == next
+    is_after_comma = joint_end == next and semicolon is none
     if is_after_comma and read_marker(text, next) is not none {
       dividers.push(end)
     } else if is_after_comma and not mention.number.has_dash() {
@@ -536,6 +581,7 @@ fn read_list(text: Str, order: Order, start: Int, marker: Marker?) -> Citation? 
     has_loose_number = false
   }
 
+  dividers.append(stray_semicolons)
   span = Span { start: marker?.span.start else start, end }
   Citation { span, marker, list: Span { start, end }, items, is_choice, has_loose_number, dividers }
 }
