@@ -511,3 +511,49 @@ test "semicolons may divide a list, but don't lead to a paragraph's label" with 
     """
   expect_report("{three_moves}12,2,902\n", [title_12_ending(words)], expected)
 }
+
+test "a title that's named further off is the one that's listed, with a check" with scenarios {
+  title_12 = title_12_ending(
+    "See section 104, title 30.\nTitle 30 applies, and so does section 105 thereof.\n"
+  )
+  words = "See section 104, title 12.\nSee section 105, as amended, of title 12.\n"
+    + "See section 106 (as added by section 3) of title 12.\nSee section 104.\n"
+  expected = """
+    Title 12, section 120 (title-12.txt)
+      line 22, bytes 168-179
+        citation:    section 104
+        replacement: section 204
+        renumbered:  104 -> 204
+        check:       it doesn't say which title it means
+      line 23, bytes 221-232
+        citation:    section 105
+        replacement: section 205
+        renumbered:  105 -> 205
+        check:       it doesn't say which title it means
+
+    Title 30, section 120 (title-30.txt)
+      line 16, bytes 122-133
+        citation:    section 104
+        replacement: section 204
+        renumbered:  104 -> 204
+        check:       it doesn't say which title it means
+      line 17, bytes 149-160
+        citation:    section 105
+        replacement: section 205
+        renumbered:  105 -> 205
+        check:       it doesn't say which title it means
+      line 18, bytes 191-202
+        citation:    section 106
+        replacement: section 206
+        renumbered:  106 -> 206
+        check:       it doesn't say which title it means
+
+    5 citations found, 5 to check.
+
+    """
+  expect_report(
+    three_moves,
+    [title_12, title_ending("30", "3 104 105 106", "120", words)],
+    expected,
+  )
+}
