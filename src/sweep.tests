@@ -1,4 +1,4 @@
-import ./samples { code_of }
+import ./samples { code_of, title_with }
 
 const moved = "old,new\n12-104,12-204\n12-105,12-205\n"
 
@@ -323,4 +323,70 @@ test "wherever an em dash joins numbers, two hyphens do the same" {
   words = "See {marker}{first}{dash}{last}"
     + each(if dash == "—\n" { " apply." } else { "." }, " and 105.", " of title 30.", " days.")
   expect respelled(words.replace("—", "--"), "--", "—") == respelled(words, "--", "—")
+}
+
+type TitleNumber = Int where 1 <= it <= 3
+
+// Sweeps these words in title 2. Three titles each have a 104, which is renumbered in some.
+fn findings_among(renumbered: [TitleNumber], words: Str) -> List<Finding> {
+  rows = renumbered.map(title => "{title},104,{title}000\n").join("")
+  texts = ["1", "2", "3"].map(title => title_with(title, "3 101 104 110"))
+  code = code_of("title,old,new\n{rows}", [texts[0], texts[1] + words, texts[2]])
+  sweep(code, Clues.of(code.changes) else panic("the table is small"), code.titles[1])
+}
+
+// Each goes before a title's number.
+const further_off: List<Text> = [
+  ", title ",
+  ",\nTit. ",
+  " in title ",
+  ", in Title ",
+  ", as amended, of title ",
+  ", as added by Pub. L. 93-406 (1974), of chapter 3 of title ",
+  " (as added by section 3) of title ",
+  "\n(see § 3(a) (and § 101)) (b), of title ",
+  " (see section 3), title ",
+]
+
+test "a title further off is listed if it's renumbered, and else it's as of such title" (
+  renumbered: List<TitleNumber>,
+  named: TitleNumber,
+) {
+  words = "See " + each("section 104(a)", "§§ 101 to 110, inclusive", "Sec. 104 of chapter 3")
+  ending = each(further_off.map(lead => "{lead}{named}") + [" thereof"])
+  candidates = if renumbered.has(named) and ending != " thereof" { [named] } else { renumbered }
+  wanted = findings_among(candidates, "{words} of such title.")
+  found = findings_among(renumbered, "{words}{ending}.")
+  expect found.map(it => (it.span.end + " of such title".size, it.moves, it.checks))
+    == wanted.map(it => (it.span.end, it.moves, it.checks))
+}
+
+test "a title that belongs to other words changes nothing" {
+  ending = each(
+    " title 3",
+    " and title 3",
+    "; title 3",
+    "\n\nIn title 3",
+    ", as amended, and applied, of title 3",
+    ", as amended. Fees, of title 3",
+    ", as amended; fees, of title 3",
+    ", as amended), of title 3",
+    ", as amended,\n\nof title 3",
+    " (see section 3 of title 3",
+    " (see section 3) of this title",
+  )
+  expect findings_among([2, 3], "See section 104{ending}.")
+    == findings_among([2], "See section 104.")
+}
+
+test "nor does one after a citation that states its own" {
+  words = each("section 104 of this title", "section 104 of title 2", "Title 2, section 104")
+  expect findings_among([2, 3], "See {words}{each(", title 3", " thereof")}.")
+    == findings_among([2], "See {words}.")
+}
+
+test "a title in front of a divided list still comes before a mere guess" {
+  [finding] =
+    findings_among([1, 3], "See 3 U.S.C. § 101, § 104 thereof.") else panic("not one finding")
+  expect finding.replacement == "§ 3000"
 }
