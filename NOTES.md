@@ -13,9 +13,8 @@ Each of the rest gives no check and no warning today.
   - "sections 101 (as added by section 3) and 104", since two citations can't overlap
   - "§§ 100-110", if there's no section 100
   - "§ 101 et seq.", which could instead cite the rest of its chapter
-- Should these get a check? Each is listed as a section of the title that it stands in: "section 104,
-  title 30", "section 104 (as added by section 3) of title 30", "section 104 thereof" and "Internal
-  Revenue Code section 104".
+- Should "Internal Revenue Code section 104" get a check? It's listed as a section of the title that
+  it stands in.
 - Is "Except as in title 30, section 104 applies" a citation of title 30? It's read as one, and so is
   "Section 104" straight below a caption that ends with "title 30". The alternative is to list it for
   both titles, with a check, which would also flag every true "Title 30, section 104".
@@ -71,6 +70,9 @@ Citations
   title in front reaches across a blank line, unless it has a comma.
 - A citation that may be of another law, or says "of such title", is listed with a check if its
   number is renumbered. So is a number with no "section" or §, which needs a dash to count at all.
+- So is one that "of such title" or a law's name follows after parentheses that hold a citation.
+- A remark between commas, before "of title 30", ends at a semicolon or the end of its sentence. No
+  title after a citation's own words is read across a blank line, unless it follows parentheses.
 - A number with no "section" or § doesn't count if it's joined to a word, as in A-12-104.
 - A number before a unit, as in "30 days", isn't a section. With a "section" or § of its own, it's
   listed with a check. The 3 of "subsection 3" isn't a section either.

@@ -88,6 +88,13 @@ title 30 apply` is read as citing title 30 alone.
 Three or more numbers or ranges that semicolons divide are one list, if `and` or `or` comes before
 the last. Any other semicolon ends a citation, so `sections 101; 104` cites only 101.
 
+A citation that states no title is listed with a check, as one `of such title` is, if these follow it:
+- `thereof`, `, title 30` or `in title 30`
+- `of title 30`, after one remark between commas or after parentheses that hold another citation
+
+If title 30's section is renumbered, that's the one listed. Those words are outside its offsets, so
+mend them yourself if the section changes titles.
+
 A number may wrap at its dash, if the next line begins with a digit after any indentation. The
 replacement has it unbroken. So a dash that only ends a line, as in `section 104-` above `1. Fees`,
 makes it 104-1. One that wraps before a letter, as 104-a may, is read as 104.

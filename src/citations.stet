@@ -3,6 +3,7 @@ import ./numbers { Number, Order, after_number, dashes, en_dash }
 import ./prose { Span, after, after_any, is_digit_at, is_word_at, skip_comma, skip_space, word_end }
 import ./scopes { Scope }
 import ./signs { has_sign, plural_markers, range_words, singular_markers }
+import ./surroundings
 
 // One section number in a citation. Its pinpoint is what follows it, such as (a)(1) or "et seq."
 pub data Mention { number: Number, span: Span, pinpoint: Span }
@@ -193,6 +194,17 @@ fn may_begin_citation(text: Str, at: Int) -> Bool {
     or dashes_in(text, Span { start: at, end }).any(dash => not prose.is_letter_at(text, dash.end))
 }
 
+// Returns where the first citation may begin in this part of the text.
+pub fn first_in(text: Str, span: Span) -> Int? {
+  var at = span.start
+  while at < span.end {
+    if may_begin_citation(text, at) { return at }
+    at = if is_word_at(text, at) { numbers.token_end(text, at) } else { at + 1 }
+  }
+
+  none
+}
+
 // Reads a label such as (a) or (b-1), or a remark such as (other than subsection (b)). A remark
 // that may hold a citation of its own is left alone.
 fn after_parentheses(text: Str, at: Int) -> Int? {
@@ -269,7 +281,7 @@ fn after_named_subdivision(text: Str, at: Int) -> Int? {
   bare_labels_end(text, end, is_plural: prose.has_at(text, noun_end - 1, "s"))
 }
 
-fn pinpoint_end(text: Str, at: Int) -> Int {
+pub fn pinpoint_end(text: Str, at: Int) -> Int {
   claim at <= result <= max(at, text.size)
 
   var end = at
@@ -698,6 +710,7 @@ pub fn find_all(whole_text: Str, within: Span, order: Order = :whole) -> List<Ci
   }
 
   text = whole_text[..within.end]
+  closings = prose.closings(text, within.start)
   var found = List<Citation>(), at = within.start
   var dividers = List<Int>()     // those that lie ahead, with the nearest last
   var divided: Citation? = none  // the last that had any
@@ -743,7 +756,9 @@ pub fn find_all(whole_text: Str, within: Span, order: Order = :whole) -> List<Ci
         none
       }
 
-      found.push(Citation { ..citation, earlier_title })
+      sequel = surroundings.read_sequel(text, closings, citation)
+      scope = surroundings.scope_of(citation, sequel)
+      found.push(Citation { ..citation, scope, earlier_title })
     } else {
       // Read it again, a part at a time.
       dividers.extend(citation.dividers.reversed())

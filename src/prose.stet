@@ -151,6 +151,20 @@ pub fn has_blank_line(text: Str) -> Bool {
   lines.size > 2 and lines[1..lines.size - 1].any(line => line.is_blank())
 }
 
+// Returns where the parentheses end that open at each position from here on, if they're closed.
+pub fn closings(text: [u8], from: Int) -> Map<Int, Int> {
+  var ends = Map<Int, Int>(), open = List<Int>()
+  for at in from..text.size {
+    if text[at] == '(' {
+      open.push(at)
+    } else if text[at] == ')' and open.pop() is some(start) {
+      ends[start] = at + 1
+    }
+  }
+
+  ends
+}
+
 // Numbers the lines of positions that come in order, reading the text only once.
 pub type LineCounter { at: Int, line: Int }
 

@@ -269,21 +269,36 @@ pub fn resolve(code: Code, text: Str, home: Number, citation: Citation) -> Readi
   match citation.scope.title {
     :this_title => read_in(code, text, citation, home)
     :named(title, _) => read_in(code, text, citation, title)
-    :unstated => {
-      at_home = read_in(code, text, citation, home)
-      if citation.earlier_title is some(title) and at_home.moves(code).is_empty() {
-        shared = read_in(code, text, citation, title)
-        if not shared.moves(code).is_empty() { return Reading { ..shared, is_guess: true } }
-      }
-
-      is_found = at_home.references.any(cited => code.has(cited.first) or code.has(cited.last))
-      if is_found { at_home } else { guess(code, text, citation, at_home) }
-    }
-    :unclear => {
-      at_home = read_in(code, text, citation, home)
-      guess(code, text, citation, Reading { ..at_home, is_guess: not at_home.is_full })
-    }
+    :unstated | :unclear => read_without_title(code, text, home, citation)
   }
+}
+
+// Returns none unless it would cite a renumbered section there.
+fn guess_in(code: Code, text: Str, citation: Citation, title: Number?) -> Reading? {
+  claim if result is some(reading) {
+    reading.follows(code, citation) and begins_in_full(reading.references)
+  }
+
+  reading = read_in(code, text, citation, try title)
+  if reading.moves(code).is_empty() { none } else { Reading { ..reading, is_guess: true } }
+}
+
+fn read_without_title(code: Code, text: Str, home: Number, citation: Citation) -> Reading {
+  claim result.follows(code, citation) and begins_in_full(result.references)
+
+  if guess_in(code, text, citation, citation.scope.likely_title) is some(likely) { return likely }
+  at_home = read_in(code, text, citation, home)
+  if guess_in(code, text, citation, citation.earlier_title) is some(shared)
+      and at_home.moves(code).is_empty() {
+    return shared
+  }
+
+  if citation.scope.title is :unclear {
+    return guess(code, text, citation, Reading { ..at_home, is_guess: not at_home.is_full })
+  }
+
+  is_found = at_home.references.any(cited => code.has(cited.first) or code.has(cited.last))
+  if is_found { at_home } else { guess(code, text, citation, at_home) }
 }
 
 fn guess(code: Code, text: Str, citation: Citation, at_home: Reading) -> Reading {
@@ -292,8 +307,7 @@ fn guess(code: Code, text: Str, citation: Citation, at_home: Reading) -> Reading
 
   if at_home.is_full or not at_home.moves(code).is_empty() { return at_home }
   for title in code.renumbered_titles {
-    elsewhere = read_in(code, text, citation, title)
-    if not elsewhere.moves(code).is_empty() { return Reading { ..elsewhere, is_guess: true } }
+    if guess_in(code, text, citation, title) is some(elsewhere) { return elsewhere }
   }
 
   at_home

@@ -6,12 +6,13 @@ pub type TitleWords =
   | unstated
   | this_title           // "of this title", or of this chapter or another part of it
   | named(Number, Span)  // the span is the title's number
-  | unclear              // "of such title", or only the name of a law
+  | unclear              // "of such title", "thereof", or only the name of a law
 
 pub data Scope {
   title: TitleWords = :unstated,
   names_division: Bool = false,  // a chapter, a part or the like
   names_law: Bool = false,       // an act or a code, which may or may not be this one
+  likely_title: Number? = none,  // where it's unclear, as the 30 of "section 104, title 30" is
 }
 
 const title_parts: List<Text> = ["chapter", "subchapter", "part", "subpart", "subtitle"]
@@ -186,4 +187,58 @@ pub fn read_suffix(text: Str, at: Int) -> (Scope, Int) {
   scope.names_law = is_before_law(text, end)
   if scope.names_law and scope.title is :unstated { scope.title = :unclear }
   (scope, end)
+}
+
+fn likely(title: Number) -> Scope { Scope { title: :unclear, likely_title: title } }
+
+// Reads a remark between commas, which stays within its sentence, and returns its second comma.
+fn end_of_remark(text: Str, at: Int) -> Int? {
+  var end = try after(text, skip_space(text, at), ","), depth = 0
+  loop {
+    match try text.get(end) {
+      ',' => return end
+      ';' => return none
+      '.' if is_capital_at(text, skip_space(text, end + 1)) => return none
+      '(' => depth += 1
+      ')' if depth == 0 => return none
+      ')' => depth -= 1
+      else => {}
+    }
+
+    end = after_abbreviation(text, end) else max(prose.word_end(text, end), end + 1)
+  }
+}
+
+fn read_pointer(text: Str, at: Int) -> (Scope, Int)? {
+  next = skip_comma(text, at)
+  if after(text, next, "thereof") is some(end) { return (Scope { title: :unclear }, end) }
+  in_end = after(text, next, "in")
+  has_lead = in_end is not none or next > skip_space(text, at)
+  if has_lead and read_title(text, skip_space(text, in_end else next)) is some(number) {
+    return (likely(Number.of_title(number.of(text))), number.end)
+  }
+
+  (suffix, end) = read_suffix(text, try end_of_remark(text, at))
+  if suffix.title is :named(title, _) { (likely(title), end) } else { none }
+}
+
+// Reads words after a citation that may give its title, and returns where they end: "thereof",
+// ", title 30", "in title 30" or ", as amended, of title 30".
+pub fn read_later_title(text: Str, at: Int) -> (Scope, Int) {
+  if read_pointer(text, at) is some((scope, end)) and not prose.has_blank_line(text[at..end]) {
+    (scope, end)
+  } else {
+    (Scope {}, at)
+  }
+}
+
+// The same, after parentheses that hold another citation and so cut one off from its suffix.
+pub fn read_cut_off_title(text: Str, at: Int) -> (Scope, Int) {
+  (suffix, end) = read_suffix(text, at)
+  match suffix.title {
+    :named(title, _) => (likely(title), end)
+    :unclear => (suffix, end)
+    :this_title => (Scope {}, end)
+    :unstated => read_later_title(text, end)
+  }
 }
