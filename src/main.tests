@@ -557,3 +557,17 @@ test "a title that's named further off is the one that's listed, with a check" w
     expected,
   )
 }
+
+test "a list goes on after its title, or a citation in parentheses" with scenarios {
+  words = "See sections 101 (as added by section 3) and 104.\n"
+    + "See section 101 of title 30 or 105 of this title.\n"
+    + "It ends under section 101 of this title or 106 days after notice.\n"
+  expected =
+    `[{"title":"12","section":"120","file":"title-12.txt","citations":[{"line":22,"start":209,`
+      + `"end":212,"text":"104","replacement":"204","renumbered":[{"title":"12","old_number":"104",`
+      + `"new_title":"12","new_number":"204"}],"checks":["no_marker"]},{"line":23,"start":245,`
+      + `"end":262,"text":"105 of this title","replacement":"205 of this title","renumbered":`
+      + `[{"title":"12","old_number":"105","new_title":"12","new_number":"205"}],`
+      + `"checks":["no_marker"]}]}]`
+  expect_report(three_moves, [title_12_ending(words)], "{expected}\n", "--json ")
+}
