@@ -115,6 +115,7 @@ const scraps: List<Text> = [
   "(",
   ")",
   " of this title",
+  " thereof",
   " of title ",
   "Title ",
   " U.S.C. ",
@@ -389,4 +390,60 @@ test "a title in front of a divided list still comes before a mere guess" {
   [finding] =
     findings_among([1, 3], "See 3 U.S.C. § 101, § 104 thereof.") else panic("not one finding")
   expect finding.replacement == "§ 3000"
+}
+
+// Each ends a citation that its list may go on after.
+table Break    | words: Str {
+  this_title   | " of this title"
+  this_chapter | " of this chapter"
+  this_code    | " of this code"
+  named        | " of chapter 3 of title 2"
+  such_title   | " of such title"
+  further_off  | " in title 2"
+  inner        | " (as added by section 3)"
+  nested       | "(a) (see § 3 (or 2 U.S.C. 101) and 110)\n(relating to fees)"
+  both         | " (see § 3) of this title"
+}
+
+table Conjunction | words: Str {
+  with_and        | " and "
+  with_or         | "\nor "
+  with_comma      | ", and "
+  with_both       | " and/or\n"
+}
+
+test "each number that goes on with a list is listed as if it had a marker, with a check" (
+  links: List<(Break, Conjunction)>,
+) {
+  (number, ending) = (each("104", "101 to 110", "3, 104(a), or 110"), each(".", " of title 2."))
+  var bare = "See section 101", marked = "See section 101"
+  for (interruption, conjunction) in links {
+    bare.add("{interruption.words}{conjunction.words}{number}")
+    marked.add("{interruption.words}{conjunction.words}section {number}")
+  }
+
+  found = findings_among([2], bare + ending)
+  wanted = findings_among([2], marked + ending)
+  expect found.size == links.size
+  expect found.map(it => (it.span.end - it.span.start + "section ".size, it.moves, it.checks))
+    == wanted.map(it => (it.span.end - it.span.start, it.moves, [Check.no_marker] + it.checks))
+}
+
+test "but not a quantity, or a number after other words" {
+  interruption = each(Break.all).words
+  rest = each(" and 104 days", " or 104 percent", " 104", ", 104", "; and 104", " and the 104")
+  expect findings_among([2], "See section 101{interruption}{rest}.").is_empty()
+  expect findings_among([2], "See section 101 of chapter 3 or 104.").is_empty()
+}
+
+test "such a number doesn't take in the citation after it, or its title" {
+  expect cited("See section 101 of title 30 or 104, section 105 of title 30.") == ["104"]
+  expect cited("See section 101 of title 30 or 105 U.S.C. 104.").is_empty()
+  expect checks("section 101 of title 30 or 12-104 of this title") == [:no_marker]
+}
+
+test "a title in front may be meant for it too" {
+  [finding] = findings_among([3], "See 3 U.S.C. §§ 3 (see § 101) and 110 (see § 101) and 104.")
+    else panic("not one finding")
+  expect finding.replacement == "3000" and finding.checks == [:no_marker, :title_guessed]
 }
