@@ -9,8 +9,6 @@
 Each of the rest gives no check and no warning today.
 - Should more forms of citation be read? Section 104 is missed in these:
   - "s. 104" and the singular "section 101–110"
-  - "section 101 of this title or 104 of this title"
-  - "sections 101 (as added by section 3) and 104", since two citations can't overlap
   - "§§ 100-110", if there's no section 100
   - "§ 101 et seq.", which could instead cite the rest of its chapter
 - Should "Internal Revenue Code section 104" get a check? It's listed as a section of the title that
@@ -59,6 +57,8 @@ Citations
   after the comma begins a new citation too.
 - A list with semicolons runs to the first "and" or "or" before a third or later number. If every
   later number repeats "section" or §, each stays a citation of its own.
+- A list also goes on after "of this code" and the like, "thereof" or a title further off. The number
+  there states no title, but one in front of the list is guessed for it, as after a comma.
 - With no `title` column, a range whose ends are in two titles covers all that lies between them.
 - "Of title 5" is read as "of this title" would be in title 5, as in the open question above.
 - "This part" and the like mean this title. "This article", "this division" and "this act" state no
@@ -69,7 +69,8 @@ Citations
   That citation gets a check. "5 P.M." names no code, and nor does "1986 Act." before a marker. No
   title in front reaches across a blank line, unless it has a comma.
 - A citation that may be of another law, or says "of such title", is listed with a check if its
-  number is renumbered. So is a number with no "section" or §, which needs a dash to count at all.
+  number is renumbered. So is a number with no "section" or §, which needs a dash to count at all
+  unless a list goes on with it, as README.md says.
 - So is one that "of such title" or a law's name follows after parentheses that hold a citation.
 - A remark between commas, before "of title 30", ends at a semicolon or the end of its sentence. No
   title after a citation's own words is read across a blank line, unless it follows parentheses.

@@ -88,6 +88,11 @@ title 30 apply` is read as citing title 30 alone.
 Three or more numbers or ranges that semicolons divide are one list, if `and` or `or` comes before
 the last. Any other semicolon ends a citation, so `sections 101; 104` cites only 101.
 
+Where `and` or `or` and a number follow a citation's title, or its parentheses that hold another
+citation, that number begins a citation of its own. So the 104 of `section 101 of title 30 or 104` and
+of `sections 101 (as added by section 3) and 104` is listed, with a check. After anything else it's
+lost, as in `(as added by section 3), 104`, `(see § 3) through 110` or `of title 30 (fees) or 104`.
+
 A citation that states no title is listed with a check, as one `of such title` is, if these follow it:
 - `thereof`, `, title 30` or `in title 30`
 - `of title 30`, after one remark between commas or after parentheses that hold another citation

@@ -134,6 +134,12 @@ fn is_quantity(text: Str, at: Int) -> Bool {
     and units.any(unit => prose.after_words(text, end, unit) is not none)
 }
 
+// Returns where the 104 of " and 104" or ", or 104" begins, unless it counts something.
+pub fn number_after_conjunction(text: Str, at: Int) -> Int? {
+  start = skip_space(text, try after_any(text, skip_comma(text, at), conjunctions))
+  if is_digit_at(text, start) and not is_quantity(text, start) { start } else { none }
+}
+
 // Where the number would begin, if "section ", "Section " or "§ " begins a word here.
 spec fn after_plain_marker(text: [u8], at: Int) -> Int? {
   if text.get(at - 1) is not some(' ' | '\n' | '(') { return none }
@@ -522,8 +528,15 @@ fn read_semicolons(text: Str, order: Order, first: Item, is_plural: Bool) -> (Li
   (semicolons, false)
 }
 
-// Reads the numbers that begin here, and what joins them.
-fn read_list(text: Str, order: Order, start: Int, marker: Marker?) -> Citation? {
+// Reads the numbers that begin here, and what joins them. `resumes` says that they go on with the
+// list of an earlier citation.
+fn read_list(
+  text: Str,
+  order: Order,
+  start: Int,
+  marker: Marker?,
+  resumes: Bool = false,
+) -> Citation? {
   claim if result is some(found) {
     start <= found.list.end <= text.size and found.is_whole_in(text)
   }
@@ -587,8 +600,9 @@ fn read_list(text: Str, order: Order, start: Int, marker: Marker?) -> Citation? 
     }
   }
 
-  // Commas are in doubt only after a singular marker, with no "and" or "or" before the last item.
-  if marker is none or is_plural or ends_with_conjunction {
+  // Commas are in doubt only after a singular marker or an earlier citation, with no "and" or "or"
+  // before the last item.
+  if (marker is none and not resumes) or is_plural or ends_with_conjunction {
     dividers.clear()
     has_loose_number = false
   }
@@ -610,10 +624,14 @@ fn read_marked_list(text: Str, order: Order, at: Int) -> Citation? {
   citation
 }
 
-// Some codes cite with no marker, as in "under 12-104". That takes a number with a dash.
-fn read_bare_list(text: Str, order: Order, at: Int) -> Citation? {
+// Some codes cite with no marker, as in "under 12-104". That takes a number with a dash, unless it
+// goes on with the list of an earlier citation.
+fn read_bare_list(text: Str, order: Order, at: Int, resumes: Bool) -> Citation? {
   number = Span { start: at, end: try after_number(text, at) }
-  if dashes_in(text, number).is_empty() { none } else { read_list(text, order, at, none) }
+  has_dash = not dashes_in(text, number).is_empty()
+  if not has_dash and not resumes { return none }
+  citation = try read_list(text, order, at, none, resumes: not has_dash)
+  Citation { ..citation, has_loose_number: resumes }
 }
 
 // Reads "12 U.S.C. § 104" or "12 U.S.C. 104".
@@ -649,7 +667,7 @@ fn read_after_title(text: Str, order: Order, at: Int) -> Citation? {
   }
 }
 
-fn read_citation(text: Str, order: Order, at: Int) -> Citation? {
+fn read_citation(text: Str, order: Order, at: Int, resumes: Bool = false) -> Citation? {
   claim if result is some(found) { at == found.span.start <= found.span.end <= text.size }
   claim if result is some(found) { found.is_whole_in(text) and found.shows_from(text, at) }
 
@@ -663,7 +681,7 @@ fn read_citation(text: Str, order: Order, at: Int) -> Citation? {
     return whole
   }
 
-  citation = try (read_marked_list(text, order, at) else read_bare_list(text, order, at))
+  citation = try (read_marked_list(text, order, at) else read_bare_list(text, order, at, resumes))
   (scope, end) = scopes.read_suffix(text, citation.list.end)
   Citation { ..citation, span: Span { start: at, end }, scope }
 }
@@ -712,8 +730,9 @@ pub fn find_all(whole_text: Str, within: Span, order: Order = :whole) -> List<Ci
   text = whole_text[..within.end]
   closings = prose.closings(text, within.start)
   var found = List<Citation>(), at = within.start
-  var dividers = List<Int>()     // those that lie ahead, with the nearest last
-  var divided: Citation? = none  // the last that had any
+  var dividers = List<Int>()             // those that lie ahead, with the nearest last
+  var divided: Citation? = none          // the last that had any
+  var resumptions = Map<Int, Number?>()  // where lists go on, each with any title in front of it
   while at < text.size {
     invariant within.start <= at
     invariant every earlier in found {
@@ -732,7 +751,8 @@ pub fn find_all(whole_text: Str, within: Span, order: Order = :whole) -> List<Ci
     part = text[..(dividers.last() else text.size)]
     prove if is_plain_citation(text, at) { is_plain_citation(part, at) }
 
-    citation = read_citation(part, order, at) else read_after_act(part, order, at) else {
+    resumes = is_digit_at(text, at) and resumptions.has(at)
+    citation = read_citation(part, order, at, resumes) else read_after_act(part, order, at) else {
       // Stepping over a whole token keeps 12-104 from being found in 112-104 or A-12-104.
       at = if is_word_at(text, at) { numbers.token_end(text, at) } else { at + 1 }
       continue
@@ -750,13 +770,19 @@ pub fn find_all(whole_text: Str, within: Span, order: Order = :whole) -> List<Ci
 
     if citation.dividers.is_empty() {
       at = citation.span.end
-      earlier_title = if divided is some(whole) and at <= whole.span.end {
+      earlier_title = if resumptions.get(citation.list.start) is some(some(title)) {
+        title
+      } else if divided is some(whole) and at <= whole.span.end {
         whole.title_in_front()
       } else {
         none
       }
 
       sequel = surroundings.read_sequel(text, closings, citation)
+      if surroundings.resumption(text, citation, sequel) is some(start) {
+        resumptions[start] = citation.title_in_front() else earlier_title
+      }
+
       scope = surroundings.scope_of(citation, sequel)
       found.push(Citation { ..citation, scope, earlier_title })
     } else {

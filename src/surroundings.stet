@@ -33,3 +33,16 @@ pub fn scope_of(citation: Citation, sequel: Sequel) -> Scope {
   if citation.scope.title is not :unstated { return citation.scope }
   Scope { ..sequel.scope, names_division: citation.scope.names_division }
 }
+
+// Whether it ends with words such as "of title 30" or "of this code", and not "of chapter 3".
+fn ends_with_title(text: Str, citation: Citation) -> Bool {
+  citation.span.end > citation.list.end
+    and (citation.scope.title is not :unstated
+      or prose.after_words(text, prose.skip_comma(text, citation.list.end), "of this") is not none)
+}
+
+// Returns where the 104 of "section 101 of title 30 or 104" or "§§ 101 (see § 3) and 104" begins.
+pub fn resumption(text: Str, citation: Citation, sequel: Sequel) -> Int? {
+  is_cut_off = sequel.end > citation.span.end or ends_with_title(text, citation)
+  if is_cut_off { citations.number_after_conjunction(text, sequel.end) } else { none }
+}
