@@ -571,3 +571,25 @@ test "a list goes on after its title, or a citation in parentheses" with scenari
       + `"checks":["no_marker"]}]}]`
   expect_report(three_moves, [title_12_ending(words)], "{expected}\n", "--json ")
 }
+
+test "a citation after a law's name gets its checks" with scenarios {
+  words = "Income under Internal Revenue Code section 104 is exempt, as in Code Section 105.\n"
+    + "See 6 Del. Code § 106.\n"
+  expected = """
+    Title 12, section 120 (title-12.txt)
+      line 22, bytes 199-210
+        citation:    section 104
+        replacement: section 204
+        renumbered:  104 -> 204
+        check:       it names a law, which may not be this code
+        check:       it doesn't say which title it means
+      line 22, bytes 233-244
+        citation:    Section 105
+        replacement: Section 205
+        renumbered:  105 -> 205
+
+    2 citations found, 1 to check.
+
+    """
+  expect_report(three_moves, [title_12_ending(words)], expected)
+}
