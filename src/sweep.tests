@@ -447,3 +447,48 @@ test "a title in front may be meant for it too" {
     else panic("not one finding")
   expect finding.replacement == "3000" and finding.checks == [:no_marker, :title_guessed]
 }
+
+// Returns what's listed, with offsets from where these words begin.
+fn findings_after(renumbered: [TitleNumber], lead: Str, words: Str) -> List<Finding> {
+  findings_among(renumbered, lead + words).map(it => Finding {
+    ..it,
+    span: Span { start: it.span.start - lead.size, end: it.span.end - lead.size },
+  })
+}
+
+test "a law's name means the same before a citation as after it" (renumbered: List<TitleNumber>) {
+  name = each(
+    "Internal Revenue Code ",
+    "(Clean Air Act\n",
+    "Penal\r\n  Code\u{a0}",
+    "Cal. Civ. Code ",
+    "Anti-fraud Act ",
+    "the Workers’ Act ",
+    "REVENUE CODE ",
+  )
+  words = each("section 104", "§§ 101 to 110", "Sec. 104(a) of chapter 3", "§ 104 of title 3")
+  expect findings_after(renumbered, "Under {name}", words)
+    == findings_after(renumbered, "Under ", "{words} of the Internal Revenue Code")
+}
+
+test "other words before it change nothing" {
+  lead = each(
+    "as in Code ",
+    "the penal Code ",
+    "Revenue code ",
+    "Revenue Codes ",
+    "Revenue Code, ",
+    "Revenue Code. ",
+    "Revenue Code\n\n",
+    "Revenue\n\nCode ",
+    "Revenue, Code ",
+    "the State. Code ",
+    "this Act. Code ",
+    "Fees.\nCode ",
+    "Social Contract ",
+  )
+  expect findings_after([2], "See {lead}", "§ 104 here")
+    == findings_after([2], "See ", "§ 104 here")
+}
+
+expect cited("See 6 Del. Code § 104; 12 Del. Code § 105.") == ["12 Del. Code § 105"]
