@@ -11,8 +11,6 @@ Each of the rest gives no check and no warning today.
   - "s. 104" and the singular "section 101–110"
   - "§§ 100-110", if there's no section 100
   - "§ 101 et seq.", which could instead cite the rest of its chapter
-- Should "Internal Revenue Code section 104" get a check? It's listed as a section of the title that
-  it stands in.
 - Is "Except as in title 30, section 104 applies" a citation of title 30? It's read as one, and so is
   "Section 104" straight below a caption that ends with "title 30". The alternative is to list it for
   both titles, with a check, which would also flag every true "Title 30, section 104".
@@ -72,6 +70,8 @@ Citations
   number is renumbered. So is a number with no "section" or §, which needs a dash to count at all
   unless a list goes on with it, as README.md says.
 - So is one that "of such title" or a law's name follows after parentheses that hold a citation.
+- A law's name in front may be in capitals. Its first word may be cut to four letters and a period,
+  as in "Civ. Code § 104", if "Code" is on the same line. No such name reaches across a blank line.
 - A remark between commas, before "of title 30", ends at a semicolon or the end of its sentence. No
   title after a citation's own words is read across a blank line, unless it follows parentheses.
 - A number with no "section" or § doesn't count if it's joined to a word, as in A-12-104.

@@ -104,6 +104,10 @@ A number may wrap at its dash, if the next line begins with a digit after any in
 replacement has it unbroken. So a dash that only ends a line, as in `section 104-` above `1. Fees`,
 makes it 104-1. One that wraps before a letter, as 104-a may, is read as 104.
 
+A citation straight after two capitalized words that end in `Code` or `Act`, as in `Internal Revenue
+Code section 104`, gets the checks that `section 104 of the Internal Revenue Code` does. One after
+`in Code`, `Revised Statutes` or `I.R.C.` gets none.
+
 A citation straight after `ch.`, `c.` or `Pub. L.`, a number and a comma, as in the history note
 `ch. 646, § 104`, is listed with a check, since it may be a section of that act. A note in another
 form gets no such check, and nor does a later citation in the same note.

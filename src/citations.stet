@@ -783,7 +783,7 @@ pub fn find_all(whole_text: Str, within: Span, order: Order = :whole) -> List<Ci
         resumptions[start] = citation.title_in_front() else earlier_title
       }
 
-      scope = surroundings.scope_of(citation, sequel)
+      scope = surroundings.scope_of(text, citation, sequel)
       found.push(Citation { ..citation, scope, earlier_title })
     } else {
       // Read it again, a part at a time.

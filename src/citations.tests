@@ -272,3 +272,5 @@ test "no title reaches across any other semicolon" {
   expect words_of("Title 12, § 1; § 2 of title 30") == ["Title 12, § 1", "§ 2 of title 30"]
   expect all_in("12 U.S.C. § 103; § 104")[1].earlier_title is none
 }
+
+expect not all_in("Code Section 104")[0].scope.names_law

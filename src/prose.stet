@@ -132,6 +132,20 @@ pub fn skip_space(text: [u8], at: Int) -> Int {
   end
 }
 
+// Returns where the space begins that ends here.
+pub fn space_start(text: [u8], at: Int) -> Int {
+  var start = at
+  loop {
+    if text.get(start - 1) is some(byte) and byte.is_space() {
+      start -= 1
+    } else {
+      start -= wide_spaces.first_where(space => text[..start].ends_with(space))?.size else break
+    }
+  }
+
+  start
+}
+
 // Skips spaces and at most one comma.
 pub fn skip_comma(text: [u8], at: Int) -> Int {
   next = skip_space(text, at)

@@ -15,6 +15,11 @@ pub data Scope {
   likely_title: Number? = none,  // where it's unclear, as the 30 of "section 104, title 30" is
 }
 
+pub fn Scope.note_law(edit self) {
+  @names_law = true
+  if @title is :unstated { @title = :unclear }
+}
+
 const title_parts: List<Text> = ["chapter", "subchapter", "part", "subpart", "subtitle"]
 
 // In some codes, each of the last three holds several titles.
@@ -138,6 +143,44 @@ fn is_before_law(text: Str, at: Int) -> Bool {
     or leads_to_law(text, first_word)
 }
 
+// Returns the word that comes before the space that ends here, with any periods and apostrophes.
+fn word_before(text: Str, at: Int) -> Span {
+  end = prose.space_start(text, at)
+  var start = end
+  loop {
+    if is_letter_at(text, start - 1) or text.get(start - 1) is some('.' | '-' | '\'') {
+      start -= 1
+    } else if prose.has_at(text, start - "’".size, "’") {
+      start -= "’".size
+    } else {
+      break
+    }
+  }
+
+  while start < end and not is_letter_at(text, start) { start += 1 }
+  Span { start, end }
+}
+
+// Whether two capitalized words such as "Revenue Code", "Air Act" or "Civ. Code" come just before.
+pub fn is_after_law(text: Str, at: Int) -> Bool {
+  noun = word_before(text, at)
+  if not is_capital_at(text, noun.start)
+      or after_any(text, noun.start, ["code", "act"]) != noun.end {
+    return false
+  }
+
+  name = word_before(text, noun.start)
+  if not is_capital_at(name.of(text), 0) or prose.has_blank_line(text[name.end..at]) {
+    return false
+  }
+
+  // A period may end the sentence before, as in "this Act. Code Section 104".
+  text[name.end - 1] != '.'
+    or (after_abbreviation(text, name.start) == name.end
+      and after_any(text, name.start, law_nouns) is none
+      and not text[name.end..noun.start].has('\n'))
+}
+
 // Reads one link of a chain such as "of chapter 3 of this title", and notes what it says.
 fn Scope.read_link(edit self, text: Str, at: Int) -> Int? {
   claim if result is some(end) { at <= end <= text.size }
@@ -184,8 +227,7 @@ pub fn read_suffix(text: Str, at: Int) -> (Scope, Int) {
 
   var scope = Scope {}, end = at
   while scope.title is :unstated and scope.read_link(text, end) is some(next) { end = next }
-  scope.names_law = is_before_law(text, end)
-  if scope.names_law and scope.title is :unstated { scope.title = :unclear }
+  if is_before_law(text, end) { scope.note_law() }
   (scope, end)
 }
 

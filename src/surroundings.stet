@@ -27,11 +27,16 @@ pub fn read_sequel(text: Str, closings: Map<Int, Int>, citation: Citation) -> Se
 }
 
 // A title that the citation states itself always stands.
-pub fn scope_of(citation: Citation, sequel: Sequel) -> Scope {
+pub fn scope_of(text: Str, citation: Citation, sequel: Sequel) -> Scope {
   claim if citation.scope.title is not :unstated { result.title == citation.scope.title }
 
-  if citation.scope.title is not :unstated { return citation.scope }
-  Scope { ..sequel.scope, names_division: citation.scope.names_division }
+  var scope = citation.scope
+  if scope.title is :unstated {
+    scope = Scope { ..sequel.scope, names_division: scope.names_division }
+  }
+
+  if scopes.is_after_law(text, citation.span.start) { scope.note_law() }
+  scope
 }
 
 // Whether it ends with words such as "of title 30" or "of this code", and not "of chapter 3".

@@ -486,6 +486,7 @@ test "other words before it change nothing" {
     "this Act. Code ",
     "Fees.\nCode ",
     "Social Contract ",
+    "Revenue (Code ",
   )
   expect findings_after([2], "See {lead}", "§ 104 here")
     == findings_after([2], "See ", "§ 104 here")
