@@ -593,3 +593,33 @@ test "a citation after a law's name gets its checks" with scenarios {
     """
   expect_report(three_moves, [title_12_ending(words)], expected)
 }
+
+test "s. and ss. are markers, in lowercase and as words of their own" with scenarios {
+  words = "A fee under s. 104 is due (ss. 105 and 106).\n"
+    + "None is due under S. 104, and the loss is the owner's. 104 boats remain.\n"
+    + "s. 106. That ends it under § 105.\n"
+  expected = """
+    Title 12, section 120 (title-12.txt)
+      line 22, bytes 176-182
+        citation:    s. 104
+        replacement: s. 204
+        renumbered:  104 -> 204
+      line 22, bytes 191-206
+        citation:    ss. 105 and 106
+        replacement: ss. 205 and 206
+        renumbered:  105 -> 205
+        renumbered:  106 -> 206
+      line 24, bytes 282-288
+        citation:    s. 106
+        replacement: s. 206
+        renumbered:  106 -> 206
+      line 24, bytes 309-315
+        citation:    § 105
+        replacement: § 205
+        renumbered:  105 -> 205
+
+    4 citations found, 0 to check.
+
+    """
+  expect_report(three_moves, [title_12_ending(words)], expected)
+}
