@@ -94,6 +94,8 @@ const scraps: List<Text> = [
   "section ",
   "§§",
   "Sec. ",
+  " s. ",
+  " ss. ",
   "12-104",
   "12-101",
   "12–110",
@@ -301,14 +303,11 @@ test "two hyphens between numbers make a range" {
     == ["§§ 204--205"]
 }
 
-// Returns each finding's words, replacement, moves and checks, with one spelling put for another.
-fn respelled(words: Str, from: Str, to: Str) -> List<Text> {
+// Returns each finding's words, replacement, moves and checks.
+fn described(words: Str) -> List<Text> {
   text = in_section(words)
-  findings_in(text).map(
-    found => "{found.span.of(text)} | {found.replacement} | {found.moves} {found.checks}".replace(
-      from, to,
-    )
-  )
+  findings_in(text)
+    .map(found => "{found.span.of(text)} | {found.replacement} | {found.moves} {found.checks}")
 }
 
 test "wherever an em dash joins numbers, two hyphens do the same" {
@@ -323,7 +322,7 @@ test "wherever an em dash joins numbers, two hyphens do the same" {
   dash = each("—", " — ", "—\n")
   words = "See {marker}{first}{dash}{last}"
     + each(if dash == "—\n" { " apply." } else { "." }, " and 105.", " of title 30.", " days.")
-  expect respelled(words.replace("—", "--"), "--", "—") == respelled(words, "--", "—")
+  expect described(words.replace("—", "--")) == described(words).map(it => it.replace("—", "--"))
 }
 
 type TitleNumber = Int where 1 <= it <= 3
@@ -493,3 +492,61 @@ test "other words before it change nothing" {
 }
 
 expect cited("See 6 Del. Code § 104; 12 Del. Code § 105.") == ["12 Del. Code § 105"]
+
+fn with_letters(words: Str) -> Text { words.replace("§§", "ss.").replace("§", "s.") }
+
+test "s. and ss. are read and written as § and §§ are" {
+  lead = each("See ", "See\n", "See\u{a0}", "(", "See ch. 5, ", "Title 12, ", "12 U.S.C. ")
+  words = each(
+    "§ 104",
+    "§104(a)",
+    "§\n12-104",
+    "§§ 101-110",
+    "§§ 104 - 105",
+    "§ 101 to § 110",
+    "§§ 104 to 110 or 3",
+    "§ 104, § 105",
+    "§ 104; 105; and § 3",
+    "section 101 (see § 104)",
+    "section 104(a) (but (b) and §§ 3 to 105) (c)",
+  )
+  text = lead + words + each(". Then", " of this title.", " thereof.")
+  expect described(with_letters(text)) == described(text).map(it => with_letters(it))
+}
+
+test "so they are in parentheses that a plain list goes on after" {
+  text = "See " + each(
+    "§§ 101 (as added by § 105) and 104 to 110 of this title",
+    "section 104 (see § 3) or § 105 (see § 104), and 104",
+    "section 104 (see § 105) of title 30",
+  )
+  expect described(with_letters(text)) == described(text).map(it => with_letters(it))
+}
+
+test "but no number or title is lost to such parentheses" (renumbered: List<TitleNumber>) {
+  words = each(
+    "sections 101?, 104, and 110",
+    "sections 101? through 110",
+    "sections 3? and 101 - 110",
+    "sections 3? and 101-110",
+    "sections 104? and 3 of title 1",
+    "sections 104? and 3 of such title",
+    "section 104? of the Clean Air Act",
+    "section 104? of title 1",
+    "1 U.S.C. §§ 3? and 104",
+  )
+  wanted = findings_among(renumbered, "See " + words.replace("?", " (see rule 3)"))
+  found = findings_among(renumbered, "See " + words.replace("?", " (see s. 3)"))
+  expect wanted.all(it => found.any(other => other.moves == it.moves))
+}
+
+test "no other s is a marker" {
+  lead = each("S.", "Ss.", "sS.", "SS.", "owner's.", "owner’s.", "loss.", "U.s.", "5s.", "-s.", "s")
+  expect cited("See {lead} 104.").is_empty()
+}
+
+test "s. begins no heading, and hides none but a bare number below it" {
+  [finding] = findings_in(in_section("Items r. and s.\n§ 12-110. B.\n\ns. 12-104. Fees"))
+    else panic("not one finding")
+  expect finding.section == Number("12-110") and finding.replacement == "s. 12-204"
+}
