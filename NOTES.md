@@ -8,7 +8,7 @@
 
 Each of the rest gives no check and no warning today.
 - Should more forms of citation be read? Section 104 is missed in these:
-  - "s. 104" and the singular "section 101–110"
+  - the singular "section 101–110"
   - "§§ 100-110", if there's no section 100
   - "§ 101 et seq.", which could instead cite the rest of its chapter
 - Is "Except as in title 30, section 104 applies" a citation of title 30? It's read as one, and so is
@@ -55,6 +55,8 @@ Citations
   after the comma begins a new citation too.
 - A list with semicolons runs to the first "and" or "or" before a third or later number. If every
   later number repeats "section" or §, each stays a citation of its own.
+- "(See s. 3)" interrupts a citation as "(see § 3)" does, if it ends the list, or if "and", "or" or a
+  marker follows in a list with no dash and no title but this one. Otherwise it's only a remark.
 - A list also goes on after "of this code" and the like, "thereof" or a title further off. The number
   there states no title, but one in front of the list is guessed for it, as after a comma.
 - With no `title` column, a range whose ends are in two titles covers all that lies between them.

@@ -70,11 +70,15 @@ ends its section.
 
 | Citations | Such as |
 |-|-|
-| One section | `section 12-104`, `Sec. 12-104(a)(1)`, `§ 12-104 et seq.`, or just `12-104` |
+| One section | `section 12-104`, `Sec. 12-104(a)(1)`, `§ 12-104 et seq.`, `s. 104`, or just `12-104` |
 | Lists | `sections 12-104, 12-105, and 12-109`, `§§ 12-104, -105`, `section 101; 104; or 105` |
 | Ranges | `sections 12-101 through 12-110`, `§§ 101 to 110, inclusive`, `§§ 12-101–110`, `§§ 104--106` |
 | With a title after | `of this title`, `of this chapter`, `of title 12`, `of chapter 3 of title 12` |
 | With a title before | `Title 12, section 104`, `12 U.S.C. § 104`, `6 Del. C. § 104` |
+
+Lowercase `s.` and `ss.` are read and written as `§` and `§§` are, where they begin a line or follow
+white space or `(`. They begin no heading. One in another citation's parentheses is missed where
+reading it could lose a section of that citation, as in `sections 101 (see s. 3) through 110`.
 
 Where a list begins with a singular `section`, `Sec.` or `§`, and no `and` or `or` joins its last
 item, a comma may not mean a list:

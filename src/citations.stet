@@ -152,10 +152,10 @@ pub spec fn is_plain_citation(text: [u8], at: Int) -> Bool {
   after_plain_marker(text, at) is some(start) and is_digit_at(text, start)
 }
 
-// Whether it's a comma, a semicolon, or a space that no digit follows.
+// Whether it's a comma, a semicolon, a "(", or a space that no digit follows.
 spec fn is_divider(text: [u8], at: Int) -> Bool {
   text.get(at) is some(byte)
-    and (byte is ',' | ';' or prose.may_be_space(byte))
+    and (byte is ',' | ';' | '(' or prose.may_be_space(byte))
     and not (byte == ' ' and is_digit_at(text, at + 1))
 }
 
@@ -164,6 +164,16 @@ fn is_subsection_label(text: Str, at: Int) -> Bool {
   start = skip_space(text, after_any(text, at, ["subsection", "subsections"]) else return false)
   end = after_number(text, start) else return true
   dashes_in(text, Span { start, end }).is_empty() and after(text, end, "(") is none
+}
+
+const letter_markers: List<Text> = ["s.", "ss."]
+
+// These count only in lowercase, and where they begin a line or follow a space or "(".
+pub fn after_letter_marker(text: Str, at: Int) -> Int? {
+  end = try after_any(text, at, letter_markers)
+  is_apart =
+    text.get(at - 1) == '(' or prose.space_start(text, at) < at or prose.starts_line(text, at)
+  if is_apart and not text[at..end].has('S') { end } else { none }
 }
 
 pub fn read_marker(text: Str, at: Int) -> Marker? {
@@ -179,6 +189,7 @@ pub fn read_marker(text: Str, at: Int) -> Marker? {
   }
 
   if is_subsection_label(text, at) { return none }
+  if after_any(text, at, letter_markers) != after_letter_marker(text, at) { return none }
   if after_any(text, at, plural_markers) is some(end) {
     return Marker { span: Span { start: at, end }, is_plural: true }
   }
@@ -211,15 +222,23 @@ pub fn first_in(text: Str, span: Span) -> Int? {
   none
 }
 
+// This keeps "s. 1 (s. 1 (s. 1 (…" from taking quadratic time.
+const max_remark_depth = 8
+
 // Reads a label such as (a) or (b-1), or a remark such as (other than subsection (b)). A remark
-// that may hold a citation of its own is left alone.
+// that may hold a citation of its own is left alone, but for one such as (see s. 3), which
+// `remark_dividers` deals with.
 fn after_parentheses(text: Str, at: Int) -> Int? {
   claim if result is some(end) { at <= end <= text.size }
 
   var end = try after(text, at, "("), depth = 1
   while depth > 0 {
     byte = try text.get(end)
-    if may_begin_citation(text, end) { return none }
+    if may_begin_citation(text, end)
+        and (after_letter_marker(text, end) is none or depth > max_remark_depth) {
+      return none
+    }
+
     if byte == '(' { depth += 1 } else if byte == ')' { depth -= 1 }
     end = if is_word_at(text, end) { numbers.token_end(text, end) } else { end + 1 }
   }
@@ -700,6 +719,49 @@ fn read_after_act(text: Str, order: Order, at: Int) -> Citation? {
   Citation { ..citation, follows_act: true }
 }
 
+// Returns the "(" before the first citation such as "s. 3" in the number's pinpoint.
+fn Mention.remark_divider(self, whole_text: Str) -> Int? {
+  text = whole_text[..@pinpoint.end]
+  var opening: Int? = none
+  for at in @pinpoint.start..@pinpoint.end {
+    if text[at] == '(' { opening = at }
+    if after_letter_marker(text, at) is some(end) and is_digit_at(text, skip_space(text, end)) {
+      return opening
+    }
+  }
+
+  none
+}
+
+// Whether each number means the same without those before it, their marker or a title of the list.
+fn Citation.is_plain_list(self, text: Str) -> Bool {
+  @scope.title is :unstated | :this_title and @items.all(item => match item {
+    :single(only) => not only.number.has_dash()
+    :range(first, last) => not first.number.has_dash()
+      and not last.number.has_dash()
+      and not text[first.pinpoint.end..last.span.start].has('-')
+  })
+}
+
+// Returns where to divide it so that "(see s. 3)" interrupts it, as "(see § 3)" does. It stays
+// whole if that could lose one of its own sections, as in "sections 101 (see s. 3) through 110".
+fn Citation.remark_dividers(self, text: Str) -> List<Int> {
+  var dividers = List<Int>(), is_inside_list = false
+  for item in @items {
+    if item is :range(first, _) and first.remark_divider(text) is not none { return [] }
+    dividers.push(item.last().remark_divider(text) else continue)
+    end = item.last().pinpoint.end
+    if end == @list.end { break }
+    next = skip_comma(text, end)
+    has_marker =
+      read_marker(text, skip_space(text, after_any(text, next, conjunctions) else next)) is not none
+    if not has_marker and number_after_conjunction(text, end) is none { return [] }
+    is_inside_list = true
+  }
+
+  if is_inside_list and not @is_plain_list(text) { [] } else { dividers }
+}
+
 // Returns the citations that lie wholly within this part of the text, in order.
 pub fn find_all(whole_text: Str, within: Span, order: Order = :whole) -> List<Citation> {
   claim every found in result {
@@ -768,28 +830,35 @@ pub fn find_all(whole_text: Str, within: Span, order: Order = :whole) -> List<Ci
       signs.still_has_sign(text, part.size, within.start)
     }
 
-    if citation.dividers.is_empty() {
-      at = citation.span.end
-      earlier_title = if resumptions.get(citation.list.start) is some(some(title)) {
-        title
-      } else if divided is some(whole) and at <= whole.span.end {
-        whole.title_in_front()
-      } else {
-        none
-      }
-
-      sequel = surroundings.read_sequel(text, closings, citation)
-      if surroundings.resumption(text, citation, sequel) is some(start) {
-        resumptions[start] = citation.title_in_front() else earlier_title
-      }
-
-      scope = surroundings.scope_of(text, citation, sequel)
-      found.push(Citation { ..citation, scope, earlier_title })
+    cuts = if citation.dividers.is_empty() {
+      citation.remark_dividers(part)
     } else {
-      // Read it again, a part at a time.
-      dividers.extend(citation.dividers.reversed())
       divided = citation
+      citation.dividers
     }
+
+    if not cuts.is_empty() {
+      // Read it again, a part at a time.
+      dividers.extend(cuts.reversed())
+      continue
+    }
+
+    at = citation.span.end
+    earlier_title = if resumptions.get(citation.list.start) is some(some(title)) {
+      title
+    } else if divided is some(whole) and at <= whole.span.end {
+      whole.title_in_front()
+    } else {
+      none
+    }
+
+    sequel = surroundings.read_sequel(text, closings, citation)
+    if surroundings.resumption(text, citation, sequel) is some(start) {
+      resumptions[start] = citation.title_in_front() else earlier_title
+    }
+
+    scope = surroundings.scope_of(text, citation, sequel)
+    found.push(Citation { ..citation, scope, earlier_title })
   }
 
   found

@@ -72,6 +72,7 @@ pub spec fn is_label(text: [u8], span: Span, order: Order) -> Bool {
 type Ending =
   | finished
   | before_caption  // "Article 2", whose caption may have the next line to itself
+  | before_number   // "s.", which may also end a sentence
   | with_colon
   | without_period
   | mid_sentence
@@ -115,6 +116,7 @@ fn has_text(after_label: Str) -> Bool {
 fn ending_of(previous: Ending, line: Str, heading: Heading?) -> Ending {
   var last = last_word(line)
   if last.is_empty() { return :finished }
+  if citations.after_letter_marker(last, 0) == last.size { return :before_number }
   if citations.read_marker(last, 0)?.span.end == last.size
       or after_any(last, 0, connectives) == last.size {
     return :mid_sentence
@@ -156,6 +158,7 @@ fn heading_after(
   may_be_citation = is_in_section and heading.level is :section(_) | :title(_)
   is_heading = match previous {
     :finished | :before_caption => true
+    :before_number => not prose.is_digit_at(line, skip_space(line, 0))
     :with_colon => not may_be_citation
     :without_period => not may_be_citation
       and 1 <= line[heading.span.end..].trim_prefix(".").words().count() <= max_caption_words

@@ -67,3 +67,5 @@ test "a section begins below any sentence that ends with a number" (parts: List<
   number = "12" + parts.map(part => ".{part % 12}").join("") + each("", ".5", "-5", ".5a", ".5(a)")
   expect levels_in_section("See section {number}.\n§ 2. Late fees") == [:section(Number("2"))]
 }
+
+expect levels("under {each("s.", "ss.")}\n12-104. Then").is_empty()

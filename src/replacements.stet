@@ -190,6 +190,10 @@ fn with_number(marker: Str, is_plural: Bool) -> Text {
     return if is_plural { "§§" } else { "§" }
   }
 
+  if marker is "s." | "ss." {
+    return if is_plural { "ss." } else { "s." }
+  }
+
   word = marker.trim_end_chars(ascii_set("sS."))
   ending = if not is_plural { "" } else if word == word.upper_ascii() { "S" } else { "s" }
   "{word}{ending}{if marker.ends_with(".") { "." } else { "" }}"

@@ -94,3 +94,8 @@ test "a title is spelled as the citation has it, or else as the table does" {
   by_column = code_of("title,old,new_title,new\n12,15,{new_title},25", [title_with("12", "15")])
   expect replaced(by_column, "§ 15") == "§ 25 of title {new_title}"
 }
+
+test "s. and ss. change places as § and §§ do" {
+  expect replaced(by_title(), "s. 4 to 6") == "!ss. 5 through 6 and 40"
+  expect replaced(by_title(), "ss. 4 and 7") == "!s. 40 of this title and s. 1 of title 14"
+}

@@ -3,8 +3,8 @@
 import ./numbers { en_dash }
 import ./prose { is_at, may_be_space }
 
-pub const plural_markers: List<Text> = ["§§", "sections", "subsections", "secs.", "secs"]
-pub const singular_markers: List<Text> = ["§", "section", "subsection", "sec.", "sec"]
+pub const plural_markers: List<Text> = ["§§", "sections", "subsections", "secs.", "secs", "ss."]
+pub const singular_markers: List<Text> = ["§", "section", "subsection", "sec.", "sec", "s."]
 pub const range_words: List<Text> = ["through", "thru", "to", en_dash, "—", "--"]
 pub const all: List<Text> = range_words + plural_markers
 

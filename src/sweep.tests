@@ -510,8 +510,13 @@ test "s. and ss. are read and written as § and §§ are" {
     "section 101 (see § 104)",
     "section 104(a) (but (b) and §§ 3 to 105) (c)",
   )
-  text = lead + words + each(". Then", " of this title.", " thereof.")
-  expect described(with_letters(text)) == described(text).map(it => with_letters(it))
+  ending = each(". Then", " of this title.", " thereof.")
+
+  // "Of this title" overrules a title in front, even past "(see s. 104)".
+  is_overruled =
+    lead == "Title 12, " and words.starts_with("section") and ending == " of this title."
+  wanted = described(if is_overruled { "See {words}{ending}" } else { lead + words + ending })
+  expect described(with_letters(lead + words + ending)) == wanted.map(it => with_letters(it))
 }
 
 test "so they are in parentheses that a plain list goes on after" {

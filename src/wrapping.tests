@@ -13,6 +13,7 @@ const line_breaks: List<Text> = ["\n", " \r\n\t "]
 const cited: List<Text> = [
   "Section 12-104",
   "§ 12-104",
+  "s. 12-104",
   "12-104",
   "Sec. 12-104(a) of this title",
   "Title 12 Section 12-104",

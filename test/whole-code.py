@@ -54,6 +54,7 @@ SCRAPS += ["–", "to and ", "§§", "sections ", "to\u00a0", "Strike 'a \"b' ",
 SCRAPS += ["1-1 (", "1 A. 1 (", "§ 1 (a) ", "§ 1, clauses 1, "]
 SCRAPS += ["§ 1; ", "1-1; ", "§ 1; or ", "§ 1; 1; or ", "1--"]
 SCRAPS += ["§ 1 (§ 1) ", "(§ 1) ", "§ 1, a ", "§ 1, A.", "§ 1 (§ 1) and 1 (§ 1) and ", "§ 1 thereof or 1, "]
+SCRAPS += ["s. 1 (", "ss. ", "1 (s. 1) and ", "§ 1 (s. 1) and ", "(s. 1) ", "A Code § 1 "]
 for scrap in SCRAPS:
     with open("title-12.txt", "w", encoding="utf-8") as file:
         file.write("§ 12-1. A. " + scrap * 100_000 + "x; section 12-104.")
