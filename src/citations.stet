@@ -532,6 +532,8 @@ fn semicolon_at(text: Str, at: Int) -> Int? {
 // Returns the semicolons that lead on from this item to others, and whether they divide a list such
 // as "101; 104; or 105". If each of the others has a marker, they're citations of their own.
 fn read_semicolons(text: Str, order: Order, first: Item, is_plural: Bool) -> (List<Int>, Bool) {
+  claim every at in result.0 { at + 1 < text.size and is_divider(text, at) }
+
   var semicolons = List<Int>(), item = first, has_unmarked = false
   while semicolon_at(text, item_end(text, item)) is some(semicolon) {
     next = skip_space(text, semicolon + 1)
@@ -721,9 +723,13 @@ fn read_after_act(text: Str, order: Order, at: Int) -> Citation? {
 
 // Returns the "(" before the first citation such as "s. 3" in the number's pinpoint.
 fn Mention.remark_divider(self, whole_text: Str) -> Int? {
+  claim if result is some(at) { whole_text.get(at) == '(' }
+
   text = whole_text[..@pinpoint.end]
   var opening: Int? = none
   for at in @pinpoint.start..@pinpoint.end {
+    invariant if opening is some(earlier) { whole_text.get(earlier) == '(' }
+
     if text[at] == '(' { opening = at }
     if after_letter_marker(text, at) is some(end) and is_digit_at(text, skip_space(text, end)) {
       return opening
@@ -746,6 +752,8 @@ fn Citation.is_plain_list(self, text: Str) -> Bool {
 // Returns where to divide it so that "(see s. 3)" interrupts it, as "(see § 3)" does. It stays
 // whole if that could lose one of its own sections, as in "sections 101 (see s. 3) through 110".
 fn Citation.remark_dividers(self, text: Str) -> List<Int> {
+  claim every at in result { text.get(at) == '(' }
+
   var dividers = List<Int>(), is_inside_list = false
   for item in @items {
     if item is :range(first, _) and first.remark_divider(text) is not none { return [] }

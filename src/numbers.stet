@@ -21,7 +21,14 @@ spec fn without_padding(key: [u8]) -> [u8] { key.filter(byte => byte is not '~' 
 fn unpadded(key: Str) -> Text {
   claim result == without_padding(key)
 
-  key.replace("~", "").replace("/", "")
+  var number = ""
+  for at, byte in key.bytes {
+    invariant number == without_padding(key.bytes[..at])
+
+    if byte is not '~' | '/' { number.push(byte) }
+  }
+
+  number
 }
 
 pub Number is Shown {
