@@ -188,8 +188,13 @@ pub fn read_marker(text: Str, at: Int) -> Marker? {
     result is some(marker) and marker.span.end == start - 1
   }
 
+  // This only saves time.
+  if text.get(at) is not some('s' | 'S' | 0xc2) { return none }
   if is_subsection_label(text, at) { return none }
-  if after_any(text, at, letter_markers) != after_letter_marker(text, at) { return none }
+  if after_any(text, at, letter_markers) is not none and after_letter_marker(text, at) is none {
+    return none
+  }
+
   if after_any(text, at, plural_markers) is some(end) {
     return Marker { span: Span { start: at, end }, is_plural: true }
   }

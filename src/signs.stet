@@ -45,7 +45,10 @@ fn is_before_number(text: [u8], at: Int, count: Int) -> Bool {
   var next = at
   while text.get(next) is some(byte) {
     if byte is '0'..='9' | '-' { return true }
-    if count > 0 and is_before(text, next, fillers, count - 1) { return true }
+    if count > 0 and not byte.is_space() and is_before(text, next, fillers, count - 1) {
+      return true
+    }
+
     if not may_be_space(byte) { break }
     next += 1
   }
