@@ -1,28 +1,18 @@
 # Notes
 
 ## Open questions about the spec
-- With an `old,new` table, title 5 may say "section 12-104 and section 5-104 of this title". Is
-  12-104 title 12's there, against rule 2? Leaving it out could lose a citation, so it's listed with
-  a check. That takes a number that begins with the other title, in a list or a range where another
-  begins with this one. Any other number stays in this title.
-
-Each of the rest gives no check and no warning today.
-- Should more forms of citation be read? Section 104 is missed in these:
-  - the singular "section 101–110"
-  - "§§ 100-110", if there's no section 100
-  - "§ 101 et seq.", which could instead cite the rest of its chapter
-- Is "Except as in title 30, section 104 applies" a citation of title 30? It's read as one, and so is
-  "Section 104" straight below a caption that ends with "title 30". The alternative is to list it for
-  both titles, with a check, which would also flag every true "Title 30, section 104".
-- Should "this chapter" always get a check? It has none when the citing and cited sections all move
-  within a title, though they may go to different chapters. The table doesn't say.
-- Should a doubtful quotation be listed with a check? `"Section 104 plan" means a plan that is
-  amended` is hidden, though it amends nothing. And amending text ends early at an inch mark, or in
-  single marks at a possessive such as owners' if its closing mark isn't next on that line.
+Each of these gives no check and no warning today.
+- Should a list also go on after a comma or a range's word, as in "sections 101 (as added by section
+  3), 104" and "sections 101 (see § 3) through 110"? Only "and" and "or" were asked for, so 104 is lost.
+- Is it right to miss the "s. 3" of "sections 101 (see s. 3) through 110"? Two citations can't overlap,
+  and reading it as "§ 3" would lose a range that has always been listed. So the range is kept.
 
 ## What must always hold
 1. Every citation of a renumbered section is listed, once, under the section that contains it.
-2. "This title" and "this chapter" mean the title that the citation stands in, and no other.
+2. "This title" and "this chapter" mean the title that the citation stands in, and no other. The one
+   exception is "section 12-104 and section 5-104 of this title" in title 5, with an `old,new` table:
+   12-104 is listed as title 12's, with a check. That takes a number that begins with the other title,
+   in a list or a range where another begins with this one.
 3. Nothing between the quotation marks of an amending instruction is listed, wherever its verb stands.
 4. A section number matches only whole, even across a line break: 12-104 is never found in 12-1041.
 5. A range is listed once, with every renumbered section that it covers and no other. With
@@ -37,14 +27,15 @@ The table
 - With no `title` column, the 12 of 12-104 is the title. With one, each title numbers its sections
   by itself.
 - All rows apply at once, so sections can swap numbers. A row that changes nothing is ignored.
+- A warning gives a section's number as the table does, so as 12-140 with no `title` column.
 - Two new numbers for one section are refused. Two sections with one new number get a warning.
 - Commas, semicolons or tabs may separate the columns, and any other column is refused.
 
 Numbers
 - A number begins with a digit. 12-104a, 12-104A, 12-104.1 and 12-104-1 are all other sections than
   12-104, and than each other. A hyphen and an en dash within a number are the same.
-- Each run of digits sorts by its value, so 104.2 comes before 104.10. One that begins with 0 sorts
-  as a fraction, so 775.082 comes before 775.09. Doubled letters come after single ones: 77z, 77aa.
+- Even without `--decimal`, a run of digits that begins with 0 sorts as a fraction, so 775.082 comes
+  before 775.09. Doubled letters come after single ones: 77z, 77aa.
 - With `--decimal`, a letter stays with its fraction: 104.1, 104.1a, 104.10, 104.15. The option
   doesn't change the order of titles.
 - With no `title` column, "section 104 of title 12" cites 12-104, and its replacement is as short.
@@ -60,7 +51,7 @@ Citations
 - A list also goes on after "of this code" and the like, "thereof" or a title further off. The number
   there states no title, but one in front of the list is guessed for it, as after a comma.
 - With no `title` column, a range whose ends are in two titles covers all that lies between them.
-- "Of title 5" is read as "of this title" would be in title 5, as in the open question above.
+- "Of title 5" is read as "of this title" would be in title 5, with rule 2's exception.
 - "This part" and the like mean this title. "This article", "this division" and "this act" state no
   title, since each may hold several.
 - A citation with no title means the title that it stands in, unless its number carries one. If that
@@ -71,7 +62,7 @@ Citations
 - A citation that may be of another law, or says "of such title", is listed with a check if its
   number is renumbered. So is a number with no "section" or §, which needs a dash to count at all
   unless a list goes on with it, as README.md says.
-- So is one that "of such title" or a law's name follows after parentheses that hold a citation.
+- "Of such title" or a law's name brings its check even after parentheses that hold a citation.
 - A law's name in front may be in capitals. Its first word may be cut to four letters and a period,
   as in "Civ. Code § 104", if "Code" is on the same line. No such name reaches across a blank line.
 - A remark between commas, before "of title 30", ends at a semicolon or the end of its sentence. No
@@ -81,7 +72,8 @@ Citations
   listed with a check. The 3 of "subsection 3" isn't a section either.
 - Labels and remarks in parentheses belong to the number before them, but not a label that begins a
   line. The 2 of "section 104, subsection 1 or 2" is a subsection.
-- "Et seq." cites only the section that it names. A range that runs downward cites only its ends.
+- "--" joins labels as it does numbers, as in "101(a)--(c) and 104".
+- A range that runs downward cites only its ends.
 - "§§ 101-110" is a range if there's a section 101 and no section 101-110. "§§ 12-101-110" is too.
 - The 105 of "sections 12-101 and 105" is 12-105 if the title has that section and no 105. If it has
   both or neither, only a range's end is short, and not after a letter, as in "104-a through 110".

@@ -40,9 +40,8 @@ A CSV file, whose first row is one of these:
 | `title,old,new` | each title numbers its own sections, so several may have a 12-104 |
 | `title,old,new_title,new` | the same, and sections move between titles |
 
-A renumbered section gets a warning if its title was supplied and has no heading for it, since the row
-may be mistyped. Two headings with one number get none, so a citation that's taken for a heading is
-lost in silence.
+A renumbered section gets a warning if its title was supplied and has no heading for it, since the
+row may be mistyped.
 
 Digits after a period sort by their value, so 104.2 comes before 104.10. If your code has 609.185
 between 609.18 and 609.19, give `--decimal`. They then sort as a fraction, in ranges and replacements
@@ -64,9 +63,9 @@ heading, in these cases too:
 
 A citation such as `Section 104.` at the start of a line can still be taken for a heading, and
 missed. That's so after a blank line, or one that ends in a period, a semicolon, a parenthesis, an
-em dash, a digit or a capital. It's also so outside any section, and after the first line of a section that has
-neither a caption nor a label such as (a). A wrapped `Chapter 3.` can be taken for one too, and then
-ends its section.
+em dash, a digit or a capital. It's also so outside any section, and after the first line of a
+section that has neither a caption nor a label such as (a). A wrapped `Chapter 3.` can be taken for
+one too, and then ends its section.
 
 | Citations | Such as |
 |-|-|
@@ -77,8 +76,7 @@ ends its section.
 | With a title before | `Title 12, section 104`, `12 U.S.C. § 104`, `6 Del. C. § 104` |
 
 Lowercase `s.` and `ss.` are read and written as `§` and `§§` are, where they begin a line or follow
-white space or `(`. They begin no heading. One in another citation's parentheses is missed where
-reading it could lose a section of that citation, as in `sections 101 (see s. 3) through 110`.
+white space or `(`. They begin no heading.
 
 Where a list begins with a singular `section`, `Sec.` or `§`, and no `and` or `or` joins its last
 item, a comma may not mean a list:
@@ -90,12 +88,11 @@ With that `and` or `or` it's always one list. So `Subject to section 104, sectio
 title 30 apply` is read as citing title 30 alone.
 
 Three or more numbers or ranges that semicolons divide are one list, if `and` or `or` comes before
-the last. Any other semicolon ends a citation, so `sections 101; 104` cites only 101.
+the last. Any other semicolon ends a citation.
 
 Where `and` or `or` and a number follow a citation's title, or its parentheses that hold another
 citation, that number begins a citation of its own. So the 104 of `section 101 of title 30 or 104` and
-of `sections 101 (as added by section 3) and 104` is listed, with a check. After anything else it's
-lost, as in `(as added by section 3), 104`, `(see § 3) through 110` or `of title 30 (fees) or 104`.
+of `sections 101 (as added by section 3) and 104` is listed, with a check.
 
 A citation that states no title is listed with a check, as one `of such title` is, if these follow it:
 - `thereof`, `, title 30` or `in title 30`
@@ -109,15 +106,13 @@ replacement has it unbroken. So a dash that only ends a line, as in `section 104
 makes it 104-1. One that wraps before a letter, as 104-a may, is read as 104.
 
 A citation straight after two capitalized words that end in `Code` or `Act`, as in `Internal Revenue
-Code section 104`, gets the checks that `section 104 of the Internal Revenue Code` does. One after
-`in Code`, `Revised Statutes` or `I.R.C.` gets none.
+Code section 104`, gets the checks that `section 104 of the Internal Revenue Code` does.
 
 A citation straight after `ch.`, `c.` or `Pub. L.`, a number and a comma, as in the history note
 `ch. 646, § 104`, is listed with a check, since it may be a section of that act. A note in another
 form gets no such check, and nor does a later citation in the same note.
 
-NOTES.md says how doubtful cases are read, and begins with those that can be missed or listed wrongly
-with no check.
+NOTES.md says how other doubtful cases are read.
 
 ## Amending text
 If a sentence is an amending instruction, none of its quotations is searched, before or after the
@@ -132,9 +127,44 @@ verb. These words make one:
   or strike, insert, substitute, delete, add or omit as in `after "a", insert a comma`.
 - One of those six, and then `after` or `before` and a quotation, as in `Insert a comma after "a"`.
 
-The limits: an instruction in other words, or with its verb further off, as in `Strike all but "a"`,
-has its quotations searched. And any sentence with those words hides its quotations, even
-`"A" means a plan that is amended`. A sentence runs to its period, through any semicolons.
+A sentence runs to its period, through any semicolons.
+
+## Limits
+Besides those on headings and wrapping above, these can lose a citation or list a wrong one. None
+gives a check or a warning unless it says so.
+
+Section 104 is lost in:
+- the singular `section 101–110`, which is read as one number
+- `§§ 100-110`, if there's no section 100
+- `§ 101 et seq.`, which cites only the section that it names
+- `sections 101; 104` and `sections 101; 104, 105; or 106`, whose semicolons make no list
+- `sections 101 (see § 3), 104`, `sections 101 (see § 3) through 110` and `section 101 of title 30
+  (fees) or 104`, whose lists don't go on
+- `sections 101 (see s. 104) through 110` and `sections 12-101 (see s. 104) and 105`. Where reading
+  `s.` in parentheses could lose a section of the list around it, only that list is read.
+- `Section 104.` at the start of a line, if it's taken for a heading. Two headings with one number
+  get no warning, since every table of contents would set it off.
+
+Titles:
+- `Title 30, section 104` always cites title 30, even in `Except as in title 30, section 104 applies`.
+  So does `Section 104` straight below a caption that ends with `title 30`.
+- A title or a law in other words than those above is missed, and the citation is read as if it named
+  none. That's so in `section 104, chapter 3, title 30` and `I.R.C. § 104`, and for the first part of
+  `sections 104 (see § 3) and 105 of title 30`.
+- In `section 104 (see § 3) of this title`, the last words are no part of the citation. They get no
+  check, and stay as they are even if the section changes titles.
+- With an `old,new` table, `section 12-104 and section 5-104 of this title` in title 5 is listed for
+  title 12's 12-104, with a check.
+- `This chapter` gets no check when the citing section and all that it cites move within a title,
+  though they may go to different chapters. The table doesn't say.
+
+Amending text:
+- It ends early at an inch mark, or in single marks at a possessive such as `owners'` if its closing
+  mark isn't next on that line. Citations in the rest of it are then listed.
+- Any sentence with an instruction's words hides its quotations, even `"Section 104 plan" means a plan
+  that is amended`.
+- An instruction in other words, or with its verb further off, as in `Strike all but "a"`, has its
+  quotations searched.
 
 ## What's proved, and what's tested
 These hold for every input on which the sweep finishes. Each says where its proof stops.
@@ -150,7 +180,7 @@ These hold for every input on which the sweep finishes. Each says where its proo
   section and with its offsets. No two listed citations overlap. The first search never rules out a
   passage that has one, given that extra/multi_search keeps its own proved claims.
 - Given a range's ends, every renumbered section between them is listed, and no other. One that runs
-  downward cites its two ends.
+  downward cites its two ends. That holds with `--decimal` too, but either order is only tested.
 
 **Amending text**
 - Nothing is listed from a plain quotation that follows strike, insert, add, delete or substitute,
@@ -179,7 +209,8 @@ These hold for every input on which the sweep finishes. Each says where its proo
   N" is resolved to sections of that title alone.
 - With an `old,new` table, so is a single section. In a list or a range, only a number that itself
   begins with another title can leave the stated one, and the citation then gets a check.
-- Reading those words is only tested, and so is the title of a citation that states none.
+- Reading those words is only tested, and so is the title of a citation that states none, such as
+  `section 104, title 30`.
 
 **Replacements**
 - The sections and ranges that a replacement is written from hold the new place of every section that
@@ -194,8 +225,9 @@ These hold for every input on which the sweep finishes. Each says where its proo
 The program is limited, when it's built and as it runs, to reading the files on its command line.
 
 Also only tested: reading the table, the order of section numbers, the other checks, the warnings,
-line numbers, and joining and printing the titles' lists. Generated codes are checked against the
-plan they were written from. Each replacement there has to cite the same sections as before, both to
-the program's reader and to one that shares no code with it. Sample sentences are wrapped after each
-lowercase word and at each dash, and have to give the same list. A script sweeps a code of 50 titles
-and about 50 MB. A code of 125 MB takes about 2 seconds and 180 MB of memory.
+line numbers, and joining and printing the titles' lists. Generated codes, in both orders, are
+checked against the plan they were written from. Each replacement there has to cite the same
+sections as before, both to the program's reader and to one that shares no code with it. Sample
+sentences are wrapped after each lowercase word and at each dash, and have to give the same list. A
+script sweeps a code of 50 titles and about 50 MB. A code of 125 MB takes about 2 seconds and 180 MB
+of memory.
