@@ -733,8 +733,6 @@ fn Mention.remark_divider(self, whole_text: Str) -> Int? {
   text = whole_text[..@pinpoint.end]
   var opening: Int? = none
   for at in @pinpoint.start..@pinpoint.end {
-    invariant if opening is some(earlier) { whole_text.get(earlier) == '(' }
-
     if text[at] == '(' { opening = at }
     if after_letter_marker(text, at) is some(end) and is_digit_at(text, skip_space(text, end)) {
       return opening

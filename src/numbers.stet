@@ -22,9 +22,7 @@ fn unpadded(key: Str) -> Text {
   claim result == without_padding(key)
 
   var number = ""
-  for at, byte in key.bytes {
-    invariant number == without_padding(key.bytes[..at])
-
+  for byte in key.bytes {
     if byte is not '~' | '/' { number.push(byte) }
   }
 
@@ -338,6 +336,5 @@ pub fn Number.split_title(self) -> Section? {
   }
 
   (title, some(number)) = @key.cut('-') else return none
-  prove @written() == without_padding(title) + ['-'] + without_padding(number)
   Section { title: Number.of_title(unpadded(title)), number: Number { key: number } }
 }

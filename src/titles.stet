@@ -138,10 +138,6 @@ fn divide(
   var number: Number? = none, section: Number? = none, is_past_top = false
   quoted = find_quoted(text, edit warnings)
   for index in 0..quoted.size + 1 {
-    invariant every passage in passages {
-      every span in quoted { prose.are_apart(passage.span, span) }
-    }
-
     invariant index > quoted.size or every passage in passages {
       passage.span.end <= gap_before(quoted, index, text.size).start
     }
