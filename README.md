@@ -140,8 +140,8 @@ Section 104 is lost in:
 - `sections 101; 104` and `sections 101; 104, 105; or 106`, whose semicolons make no list
 - `sections 101 (see § 3), 104`, `sections 101 (see § 3) through 110` and `section 101 of title 30
   (fees) or 104`, whose lists don't go on
-- `sections 101 (see s. 104) through 110` and `sections 12-101 (see s. 104) and 105`. Where reading
-  `s.` in parentheses could lose a section of the list around it, only that list is read.
+- `sections 1 (see s. 104) through 9` and `sections 12-1 (see s. 104) and 9`. Where reading `s.` in
+  parentheses could lose a section of the list around it, only that list is read and renumbered.
 - `Section 104.` at the start of a line, if it's taken for a heading. Two headings with one number
   get no warning, since every table of contents would set it off.
 
