@@ -1,11 +1,11 @@
 # Notes
 
 ## Open questions about the spec
-Each of these gives no check and no warning today.
-- Should a list also go on after a comma or a range's word, as in "sections 101 (as added by section
-  3), 104" and "sections 101 (see § 3) through 110"? Only "and" and "or" were asked for, so 104 is lost.
-- Is it right to miss the "s. 3" of "sections 101 (see s. 3) through 110"? Two citations can't overlap,
-  and reading it as "§ 3" would lose a range that has always been listed. So the range is kept.
+- Should the "s. 3" of "sections 101 (see s. 3), 104" be read, now that a list goes on at that comma?
+  The ticket keeps the missed "s. 3" as a limit, so it's still one citation, and "s. 3" is missed with
+  no check. Reading it would list 104 apart, with a check, as "(see § 3)" does.
+- Should the bill mention a citation whose replacement is the same words, if it has a check or is
+  outside any section? It's left out, with its checks, so only the list shows it.
 
 ## What must always hold
 1. Every citation of a renumbered section is listed, once, under the section that contains it.
@@ -21,6 +21,8 @@ Each of these gives no check and no warning today.
 7. The drafter's files are never changed.
 8. Wrapping a sentence after a lowercase word, or at a number's hyphen, never loses a citation.
    README.md gives the limits.
+9. Carried out word for word, the bill's amendments make exactly the list's replacements within
+   sections, and change no other words. If a clause is deleted, the others still make theirs.
 
 ## Other rules
 The table
@@ -50,6 +52,8 @@ Citations
   marker follows in a list with no dash and no title but this one. Otherwise it's only a remark.
 - A list also goes on after "of this code" and the like, "thereof" or a title further off. The number
   there states no title, but one in front of the list is guessed for it, as after a comma.
+- A list goes on at a comma only straight after the parentheses, and any labels or remarks beside
+  them. Its plural marker may be anywhere earlier in it, even before other such parentheses.
 - With no `title` column, a range whose ends are in two titles covers all that lies between them.
 - "Of title 5" is read as "of this title" would be in title 5, with rule 2's exception.
 - "This part" and the like mean this title. "This article", "this division" and "this act" state no
@@ -102,3 +106,17 @@ Replacements
   renumbered into one title.
 - If only some of a range's sections move, it becomes a list that cites the same sections as before.
   That's worked out from the sections that have headings, so supply every title that it touches.
+
+The bill
+- A section runs from its heading's label to the next heading of a section or a chapter. So the
+  heading of a part or an article is in it, and may hold a place.
+- A section and its title are named as the list names them. The renumbering spells them as the table
+  does. Headings 104 and 12-104 don't share a number, even with no `title` column.
+- No-break and other wide spaces are white space. A hyphen and an en dash are different words.
+- A short number or a range that wraps at its dash is unbroken too, as "-105" and "101(a)-110" are.
+  A line break after "--", an em dash or the spaced hyphen of "101 - 110" is a space.
+- "104" has no place in 12-104, A-104, 104-a, 104:1, 1,104 or 104,000, and "s. 104" has none in
+  "owner's. 104". Places may overlap.
+- Whatever is read as a citation, or as one of its numbers, is no part of a longer word or number. So
+  "§ 12-104" has a place in the range "§ 12-104–12-108", and "104" has one in "§§ 101,104".
+- A control character in quoted words is printed as U+FFFD, as it is in the list.
