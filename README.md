@@ -92,7 +92,8 @@ the last. Any other semicolon ends a citation.
 
 Where `and` or `or` and a number follow a citation's title, or its parentheses that hold another
 citation, that number begins a citation of its own. So the 104 of `section 101 of title 30 or 104` and
-of `sections 101 (as added by section 3) and 104` is listed, with a check.
+of `sections 101 (as added by section 3) and 104` is listed, with a check. After a plural marker and
+such parentheses, a comma does the same, as in `sections 101 (see § 3), 104`.
 
 A citation that states no title is listed with a check, as one `of such title` is, if these follow it:
 - `thereof`, `, title 30` or `in title 30`
@@ -138,10 +139,11 @@ Section 104 is lost in:
 - `§§ 100-110`, if there's no section 100
 - `§ 101 et seq.`, which cites only the section that it names
 - `sections 101; 104` and `sections 101; 104, 105; or 106`, whose semicolons make no list
-- `sections 101 (see § 3), 104`, `sections 101 (see § 3) through 110` and `section 101 of title 30
+- `section 101 (see § 3), 104`, `sections 101 (see § 3) through 110` and `section 101 of title 30
   (fees) or 104`, whose lists don't go on
-- `sections 1 (see s. 104) through 9` and `sections 12-1 (see s. 104) and 9`. Where reading `s.` in
-  parentheses could lose a section of the list around it, only that list is read and renumbered.
+- `sections 1 (see s. 104) through 9`, `sections 12-1 (see s. 104) and 9` and `sections 1 (see s.
+  104), 9`. Before a comma and a number, and wherever reading `s.` in parentheses could lose a section
+  of the list around it, only that list is read and renumbered.
 - `Section 104.` at the start of a line, if it's taken for a heading. Two headings with one number
   get no warning, since every table of contents would set it off.
 

@@ -68,6 +68,7 @@ pub data Citation {
   items: List<Item>,
   is_choice: Bool,         // whether they're joined by "or"
   has_loose_number: Bool,  // one that may be no section, as in "section 110, 30 feet"
+  has_plural: Bool,        // whether any of its markers is plural
 
   // Where to divide it, if it's really several, as "section 104, section 105 applies" is.
   // `find_all` does that. Any semicolons after it that divide no list are here too, so that a long
@@ -134,10 +135,20 @@ fn is_quantity(text: Str, at: Int) -> Bool {
     and units.any(unit => prose.after_words(text, end, unit) is not none)
 }
 
-// Returns where the 104 of " and 104" or ", or 104" begins, unless it counts something.
-pub fn number_after_conjunction(text: Str, at: Int) -> Int? {
-  start = skip_space(text, try after_any(text, skip_comma(text, at), conjunctions))
+// Returns where the number begins that comes next, unless it counts something.
+fn next_number(text: Str, at: Int) -> Int? {
+  start = skip_space(text, at)
   if is_digit_at(text, start) and not is_quantity(text, start) { start } else { none }
+}
+
+// Finds the 104 of " and 104" or ", or 104".
+pub fn number_after_conjunction(text: Str, at: Int) -> Int? {
+  next_number(text, try after_any(text, skip_comma(text, at), conjunctions))
+}
+
+// Finds the 104 of ", 104".
+pub fn number_after_comma(text: Str, at: Int) -> Int? {
+  next_number(text, try after(text, skip_space(text, at), ","))
 }
 
 // Where the number would begin, if "section ", "Section " or "§ " begins a word here.
@@ -577,7 +588,7 @@ fn read_list(
   claim if text.get(start - 1) == ' ' and is_digit_at(text, start) { result is not none }
 
   is_plural = marker?.is_plural == true
-  var items = List<Item>(), is_choice = false, end = start
+  var items = List<Item>(), is_choice = false, has_plural = is_plural, end = start
   var dividers = List<Int>(), has_loose_number = false, ends_with_conjunction = false
   var last_semicolon = start  // of the list, as far as that's known
   var stray_semicolons = List<Int>()
@@ -617,6 +628,7 @@ fn read_list(
     if text[end..joint_end].is_blank() { break }
     mention = read_later_mention(text, order, joint_end, item.stem()) else break
     if after(text, next, "or") is not none { is_choice = true }
+    if read_marker(text, skip_space(text, joint_end))?.is_plural == true { has_plural = true }
     ends_with_conjunction = after_any(text, next, conjunctions) is not none
     is_after_comma = joint_end == next and semicolon is none
     if is_after_comma and read_marker(text, next) is not none {
@@ -635,7 +647,8 @@ fn read_list(
 
   dividers.append(stray_semicolons)
   span = Span { start: marker?.span.start else start, end }
-  Citation { span, marker, list: Span { start, end }, items, is_choice, has_loose_number, dividers }
+  list = Span { start, end }
+  Citation { span, marker, list, items, is_choice, has_loose_number, has_plural, dividers }
 }
 
 fn read_marked_list(text: Str, order: Order, at: Int) -> Citation? {
@@ -773,6 +786,9 @@ fn Citation.remark_dividers(self, text: Str) -> List<Int> {
   if is_inside_list and not @is_plain_list(text) { [] } else { dividers }
 }
 
+// What a list that goes on keeps from its earlier part.
+data Resumption { title_in_front: Number?, has_plural: Bool }
+
 // Returns the citations that lie wholly within this part of the text, in order.
 pub fn find_all(whole_text: Str, within: Span, order: Order = :whole) -> List<Citation> {
   claim every found in result {
@@ -803,9 +819,9 @@ pub fn find_all(whole_text: Str, within: Span, order: Order = :whole) -> List<Ci
   text = whole_text[..within.end]
   closings = prose.closings(text, within.start)
   var found = List<Citation>(), at = within.start
-  var dividers = List<Int>()             // those that lie ahead, with the nearest last
-  var divided: Citation? = none          // the last that had any
-  var resumptions = Map<Int, Number?>()  // where lists go on, each with any title in front of it
+  var dividers = List<Int>()                // those that lie ahead, with the nearest last
+  var divided: Citation? = none             // the last that had any
+  var resumptions = Map<Int, Resumption>()  // where lists go on
   while at < text.size {
     invariant within.start <= at
     invariant every earlier in found {
@@ -855,7 +871,9 @@ pub fn find_all(whole_text: Str, within: Span, order: Order = :whole) -> List<Ci
     }
 
     at = citation.span.end
-    earlier_title = if resumptions.get(citation.list.start) is some(some(title)) {
+    resumed = resumptions.get(citation.list.start)
+    has_plural = citation.has_plural or resumed?.has_plural == true
+    earlier_title = if resumed?.title_in_front is some(title) {
       title
     } else if divided is some(whole) and at <= whole.span.end {
       whole.title_in_front()
@@ -864,8 +882,9 @@ pub fn find_all(whole_text: Str, within: Span, order: Order = :whole) -> List<Ci
     }
 
     sequel = surroundings.read_sequel(text, closings, citation)
-    if surroundings.resumption(text, citation, sequel) is some(start) {
-      resumptions[start] = citation.title_in_front() else earlier_title
+    for start in surroundings.resumptions(text, citation, sequel, has_plural) {
+      title_in_front = citation.title_in_front() else earlier_title
+      resumptions[start] = Resumption { title_in_front, has_plural }
     }
 
     scope = surroundings.scope_of(text, citation, sequel)

@@ -623,3 +623,34 @@ test "s. and ss. are markers, in lowercase and as words of their own" with scena
     """
   expect_report(three_moves, [title_12_ending(words)], expected)
 }
+
+test "after a plural marker, a list goes on at a comma too" with scenarios {
+  title_12 = """
+    TITLE 12
+
+    § 101. Scope.
+    A vessel is subject to sections 101 (as added by section 3), 104, and 105.
+    Under section 101 (see § 3), 104 inspectors are appointed.
+    Under sections 101 and 110 (see § 3), 104 days are allowed.
+
+    § 104. Fees.
+    The fee is 40 dollars.
+
+    § 105. Hearings.
+    A hearing is open.
+
+    """
+  expected = """
+    Title 12, section 101 (title-12.txt)
+      line 4, bytes 86-98
+        citation:    104, and 105
+        replacement: 204, and 205
+        renumbered:  104 -> 204
+        renumbered:  105 -> 205
+        check:       it has no "section" or §, so it may not be a citation
+
+    1 citation found, 1 to check.
+
+    """
+  expect_report("title,old,new\n12,104,204\n12,105,205\n", [title_12], expected)
+}

@@ -15,15 +15,16 @@ fn after_interruption(text: Str, closings: Map<Int, Int>, at: Int) -> Int? {
 }
 
 // What follows a citation: any parentheses that interrupt it, and any words about its title.
-pub data Sequel { scope: Scope, end: Int }
+pub data Sequel { scope: Scope, interruption_end: Int?, end: Int }
 
 pub fn read_sequel(text: Str, closings: Map<Int, Int>, citation: Citation) -> Sequel {
-  (scope, end) = match after_interruption(text, closings, citation.span.end) {
+  interruption_end = after_interruption(text, closings, citation.span.end)
+  (scope, end) = match interruption_end {
     some(next) => scopes.read_cut_off_title(text, next)
     none => scopes.read_later_title(text, citation.span.end)
   }
 
-  Sequel { scope, end }
+  Sequel { scope, interruption_end, end }
 }
 
 // A title that the citation states itself always stands.
@@ -47,7 +48,20 @@ fn ends_with_title(text: Str, citation: Citation) -> Bool {
 }
 
 // Returns where the 104 of "section 101 of title 30 or 104" or "§§ 101 (see § 3) and 104" begins.
-pub fn resumption(text: Str, citation: Citation, sequel: Sequel) -> Int? {
+// After a plural marker, a comma does for the "and" of the second. There may be one of each, as in
+// "§§ 101 (see § 3), 104 as amended, of title 30 or 105".
+pub fn resumptions(text: Str, citation: Citation, sequel: Sequel, has_plural: Bool) -> List<Int> {
+  var starts = List<Int>()
+  if has_plural
+      and sequel.interruption_end is some(end)
+      and citations.number_after_comma(text, end) is some(start) {
+    starts.push(start)
+  }
+
   is_cut_off = sequel.end > citation.span.end or ends_with_title(text, citation)
-  if is_cut_off { citations.number_after_conjunction(text, sequel.end) } else { none }
+  if is_cut_off and citations.number_after_conjunction(text, sequel.end) is some(start) {
+    starts.push(start)
+  }
+
+  starts
 }

@@ -435,6 +435,46 @@ test "but not a quantity, or a number after other words" {
   expect findings_among([2], "See section 101 of chapter 3 or 104.").is_empty()
 }
 
+test "after a plural marker and parentheses, a list goes on at a comma as it does at and" (
+  are_commas: List<Bool>,
+) {
+  start =
+    each("sections 101", "§§ 3, 101", "ss. 101", "3 U.S.C. §§ 3", "section 3 and sections 101")
+  interruption = each(Break.inner, Break.nested).words
+  number = each("104", "101 to 110", "3, 104(a), or 110")
+  var with_commas = "See {start}", with_and = "See {start}"
+  for is_comma in are_commas {
+    with_commas.add("{interruption}{if is_comma { " ,\n  " } else { " and " }}{number}")
+    with_and.add("{interruption} and {number}")
+  }
+
+  found = findings_among([2, 3], with_commas)
+  expect found.size == are_commas.size and found.all(it => it.checks.has(:no_marker))
+  expect found == findings_among([2, 3], with_and)
+}
+
+test "no other comma leads on" {
+  words = each(
+    "section 101 (see §§ 3 and 110), 104",
+    "section 101 (see § 3) and 110 (see § 3), 104",
+    "sections 101 (see § 3) and section 110 (see § 3), 104",
+    "sections 101 (see § 3), 104 days",
+    "sections 101 (see § 3) of this title, 104",
+    "sections 101 of this title, 104",
+    "sections 101 thereof, 104",
+    "sections 101 (see § 3) 104",
+    "sections 101 (see § 3), through 104",
+  )
+  expect findings_among([2], "See {words}.").is_empty()
+}
+
+test "a number at such a comma is listed even if it looks like a remark" {
+  expect cited("See §§ 101 (see § 3), 104, of title 12.") == ["104, of title 12"]
+  expect cited("See §§ 101 (see § 3), 104 as amended, of title 12 or 105.") == ["104", "105"]
+}
+
+expect cited("See sections 101 (see s. 105), 104.") == ["sections 101 (see s. 105), 104"]
+
 test "such a number doesn't take in the citation after it, or its title" {
   expect cited("See section 101 of title 30 or 104, section 105 of title 30.") == ["104"]
   expect cited("See section 101 of title 30 or 105 U.S.C. 104.").is_empty()
