@@ -1,7 +1,8 @@
-// citesweep [--json] [--decimal] TABLE FILE...
+// citesweep [--json | --bill] [--decimal] TABLE FILE...
 import cli
 import io
 import system
+import ./bill
 import ./clues { Clues }
 import ./code { Code }
 import ./numbers { Order }
@@ -17,8 +18,9 @@ data Options {
   table_file: cli.File,     // a CSV file with the columns old,new or title,old,new
   title_files: TitleFiles,  // the code, as one text file for each title
   json: Bool,               // print the list as JSON
+  bill: Bool,               // print the bill of conforming amendments in place of the list
   decimal: Bool,            // sort the digits after a period as a fraction: 609.18, 609.185, 609.19
-}
+} where not (bill and json), "--bill can't be used with --json"
 
 Options is cli.Cli { table_file as "TABLE", title_files as "FILE" }
 
@@ -60,6 +62,7 @@ fn run(options: Options) -> Text {
     io.print_error("citesweep: warning: {report.one_line(warning)}")
   }
 
+  if options.bill { return bill.draft(code) }
   groups = report.gather(code, clues)
   if options.json { report.as_json(groups) } else { report.as_text(groups) }
 }

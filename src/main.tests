@@ -654,3 +654,22 @@ test "after a plural marker, a list goes on at a comma too" with scenarios {
     """
   expect_report("title,old,new\n12,104,204\n12,105,205\n", [title_12], expected)
 }
+
+test "--bill is refused with --json" with scenarios {
+  with_tool(() => {
+    ran = run_command("--bill --json moves.csv 12.txt")
+    expect ran.exit_code == 2 and ran.stdout == "" and ran.stderr.contains("--json")
+  })
+}
+
+test "--bill has the list's warnings and exit statuses" with scenarios {
+  with_tool(() => {
+    write_file("bad.csv", "old,new\n12-104,soon\n")
+    for files in ["moves.csv 30.txt", "bad.csv 12.txt", "moves.csv 12.txt 12.txt", "moves.csv x"] {
+      (listed, drafted) = (run_command(files), run_command("--bill {files}"))
+      expect listed.stderr != "" and drafted.stderr == listed.stderr
+      expect drafted.exit_code == listed.exit_code
+      expect drafted.stdout.starts_with("SEC. 1. ") == (listed.exit_code == 0)
+    }
+  })
+}
