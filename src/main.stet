@@ -62,8 +62,8 @@ fn run(options: Options) -> Text {
     io.print_error("citesweep: warning: {report.one_line(warning)}")
   }
 
-  if options.bill { return bill.draft(code) }
   groups = report.gather(code, clues)
+  if options.bill { return bill.draft(code, groups) }
   if options.json { report.as_json(groups) } else { report.as_text(groups) }
 }
 

@@ -9,9 +9,9 @@ import ./sweep { Finding }
 import ./titles { Title }
 
 // The numbers are written as in the table.
-data Change { title: Text, old_number: Text, new_title: Text, new_number: Text }
+pub data Change { title: Text, old_number: Text, new_title: Text, new_number: Text }
 
-data Entry {
+pub data Entry {
   line: Int,
   start: Int,
   end: Int,
