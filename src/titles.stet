@@ -9,6 +9,9 @@ import ./quotations
 // Text before a chapter's first section is in no section.
 pub data Passage { section: Number?, span: Span }
 
+// All that follows a section's label, with its amending text and the headings of its parts.
+pub data Body { section: Number, span: Span }
+
 // Something in a title that may make the sweep wrong.
 pub table Doubt      | message: Str {
   unclosed_quotation | "a quotation in an amending instruction is never closed, so its text was searched"
@@ -23,6 +26,7 @@ pub type Title {
   pub readonly text: Text,
   pub readonly quoted: List<Span>,  // amending text, with its marks
   pub readonly passages: List<Passage>,
+  pub readonly bodies: List<Body>,
   pub readonly warnings: List<Warning>,
   order: Order,  // of the numbers in its headings
 }
@@ -134,7 +138,7 @@ fn divide(
   other_titles: [Number],
   order: Order,
 ) -> Title? {
-  var warnings = List<Warning>(), passages = List<Passage>()
+  var warnings = List<Warning>(), passages = List<Passage>(), bodies = List<Body>()
   var number: Number? = none, section: Number? = none, is_past_top = false
   quoted = find_quoted(text, edit warnings)
   for index in 0..quoted.size + 1 {
@@ -170,6 +174,10 @@ fn divide(
 
       passages.push(Passage { section, span: Span { start, end: heading.span.start } })
       start = heading.span.end
+      if section is not none and heading.level is :chapter | :section(_) {
+        bodies[bodies.size - 1].span.end = heading.span.start
+      }
+
       match heading.level {
         :title(named) => if not is_past_top {
           number = named
@@ -179,6 +187,7 @@ fn divide(
         :part => {}  // A section may have parts or articles of its own, as a compact does.
         :section(named) => {
           section = named
+          bodies.push(Body { section: named, span: Span { start, end: text.size } })
           is_past_top = true
         }
       }
@@ -199,6 +208,7 @@ fn divide(
     text,
     quoted,
     passages,
+    bodies,
     warnings,
     order,
   }

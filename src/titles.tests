@@ -38,3 +38,10 @@ test "a quotation that hides a heading is pointed out" {
   expect title_of("§ 1. Strike \"a.\n§ 2. A 6\" pipe.").warnings
     == [Warning { at: 13, doubt: :quoted_heading }]
 }
+
+test "a section's body runs from its label to the next section or chapter" {
+  text =
+    "Preface.\n§ 1. A.\nArticle I\nStrike \"B.\n§ 7. C.\"\n§ 1 D.\nCHAPTER 2\nE.\nCHAPTER 3\n§ 2."
+  expect title_of(text).bodies.map(body => "{body.section}:{body.span.of(text)}")
+    == ["1:. A.\nArticle I\nStrike \"B.\n§ 7. C.\"\n", "1: D.\n", "2:."]
+}
