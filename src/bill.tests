@@ -47,3 +47,46 @@ test "a citation outside any section gets a line after the bill, unless it stays
 
     """
 }
+
+expect [3, 10, 11, 12, 13, 14, 21, 22, 23, 100, 101, 111, 1012].map(it => ordinal(it)).join(" ")
+  == "third tenth 11th 12th 13th 14th 21st 22nd 23rd 100th 101st 111th 1012th"
+
+// Returns the SEC.s that amend title 12, if it has this text and its 104 and 105 are swapped.
+fn amendments(text: Str) -> List<Text> {
+  drafted(swap_rows, ["TITLE 12\n{text}"])
+    .trim()
+    .split_text("\n\n")
+    .filter(paragraph => paragraph.contains(" is amended"))
+    .map(paragraph => Text(paragraph))
+}
+
+const by_swapping = "by striking “§ 104” the second place it appears and inserting “§ 105”."
+
+test "headings that share a number are one section, in the place of the first that's listed" {
+  text = "§ 1. §§ 101 to 110; § 104 of title 3.\n§ 2. A.\nSee § 105.\n§ 1. A.\nSee § 104.\n"
+  expect amendments(text) == [
+    "SEC. 2. Section 1 of title 12 is amended {by_swapping}",
+    "SEC. 3. Section 2 of title 12 is amended by striking “§ 105” and inserting “§ 104”.",
+  ]
+}
+
+test "a place may be in a part's heading, or in one that's quoted" {
+  above = each("Article 2. Under § 104 of title 3", "It is amended to read:\n“§ 104. Fees.”")
+  expect amendments("§ 1. A.\n{above}\n\nSee § 104.")
+    == ["SEC. 2. Section 1 of title 12 is amended {by_swapping}"]
+}
+
+test "but not outside the section, or across the gap between two of its headings" {
+  text = "See § 104 of Title 12.\n§ 1. A.\nSee § 104 of Title 12, or § 104 of\n\n"
+    + "§ 1 Title 12.\nCHAPTER 2\nSee § 104 of Title 12."
+  expected = """
+    SEC. 2. Section 1 of title 12 is amended—
+      (1) by striking “§ 104 of Title 12” and inserting “§ 105 of Title 12”; and
+      (2) {by_swapping}
+    """
+  expect amendments(text) == [expected]
+}
+
+test "a citation that only loses its line break is left out" {
+  expect amendments("§ 1. A.\nSee §§\u{a0}101(a)-\n110.\n§ 101. B.\n§ 110. C.").is_empty()
+}

@@ -160,7 +160,7 @@ fn Draft.conjunction(self) -> Str {
   if @citation.is_choice { "or" } else { "and" }
 }
 
-fn join_in_prose(parts: [Text], conjunction: Str) -> Text {
+pub fn join_in_prose(parts: [Text], conjunction: Str) -> Text {
   if parts.size <= 2 { return parts.join(" {conjunction} ") }
   "{parts[..parts.size - 1].join(", ")}, {conjunction} {parts[parts.size - 1]}"
 }
