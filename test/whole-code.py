@@ -14,9 +14,17 @@ PROSE = (
 ) * 5
 
 
+def run(option, files):
+    command = [os.environ["PROGRAM"], option, "moves.csv", *files]
+    return subprocess.run(command, check=True, capture_output=True, timeout=50).stdout.decode()
+
+
 def sweep(files):
-    command = [os.environ["PROGRAM"], "--json", "moves.csv", *files]
-    return json.loads(subprocess.run(command, check=True, capture_output=True, timeout=50).stdout)
+    return json.loads(run("--json", files))
+
+
+def drafted(files):
+    return [line for line in run("--bill", files).splitlines() if "by striking" in line]
 
 
 def write_title(title, expected):
@@ -34,6 +42,12 @@ def write_title(title, expected):
     return file.name
 
 
+def write_section(words):
+    with open("title-12.txt", "w", encoding="utf-8") as file:
+        file.write("§ 12-1. A. " + words)
+    return file.name
+
+
 with open("moves.csv", "w") as table:
     table.write("old,new\n" + "".join(f"12-{number},12-{number + 5000}\n" for number in MOVED))
 
@@ -47,6 +61,13 @@ listed = [
 ]
 assert expected and listed == expected, "the list differs from what was planted"
 
+for count, (line, planted) in enumerate(zip(drafted(files), expected, strict=True), 2):
+    section, _, _, replacement = planted
+    name = f"Section {section} of title {section.split('-')[0]}"
+    words = f"§ 12-{int(replacement[5:-3]) - 5000}(a)"
+    clause = f"by striking “{words}” and inserting “{replacement}”"
+    assert line == f"SEC. {count}. {name} is amended {clause}.", line
+
 # Each of these is repeated, mostly on one long line, before a citation that still has to be found.
 SCRAPS = ['Strike "a ', 'Strike "a", ', '"a" ', "subsection 1, ", "§ 1, ", "§ 1 (", "1-", "1 A. ", " "]
 SCRAPS += ["1-\n", "\n", "ch. 1, ", "Title 1, § 1, § 1, ", '"a" in ', '"A." ', "a.", "Code\n§ 1. "]
@@ -55,8 +76,17 @@ SCRAPS += ["1-1 (", "1 A. 1 (", "§ 1 (a) ", "§ 1, clauses 1, "]
 SCRAPS += ["§ 1; ", "1-1; ", "§ 1; or ", "§ 1; 1; or ", "1--"]
 SCRAPS += ["§ 1 (§ 1) ", "(§ 1) ", "§ 1, a ", "§ 1, A.", "§ 1 (§ 1) and 1 (§ 1) and ", "§ 1 thereof or 1, "]
 SCRAPS += ["s. 1 (", "ss. ", "1 (s. 1) and ", "§ 1 (s. 1) and ", "(s. 1) ", "A Code § 1 "]
+SCRAPS += ["§§ 1 (§ 1), 1 (§ 1), "]
 for scrap in SCRAPS:
-    with open("title-12.txt", "w", encoding="utf-8") as file:
-        file.write("§ 12-1. A. " + scrap * 100_000 + "x; section 12-104.")
-    [group] = sweep([file.name])
+    [group] = sweep([write_section(scrap * 100_000 + "x; section 12-104.")])
     assert [citation["text"] for citation in group["citations"]] == ["section 12-104"], scrap
+
+# These try what only the bill reads: white space, wrapped numbers and the ends of words.
+for scrap in [" ", "\u00a0", "\n", "1-\n", "1 -\n", "1-", "1,000", "a'", "a.", "§§", 'Strike "§ 1" ']:
+    [clause] = drafted([write_section(scrap * 100_000 + "x; section 12-104.")])
+    assert clause.endswith("striking “section 12-104” and inserting “section 12-5104”."), scrap
+
+# One section may have very many different citations, and very many of the same.
+clauses = drafted([write_section("".join(f"See § 12-104({n}); § 12-104. " for n in range(100_000)))])
+assert len(clauses) == 100_001 and clauses[1].count("th, ") > 50_000
+assert "the second, fourth, " in clauses[1] and ", and 200000th places" in clauses[1]
