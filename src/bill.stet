@@ -1,7 +1,7 @@
 // The bill of conforming amendments, which makes the list's replacements and renumbers the
 // sections.
 import printf
-import ./clauses { Clause, Edit, Reach }
+import ./clauses { Amendment, Clause, Edit, Reach }
 import ./code { Code }
 import ./numbers { Section }
 import ./places
@@ -76,13 +76,16 @@ fn clauses_text(all: [Clause]) -> Text {
 // A section has several bodies if several headings have its number.
 fn clauses_for(code: Code, title: Title, bodies: [Span], entries: [Entry]) -> List<Clause> {
   section = Wording(title.text, bodies)
-  edits = entries.map(entry => Edit {
-    span: section.locate(Span { start: entry.start, end: entry.end }),
-    replacement: wording.plain(entry.replacement),
-    checks: entry.checks,
-  })
+  spans = entries.map(entry => section.locate(Span { start: entry.start, end: entry.end }))
+  edges = places.find_edges(code, title.number, section.text, spans)
+  var edits = List<Edit>()
+  for index, entry in entries {
+    (words, replacement) = (spans[index].of(section.text), wording.plain(entry.replacement))
+    if words == replacement { continue }
+    amendment = Amendment { words, replacement, checks: entry.checks }
+    edits.push(Edit { start: spans[index].start, amendment })
+  }
 
-  edges = places.find_edges(code, title.number, section.text, edits.map(change => change.span))
   clauses.gather(section.text, edges, edits)
 }
 

@@ -38,6 +38,8 @@ pub type Title {
     every j in i + 1..@passages.size { @passages[i].span.end <= @passages[j].span.start }
   }
   claim hides_plain_amendments(@text, @quoted)
+  // What's listed under a section is in a body with its number.
+  claim every passage in @passages { is_in_a_body(passage, @bodies) }
   // All the rest is searched, apart from the labels of headings.
   claim every at in 0..@text.size {
     is_searched(@passages, at) or is_left_out(@text, @quoted, at, @order)
@@ -57,6 +59,14 @@ spec fn hides_plain_amendments(text: [u8], quoted: [Span]) -> Bool {
         any span in quoted { span.start <= verb.end and close < span.end }
       }
     }
+  }
+}
+
+spec fn is_in_a_body(passage: Passage, bodies: [Body]) -> Bool {
+  passage.section is none or any body in bodies {
+    body.section == passage.section
+      and body.span.start <= passage.span.start
+      and passage.span.end <= body.span.end
   }
 }
 
@@ -139,7 +149,7 @@ fn divide(
   order: Order,
 ) -> Title? {
   var warnings = List<Warning>(), passages = List<Passage>(), bodies = List<Body>()
-  var number: Number? = none, section: Number? = none, is_past_top = false
+  var number: Number? = none, section: Number? = none, is_past_top = false, body_start = 0
   quoted = find_quoted(text, edit warnings)
   for index in 0..quoted.size + 1 {
     invariant index > quoted.size or every passage in passages {
@@ -160,6 +170,17 @@ fn divide(
         and numbers.is_clean_cut(text, passage.span.end)
     }
 
+    invariant every passage in passages {
+      is_in_a_body(passage, bodies)
+        or (passage.section == section and body_start <= passage.span.start)
+    }
+
+    invariant every i in 0..passages.size {
+      every j in i + 1..passages.size { passages[i].span.end <= passages[j].span.start }
+    }
+
+    invariant index > quoted.size or body_start <= gap_before(quoted, index, text.size).start
+
     gap = gap_before(quoted, index, text.size)
     found = headings.find_all(text, gap, section is not none, other_titles, order)
     var start = gap.start
@@ -169,13 +190,30 @@ fn divide(
         every span in quoted { prose.are_apart(passage.span, span) }
       }
 
+      invariant every passage in passages {
+        is_in_a_body(passage, bodies)
+          or (passage.section == section and body_start <= passage.span.start)
+      }
+
+      invariant body_start <= start
+      invariant every i in 0..passages.size {
+        every j in i + 1..passages.size { passages[i].span.end <= passages[j].span.start }
+      }
+
       invariant gap.start <= start
       invariant every passage in passages { passage.span.end <= start }
 
       passages.push(Passage { section, span: Span { start, end: heading.span.start } })
       start = heading.span.end
-      if section is not none and heading.level is :chapter | :section(_) {
-        bodies[bodies.size - 1].span.end = heading.span.start
+      if heading.level is :chapter | :section(_) {
+        if section is some(ended) {
+          bodies.push(Body {
+            section: ended,
+            span: Span { start: body_start, end: heading.span.start },
+          })
+        }
+
+        body_start = start
       }
 
       match heading.level {
@@ -187,7 +225,6 @@ fn divide(
         :part => {}  // A section may have parts or articles of its own, as a compact does.
         :section(named) => {
           section = named
-          bodies.push(Body { section: named, span: Span { start, end: text.size } })
           is_past_top = true
         }
       }
@@ -199,6 +236,10 @@ fn divide(
     if hidden_headings.any(heading => heading.level is :section(_)) {
       warnings.push(Warning { at: hidden.start, doubt: :quoted_heading })
     }
+  }
+
+  if section is some(last) {
+    bodies.push(Body { section: last, span: Span { start: body_start, end: text.size } })
   }
 
   warnings.sort_by_int(warning => warning.at)
