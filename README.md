@@ -1,7 +1,8 @@
 # citesweep
 
 When sections of a code of laws are renumbered, citesweep lists every citation of them across the
-whole code, with its offsets and the text to put in its place. It changes no file.
+whole code, with its offsets and the text to put in its place, or drafts the bill that makes those
+changes. It changes no file.
 
     stet release -o out/citesweep
     out/citesweep example/moves.csv example/title-*.txt
@@ -30,6 +31,39 @@ for a program, with each citation's exact text. Warnings go to standard error.
 
 It exits with 0 after a sweep, 1 for a mistake in the table or the titles, 2 for a wrong command
 line or a file that can't be read, and 3 if output was lost.
+
+## The bill
+`--bill` prints the bill of conforming amendments in place of the list, with the same warnings and
+exit statuses. It's refused with `--json`.
+
+```
+SEC. 1. Each amendment refers to the code as it stood before this act.
+
+SEC. 2. Section 101 of title 12 is amended by striking “§ 104” and inserting “§ 204”.
+
+SEC. 3. Section 110 of title 12 is amended—
+  (1) by striking “§ 104” each place it appears and inserting “§ 204”; and
+  (2) by striking “section 104” the second place it appears and inserting “section 204”.
+    [Check: it doesn't say which title it means]
+
+SEC. 4. These sections are renumbered, all at once:
+  (1) Section 104 of title 12 becomes section 204 of title 12.
+
+[Not drafted: title 12, line 2: “§ 104” to “§ 204”]
+```
+
+Each section with something to change gets a SEC., in the list's order and under its old number. Its
+citations with the same words, replacement and checks share a clause, and one whose replacement is the
+same words is left out. You can delete a clause without touching the others. The last SEC. has every
+row of the table that changes something. A citation outside any section can't be drafted, so it gets
+a line after the bill.
+
+A clause strikes a citation's whole text. In quoting and comparing, any run of white space is one
+space, and a number that's wrapped at its dash is unbroken.
+
+A place is anywhere in the section that those words stand, listed or not: in its caption, in amending
+text or inside a longer citation, but not in its heading's label. Case matters, and part of a longer
+word or number is no place. So `§ 104` is in `§ 104(a)`, but not in `§ 1041`, `§ 104.1` or `§§ 104`.
 
 ## The table
 A CSV file, whose first row is one of these:
@@ -168,6 +202,11 @@ Amending text:
 - An instruction in other words, or with its verb further off, as in `Strike all but "a"`, has its
   quotations searched.
 
+The bill:
+- Where headings in one title share a number, places are counted through them all, as one section.
+  A line of contents such as `§ 104. Fees` is such a heading, so its caption is counted too.
+- A heading that's missed or mistaken moves the end of a section, and so can change a count.
+
 ## What's proved, and what's tested
 These hold for every input on which the sweep finishes. Each says where its proof stops.
 
@@ -224,6 +263,17 @@ These hold for every input on which the sweep finishes. Each says where its proo
 - Only tested: the words of a reworded one, whether a number is written with its title in front, and
   whether a title is spelled 46b or 46B.
 
+**The bill**
+- Given a section's text, the changes to make in it and where its words begin and end, each change is
+  made by one clause, with its replacement and its checks, and no clause strikes any other words. Every
+  place is counted. That holds of each clause by itself, so deleting one doesn't affect the rest.
+- All text that's searched under a section's number lies within that section's bounds.
+- Only tested: the rest of what those bounds take in, joining that text and closing up its white
+  space, where words and numbers begin and end, taking the changes from the list, the order of
+  clauses, and all that's printed, with the ordinals, the renumbering and what's not drafted. Bills for
+  generated codes are carried out by a reader that shares no code with the program, and have to make
+  exactly the list's replacements.
+
 The program is limited, when it's built and as it runs, to reading the files on its command line.
 
 Also only tested: reading the table, the order of section numbers, the other checks, the warnings,
@@ -231,5 +281,5 @@ line numbers, and joining and printing the titles' lists. Generated codes, in bo
 checked against the plan they were written from. Each replacement there has to cite the same
 sections as before, both to the program's reader and to one that shares no code with it. Sample
 sentences are wrapped after each lowercase word and at each dash, and have to give the same list. A
-script sweeps a code of 50 titles and about 50 MB. A code of 125 MB takes about 2 seconds and 180 MB
-of memory.
+script sweeps a code of 50 titles and about 50 MB, and drafts its bill. A code of 125 MB takes about 2
+seconds and 180 MB of memory. Its bill takes up to twice as long, if every section changes.
