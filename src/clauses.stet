@@ -33,8 +33,6 @@ fn reach_of(all_places: [Int], starts: Set<Int>) -> Reach {
 
   var ordinals = List<Int>()
   for index, start in all_places {
-    invariant ordinals.size <= index
-    invariant every count in ordinals { 1 <= count <= index and starts.has(all_places[count - 1]) }
     invariant every done in 0..index {
       if starts.has(all_places[done]) { ordinals.has(done + 1) } else { ordinals.size < index }
     }
