@@ -177,7 +177,8 @@ Section 104 is lost in:
   (fees) or 104`, whose lists don't go on
 - `sections 1 (see s. 104) through 9`, `sections 12-1 (see s. 104) and 9` and `sections 1 (see s.
   104), 9`. Before a comma and a number, and wherever reading `s.` in parentheses could lose a section
-  of the list around it, only that list is read and renumbered.
+  of the list around it, only that list is read and renumbered. That's so too in a list that goes on,
+  as in `sections 1 (see § 3), 5 (see s. 104) through 9`.
 - `Section 104.` at the start of a line, if it's taken for a heading. Two headings with one number
   get no warning, since every table of contents would set it off.
 
