@@ -907,3 +907,208 @@ test "a bill takes --decimal, and has ordinals in digits after the tenth" with s
   rows = "title,old,new\n12,609.2,610.2\n12,609.185,610.1\n"
   expect_report(rows, [title_12], expected, "--bill --decimal ")
 }
+
+// Returns a title whose first section has these words, and whose others are alike.
+fn title_of_claims(title: Str, first: Str, words: Str, others: Str) -> Text {
+  rest = others.words().map(number => "\n§ {number}. Caption\nText.\n").join("")
+  "TITLE {title}\n\n§ {first}. Claims\n{words}{rest}"
+}
+
+fn expect_claims(table_text: Str, words: Str, expected: Str, options: Str = "") {
+  title_12 = title_of_claims("12", "101", words, "103 104 105 110")
+  title_30 = title_of_claims("30", "1", "Text.\n", "7 9 104 105")
+  expect_report(table_text, [title_12, title_30], expected, options)
+}
+
+const moves_in_both = "title,old,new\n12,104,204\n30,7,8\n30,104,604\n30,105,605\n"
+
+test "a citation that follows a federal one is listed" with scenarios {
+  words = """
+    (a) A claim under 42 U.S.C. § 1983 or section 104 of this title is barred.
+    (b) So is one under 29 C.F.R. § 1910.120 (hazardous waste) and § 7 of title 30.
+    (c) So is one under 42 U.S.C. 1983 and/or § 104(a) of this title.
+    (d) So is one under 42 U.S.C. §§ 1981 and 1983, or
+    sections 103 and 104 of this title.
+
+    """
+  expected = """
+    Title 12, section 101 (title-12.txt)
+      line 4, bytes 64-89
+        citation:    section 104 of this title
+        replacement: section 204 of this title
+        renumbered:  104 -> 204
+      line 5, bytes 165-181
+        citation:    § 7 of title 30
+        replacement: § 8 of title 30
+        renumbered:  7 -> 8
+      line 6, bytes 225-248
+        citation:    § 104(a) of this title
+        replacement: § 204(a) of this title
+        renumbered:  104 -> 204
+      line 8, bytes 303-337
+        citation:    sections 103 and 104 of this title
+        replacement: sections 103 and 204 of this title
+        renumbered:  104 -> 204
+
+    4 citations found, 0 to check.
+
+    """
+  expect_claims(moves_in_both, words, expected)
+}
+
+test "a title in front and a title after each keep to their own citation" with scenarios {
+  words = """
+    (a) A claim under Title 30, section 7 or section 104 of this title is barred.
+    (b) So is one under 30 Del. C. § 7 or § 105 of this title.
+    (c) So is one under 30 Del. C. § 9, § 105, or § 104 of this title.
+
+    """
+  expected = """
+    Title 12, section 101 (title-12.txt)
+      line 4, bytes 43-62
+        citation:    Title 30, section 7
+        replacement: Title 30, section 8
+        renumbered:  7 -> 8
+      line 4, bytes 66-91
+        citation:    section 104 of this title
+        replacement: section 204 of this title
+        renumbered:  104 -> 204
+      line 5, bytes 123-138
+        citation:    30 Del. C. § 7
+        replacement: 30 Del. C. § 8
+        renumbered:  7 -> 8
+        check:       it names a law, which may not be this code
+      line 6, bytes 201-207
+        citation:    § 105
+        replacement: § 605
+        renumbered:  105 -> 605
+        check:       it doesn't say which title it means
+      line 6, bytes 212-232
+        citation:    § 104 of this title
+        replacement: § 204 of this title
+        renumbered:  104 -> 204
+
+    5 citations found, 2 to check.
+
+    """
+  expect_claims(moves_in_both, words, expected)
+}
+
+test "a later number may carry its own title" with scenarios {
+  words = """
+    (a) A claim under 42 U.S.C. § 1983 or § 12-104 is barred.
+    (b) So is one under 42 U.S.C. § 2000e-2 and section 30-7.
+    (c) So is one under 15 U.S.C. § 1601 et seq. and §§ 12-104 and 12-110.
+
+    """
+  expected = """
+    Title 12, section 12-101 (title-12.txt)
+      line 4, bytes 67-76
+        citation:    § 12-104
+        replacement: § 12-204
+        renumbered:  12-104 -> 12-204
+      line 5, bytes 133-145
+        citation:    section 30-7
+        replacement: section 30-8
+        renumbered:  30-7 -> 30-8
+      line 6, bytes 197-219
+        citation:    §§ 12-104 and 12-110
+        replacement: §§ 12-204 and 12-110
+        renumbered:  12-104 -> 12-204
+
+    3 citations found, 0 to check.
+
+    """
+  title_12 = title_of_claims("12", "12-101", words, "12-104 12-110")
+  title_30 = title_of_claims("30", "30-1", "Text.\n", "30-7")
+  expect_report("old,new\n12-104,12-204\n30-7,30-8\n", [title_12, title_30], expected)
+}
+
+test "a later citation with no title is guessed, with a check" with scenarios {
+  words = """
+    (a) A claim under 42 U.S.C. § 1983 or § 104 is barred.
+    (b) Under 42 U.S.C. § 1983, § 104 applies.
+    (c) So do Title 30, section 9 and section 105.
+    (d) So do Title 30, section 9 and section 104.
+    (e) So do 42 U.S.C. § 1983 and s. 104 and § 7 of title 30.
+
+    """
+  expected = `[{"title":"12","section":"101","file":"title-12.txt","citations":[`
+    + `{"line":4,"start":64,"end":70,"text":"§ 104","replacement":"§ 204",`
+    + `"renumbered":[{"title":"12","old_number":"104","new_title":"12","new_number":"204"}],`
+    + `"checks":["title_guessed"]},`
+    + `{"line":5,"start":111,"end":117,"text":"§ 104","replacement":"§ 204",`
+    + `"renumbered":[{"title":"12","old_number":"104","new_title":"12","new_number":"204"}],`
+    + `"checks":["title_guessed"]},`
+    + `{"line":6,"start":161,"end":172,"text":"section 105","replacement":"section 605",`
+    + `"renumbered":[{"title":"30","old_number":"105","new_title":"30","new_number":"605"}],`
+    + `"checks":["title_guessed"]},`
+    + `{"line":7,"start":208,"end":219,"text":"section 104","replacement":"section 204",`
+    + `"renumbered":[{"title":"12","old_number":"104","new_title":"12","new_number":"204"}],`
+    + `"checks":["title_guessed"]},`
+    + `{"line":8,"start":253,"end":259,"text":"s. 104","replacement":"s. 204",`
+    + `"renumbered":[{"title":"12","old_number":"104","new_title":"12","new_number":"204"}],`
+    + `"checks":["title_guessed"]},`
+    + `{"line":8,"start":264,"end":280,"text":"§ 7 of title 30","replacement":"§ 8 of title 30",`
+    + `"renumbered":[{"title":"30","old_number":"7","new_title":"30","new_number":"8"}],`
+    + `"checks":[]}]}]`
+  expect_claims(moves_in_both, words, "{expected}\n", "--json ")
+}
+
+test "no citation begins at a range's end or a bare number, or in a list with no title in front"
+    with scenarios {
+  words = """
+    (a) A claim under 30 Del. C. §§ 9 and 7 is barred.
+    (b) So is one under 30 Del. C. § 1 through § 9.
+    (c) So is one under 42 U.S.C. § 1983 or 104.
+    (d) So is one under section 9 or section 7 of title 30.
+    (e) So is one under 42 U.S.C. § 1983 or section 103 of this title.
+
+    """
+  expected = """
+    Title 12, section 101 (title-12.txt)
+      line 4, bytes 43-66
+        citation:    30 Del. C. §§ 9 and 7
+        replacement: 30 Del. C. §§ 9 and 8
+        renumbered:  7 -> 8
+        check:       it names a law, which may not be this code
+      line 5, bytes 98-126
+        citation:    30 Del. C. § 1 through § 9
+        replacement: 30 Del. C. § 1 through § 9
+        renumbered:  7 -> 8
+        check:       it names a law, which may not be this code
+      line 7, bytes 194-228
+        citation:    section 9 or section 7 of title 30
+        replacement: section 9 or section 8 of title 30
+        renumbered:  7 -> 8
+
+    3 citations found, 2 to check.
+
+    """
+  expect_claims(moves_in_both, words, expected)
+}
+
+test "a bill amends each citation of a list with a title in front" with scenarios {
+  words = """
+    (a) A claim under 42 U.S.C. § 104 or § 104 is barred.
+    (b) So is one under Title 30, section 7 and
+    section 104 of this title.
+
+    """
+  expected = """
+    SEC. 1. Each amendment refers to the code as it stood before this act.
+
+    SEC. 2. Section 101 of title 12 is amended—
+      (1) by striking “§ 104” the second place it appears and inserting “§ 204”;
+        [Check: it doesn't say which title it means]
+      (2) by striking “Title 30, section 7” and inserting “Title 30, section 8”; and
+      (3) by striking “section 104 of this title” and inserting “section 204 of this title”.
+
+    SEC. 3. These sections are renumbered, all at once:
+      (1) Section 104 of title 12 becomes section 204 of title 12.
+      (2) Section 7 of title 30 becomes section 8 of title 30.
+
+    """
+  rows = "title,old,new\n12,104,204\n30,7,8\n"
+  expect_claims(rows, words, expected, "--bill ")
+}
