@@ -68,6 +68,17 @@ fn examine(code: Code, title: Title, section: Number?, citation: Citation) -> Fi
     every move in finding.moves { move.from.title == stated }
   }
 
+  // After a title in front, a citation with a marker and no title of its own always has that check,
+  // unless its first number spells out both a title and a section.
+  claim if result is some(finding)
+      and citation.earlier_title is not none
+      and citation.marker is not none
+      and references.stated_title(citation, title.number) is none
+      and not finding.checks.has(:title_guessed) {
+    references.resolve(code, title.text, title.number, citation).references.first() is some(first)
+      and first.item.first().number.split_title() == first.first
+  }
+
   // The replacement is worded for the title that the citing section ends up in.
   claim if result is some(finding) {
     spec ends_up_in = if section is some(number) {

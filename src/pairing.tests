@@ -1,0 +1,113 @@
+// Writes lists with a title in front from a plan, which says what each citation in them means.
+import ./clues { Clues }
+import ./samples { code_of, title_with }
+import ./sweep
+
+// Three titles each have a 104, which is renumbered in some. The list stands in title 2.
+type TitleNumber = Int where 1 <= it <= 3
+const home = 2
+
+// A citation's words, the title whose 104 it's listed for, and whether that's marked as a guess.
+type Listed = (Text, Text, Bool)
+
+fn listing(is_across_code: Bool, renumbered: [TitleNumber], words: Str) -> List<Listed> {
+  header = if is_across_code { "old,new" } else { "title,old,new" }
+  rows = renumbered.map(it => if is_across_code { "{it}-104,{it}-204" } else { "{it},104,204" })
+  texts = ["1", "2", "3"].map(title => title_with(title, "3 101 104 110"))
+  text = "{texts[1]}See {words}."
+  code = code_of("{header}\n{rows.join("\n")}", [texts[0], text, texts[2]])
+  sweep.sweep(code, Clues.of(code.changes) else panic("the table is small"), code.titles[1]).map(
+    found => (
+      Text(found.span.of(text)),
+      found.moves.map(move => "{move.from.title}").join(" "),
+      found.checks.has(:title_guessed),
+    )
+  )
+}
+
+table Front | before: Str | after: Str {
+  federal   | ""          | " U.S.C. § "
+  unmarked  | ""          | " U.S.C. "
+  state     | ""          | " Del. C. §§ "
+  title     | "Title "    | ", section "
+  chapter   | "tit. "     | ", chapter 3, sections "
+}
+
+table Joint | words: Str {
+  with_and  | " and "
+  with_or   | "\nor "
+  with_both | " and/or "
+  ampersand | " & "
+  comma     | ", "
+  comma_or  | ", or\n"
+}
+
+table Marker | words: Str {
+  word       | "section "
+  plural     | "Sections "
+  short      | "Sec. "
+  sign       | "§\u{a0}"
+  signs      | "§§ "
+  letter     | "s. "
+  letters    | "ss. "
+}
+
+// Each cites 104. A ? stands where a number may carry its title.
+table Numbers | words: Str {
+  alone       | "?104"
+  labeled     | "?104(a) (fees)"
+  onward      | "?104 et seq."
+  list        | "?3 or ?104"
+  range       | "?101 through § ?110"
+  semicolons  | "?3; ?101; or ?104"
+}
+
+type Stated =
+  | nothing
+  | this_title
+  | named(TitleNumber)
+  | after_comma(TitleNumber)
+  | carried(TitleNumber)
+
+data Later { joint: Joint, marker: Marker, numbers: Numbers, stated: Stated, has_remark: Bool }
+
+// Returns its words, and the title that they state.
+fn Later.write(self, is_across_code: Bool) -> (Text, Int?) {
+  plain = @marker.words + @numbers.words.replace("?", "")
+  match @stated {
+    :nothing => (plain, none)
+    :this_title => ("{plain} of this title", home)
+    :carried(title) if is_across_code =>
+      (@marker.words + @numbers.words.replace("?", "{title}-"), title)
+    :named(title) | :carried(title) => ("{plain} of title {title}", title)
+    :after_comma(title) => ("{plain}, of title {title}", title)
+  }
+}
+
+data Plan {
+  is_across_code: Bool,
+  renumbered: List<TitleNumber>,
+  front: Front,
+  title: TitleNumber,
+  numbers: Numbers,
+  rest: List<Later>,
+}
+
+test "each marker after a title in front begins a citation, with its own title or a guess" (
+  plan: Plan,
+) {
+  var text =
+    "{plan.front.before}{plan.title}{plan.front.after}{plan.numbers.words.replace("?", "")}"
+  var expected = List<Listed>()
+  if plan.renumbered.has(plan.title) { expected.push((text, "{plan.title}", false)) }
+  for later in plan.rest {
+    (words, stated) = later.write(plan.is_across_code)
+    text.add(later.joint.words + words)
+    if later.has_remark { text.add(" (see § 3)") }
+    candidates: List<Int> = if stated is some(title) { [title] } else { [home, plan.title] }
+    title = candidates.first_where(it => plan.renumbered.any(other => other == it)) else continue
+    expected.push((words, "{title}", stated is none))
+  }
+
+  expect (text, listing(plan.is_across_code, plan.renumbered, text)) == (text, expected)
+}
