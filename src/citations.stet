@@ -61,6 +61,10 @@ spec fn Mention.is_whole_in(self, text: [u8]) -> Bool { Item.single(self).is_who
 // The word or sign that introduces the numbers.
 pub data Marker { span: Span, is_plural: Bool }
 
+// Where the next citation of a list with a title in front begins, and how far the list's semicolons
+// are known to reach.
+pub data Rest { start: Int, last_semicolon: Int }
+
 pub data Citation {
   span: Span,
   marker: Marker?,
@@ -74,8 +78,9 @@ pub data Citation {
   // `find_all` does that. Any semicolons after it that divide no list are here too, so that a long
   // run of them is looked along only once.
   dividers: List<Int>,
+  rest: Rest?,
   scope: Scope = Scope {},
-  earlier_title: Number? = none,  // the 12 of "12 U.S.C. § 103, § 104", for its second part
+  earlier_title: Number? = none,  // the 12 of "12 U.S.C. § 103 or § 104", for its second part
   follows_act: Bool = false,      // as in the history note "ch. 646, § 104"
 }
 
@@ -109,9 +114,10 @@ pub fn Citation.may_be_quantity(self, text: Str) -> Bool {
   @items.any(item => is_quantity(text, item.last().span.start))
 }
 
-fn Citation.title_in_front(self) -> Number? {
-  :named(title, number) = @scope.title else return none
-  if number.start < @list.start { title } else { none }
+// Returns the title in front of it, or else of the list that it goes on with.
+pub fn Citation.title_in_front(self) -> Number? {
+  if @scope.title is :named(title, number) and number.start < @list.start { return title }
+  @earlier_title
 }
 
 const conjunctions: List<Text> = ["and/or", "and", "or", "&"]
@@ -149,6 +155,18 @@ pub fn number_after_conjunction(text: Str, at: Int) -> Int? {
 // Finds the 104 of ", 104".
 pub fn number_after_comma(text: Str, at: Int) -> Int? {
   next_number(text, try after(text, skip_space(text, at), ","))
+}
+
+// Whether a marker is here whose number could stand alone, as that of "§ -105" couldn't.
+fn is_marked_number(text: Str, at: Int) -> Bool {
+  read_marker(text, at) is some(marker) and is_digit_at(text, skip_space(text, marker.span.end))
+}
+
+// Finds the § of " and § 104", ", or § 104" or ", § 104".
+pub fn marker_after_joint(text: Str, at: Int) -> Int? {
+  next = skip_comma(text, at)
+  start = skip_space(text, after_any(text, next, conjunctions) else next)
+  if start > skip_space(text, at) and is_marked_number(text, start) { start } else { none }
 }
 
 // Where the number would begin, if "section ", "Section " or "§ " begins a word here.
@@ -565,15 +583,16 @@ fn read_semicolons(text: Str, order: Order, first: Item, is_plural: Bool) -> (Li
   (semicolons, false)
 }
 
-// Reads the numbers that begin here, and what joins them. `resumes` says that they go on with the
-// list of an earlier citation.
-fn read_list(
-  text: Str,
-  order: Order,
-  start: Int,
-  marker: Marker?,
-  resumes: Bool = false,
-) -> Citation? {
+// What the words before some numbers say about their list.
+data Lead {
+  resumes: Bool = false,  // whether they go on with the list of an earlier citation
+  has_title: Bool = false,
+  last_semicolon: Int = 0,
+}
+
+// Reads the numbers that begin here, and what joins them. After a title in front, it stops at a
+// marker that begins another citation.
+fn read_list(text: Str, order: Order, start: Int, marker: Marker?, lead: Lead) -> Citation? {
   claim if result is some(found) {
     start <= found.list.end <= text.size and found.is_whole_in(text)
   }
@@ -590,8 +609,8 @@ fn read_list(
   is_plural = marker?.is_plural == true
   var items = List<Item>(), is_choice = false, has_plural = is_plural, end = start
   var dividers = List<Int>(), has_loose_number = false, ends_with_conjunction = false
-  var last_semicolon = start  // of the list, as far as that's known
-  var stray_semicolons = List<Int>()
+  var last_semicolon = lead.last_semicolon  // of the list, as far as that's known
+  var stray_semicolons = List<Int>(), rest: Rest? = none
   var mention = try read_mention(text, order, start)
   loop {
     invariant lies_after(mention, start, text) and mention.is_whole_in(text)
@@ -627,11 +646,17 @@ fn read_list(
       after_any(text, next, conjunctions) else after_any(text, next, range_words) else next
     if text[end..joint_end].is_blank() { break }
     mention = read_later_mention(text, order, joint_end, item.stem()) else break
+    if lead.has_title
+        and marker_after_joint(text, semicolon.map(at => at + 1) else end) is some(at) {
+      rest = Rest { start: at, last_semicolon }
+      break
+    }
+
     if after(text, next, "or") is not none { is_choice = true }
     if read_marker(text, skip_space(text, joint_end))?.is_plural == true { has_plural = true }
     ends_with_conjunction = after_any(text, next, conjunctions) is not none
     is_after_comma = joint_end == next and semicolon is none
-    if is_after_comma and read_marker(text, next) is not none {
+    if is_after_comma and not lead.has_title and read_marker(text, next) is not none {
       dividers.push(end)
     } else if is_after_comma and not mention.number.has_dash() {
       has_loose_number = true
@@ -640,7 +665,7 @@ fn read_list(
 
   // Commas are in doubt only after a singular marker or an earlier citation, with no "and" or "or"
   // before the last item.
-  if (marker is none and not resumes) or is_plural or ends_with_conjunction {
+  if (marker is none and not lead.resumes) or is_plural or ends_with_conjunction {
     dividers.clear()
     has_loose_number = false
   }
@@ -648,29 +673,29 @@ fn read_list(
   dividers.append(stray_semicolons)
   span = Span { start: marker?.span.start else start, end }
   list = Span { start, end }
-  Citation { span, marker, list, items, is_choice, has_loose_number, has_plural, dividers }
+  Citation { span, marker, list, items, is_choice, has_loose_number, has_plural, dividers, rest }
 }
 
-fn read_marked_list(text: Str, order: Order, at: Int) -> Citation? {
+fn read_marked_list(text: Str, order: Order, at: Int, lead: Lead) -> Citation? {
   claim if result is some(found) { found.is_whole_in(text) and found.shows_from(text, at) }
 
   claim if is_plain_citation(text, at) { result is not none }
 
   marker = try read_marker(text, at)
   start = skip_space(text, marker.span.end)
-  citation = try read_list(text, order, start, marker)
+  citation = try read_list(text, order, start, marker, lead)
   proof signs.leads_directly(text, marker.span.end, start, signs.max_fillers)
   citation
 }
 
 // Some codes cite with no marker, as in "under 12-104". That takes a number with a dash, unless it
 // goes on with the list of an earlier citation.
-fn read_bare_list(text: Str, order: Order, at: Int, resumes: Bool) -> Citation? {
+fn read_bare_list(text: Str, order: Order, at: Int, lead: Lead) -> Citation? {
   number = Span { start: at, end: try after_number(text, at) }
   has_dash = not dashes_in(text, number).is_empty()
-  if not has_dash and not resumes { return none }
-  citation = try read_list(text, order, at, none, resumes: not has_dash)
-  Citation { ..citation, has_loose_number: resumes }
+  if not has_dash and not lead.resumes { return none }
+  citation = try read_list(text, order, at, none, Lead { ..lead, resumes: not has_dash })
+  Citation { ..citation, has_loose_number: lead.resumes }
 }
 
 // Reads "12 U.S.C. § 104" or "12 U.S.C. 104".
@@ -685,7 +710,9 @@ fn read_after_code(text: Str, order: Order, at: Int) -> Citation? {
     return none
   }
 
-  citation = try (read_marked_list(text, order, next) else read_list(text, order, next, none))
+  lead = Lead { has_title: scope.title is :named(_, _) }
+  citation =
+    try (read_marked_list(text, order, next, lead) else read_list(text, order, next, none, lead))
   Citation { ..citation, span: Span { start: at, end: citation.list.end }, scope }
 }
 
@@ -696,9 +723,9 @@ fn read_after_title(text: Str, order: Order, at: Int) -> Citation? {
   claim if result is some(found) { found.is_whole_in(text) and found.shows_from(text, at) }
 
   (scope, next) = try scopes.read_title_prefix(text, at)
-  citation = try read_marked_list(text, order, next)
+  citation = try read_marked_list(text, order, next, Lead { has_title: true })
   (suffix, _) = scopes.read_suffix(text, citation.list.end)
-  if citation.dividers.is_empty() and suffix.title is :this_title | :named(_, _) { return none }
+  if suffix.title is :this_title | :named(_, _) { return none }
   Citation {
     ..citation,
     span: Span { start: at, end: citation.list.end },
@@ -706,7 +733,7 @@ fn read_after_title(text: Str, order: Order, at: Int) -> Citation? {
   }
 }
 
-fn read_citation(text: Str, order: Order, at: Int, resumes: Bool = false) -> Citation? {
+fn read_citation(text: Str, order: Order, at: Int, lead: Lead = Lead {}) -> Citation? {
   claim if result is some(found) { at == found.span.start <= found.span.end <= text.size }
   claim if result is some(found) { found.is_whole_in(text) and found.shows_from(text, at) }
 
@@ -720,7 +747,8 @@ fn read_citation(text: Str, order: Order, at: Int, resumes: Bool = false) -> Cit
     return whole
   }
 
-  citation = try (read_marked_list(text, order, at) else read_bare_list(text, order, at, resumes))
+  citation =
+    try (read_marked_list(text, order, at, lead) else read_bare_list(text, order, at, lead))
   (scope, end) = scopes.read_suffix(text, citation.list.end)
   Citation { ..citation, span: Span { start: at, end }, scope }
 }
@@ -775,7 +803,7 @@ fn Citation.remark_dividers(self, text: Str) -> List<Int> {
     if item is :range(first, _) and first.remark_divider(text) is not none { return [] }
     dividers.push(item.last().remark_divider(text) else continue)
     end = item.last().pinpoint.end
-    if end == @list.end { break }
+    if end == @list.end and (@rest is none or semicolon_at(text, end) is none) { break }
     next = skip_comma(text, end)
     has_marker =
       read_marker(text, skip_space(text, after_any(text, next, conjunctions) else next)) is not none
@@ -787,7 +815,14 @@ fn Citation.remark_dividers(self, text: Str) -> List<Int> {
 }
 
 // What a list that goes on keeps from its earlier part.
-data Resumption { title_in_front: Number?, has_plural: Bool }
+data Resumption { title_in_front: Number?, has_plural: Bool, last_semicolon: Int = 0 }
+
+fn lead_at(text: Str, resumptions: Map<Int, Resumption>, at: Int) -> Lead {
+  // This only saves time.
+  if text.get(at) is not some('0'..='9' | 's' | 'S' | 0xc2) { return Lead {} }
+  Resumption { title_in_front, last_semicolon, .. } = resumptions.get(at) else return Lead {}
+  Lead { resumes: true, has_title: title_in_front is not none, last_semicolon }
+}
 
 // Returns the citations that lie wholly within this part of the text, in order.
 pub fn find_all(whole_text: Str, within: Span, order: Order = :whole) -> List<Citation> {
@@ -820,7 +855,6 @@ pub fn find_all(whole_text: Str, within: Span, order: Order = :whole) -> List<Ci
   closings = prose.closings(text, within.start)
   var found = List<Citation>(), at = within.start
   var dividers = List<Int>()                // those that lie ahead, with the nearest last
-  var divided: Citation? = none             // the last that had any
   var resumptions = Map<Int, Resumption>()  // where lists go on
   while at < text.size {
     invariant within.start <= at
@@ -840,8 +874,8 @@ pub fn find_all(whole_text: Str, within: Span, order: Order = :whole) -> List<Ci
     part = text[..(dividers.last() else text.size)]
     prove if is_plain_citation(text, at) { is_plain_citation(part, at) }
 
-    resumes = is_digit_at(text, at) and resumptions.has(at)
-    citation = read_citation(part, order, at, resumes) else read_after_act(part, order, at) else {
+    lead = lead_at(text, resumptions, at)
+    citation = read_citation(part, order, at, lead) else read_after_act(part, order, at) else {
       // Stepping over a whole token keeps 12-104 from being found in 112-104 or A-12-104.
       at = if is_word_at(text, at) { numbers.token_end(text, at) } else { at + 1 }
       continue
@@ -860,7 +894,6 @@ pub fn find_all(whole_text: Str, within: Span, order: Order = :whole) -> List<Ci
     cuts = if citation.dividers.is_empty() {
       citation.remark_dividers(part)
     } else {
-      divided = citation
       citation.dividers
     }
 
@@ -871,24 +904,21 @@ pub fn find_all(whole_text: Str, within: Span, order: Order = :whole) -> List<Ci
     }
 
     at = citation.span.end
-    resumed = resumptions.get(citation.list.start)
+    resumed = resumptions.get(citation.marker?.span.start else citation.list.start)
     has_plural = citation.has_plural or resumed?.has_plural == true
-    earlier_title = if resumed?.title_in_front is some(title) {
-      title
-    } else if divided is some(whole) and at <= whole.span.end {
-      whole.title_in_front()
-    } else {
-      none
-    }
-
-    sequel = surroundings.read_sequel(text, closings, citation)
-    for start in surroundings.resumptions(text, citation, sequel, has_plural) {
-      title_in_front = citation.title_in_front() else earlier_title
+    var placed = Citation { ..citation, earlier_title: resumed?.title_in_front }
+    title_in_front = placed.title_in_front()
+    sequel = surroundings.read_sequel(text, closings, placed)
+    for start in surroundings.resumptions(text, placed, sequel, has_plural) {
       resumptions[start] = Resumption { title_in_front, has_plural }
     }
 
-    scope = surroundings.scope_of(text, citation, sequel)
-    found.push(Citation { ..citation, scope, earlier_title })
+    if placed.rest is some(Rest { start, last_semicolon }) {
+      resumptions[start] = Resumption { title_in_front, has_plural, last_semicolon }
+    }
+
+    placed.scope = surroundings.scope_of(text, placed, sequel)
+    found.push(placed)
   }
 
   found

@@ -111,3 +111,39 @@ test "each marker after a title in front begins a citation, with its own title o
 
   expect (text, listing(plan.is_across_code, plan.renumbered, text)) == (text, expected)
 }
+
+// Lists the words of each citation, where every title's 104 is renumbered.
+fn cited(words: Str) -> List<Text> { listing(false, [1, 2, 3], words).map(it => it.0) }
+
+test "no number is lost from a list with semicolons that's divided" {
+  expect cited("3 U.S.C. § 3; 104; or § 104") == ["3 U.S.C. § 3; 104", "§ 104"]
+  expect cited("3 U.S.C. § 3; or § 101; or 104") == ["§ 101; or 104"]
+  expect cited("3 U.S.C. § 3; 104 (see s. 3); or § 110") == ["3 U.S.C. § 3; 104 (see s. 3)"]
+}
+
+test "nor is one that can't stand alone" {
+  words = "3 U.S.C. § 3-101{each(", ", " or ")}§ -104"
+  expect listing(true, [3], words) == [(words, "3", false)]
+}
+
+test "a number that goes on with such a list doesn't take a later citation's title" {
+  expect listing(false, [3], "3 U.S.C. §§ 3 (see § 101) and 104 or § 110 of this title")
+    == [("104", "3", true)]
+}
+
+expect cited("3 U.S.C. §§ 3 and § 101 (see § 3), 104") == ["104"]
+
+test "a year, a law's name or a semicolon that makes no list leaves no title in front" {
+  words = each("1976 Code § 3 or § 104", "Revenue Code § 3 or § 104")
+  expect listing(false, [2], "{words} of this title").map(it => it.0.contains("§ 3 or § 104"))
+    == [true]
+  expect listing(false, [2], "3 U.S.C. § 3; or § 104") == [("§ 104", "2", false)]
+}
+
+test "a guess at the title that it stands in is still worded for where its section ends up" {
+  text = "TITLE 2\n§ 101. A.\nSee 3 U.S.C. § 3 or § 104.\n"
+  code = code_of("title,old,new_title,new\n2,101,5,101\n2,104,2,204", [text])
+  clues = Clues.of(code.changes) else panic("the table is small")
+  expect sweep.sweep(code, clues, code.titles[0]).map(it => (it.replacement, it.checks))
+    == [("§ 204 of title 2", [:title_guessed])]
+}

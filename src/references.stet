@@ -193,6 +193,11 @@ fn read_in(code: Code, text: Str, citation: Citation, title: Number) -> Reading 
   Reading { title, is_full, is_guess, references }
 }
 
+// Whether its first number was read as a title and a section, as 12-104 may be.
+pub fn Reading.carries_title(self) -> Bool {
+  @references.first() is some(cited) and cited.item.first().number.split_title() == cited.first
+}
+
 pub spec fn Reading.cites(self, section: Section) -> Bool {
   any cited in @references { cited.first <= section <= cited.last }
 }

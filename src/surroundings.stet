@@ -17,8 +17,20 @@ fn after_interruption(text: Str, closings: Map<Int, Int>, at: Int) -> Int? {
 // What follows a citation: any parentheses that interrupt it, and any words about its title.
 pub data Sequel { scope: Scope, interruption_end: Int?, end: Int }
 
+// Returns the marker that a list with a title in front goes on at from here.
+fn later_marker(text: Str, citation: Citation, at: Int) -> Int? {
+  if citation.title_in_front() is none { none } else { citations.marker_after_joint(text, at) }
+}
+
 pub fn read_sequel(text: Str, closings: Map<Int, Int>, citation: Citation) -> Sequel {
   interruption_end = after_interruption(text, closings, citation.span.end)
+
+  // The ", § 105," of "12 U.S.C. § 103, § 104, § 105, of title 30" is no remark on § 104.
+  own_end = interruption_end else citation.span.end
+  if later_marker(text, citation, own_end) is not none {
+    return Sequel { scope: Scope {}, interruption_end, end: own_end }
+  }
+
   (scope, end) = match interruption_end {
     some(next) => scopes.read_cut_off_title(text, next)
     none => scopes.read_later_title(text, citation.span.end)
@@ -49,7 +61,8 @@ fn ends_with_title(text: Str, citation: Citation) -> Bool {
 
 // Returns where the 104 of "section 101 of title 30 or 104" or "§§ 101 (see § 3) and 104" begins.
 // After a plural marker, a comma does for the "and" of the second. There may be one of each, as in
-// "§§ 101 (see § 3), 104 as amended, of title 30 or 105".
+// "§§ 101 (see § 3), 104 as amended, of title 30 or 105". A list with a title in front goes on
+// at a marker too.
 pub fn resumptions(text: Str, citation: Citation, sequel: Sequel, has_plural: Bool) -> List<Int> {
   var starts = List<Int>()
   if has_plural
@@ -63,5 +76,6 @@ pub fn resumptions(text: Str, citation: Citation, sequel: Sequel, has_plural: Bo
     starts.push(start)
   }
 
+  if later_marker(text, citation, sequel.end) is some(start) { starts.push(start) }
   starts
 }

@@ -77,9 +77,15 @@ SCRAPS += ["§ 1; ", "1-1; ", "§ 1; or ", "§ 1; 1; or ", "1--"]
 SCRAPS += ["§ 1 (§ 1) ", "(§ 1) ", "§ 1, a ", "§ 1, A.", "§ 1 (§ 1) and 1 (§ 1) and ", "§ 1 thereof or 1, "]
 SCRAPS += ["s. 1 (", "ss. ", "1 (s. 1) and ", "§ 1 (s. 1) and ", "(s. 1) ", "A Code § 1 "]
 SCRAPS += ["§§ 1 (§ 1), 1 (§ 1), "]
+SCRAPS += ["1 U.S.C. § 1 or ", "1 U.S.C. § 1 or § 1 (§ 1), ", "Title 1, § 1; 1; or "]
 for scrap in SCRAPS:
     [group] = sweep([write_section(scrap * 100_000 + "x; section 12-104.")])
     assert [citation["text"] for citation in group["citations"]] == ["section 12-104"], scrap
+
+# A title in front holds for the whole of a very long list.
+for scrap in [" or § 1", ", § 1 of title 1", " and § 1 (§ 1)", " or § 1 (s. 1)", "; or § 1; 1", "; 1; or § 1"]:
+    [group] = sweep([write_section("1 U.S.C. § 1" + scrap * 100_000 + "; or § 104 of this title.")])
+    assert [citation["text"] for citation in group["citations"]] == ["§ 104 of this title"], scrap
 
 # These try what only the bill reads: white space, wrapped numbers and the ends of words.
 for scrap in [" ", "\u00a0", "\n", "1-\n", "1 -\n", "1-", "1,000", "a'", "a.", "§§", 'Strike "§ 1" ']:
