@@ -69,20 +69,19 @@ type Stated =
   | after_comma(TitleNumber)
   | carried(TitleNumber)
 
-data Later { joint: Joint, marker: Marker, numbers: Numbers, stated: Stated, has_remark: Bool }
-
-// Returns its words, and the title that they state.
-fn Later.write(self, is_across_code: Bool) -> (Text, Int?) {
-  plain = @marker.words + @numbers.words.replace("?", "")
-  match @stated {
+// Returns a citation's words, and the title that they state.
+fn Stated.around(self, list: Str, is_across_code: Bool) -> (Text, Int?) {
+  plain = list.replace("?", "")
+  match self {
     :nothing => (plain, none)
     :this_title => ("{plain} of this title", home)
-    :carried(title) if is_across_code =>
-      (@marker.words + @numbers.words.replace("?", "{title}-"), title)
+    :carried(title) if is_across_code => (list.replace("?", "{title}-"), title)
     :named(title) | :carried(title) => ("{plain} of title {title}", title)
     :after_comma(title) => ("{plain}, of title {title}", title)
   }
 }
+
+data Later { joint: Joint, marker: Marker, numbers: Numbers, stated: Stated, has_remark: Bool }
 
 data Plan {
   is_across_code: Bool,
@@ -101,7 +100,8 @@ test "each marker after a title in front begins a citation, with its own title o
   var expected = List<Listed>()
   if plan.renumbered.has(plan.title) { expected.push((text, "{plan.title}", false)) }
   for later in plan.rest {
-    (words, stated) = later.write(plan.is_across_code)
+    (words, stated) =
+      later.stated.around(later.marker.words + later.numbers.words, plan.is_across_code)
     text.add(later.joint.words + words)
     if later.has_remark { text.add(" (see § 3)") }
     candidates: List<Int> = if stated is some(title) { [title] } else { [home, plan.title] }
@@ -146,4 +146,35 @@ test "a guess at the title that it stands in is still worded for where its secti
   clues = Clues.of(code.changes) else panic("the table is small")
   expect sweep.sweep(code, clues, code.titles[0]).map(it => (it.replacement, it.checks))
     == [("§ 204 of title 2", [:title_guessed])]
+}
+
+// Each leads to a marker that begins nothing, unless it has a title of its own.
+table OtherJoint | before: Str | after: Str {
+  downward       | " to "      | ""
+  em_dash        | " — "       | " and ?3"
+  semicolon      | "; "        | "; or ?3"
+  third          | "; 101; "   | "; ?3; and ?101"
+}
+
+test "whatever leads to a marker, a title in front doesn't take one with a title of its own" (
+  renumbered: List<TitleNumber>,
+  front: Front,
+  title: TitleNumber,
+  marker: Marker,
+  stated: Stated,
+) {
+  (is_across_code, joint) = (each(false, true), each(OtherJoint.all))
+  first = "{front.before}{title}{front.after}110"
+  (words, meant) = stated.around("{marker.words}?104{joint.after}", is_across_code)
+  text = first + joint.before + words
+  listed = if meant is not none { words } else { text }
+  cited_title = meant else title
+  is_listed = renumbered.any(it => it == cited_title)
+  expected: List<Listed> = if is_listed { [(listed, "{cited_title}", false)] } else { [] }
+  expect (text, listing(is_across_code, renumbered, text)) == (text, expected)
+}
+
+test "a reference in a federal section to one of this title is listed" {
+  expect cited("the words in 42 U.S.C. § 1983 to section 104 of this title")
+    == ["section 104 of this title"]
 }
