@@ -583,6 +583,26 @@ fn read_semicolons(text: Str, order: Order, first: Item, is_plural: Bool) -> (Li
   (semicolons, false)
 }
 
+// Whether a title follows the numbers from `first` to the next marker, or `first` may carry another
+// title than the number before it does.
+fn has_own_title(text: Str, order: Order, previous: Number, first: Mention) -> Bool {
+  if first.number.split_title() is some(own) and own.title != previous.split_title()?.title {
+    return true
+  }
+
+  var item = read_item(text, order, first, is_plural: true)
+  loop {
+    end = item_end(text, item)
+    next = skip_comma(text, semicolon_at(text, end).map(at => at + 1) else end)
+    start = skip_space(text, after_any(text, next, conjunctions) else next)
+    if start == skip_space(text, end) or is_marked_number(text, start) { break }
+    mention = read_later_mention(text, order, start, item.stem()) else break
+    item = read_item(text, order, mention, is_plural: true)
+  }
+
+  scopes.read_suffix(text, item_end(text, item)).0.title is :this_title | :named(_, _)
+}
+
 // What the words before some numbers say about their list.
 data Lead {
   resumes: Bool = false,  // whether they go on with the list of an earlier citation
@@ -646,16 +666,21 @@ fn read_list(text: Str, order: Order, start: Int, marker: Marker?, lead: Lead) -
       after_any(text, next, conjunctions) else after_any(text, next, range_words) else next
     if text[end..joint_end].is_blank() { break }
     mention = read_later_mention(text, order, joint_end, item.stem()) else break
+    later = skip_space(text, joint_end)
+    is_after_conjunction = after_any(text, next, conjunctions) is not none
+    is_after_comma = joint_end == next and semicolon is none
     if lead.has_title
-        and marker_after_joint(text, semicolon.map(at => at + 1) else end) is some(at) {
-      rest = Rest { start: at, last_semicolon }
+        and is_marked_number(text, later)
+        and (is_after_conjunction
+          or is_after_comma
+          or has_own_title(text, order, item.stem().number, mention)) {
+      rest = Rest { start: later, last_semicolon }
       break
     }
 
     if after(text, next, "or") is not none { is_choice = true }
-    if read_marker(text, skip_space(text, joint_end))?.is_plural == true { has_plural = true }
-    ends_with_conjunction = after_any(text, next, conjunctions) is not none
-    is_after_comma = joint_end == next and semicolon is none
+    if read_marker(text, later)?.is_plural == true { has_plural = true }
+    ends_with_conjunction = is_after_conjunction
     if is_after_comma and not lead.has_title and read_marker(text, next) is not none {
       dividers.push(end)
     } else if is_after_comma and not mention.number.has_dash() {

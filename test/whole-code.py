@@ -83,7 +83,9 @@ for scrap in SCRAPS:
     assert [citation["text"] for citation in group["citations"]] == ["section 12-104"], scrap
 
 # A title in front holds for the whole of a very long list.
-for scrap in [" or § 1", ", § 1 of title 1", " and § 1 (§ 1)", " or § 1 (s. 1)", "; or § 1; 1", "; 1; or § 1"]:
+LINKS = [" or § 1", ", § 1 of title 1", " and § 1 (§ 1)", " or § 1 (s. 1)", "; or § 1; 1", "; 1; or § 1"]
+LINKS += ["; § 1; 1", " to § 1"]
+for scrap in LINKS:
     [group] = sweep([write_section("1 U.S.C. § 1" + scrap * 100_000 + "; or § 104 of this title.")])
     assert [citation["text"] for citation in group["citations"]] == ["§ 104 of this title"], scrap
 
