@@ -178,3 +178,20 @@ test "a reference in a federal section to one of this title is listed" {
   expect cited("the words in 42 U.S.C. § 1983 to section 104 of this title")
     == ["section 104 of this title"]
 }
+
+test "this title, further off, is read as it is with no title in front" (
+  renumbered: List<TitleNumber>,
+  front: Front,
+  title: TitleNumber,
+  joint: Joint,
+) {
+  words =
+    "§ 104{each(" (see § 3)", " (see s. 3)", ", as amended,")} of this {each("title", "part")}"
+  expect listing(false, renumbered, "{front.before}{title}{front.after}3{joint.words}{words}")
+    == listing(false, renumbered, words)
+}
+
+test "and the title in front still holds for the rest of the list" {
+  words = "3 U.S.C. § 3 or § 101{each(" (see § 3)", ", as amended,")} of this title or § 104"
+  expect listing(false, [3], words) == [("§ 104", "3", true)]
+}
