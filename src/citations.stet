@@ -120,6 +120,12 @@ pub fn Citation.title_in_front(self) -> Number? {
   @earlier_title
 }
 
+// Whether it's like the § 104 of "42 U.S.C. § 1983 or § 104", with a marker but no title of its
+// own.
+pub fn Citation.is_later_without_title(self) -> Bool {
+  @earlier_title is not none and @marker is not none and @scope.title is :unstated | :unclear
+}
+
 const conjunctions: List<Text> = ["and/or", "and", "or", "&"]
 
 const subdivisions: List<Text> = [
@@ -943,6 +949,7 @@ pub fn find_all(whole_text: Str, within: Span, order: Order = :whole) -> List<Ci
     }
 
     placed.scope = surroundings.scope_of(text, placed, sequel)
+    if sequel.overrules_earlier_title { placed.earlier_title = none }
     found.push(placed)
   }
 

@@ -284,3 +284,13 @@ pub fn read_cut_off_title(text: Str, at: Int) -> (Scope, Int) {
     :unstated => read_later_title(text, end)
   }
 }
+
+// Reads words such as "of this title", which may come after a remark between commas.
+pub fn after_this_title(text: Str, at: Int) -> Int? {
+  for start in [at, end_of_remark(text, at) else at] {
+    (suffix, end) = read_suffix(text, start)
+    if suffix.title is :this_title and not prose.has_blank_line(text[at..end]) { return end }
+  }
+
+  none
+}

@@ -15,7 +15,13 @@ fn after_interruption(text: Str, closings: Map<Int, Int>, at: Int) -> Int? {
 }
 
 // What follows a citation: any parentheses that interrupt it, and any words about its title.
-pub data Sequel { scope: Scope, interruption_end: Int?, end: Int }
+pub data Sequel {
+  scope: Scope,
+  interruption_end: Int?,
+  end: Int,
+  // as in "12 U.S.C. § 103 or § 104 (see § 3) of this title"
+  overrules_earlier_title: Bool = false,
+}
 
 // Returns the marker that a list with a title in front goes on at from here.
 fn later_marker(text: Str, citation: Citation, at: Int) -> Int? {
@@ -29,6 +35,10 @@ pub fn read_sequel(text: Str, closings: Map<Int, Int>, citation: Citation) -> Se
   own_end = interruption_end else citation.span.end
   if later_marker(text, citation, own_end) is not none {
     return Sequel { scope: Scope {}, interruption_end, end: own_end }
+  }
+
+  if citation.is_later_without_title() and scopes.after_this_title(text, own_end) is some(end) {
+    return Sequel { scope: Scope {}, interruption_end, end, overrules_earlier_title: true }
   }
 
   (scope, end) = match interruption_end {

@@ -35,19 +35,14 @@ fn checks_for(
   is_reworded: Bool,
 ) -> List<Check> {
   scope = citation.scope
-
-  // The § 104 of "42 U.S.C. § 1983 or § 104" may be of either title, whichever it's listed for.
-  has_two_titles = citation.earlier_title is not none
-    and citation.marker is not none
-    and scope.title is :unstated | :unclear
-    and not reading.carries_title()
   Check.all.filter(check => match check {
     :no_marker =>
       citation.has_loose_number or (citation.marker is none and scope.title is :unstated)
     :quantity => citation.may_be_quantity(text)
     :names_law => scope.names_law or citation.follows_act
-    :title_guessed =>
-      reading.is_guess or has_two_titles or (scope.title is :unclear and not scope.names_law)
+    :title_guessed => reading.is_guess
+      or (citation.is_later_without_title() and not reading.carries_title())
+      or (scope.title is :unclear and not scope.names_law)
     :division => scope.names_division and not (scope.title is :this_title and moves_along)
     :reworded => is_reworded
   })
