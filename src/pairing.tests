@@ -195,3 +195,15 @@ test "and the title in front still holds for the rest of the list" {
   words = "3 U.S.C. § 3 or § 101{each(" (see § 3)", ", as amended,")} of this title or § 104"
   expect listing(false, [3], words) == [("§ 104", "3", true)]
 }
+
+test "the list goes on after words about where its first citation is" (
+  renumbered: List<TitleNumber>,
+  front: Front,
+  title: TitleNumber,
+  joint: Joint,
+) {
+  first = "{front.before}{title}{front.after}3"
+  place = each(" of chapter 3", " of this code", ", of part B of such title", " thereof")
+  expect listing(false, renumbered, "{first}{place}{joint.words}§ 104")
+    == listing(false, renumbered, "{first}{joint.words}§ 104")
+}
