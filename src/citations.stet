@@ -120,8 +120,7 @@ pub fn Citation.title_in_front(self) -> Number? {
   @earlier_title
 }
 
-// Whether it's like the § 104 of "42 U.S.C. § 1983 or § 104", with a marker but no title of its
-// own.
+// Whether it's like the § 104 of "42 U.S.C. § 1983 or § 104", which may be of either title.
 pub fn Citation.is_later_without_title(self) -> Bool {
   @earlier_title is not none and @marker is not none and @scope.title is :unstated | :unclear
 }

@@ -19,13 +19,9 @@ pub data Sequel {
   scope: Scope,
   interruption_end: Int?,
   end: Int,
-  // as in "12 U.S.C. § 103 or § 104 (see § 3) of this title"
-  overrules_earlier_title: Bool = false,
-}
 
-// Returns the marker that a list with a title in front goes on at from here.
-fn later_marker(text: Str, citation: Citation, at: Int) -> Int? {
-  if citation.title_in_front() is none { none } else { citations.marker_after_joint(text, at) }
+  // The "of this title" of "12 U.S.C. § 103 or § 104 (see § 3) of this title" does.
+  overrules_earlier_title: Bool = false,
 }
 
 pub fn read_sequel(text: Str, closings: Map<Int, Int>, citation: Citation) -> Sequel {
@@ -33,7 +29,8 @@ pub fn read_sequel(text: Str, closings: Map<Int, Int>, citation: Citation) -> Se
 
   // The ", § 105," of "12 U.S.C. § 103, § 104, § 105, of title 30" is no remark on § 104.
   own_end = interruption_end else citation.span.end
-  if later_marker(text, citation, own_end) is not none {
+  if citation.title_in_front() is not none
+      and citations.marker_after_joint(text, own_end) is not none {
     return Sequel { scope: Scope {}, interruption_end, end: own_end }
   }
 
@@ -86,6 +83,10 @@ pub fn resumptions(text: Str, citation: Citation, sequel: Sequel, has_plural: Bo
     starts.push(start)
   }
 
-  if later_marker(text, citation, sequel.end) is some(start) { starts.push(start) }
+  if citation.title_in_front() is not none {
+    (_, end) = scopes.read_suffix(text, sequel.end)  // as in "Title 30, section 7 of this code"
+    if citations.marker_after_joint(text, end) is some(start) { starts.push(start) }
+  }
+
   starts
 }
