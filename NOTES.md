@@ -1,11 +1,11 @@
 # Notes
 
 ## Open questions about the spec
-- Should the "s. 3" of "sections 101 (see s. 3), 104" be read, now that a list goes on at that comma?
-  The ticket keeps the missed "s. 3" as a limit, so it's still one citation, and "s. 3" is missed with
-  no check. Reading it would list 104 apart, with a check, as "(see § 3)" does.
-- Should the bill mention a citation whose replacement is the same words, if it has a check or is
-  outside any section? It's left out, with its checks, so only the list shows it.
+- Should "of this title" after a range overrule a code's name in front, as in "a reference in 30 Del.
+  C. § 7 to section 104 of this title"? A marker at a range's end begins nothing, so it's read as
+  title 30's 7 to 104, and this title's 104 is missed.
+- Should the "section 9" of "Title 30, section 7 and section 9" be listed when only 7 is renumbered,
+  and goes to another title? It isn't, though the title in front of it changes.
 
 ## What must always hold
 1. Every citation of a renumbered section is listed, once, under the section that contains it.
@@ -23,6 +23,10 @@
    README.md gives the limits.
 9. Carried out word for word, the bill's amendments make exactly the list's replacements within
    sections, and change no other words. If a clause is deleted, the others still make theirs.
+10. A title in front never hides or renumbers, as its own, a later citation that has its own marker
+    and title. README.md gives the limits.
+11. A later citation in such a list that has a marker and states no title is never listed without a
+    check.
 
 ## Other rules
 The table
@@ -44,14 +48,23 @@ Numbers
 
 Citations
 - A list is one citation, and a title after it applies to all of it. It may repeat "section", unless
-  README.md's rule for commas divides it. In that rule "subsection" counts as "section", and a plural
-  after the comma begins a new citation too.
+  README.md's rule for commas or for a title in front divides it. In those rules "subsection" counts
+  as "section", and a plural after the comma begins a new citation too.
+- After a title in front, "&" counts as "and", and "§ -105" begins nothing. Each part is then read as
+  it would be alone, so "Title 30, section 3, 105 or section 9" gets a check for its 105.
+- A marker after a semicolon alone in such a list, or after a "to" or a dash that makes no range, as in
+  "42 U.S.C. § 1983 to section 104 of this title", begins a citation only if it has a title of its own.
+  That's one after its numbers, or a first part before a dash that the number before it lacks.
+- Such a list goes on at a marker after a title, "of chapter 3" and the like, or parentheses that hold
+  a citation. So the § 105 of "42 U.S.C. § 1983, § 104 of this title, or § 105" gets the check.
+- A later citation carries a title only if its first number does. One that "of this title" follows
+  after such parentheses, or a remark between commas, is read as if no title were in front.
 - A list with semicolons runs to the first "and" or "or" before a third or later number. If every
   later number repeats "section" or §, each stays a citation of its own.
 - "(See s. 3)" interrupts a citation as "(see § 3)" does, if it ends the list, or if "and", "or" or a
   marker follows in a list with no dash and no title but this one. Otherwise it's only a remark.
 - A list also goes on after "of this code" and the like, "thereof" or a title further off. The number
-  there states no title, but one in front of the list is guessed for it, as after a comma.
+  there states no title, but one in front of the list is guessed for it, as after a marker.
 - A list goes on at a comma only straight after the parentheses, and any labels or remarks beside
   them. Its plural marker may be anywhere earlier in it, even before other such parentheses.
 - With no `title` column, a range whose ends are in two titles covers all that lies between them.
@@ -108,6 +121,8 @@ Replacements
   That's worked out from the sections that have headings, so supply every title that it touches.
 
 The bill
+- A citation whose replacement is the same words is left out even if it has a check or is outside any
+  section, so only the list shows it.
 - A section runs from its heading's label to the next heading of a section or a chapter. So the
   heading of a part or an article is in it, and may hold a place.
 - A section and its title are named as the list names them. The renumbering spells them as the table

@@ -112,14 +112,23 @@ one too, and then ends its section.
 Lowercase `s.` and `ss.` are read and written as `§` and `§§` are, where they begin a line or follow
 white space or `(`. They begin no heading.
 
+In a list with a title in front, each later marker (`section`, `§`, `s.` and the like) after `and`,
+`or`, `and/or` or a comma begins a citation of its own. So `42 U.S.C. § 1983 or section 104 of this
+title` is two citations.
+- It means the title that follows it, or that its number carries. That title doesn't reach back to
+  earlier citations.
+- If it states none, it's listed for the title that it stands in if it's renumbered there, or else for
+  the title in front if it's renumbered there. Otherwise it's read like any citation with no title.
+  However it's listed, it gets the check that it doesn't say which title it means.
+- A marker at a range's end begins nothing, and nor does a number with no marker.
+
 Where a list begins with a singular `section`, `Sec.` or `§`, and no `and` or `or` joins its last
 item, a comma may not mean a list:
-- A repeated `section`, `Sec.` or `§` after a comma begins a new citation. In `12 U.S.C. § 103, § 104`,
-  it's listed with a check if only title 12's 104 is renumbered.
+- A repeated `section`, `Sec.` or `§` after a comma begins a new citation.
 - A number with no dash after a comma alone, as in `section 110, 30 feet`, gets the citation a check.
 
-With that `and` or `or` it's always one list. So `Subject to section 104, sections 105 and 106 of
-title 30 apply` is read as citing title 30 alone.
+With that `and` or `or`, and no title in front, it's always one list. So `Subject to section 104,
+sections 105 and 106 of title 30 apply` is read as citing title 30 alone.
 
 Three or more numbers or ranges that semicolons divide are one list, if `and` or `or` comes before
 the last. Any other semicolon ends a citation.
@@ -195,6 +204,23 @@ Titles:
 - `This chapter` gets no check when the citing section and all that it cites move within a title,
   though they may go to different chapters. The table doesn't say.
 
+Lists with a title in front:
+- A number with no marker, or at a range's end, is in the title in front. So this title's 104 is lost
+  in `42 U.S.C. § 1983 or 104` and `30 Del. C. § 1 through § 104`, even before `of this title`. After
+  `Title 30,` those words take the whole list or range instead, and title 30's sections are lost.
+- A later citation with no title is listed for one title only, with its check. If this title's 104 is
+  renumbered, `Title 30, section 9 or section 104` is listed for that, whichever was meant, and title
+  30's 105 is lost in `Title 30, section 9 or sections 104 and 105`.
+- The `§ 105` of `30 Del. C. § 9 or § 105 or § 3 of this title` states no title, so it may be listed
+  for title 30, with its check. It's never short for an earlier number, as 105 may be for 5-105 in
+  `§§ 5-101 and 105`.
+- If only 7 is renumbered in `Title 30, section 7 and section 9`, and it changes titles, the title in
+  front changes with it. Section 9 isn't listed, so give it its title yourself.
+- Other words end the list, as in `42 U.S.C. § 1983, as amended, or § 104`, and so does a semicolon
+  that makes no list. That § 104 is read like any citation with no title, and may get no check. A year,
+  as in `1976 Code § 3`, or a law's name is no title in front.
+- The `s. 104` of `42 U.S.C. § 1983 (see s. 104 of this title) and 1985` is lost, as above.
+
 Amending text:
 - It ends early at an inch mark, or in single marks at a possessive such as `owners'` if its closing
   mark isn't next on that line. Citations in the rest of it are then listed.
@@ -251,8 +277,11 @@ These hold for every input on which the sweep finishes. Each says where its proo
   N" is resolved to sections of that title alone.
 - With an `old,new` table, so is a single section. In a list or a range, only a number that itself
   begins with another title can leave the stated one, and the citation then gets a check.
+- A citation that was read as having a marker, no title of its own and a title in front of its list
+  always gets the check that it doesn't say which, unless its first number carries one.
 - Reading those words is only tested, and so is the title of a citation that states none, such as
-  `section 104, title 30`.
+  `section 104, title 30`. So is dividing a list with a title in front, and handing that title on:
+  generated lists are checked against the plan they were written from.
 
 **Replacements**
 - The sections and ranges that a replacement is written from hold the new place of every section that
