@@ -1,11 +1,9 @@
 # Notes
 
 ## Open questions about the spec
-- Should "of this title" after a range overrule a code's name in front, as in "a reference in 30 Del.
-  C. § 7 to section 104 of this title"? A marker at a range's end begins nothing, so it's read as
-  title 30's 7 to 104, and this title's 104 is missed.
-- Should the "section 9" of "Title 30, section 7 and section 9" be listed when only 7 is renumbered,
-  and goes to another title? It isn't, though the title in front of it changes.
+- Should a copy ever replace a title or the table that it was made from, as `--copies .` would with
+  title-12.txt? The ticket replaces any file under a copy's name, but rule 7 outranks it. So that run
+  writes no copy, and exits with 3.
 
 ## What must always hold
 1. Every citation of a renumbered section is listed, once, under the section that contains it.
@@ -18,7 +16,8 @@
 5. A range is listed once, with every renumbered section that it covers and no other. With
    `--decimal`, those are the ones between its ends in decimal order.
 6. The replacement cites the same sections as the words at its offsets did, at their new numbers.
-7. The drafter's files are never changed.
+7. The drafter's files, which are the table and the titles supplied, are never changed, even by
+   `--copies`.
 8. Wrapping a sentence after a lowercase word, or at a number's hyphen, never loses a citation.
    README.md gives the limits.
 9. Carried out word for word, the bill's amendments make exactly the list's replacements within
@@ -27,6 +26,10 @@
     and title. README.md gives the limits.
 11. A later citation in such a list that has a marker and states no title is never listed without a
     check.
+12. A copy differs from its title by exactly the list's replacements.
+13. When the copies are written, what's printed is the same as without `--copies`.
+14. No copy is ever left half written, and nothing is written or made after a mistake in the command
+    line, the table or the titles, or an unreadable file.
 
 ## Other rules
 The table
@@ -135,3 +138,8 @@ The bill
 - Whatever is read as a citation, or as one of its numbers, is no part of a longer word or number. So
   "§ 12-104" has a place in the range "§ 12-104–12-108", and "104" has one in "§§ 101,104".
 - A control character in quoted words is printed as U+FFFD, as it is in the list.
+
+The copies
+- They're written in the order of the titles, and the first that fails ends the run. Those before it
+  are then new, and the rest are as they were. The warnings are still printed.
+- Other files in the folder stay, even the copy of a title that's no longer supplied.
