@@ -143,3 +143,5 @@ The copies
 - They're written in the order of the titles, and the first that fails ends the run. Those before it
   are then new, and the rest are as they were. The warnings are still printed.
 - Other files in the folder stay, even the copy of a title that's no longer supplied.
+- A copy's name that's a symbolic link, or a hard link to a supplied file, can't be written. A
+  supplied file can't be read if its path goes through a link in the folder and out of it.

@@ -1,13 +1,14 @@
-// citesweep [--json | --bill] [--decimal] TABLE FILE...
+// citesweep [--json | --bill] [--decimal] [--copies FOLDER] TABLE FILE...
 import cli
 import io
 import system
 import ./bill
 import ./clues { Clues }
 import ./code { Code }
+import ./copies
 import ./numbers { Order }
 import ./renumbering { Renumbering }
-import ./report
+import ./report { Group }
 import ./titles { Title }
 import ./warnings
 
@@ -20,12 +21,18 @@ data Options {
   json: Bool,               // print the list as JSON
   bill: Bool,               // print the bill of conforming amendments in place of the list
   decimal: Bool,            // sort the digits after a period as a fraction: 609.18, 609.185, 609.19
+  copies: cli.File?,        // write each title, with its replacements, to FOLDER/title-N.txt
 } where not (bill and json), "--bill can't be used with --json"
 
-Options is cli.Cli { table_file as "TABLE", title_files as "FILE" }
+Options is cli.Cli {
+  table_file as "TABLE", title_files as "FILE", copies as "--copies FOLDER"
+}
 
 // A mistake in what the drafter supplied.
 data BadInput { message: Text }
+
+// Says which copy or folder wasn't written, and why.
+data NotWritten { message: Text }
 
 fn read_table(file: cli.File, order: Order) -> Renumbering {
   text = io.read_text(file.path())
@@ -53,6 +60,30 @@ fn read_titles(files: [cli.File], order: Order) -> List<Title> {
   all
 }
 
+fn copy_path(folder: Path, title: Title) -> Path {
+  name = "title-{title.number}.txt"
+  "{folder}/{name}"
+}
+
+// A title may itself be named as a copy is, and be in the same folder.
+fn refuse_if_supplied(path: Path, supplied: [cli.File]) {
+  for file in supplied {
+    if io.is_same_file(path, file.path()) {
+      fail NotWritten {
+        message: "{path.display()} would replace {file.text()}, which was supplied",
+      }
+    }
+  }
+}
+
+fn write_copies(folder: Path, supplied: [cli.File], code: Code, groups: [Group]) {
+  io.make_folders(folder)
+  for title in code.titles { refuse_if_supplied(copy_path(folder, title), supplied) }
+  for title in code.titles {
+    io.save(copy_path(folder, title), copies.conformed(title, groups))
+  }
+}
+
 fn run(options: Options) -> Text {
   order: Order = if options.decimal { :decimal } else { :whole }
   changes = read_table(options.table_file, order)
@@ -63,6 +94,13 @@ fn run(options: Options) -> Text {
   }
 
   groups = report.gather(code, clues)
+  if options.copies is some(folder) {
+    supplied = options.title_files + [options.table_file]
+    write_copies(folder.path(), supplied, code, groups) catch io.Error(reason) {
+      fail NotWritten { message: reason.unquoted() }
+    }
+  }
+
   if options.bill { return bill.draft(code, groups) }
   if options.json { report.as_json(groups) } else { report.as_text(groups) }
 }
@@ -73,6 +111,8 @@ fn main() -> u8 {
     return match e {
       BadInput(mistake) => io.report(1, "citesweep: {system.unquoted_line(mistake.message)}")
       io.Error(reason) => io.report(2, "citesweep: {reason}")
+      NotWritten(failure) =>
+        io.report(3, "citesweep: can't write the copies: {system.unquoted_line(failure.message)}")
     }
   }
 
