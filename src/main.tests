@@ -1384,3 +1384,55 @@ test "copies may go beside titles that have other names" with scenarios {
     expect read_file("12.txt") == navigation.utf8() and read_file("title-12.txt") is not none
   })
 }
+
+const copy_names: List<Text> = ["out/title-5.txt", "out/title-12.txt", "out/title-30.txt"]
+
+// Returns the three copies that a run with this table leaves.
+fn copies_with(table_file: Str) -> List<Text?> {
+  expect run_command("--copies out {table_file} {three_titles}").exit_code == 0
+  copy_names.map(name => read_file(name))
+}
+
+test "whatever fails, each copy is whole, and a list means that all are new" with scenarios {
+  is_first_run = each(true, false)
+  with_three_titles(() => {
+    write_file("second.csv", "title,old,new\n12,104,304\n")
+    fresh = copies_with("second.csv")
+    _ = copies_with("moves.csv")
+    if is_first_run {
+      for name in copy_names { scenarios.remove_file(name) }
+    }
+
+    earlier = copy_names.map(name => read_file(name))
+    ran = simulate(() => run_command("--copies out second.csv {three_titles}"))
+    for index, name in copy_names {
+      left = read_file(name)
+      expect left == fresh[index]
+        or (left == earlier[index] and ran.exit_code != 0 and ran.stdout == "")
+    }
+
+    expect read_file("title-12.txt") == fees and read_file("title-30.txt") == boats
+    expect copies_with("second.csv") == fresh
+  })
+}
+
+test "a disk that fills leaves the earlier copy, and no list" with scenarios {
+  with_three_titles(() => {
+    earlier = copies_with("moves.csv")
+    write_file("second.csv", "title,old,new\n12,104,304\n")
+    scenarios.main_host().edit_disk(disk => { disk.free_bytes = fees.size / 2 })
+    expect run_command("--copies out second.csv {three_titles}")
+      == not_written("out/title-12.txt: the disk is full")
+    expect copy_names.map(name => read_file(name)) == earlier
+  })
+}
+
+test "two runs at once leave one or the other's copy" with scenarios {
+  with_three_titles(() => {
+    write_file("second.csv", "title,old,new\n12,104,304\n")
+    scenarios.check_concurrent(
+      "--copies out moves.csv title-12.txt",
+      "--copies out second.csv title-12.txt",
+    )
+  })
+}

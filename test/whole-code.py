@@ -5,6 +5,7 @@ import json
 import os
 import random
 import subprocess
+from pathlib import Path
 
 TITLES, SECTIONS = 50, 1000
 MOVED = range(100, 400)  # sections of title 12
@@ -68,6 +69,27 @@ for count, (line, planted) in enumerate(zip(drafted(files), expected, strict=Tru
     clause = f"by striking “{words}” and inserting “{replacement}”"
     assert line == f"SEC. {count}. {name} is amended {clause}.", line
 
+# Each copy is its title with the planted replacements, and the list is as it is without copies.
+assert sweep(["--copies", "drafts/v1", *files]) == sweep(files)
+assert sorted(os.listdir("drafts/v1")) == sorted(files)
+for title, name in enumerate(files, 1):
+    text = bytearray(Path(name).read_bytes())
+    for section, start, end, replacement in reversed(expected):
+        if section.startswith(f"{title}-"):
+            text[start:end] = replacement.encode()
+    assert Path("drafts/v1", name).read_bytes() == text, name
+
+# No link lets a copy replace a title.
+original = Path("title-12.txt").read_bytes()
+os.symlink(".", "here")
+os.mkdir("linked")
+os.symlink("../title-12.txt", "linked/title-12.txt")
+for folder in [".", "here", "linked"]:
+    command = [os.environ["PROGRAM"], "--copies", folder, "moves.csv", "title-12.txt"]
+    ran = subprocess.run(command, capture_output=True, timeout=50)
+    assert (ran.returncode, ran.stdout) == (3, b"") and f"{folder}/title-12.txt" in ran.stderr.decode()
+    assert Path("title-12.txt").read_bytes() == original, folder
+
 # Each of these is repeated, mostly on one long line, before a citation that still has to be found.
 SCRAPS = ['Strike "a ', 'Strike "a", ', '"a" ', "subsection 1, ", "§ 1, ", "§ 1 (", "1-", "1 A. ", " "]
 SCRAPS += ["1-\n", "\n", "ch. 1, ", "Title 1, § 1, § 1, ", '"a" in ', '"A." ', "a.", "Code\n§ 1. "]
@@ -98,3 +120,5 @@ for scrap in [" ", "\u00a0", "\n", "1-\n", "1 -\n", "1-", "1,000", "a'", "a.", "
 clauses = drafted([write_section("".join(f"See § 12-104({n}); § 12-104. " for n in range(100_000)))])
 assert len(clauses) == 100_001 and clauses[1].count("th, ") > 50_000
 assert "the second, fourth, " in clauses[1] and ", and 200000th places" in clauses[1]
+run("--copies=out", [write_section("See § 12-104. " * 200_000)])
+assert Path("out/title-12.txt").read_bytes() == ("§ 12-1. A. " + "See § 12-5104. " * 200_000).encode()
