@@ -34,6 +34,13 @@ data BadInput { message: Text }
 // Says which copy or folder wasn't written, and why.
 data NotWritten { message: Text }
 
+// Only the copies are written, and only once all that was supplied has been read without a mistake.
+claim never uses files except [files.read, write_copies]
+claim before write_copies(_, _, _, _) { read_table returned _ and read_titles returned _ }
+
+// No list or bill follows a copy that failed.
+claim before io.write_stdout(_) { write_copies never failed }
+
 fn read_table(file: cli.File, order: Order) -> Renumbering {
   text = io.read_text(file.path())
   renumbering.parse(text, order) catch e {
@@ -67,6 +74,10 @@ fn copy_path(folder: Path, title: Title) -> Path {
 
 // A title may itself be named as a copy is, and be in the same folder.
 fn refuse_if_supplied(path: Path, supplied: [cli.File]) {
+  claim if succeeds {
+    every file in supplied { io.is_same_file(path, file.path()) returned false }
+  }
+
   for file in supplied {
     if io.is_same_file(path, file.path()) {
       fail NotWritten {
@@ -77,6 +88,17 @@ fn refuse_if_supplied(path: Path, supplied: [cli.File]) {
 }
 
 fn write_copies(folder: Path, supplied: [cli.File], code: Code, groups: [Group]) {
+  claim never uses files except [files.read, io.make_folders, io.save]
+  claim before io.save(path, _, _) { refuse_if_supplied(path, supplied) returned _ }
+  claim if succeeds { io.save never failed }
+
+  // Nothing but a title's copy is saved, and under its own name.
+  claim before io.save(path, bytes, _) {
+    any title in code.titles {
+      path == copy_path(folder, title) and bytes == copies.conformed(title, groups)
+    }
+  }
+
   io.make_folders(folder)
   for title in code.titles { refuse_if_supplied(copy_path(folder, title), supplied) }
   for title in code.titles {
