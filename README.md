@@ -2,7 +2,8 @@
 
 When sections of a code of laws are renumbered, citesweep lists every citation of them across the
 whole code, with its offsets and the text to put in its place, or drafts the bill that makes those
-changes. It changes no file.
+changes. It can also write copies of the titles with those changes made. It never changes the files
+that you supply.
 
     stet release -o out/citesweep
     out/citesweep example/moves.csv example/title-*.txt
@@ -30,7 +31,7 @@ means that you should read the citation before using its replacement. `--json` p
 for a program, with each citation's exact text. Warnings go to standard error.
 
 It exits with 0 after a sweep, 1 for a mistake in the table or the titles, 2 for a wrong command
-line or a file that can't be read, and 3 if output was lost.
+line or a file that can't be read, and 3 if output was lost or a copy can't be written.
 
 ## The bill
 `--bill` prints the bill of conforming amendments in place of the list, with the same warnings and
@@ -64,6 +65,27 @@ space, and a number that's wrapped at its dash is unbroken.
 A place is anywhere in the section that those words stand, listed or not: in its caption, in amending
 text or inside a longer citation, but not in its heading's label. Case matters, and part of a longer
 word or number is no place. So `§ 104` is in `§ 104(a)`, but not in `§ 1041`, `§ 104.1` or `§§ 104`.
+
+## Copies for a redline
+`--copies FOLDER` also writes a conformed copy of each title, to compare with the title itself. It
+goes with any other option, and what's printed is the same as without it.
+
+    out/citesweep --copies redline example/moves.csv example/title-*.txt
+    diff example/title-12.txt redline/title-12.txt
+
+**A copy includes the replacements that still need checking,** and nothing in it marks them. So read
+each `check:` in the list before you rely on a redline.
+
+Every title supplied gets a copy, named `title-N.txt` for its number as the list prints it. Each
+listed citation has its exact replacement there, as `--json` gives it, even outside any section, where
+the bill drafts none. Every other byte stays, so headings keep their old numbers and sections don't
+move.
+
+The folder is made if it's missing, and a file under a copy's name is replaced without asking. But if
+that file is the table or one of the titles supplied, no copy is written, so give another folder. In
+that case, or if a copy can't be written, it names what failed, prints no list or bill, and exits
+with 3. No copy is left half written, though some may then be new and others old. After a mistake in
+the command line or the input, nothing is written or made.
 
 ## The table
 A CSV file, whose first row is one of these:
@@ -304,12 +326,24 @@ These hold for every input on which the sweep finishes. Each says where its proo
   generated codes are carried out by a reader that shares no code with the program, and have to make
   exactly the list's replacements.
 
-The program is limited, when it's built and as it runs, to reading the files on its command line.
+**The copies**
+- Given the list, a copy has each replacement that's listed for its title, at its offsets. Every other
+  byte of the title is kept, in order, and nothing else is added.
+- Only copies are saved, and only after the table and the titles have been read without a mistake. If
+  one fails, no list or bill is printed.
+- Before a copy is saved, the system is asked whether its name leads to one of the supplied files,
+  and has to say no. That those include the table and every title is only tested.
+- Also only tested: that every title gets a copy, its name, the exit statuses, that what's printed is
+  the same, and that each copy is whole after a kill, a power cut or a failing disk.
+
+The program is limited, when it's built and as it runs, to reading the files on its command line and
+writing in the folder that `--copies` names. It may also make the folders above that one.
 
 Also only tested: reading the table, the order of section numbers, the other checks, the warnings,
 line numbers, and joining and printing the titles' lists. Generated codes, in both orders, are
 checked against the plan they were written from. Each replacement there has to cite the same
 sections as before, both to the program's reader and to one that shares no code with it. Sample
 sentences are wrapped after each lowercase word and at each dash, and have to give the same list. A
-script sweeps a code of 50 titles and about 50 MB, and drafts its bill. A code of 125 MB takes about 2
-seconds and 180 MB of memory. Its bill takes up to twice as long, if every section changes.
+script sweeps a code of 50 titles and about 50 MB, drafts its bill and checks its copies. A code of
+125 MB takes about 2 seconds and 180 MB of memory. Its bill takes up to twice as long, if every
+section changes, and its copies add less than a second.
