@@ -257,57 +257,69 @@ The bill:
 - A heading that's missed or mistaken moves the end of a section, and so can change a count.
 
 ## What's proved, and what's tested
-These hold for every input on which the sweep finishes. Each says where its proof stops.
+These hold for every input on which the sweep finishes. Each says where its proof stops. They share
+one gap: that a citation's words are read as a person would read them is only tested. So it isn't
+proved that every citation is listed, or that every replacement means what the old words did.
+REVIEWS.md has cases where they don't.
 
 **The list**
-- All of a title is searched, except amending text and the label of a line that looks like a heading.
-  Which of those lines are headings, and so which section some text is in, is only tested.
-- The reader never steps over a plain citation in that text. That's `section `, `Section ` or `§ `
-  after a space, a line break or `(`, and then a digit. It becomes part of a citation's words. That
-  it's then read as the right section of the right title, and so listed, is only tested. So is
-  finding the other forms.
-- Each citation that's read, and that cites a renumbered section, is in its title's list, under its
-  section and with its offsets. No two listed citations overlap. The first search never rules out a
-  passage that has one, given that extra/multi_search keeps its own proved claims.
-- Given a range's ends, every renumbered section between them is listed, and no other. One that runs
-  downward cites its two ends. That holds with `--decimal` too, but either order is only tested.
+- All of a title is searched, except what was taken for amending text and the label of a line that
+  looks like a heading. Which of those lines are headings, and so which section some text is in, is
+  only tested.
+- A plain citation in that text is never stepped over. That's `section `, `Section ` or `§ ` after a
+  space, a line break or `(`, and then a digit. Finding the other forms, and the later numbers of a
+  list, is only tested.
+- Each citation that's read as citing a renumbered section is in its title's list, under its section
+  and with its offsets. No two listed citations overlap. The quick search that skips passages loses
+  none of them, given that extra/multi_search keeps its own proved claims.
+- Once words are read as a range, it's listed for every renumbered section between its ends, and no
+  other. If it runs downward, it's listed for its ends alone. That holds with `--decimal` too. Only
+  tested: recognizing a range, and that a citation with a plural marker, such as `sections` or `§§`,
+  takes in no extra section.
 
 **Amending text**
 - Nothing is listed from a plain quotation that follows strike, insert, add, delete or substitute,
   or their forms in -ing. The verb has a space or a line break before it, and just one after. The
   marks are double, with no other double mark between them. A straight one has to open before a
   letter, a digit or `(`, and close after a letter, a digit or one of `) . , ;`.
-- Given which marks open, reopen and close, each quotation runs past those inside it to its own
-  closing mark. A double one that opens inside amending text is hidden whole, if it's closed.
-- No listed citation overlaps what was found to be amending text.
-- Only tested: the other wordings of an instruction, single and typed marks, telling which way any
-  other mark faces, and that an ordinary quotation isn't hidden.
+- Given which marks open a quotation, reopen it at a new paragraph or close it, each quotation runs
+  past those inside it to its own closing mark. A double one that opens inside amending text is hidden
+  whole, if it's closed.
+- No listed citation overlaps what was taken for amending text.
+- Only tested: the other wordings of an instruction, single and typed marks, and telling what each
+  mark does outside a plain quotation. So it isn't proved that amending text is hidden if it holds
+  another quotation or reopens at each paragraph. Nor is it proved that only amending text is hidden.
 
 **Whole numbers**
-- No number or range of a listed citation has a digit before it, or a letter or a digit after it. Nor
-  is it part of a longer one that's joined by `-`, `.` or `:` and a digit, as in 5-12-104 or 12-104.1.
-  The start of a short one, such as the -105 of `§§ 12-104, -105`, is only tested. The reader of
-  numbers doesn't stop at a plain hyphen that ends a line above a digit either.
+- No listed number or range has a digit before it, or a letter from A to Z or a digit after it. Nor is
+  it part of a longer one that's joined by `-`, `.` or `:` and a digit, as in 5-12-104 or 12-104.1.
+  Other signs don't join, so 104 is found in `section 104½` and `sections 1,104`.
+- The search for a number's end goes on to the next line, if it wraps at a plain hyphen above a digit.
+  That such a number is then listed whole is only tested.
 - All of a number's letters and digits are looked up. Only its first part may be taken off, as its
-  title. Only a short one, or a later one with no dash, gets parts put in front. After a plural
-  marker, a number that's no section's may be looked up as a range instead.
-- Only tested: a letter before a number, as in A-12-104, the other dashes, where a number is split
-  into a range and how that's looked up, whether a later number is short, and which parts it gets.
+  title. Parts are put in front only of a short number, such as the -105 of `§§ 12-104, -105`, or of a
+  later one with no dash. After a plural marker, a number that's no section's may be looked up as a
+  range instead.
+- Only tested: a letter before a number, as in A-12-104, and dashes other than the plain hyphen. So is
+  splitting `§§ 101-110` into a range, and whether a number is short, where it then begins and which
+  parts it gets.
 
 **Titles**
 - With a `title` column, a citation that was read as "of this title", "of this chapter" or "of title
   N" is resolved to sections of that title alone.
 - With an `old,new` table, so is a single section. In a list or a range, only a number that itself
   begins with another title can leave the stated one, and the citation then gets a check.
-- A citation that was read as having a marker, no title of its own and a title in front of its list
-  always gets the check that it doesn't say which, unless its first number carries one.
-- Reading those words is only tested, and so is the title of a citation that states none, such as
-  `section 104, title 30`. So is dividing a list with a title in front, and handing that title on:
-  generated lists are checked against the plan they were written from.
+- The § 104 of `42 U.S.C. § 1983 or § 104` has a marker, no title of its own, and a title in front of
+  its list. Any citation that's read that way gets the check that it doesn't say which title it means,
+  unless its first number carries one, as 12-104 may.
+- Only tested: the title of a citation that states none, such as `section 104, title 30`. So is
+  dividing a list with a title in front, and handing that title on: generated lists are checked
+  against the plan they were written from.
 
 **Replacements**
-- The sections and ranges that a replacement is written from hold the new place of every section that
-  was cited, and of no other that has a heading or a row in the table, unless the two share it.
+- A replacement is written from sections and ranges that take in every cited section, at its new
+  number. They take in no other section that has a heading or a row in the table, unless it ends up
+  with the same number as a cited one.
 - Unless it has the check that it was reworded, it's the old words with those numbers in place of the
   old. If those words would lead to another title than the new one, the title's number is changed, or
   `of title N` takes the place of what followed the list. "This title" is judged from where the citing
@@ -327,8 +339,9 @@ These hold for every input on which the sweep finishes. Each says where its proo
   exactly the list's replacements.
 
 **The copies**
-- Given the list, a copy has each replacement that's listed for its title, at its offsets. Every other
-  byte of the title is kept, in order, and nothing else is added.
+- Given a title's text and its part of the list, a copy has each replacement at its offsets. Every
+  other byte is kept, in order, and nothing else is added. That each copy is made from its own title's
+  text, and from the list that's printed, is only tested.
 - Only copies are saved, and only after the table and the titles have been read without a mistake. If
   one fails, no list or bill is printed.
 - Before a copy is saved, the system is asked whether its name leads to one of the supplied files,
@@ -340,10 +353,10 @@ The program is limited, when it's built and as it runs, to reading the files on 
 writing in the folder that `--copies` names. It may also make the folders above that one.
 
 Also only tested: reading the table, the order of section numbers, the other checks, the warnings,
-line numbers, and joining and printing the titles' lists. Generated codes, in both orders, are
-checked against the plan they were written from. Each replacement there has to cite the same
-sections as before, both to the program's reader and to one that shares no code with it. Sample
-sentences are wrapped after each lowercase word and at each dash, and have to give the same list. A
-script sweeps a code of 50 titles and about 50 MB, drafts its bill and checks its copies. A code of
+line numbers, the `renumbered:` lines, and joining and printing the titles' lists. Generated codes, in
+both orders, are checked against the plan they were written from. Each replacement there has to cite
+the same sections as before, both to the program's reader and to one that shares no code with it.
+Sample sentences are wrapped after each lowercase word and at each dash, and have to give the same list.
+A script sweeps a code of 50 titles and about 50 MB, drafts its bill and checks its copies. A code of
 125 MB takes about 2 seconds and 180 MB of memory. Its bill takes up to twice as long, if every
 section changes, and its copies add less than a second.
