@@ -97,3 +97,91 @@ unless it says otherwise.
   with 2, and its message tells the drafter to edit package.stet.
 - **Two titles in one file are read as one.** SPEC.md asks for one file each, but nothing says that a
   second `TITLE 30` heading was ignored. Its `section 104 of this title` is renumbered as title 12's.
+
+## 2027-01-07, of 0b10851
+I looked where the review above didn't: at paragraphs, subsections and amounts beside a citation, at
+where `of title N` is put, and at headings with no blank line above. That took about 250 hand-written
+inputs, with odd tables and encodings among them. I also drafted bills for 5,000 titles that each
+repeat one random phrase for 120 KB, and none panicked or took 2 seconds. With 200,000 sections, all
+renumbered, the list took 19 seconds, and the bill with the copies took 36. I found no bug in reading
+the table. None of the bugs below is in the review above.
+
+### Bugs, worst first
+The title is as above, but also has headings `§ 2. Fees.` to `§ 5. Fees.` The table is
+`title,old,new`, or `title,old,new_title,new` where a row has four cells. Unless it says otherwise,
+the run exits with 0 and gives no check or warning, and the bill and the copy both make the change.
+
+1. **The number of the next paragraph is renumbered as a section.** The row is `12,2,22`.
+   - Input: `1. A fee under section 101, or⏎2. A penalty.` Also `Unless noted, in this section⏎⏎2. A
+     penalty.`
+   - Right: nothing is listed, since neither cites section 2.
+   - Got: the paragraph becomes `22. A penalty.`
+2. **An amount after a citation is renumbered as a section.** The row is `12,2,22`.
+   - Input: `under section 101 or 2,500 dollars`, `under section 101 or 2 school years` and `the fee
+     under section 101 or 2 times the damages`. Also `under section 101 or 1 year`, with `12,1,11`.
+   - Right: nothing is listed. NOTES.md says that a number before a unit isn't a section.
+   - Got: `22,500 dollars`, `22 school years`, `22 times the damages` and `11 year`.
+3. **A subsection is renumbered as a section.** The row is `12,2,22`.
+   - Input, each by itself: `See section 101, subsections 1 to 2.`; `See subsection 2(a) of this
+     section.`; `See sub-section 2.`
+   - Right: nothing is listed, as for `subsections 1 and 2` or `subsection 2`. None cites section 2.
+   - Got: `subsections 1 to 22`, `subsection 22(a) of this section` and `sub-section 22`.
+4. **The label of the next paragraph is taken into a citation.** The row is `12,104,30,204`.
+   - Input: `For purposes of section 104(a)—⏎(1) a fee is due.` Also `(1) a fee under section 104(a),
+     or⏎(2) a penalty.`
+   - Right: `section 104(a)` → `section 204(a) of title 30`. NOTES.md says that a label that begins a
+     line doesn't belong to the number before it.
+   - Got: `section 204(a)—⏎(1) of title 30 a fee is due`, and `or⏎(2) of title 30 a penalty`. Even
+     with `12,104,204`, the bill strikes “section 104(a)— (1)”, across the two paragraphs.
+5. **A citation is put under the wrong section, or under none.** The row is `12,104,204`. Each breaks
+   rule 1, and README.md's limits on headings name none of them.
+   - Input: `Text.⏎⏎2-a. Fees are due under section 104.` Also `See Pub. L.⏎93-406. See section 104.`
+     - Right: section 1, as with a paragraph `2.` Paragraphs that are added later are often numbered 2-a.
+     - Got: the bill amends "Section 2-a" and "Section 93-406", which don't exist.
+   - Input: `File it in Washington, D.C.⏎§ 6. Duty.⏎See section 104.` Also with `5 p.m.` or `C.R.S.`
+     - Right: section 6, as with `Boston.`
+     - Got: the bill amends section 1.
+   - Input: `Text.⏎⏎CHAPTER 2⏎General provisions⏎§ 6. Scope. This chapter applies to each fee under
+     section 104.` Also with a caption of more than eight words, or with none.
+     - Right: section 6, as when its text begins on the next line.
+     - Got: it's outside any section, so the bill says "Not drafted".
+6. **A range is lost, with the sections inside it.**
+   - Input: `See § 101 and §§ 103–105.`, `See section 101 and sections 103-105.` or `See 12 U.S.C.
+     101-110.`, with `12,104,204`.
+   - Input: `See section 101 to section 104-a.`, with `12,102,202` and a heading 104-a.
+   - Input: `See §§ 2000e–2000e–17.`, with `12,2000e-2,205` and headings 2000e, 2000e-2 and 2000e-17.
+   - Right: each is listed (rule 5), as `§§ 103–105 and § 101`, `sections 101 to 104-a` and `§§ 2000e
+     to 2000e–17` are.
+   - Got: 0 citations.
+7. **Numbers that are shortened at their period are lost, or left behind.** The headings are 775.082,
+   775.083 and 775.084.
+   - Input: `See §§ 775.082-.084.`, `§§ 775.082 to .084` or `§§ 775.082, .083`.
+   - Right: each cites 775.083 (rules 1 and 5), as `ss. 775.082-775.084` does. It's the usual short
+     form in such a code.
+   - Got: 0 citations with `12,775.083,776.083`. With `12,775.082,5`, the first becomes `§§ 5-.084`,
+     which no longer cites the sections that stayed (rule 6).
+8. **A replacement names two titles, or cuts a citation in two.** The row is `12,104,30,204`.
+   - Input: `See section 104, as amended, of this title.` Also `See section 104[a].` and `See section
+     104.A of this title.`
+   - Right: words that cite only title 30's 204 (rule 6), or else a check. README.md allows two titles
+     only after parentheses that hold a citation.
+   - Got: `section 204 of title 30, as amended, of this title`, `section 204 of title 30[a]` and
+     `section 204 of title 30.A of this title`. And with `12,104,204`, the 104 of `section 104[a] of
+     title 30` or `section 104.A of title 30` is renumbered as title 12's.
+9. **Part of a number with three letters is matched.** The row is `12,104,204`.
+   - Input: `See section 104-aaa.` New York numbers sections in this way.
+   - Right: nothing is listed (rule 4), as for 104-a.
+   - Got: `section 204-aaa`. The heading `§ 104-aaa. Fees.` is listed as a citation of 104 too.
+
+### Gaps for the owner to decide
+I saw each with no check or warning, but for the last.
+- **An exception keeps its old number.** If 101 to 105 all move, `sections 101 through 105, except 104`
+  becomes `sections 201 through 205, except 104`, which no longer excepts anything. So it is with
+  `(other than 104)`. NOTES.md says that a number with no marker and no dash doesn't count.
+- **A land description is renumbered,** as in `Section 2, Township 4 North`.
+- **Typeset text loses section 104** in `sec-⏎tion 104`, and where a hair or figure space follows `§`.
+- **A sentence that begins like a heading is taken for one.** `Subchapter S Corporations pay under
+  section 104` ends its section, so the bill doesn't draft the change. `Section 104 Plans are exempt`
+  is lost, and the text after it is put under section 104.
+- **`TITLE 12` alone on its line is ignored below a line such as `Delaware Code`.** The file's name is
+  used instead, or else the run is refused for having no such heading.
