@@ -1436,3 +1436,50 @@ test "two runs at once leave one or the other's copy" with scenarios {
     )
   })
 }
+
+// The texts are title 12 and, if there's a second, title 30.
+fn expect_list(table_text: Str, texts: [Str], expected: Str, options: Str = "") {
+  with_tool(() => {
+    names = ["title-12.txt", "title-30.txt"].first_items(texts.size)
+    write_file("moves.csv", table_text)
+    for index, name in names { write_file(name, texts[index]) }
+    ran = run_command("{options} moves.csv {names.join(" ")}")
+    expect (ran.exit_code, ran.stdout) == (0, Text(expected))
+  })
+}
+
+test "amending text stays hidden when a quotation inside it begins a line" with scenarios {
+  text = """
+    TITLE 12
+
+    § 101. Name.
+    Section 5 is amended by adding: “It is known as the
+    “Fee Act”, and applies under section 104.”
+
+    § 102. Plans.
+    Section 6 is amended by adding: "In this part,
+    "covered
+    plan" means a plan under section 104."
+
+    § 103. Tolls.
+    Section 7 is amended by adding:
+    “(a) A toll is due under section 104, and is known as the
+    “Bridge Toll” under section 104.
+    “(b) It is paid under section 104.”
+    A waiver is given under section 104.
+
+    § 104. Fees.
+
+    """
+  expected = """
+    Title 12, section 103 (title-12.txt)
+      line 17, bytes 447-458
+        citation:    section 104
+        replacement: section 204
+        renumbered:  104 -> 204
+
+    1 citation found, 0 to check.
+
+    """
+  expect_list("title,old,new\n12,104,204\n", [text], expected)
+}
