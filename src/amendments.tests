@@ -114,3 +114,54 @@ test "an apostrophe before a quotation doesn't leave part of it out" {
 test "and one inside it doesn't hide what follows" {
   expect quoted(`Strike "the '90s". See section 5 for the owners' duty.`) == ["the '90s"]
 }
+
+table Marks | left: Str | right: Str {
+  straight  | "\""      | "\""
+  curly     | "“"       | "”"
+  typed     | "``"      | "''"
+}
+
+// Each is a sentence with a quotation between < and >, and a ~ wherever its line may break.
+table Quoting  | words: Str {
+  before_comma | "It is known as the~<Fee~Act>, and applies."
+  before_stop  | "It is known as the~<Fee~Act>. It applies."
+  around_stop  | "It is known as the~<Fee~Act.> It applies."
+  defining     | "In this part,~<covered~plan> means a plan."
+  after_colon  | "In this part:~<Plan>, as a noun, means a plan."
+  in_remark    | "A fee (called a~<Toll>) is due."
+  two          | "The~<Fee Act>, and the~<Toll Act>, apply."
+}
+
+data Paragraph { has_label: Bool, sentences: List<(Quoting, Bool)>, is_spaced: Bool }
+data Insertion { marks: Marks, begins_line: Bool, first: Paragraph, rest: List<Paragraph> }
+
+fn Paragraph.text(self, marks: Marks) -> Text {
+  sentences = @sentences.map(
+    ((sentence, is_wrapped)) => sentence.words.replace("~", if is_wrapped { "\n" } else { " " })
+  )
+  words = (sentences + ["A fee is due."]).join(" ")
+  (if @has_label { "(a) {words}" } else { words })
+    .replace("<", marks.left)
+    .replace(">", marks.right)
+}
+
+test "amending text is hidden to its last mark and no further, however its lines break" (
+  insertions: List<Insertion>,
+) {
+  var text = "", expected = List<Text>()
+  for insertion in insertions {
+    marks = insertion.marks
+    var words = insertion.first.text(marks)
+    for paragraph in insertion.rest {
+      words.add(
+        "{if paragraph.is_spaced { "\n\n" } else { "\n" }}{marks.left}{paragraph.text(marks)}"
+      )
+    }
+
+    text.add("It is amended by adding:{if insertion.begins_line { "\n" } else { " " }}")
+    text.add("{marks.left}{words}{marks.right}\nA 6\" pipe is a {marks.left}main{marks.right}.\n")
+    expected.push(words)
+  }
+
+  expect quoted(text) == expected
+}
