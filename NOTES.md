@@ -1,9 +1,7 @@
 # Notes
 
 ## Open questions about the spec
-- Should a copy ever replace a title or the table that it was made from, as `--copies .` would with
-  title-12.txt? The ticket replaces any file under a copy's name, but rule 7 outranks it. So that run
-  writes no copy, and exits with 3.
+None.
 
 ## What must always hold
 1. Every citation of a renumbered section is listed, once, under the section that contains it.
@@ -11,7 +9,8 @@
    exception is "section 12-104 and section 5-104 of this title" in title 5, with an `old,new` table:
    12-104 is listed as title 12's, with a check. That takes a number that begins with the other title,
    in a list or a range where another begins with this one.
-3. Nothing between the quotation marks of an amending instruction is listed, wherever its verb stands.
+3. Nothing between the quotation marks of an amending instruction is listed, wherever its verb stands,
+   and even if a quotation inside it begins a line.
 4. A section number matches only whole, even across a line break: 12-104 is never found in 12-1041.
 5. A range is listed once, with every renumbered section that it covers and no other. With
    `--decimal`, those are the ones between its ends in decimal order.
@@ -108,7 +107,8 @@ Amending text
   there end it. A sentence that begins with a quotation, straight after an instruction, is part of it.
 - A citation in any other quotation, such as a defined term, is listed.
 - Marks may be double or single, and straight or curly. They nest, and may reopen at each paragraph.
-  A mark that begins a line between two lowercase letters opens a quotation of its own.
+  A mark that begins a line between two lowercase letters opens a quotation of its own. So does any
+  other, if a later mark closes or reopens the one around it. README.md gives the limits.
 - A double quotation that opens inside amending text is hidden to its end, even beyond that text.
 - A quotation that's never closed hides nothing, and gets a warning. One that runs over a section
   heading hides it, and gets a warning too.

@@ -165,6 +165,17 @@ pub fn has_blank_line(text: Str) -> Bool {
   lines.size > 2 and lines[1..lines.size - 1].any(line => line.is_blank())
 }
 
+// Returns where the next blank line begins, or else the end of the text.
+pub fn paragraph_end(text: Str, at: Int) -> Int {
+  var start = at
+  while text[start..].find('\n') is some(offset) {
+    start += offset + 1
+    if text[start..].cut('\n').0.is_blank() { return start }
+  }
+
+  text.size
+}
+
 // Returns where the parentheses end that open at each position from here on, if they're closed.
 pub fn closings(text: [u8], from: Int) -> Map<Int, Int> {
   var ends = Map<Int, Int>(), open = List<Int>()

@@ -1,5 +1,5 @@
 // Pairs each opening quotation mark with its closing one.
-import ./prose { Span, after_any, is_letter_at, is_word_at, starts_line }
+import ./prose { Span, after_any, is_letter_at, is_word_at, skip_space, starts_line }
 
 pub type Kind = single | double
 type Facing = left | right | straight
@@ -199,6 +199,83 @@ fn role_of(text: Str, marks: [Mark], index: Int) -> Role {
   }
 }
 
+// Whether a sentence goes on after this mark, as it does after “Fee Act” in `“Fee Act”, and`.
+fn sentence_goes_on(text: Str, closing: Mark) -> Bool {
+  text.get(skip_space(text, closing.span.end)) is some('a'..='z' | ',' | ')')
+}
+
+// Whether the words between these marks seem to be part of a sentence, and no paragraph.
+fn is_phrase(text: Str, opening: Mark, closing: Mark) -> Bool {
+  if text.get(opening.span.end) == '(' { return false }
+  above = text[..opening.span.start].trim_end()
+  breaks_off = above.bytes.last() is some('a'..='z' | ',')
+    and not prose.has_blank_line(text[above.size..opening.span.start])
+  ends_paragraph = text.get(closing.span.start - 1) == '.' and text.get(closing.span.end) != ' '
+  sentence_goes_on(text, closing) or (breaks_off and not ends_paragraph)
+}
+
+// Whether a mark that seemed to reopen a quotation opened one inside it instead, so that `closing`
+// ends only that one. It takes a later mark that closes the outer one or reopens it. `is_near` says
+// that no blank line comes before that mark's paragraph.
+fn opens_inner(text: Str, opening: Mark, closing: Mark, later: Mark, is_near: Bool) -> Bool {
+  if later.opens {
+    follows_sentence = text[..later.span.start].trim_end().bytes.last() is some('.' | ';')
+    return is_near
+      and (follows_sentence or sentence_goes_on(text, closing))
+      and is_phrase(text, opening, closing)
+  }
+
+  may_be_stray = prose.is_digit_at(text, later.span.start - 1) or may_be_possessive(text, later)
+  if is_near and not may_be_stray { return true }
+  (is_near or not may_be_stray) and is_phrase(text, opening, closing)
+}
+
+// A quotation that seems to have ended: its marks, by their indexes, and how many are around it.
+data Ended { reopenings: List<Int>, closing: Int, depth: Int }
+
+// Returns the indexes of the marks that only seem to reopen a quotation: none is open, or it goes
+// on after the mark that would then close it.
+fn find_false_reopenings(text: Str, marks: [Mark]) -> Set<Int> {
+  var found = Set<Int>(), ended: Ended? = none, paragraph_end = 0
+  var open = List<List<Int>>()  // the marks that have reopened each quotation that's open
+  for index, mark in marks {
+    role = role_of(text, marks, index)
+    if role is :reopening | :closing
+        and edit ended is some(last)
+        and last.depth == open.size
+        and last.reopenings.last() is some(doubtful) {
+      closing = marks[last.closing]
+      if paragraph_end < closing.span.end {
+        paragraph_end = prose.paragraph_end(text, closing.span.end)
+      }
+
+      // Inside another quotation, a closing mark may well be that one's.
+      is_near = prose.space_start(text, mark.span.start) <= paragraph_end
+      if (open.is_empty() or is_phrase(text, marks[doubtful], closing))
+          and opens_inner(text, marks[doubtful], closing, mark, is_near) {
+        found.add(doubtful)
+        _ = last.reopenings.pop()
+        open.push(replace(edit last.reopenings, []))
+      }
+    }
+
+    match role {
+      :reopening if not open.is_empty() => open[open.size - 1].push(index)
+      :opening => open.push([])
+      :reopening => {
+        found.add(index)
+        open.push([])
+      }
+      :closing => if open.pop() is some(reopenings) and not reopenings.is_empty() {
+        ended = Ended { reopenings, closing: index, depth: open.size }
+      }
+      :apostrophe => {}
+    }
+  }
+
+  found
+}
+
 // The mark that closes a quotation, for someone who reads on from this one with `depth` others open
 // inside it.
 spec fn closing_mark(marks: [(Span, Role)], from: Int, depth: Int) -> Span? {
@@ -296,7 +373,13 @@ fn find_of_kind(text: Str, all_marks: [Mark], kind: Kind) -> List<Quotation> {
   marks = all_marks.filter(mark => mark.kind == kind)
   prove are_in_order(marks)
   prove every mark in marks { mark.is_in(text) and mark.kind == kind }
-  roles = List.filled_by(marks.size, index => (marks[index].span, role_of(text, marks, index)))
+  false_reopenings = find_false_reopenings(text, marks)
+  roles = List.filled_by(marks.size, index => {
+    role = role_of(text, marks, index)
+    is_false = role is :reopening and false_reopenings.has(index)
+    (marks[index].span, if is_false { Role.opening } else { role })
+  })
+
   prove every i in 0..marks.size {
     roles[i].0 == marks[i].span
       and (roles[i].1 is :opening | :reopening) == marks[i].opens

@@ -42,3 +42,21 @@ test "a quotation is whole, wherever one inside it stands and however its lines 
 
 expect quoted(`add "the words 'as follows:'" and 'the "dash—"' here`)
   == ["the words 'as follows:'", "as follows:", `the "dash—"`, "dash—"]
+
+test "a mark that closes nothing else shows that a line began a quotation of its own" {
+  (left, right) = each(("\"", "\""), ("“", "”"), ("'", "'"))
+  inner = each("(b)", "Pay now.", "Fee Act")
+  words = "It says:\n{left}{inner}{right}\nIt applies."
+  expect quoted("add {left}{words}{right} here") == [words, inner]
+}
+
+test "but not an inch mark or a possessive, or the mark of a quotation around it" {
+  expect quoted("add “(a) One.\n“(b) Two.” for a 6” pipe")[0] == "(a) One.\n“(b) Two."
+  expect quoted("add ‘One.\n‘Two.’\nThe owners’ duty")[0] == "One.\n‘Two."
+  expect quoted("add “It says “One.\n“Two.”\nThen.”")[0] == "It says “One.\n“Two.”\nThen."
+}
+
+test "a paragraph still reopens a quotation below a line with no period" {
+  words = each("§ 5. Late fees\n“A fee is due.", "(1) a fee; and\n“(2) a toll", "Fees\n“Part 1")
+  expect quoted("add “{words}”.\nSo add:\n“(a) One.”\n\nA 6” pipe")[0] == words
+}

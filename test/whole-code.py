@@ -100,6 +100,7 @@ SCRAPS += ["§ 1 (§ 1) ", "(§ 1) ", "§ 1, a ", "§ 1, A.", "§ 1 (§ 1) and 1
 SCRAPS += ["s. 1 (", "ss. ", "1 (s. 1) and ", "§ 1 (s. 1) and ", "(s. 1) ", "A Code § 1 "]
 SCRAPS += ["§§ 1 (§ 1), 1 (§ 1), "]
 SCRAPS += ["1 U.S.C. § 1 or ", "1 U.S.C. § 1 or § 1 (§ 1), ", "Title 1, § 1; 1; or "]
+SCRAPS += ['"a\n"A", ', '\n"A." ', '"a\n"A."\n6" ']
 for scrap in SCRAPS:
     [group] = sweep([write_section(scrap * 100_000 + "x; section 12-104.")])
     assert [citation["text"] for citation in group["citations"]] == ["section 12-104"], scrap
