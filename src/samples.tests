@@ -1,7 +1,9 @@
 // Small codes for the other tests.
+import ./clues { Clues }
 import ./code { Code }
 import ./numbers { Order }
 import ./renumbering
+import ./sweep
 import ./titles
 
 // Each text is a title, with its heading.
@@ -16,4 +18,11 @@ pub fn code_of(table_text: Str, texts: [Str], order: Order = :whole) -> Code {
 // Returns the text of a title that has these sections, which are separated by spaces.
 pub fn title_with(title: Str, sections: Str) -> Text {
   "TITLE {title}\n" + sections.words().map(number => "§ {number}. Caption.\n").join("")
+}
+
+// Returns the words of each citation that's listed in the code's first title.
+pub fn listed_in(code: Code) -> List<Text> {
+  title = code.titles[0]
+  sweep.sweep(code, Clues.of(code.changes) else panic("the table is small"), title)
+    .map(finding => finding.span.of(title.text))
 }
