@@ -1,7 +1,12 @@
 # Notes
 
 ## Open questions about the spec
-None.
+- Is the 2 of `section 12-` above `2. It applies` a paragraph's number, if a line above begins with
+  `1.`? The rule for paragraphs says so, but 12 would then be matched inside 12-2, and rule 4 outranks
+  it. So that's read as 12-2.
+- Does a word that calls for a number or a label count as a marker in that rule, as "title" does in
+  `section 104 of title` above `2.`? It's taken to, and so are "chapter", "paragraph" and "U.S.C."
+  Otherwise title 2's section would be renumbered as this title's, against rule 6.
 
 ## What must always hold
 1. Every citation of a renumbered section is listed, once, under the section that contains it.
@@ -17,8 +22,8 @@ None.
 6. The replacement cites the same sections as the words at its offsets did, at their new numbers.
 7. The drafter's files, which are the table and the titles supplied, are never changed, even by
    `--copies`.
-8. Wrapping a sentence after a lowercase word, or at a number's hyphen, never loses a citation.
-   README.md gives the limits.
+8. Wrapping a sentence after a lowercase word, or at a number's hyphen, never loses a citation, apart
+   from the rule for paragraphs. README.md gives that rule and the limits.
 9. Carried out word for word, the bill's amendments make exactly the list's replacements within
    sections, and change no other words. If a clause is deleted, the others still make theirs.
 10. A title in front never hides or renumbers, as its own, a later citation that has its own marker
@@ -29,6 +34,7 @@ None.
 13. When the copies are written, what's printed is the same as without `--copies`.
 14. No copy is ever left half written, and nothing is written or made after a mistake in the command
     line, the table or the titles, or an unreadable file.
+15. A paragraph's number or label, by README.md's rule, is never struck or changed.
 
 ## Other rules
 The table
@@ -89,8 +95,13 @@ Citations
 - A number with no "section" or § doesn't count if it's joined to a word, as in A-12-104.
 - A number before a unit, as in "30 days", isn't a section. With a "section" or § of its own, it's
   listed with a check. The 3 of "subsection 3" isn't a section either.
-- Labels and remarks in parentheses belong to the number before them, but not a label that begins a
-  line. The 2 of "section 104, subsection 1 or 2" is a subsection.
+- Labels and remarks in parentheses belong to the number before them, but a label straight below it
+  does only if a title or another number follows.
+- In the rule for paragraphs, "--" is an em dash, and a lone letter before "." or ")" is a label. A
+  predecessor is in the same style. (v) may follow (u) or (iv), (aa) follows (z), and (a-1) follows (a).
+- A citation doesn't go on after a paragraph's label with a capitalized word, "in title 30", or
+  "subsection" and the like. Nor do further labels or remarks count, unless more follows them.
+- The 2 of "section 104, subsection 1 or 2" is a subsection.
 - "--" joins labels as it does numbers, as in "101(a)--(c) and 104".
 - A range that runs downward cites only its ends.
 - "§§ 101-110" is a range if there's a section 101 and no section 101-110. "§§ 12-101-110" is too.

@@ -171,6 +171,11 @@ A number may wrap at its dash, if the next line begins with a digit after any in
 replacement has it unbroken. So a dash that only ends a line, as in `section 104-` above `1. Fees`,
 makes it 104-1. One that wraps before a letter, as 104-a may, is read as 104.
 
+A label such as `(2)`, or one or two digits before `.` or `)`, starts a paragraph if it begins a line,
+and either follows a blank line or an em dash, or its predecessor, as `(1)` is for `(2)`, begins an
+earlier line of the section. It's then no part of the citation above, unless it's straight below a
+marker or a word such as `title`, or the citation goes on after it, as in `or` above `(b) of title 30`.
+
 A citation straight after two capitalized words that end in `Code` or `Act`, as in `Internal Revenue
 Code section 104`, gets the checks that `section 104 of the Internal Revenue Code` does.
 
@@ -212,6 +217,12 @@ Section 104 is lost in:
   as in `sections 1 (see § 3), 5 (see s. 104) through 9`.
 - `Section 104.` at the start of a line, if it's taken for a heading. Two headings with one number
   get no warning, since every table of contents would set it off.
+
+Paragraphs:
+- A wrapped citation that fits the rule for paragraphs is cut short. So section 2 is lost in `section
+  101 or` above `2. It may be waived`, if an earlier line of the section begins with `1.`
+- A paragraph that doesn't fit it is read as more of the citation. That's so if its predecessor is on
+  the heading's line or after another label, as in `(a)(1)`, or if it begins as `(2) to 30 owners` does.
 
 Titles:
 - `Title 30, section 104` always cites title 30, even in `Except as in title 30, section 104 applies`.

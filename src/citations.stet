@@ -1,5 +1,6 @@
 // Recognizes citations of sections, whatever they cite. This module knows nothing of the table.
 import ./numbers { Number, Order, after_number, dashes, en_dash }
+import ./paragraphs
 import ./prose { Span, after, after_any, is_digit_at, is_word_at, skip_comma, skip_space, word_end }
 import ./scopes { Scope }
 import ./signs { has_sign, plural_markers, range_words, singular_markers }
@@ -285,7 +286,7 @@ fn after_parentheses(text: Str, at: Int) -> Int? {
   end
 }
 
-// Reads parentheses that may have space before them. A label on a new line begins a paragraph.
+// Reads parentheses that may have space before them. A label on a new line is left alone.
 fn after_spaced_parentheses(text: Str, at: Int) -> Int? {
   claim if result is some(end) { at <= end <= text.size }
 
@@ -293,6 +294,44 @@ fn after_spaced_parentheses(text: Str, at: Int) -> Int? {
   end = try after_parentheses(text, start)
   is_label = numbers.token_end(text, start + 1) + 1 == end
   if is_label and prose.starts_line(text, start) { none } else { end }
+}
+
+// Skips the labels and remarks that follow a label, as far as a label on a new line.
+pub fn labels_end(text: Str, at: Int) -> Int {
+  claim at <= result <= max(at, text.size)
+
+  var end = at
+  while after_spaced_parentheses(text, end) is some(next) { end = next }
+  end
+}
+
+// Whether the words after a label are a paragraph's own, though they could go on with a citation,
+// as in "(2) Of the fees" or "(2) subsection (b) applies".
+pub fn begins_clause(text: Str, at: Int) -> Bool {
+  next = skip_space(text, at)
+  (prose.is_capital_at(text, next) and text.get(next + 1) is some('a'..='z'))
+    or after_any(text, next, subdivisions) is not none
+}
+
+// Whether words about a citation's title or law come next. "In title 30" could begin a paragraph.
+pub fn is_before_title(text: Str, at: Int) -> Bool {
+  (scope, end) = scopes.read_suffix(text, at)
+  end > at
+    or scope.names_law
+    or (scopes.read_later_title(text, at).1 > at
+      and after(text, skip_space(text, at), "in") is none)
+}
+
+// Reads a label on the line below its number, if the citation goes on after it.
+fn after_wrapped_label(text: Str, at: Int) -> Int? {
+  claim if result is some(end) { at <= end <= text.size }
+
+  end = labels_end(text, try after_parentheses(text, skip_space(text, at)))
+  joint_end = after_any(text, skip_comma(text, end), conjunctions + range_words)
+    else after(text, skip_space(text, end), ",")
+  goes_on =
+    is_before_title(text, end) or (joint_end is some(next) and next_number(text, next) is not none)
+  if goes_on and not begins_clause(text, end) { end } else { none }
 }
 
 // Reads the ", and (c)" of "104(a), and (c)", or the "-(3)" of "104(1)-(3)".
@@ -350,7 +389,7 @@ pub fn pinpoint_end(text: Str, at: Int) -> Int {
 
   var end = at
   loop {
-    if after_spaced_parentheses(text, end) is some(next) {
+    if (after_spaced_parentheses(text, end) else after_wrapped_label(text, end)) is some(next) {
       end = next
     } else if text.get(end - 1) == ')' and after_further_label(text, end) is some(next) {
       end = next
@@ -854,8 +893,14 @@ fn lead_at(text: Str, resumptions: Map<Int, Resumption>, at: Int) -> Lead {
   Lead { resumes: true, has_title: title_in_front is not none, last_semicolon }
 }
 
-// Returns the citations that lie wholly within this part of the text, in order.
-pub fn find_all(whole_text: Str, within: Span, order: Order = :whole) -> List<Citation> {
+// Returns the citations that lie wholly within this part of the text, in order. `labels` are those
+// that start paragraphs.
+pub fn find_all(
+  whole_text: Str,
+  within: Span,
+  order: Order = :whole,
+  labels: [Span] = [],
+) -> List<Citation> {
   claim every found in result {
     within.start <= found.span.start <= found.span.end <= within.end
   }
@@ -921,12 +966,9 @@ pub fn find_all(whole_text: Str, within: Span, order: Order = :whole) -> List<Ci
       signs.still_has_sign(text, part.size, within.start)
     }
 
-    cuts = if citation.dividers.is_empty() {
-      citation.remark_dividers(part)
-    } else {
-      citation.dividers
-    }
-
+    var cuts = paragraphs.dividers(part, labels, citation.span)
+    if cuts.is_empty() { cuts = citation.dividers }
+    if cuts.is_empty() { cuts = citation.remark_dividers(part) }
     if not cuts.is_empty() {
       // Read it again, a part at a time.
       dividers.extend(cuts.reversed())
@@ -940,6 +982,7 @@ pub fn find_all(whole_text: Str, within: Span, order: Order = :whole) -> List<Ci
     title_in_front = placed.title_in_front()
     sequel = surroundings.read_sequel(text, closings, placed)
     for start in surroundings.resumptions(text, placed, sequel, has_plural) {
+      if not paragraphs.within(labels, Span { start, end: start + 1 }).is_empty() { continue }
       resumptions[start] = Resumption { title_in_front, has_plural }
     }
 

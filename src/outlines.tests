@@ -99,3 +99,20 @@ test "or if the label before it begins no line of the section" {
   above = each("", "1. A.\n(a) B.\n\n§ 8. Tolls.\n", "1) A, (a) B or\n1.5 C.\n(A) D.\n")
   expect listed("{above}See {words}. It applies.\n1. A.\n(a) B.") == [words]
 }
+
+test "a label straight below its number is the citation's only if that goes on" {
+  words = each("section 104\n(b) of this title", "sections 101\n(b)(1), 104", "§§ 101\n(b) to 110")
+  expect listed("(a) See {words}.") == [words]
+  expect listed("(a) See section 104\n(b) {each("Fees", "Of the Fees", "in title 30")}.")
+    == ["section 104"]
+}
+
+test "a title or a law after a label isn't lost" {
+  expect listed("(a) See section 104(a) or\n(b) of title 30.").is_empty()
+  words = "section 104(a) or\n(b)"
+  expect listed("(a) See {words}{each(" of the Fee Act", " thereof", ", title 12")}.") == [words]
+}
+
+test "a number that wraps at its dash stays whole" {
+  expect listed("1. See section 104-\n2. It applies.").is_empty()
+}

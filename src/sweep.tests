@@ -147,7 +147,7 @@ test "in any jumble, the clues rule out no citation, and no two findings overlap
   code = code_of(moved, [text])
   title = code.titles[0]
   everything = title.passages.flat_map(
-    passage => citations.find_all(text, passage.span)
+    passage => citations.find_all(text, passage.span, labels: title.labels)
       .filter_map(citation => examine(code, title, passage.section, citation))
   )
   expect findings_in(text) == everything

@@ -3,6 +3,7 @@
 import ./amendments
 import ./headings
 import ./numbers { Number, Order }
+import ./paragraphs
 import ./prose { Span }
 import ./quotations
 
@@ -27,6 +28,7 @@ pub type Title {
   pub readonly quoted: List<Span>,  // amending text, with its marks
   pub readonly passages: List<Passage>,
   pub readonly bodies: List<Body>,
+  pub readonly labels: List<Span>,  // those that start paragraphs
   pub readonly warnings: List<Warning>,
   order: Order,  // of the numbers in its headings
 }
@@ -242,6 +244,7 @@ fn divide(
     bodies.push(Body { section: last, span: Span { start: body_start, end: text.size } })
   }
 
+  labels = paragraphs.find_all(text, bodies.flat_map(body => [body.span.start, body.span.end]))
   warnings.sort_by_int(warning => warning.at)
   Title {
     number: try (known_number else number else number_in_name(file_name)),
@@ -250,6 +253,7 @@ fn divide(
     quoted,
     passages,
     bodies,
+    labels,
     warnings,
     order,
   }

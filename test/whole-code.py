@@ -101,8 +101,14 @@ SCRAPS += ["s. 1 (", "ss. ", "1 (s. 1) and ", "§ 1 (s. 1) and ", "(s. 1) ", "A 
 SCRAPS += ["§§ 1 (§ 1), 1 (§ 1), "]
 SCRAPS += ["1 U.S.C. § 1 or ", "1 U.S.C. § 1 or § 1 (§ 1), ", "Title 1, § 1; 1; or "]
 SCRAPS += ['"a\n"A", ', '\n"A." ', '"a\n"A."\n6" ']
+SCRAPS += ["§ 1(a),\n\n(a),\n\n", "§ 1\n(a)\n", "§ 1 or\n\n1. "]
 for scrap in SCRAPS:
     [group] = sweep([write_section(scrap * 100_000 + "x; section 12-104.")])
+    assert [citation["text"] for citation in group["citations"]] == ["section 12-104"], scrap
+
+# One citation may seem to run through very many paragraphs.
+for scrap in [",\n\n(a)", "\n(a)", ",\n\n(a), subsection", "\n(a) and 1", " (\n\n(a)"]:
+    [group] = sweep([write_section("§ 1(a)" + scrap * 100_000 + ")" * 100_000 + "; section 12-104.")])
     assert [citation["text"] for citation in group["citations"]] == ["section 12-104"], scrap
 
 # A title in front holds for the whole of a very long list.

@@ -1,0 +1,138 @@
+// Tells the label that starts a paragraph from one that a wrapped citation puts on a new line.
+import ./citations
+import ./numbers
+import ./prose { Span, after_any, is_digit_at, is_letter_at, is_word_at, skip_space }
+import ./signs
+
+// Reads a label such as (a) or (b-1), or one letter or one or two digits before "." or ")".
+pub fn after_label(text: Str, at: Int) -> Int? {
+  if text.get(at) == '(' {
+    end = numbers.token_end(text, at + 1)
+    return if is_word_at(text, at + 1) and text.get(end) == ')' { end + 1 } else { none }
+  }
+
+  if not is_word_at(text, at) { return none }
+  end = if is_digit_at(text, at) and is_digit_at(text, at + 1) { at + 2 } else { at + 1 }
+  is_label = text.get(end) == ')' or (text.get(end) == '.' and not is_digit_at(text, end + 1))
+  if is_label { end + 1 } else { none }
+}
+
+const numerals: List<Text> = ["", "x", "xx", "xxx", "xl"].flat_map(
+  tens => ["", "i", "ii", "iii", "iv", "v", "vi", "vii", "viii", "ix"].map(ones => "{tens}{ones}")
+)
+
+// Returns what may come just before these digits or lowercase letters, as h or iv does before i or
+// v.
+fn counts_before(count: Str) -> List<Text> {
+  if count.to_int() is some(number) { return ["{number - 1}"] }
+  var earlier = List<Text>()
+  if numerals.find(count) is some(index) { earlier.push(numerals[index - 1]) }
+  if count.bytes.all(letter => letter == count[0]) {
+    earlier.push(
+      if count[0] == 'a' {
+        "z".repeat(count.size - 1)
+      } else {
+        "{Char(count[0] - 1)}".repeat(count.size)
+      }
+    )
+  }
+
+  earlier
+}
+
+// One that was put in later, such as (a-2) or (1b), may follow (a) or (1) as well as (a-1) or (1a).
+fn predecessors(label: Str) -> List<Text> {
+  (end, first) = (label.size - 1, if label.starts_with("(") { 1 } else { 0 })
+  var start = end - 1
+  while is_word_at(label, start - 1)
+      and is_digit_at(label, start - 1) == is_digit_at(label, start) {
+    start -= 1
+  }
+
+  (stem, count, closing) = (label[..start], label[start..end], label[end..])
+  var labels = counts_before(count.lower_ascii())
+    .map(it => "{stem}{if prose.is_capital_at(count, 0) { it.upper_ascii() } else { it }}{closing}")
+  if start > first {
+    stem_end = stem.bytes.find_last_where(byte => is_word_at([byte], 0)) else panic("it has a stem")
+    labels.push("{stem[..stem_end + 1]}{closing}")
+  }
+
+  labels
+}
+
+// Returns the labels that begin a line, and either follow a blank line or an em dash, or have their
+// predecessor at the start of an earlier line of the section. `bounds` are where sections begin and
+// end, in order.
+pub fn find_all(text: Str, bounds: [Int]) -> List<Span> {
+  var found = List<Span>(), earlier = Set<Text>(), passed = 0
+  var line_start = 0, is_after_break = false
+  for line in text.split('\n') {
+    start = skip_space(line, 0)
+    if after_label(line, start) is some(end) {
+      while bounds.get(passed) is some(bound) and bound <= line_start {
+        earlier.clear()
+        passed += 1
+      }
+
+      label = line[start..end]
+      if is_after_break or predecessors(label).any(it => earlier.has(it)) {
+        found.push(Span { start: line_start + start, end: line_start + end })
+      }
+
+      earlier.add(label)
+    }
+
+    words = line[..prose.space_start(line, line.size)]
+    is_after_break = words.is_empty() or words.ends_with("—") or words.ends_with("--")
+    line_start += line.size + 1
+  }
+
+  found
+}
+
+// Returns those that begin in this span.
+pub fn within(labels: [Span], span: Span) -> [Span] {
+  first = labels.partition_point(label => label.start < span.start)
+  labels[first..labels.partition_point(label => label.start < span.end)]
+}
+
+// Whether the line above a label in a citation calls for it. That's so if it ends in a marker or
+// another word such as "title" that joins nothing, or inside a number.
+fn is_called_for(text: Str, label: Span) -> Bool {
+  end = prose.space_start(text, label.start)
+  if prose.has_blank_line(text[end..label.start]) { return false }
+  if text[..end].ends_with("§") { return true }
+  if numbers.dashes.first_where(dash => text[..end].ends_with(dash)) is some(dash) {
+    return is_word_at(text, end - dash.size - 1) and is_digit_at(text, label.start)
+  }
+
+  var word = end
+  while is_letter_at(text, word - 1) or text.get(word - 1) == '.' { word -= 1 }
+  word < end
+    and text.get(word - 1) is not some(')' | '0'..='9')
+    and after_any(text, word, signs.range_words + ["and", "or", "including"]) != end
+}
+
+// Returns the line breaks where a citation has to stop, since a paragraph starts below each.
+pub fn dividers(text: Str, labels: [Span], citation: Span) -> List<Int> {
+  claim every at in result { text.get(at) == '\n' }
+
+  var found = List<Int>(), next_label = text.size
+  for label in reverse within(labels, Span { start: citation.start + 1, end: citation.end }) {
+    end = citations.labels_end(text[..next_label], label.end)
+    next_label = label.start
+    if is_called_for(text, label) { continue }
+
+    // An "or" that only leads to the next paragraph takes the citation no further.
+    has_more = if found.last() is some(limit) {
+      end < limit and text[end..limit].bytes.any(byte => byte.is_digit() or byte == '(')
+    } else {
+      end < citation.end or (label.end <= citation.end and citations.is_before_title(text, end))
+    }
+
+    if has_more and not citations.begins_clause(text, end) { continue }
+    found.push(text[..label.start].find_last('\n') else panic("the label begins a later line"))
+  }
+
+  found.reversed()
+}
