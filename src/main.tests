@@ -1588,3 +1588,42 @@ test "a paragraph's label is no part of the citation above it" with scenarios {
     "--json",
   )
 }
+
+test "a subsection isn't renumbered" with scenarios {
+  text = """
+    TITLE 12
+
+    § 1. Scope.
+    (a) See section 101, subsections 1 to 2.
+    (b) See subsections 1-3.
+    (c) See subsection 2(a) of this section.
+    (d) See subsection 2(a) of section 101.
+    (e) See sub-section 2.
+    (f) See subsection 104(a).
+    (g) See section 2.
+
+    § 2. Fees.
+
+    § 3. Fees.
+
+    § 101. Fees.
+
+    § 104. Fees.
+
+    """
+  expected = """
+    Title 12, section 1 (title-12.txt)
+      line 9, bytes 201-218
+        citation:    subsection 104(a)
+        replacement: subsection 204(a)
+        renumbered:  104 -> 204
+      line 10, bytes 228-237
+        citation:    section 2
+        replacement: section 22
+        renumbered:  2 -> 22
+
+    2 citations found, 0 to check.
+
+    """
+  expect_list("title,old,new\n12,2,22\n12,104,204\n", [text], expected)
+}
