@@ -101,7 +101,8 @@ Citations
   predecessor is in the same style. (v) may follow (u) or (iv), (aa) follows (z), and (a-1) follows (a).
 - A citation doesn't go on after a paragraph's label with a capitalized word, "in title 30", or
   "subsection" and the like. Nor do further labels or remarks count, unless more follows them.
-- The 2 of "section 104, subsection 1 or 2" is a subsection.
+- The 2 of "section 104, subsection 1 or 2" or "1 to 2" is a subsection. "Sub-section" is read as
+  "subsection" is, but a citation that begins with it is listed from after its hyphen.
 - "--" joins labels as it does numbers, as in "101(a)--(c) and 104".
 - A range that runs downward cites only its ends.
 - "§§ 101-110" is a range if there's a section 101 and no section 101-110. "§§ 12-101-110" is too.

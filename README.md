@@ -176,6 +176,10 @@ and either follows a blank line or an em dash, or its predecessor, as `(1)` is f
 earlier line of the section. It's then no part of the citation above, unless it's straight below a
 marker or a word such as `title`, or the citation goes on after it, as in `or` above `(b) of title 30`.
 
+`Subsection 104(a)` and `subsection 12-104` cite a section. `Subsection 2`, `subsections 1-3` and
+`section 101, subsections 1 to 2` name only subsections, and so does a number such as `2(a)` if `of
+this section` or `of section 101` follows its list.
+
 A citation straight after two capitalized words that end in `Code` or `Act`, as in `Internal Revenue
 Code section 104`, gets the checks that `section 104 of the Internal Revenue Code` does.
 
@@ -223,6 +227,12 @@ Paragraphs:
   101 or` above `2. It may be waived`, if an earlier line of the section begins with `1.`
 - A paragraph that doesn't fit it is read as more of the citation. That's so if its predecessor is on
   the heading's line or after another label, as in `(a)(1)`, or if it begins as `(2) to 30 owners` does.
+
+Subsections:
+- `Subsection 2(a)` with no section after it cites section 2.
+- Two numbers of one or two digits that run upward, as in `subsections 12-15`, are a range of
+  subsections. If a section has that very number it's listed, with a check, but not the rest of a list
+  or a range that it begins.
 
 Titles:
 - `Title 30, section 104` always cites title 30, even in `Except as in title 30, section 104 applies`.
@@ -282,7 +292,7 @@ REVIEWS.md has cases where they don't.
   looks like a heading. Which of those lines are headings, and so which section some text is in, is
   only tested.
 - A plain citation in that text is never stepped over. That's `section `, `Section ` or `§ ` after a
-  space, a line break or `(`, and then a digit. Finding the other forms, and the later numbers of a
+  space, a line break or `(`, and then a digit, unless `sub-` comes before. Finding the other forms, and the later numbers of a
   list, is only tested.
 - Each citation that's read as citing a renumbered section is in its title's list, under its section
   and with its offsets. No two listed citations overlap. The quick search that skips passages loses

@@ -1,9 +1,10 @@
 // Recognizes citations of sections, whatever they cite. This module knows nothing of the table.
 import ./numbers { Number, Order, after_number, dashes, en_dash }
 import ./paragraphs
-import ./prose { Span, after, after_any, is_digit_at, is_word_at, skip_comma, skip_space, word_end }
+import ./prose { Span, after, after_any, is_digit_at, is_word_at, skip_comma, skip_space }
 import ./scopes { Scope }
 import ./signs { has_sign, plural_markers, range_words, singular_markers }
+import ./subsections
 import ./surroundings
 
 // One section number in a citation. Its pinpoint is what follows it, such as (a)(1) or "et seq."
@@ -126,12 +127,7 @@ pub fn Citation.is_later_without_title(self) -> Bool {
   @earlier_title is not none and @marker is not none and @scope.title is :unstated | :unclear
 }
 
-const conjunctions: List<Text> = ["and/or", "and", "or", "&"]
-
-const subdivisions: List<Text> = [
-  "subsection", "subsections", "subdivision", "subdivisions", "paragraph", "paragraphs",
-  "subparagraph", "subparagraphs", "clause", "clauses",
-]
+pub const conjunctions: List<Text> = ["and/or", "and", "or", "&"]
 
 // What follows a number that counts something, as in "under section 104, 30 days after".
 const units: List<Text> = [
@@ -141,7 +137,7 @@ const units: List<Text> = [
 ]
 
 // Whether the number that begins here has a unit.
-fn is_quantity(text: Str, at: Int) -> Bool {
+pub fn is_quantity(text: Str, at: Int) -> Bool {
   end = after_number(text, at) else return false
   text[at..end].bytes.all(byte => byte.is_digit())
     and units.any(unit => prose.after_words(text, end, unit) is not none)
@@ -177,7 +173,10 @@ pub fn marker_after_joint(text: Str, at: Int) -> Int? {
 
 // Where the number would begin, if "section ", "Section " or "§ " begins a word here.
 spec fn after_plain_marker(text: [u8], at: Int) -> Int? {
-  if text.get(at - 1) is not some(' ' | '\n' | '(') { return none }
+  if text.get(at - 1) is not some(' ' | '\n' | '(') or subsections.is_after_sub(text, at) {
+    return none
+  }
+
   if appears_at(text, "section ", at) or appears_at(text, "Section ", at) { return at + 8 }
   if appears_at(text, "§ ", at) { at + 3 } else { none }
 }
@@ -192,13 +191,6 @@ spec fn is_divider(text: [u8], at: Int) -> Bool {
   text.get(at) is some(byte)
     and (byte is ',' | ';' | '(' or prose.may_be_space(byte))
     and not (byte == ' ' and is_digit_at(text, at + 1))
-}
-
-// "Subsection 104(a)" and "subsection 12-104" cite a section, but "subsection 3" doesn't.
-fn is_subsection_label(text: Str, at: Int) -> Bool {
-  start = skip_space(text, after_any(text, at, ["subsection", "subsections"]) else return false)
-  end = after_number(text, start) else return true
-  dashes_in(text, Span { start, end }).is_empty() and after(text, end, "(") is none
 }
 
 const letter_markers: List<Text> = ["s.", "ss."]
@@ -225,7 +217,7 @@ pub fn read_marker(text: Str, at: Int) -> Marker? {
 
   // This only saves time.
   if text.get(at) is not some('s' | 'S' | 0xc2) { return none }
-  if is_subsection_label(text, at) { return none }
+  if subsections.after_labels(text, at) is not none { return none }
   if after_any(text, at, letter_markers) is not none and after_letter_marker(text, at) is none {
     return none
   }
@@ -241,7 +233,7 @@ pub fn read_marker(text: Str, at: Int) -> Marker? {
 }
 
 // Whether these could be the first words of a citation.
-fn may_begin_citation(text: Str, at: Int) -> Bool {
+pub fn may_begin_citation(text: Str, at: Int) -> Bool {
   if read_marker(text, at) is some(marker) {
     return is_digit_at(text, skip_space(text, marker.span.end))
   }
@@ -310,7 +302,7 @@ pub fn labels_end(text: Str, at: Int) -> Int {
 pub fn begins_clause(text: Str, at: Int) -> Bool {
   next = skip_space(text, at)
   (prose.is_capital_at(text, next) and text.get(next + 1) is some('a'..='z'))
-    or after_any(text, next, subdivisions) is not none
+    or subsections.after_subdivision(text, next) is not none
 }
 
 // Whether words about a citation's title or law come next. "In title 30" could begin a paragraph.
@@ -345,43 +337,14 @@ fn after_further_label(text: Str, at: Int) -> Int? {
   after_parentheses(text, skip_space(text, next))
 }
 
-// Reads the A or the 1 of "subsection A, paragraph 1".
-fn after_bare_label(text: Str, at: Int) -> Int? {
-  end = word_end(text, at)
-  if 1 <= end - at <= 2 and numbers.token_end(text, at) == end { end } else { none }
-}
-
-// Reads the " or 2" of "subsection 1 or 2". A comma leads to a further label only after a plural,
-// since the 12 of "sections 10, subsection 1, and 12" is a section.
-fn bare_labels_end(text: Str, at: Int, is_plural: Bool) -> Int {
-  claim at <= result <= max(at, text.size)
-
-  var end = at
-  loop {
-    next = if is_plural { skip_comma(text, end) } else { skip_space(text, end) }
-    conjunction_end = after_any(text, next, conjunctions)
-    if text[end..(conjunction_end else next)].is_blank() { return end }
-    label = skip_space(text, conjunction_end else next)
-    is_alike = if is_digit_at(text, end - 1) {
-      is_digit_at(text, label)
-    } else {
-      prose.is_capital_at(text, label)
-    }
-
-    if not is_alike or may_begin_citation(text, label) { return end }
-    end = after_bare_label(text, label) else return end
-    if conjunction_end is not none { return end }
-  }
-}
-
 // Reads the ", subsection A" of "section 12-104, subsection A".
 fn after_named_subdivision(text: Str, at: Int) -> Int? {
   claim if result is some(end) { at <= end <= text.size }
 
-  noun_end = try after_any(text, skip_comma(text, at), subdivisions)
+  noun_end = try subsections.after_subdivision(text, skip_comma(text, at))
   label = skip_space(text, noun_end)
-  end = after_bare_label(text, label) else return after_parentheses(text, label)
-  bare_labels_end(text, end, is_plural: prose.has_at(text, noun_end - 1, "s"))
+  subsections.after_bare_labels(text, label, is_plural: prose.has_at(text, noun_end - 1, "s"))
+    else after_parentheses(text, label)
 }
 
 pub fn pinpoint_end(text: Str, at: Int) -> Int {
@@ -651,6 +614,7 @@ fn has_own_title(text: Str, order: Order, previous: Number, first: Mention) -> B
 data Lead {
   resumes: Bool = false,  // whether they go on with the list of an earlier citation
   has_title: Bool = false,
+  may_be_labels: Bool = false,  // as in "subsections 1-3 and 5", where only 1-3 could be a section
   last_semicolon: Int = 0,
 }
 
@@ -688,6 +652,7 @@ fn read_list(text: Str, order: Order, start: Int, marker: Marker?, lead: Lead) -
     item = read_item(text, order, mention, is_plural)
     end = item_end(text, item)
     items.push(item)
+    if lead.may_be_labels { break }
 
     var next = skip_comma(text, end)
     semicolon = semicolon_at(text, end)
@@ -931,6 +896,7 @@ pub fn find_all(
   var found = List<Citation>(), at = within.start
   var dividers = List<Int>()                // those that lie ahead, with the nearest last
   var resumptions = Map<Int, Resumption>()  // where lists go on
+  var subsections_end = at
   while at < text.size {
     invariant within.start <= at
     invariant every earlier in found {
@@ -949,8 +915,12 @@ pub fn find_all(
     part = text[..(dividers.last() else text.size)]
     prove if is_plain_citation(text, at) { is_plain_citation(part, at) }
 
-    lead = lead_at(text, resumptions, at)
+    var lead = lead_at(text, resumptions, at)
+    lead.may_be_labels =
+      at < subsections_end and subsections.after_dashed_labels(text, at) is not none
     citation = read_citation(part, order, at, lead) else read_after_act(part, order, at) else {
+      subsections_end = subsections.after_labels(part, at) else subsections_end
+
       // Stepping over a whole token keeps 12-104 from being found in 112-104 or A-12-104.
       at = if is_word_at(text, at) { numbers.token_end(text, at) } else { at + 1 }
       continue

@@ -321,3 +321,8 @@ test "a subsection with a label or a dash still cites a section if none follows"
   expect items_of("{each("Subsection", "sub-section")} {number}{rest}") == number.cut('(').0
   expect items_of("subsection 12-104(a) of this section") == "12-104"
 }
+
+expect items_of("subsection 2(a) or subsection 3(b) (fees) of this section") == ""
+expect items_of("sections 10, subsection 1(a) and 12") == "10 12"
+expect words_of("section 10, subsection 1 to 30 days") == ["section 10, subsection 1"]
+expect items_of("subsections 12-15(a) and 12-16; subsections 12-10") == "12-15 12-16 | 12-10"
