@@ -1627,3 +1627,72 @@ test "a subsection isn't renumbered" with scenarios {
     """
   expect_list("title,old,new\n12,2,22\n12,104,204\n", [text], expected)
 }
+
+test "a range is found after a later plural or a code's name, or with a spaced hyphen"
+    with scenarios {
+  text = """
+    TITLE 12
+
+    § 101. Scope.
+    (a) See section 101 and sections 103-105.
+    (b) See § 101 and §§ 103–105.
+    (c) See 12 U.S.C. 103-105.
+    (d) See section 106 to section 108-a.
+    (e) See § 103 - 105.
+
+    § 103. Fees.
+
+    § 104. Fees.
+
+    § 105. Fees.
+
+    § 106. Fees.
+
+    § 107. Fees.
+
+    § 108-a. Fees.
+
+    """
+  expected = """
+    Title 12, section 101 (title-12.txt)
+      line 4, bytes 33-65
+        citation:    section 101 and sections 103-105
+        replacement: section 101 and sections 203-205
+        renumbered:  103 -> 203
+        renumbered:  104 -> 204
+        renumbered:  105 -> 205
+      line 5, bytes 75-100
+        citation:    § 101 and §§ 103–105
+        replacement: § 101 and §§ 203–205
+        renumbered:  103 -> 203
+        renumbered:  104 -> 204
+        renumbered:  105 -> 205
+      line 6, bytes 110-127
+        citation:    12 U.S.C. 103-105
+        replacement: 12 U.S.C. 203-205
+        renumbered:  103 -> 203
+        renumbered:  104 -> 204
+        renumbered:  105 -> 205
+        check:       it names a law, which may not be this code
+      line 7, bytes 137-165
+        citation:    section 106 to section 108-a
+        replacement: section 306 to section 308-a
+        renumbered:  106 -> 306
+        renumbered:  107 -> 307
+        renumbered:  108-a -> 308-a
+      line 8, bytes 175-187
+        citation:    § 103 - 105
+        replacement: § 203 - 205
+        renumbered:  103 -> 203
+        renumbered:  104 -> 204
+        renumbered:  105 -> 205
+
+    5 citations found, 1 to check.
+
+    """
+  expect_list(
+    "title,old,new\n12,103,203\n12,104,204\n12,105,205\n12,106,306\n12,107,307\n12,108-a,308-a\n",
+    [text],
+    expected,
+  )
+}
