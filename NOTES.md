@@ -106,6 +106,8 @@ Citations
 - "--" joins labels as it does numbers, as in "101(a)--(c) and 104".
 - A range that runs downward cites only its ends.
 - "§§ 101-110" is a range if there's a section 101 and no section 101-110. "§§ 12-101-110" is too.
+  One whose ends are unlike, as in "§§ 2000e–2000e–17", takes a section at each end. A plural marker
+  anywhere earlier in the list does for the §§, and so does a title and a code's name with no marker.
 - The 105 of "sections 12-101 and 105" is 12-105 if the title has that section and no 105. If it has
   both or neither, only a range's end is short, and not after a letter, as in "104-a through 110".
 - A section's heading isn't a citation, and neither is a line of contents that looks like one.

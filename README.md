@@ -127,12 +127,15 @@ one too, and then ends its section.
 |-|-|
 | One section | `section 12-104`, `Sec. 12-104(a)(1)`, `§ 12-104 et seq.`, `s. 104`, or just `12-104` |
 | Lists | `sections 12-104, 12-105, and 12-109`, `§§ 12-104, -105`, `section 101; 104; or 105` |
-| Ranges | `sections 12-101 through 12-110`, `§§ 101 to 110, inclusive`, `§§ 12-101–110`, `§§ 104--106` |
+| Ranges | `sections 12-101 through 12-110`, `§§ 101 to 110, inclusive`, `§§ 12-101–110`, `§§ 104--106`, `12 U.S.C. 103-105` |
 | With a title after | `of this title`, `of this chapter`, `of title 12`, `of chapter 3 of title 12` |
 | With a title before | `Title 12, section 104`, `12 U.S.C. § 104`, `6 Del. C. § 104` |
 
 Lowercase `s.` and `ss.` are read and written as `§` and `§§` are, where they begin a line or follow
 white space or `(`. They begin no heading.
+
+After a singular marker, a hyphen makes a range only if it has space on both sides and runs upward, as
+in `§ 103 - 105`.
 
 In a list with a title in front, each later marker (`section`, `§`, `s.` and the like) after `and`,
 `or`, `and/or` or a comma begins a citation of its own. So `42 U.S.C. § 1983 or section 104 of this
@@ -210,7 +213,10 @@ gives a check or a warning unless it says so.
 
 Section 104 is lost in:
 - the singular `section 101–110`, which is read as one number
-- `§§ 100-110`, if there's no section 100
+- `§§ 100-110`, if there's no section 100, and `§§ 103-105-a`, unless there's a section at each end
+- `section 103` above `- section 105`, whose hyphen is taken to begin an item
+- `section 103 to 105-1` and `section 103-a to 105`, which are ranges only with a second marker or a
+  plural one. If just one end could begin with a title, as 12-104 could, it takes the plural.
 - `§ 101 et seq.`, which cites only the section that it names
 - `sections 101; 104` and `sections 101; 104, 105; or 106`, whose semicolons make no list
 - `section 101 (see § 3), 104`, `sections 101 (see § 3) through 110` and `section 101 of title 30
@@ -299,8 +305,8 @@ REVIEWS.md has cases where they don't.
   none of them, given that extra/multi_search keeps its own proved claims.
 - Once words are read as a range, it's listed for every renumbered section between its ends, and no
   other. If it runs downward, it's listed for its ends alone. That holds with `--decimal` too. Only
-  tested: recognizing a range, and that a citation with a plural marker, such as `sections` or `§§`,
-  takes in no extra section.
+  tested: recognizing a range, and that a list takes in no extra section if it has a plural marker,
+  such as `sections` or `§§`, or follows a code's name with no marker.
 
 **Amending text**
 - Nothing is listed from a plain quotation that follows strike, insert, add, delete or substitute,
@@ -323,8 +329,8 @@ REVIEWS.md has cases where they don't.
   That such a number is then listed whole is only tested.
 - All of a number's letters and digits are looked up. Only its first part may be taken off, as its
   title. Parts are put in front only of a short number, such as the -105 of `§§ 12-104, -105`, or of a
-  later one with no dash. After a plural marker, a number that's no section's may be looked up as a
-  range instead.
+  later one with no dash. In a list that has a plural marker or follows a code's name, a number
+  that's no section's may be looked up as a range instead.
 - Only tested: a letter before a number, as in A-12-104, and dashes other than the plain hyphen. So is
   splitting `§§ 101-110` into a range, and whether a number is short, where it then begins and which
   parts it gets.

@@ -63,6 +63,9 @@ spec fn Mention.is_whole_in(self, text: [u8]) -> Bool { Item.single(self).is_who
 // The word or sign that introduces the numbers.
 pub data Marker { span: Span, is_plural: Bool }
 
+// What comes before a number in its list, which decides whether a hyphen can make a range.
+type Marking = unmarked | singular | plural | code_name
+
 // Where the next citation of a list with a title in front begins, and how far the list's semicolons
 // are known to reach.
 pub data Rest { start: Int, last_semicolon: Int }
@@ -75,6 +78,7 @@ pub data Citation {
   is_choice: Bool,         // whether they're joined by "or"
   has_loose_number: Bool,  // one that may be no section, as in "section 110, 30 feet"
   has_plural: Bool,        // whether any of its markers is plural
+  plural_from: Int?,       // where a number such as 103-105 may begin to be a range
 
   // Where to divide it, if it's really several, as "section 104, section 105 applies" is.
   // `find_all` does that. Any semicolons after it that divide no list are here too, so that a long
@@ -94,7 +98,7 @@ spec fn Citation.is_whole_in(self, text: [u8]) -> Bool {
 
 // Whether it has a range, or may turn out to.
 pub spec fn Citation.may_have_range(self) -> Bool {
-  @marker?.is_plural == true or any item in @items { item is :range(_, _) }
+  @plural_from is not none or any item in @items { item is :range(_, _) }
 }
 
 // Whether its numbers lie from here on, and so does a sign of any range.
@@ -459,6 +463,14 @@ pub fn Mention.as_range(self, text: Str, order: Order) -> Item? {
   split_at_dash(text, order, self, dash)
 }
 
+// Returns the readings in which one end has a part more than the other, as in "§§ 2000e–2000e–17".
+pub fn Mention.as_uneven_ranges(self, text: Str, order: Order) -> List<Item> {
+  all_dashes = dashes_in(text, @span)
+  if all_dashes.is_empty() or all_dashes.size % 2 == 1 { return [] }
+  middle = all_dashes.size / 2
+  all_dashes[middle - 1..middle + 1].filter_map(dash => split_at_dash(text, order, self, dash))
+}
+
 // The -105 of "§§ 12-104, -105" is short for 12-105. This returns where its digits begin.
 fn short_number_digits(text: Str, at: Int) -> Int? {
   if text.get(at) == '-' { numbers.digits_after_dash(text, at) } else { none }
@@ -517,29 +529,65 @@ fn read_later_mention(text: Str, order: Order, at: Int, previous: Mention) -> Me
   read_mention(text, order, start)
 }
 
-fn read_range(text: Str, order: Order, first: Mention, is_plural: Bool) -> Item? {
+// Whether its first part could be a title, as that of 105-a or 2000e-17 couldn't.
+fn may_carry_title(number: Number) -> Bool {
+  first = number.first_part()
+  is_digit_at(number.last_part(), 0) and first.size <= 2 and first.to_int() is not none
+}
+
+// Whether "to" makes a range with no plural before it, as it doesn't in "a notice under section
+// 12-104 to 500 owners".
+fn are_alike(first: Number, last: Number, has_marker: Bool) -> Bool {
+  if first.has_dash() == last.has_dash() { return true }
+  if may_carry_title(if first.has_dash() { first } else { last }) { return false }
+  has_marker or (last.has_dash() and "{last}".bytes.any(byte => byte.is_letter()))
+}
+
+// Whether the hyphen here has space on both sides, and begins no item such as "- section 105".
+fn is_spaced_hyphen(text: Str, previous_end: Int, at: Int) -> Bool {
+  next = skip_space(text, at + 1)
+  is_bullet = prose.starts_line(text, at)
+    and (not is_digit_at(text, next) or prose.has_blank_line(text[previous_end..at]))
+  previous_end < at and at + 1 < next and not is_bullet
+}
+
+// Unlike `range_of`, this takes the 30 of "§ 12-104 - 30 feet" to be short, and so lower.
+fn runs_upward(first: Number, last: Number) -> Bool {
+  is_short = not last.has_dash() and is_digit_at(first.last_part(), 0)
+  first < (if is_short { first.with_last_part(last) else last } else { last })
+}
+
+fn read_range(text: Str, order: Order, first: Mention, marking: Marking) -> Item? {
   claim if result is some(item) and first.is_whole_in(text) { item.is_whole_in(text) }
   claim if result is some(item) {
-    item.first() == first and (is_plural or has_sign(text, first.pinpoint.end))
+    item.first() == first
+      and (marking is :plural | :code_name or has_sign(text, first.pinpoint.end))
   }
 
   next = skip_comma(text, first.pinpoint.end)
   joint_end = after_any(text, next, range_words)
-  if joint_end is none
-      and is_plural
-      and after(text, skip_space(text, first.pinpoint.end), "-") is some(end) {
-    return range_of(first, try read_later_mention(text, order, end, first))
+  hyphen = skip_space(text, first.pinpoint.end)
+  if joint_end is none and marking is not :unmarked and after(text, hyphen, "-") is some(end) {
+    if marking is :singular and not is_spaced_hyphen(text, first.pinpoint.end, hyphen) {
+      return none
+    }
+
+    last = try read_later_mention(text, order, end, first)
+    if marking is not :plural and not runs_upward(first.number, last.number) { return none }
+    return range_of(first, last)
   }
 
-  last = try read_later_mention(text, order, try joint_end, first)
+  end = try joint_end
+  last = try read_later_mention(text, order, end, first)
+  if marking is not :plural and after(text, next, "to") is not none {
+    has_marker = read_marker(text, skip_space(text, end)) is not none
+    if not are_alike(first.number, last.number, has_marker) { return none }
+  }
 
-  // "A notice under section 12-104 to 500 owners" isn't a range.
-  is_unlike = first.number.has_dash() != last.number.has_dash()
-  if is_unlike and not is_plural and after(text, next, "to") is not none { return none }
   range_of(first, last)
 }
 
-fn read_item(text: Str, order: Order, first: Mention, is_plural: Bool) -> Item {
+fn read_item(text: Str, order: Order, first: Mention, marking: Marking) -> Item {
   claim if lies_after(first, first.span.start, text) {
     first.span.start <= result.last().pinpoint.end <= text.size
   }
@@ -547,11 +595,11 @@ fn read_item(text: Str, order: Order, first: Mention, is_plural: Bool) -> Item {
   claim if first.is_whole_in(text) { result.is_whole_in(text) }
   claim result.first().span.start == first.span.start
   claim if first.is_whole_in(text) and result is :range(_, _) {
-    is_plural or has_sign(text, first.span.start)
+    marking is :plural | :code_name or has_sign(text, first.span.start)
   }
 
   split_at_en_dash(text, order, first)
-    else read_range(text, order, first, is_plural)
+    else read_range(text, order, first, marking)
     else :single(first)
 }
 
@@ -572,7 +620,7 @@ fn semicolon_at(text: Str, at: Int) -> Int? {
 
 // Returns the semicolons that lead on from this item to others, and whether they divide a list such
 // as "101; 104; or 105". If each of the others has a marker, they're citations of their own.
-fn read_semicolons(text: Str, order: Order, first: Item, is_plural: Bool) -> (List<Int>, Bool) {
+fn read_semicolons(text: Str, order: Order, first: Item, marking: Marking) -> (List<Int>, Bool) {
   claim every at in result.0 { at + 1 < text.size and is_divider(text, at) }
 
   var semicolons = List<Int>(), item = first, has_unmarked = false
@@ -584,7 +632,7 @@ fn read_semicolons(text: Str, order: Order, first: Item, is_plural: Bool) -> (Li
     semicolons.push(semicolon)
     if read_marker(text, start) is none { has_unmarked = true }
     if conjunction_end is not none and semicolons.size > 1 { return (semicolons, has_unmarked) }
-    item = read_item(text, order, mention, is_plural)
+    item = read_item(text, order, mention, marking)
   }
 
   (semicolons, false)
@@ -597,14 +645,14 @@ fn has_own_title(text: Str, order: Order, previous: Number, first: Mention) -> B
     return true
   }
 
-  var item = read_item(text, order, first, is_plural: true)
+  var item = read_item(text, order, first, :plural)
   loop {
     end = item_end(text, item)
     next = skip_comma(text, semicolon_at(text, end).map(at => at + 1) else end)
     start = skip_space(text, after_any(text, next, conjunctions) else next)
     if start == skip_space(text, end) or is_marked_number(text, start) { break }
     mention = read_later_mention(text, order, start, item.stem()) else break
-    item = read_item(text, order, mention, is_plural: true)
+    item = read_item(text, order, mention, :plural)
   }
 
   scopes.read_suffix(text, item_end(text, item)).0.title is :this_title | :named(_, _)
@@ -620,16 +668,26 @@ data Lead {
 
 // Reads the numbers that begin here, and what joins them. After a title in front, it stops at a
 // marker that begins another citation.
-fn read_list(text: Str, order: Order, start: Int, marker: Marker?, lead: Lead) -> Citation? {
+fn read_list(
+  text: Str,
+  order: Order,
+  start: Int,
+  marker: Marker?,
+  first_marking: Marking,
+  lead: Lead,
+) -> Citation? {
   claim if result is some(found) {
     start <= found.list.end <= text.size and found.is_whole_in(text)
   }
 
   claim if result is some(found) {
-    found.marker == marker and is_digit_at(text, start) and every item in found.items {
-      start <= item.first().span.start
-        and (item is :single(_) or marker?.is_plural == true or has_sign(text, start))
-    }
+    found.marker == marker
+      and is_digit_at(text, start)
+      and every item in found.items { start <= item.first().span.start }
+  }
+
+  claim if result is some(found) and found.may_have_range() {
+    first_marking is :plural | :code_name or has_sign(text, start)
   }
 
   claim if text.get(start - 1) == ' ' and is_digit_at(text, start) { result is not none }
@@ -639,17 +697,22 @@ fn read_list(text: Str, order: Order, start: Int, marker: Marker?, lead: Lead) -
   var dividers = List<Int>(), has_loose_number = false, ends_with_conjunction = false
   var last_semicolon = lead.last_semicolon  // of the list, as far as that's known
   var stray_semicolons = List<Int>(), rest: Rest? = none
+  var marking = first_marking
+  var plural_from: Int? = if marking is :plural | :code_name { start } else { none }
   var mention = try read_mention(text, order, start)
   loop {
     invariant lies_after(mention, start, text) and mention.is_whole_in(text)
     invariant every item in items {
       start <= item.first().span.start
-        and (item is :single(_) or is_plural or has_sign(text, start))
+        and (item is :single(_) or plural_from is not none or has_sign(text, start))
     }
+
+    invariant (plural_from is not none) == (marking is :plural | :code_name)
+    invariant plural_from is none or first_marking is :plural | :code_name or has_sign(text, start)
 
     invariant every at in dividers { at + 1 < text.size and is_divider(text, at) }
 
-    item = read_item(text, order, mention, is_plural)
+    item = read_item(text, order, mention, marking)
     end = item_end(text, item)
     items.push(item)
     if lead.may_be_labels { break }
@@ -658,7 +721,7 @@ fn read_list(text: Str, order: Order, start: Int, marker: Marker?, lead: Lead) -
     semicolon = semicolon_at(text, end)
     if semicolon is some(at) {
       if at > last_semicolon {
-        (ahead, is_list) = read_semicolons(text, order, item, is_plural)
+        (ahead, is_list) = read_semicolons(text, order, item, marking)
         if not is_list {
           stray_semicolons = ahead
           break
@@ -688,7 +751,16 @@ fn read_list(text: Str, order: Order, start: Int, marker: Marker?, lead: Lead) -
     }
 
     if after(text, next, "or") is not none { is_choice = true }
-    if read_marker(text, later)?.is_plural == true { has_plural = true }
+    if read_marker(text, later) is some(later_marker) {
+      if later_marker.is_plural {
+        has_plural = true
+        marking = :plural
+        plural_from = plural_from else later
+      } else if marking is :unmarked {
+        marking = :singular
+      }
+    }
+
     ends_with_conjunction = is_after_conjunction
     if is_after_comma and not lead.has_title and read_marker(text, next) is not none {
       dividers.push(end)
@@ -707,7 +779,18 @@ fn read_list(text: Str, order: Order, start: Int, marker: Marker?, lead: Lead) -
   dividers.append(stray_semicolons)
   span = Span { start: marker?.span.start else start, end }
   list = Span { start, end }
-  Citation { span, marker, list, items, is_choice, has_loose_number, has_plural, dividers, rest }
+  Citation {
+    span,
+    marker,
+    list,
+    items,
+    is_choice,
+    has_loose_number,
+    has_plural,
+    plural_from,
+    dividers,
+    rest,
+  }
 }
 
 fn read_marked_list(text: Str, order: Order, at: Int, lead: Lead) -> Citation? {
@@ -717,7 +800,8 @@ fn read_marked_list(text: Str, order: Order, at: Int, lead: Lead) -> Citation? {
 
   marker = try read_marker(text, at)
   start = skip_space(text, marker.span.end)
-  citation = try read_list(text, order, start, marker, lead)
+  marking: Marking = if marker.is_plural { :plural } else { :singular }
+  citation = try read_list(text, order, start, marker, marking, lead)
   proof signs.leads_directly(text, marker.span.end, start, signs.max_fillers)
   citation
 }
@@ -728,7 +812,8 @@ fn read_bare_list(text: Str, order: Order, at: Int, lead: Lead) -> Citation? {
   number = Span { start: at, end: try after_number(text, at) }
   has_dash = not dashes_in(text, number).is_empty()
   if not has_dash and not lead.resumes { return none }
-  citation = try read_list(text, order, at, none, Lead { ..lead, resumes: not has_dash })
+  marking: Marking = if lead.resumes { :singular } else { :unmarked }
+  citation = try read_list(text, order, at, none, marking, Lead { ..lead, resumes: not has_dash })
   Citation { ..citation, has_loose_number: lead.resumes }
 }
 
@@ -745,8 +830,9 @@ fn read_after_code(text: Str, order: Order, at: Int) -> Citation? {
   }
 
   lead = Lead { has_title: scope.title is :named(_, _) }
-  citation =
-    try (read_marked_list(text, order, next, lead) else read_list(text, order, next, none, lead))
+  marking: Marking = if lead.has_title { :code_name } else { :unmarked }
+  citation = try (read_marked_list(text, order, next, lead)
+    else read_list(text, order, next, none, marking, lead))
   Citation { ..citation, span: Span { start: at, end: citation.list.end }, scope }
 }
 
@@ -849,7 +935,12 @@ fn Citation.remark_dividers(self, text: Str) -> List<Int> {
 }
 
 // What a list that goes on keeps from its earlier part.
-data Resumption { title_in_front: Number?, has_plural: Bool, last_semicolon: Int = 0 }
+data Resumption {
+  title_in_front: Number?,
+  has_plural: Bool,
+  splits_dashes: Bool = false,
+  last_semicolon: Int = 0,
+}
 
 fn lead_at(text: Str, resumptions: Map<Int, Resumption>, at: Int) -> Lead {
   // This only saves time.
@@ -904,6 +995,9 @@ pub fn find_all(
     }
 
     invariant every divider in dividers { divider < text.size and is_divider(text, divider) }
+    invariant every _, resumption in resumptions {
+      if resumption.splits_dashes { has_sign(text, within.start) }
+    }
 
     invariant every start in within.start..at {
       if is_plain_citation(text, start) {
@@ -949,11 +1043,16 @@ pub fn find_all(
     resumed = resumptions.get(citation.marker?.span.start else citation.list.start)
     has_plural = citation.has_plural or resumed?.has_plural == true
     var placed = Citation { ..citation, earlier_title: resumed?.title_in_front }
+    if citation.marker is none and resumed?.splits_dashes == true {
+      placed.plural_from = citation.list.start
+    }
+
     title_in_front = placed.title_in_front()
     sequel = surroundings.read_sequel(text, closings, placed)
     for start in surroundings.resumptions(text, placed, sequel, has_plural) {
       if not paragraphs.within(labels, Span { start, end: start + 1 }).is_empty() { continue }
-      resumptions[start] = Resumption { title_in_front, has_plural }
+      splits_dashes = placed.plural_from is not none
+      resumptions[start] = Resumption { title_in_front, has_plural, splits_dashes }
     }
 
     if placed.rest is some(Rest { start, last_semicolon }) {

@@ -326,3 +326,10 @@ expect items_of("subsection 2(a) or subsection 3(b) (fees) of this section") == 
 expect items_of("sections 10, subsection 1(a) and 12") == "10 12"
 expect words_of("section 10, subsection 1 to 30 days") == ["section 10, subsection 1"]
 expect items_of("subsections 12-15(a) and 12-16; subsections 12-10") == "12-15 12-16 | 12-10"
+
+test "to makes a range of unlike numbers, unless one may carry a title or count something" {
+  expect items_of("section 105-a to section 107") == "105-a..107"
+  expect items_of("section 103 to section 105-1") == "103..105-1"
+  expect items_of("section 7 to section 12-104") == "7 12-104"
+  expect items_of("section 104-a to 500 owners") == "104-a 500"
+}

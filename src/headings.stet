@@ -72,7 +72,7 @@ pub spec fn is_label(text: [u8], span: Span, order: Order) -> Bool {
 type Ending =
   | finished
   | before_caption  // "Article 2", whose caption may have the next line to itself
-  | before_number   // "s.", which may also end a sentence
+  | before_number   // "s." or a range's hyphen, which may also end a sentence
   | with_colon
   | without_period
   | mid_sentence
@@ -90,6 +90,12 @@ const max_lone_caption_words = 6
 fn last_word(line: Str) -> Str {
   trimmed = line.trim_end()
   trimmed[(trimmed.bytes.find_last_where(byte => byte.is_space()) else -1) + 1..]
+}
+
+// Whether it ends as "See § 12-101 -" does, and isn't a page's number such as "- 5 -".
+fn ends_inside_range(line: Str) -> Bool {
+  before = line.trim().strip_suffix(" -") else return false
+  prose.is_digit_at(last_word(before).trim_prefix("§"), 0) and not before.starts_with("-")
 }
 
 // Whether the word ends as U.S.C. does.
@@ -116,7 +122,10 @@ fn has_text(after_label: Str) -> Bool {
 fn ending_of(previous: Ending, line: Str, heading: Heading?) -> Ending {
   var last = last_word(line)
   if last.is_empty() { return :finished }
-  if citations.after_letter_marker(last, 0) == last.size { return :before_number }
+  if citations.after_letter_marker(last, 0) == last.size or ends_inside_range(line) {
+    return :before_number
+  }
+
   if citations.read_marker(last, 0)?.span.end == last.size
       or after_any(last, 0, connectives) == last.size {
     return :mid_sentence

@@ -46,14 +46,22 @@ fn is_known(code: Code, title: Number, number: Number) -> Bool {
     or (in_full(code, number) is some(section) and code.has(section))
 }
 
-// "§§ 101-110" is a range if there's a section 101, and no section 101-110.
+// "§§ 101-110" is a range if there's a section 101, and no section 101-110. One such as
+// "§§ 2000e–2000e–17", whose ends are unlike, takes a section at each.
 fn settle_dash(code: Code, text: Str, title: Number, item: Item) -> Item {
   claim result == item or (item is :single(whole) and not is_known(code, title, whole.number))
 
   :single(whole) = item else return item
-  range = whole.as_range(text, code.changes.order) else return item
-  is_range = is_known(code, title, range.first().number) and not is_known(code, title, whole.number)
-  if is_range { range } else { item }
+  if not whole.number.has_dash() or is_known(code, title, whole.number) { return item }
+  if whole.as_range(text, code.changes.order) is some(range)
+      and is_known(code, title, range.first().number) {
+    return range
+  }
+
+  whole.as_uneven_ranges(text, code.changes.order).first_where(
+    range => is_known(code, title, range.first().number)
+      and is_known(code, title, range.last().number)
+  ) else item
 }
 
 // Where the title is stated, 12-104 "of title 5" is title 5's, and not section 104 of title 12.
@@ -117,10 +125,10 @@ spec fn looks_up(references: [Reference], item: Item) -> Bool {
   }
 }
 
-// Whether it looks up the citation's items and no others. After a plural marker, a number that's
-// no section's may be looked up as a range instead.
+// Whether it looks up the citation's items and no others. After a plural marker or a code's name, a
+// number that's no section's may be looked up as a range instead.
 pub spec fn Reading.follows(self, code: Code, citation: Citation) -> Bool {
-  is_plural = citation.marker?.is_plural == true
+  is_plural = citation.plural_from is not none
   (every item in citation.items {
     looks_up(@references, item)
       or (is_plural and item is :single(whole) and not is_known(code, @title, whole.number))
@@ -138,9 +146,11 @@ spec fn begins_in_full(references: [Reference]) -> Bool {
 fn read_in(code: Code, text: Str, citation: Citation, title: Number) -> Reading {
   claim result.follows(code, citation) and begins_in_full(result.references)
 
-  is_plural = citation.marker?.is_plural == true
-  items =
-    citation.items.map(item => if is_plural { settle_dash(code, text, title, item) } else { item })
+  items = citation.items.map(item => {
+    is_plural = citation.plural_from is some(start) and start <= item.first().span.start
+    if is_plural { settle_dash(code, text, title, item) } else { item }
+  })
+
   is_stated = citation.scope.title is :this_title | :named(_, _)
   is_full = items.any(
     item => carries_title(code, title, is_stated, item.first().number)

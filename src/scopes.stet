@@ -1,6 +1,7 @@
 // Reads the words before or after a citation's numbers that say which title they're in.
 import ./numbers { Number, after_title_number }
 import ./prose { Span, after, after_any, is_capital_at, is_letter_at, skip_comma, skip_space }
+import ./signs
 
 pub type TitleWords =
   | unstated
@@ -53,11 +54,7 @@ fn after_abbreviation(text: Str, at: Int) -> Int? {
   var end = at
   while is_letter_at(text, end) or text.get(end) == '.' { end += 1 }
   is_short = text[at..end].split('.').all(part => part.size <= 4)
-  if is_short and text.get(end - 1) == '.' {
-    end
-  } else {
-    after_any(text, at, ["usc", "usca", "cfr", "code"])
-  }
+  if is_short and text.get(end - 1) == '.' { end } else { after_any(text, at, signs.code_words) }
 }
 
 // Reads the "12 U.S.C." or "6 Del. C." before a section's number, and returns where that goes on.

@@ -1,12 +1,18 @@
-// The signs that a citation may cover sections that it doesn't name: a range's word, or a plural
-// marker, after which a hyphen can make a range. Either counts only if a number may follow.
+// The signs that a citation may cover sections that it doesn't name: a range's word or spaced
+// hyphen, or a plural marker or a code's name, after which any hyphen can make a range. Each counts
+// only if a number may follow.
 import ./numbers { en_dash }
-import ./prose { is_at, may_be_space }
+import ./prose { is_at, is_digit_at, may_be_space }
 
 pub const plural_markers: List<Text> = ["§§", "sections", "subsections", "secs.", "secs", "ss."]
 pub const singular_markers: List<Text> = ["§", "section", "subsection", "sec.", "sec", "s."]
 pub const range_words: List<Text> = ["through", "thru", "to", en_dash, "—", "--"]
-pub const all: List<Text> = range_words + plural_markers
+pub const code_words: List<Text> = ["usc", "usca", "cfr", "code"]
+const sign_words: List<Text> = range_words + plural_markers + code_words
+
+// A spaced hyphen, and the period that ends "U.S.C.". Straight after a digit, neither is a sign.
+const sign_marks: List<Text> = ["-", "."]
+pub const all: List<Text> = sign_words + sign_marks
 
 // What may come between a sign and its number, as in "to and including section 5".
 const fillers: List<Text> = ["and", "including"] + plural_markers + singular_markers
@@ -31,7 +37,9 @@ pub spec fn leads_to_number(text: [u8], at: Int, count: Int) -> Bool {
 
 pub spec fn is_sign_at(text: [u8], at: Int) -> Bool {
   any sign in all {
-    is_at(text, at, sign) and leads_to_number(text, at + sign.size, max_fillers)
+    is_at(text, at, sign)
+      and leads_to_number(text, at + sign.size, max_fillers)
+      and (sign.size > 1 or not is_digit_at(text, at - 1))
   }
 }
 
@@ -74,7 +82,8 @@ fn is_before(text: [u8], at: Int, words: [Text], count: Int) -> Bool {
 pub fn begins_at(text: [u8], at: Int) -> Bool {
   claim if is_sign_at(text, at) { result }
 
-  is_before(text, at, all, max_fillers)
+  is_before(text, at, sign_words, max_fillers)
+    or (not is_digit_at(text, at - 1) and is_before(text, at, sign_marks, max_fillers))
 }
 
 pub proof fn leads_directly(text: [u8], at: Int, next: Int, count: Int) {
