@@ -1696,3 +1696,48 @@ test "a range is found after a later plural or a code's name, or with a spaced h
     expected,
   )
 }
+
+test "a heading may have a quoted caption, or stand below a place or a time" with scenarios {
+  text = """
+    TITLE 12
+
+    § 5. Scope.
+    This title governs fees.
+
+    § 6 “Fee” defined
+    A fee is a charge under section 104.
+    It is paid in Washington, D.C.
+    § 7. Time.
+    A fee under section 104 is due by 5 p.m.
+    § 8. Waivers.
+    A waiver is given under 12 U.S.C.
+    § 104. It lasts a year.
+
+    § 104. Fees.
+
+    """
+  expected = """
+    Title 12, section 6 (title-12.txt)
+      line 7, bytes 96-107
+        citation:    section 104
+        replacement: section 204
+        renumbered:  104 -> 204
+
+    Title 12, section 7 (title-12.txt)
+      line 10, bytes 164-175
+        citation:    section 104
+        replacement: section 204
+        renumbered:  104 -> 204
+
+    Title 12, section 8 (title-12.txt)
+      line 12, bytes 232-248
+        citation:    12 U.S.C. § 104
+        replacement: 12 U.S.C. § 204
+        renumbered:  104 -> 204
+        check:       it names a law, which may not be this code
+
+    3 citations found, 1 to check.
+
+    """
+  expect_list("title,old,new\n12,104,204\n", [text], expected)
+}
