@@ -45,3 +45,45 @@ test "a section's body runs from its label to the next section or chapter" {
   expect title_of(text).bodies.map(body => "{body.section}:{body.span.of(text)}")
     == ["1:. A.\nArticle I\nStrike \"B.\n§ 7. C.\"\n", "1: D.\n", "2:."]
 }
+
+table Caption | words: Str {
+  plain       | ". Fees."
+  no_period   | " Fee defined"
+  curly       | " “Fee” defined"
+  straight    | " \"Late fee\" defined."
+  single      | " ‘Fee’ and ‘toll’ defined"
+  typed       | " ``Fee'' defined"
+  after_dash  | " — “Fee” defined"
+}
+
+table LastLine | words: Str {
+  sentence     | "A fee is due."
+  place        | "It is paid in Washington, D.C."
+  country      | "It is paid in the U.S."
+  evening      | "It is due by 5 p.m."
+  morning      | "It is due at 9:30 A.M. \r"
+  unspaced     | "It is due by 5p.m."
+  amending     | "It is amended by striking “a”."
+}
+
+test "each heading begins its own section, whatever its caption and the sentence above it" (
+  sections: List<(Caption, LastLine)>,
+) {
+  marker = each("§ ", "Section ")
+  var text = "", expected = List<Text>()
+  for index, (caption, last_line) in sections {
+    text.add("{marker}{index + 1}{caption.words}\n{last_line.words}\n")
+    expected.push("{index + 1}")
+  }
+
+  expect (text, title_of(text).bodies.map(body => "{body.section}")) == (text, expected)
+}
+
+test "but a citation below a code's name, or before a quoted term, begins none" {
+  words = each(
+    "See {each("12 U.S.C.", "C.R.S.", "12 D.C.", "N.D.C.C.")}\n§ 104. It applies.",
+    "Section 104 “plans” are exempt.",
+    "Section 104 “Fees” of the\nCode is amended.",
+  )
+  expect title_of("§ 1. Fees.\n{words}").bodies.size == 1
+}
