@@ -107,13 +107,18 @@ a title gets a warning if one of its headings is out of order and wouldn't be wi
 ## The titles
 One UTF-8 text file for each title. Its number comes from a heading such as `TITLE 12` above its
 first section, or else from a name such as title-12.txt. A section begins at a line such as
-`§ 12-104. Fees`, `Sec. 12-104.`, `Section 12-104 Fees` or `12-104.`
+`§ 12-104. Fees`, `Sec. 12-104.`, `Section 12-104 Fees`, `§ 6 “Fee” defined` or `12-104.`
 
 A line that looks like that may be a citation that was wrapped. It's read as one, and not as a
 heading, in these cases too:
 - Inside a section, the text on the line above ends in a lowercase letter or a colon. So a real
   heading is missed below such a line, unless a blank line comes between. A caption isn't text. It's
   the first sentence on a heading's own line, or up to six words below a bare `Article 2`.
+- The line above ends in initials, which may name a code, as `U.S.C.` does. Only `a.m.`, `p.m.`,
+  `D.C.` and `U.S.` are known not to, so a real heading is missed straight below `N.Y.`
+- Its number has no period, and a quotation follows that begins in lowercase. Unless that has
+  `defined` after it, that's so too if it is taken for amending text, or if `Section` is spelled out
+  and the line goes on, as in `Section 104 “Fees” applies`.
 - With an `old,new` table, its number begins with another title that's among the files or in the
   table, as 12-104 does in title 30. If title 30 really has a 12-104, use a `title` column.
 
@@ -121,7 +126,7 @@ A citation such as `Section 104.` at the start of a line can still be taken for 
 missed. That's so after a blank line, or one that ends in a period, a semicolon, a parenthesis, an
 em dash, a digit or a capital. It's also so outside any section, and after the first line of a
 section that has neither a caption nor a label such as (a). A wrapped `Chapter 3.` can be taken for
-one too, and then ends its section.
+one too, and then ends its section. In those places, so can `§ 104 “Fees” applies`.
 
 | Citations | Such as |
 |-|-|

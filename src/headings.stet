@@ -16,12 +16,35 @@ pub fn is_of_any(number: Number, titles: [Number]) -> Bool {
   not titles.is_empty() and number.split_title() is some(section) and titles.has(section.title)
 }
 
+const closing_marks: List<Text> = ["\"", "”", "'", "’"]
+
+// Whether "defined" comes straight after a quotation.
+fn says_defined(words: Str) -> Bool {
+  lower = words.lower_ascii()
+  closing_marks.any(mark => lower.contains("{mark} defined"))
+}
+
+// Whether a caption such as `“Fee” defined` follows the label. One that spells out its noun could
+// begin a sentence, as in `Section 5 “Fees” applies`, so it takes more than the quotation.
+fn is_quoted_caption(label: Str, rest: Str) -> Bool {
+  first_letter = after_any(rest, 0, ["\"", "“", "``", "'", "‘"]) else return false
+  caption = rest.trim_end().trim_suffix(".")
+  is_capital_at(rest, first_letter)
+    and (label.contains("§")
+      or label.lower_ascii().contains("sec.")
+      or says_defined(caption)
+      or closing_marks.any(mark => caption.ends_with(mark)))
+}
+
 // Whether what follows a number suits a heading, and not a sentence such as "Section 5 applies".
 fn is_before_caption(line: Str, at: Int) -> Bool {
   if after_any(line, at, [".", ":"]) is not none { return true }
   var next = skip_space(line, at)
   next = skip_space(line, after_any(line, next, ["--", "-", "–", "—"]) else next)
-  next == line.size or is_capital_at(line, next) or line.get(next) == '['
+  next == line.size
+    or is_capital_at(line, next)
+    or line.get(next) == '['
+    or is_quoted_caption(line[..at], line[next..])
 }
 
 fn read_label(line: Str, at: Int, order: Order) -> (Level, Int)? {
@@ -103,6 +126,17 @@ fn is_initials(word: Str) -> Bool {
   word.ends_with(".") and prose.is_letter_at(word, word.size - 2) and word.get(word.size - 3) == '.'
 }
 
+// Whether the line ends in the initials of a place or a time. After a number, as in "12 D.C.", a
+// place's may still begin a code's name.
+fn ends_in_place_or_time(line: Str) -> Bool {
+  last = last_word(line)
+  if last.trim_start_chars(ascii_set("0123456789:")).lower_ascii() is "a.m." | "p.m." {
+    return true
+  }
+
+  last is "D.C." | "U.S." and last_word(line.trim_end().trim_suffix(last)).to_int() is none
+}
+
 // Whether a section's text begins in what follows its number, as in "§ 5. Fees. A fee is due".
 fn has_text(after_label: Str) -> Bool {
   rest = after_label.trim_prefix(".").trim()
@@ -138,7 +172,8 @@ fn ending_of(previous: Ending, line: Str, heading: Heading?) -> Ending {
     if not has_text(rest) { return :finished }
   }
 
-  if is_initials(last) or last.ends_with(",") { return :mid_sentence }
+  may_name_code = is_initials(last) and not ends_in_place_or_time(line)
+  if may_name_code or last.ends_with(",") { return :mid_sentence }
   if previous is :before_caption
       and heading is none
       and line.words().count() <= max_lone_caption_words {
@@ -233,9 +268,13 @@ pub fn find_all(
     line = line_at(text[..within.end], start)
     var heading = heading_after(previous, line, is_in_section, other_titles, order)
 
-    // In `Section 5 "Fees" is amended`, the number only seems to end the line.
+    // In `Section 5 "Fees" is amended`, the number only seems to end the line. But with no period,
+    // the caption of `§ 6 "Fee" defined` is hidden if the sentence below it is an instruction.
     is_cut_short = start + line.size == within.end < text.size
-    if is_cut_short and heading is some(here) and line[here.span.end..].is_blank() {
+    if is_cut_short
+        and heading is some(here)
+        and line[here.span.end..].is_blank()
+        and not says_defined(text[start..].cut('\n').0) {
       heading = none
     }
 

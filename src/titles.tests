@@ -83,6 +83,7 @@ test "but a citation below a code's name, or before a quoted term, begins none" 
   words = each(
     "See {each("12 U.S.C.", "C.R.S.", "12 D.C.", "N.D.C.C.")}\n§ 104. It applies.",
     "Section 104 “plans” are exempt.",
+    "Section 104 “Fees” applies{each(" ", "\n")}to boats.",
     "Section 104 “Fees” of the\nCode is amended.",
   )
   expect title_of("§ 1. Fees.\n{words}").bodies.size == 1
