@@ -1741,3 +1741,41 @@ test "a heading may have a quoted caption, or stand below a place or a time" wit
     """
   expect_list("title,old,new\n12,104,204\n", [text], expected)
 }
+
+test "a citation goes on after a label such as a., a remark in brackets or a code's comma"
+    with scenarios {
+  text = """
+    TITLE 12
+
+    § 101. Scope.
+    (a) A tax under § 104(a)(1)a. of Title 30 is due.
+    (b) So is one under § 7(a)(1)b.2. of Title 30.
+    (c) So is a fee under §§ 103(a)(1)a. and 104.
+    (d) So is one under §§ 103 [repealed], 104 and 105.
+    (e) A claim under 42 U.S.C., sec. 104 is barred.
+
+    § 103. Fees.
+
+    § 104. Fees.
+
+    § 105. Fees.
+
+    """
+  expected = `[{"title":"12","section":"101","file":"title-12.txt","citations":[`
+    + `{"line":5,"start":96,"end":122,"text":"§ 7(a)(1)b.2. of Title 30",`
+    + `"replacement":"§ 8(a)(1)b.2. of Title 30",`
+    + `"renumbered":[{"title":"30","old_number":"7","new_title":"30","new_number":"8"}],"checks":[]},`
+    + `{"line":6,"start":146,"end":170,"text":"§§ 103(a)(1)a. and 104",`
+    + `"replacement":"§§ 103(a)(1)a. and 204",`
+    + `"renumbered":[{"title":"12","old_number":"104","new_title":"12","new_number":"204"}],"checks":[]},`
+    + `{"line":7,"start":192,"end":224,"text":"§§ 103 [repealed], 104 and 105",`
+    + `"replacement":"§§ 103 [repealed], 204 and 105",`
+    + `"renumbered":[{"title":"12","old_number":"104","new_title":"12","new_number":"204"}],"checks":[]}]}]`
+    + "\n"
+  expect_list(
+    "title,old,new\n12,104,204\n30,7,8\n",
+    [text, "TITLE 30\n\n§ 7. Fees.\n\n§ 104. Fees.\n"],
+    expected,
+    "--json",
+  )
+}
