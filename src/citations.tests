@@ -164,23 +164,29 @@ expect items_of("§§ 12-101, -104–108, -110") == "12-101 12-104..108 12-110"
 expect items_of("subsection (a) of section 9") == "9"
 
 // Each may follow a section's number, or another of these.
-table Pinpoint   | words: Str {
-  letter         | "(a)"
-  digits         | "(12)"
-  inserted       | "(a-1)"
-  lettered       | "(1-a)"
-  decimal        | "(1.5)"
-  spaced         | " (b)"
-  typeset        | "\u{a0}(b)"
-  several        | "(a), (b-2), or (c)"
-  remark         | " (relating to fees)"
-  wrapped_remark | "\n  (relating to\nfees)"
-  with_number    | " (relating to class 1 felonies)"
-  with_labels    | " (other than subsection (b)(1) of this section)"
-  named          | ", paragraph (2)"
-  named_several  | ", subsections (a) and (b)"
-  bare_digits    | ", subsection 1 or 2"
-  bare_letters   | ", subsections A, B, and C"
+table Pinpoint    | words: Str {
+  letter          | "(a)"
+  digits          | "(12)"
+  inserted        | "(a-1)"
+  lettered        | "(1-a)"
+  decimal         | "(1.5)"
+  spaced          | " (b)"
+  typeset         | "\u{a0}(b)"
+  several         | "(a), (b-2), or (c)"
+  remark          | " (relating to fees)"
+  wrapped_remark  | "\n  (relating to\nfees)"
+  with_number     | " (relating to class 1 felonies)"
+  with_labels     | " (other than subsection (b)(1) of this section)"
+  named           | ", paragraph (2)"
+  named_several   | ", subsections (a) and (b)"
+  bare_digits     | ", subsection 1 or 2"
+  bare_letters    | ", subsections A, B, and C"
+  dotted          | "(1)a."
+  dotted_twice    | "(1)b.2."
+  dotted_digit    | "(a)1.a."
+  dotted_list     | "(1)a., b., or c."
+  bracketed       | " [repealed]"
+  nested_brackets | " [now part (b) [sic]]"
 }
 
 test "no pinpoint changes which sections are cited, or their title" (parts: List<Pinpoint>) {
@@ -193,7 +199,8 @@ test "no pinpoint changes which sections are cited, or their title" (parts: List
 
 test "a citation after a section's number isn't taken for its pinpoint" {
   inner = each("section 104", "§ 104", "12-104", "12-104a", "12 U.S.C. 104")
-  (before, after) = each((" (", ")"), (" (see ", ")"), (" (but (a) and ", " apply)"))
+  (before, after) =
+    each((" (", ")"), (" [see ", "]"), (" (see ", ")"), (" (but (a) and ", " apply)"))
   expect words_of("section 101{before}{inner}{after}") == ["section 101", inner]
   expect items_of("section 101, subsection 1 and 12 U.S.C. 104") == "101 | 104"
 }
@@ -332,4 +339,13 @@ test "to makes a range of unlike numbers, unless one may carry a title or count 
   expect items_of("section 103 to section 105-1") == "103..105-1"
   expect items_of("section 7 to section 12-104") == "7 12-104"
   expect items_of("section 104-a to 500 owners") == "104-a 500"
+}
+
+test "a sentence keeps its period, and a label keeps its own" {
+  cited = "§ 104(a)(1)" + each("a", "b.2", "iv", "a. or b")
+  ending =
+    each("", " The fee", "\n(2) a fee", "\nb. A fee", "\n\nof fees", "”", ")", " (See below.)")
+  expect words_of("See {cited}.{ending}") == [cited]
+  rest = each(" applies", ", if due", "; and", ".", ", § 105", "; § 105", " (see s. 3)")
+  expect words_of("See {cited}.{rest}")[0] == "{cited}."
 }

@@ -595,3 +595,34 @@ test "s. begins no heading, and hides none but a bare number below it" {
     else panic("not one finding")
   expect finding.section == Number("12-110") and finding.replacement == "s. 12-204"
 }
+
+test "a remark in brackets is read as one in parentheses is" (renumbered: List<TitleNumber>) {
+  remark = each("(repealed)", "(now fees)", "(see § 3)", "(see s. 104)", "(see § 104 (fees))")
+  words = each(
+    "section 104 ?",
+    "§§ 101 ?, 104 and 110",
+    "§§ 101 ? to 110",
+    "section 101 ? or 104",
+    "section 104 ? of title 3",
+    "3 U.S.C. § 101 ? or § 104",
+  )
+  wanted = findings_among(renumbered, "See " + words.replace("?", remark))
+  found = findings_among(renumbered, "See " + words.replace("?", "[{remark[1..remark.size - 1]}]"))
+  expect found.map(it => (it.span, it.moves, it.checks))
+    == wanted.map(it => (it.span, it.moves, it.checks))
+}
+
+test "a comma between a code's name and a marker changes nothing" (renumbered: List<TitleNumber>) {
+  name = each("3 U.S.C.", "3 USC", "3 Del. C.", "1976 Code", "5 P.M.", "§ 101 and 3 U.S.C.")
+  words = each("sec. 104", "§§ 101-110", "section 101 or § 104", "s. 104(a)")
+  expect findings_among(renumbered, "See {name},{each(" ", "\n")}{words}.")
+      .map(it => (it.span.end, it.moves, it.checks))
+    == findings_among(renumbered, "See {name}  {words}.")
+      .map(it => (it.span.end, it.moves, it.checks))
+}
+
+test "but a title after the comma's citation still stands" {
+  expect cited("Unlike 42 U.S.C., section 104 of this title applies.")
+    == ["section 104 of this title"]
+  expect cited("Under 12 U.S.C., 104 owners file.").is_empty()
+}
