@@ -4,6 +4,8 @@
 - Is the 2 of `section 12-` above `2. It applies` a paragraph's number, if a line above begins with
   `1.`? The rule for paragraphs says so, but 12 would then be matched inside 12-2, and rule 4 outranks
   it. So that's read as 12-2.
+- Is `42 U.S.C., section 104 of this title` title 42's, as it is with no comma? The comma is to change
+  nothing, but rule 2 outranks that. So a title after such a citation stands, as it does after `Title 42,`.
 - Does a word that calls for a number or a label count as a marker in that rule, as "title" does in
   `section 104 of title` above `2.`? It's taken to, and so are "chapter", "paragraph" and "U.S.C."
   Otherwise title 2's section would be renumbered as this title's, against rule 6.
@@ -97,6 +99,8 @@ Citations
   listed with a check. The 3 of "subsection 3" isn't a section either.
 - Labels and remarks in parentheses belong to the number before them, but a label straight below it
   does only if a title or another number follows.
+- Labels such as "a." may make a list or a range, as in "104(1)a., b. or c." The 2 of "104(a)1. or 2."
+  is one too.
 - In the rule for paragraphs, "--" is an em dash, and a lone letter before "." or ")" is a label. A
   predecessor is in the same style. (v) may follow (u) or (iv), (aa) follows (z), and (a-1) follows (a).
 - A citation doesn't go on after a paragraph's label with a capitalized word, "in title 30", or

@@ -134,7 +134,7 @@ one too, and then ends its section. In those places, so can `§ 104 “Fees” a
 | Lists | `sections 12-104, 12-105, and 12-109`, `§§ 12-104, -105`, `section 101; 104; or 105` |
 | Ranges | `sections 12-101 through 12-110`, `§§ 101 to 110, inclusive`, `§§ 12-101–110`, `§§ 104--106`, `12 U.S.C. 103-105` |
 | With a title after | `of this title`, `of this chapter`, `of title 12`, `of chapter 3 of title 12` |
-| With a title before | `Title 12, section 104`, `12 U.S.C. § 104`, `6 Del. C. § 104` |
+| With a title before | `Title 12, section 104`, `12 U.S.C. § 104`, `6 Del. C. § 104`, `42 U.S.C., sec. 104` |
 
 Lowercase `s.` and `ss.` are read and written as `§` and `§§` are, where they begin a line or follow
 white space or `(`. They begin no heading.
@@ -184,6 +184,11 @@ and either follows a blank line or an em dash, or its predecessor, as `(1)` is f
 earlier line of the section. It's then no part of the citation above, unless it's straight below a
 marker or a word such as `title`, or the citation goes on after it, as in `or` above `(b) of title 30`.
 
+A label such as `a.` or `b.2.`, straight after one in parentheses, belongs to its number, and a remark
+in brackets is read as one in parentheses is. The label's last period is part of the citation only if
+the sentence plainly goes on, as it does with a lowercase word or a comma. So `under § 104(a)(1)a.
+The fee` may become `under § 204(a)(1)a of title 30. The fee`.
+
 `Subsection 104(a)` and `subsection 12-104` cite a section. `Subsection 2`, `subsections 1-3` and
 `section 101, subsections 1 to 2` name only subsections, and so does a number such as `2(a)` if `of
 this section` or `of section 101` follows its list.
@@ -222,6 +227,7 @@ Section 104 is lost in:
 - `section 103` above `- section 105`, whose hyphen is taken to begin an item
 - `section 103 to 105-1` and `section 103-a to 105`, which are ranges only with a second marker or a
   plural one. If just one end could begin with a title, as 12-104 could, it takes the plural.
+- `§§ 101(a)a. And 104`, since a period before a capital ends the sentence
 - `§ 101 et seq.`, which cites only the section that it names
 - `sections 101; 104` and `sections 101; 104, 105; or 106`, whose semicolons make no list
 - `section 101 (see § 3), 104`, `sections 101 (see § 3) through 110` and `section 101 of title 30
@@ -247,7 +253,8 @@ Subsections:
 
 Titles:
 - `Title 30, section 104` always cites title 30, even in `Except as in title 30, section 104 applies`.
-  So does `Section 104` straight below a caption that ends with `title 30`.
+  So does `Section 104` straight below a caption that ends with `title 30`. In the same way, `Unlike
+  42 U.S.C., section 104 applies` cites title 42, unless words such as `of this title` follow.
 - A title or a law in other words than those above is missed, and the citation is read as if it named
   none. That's so in `section 104, chapter 3, title 30` and `I.R.C. § 104`, and for the first part of
   `sections 104 (see § 3) and 105 of title 30`.

@@ -1,4 +1,5 @@
 // Recognizes citations of sections, whatever they cite. This module knows nothing of the table.
+import ./dotted
 import ./numbers { Number, Order, after_number, dashes, en_dash }
 import ./paragraphs
 import ./prose { Span, after, after_any, is_digit_at, is_word_at, skip_comma, skip_space }
@@ -190,10 +191,10 @@ pub spec fn is_plain_citation(text: [u8], at: Int) -> Bool {
   after_plain_marker(text, at) is some(start) and is_digit_at(text, start)
 }
 
-// Whether it's a comma, a semicolon, a "(", or a space that no digit follows.
+// Whether it's a comma, a semicolon, a "(" or "[", or a space that no digit follows.
 spec fn is_divider(text: [u8], at: Int) -> Bool {
   text.get(at) is some(byte)
-    and (byte is ',' | ';' | '(' or prose.may_be_space(byte))
+    and (byte is ',' | ';' | '(' | '[' or prose.may_be_space(byte))
     and not (byte == ' ' and is_digit_at(text, at + 1))
 }
 
@@ -261,13 +262,15 @@ pub fn first_in(text: Str, span: Span) -> Int? {
 // This keeps "s. 1 (s. 1 (s. 1 (…" from taking quadratic time.
 const max_remark_depth = 8
 
-// Reads a label such as (a) or (b-1), or a remark such as (other than subsection (b)). A remark
-// that may hold a citation of its own is left alone, but for one such as (see s. 3), which
-// `remark_dividers` deals with.
-fn after_parentheses(text: Str, at: Int) -> Int? {
+// Reads a label such as (a) or (b-1), or a remark such as (other than subsection (b)) or
+// [repealed]. A remark that may hold a citation of its own is left alone, but for one such as (see
+// s. 3), which `remark_dividers` deals with.
+pub fn after_parentheses(text: Str, at: Int) -> Int? {
   claim if result is some(end) { at <= end <= text.size }
 
-  var end = try after(text, at, "("), depth = 1
+  opening = try text.get(at)
+  closing = try prose.closer_of(opening)
+  var end = at + 1, depth = 1
   while depth > 0 {
     byte = try text.get(end)
     if may_begin_citation(text, end)
@@ -275,7 +278,7 @@ fn after_parentheses(text: Str, at: Int) -> Int? {
       return none
     }
 
-    if byte == '(' { depth += 1 } else if byte == ')' { depth -= 1 }
+    if byte == opening { depth += 1 } else if byte == closing { depth -= 1 }
     end = if is_word_at(text, end) { numbers.token_end(text, end) } else { end + 1 }
   }
 
@@ -297,7 +300,12 @@ pub fn labels_end(text: Str, at: Int) -> Int {
   claim at <= result <= max(at, text.size)
 
   var end = at
-  while after_spaced_parentheses(text, end) is some(next) { end = next }
+  loop {
+    end = after_spaced_parentheses(text, end)
+      else (if text.get(end - 1) == ')' { dotted.after_labels(text, end) } else { none })
+      else break
+  }
+
   end
 }
 
@@ -330,15 +338,22 @@ fn after_wrapped_label(text: Str, at: Int) -> Int? {
   if goes_on and not begins_clause(text, end) { end } else { none }
 }
 
-// Reads the ", and (c)" of "104(a), and (c)", or the "-(3)" of "104(1)-(3)".
-fn after_further_label(text: Str, at: Int) -> Int? {
+// Reads the ", and " of "104(a), and (c)", or the "-" of "104(1)-(3)".
+pub fn after_label_joint(text: Str, at: Int) -> Int? {
+  claim if result is some(end) { at <= end }
+
   var next = skip_comma(text, at)
   next = after_any(text, next, conjunctions)
     else after_any(text, next, range_words)
     else after(text, next, "-")
     else next
-  if text[at..next].is_blank() { return none }
-  after_parentheses(text, skip_space(text, next))
+  if text[at..next].is_blank() { none } else { skip_space(text, next) }
+}
+
+fn after_further_label(text: Str, at: Int) -> Int? {
+  if text.get(at - 1) is not some(')' | ']' | '.') { return none }
+  start = try after_label_joint(text, at)
+  if text.get(start) == '(' { after_parentheses(text, start) } else { none }
 }
 
 // Reads the ", subsection A" of "section 12-104, subsection A".
@@ -356,13 +371,11 @@ pub fn pinpoint_end(text: Str, at: Int) -> Int {
 
   var end = at
   loop {
-    if (after_spaced_parentheses(text, end) else after_wrapped_label(text, end)) is some(next) {
-      end = next
-    } else if text.get(end - 1) == ')' and after_further_label(text, end) is some(next) {
-      end = next
-    } else {
-      end = after_named_subdivision(text, end) else break
-    }
+    end = labels_end(text, end)
+    end = after_wrapped_label(text, end)
+      else after_further_label(text, end)
+      else after_named_subdivision(text, end)
+      else break
   }
 
   et = after(text, skip_comma(text, end), "et") else return end
@@ -655,7 +668,7 @@ fn has_own_title(text: Str, order: Order, previous: Number, first: Mention) -> B
     item = read_item(text, order, mention, :plural)
   }
 
-  scopes.read_suffix(text, item_end(text, item)).0.title is :this_title | :named(_, _)
+  is_before_stated_title(text, item_end(text, item))
 }
 
 // What the words before some numbers say about their list.
@@ -817,7 +830,13 @@ fn read_bare_list(text: Str, order: Order, at: Int, lead: Lead) -> Citation? {
   Citation { ..citation, has_loose_number: lead.resumes }
 }
 
-// Reads "12 U.S.C. § 104" or "12 U.S.C. 104".
+// Whether words such as "of this title" or "of title 30" come next.
+fn is_before_stated_title(text: Str, at: Int) -> Bool {
+  scopes.read_suffix(text, at).0.title is :this_title | :named(_, _)
+}
+
+// Reads "12 U.S.C. § 104" or "12 U.S.C. 104". In "unlike 42 U.S.C., section 104 of this title", the
+// code's name is no part of the citation.
 fn read_after_code(text: Str, order: Order, at: Int) -> Citation? {
   claim if result is some(found) { at == found.span.start <= found.span.end <= text.size }
   claim if result is some(found) { found.is_whole_in(text) and found.shows_from(text, at) }
@@ -833,6 +852,7 @@ fn read_after_code(text: Str, order: Order, at: Int) -> Citation? {
   marking: Marking = if lead.has_title { :code_name } else { :unmarked }
   citation = try (read_marked_list(text, order, next, lead)
     else read_list(text, order, next, none, marking, lead))
+  if text[at..next].has(',') and is_before_stated_title(text, citation.list.end) { return none }
   Citation { ..citation, span: Span { start: at, end: citation.list.end }, scope }
 }
 
@@ -887,14 +907,14 @@ fn read_after_act(text: Str, order: Order, at: Int) -> Citation? {
   Citation { ..citation, follows_act: true }
 }
 
-// Returns the "(" before the first citation such as "s. 3" in the number's pinpoint.
+// Returns the "(" or "[" before the first citation such as "s. 3" in the number's pinpoint.
 fn Mention.remark_divider(self, whole_text: Str) -> Int? {
-  claim if result is some(at) { whole_text.get(at) == '(' }
+  claim if result is some(at) { whole_text.get(at) is some('(' | '[') }
 
   text = whole_text[..@pinpoint.end]
   var opening: Int? = none
   for at in @pinpoint.start..@pinpoint.end {
-    if text[at] == '(' { opening = at }
+    if text[at] is '(' | '[' { opening = at }
     if after_letter_marker(text, at) is some(end) and is_digit_at(text, skip_space(text, end)) {
       return opening
     }
@@ -916,7 +936,7 @@ fn Citation.is_plain_list(self, text: Str) -> Bool {
 // Returns where to divide it so that "(see s. 3)" interrupts it, as "(see § 3)" does. It stays
 // whole if that could lose one of its own sections, as in "sections 101 (see s. 3) through 110".
 fn Citation.remark_dividers(self, text: Str) -> List<Int> {
-  claim every at in result { text.get(at) == '(' }
+  claim every at in result { text.get(at) is some('(' | '[') }
 
   var dividers = List<Int>(), is_inside_list = false
   for item in @items {
@@ -932,6 +952,17 @@ fn Citation.remark_dividers(self, text: Str) -> List<Int> {
   }
 
   if is_inside_list and not @is_plain_list(text) { [] } else { dividers }
+}
+
+// Whether it ends with the a of "§ 104(1)a., § 105".
+fn Citation.ends_before_own_period(self, text: Str) -> Bool {
+  claim if result { @span.end < text.size }
+
+  text.get(@span.end) == '.'
+    and @items.last() is some(item)
+    and item.last().pinpoint.end == @span.end
+    and dotted.has_own_period(text, @span.end)
+    and pinpoint_end(text, item.last().span.end) > @span.end
 }
 
 // What a list that goes on keeps from its earlier part.
@@ -1039,10 +1070,17 @@ pub fn find_all(
       continue
     }
 
-    at = citation.span.end
     resumed = resumptions.get(citation.marker?.span.start else citation.list.start)
     has_plural = citation.has_plural or resumed?.has_plural == true
     var placed = Citation { ..citation, earlier_title: resumed?.title_in_front }
+
+    // Where a divider follows a label's period, that only seemed to end the sentence.
+    if citation.ends_before_own_period(text) {
+      placed.span.end += 1
+      placed.list.end += 1
+    }
+
+    at = placed.span.end
     if citation.marker is none and resumed?.splits_dashes == true {
       placed.plural_from = citation.list.start
     }

@@ -349,3 +349,10 @@ test "a sentence keeps its period, and a label keeps its own" {
   rest = each(" applies", ", if due", "; and", ".", ", § 105", "; § 105", " (see s. 3)")
   expect words_of("See {cited}.{rest}")[0] == "{cited}."
 }
+
+test "other words after a label are no such label" {
+  expect words_of("§ 104(a)a., {each("i.e., fees", "A. Smith", "a fee")}") == ["§ 104(a)a."]
+  expect items_of("§§ 104(a)1. and 2.5") == "104 2.5"
+  expect items_of("§ 104(a)a. or s. 105") == "104 105"
+  expect words_of("§ 104(a)and so") == ["§ 104(a)"]
+}

@@ -176,14 +176,23 @@ pub fn paragraph_end(text: Str, at: Int) -> Int {
   text.size
 }
 
-// Returns where the parentheses end that open at each position from here on, if they're closed.
+pub table closer_of(opening: u8) -> u8? {
+  '('  => ')'
+  '['  => ']'
+  else => none
+}
+
+// Returns where the parentheses or brackets end that open at each position from here on, if they're
+// closed.
 pub fn closings(text: [u8], from: Int) -> Map<Int, Int> {
-  var ends = Map<Int, Int>(), open = List<Int>()
+  var ends = Map<Int, Int>(), parentheses = List<Int>(), brackets = List<Int>()
   for at in from..text.size {
-    if text[at] == '(' {
-      open.push(at)
-    } else if text[at] == ')' and open.pop() is some(start) {
-      ends[start] = at + 1
+    match text[at] {
+      '(' => parentheses.push(at)
+      '[' => brackets.push(at)
+      ')' => if parentheses.pop() is some(start) { ends[start] = at + 1 }
+      ']' => if brackets.pop() is some(start) { ends[start] = at + 1 }
+      else => {}
     }
   }
 

@@ -58,13 +58,16 @@ fn after_abbreviation(text: Str, at: Int) -> Int? {
 }
 
 // Reads the "12 U.S.C." or "6 Del. C." before a section's number, and returns where that goes on.
+// A comma may come before a marker.
 pub fn read_code_prefix(text: Str, at: Int) -> (Scope, Int)? {
   claim if result is some((_, next)) { at <= next }
 
   number = Span { start: at, end: try numbers.after_number(text, at) }
   var end = try after_abbreviation(text, skip_space(text, number.end))
   while after_abbreviation(text, skip_space(text, end)) is some(next) { end = next }
-  next = skip_space(text, end)
+  past_comma = skip_comma(text, end)
+  is_marker = after_any(text, past_comma, signs.markers) is not none
+  next = if is_marker { past_comma } else { skip_space(text, end) }
   if ends_sentence(text, Span { start: skip_space(text, number.end), end }, next) { return none }
 
   // The 1976 of "1976 Code § 104" is a year.
@@ -238,9 +241,9 @@ fn end_of_remark(text: Str, at: Int) -> Int? {
       ',' => return end
       ';' => return none
       '.' if is_capital_at(text, skip_space(text, end + 1)) => return none
-      '(' => depth += 1
-      ')' if depth == 0 => return none
-      ')' => depth -= 1
+      '(' | '[' => depth += 1
+      ')' | ']' if depth == 0 => return none
+      ')' | ']' => depth -= 1
       else => {}
     }
 

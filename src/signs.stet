@@ -6,6 +6,7 @@ import ./prose { is_at, is_digit_at, may_be_space }
 
 pub const plural_markers: List<Text> = ["§§", "sections", "subsections", "secs.", "secs", "ss."]
 pub const singular_markers: List<Text> = ["§", "section", "subsection", "sec.", "sec", "s."]
+pub const markers: List<Text> = plural_markers + singular_markers
 pub const range_words: List<Text> = ["through", "thru", "to", en_dash, "—", "--"]
 pub const code_words: List<Text> = ["usc", "usca", "cfr", "code"]
 const sign_words: List<Text> = range_words + plural_markers + code_words
@@ -15,7 +16,7 @@ const sign_marks: List<Text> = ["-", "."]
 pub const all: List<Text> = sign_words + sign_marks
 
 // What may come between a sign and its number, as in "to and including section 5".
-const fillers: List<Text> = ["and", "including"] + plural_markers + singular_markers
+const fillers: List<Text> = ["and", "including"] + markers
 pub const max_fillers = 3
 
 pub spec fn is_space_between(text: [u8], start: Int, end: Int) -> Bool {

@@ -104,6 +104,7 @@ SCRAPS += ['"a\n"A", ', '\n"A." ', '"a\n"A."\n6" ']
 SCRAPS += ["§ 1(a),\n\n(a),\n\n", "§ 1\n(a)\n", "§ 1 or\n\n1. "]
 SCRAPS += ["subsection 1(a) or ", "subsection 1(", "subsections 1-3, ", "sub-", "§ 1, subsections 1 to "]
 SCRAPS += ["§ 1 - ", "- ", ". ", "1 USC 1-2 "]
+SCRAPS += ["§ 1 [", "§ 1 [§ 1] ", "§ 1(a)a., ", "§ 1(a)a. (", "s. 1(a)a. [", "1 USC, § 1, "]
 for scrap in SCRAPS:
     [group] = sweep([write_section(scrap * 100_000 + "x; section 12-104.")])
     assert [citation["text"] for citation in group["citations"]] == ["section 12-104"], scrap
