@@ -1779,3 +1779,39 @@ test "a citation goes on after a label such as a., a remark in brackets or a cod
     "--json",
   )
 }
+
+test "a title in front that changes gets a check if a later citation states none" with scenarios {
+  text = """
+    TITLE 12
+
+    § 9. Claims.
+    (a) A claim under Title 30, section 7 and section 9 is barred.
+    (b) So is one under Title 30, section 7 or section 9 of this title.
+    (c) So is one under Title 30, section 7.
+
+    """
+  expected = """
+    Title 12, section 9 (title-12.txt)
+      line 4, bytes 42-61
+        citation:    Title 30, section 7
+        replacement: Title 5, section 8
+        renumbered:  7 (title 30) -> 8 (title 5)
+        check:       a later citation may rely on the title that it changes
+      line 5, bytes 107-126
+        citation:    Title 30, section 7
+        replacement: Title 5, section 8
+        renumbered:  7 (title 30) -> 8 (title 5)
+      line 6, bytes 175-194
+        citation:    Title 30, section 7
+        replacement: Title 5, section 8
+        renumbered:  7 (title 30) -> 8 (title 5)
+
+    3 citations found, 1 to check.
+
+    """
+  expect_list(
+    "title,old,new_title,new\n30,7,5,8\n",
+    [text, "TITLE 30\n\n§ 7. Fees.\n\n§ 9. Fees.\n"],
+    expected,
+  )
+}
