@@ -207,3 +207,50 @@ test "the list goes on after words about where its first citation is" (
   expect listing(false, renumbered, "{first}{place}{joint.words}§ 104")
     == listing(false, renumbered, "{first}{joint.words}§ 104")
 }
+
+const shared_title = "a later citation may rely on the title that it changes"
+
+// Lists the checks of each citation, where the first title's 101 moves to the second.
+fn checks_after_move(is_across_code: Bool, from: Int, to: Int, words: Str) -> List<List<Text>> {
+  table_text = if is_across_code {
+    "old,new\n{from}-101,{to}-201"
+  } else {
+    "title,old,new_title,new\n{from},101,{to},201"
+  }
+
+  texts = ["1", "2", "3"].map(title => title_with(title, "3 101 104 110"))
+  code = code_of(table_text, [texts[0], "{texts[1]}See {words}.", texts[2]])
+  sweep.sweep(code, Clues.of(code.changes) else panic("the table is small"), code.titles[1])
+    .map(found => found.checks.map(check => Text(check.message)))
+}
+
+test "no title in front changes unchecked while a later citation states none" (
+  plan: Plan,
+  new_title: TitleNumber,
+) {
+  var text = "{plan.front.before}{plan.title}{plan.front.after}101", is_relied_on = false
+  for later in plan.rest {
+    (words, stated) =
+      later.stated.around(later.marker.words + later.numbers.words, plan.is_across_code)
+    text.add(later.joint.words + words)
+    if later.has_remark { text.add(" (see § 3)") }
+    if stated is none { is_relied_on = true }
+  }
+
+  checks = checks_after_move(plan.is_across_code, plan.title, new_title, text)
+  expect (text, checks[0].last() == shared_title)
+    == (text, is_relied_on and new_title != plan.title)
+  expect checks[1..].all(later => not later.has(shared_title))
+}
+
+test "a number that goes on with the list relies on it too, but nothing outside the list does" {
+  (rest, is_relied_on) = each(
+    (" (see § 3) and 104", true),
+    (" or § 104 of such title", true),
+    (" or § 104 (see § 3) of this title", false),
+    (" (see § 104)", false),
+    ("; § 104", false),
+    (" or 1 U.S.C. § 3 or § 104", false),
+  )
+  expect checks_after_move(false, 3, 1, "3 U.S.C. § 101{rest}")[0].has(shared_title) == is_relied_on
+}
