@@ -138,6 +138,8 @@ Replacements
   numbers do, or else as the table does.
 - "This chapter" is kept, with a check unless the citing section and all that it names are
   renumbered into one title.
+- A title in front counts as changed, for the check on a later citation, if any section that its own
+  citation cites leaves it. "Of such title" and a number with no marker state no title there.
 - If only some of a range's sections move, it becomes a list that cites the same sections as before.
   That's worked out from the sections that have headings, so supply every title that it touches.
 

@@ -150,6 +150,8 @@ title` is two citations.
 - If it states none, it's listed for the title that it stands in if it's renumbered there, or else for
   the title in front if it's renumbered there. Otherwise it's read like any citation with no title.
   However it's listed, it gets the check that it doesn't say which title it means.
+- If it states none and the title in front changes, the first citation gets the check that a later one
+  may rely on that title. `--json` calls it `shared_title`.
 - A marker at a range's end begins nothing, and nor does a number with no marker.
 
 Where a list begins with a singular `section`, `Sec.` or `§`, and no `and` or `or` joins its last
@@ -276,7 +278,7 @@ Lists with a title in front:
   for title 30, with its check. It's never short for an earlier number, as 105 may be for 5-105 in
   `§§ 5-101 and 105`.
 - If only 7 is renumbered in `Title 30, section 7 and section 9`, and it changes titles, the title in
-  front changes with it. Section 9 isn't listed, so give it its title yourself.
+  front changes with it. That gets a check, but section 9 isn't listed, so give it its title yourself.
 - Other words end the list, as in `42 U.S.C. § 1983, as amended, or § 104`, and so does a semicolon
   that makes no list. That § 104 is read like any citation with no title, and may get no check. A year,
   as in `1976 Code § 3`, or a law's name is no title in front.

@@ -89,6 +89,9 @@ pub data Citation {
   scope: Scope = Scope {},
   earlier_title: Number? = none,  // the 12 of "12 U.S.C. § 103 or § 104", for its second part
   follows_act: Bool = false,      // as in the history note "ch. 646, § 104"
+
+  // After a title in front, the first number of each later citation whose words state none.
+  later_numbers: List<Number> = [],
 }
 
 // Whether its numbers are whole, and would be so in each of its parts.
@@ -968,6 +971,7 @@ fn Citation.ends_before_own_period(self, text: Str) -> Bool {
 // What a list that goes on keeps from its earlier part.
 data Resumption {
   title_in_front: Number?,
+  first: Int,  // the index of the citation that begins the list
   has_plural: Bool,
   splits_dashes: Bool = false,
   last_semicolon: Int = 0,
@@ -1085,20 +1089,24 @@ pub fn find_all(
       placed.plural_from = citation.list.start
     }
 
-    title_in_front = placed.title_in_front()
+    (title_in_front, first) = (placed.title_in_front(), resumed?.first else found.size)
     sequel = surroundings.read_sequel(text, closings, placed)
     for start in surroundings.resumptions(text, placed, sequel, has_plural) {
       if not paragraphs.within(labels, Span { start, end: start + 1 }).is_empty() { continue }
       splits_dashes = placed.plural_from is not none
-      resumptions[start] = Resumption { title_in_front, has_plural, splits_dashes }
+      resumptions[start] = Resumption { title_in_front, first, has_plural, splits_dashes }
     }
 
     if placed.rest is some(Rest { start, last_semicolon }) {
-      resumptions[start] = Resumption { title_in_front, has_plural, last_semicolon }
+      resumptions[start] = Resumption { title_in_front, first, has_plural, last_semicolon }
     }
 
     placed.scope = surroundings.scope_of(text, placed, sequel)
     if sequel.overrules_earlier_title { placed.earlier_title = none }
+    if placed.earlier_title is not none and placed.scope.title is :unstated | :unclear {
+      found[first].later_numbers.push(placed.items[0].first().number)
+    }
+
     found.push(placed)
   }
 

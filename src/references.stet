@@ -65,7 +65,7 @@ fn settle_dash(code: Code, text: Str, title: Number, item: Item) -> Item {
 }
 
 // Where the title is stated, 12-104 "of title 5" is title 5's, and not section 104 of title 12.
-fn carries_title(code: Code, title: Number, is_stated: Bool, number: Number) -> Bool {
+pub fn carries_title(code: Code, title: Number, is_stated: Bool, number: Number) -> Bool {
   section = in_full(code, number) else return false
   section.title == title or not (is_stated or code.has(Section { title, number }))
 }

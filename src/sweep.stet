@@ -17,6 +17,7 @@ pub table Check | message: Str {
   title_guessed | "it doesn't say which title it means"
   division      | "it names a chapter or part, which the section may have left"
   reworded      | "its sections no longer fit its list or range, so it was reworded"
+  shared_title  | "a later citation may rely on the title that it changes"
 }
 
 pub data Finding {
@@ -33,6 +34,7 @@ fn checks_for(
   reading: Reading,
   moves_along: Bool,
   is_reworded: Bool,
+  changes_shared_title: Bool,
 ) -> List<Check> {
   scope = citation.scope
   Check.all.filter(check => match check {
@@ -45,6 +47,7 @@ fn checks_for(
       or (scope.title is :unclear and not scope.names_law)
     :division => scope.names_division and not (scope.title is :this_title and moves_along)
     :reworded => is_reworded
+    :shared_title => changes_shared_title
   })
 }
 
@@ -119,7 +122,13 @@ fn examine(code: Code, title: Title, section: Number?, citation: Citation) -> Fi
 
   replacement =
     Draft { text: title.text, citation, reading, changes: code.changes, home }.replacement(code)
-  checks = checks_for(title.text, citation, reading, moves_along, replacement.is_reworded)
+  changes_shared_title = moves.any(move => move.to.title != reading.title)
+    and citation.later_numbers.any(
+      number => not references.carries_title(code, title.number, is_stated: false, number)
+    )
+  checks = checks_for(
+    title.text, citation, reading, moves_along, replacement.is_reworded, changes_shared_title,
+  )
   Finding { section, span: citation.span, replacement: replacement.text, moves, checks }
 }
 
