@@ -288,9 +288,9 @@ Amending text:
 - It ends early at an inch mark, or in single marks at a possessive such as `owners'` if its closing
   mark isn't next on that line. Citations in the rest of it are then listed.
 - A quotation inside it that begins a line is told from a paragraph that reopens it by the marks that
-  follow. If it begins with a label or holds whole sentences, as `“(b)”` or `“Pay now.”` does, the
-  amending text has to close next, before any blank line and not straight after a digit. Otherwise
-  that text may end early. A stray closing mark soon after a last paragraph can make it run on.
+  follow. If it reads like a paragraph itself, as `“(b) Fees”` or `“Pay now.”` does, the amending text
+  has to close before its next paragraph, with a mark that couldn't be an inch mark or a possessive.
+  Otherwise that text may end early. A stray closing mark after a last paragraph can make it run on.
 - Any sentence with an instruction's words hides its quotations, even `"Section 104 plan" means a plan
   that is amended`.
 - An instruction in other words, or with its verb further off, as in `Strike all but "a"`, has its

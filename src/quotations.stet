@@ -1,5 +1,6 @@
 // Pairs each opening quotation mark with its closing one.
 import ./prose { Span, after_any, is_letter_at, is_word_at, skip_space, starts_line }
+import ./signs
 
 pub type Kind = single | double
 type Facing = left | right | straight
@@ -206,12 +207,22 @@ fn sentence_goes_on(text: Str, closing: Mark) -> Bool {
 
 // Whether the words between these marks seem to be part of a sentence, and no paragraph.
 fn is_phrase(text: Str, opening: Mark, closing: Mark) -> Bool {
-  if text.get(opening.span.end) == '(' { return false }
+  words = text[opening.span.end..closing.span.start]
+  if words.starts_with("(") and words.words().count() > 1 { return false }
   above = text[..opening.span.start].trim_end()
   breaks_off = above.bytes.last() is some('a'..='z' | ',')
     and not prose.has_blank_line(text[above.size..opening.span.start])
   ends_paragraph = text.get(closing.span.start - 1) == '.' and text.get(closing.span.end) != ' '
   sentence_goes_on(text, closing) or (breaks_off and not ends_paragraph)
+}
+
+// Whether it follows a number, and one that "section" or § doesn't come before.
+fn may_be_inches(text: Str, mark: Mark) -> Bool {
+  var start = mark.span.start
+  while text.get(start - 1) is some('0'..='9' | '-' | '.') { start -= 1 }
+  end = prose.space_start(text, start)
+  prose.is_digit_at(text, mark.span.start - 1)
+    and not signs.markers.any(marker => prose.has_at(text, end - marker.size, marker))
 }
 
 // Whether a mark that seemed to reopen a quotation opened one inside it instead, so that `closing`
@@ -225,7 +236,7 @@ fn opens_inner(text: Str, opening: Mark, closing: Mark, later: Mark, is_near: Bo
       and is_phrase(text, opening, closing)
   }
 
-  may_be_stray = prose.is_digit_at(text, later.span.start - 1) or may_be_possessive(text, later)
+  may_be_stray = may_be_inches(text, later) or may_be_possessive(text, later)
   if is_near and not may_be_stray { return true }
   (is_near or not may_be_stray) and is_phrase(text, opening, closing)
 }

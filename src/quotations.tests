@@ -45,8 +45,8 @@ expect quoted(`add "the words 'as follows:'" and 'the "dash—"' here`)
 
 test "a mark that closes nothing else shows that a line began a quotation of its own" {
   (left, right) = each(("\"", "\""), ("“", "”"), ("'", "'"))
-  inner = each("(b)", "Pay now.", "Fee Act")
-  words = "It says:\n{left}{inner}{right}\nIt applies."
+  inner = each("(b)", "(b) Fees", "Pay now.", "Fee Act")
+  words = "It says:\n{left}{inner}{right}\nIt applies{each(".", " under section 104", " to § 1-4")}"
   expect quoted("add {left}{words}{right} here") == [words, inner]
 }
 
@@ -60,3 +60,6 @@ test "a paragraph still reopens a quotation below a line with no period" {
   words = each("§ 5. Late fees\n“A fee is due.", "(1) a fee; and\n“(2) a toll", "Fees\n“Part 1")
   expect quoted("add “{words}”.\nSo add:\n“(a) One.”\n\nA 6” pipe")[0] == words
 }
+
+expect quoted("add “Strike\n“(b)”, and so on.\n“(c) Fees.”")[0]
+  == "Strike\n“(b)”, and so on.\n“(c) Fees."
