@@ -149,6 +149,9 @@ pub fn token_end(text: [u8], at: Int) -> Int {
   claim if is_digit_at(text, at) { not wraps_at(text, result) }
 
   var end = word_end(text, at)
+
+  // This only saves time. 0xe2 is the first byte of each other dash.
+  if text.get(end) is not some('-' | '.' | ':' | 0xe2) { return end }
   if break_after_dash(text, end) is not none and not may_wrap_after(text[at..end]) { return end }
   while next_part(text, end) is some(part) {
     invariant at <= end and not is_word_at(text, end) and prose.passes_no_marker(text, at + 1, end)

@@ -11,9 +11,9 @@ pub const range_words: List<Text> = ["through", "thru", "to", en_dash, "—", "-
 pub const code_words: List<Text> = ["usc", "usca", "cfr", "code"]
 const sign_words: List<Text> = range_words + plural_markers + code_words
 
-// A spaced hyphen, and the period that ends "U.S.C.". Straight after a digit, neither is a sign.
-const sign_marks: List<Text> = ["-", "."]
-pub const all: List<Text> = sign_words + sign_marks
+// The last two are a spaced hyphen and the end of "U.S.C." Straight after a digit, neither is a
+// sign.
+pub const all: List<Text> = sign_words + ["-", "."]
 
 // What may come between a sign and its number, as in "to and including section 5".
 const fillers: List<Text> = ["and", "including"] + markers
@@ -54,9 +54,8 @@ fn is_before_number(text: [u8], at: Int, count: Int) -> Bool {
   var next = at
   while text.get(next) is some(byte) {
     if byte is '0'..='9' | '-' { return true }
-    if count > 0 and not byte.is_space() and is_before(text, next, fillers, count - 1) {
-      return true
-    }
+    may_be_filler = byte.lower_ascii() is 'a' | 'i' | 's' | 0xc2  // This only saves time.
+    if count > 0 and may_be_filler and is_before(text, next, fillers, count - 1) { return true }
 
     if not may_be_space(byte) { break }
     next += 1
@@ -83,8 +82,9 @@ fn is_before(text: [u8], at: Int, words: [Text], count: Int) -> Bool {
 pub fn begins_at(text: [u8], at: Int) -> Bool {
   claim if is_sign_at(text, at) { result }
 
-  is_before(text, at, sign_words, max_fillers)
-    or (not is_digit_at(text, at - 1) and is_before(text, at, sign_marks, max_fillers))
+  if text.get(at) is not some('-' | '.') { return is_before(text, at, sign_words, max_fillers) }
+  (not is_digit_at(text, at - 1) and is_before_number(text, at + 1, max_fillers))
+    or (text.get(at + 1) == '-' and is_before(text, at, range_words, max_fillers))
 }
 
 pub proof fn leads_directly(text: [u8], at: Int, next: Int, count: Int) {

@@ -157,6 +157,9 @@ fn is_before_section(text: Str, at: Int) -> Bool {
 pub fn after_labels(text: Str, at: Int) -> Int? {
   claim if result is not none { prose.is_at(text, at, "su") or is_after_sub(text, at) }
 
+  // This only saves time.
+  if text.get(at) is not some('s' | 'S') { return none }
+
   noun_end =
     try (after_any(text, at, ["subsection", "subsections"]) else after_rest_of_sub(text, at))
   start = skip_space(text, noun_end)
