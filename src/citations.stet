@@ -674,6 +674,16 @@ fn has_own_title(text: Str, order: Order, previous: Number, first: Mention) -> B
   is_before_stated_title(text, item_end(text, item))
 }
 
+fn is_plural_before_number(text: Str, at: Int) -> Bool {
+  claim if result { has_sign(text, at) }
+
+  marker = read_marker(text, at) else return false
+  start = skip_space(text, marker.span.end)
+  if not marker.is_plural or text.get(start) is not some('0'..='9' | '-') { return false }
+  proof signs.leads_directly(text, marker.span.end, start, signs.max_fillers)
+  true
+}
+
 // What the words before some numbers say about their list.
 data Lead {
   resumes: Bool = false,  // whether they go on with the list of an earlier citation
@@ -767,14 +777,12 @@ fn read_list(
     }
 
     if after(text, next, "or") is not none { is_choice = true }
-    if read_marker(text, later) is some(later_marker) {
-      if later_marker.is_plural {
-        has_plural = true
-        marking = :plural
-        plural_from = plural_from else later
-      } else if marking is :unmarked {
-        marking = :singular
-      }
+    if is_plural_before_number(text, later) {
+      has_plural = true
+      marking = :plural
+      plural_from = plural_from else later
+    } else if marking is :unmarked and read_marker(text, later) is not none {
+      marking = :singular
     }
 
     ends_with_conjunction = is_after_conjunction

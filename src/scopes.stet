@@ -46,6 +46,7 @@ fn named(text: Str, number: Span) -> TitleWords { :named(Number.of_title(number.
 // Reads "U.S.C.", "Del." or "USC". An ordinary word isn't taken for one, even in capitals.
 fn after_abbreviation(text: Str, at: Int) -> Int? {
   claim if result is some(end) { at <= end }
+  claim if result is some(end) { signs.ends_code_name(text, at, end) }
 
   if not is_capital_at(text, at) or after_any(text, at, ["sec", "secs", "section"]) is not none {
     return none
@@ -61,10 +62,17 @@ fn after_abbreviation(text: Str, at: Int) -> Int? {
 // A comma may come before a marker.
 pub fn read_code_prefix(text: Str, at: Int) -> (Scope, Int)? {
   claim if result is some((_, next)) { at <= next }
+  claim if result is some((_, next)) and prose.is_digit_at(text, next) { signs.has_sign(text, at) }
 
   number = Span { start: at, end: try numbers.after_number(text, at) }
   var end = try after_abbreviation(text, skip_space(text, number.end))
-  while after_abbreviation(text, skip_space(text, end)) is some(next) { end = next }
+  while after_abbreviation(text, skip_space(text, end)) is some(next) {
+    invariant at <= end and signs.ends_code_name(text, at, end)
+
+    end = next
+  }
+
+  proof signs.code_name_is_sign(text, at, end, skip_space(text, end))
   past_comma = skip_comma(text, end)
   is_marker = after_any(text, past_comma, signs.markers) is not none
   next = if is_marker { past_comma } else { skip_space(text, end) }

@@ -92,6 +92,24 @@ pub proof fn leads_directly(text: [u8], at: Int, next: Int, count: Int) {
   claim leads_to_number(text, at, count)
 }
 
+// Whether a code's name ends here, in a sign that lies from this position on.
+pub spec fn ends_code_name(text: [u8], from: Int, end: Int) -> Bool {
+  (from < end and text.get(end - 1) == '.' and not is_digit_at(text, end - 2))
+    or any word in code_words {
+      from <= end - word.size and is_at(text, end - word.size, word)
+    }
+}
+
+pub proof fn code_name_is_sign(text: [u8], from: Int, end: Int, next: Int) {
+  require ends_code_name(text, from, end) and is_space_between(text, end, next)
+  claim if is_digit_at(text, next) { has_sign(text, from) }
+
+  if is_digit_at(text, next) {
+    leads_directly(text, end, next, max_fillers)
+    prove is_sign_at(text, end - 1) or is_sign_at(text, end - 3) or is_sign_at(text, end - 4)
+  }
+}
+
 // More text after it, or room for more fillers, takes nothing away.
 proof fn still_leads(text: [u8], cut: Int, at: Int, count: Int, more: Int) {
   decreases count
