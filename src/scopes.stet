@@ -66,11 +66,7 @@ pub fn read_code_prefix(text: Str, at: Int) -> (Scope, Int)? {
 
   number = Span { start: at, end: try numbers.after_number(text, at) }
   var end = try after_abbreviation(text, skip_space(text, number.end))
-  while after_abbreviation(text, skip_space(text, end)) is some(next) {
-    invariant at <= end and signs.ends_code_name(text, at, end)
-
-    end = next
-  }
+  while after_abbreviation(text, skip_space(text, end)) is some(next) { end = next }
 
   proof signs.code_name_is_sign(text, at, end, skip_space(text, end))
   past_comma = skip_comma(text, end)

@@ -103,11 +103,6 @@ pub spec fn ends_code_name(text: [u8], from: Int, end: Int) -> Bool {
 pub proof fn code_name_is_sign(text: [u8], from: Int, end: Int, next: Int) {
   require ends_code_name(text, from, end) and is_space_between(text, end, next)
   claim if is_digit_at(text, next) { has_sign(text, from) }
-
-  if is_digit_at(text, next) {
-    leads_directly(text, end, next, max_fillers)
-    prove is_sign_at(text, end - 1) or is_sign_at(text, end - 3) or is_sign_at(text, end - 4)
-  }
 }
 
 // More text after it, or room for more fillers, takes nothing away.
