@@ -4,11 +4,12 @@
 - Is the 2 of `section 12-` above `2. It applies` a paragraph's number, if a line above begins with
   `1.`? The rule for paragraphs says so, but 12 would then be matched inside 12-2, and rule 4 outranks
   it. So that's read as 12-2.
-- Is `42 U.S.C., section 104 of this title` title 42's, as it is with no comma? The comma is to change
-  nothing, but rule 2 outranks that. So a title after such a citation stands, as it does after `Title 42,`.
 - Does a word that calls for a number or a label count as a marker in that rule, as "title" does in
   `section 104 of title` above `2.`? It's taken to, and so are "chapter", "paragraph" and "U.S.C."
   Otherwise title 2's section would be renumbered as this title's, against rule 6.
+- Is `42 U.S.C., section 104 of this title` title 42's, as it is with no comma? The comma is to change
+  nothing, but rule 2 outranks that. So a title after such a citation stands, as it does after
+  `Title 42,`.
 
 ## What must always hold
 1. Every citation of a renumbered section is listed, once, under the section that contains it.

@@ -116,9 +116,9 @@ heading, in these cases too:
   the first sentence on a heading's own line, or up to six words below a bare `Article 2`.
 - The line above ends in initials, which may name a code, as `U.S.C.` does. Only `a.m.`, `p.m.`,
   `D.C.` and `U.S.` are known not to, so a real heading is missed straight below `N.Y.`
-- Its number has no period, and a quotation follows that begins in lowercase. Unless that has
-  `defined` after it, that's so too if it is taken for amending text, or if `Section` is spelled out
-  and the line goes on, as in `Section 104 “Fees” applies`.
+- A quotation follows its number, with no period between, and begins in lowercase. One with a capital
+  needs `defined` after it if it's taken for amending text, or if `Section` is spelled out and the line
+  goes on, as in `Section 104 “Fees” applies`.
 - With an `old,new` table, its number begins with another title that's among the files or in the
   table, as 12-104 does in title 30. If title 30 really has a 12-104, use a `title` column.
 
@@ -229,7 +229,7 @@ Section 104 is lost in:
 - `section 103` above `- section 105`, whose hyphen is taken to begin an item
 - `section 103 to 105-1` and `section 103-a to 105`, which are ranges only with a second marker or a
   plural one. If just one end could begin with a title, as 12-104 could, it takes the plural.
-- `§§ 101(a)a. And 104`, since a period before a capital ends the sentence
+- `§§ 101(A)A. AND 104`, since a period before a capital is taken to end the sentence
 - `§ 101 et seq.`, which cites only the section that it names
 - `sections 101; 104` and `sections 101; 104, 105; or 106`, whose semicolons make no list
 - `section 101 (see § 3), 104`, `sections 101 (see § 3) through 110` and `section 101 of title 30
@@ -312,8 +312,9 @@ REVIEWS.md has cases where they don't.
   looks like a heading. Which of those lines are headings, and so which section some text is in, is
   only tested.
 - A plain citation in that text is never stepped over. That's `section `, `Section ` or `§ ` after a
-  space, a line break or `(`, and then a digit, unless `sub-` comes before. Finding the other forms, and the later numbers of a
-  list, is only tested.
+  space, a line break or `(`, and then a digit, unless `sub-` comes before. Finding the other forms,
+  and the later numbers of a list, is only tested. So is where a citation ends, and with that the rules
+  for paragraphs and subsections.
 - Each citation that's read as citing a renumbered section is in its title's list, under its section
   and with its offsets. No two listed citations overlap. The quick search that skips passages loses
   none of them, given that extra/multi_search keeps its own proved claims.
@@ -402,6 +403,8 @@ line numbers, the `renumbered:` lines, and joining and printing the titles' list
 both orders, are checked against the plan they were written from. Each replacement there has to cite
 the same sections as before, both to the program's reader and to one that shares no code with it.
 Sample sentences are wrapped after each lowercase word and at each dash, and have to give the same list.
+Lists of paragraphs, ranges, subsections and amending text are drawn in many styles, and have to be read
+as they were meant.
 A script sweeps a code of 50 titles and about 50 MB, drafts its bill and checks its copies. A code of
 125 MB takes about 2 seconds and 180 MB of memory. Its bill takes up to twice as long, if every
 section changes, and its copies add less than a second.
