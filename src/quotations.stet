@@ -208,7 +208,7 @@ fn sentence_goes_on(text: Str, closing: Mark) -> Bool {
 // Whether the words between these marks seem to be part of a sentence, and no paragraph.
 fn is_phrase(text: Str, opening: Mark, closing: Mark) -> Bool {
   words = text[opening.span.end..closing.span.start]
-  if words.starts_with("(") and words.words().count() > 1 { return false }
+  if words.starts_with("(") and words.words().get(1) is not none { return false }
   above = text[..opening.span.start].trim_end()
   breaks_off = above.bytes.last() is some('a'..='z' | ',')
     and not prose.has_blank_line(text[above.size..opening.span.start])
