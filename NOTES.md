@@ -1,16 +1,5 @@
 # Notes
 
-## Open questions about the spec
-- Is the 2 of `section 12-` above `2. It applies` a paragraph's number, if a line above begins with
-  `1.`? The rule for paragraphs says so, but 12 would then be matched inside 12-2, and rule 4 outranks
-  it. So that's read as 12-2.
-- Does a word that calls for a number or a label count as a marker in that rule, as "title" does in
-  `section 104 of title` above `2.`? It's taken to, and so are "chapter", "paragraph" and "U.S.C."
-  Otherwise title 2's section would be renumbered as this title's, against rule 6.
-- Is `42 U.S.C., section 104 of this title` title 42's, as it is with no comma? The comma is to change
-  nothing, but rule 2 outranks that. So a title after such a citation stands, as it does after
-  `Title 42,`.
-
 ## What must always hold
 1. Every citation of a renumbered section is listed, once, under the section that contains it.
 2. "This title" and "this chapter" mean the title that the citation stands in, and no other. The one
@@ -102,6 +91,12 @@ Citations
   does only if a title or another number follows.
 - Labels such as "a." may make a list or a range, as in "104(1)a., b. or c." The 2 of "104(a)1. or 2."
   is one too.
+- A number that wraps at its dash stays whole above what could be a paragraph's label. So "section 12-"
+  above "2. It applies" cites 12-2.
+- In the rule for paragraphs, "title", "chapter", "paragraph" and "U.S.C." call for the line below, as a
+  marker does. So "section 104 of title" above "2." names title 2.
+- A title after a citation outranks a code's name and a comma in front of it, as it does "Title 42,".
+  So "42 U.S.C., section 104 of this title" is this title's, though with no comma it's title 42's.
 - In the rule for paragraphs, "--" is an em dash, and a lone letter before "." or ")" is a label. A
   predecessor is in the same style. (v) may follow (u) or (iv), (aa) follows (z), and (a-1) follows (a).
 - A citation doesn't go on after a paragraph's label with a capitalized word, "in title 30", or
