@@ -1815,3 +1815,230 @@ test "a title in front that changes gets a check if a later citation states none
     expected,
   )
 }
+
+test "this title and this chapter are judged from where the citing section ends up" with scenarios {
+  title_12 = """
+    TITLE 12
+
+    § 12-101. Scope.
+    A fee is due under section 12-104 of this title. It is waived under § 12-104(b) of this chapter.
+
+    § 12-104. Fees.
+
+    § 12-105. Refunds.
+    A fee under section 12-104 of this title is refunded, unless § 12-104(b) of this chapter applies.
+
+    """
+  expected = """
+    Title 12, section 12-101 (title-12.txt)
+      line 4, bytes 47-75
+        citation:    section 12-104 of this title
+        replacement: section 14-304 of title 14
+        renumbered:  12-104 (title 12) -> 14-304 (title 14)
+      line 4, bytes 96-124
+        citation:    § 12-104(b) of this chapter
+        replacement: § 14-304(b) of title 14
+        renumbered:  12-104 (title 12) -> 14-304 (title 14)
+        check:       it names a chapter or part, which the section may have left
+
+    Title 12, section 12-105 (title-12.txt)
+      line 9, bytes 177-205
+        citation:    section 12-104 of this title
+        replacement: section 14-304 of this title
+        renumbered:  12-104 (title 12) -> 14-304 (title 14)
+      line 9, bytes 226-254
+        citation:    § 12-104(b) of this chapter
+        replacement: § 14-304(b) of this chapter
+        renumbered:  12-104 (title 12) -> 14-304 (title 14)
+
+    4 citations found, 1 to check.
+
+    """
+  rows = "old,new\n12-104,14-304\n12-105,14-305\n"
+  expect_report(rows, [title_12], expected)
+}
+
+test "a number before a unit is listed only with a marker of its own" with scenarios {
+  title_12 = """
+    Every sale is subject to section 30.
+
+    § 1. Notice.
+    Notice is given under this section 30 days before a sale. It is posted under section 2, 30 days later.
+
+    § 2. Posting.
+
+    § 30. Sales.
+
+    """
+  expected =
+    `[{"title":"12","section":null,"file":"title-12.txt","citations":[{"line":1,"start":25,`
+      + `"end":35,"text":"section 30","replacement":"section 31","renumbered":[{"title":"12",`
+      + `"old_number":"30","new_title":"12","new_number":"31"}],"checks":[]}]},{"title":"12",`
+      + `"section":"1","file":"title-12.txt","citations":[{"line":4,"start":79,"end":89,`
+      + `"text":"section 30","replacement":"section 31","renumbered":[{"title":"12",`
+      + `"old_number":"30","new_title":"12","new_number":"31"}],"checks":["quantity"]}]}]`
+      + "\n"
+  rows = "title,old,new\n12,30,31\n"
+  expect_report(rows, [title_12], expected, "--json ")
+}
+
+test "a table may have semicolons, capitals, a § and a row that changes nothing" with scenarios {
+  title_12 = """
+    TITLE 12
+
+    § 101. Scope.
+    See section 104. See also section 105. This is section 101.
+
+    § 104. Fees.
+
+    § 105. Tolls.
+
+    """
+  expected = """
+    Title 12, section 101 (title-12.txt)
+      line 4, bytes 29-40
+        citation:    section 104
+        replacement: section 204
+        renumbered:  104 -> 204
+      line 4, bytes 51-62
+        citation:    section 105
+        replacement: section 204
+        renumbered:  105 -> 204
+
+    2 citations found, 0 to check.
+
+    """
+  rows = "Title;Old;New\r\n12;§ 104;204\r\n12;105;204\r\n12;101;101\r\n"
+  warning = "more than one section of title 12 would be numbered 204"
+  expect_report(rows, [title_12], expected, warning: warning)
+}
+
+test "typed marks hide amending text, and a quotation that's never closed hides nothing"
+    with scenarios {
+  title_12 = """
+    TITLE 12
+
+    § 101. Amendments.
+    Section 5 is amended by striking ``section 104'' and inserting ``section 9''. A fee is due under section 104.
+
+    § 104. Fees.
+    Section 6 is amended by adding “a toll under § 104.
+
+    """
+  expected = """
+    Title 12, section 101 (title-12.txt)
+      line 4, bytes 127-138
+        citation:    section 104
+        replacement: section 204
+        renumbered:  104 -> 204
+
+    Title 12, section 104 (title-12.txt)
+      line 7, bytes 202-208
+        citation:    § 104
+        replacement: § 204
+        renumbered:  104 -> 204
+
+    2 citations found, 0 to check.
+
+    """
+  rows = "title,old,new\n12,104,204\n"
+  warning = "title-12.txt:7: a quotation in an amending instruction is never closed, so its text was searched"
+  expect_report(rows, [title_12], expected, warning: warning)
+}
+
+test "a range runs on from single letters to doubled ones" with scenarios {
+  title_15 = """
+    TITLE 15
+
+    § 1. Scope.
+    See sections 77y to 77bb, inclusive, of this title.
+
+    § 77b. Terms.
+
+    § 77y. Review.
+
+    § 77z. Waivers.
+
+    § 77aa. Schedules.
+
+    § 77bb. Bonds.
+
+    """
+  expected = """
+    Title 15, section 1 (title-15.txt)
+      line 4, bytes 27-73
+        citation:    sections 77y to 77bb, inclusive, of this title
+        replacement: sections 78y to 78bb, inclusive, of this title
+        renumbered:  77y -> 78y
+        renumbered:  77z -> 78z
+        renumbered:  77aa -> 78aa
+        renumbered:  77bb -> 78bb
+
+    1 citation found, 0 to check.
+
+    """
+  rows = "title,old,new\n15,77b,76b\n15,77y,78y\n15,77z,78z\n15,77aa,78aa\n15,77bb,78bb\n"
+  with_tool(() => {
+    write_file("moves.csv", rows)
+    write_file("title-15.txt", title_15)
+    expect run_command("moves.csv title-15.txt") == CommandResult { stdout: expected }
+  })
+}
+
+test "a bill stops above a paragraph's label, and has the check for a shared title" with scenarios {
+  title_12 = """
+    TITLE 12
+
+    § 1. Charges.
+    These are due:
+    1. A fee under section 2, or
+    2. A toll under Title 30, section 7 and section 9.
+
+    § 2. Fees.
+
+    """
+  title_30 = """
+    TITLE 30
+
+    § 7. Tolls.
+
+    § 9. Waivers.
+
+    """
+  expected = """
+    SEC. 1. Each amendment refers to the code as it stood before this act.
+
+    SEC. 2. Section 1 of title 12 is amended—
+      (1) by striking “section 2” and inserting “section 22”; and
+      (2) by striking “Title 30, section 7” and inserting “Title 5, section 8”.
+        [Check: a later citation may rely on the title that it changes]
+
+    SEC. 3. These sections are renumbered, all at once:
+      (1) Section 2 of title 12 becomes section 22 of title 12.
+      (2) Section 7 of title 30 becomes section 8 of title 5.
+
+    """
+  rows = "title,old,new_title,new\n12,2,12,22\n30,7,5,8\n"
+  expect_report(rows, [title_12, title_30], expected, "--bill ")
+}
+
+const scope_and_fees = "TITLE 12\n\n§ 101. Scope.\nSee section 104.\n\n§ 104. Fees.\n"
+
+test "two new numbers for one section are refused" with scenarios {
+  with_tool(() => {
+    write_file("moves.csv", "title,old,new\n12,104,204\n12,104,205\n")
+    write_file("title-12.txt", scope_and_fees)
+    expect run_command("moves.csv title-12.txt")
+      == refused(1, "moves.csv:3: 104 already has another new number")
+  })
+}
+
+test "two files with one title's heading are refused, whatever their names say" with scenarios {
+  with_tool(() => {
+    write_file("moves.csv", "title,old,new\n12,104,204\n")
+    write_file("title-12.txt", scope_and_fees)
+    write_file("title-30.txt", scope_and_fees)
+    expect run_command("moves.csv title-12.txt title-30.txt")
+      == refused(1, "title-12.txt and title-30.txt are both title 12")
+  })
+}
