@@ -1,8 +1,10 @@
 // Recognizes citations of sections, whatever they cite. This module knows nothing of the table.
 import ./dotted
+import ./joints
 import ./numbers { Number, Order, after_number, dashes, en_dash }
 import ./paragraphs
 import ./prose { Span, after, after_any, is_digit_at, is_word_at, skip_comma, skip_space }
+import ./quantities
 import ./scopes { Scope }
 import ./signs { has_sign, plural_markers, range_words, singular_markers }
 import ./subsections
@@ -55,7 +57,7 @@ pub spec fn Item.is_whole_in(self, text: [u8]) -> Bool {
         and first.number.written() == first.as_written(text)))
     and first.span.end <= last.span.end
     and last.span.start < last.span.end
-    and prose.is_word_at(text, last.span.end - 1)
+    and is_word_at(text, last.span.end - 1)
     and numbers.ends_whole(text, last.span.end)
 }
 
@@ -121,7 +123,7 @@ proof fn stays_whole(item: Item, text: [u8], cut: Int) {
 
 // Whether a unit follows a number that has its own marker, as in "under this section 30 days".
 pub fn Citation.may_be_quantity(self, text: Str) -> Bool {
-  @items.any(item => is_quantity(text, item.last().span.start))
+  @items.any(item => quantities.is_quantity(text, item.last().span.start))
 }
 
 // Returns the title in front of it, or else of the list that it goes on with.
@@ -132,39 +134,7 @@ pub fn Citation.title_in_front(self) -> Number? {
 
 // Whether it's like the § 104 of "42 U.S.C. § 1983 or § 104", which may be of either title.
 pub fn Citation.is_later_without_title(self) -> Bool {
-  @earlier_title is not none and @marker is not none and @scope.title is :unstated | :unclear
-}
-
-pub const conjunctions: List<Text> = ["and/or", "and", "or", "&"]
-
-// What follows a number that counts something, as in "under section 104, 30 days after".
-const units: List<Text> = [
-  "%", ",000", "percent", "per cent", "per centum", "dollars", "cents", "hours", "days", "weeks",
-  "months", "years", "business days", "working days", "calendar days", "calendar months",
-  "calendar years",
-]
-
-// Whether the number that begins here has a unit.
-pub fn is_quantity(text: Str, at: Int) -> Bool {
-  end = after_number(text, at) else return false
-  text[at..end].bytes.all(byte => byte.is_digit())
-    and units.any(unit => prose.after_words(text, end, unit) is not none)
-}
-
-// Returns where the number begins that comes next, unless it counts something.
-fn next_number(text: Str, at: Int) -> Int? {
-  start = skip_space(text, at)
-  if is_digit_at(text, start) and not is_quantity(text, start) { start } else { none }
-}
-
-// Finds the 104 of " and 104" or ", or 104".
-pub fn number_after_conjunction(text: Str, at: Int) -> Int? {
-  next_number(text, try after_any(text, skip_comma(text, at), conjunctions))
-}
-
-// Finds the 104 of ", 104".
-pub fn number_after_comma(text: Str, at: Int) -> Int? {
-  next_number(text, try after(text, skip_space(text, at), ","))
+  @earlier_title is not none and @marker is not none and not @scope.states_title()
 }
 
 // Whether a marker is here whose number could stand alone, as that of "§ -105" couldn't.
@@ -174,8 +144,7 @@ fn is_marked_number(text: Str, at: Int) -> Bool {
 
 // Finds the § of " and § 104", ", or § 104" or ", § 104".
 pub fn marker_after_joint(text: Str, at: Int) -> Int? {
-  next = skip_comma(text, at)
-  start = skip_space(text, after_any(text, next, conjunctions) else next)
+  start = joints.skip_joint(text, at)
   if start > skip_space(text, at) and is_marked_number(text, start) { start } else { none }
 }
 
@@ -334,28 +303,16 @@ fn after_wrapped_label(text: Str, at: Int) -> Int? {
   claim if result is some(end) { at <= end <= text.size }
 
   end = labels_end(text, try after_parentheses(text, skip_space(text, at)))
-  joint_end = after_any(text, skip_comma(text, end), conjunctions + range_words)
+  joint_end = after_any(text, skip_comma(text, end), joints.conjunctions + range_words)
     else after(text, skip_space(text, end), ",")
-  goes_on =
-    is_before_title(text, end) or (joint_end is some(next) and next_number(text, next) is not none)
+  goes_on = is_before_title(text, end)
+    or (joint_end is some(next) and joints.next_number(text, next) is not none)
   if goes_on and not begins_clause(text, end) { end } else { none }
-}
-
-// Reads the ", and " of "104(a), and (c)", or the "-" of "104(1)-(3)".
-pub fn after_label_joint(text: Str, at: Int) -> Int? {
-  claim if result is some(end) { at <= end }
-
-  var next = skip_comma(text, at)
-  next = after_any(text, next, conjunctions)
-    else after_any(text, next, range_words)
-    else after(text, next, "-")
-    else next
-  if text[at..next].is_blank() { none } else { skip_space(text, next) }
 }
 
 fn after_further_label(text: Str, at: Int) -> Int? {
   if text.get(at - 1) is not some(')' | ']' | '.') { return none }
-  start = try after_label_joint(text, at)
+  start = try joints.after_label_joint(text, at)
   if text.get(start) == '(' { after_parentheses(text, start) } else { none }
 }
 
@@ -525,7 +482,7 @@ fn read_later_mention(text: Str, order: Order, at: Int, previous: Mention) -> Me
 
   start = try later_number_start(text, at)
   has_marker = read_marker(text, skip_space(text, at)) is not none
-  if not has_marker and is_quantity(text, short_number_digits(text, start) else start) {
+  if not has_marker and quantities.is_quantity(text, short_number_digits(text, start) else start) {
     return none
   }
 
@@ -629,25 +586,19 @@ fn Item.stem(self) -> Mention {
   if @last().number.has_dash() { @last() } else { @first() }
 }
 
-fn semicolon_at(text: Str, at: Int) -> Int? {
-  next = skip_space(text, at)
-  if text.get(next) == ';' { next } else { none }
-}
-
 // Returns the semicolons that lead on from this item to others, and whether they divide a list such
 // as "101; 104; or 105". If each of the others has a marker, they're citations of their own.
 fn read_semicolons(text: Str, order: Order, first: Item, marking: Marking) -> (List<Int>, Bool) {
   claim every at in result.0 { at + 1 < text.size and is_divider(text, at) }
 
   var semicolons = List<Int>(), item = first, has_unmarked = false
-  while semicolon_at(text, item_end(text, item)) is some(semicolon) {
+  while joints.semicolon_at(text, item_end(text, item)) is some(semicolon) {
     next = skip_space(text, semicolon + 1)
-    conjunction_end = after_any(text, next, conjunctions)
-    start = skip_space(text, conjunction_end else next)
+    start = joints.skip_conjunction(text, next)
     mention = read_later_mention(text, order, start, item.stem()) else break
     semicolons.push(semicolon)
     if read_marker(text, start) is none { has_unmarked = true }
-    if conjunction_end is not none and semicolons.size > 1 { return (semicolons, has_unmarked) }
+    if start > next and semicolons.size > 1 { return (semicolons, has_unmarked) }
     item = read_item(text, order, mention, marking)
   }
 
@@ -664,8 +615,7 @@ fn has_own_title(text: Str, order: Order, previous: Number, first: Mention) -> B
   var item = read_item(text, order, first, :plural)
   loop {
     end = item_end(text, item)
-    next = skip_comma(text, semicolon_at(text, end).map(at => at + 1) else end)
-    start = skip_space(text, after_any(text, next, conjunctions) else next)
+    start = joints.skip_joint(text, joints.semicolon_at(text, end).map(at => at + 1) else end)
     if start == skip_space(text, end) or is_marked_number(text, start) { break }
     mention = read_later_mention(text, order, start, item.stem()) else break
     item = read_item(text, order, mention, :plural)
@@ -743,40 +693,30 @@ fn read_list(
     items.push(item)
     if lead.may_be_labels { break }
 
-    var next = skip_comma(text, end)
-    semicolon = semicolon_at(text, end)
-    if semicolon is some(at) {
-      if at > last_semicolon {
-        (ahead, is_list) = read_semicolons(text, order, item, marking)
-        if not is_list {
-          stray_semicolons = ahead
-          break
-        }
-
-        last_semicolon = ahead.last() else panic("a list has two")
+    if joints.semicolon_at(text, end) is some(at) and at > last_semicolon {
+      (ahead, is_list) = read_semicolons(text, order, item, marking)
+      if not is_list {
+        stray_semicolons = ahead
+        break
       }
 
-      next = skip_space(text, at + 1)
+      last_semicolon = ahead.last() else panic("a list has two")
     }
 
-    // A range word that's left over here leads to a lower number, which is just one more item.
-    joint_end =
-      after_any(text, next, conjunctions) else after_any(text, next, range_words) else next
-    if text[end..joint_end].is_blank() { break }
-    mention = read_later_mention(text, order, joint_end, item.stem()) else break
-    later = skip_space(text, joint_end)
-    is_after_conjunction = after_any(text, next, conjunctions) is not none
-    is_after_comma = joint_end == next and semicolon is none
+    joint = joints.read_joint(text, end) else break
+    later = joint.span.end
+    mention = read_later_mention(text, order, later, item.stem()) else break
+    is_after_comma = joint.kind is :comma
     if lead.has_title
         and is_marked_number(text, later)
-        and (is_after_conjunction
+        and (joint.is_conjunction()
           or is_after_comma
           or has_own_title(text, order, item.stem().number, mention)) {
       rest = Rest { start: later, last_semicolon }
       break
     }
 
-    if after(text, next, "or") is not none { is_choice = true }
+    if joint.kind is :with_or { is_choice = true }
     if is_plural_before_number(text, later) {
       has_plural = true
       marking = :plural
@@ -785,8 +725,8 @@ fn read_list(
       marking = :singular
     }
 
-    ends_with_conjunction = is_after_conjunction
-    if is_after_comma and not lead.has_title and read_marker(text, next) is not none {
+    ends_with_conjunction = joint.is_conjunction()
+    if is_after_comma and not lead.has_title and read_marker(text, later) is not none {
       dividers.push(end)
     } else if is_after_comma and not mention.number.has_dash() {
       has_loose_number = true
@@ -843,7 +783,7 @@ fn read_bare_list(text: Str, order: Order, at: Int, lead: Lead) -> Citation? {
 
 // Whether words such as "of this title" or "of title 30" come next.
 fn is_before_stated_title(text: Str, at: Int) -> Bool {
-  scopes.read_suffix(text, at).0.title is :this_title | :named(_, _)
+  scopes.read_suffix(text, at).0.states_title()
 }
 
 // Reads "12 U.S.C. § 104" or "12 U.S.C. 104". In "unlike 42 U.S.C., section 104 of this title", the
@@ -876,7 +816,7 @@ fn read_after_title(text: Str, order: Order, at: Int) -> Citation? {
   (scope, next) = try scopes.read_title_prefix(text, at)
   citation = try read_marked_list(text, order, next, Lead { has_title: true })
   (suffix, _) = scopes.read_suffix(text, citation.list.end)
-  if suffix.title is :this_title | :named(_, _) { return none }
+  if suffix.states_title() { return none }
   Citation {
     ..citation,
     span: Span { start: at, end: citation.list.end },
@@ -954,11 +894,9 @@ fn Citation.remark_dividers(self, text: Str) -> List<Int> {
     if item is :range(first, _) and first.remark_divider(text) is not none { return [] }
     dividers.push(item.last().remark_divider(text) else continue)
     end = item.last().pinpoint.end
-    if end == @list.end and (@rest is none or semicolon_at(text, end) is none) { break }
-    next = skip_comma(text, end)
-    has_marker =
-      read_marker(text, skip_space(text, after_any(text, next, conjunctions) else next)) is not none
-    if not has_marker and number_after_conjunction(text, end) is none { return [] }
+    if end == @list.end and (@rest is none or joints.semicolon_at(text, end) is none) { break }
+    has_marker = read_marker(text, joints.skip_joint(text, end)) is not none
+    if not has_marker and joints.number_after_conjunction(text, end) is none { return [] }
     is_inside_list = true
   }
 
@@ -1111,7 +1049,7 @@ pub fn find_all(
 
     placed.scope = surroundings.scope_of(text, placed, sequel)
     if sequel.overrules_earlier_title { placed.earlier_title = none }
-    if placed.earlier_title is not none and placed.scope.title is :unstated | :unclear {
+    if placed.earlier_title is not none and not placed.scope.states_title() {
       found[first].later_numbers.push(placed.items[0].first().number)
     }
 

@@ -1,7 +1,8 @@
 // Reads a label such as the a. or b.2. of "§ 104(a)(1)a.", whose period may be the sentence's.
 import ./citations { after_parentheses, may_begin_citation }
+import ./joints
 import ./paragraphs
-import ./prose { is_capital_at, is_digit_at, is_word_at, skip_space }
+import ./prose { after_any, is_capital_at, is_digit_at, is_word_at, skip_space }
 import ./scopes
 
 // Reads one or two digits, a letter that may be doubled, or a small Roman numeral.
@@ -19,7 +20,7 @@ fn after_part(text: Str, at: Int) -> Int? {
 // Whether a sentence plainly goes on here.
 fn is_mid_sentence(text: Str, at: Int) -> Bool {
   text.get(at) is some('a'..='z' | ',' | ';' | ':' | '.' | '&' | '-' | '(' | '[')
-    or prose.after_any(text, at, ["–", "—"]) is not none
+    or after_any(text, at, ["–", "—"]) is not none
 }
 
 // Whether the period here is the label's own, since its sentence goes on.
@@ -57,7 +58,7 @@ pub fn after_labels(text: Str, at: Int) -> Int? {
 
   var end = try after_parts(text, at)
   while has_own_period(text, end) {
-    next = citations.after_label_joint(text, end + 1) else return end + 1
+    next = joints.after_label_joint(text, end + 1) else return end + 1
     is_alike = if is_digit_at(text, next) {
       is_digit_at(text, end - 1)
     } else {

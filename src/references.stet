@@ -151,7 +151,7 @@ fn read_in(code: Code, text: Str, citation: Citation, title: Number) -> Reading 
     if is_plural { settle_dash(code, text, title, item) } else { item }
   })
 
-  is_stated = citation.scope.title is :this_title | :named(_, _)
+  is_stated = citation.scope.states_title()
   is_full = items.any(
     item => carries_title(code, title, is_stated, item.first().number)
       or carries_title(code, title, is_stated, item.last().number)

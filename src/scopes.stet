@@ -16,6 +16,8 @@ pub data Scope {
   likely_title: Number? = none,  // where it's unclear, as the 30 of "section 104, title 30" is
 }
 
+pub fn Scope.states_title(self) -> Bool { @title is :this_title | :named(_, _) }
+
 pub fn Scope.note_law(edit self) {
   @names_law = true
   if @title is :unstated { @title = :unclear }

@@ -1,9 +1,10 @@
 // Tells the labels of subsections from the numbers of sections.
-import ./citations { conjunctions }
+import ./joints
 import ./numbers { Number, after_number, dashes }
-import ./prose { after, after_any, is_digit_at, skip_comma, skip_space, word_end }
+import ./prose { after, after_any, is_digit_at, is_word_at, skip_comma, skip_space, word_end }
+import ./quantities
 import ./scopes
-import ./signs { range_words }
+import ./signs { range_words, singular_markers }
 
 const subdivisions: List<Text> = [
   "subsection", "subsections", "subdivision", "subdivisions", "paragraph", "paragraphs",
@@ -27,7 +28,7 @@ fn ends_with_sub(text: [u8]) -> Bool {
   above = text.trim_end()
   dash = dashes.first_where(dash => above.ends_with(dash)) else return false
   start = above.size - dash.size - "sub".size
-  prose.has_at(above, start, "sub") and not prose.is_word_at(above, start - 1)
+  prose.has_at(above, start, "sub") and not is_word_at(above, start - 1)
 }
 
 // Reads the "section" of "sub-section".
@@ -96,7 +97,7 @@ pub fn after_bare_labels(text: Str, at: Int, is_plural: Bool) -> Int? {
       next = skip_comma(text, after(text, skip_comma(text, next), "inclusive") else next)
     }
 
-    conjunction_end = after_any(text, next, conjunctions)
+    conjunction_end = after_any(text, next, joints.conjunctions)
     joint_end = range_end else conjunction_end else next
     if text[joint..joint_end].is_blank() or (is_last and range_end is none) { return end }
 
@@ -111,7 +112,7 @@ pub fn after_bare_labels(text: Str, at: Int, is_plural: Bool) -> Int? {
     // So is the 12 of "sections 10, subsection 1(a) and 12".
     is_section = not is_plural and joint > end and text.get(label_end) != '('
     is_other = scopes.read_code_prefix(text, label) is not none
-      or (range_end is not none and citations.is_quantity(text, label))
+      or (range_end is not none and quantities.is_quantity(text, label))
     if not is_alike or is_section or is_other { return end }
     end = label_end
     if conjunction_end is not none { is_last = true }
@@ -137,7 +138,7 @@ fn list_end(text: Str, at: Int) -> Int {
     } else {
       end = after_number(text, next)
         else after_range_word(text, next)
-        else after_any(text, next, conjunctions)
+        else after_any(text, next, joints.conjunctions)
         else after(text, next, "inclusive")
         else return end
     }
@@ -148,7 +149,7 @@ fn list_end(text: Str, at: Int) -> Int {
 fn is_before_section(text: Str, at: Int) -> Bool {
   next = skip_space(text, after(text, skip_comma(text, at), "of") else return false)
   noun = skip_space(text, after_any(text, next, ["this", "that", "such", "said"]) else next)
-  after_any(text, noun, signs.singular_markers) is not none
+  after_any(text, noun, singular_markers) is not none
 }
 
 // Reads "subsection 3", "subsections 1-3" or "subsection 2(a) of this section" to the end of its

@@ -1,6 +1,7 @@
 // Reads the words around a citation that bear on it, though its offsets don't cover them.
 import ./citations { Citation }
-import ./prose { Span, skip_space }
+import ./joints
+import ./prose { Span, skip_comma, skip_space }
 import ./scopes { Scope }
 
 // Reads parentheses that hold another citation, with any labels and remarks beside them.
@@ -63,7 +64,7 @@ pub fn scope_of(text: Str, citation: Citation, sequel: Sequel) -> Scope {
 fn ends_with_title(text: Str, citation: Citation) -> Bool {
   citation.span.end > citation.list.end
     and (citation.scope.title is not :unstated
-      or prose.after_words(text, prose.skip_comma(text, citation.list.end), "of this") is not none)
+      or prose.after_words(text, skip_comma(text, citation.list.end), "of this") is not none)
 }
 
 // Returns where the 104 of "section 101 of title 30 or 104" or "§§ 101 (see § 3) and 104" begins.
@@ -74,12 +75,12 @@ pub fn resumptions(text: Str, citation: Citation, sequel: Sequel, has_plural: Bo
   var starts = List<Int>()
   if has_plural
       and sequel.interruption_end is some(end)
-      and citations.number_after_comma(text, end) is some(start) {
+      and joints.number_after_comma(text, end) is some(start) {
     starts.push(start)
   }
 
   is_cut_off = sequel.end > citation.span.end or ends_with_title(text, citation)
-  if is_cut_off and citations.number_after_conjunction(text, sequel.end) is some(start) {
+  if is_cut_off and joints.number_after_conjunction(text, sequel.end) is some(start) {
     starts.push(start)
   }
 
