@@ -1,12 +1,13 @@
 // Recognizes citations of sections, whatever they cite. This module knows nothing of the table.
 import ./dotted
 import ./joints
-import ./numbers { Number, Order, after_number, dashes, en_dash }
+import ./markers { Marker, read_marker }
+import ./numbers { Number, Order, after_number, en_dash }
 import ./paragraphs
 import ./prose { Span, after, after_any, is_digit_at, is_word_at, skip_comma, skip_space }
 import ./quantities
 import ./scopes { Scope }
-import ./signs { has_sign, plural_markers, range_words, singular_markers }
+import ./signs { has_sign, range_words }
 import ./subsections
 import ./surroundings
 
@@ -62,9 +63,6 @@ pub spec fn Item.is_whole_in(self, text: [u8]) -> Bool {
 }
 
 spec fn Mention.is_whole_in(self, text: [u8]) -> Bool { Item.single(self).is_whole_in(text) }
-
-// The word or sign that introduces the numbers.
-pub data Marker { span: Span, is_plural: Bool }
 
 // What comes before a number in its list, which decides whether a hyphen can make a range.
 type Marking = unmarked | singular | plural | code_name
@@ -137,98 +135,11 @@ pub fn Citation.is_later_without_title(self) -> Bool {
   @earlier_title is not none and @marker is not none and not @scope.states_title()
 }
 
-// Whether a marker is here whose number could stand alone, as that of "§ -105" couldn't.
-fn is_marked_number(text: Str, at: Int) -> Bool {
-  read_marker(text, at) is some(marker) and is_digit_at(text, skip_space(text, marker.span.end))
-}
-
-// Finds the § of " and § 104", ", or § 104" or ", § 104".
-pub fn marker_after_joint(text: Str, at: Int) -> Int? {
-  start = joints.skip_joint(text, at)
-  if start > skip_space(text, at) and is_marked_number(text, start) { start } else { none }
-}
-
-// Where the number would begin, if "section ", "Section " or "§ " begins a word here.
-spec fn after_plain_marker(text: [u8], at: Int) -> Int? {
-  if text.get(at - 1) is not some(' ' | '\n' | '(') or subsections.is_after_sub(text, at) {
-    return none
-  }
-
-  if appears_at(text, "section ", at) or appears_at(text, "Section ", at) { return at + 8 }
-  if appears_at(text, "§ ", at) { at + 3 } else { none }
-}
-
-// Whether words such as "section 12-104" or "§ 104" begin here, whatever follows them.
-pub spec fn is_plain_citation(text: [u8], at: Int) -> Bool {
-  after_plain_marker(text, at) is some(start) and is_digit_at(text, start)
-}
-
 // Whether it's a comma, a semicolon, a "(" or "[", or a space that no digit follows.
 spec fn is_divider(text: [u8], at: Int) -> Bool {
   text.get(at) is some(byte)
     and (byte is ',' | ';' | '(' | '[' or prose.may_be_space(byte))
     and not (byte == ' ' and is_digit_at(text, at + 1))
-}
-
-const letter_markers: List<Text> = ["s.", "ss."]
-
-// These count only in lowercase, and where they begin a line or follow a space or "(".
-pub fn after_letter_marker(text: Str, at: Int) -> Int? {
-  end = try after_any(text, at, letter_markers)
-  is_apart =
-    text.get(at - 1) == '(' or prose.space_start(text, at) < at or prose.starts_line(text, at)
-  if is_apart and not text[at..end].has('S') { end } else { none }
-}
-
-pub fn read_marker(text: Str, at: Int) -> Marker? {
-  claim if result is some(marker) {
-    marker.span.start == at
-      and any word in (if marker.is_plural { plural_markers } else { singular_markers }) {
-        prose.is_at(text, at, word) and marker.span.end == at + word.size
-      }
-  }
-
-  claim if after_plain_marker(text, at) is some(start) {
-    result is some(marker) and marker.span.end == start - 1
-  }
-
-  // This only saves time.
-  if text.get(at) is not some('s' | 'S' | 0xc2) { return none }
-  if subsections.after_labels(text, at) is not none { return none }
-  if after_any(text, at, letter_markers) is not none and after_letter_marker(text, at) is none {
-    return none
-  }
-
-  if after_any(text, at, plural_markers) is some(end) {
-    return Marker { span: Span { start: at, end }, is_plural: true }
-  }
-
-  Marker {
-    span: Span { start: at, end: try after_any(text, at, singular_markers) },
-    is_plural: false,
-  }
-}
-
-// Whether these could be the first words of a citation.
-pub fn may_begin_citation(text: Str, at: Int) -> Bool {
-  if read_marker(text, at) is some(marker) {
-    return is_digit_at(text, skip_space(text, marker.span.end))
-  }
-
-  end = after_number(text, at) else return false
-  scopes.read_code_prefix(text, at) is not none
-    or dashes_in(text, Span { start: at, end }).any(dash => not prose.is_letter_at(text, dash.end))
-}
-
-// Returns where the first citation may begin in this part of the text.
-pub fn first_in(text: Str, span: Span) -> Int? {
-  var at = span.start
-  while at < span.end {
-    if may_begin_citation(text, at) { return at }
-    at = if is_word_at(text, at) { numbers.token_end(text, at) } else { at + 1 }
-  }
-
-  none
 }
 
 // This keeps "s. 1 (s. 1 (s. 1 (…" from taking quadratic time.
@@ -245,8 +156,8 @@ pub fn after_parentheses(text: Str, at: Int) -> Int? {
   var end = at + 1, depth = 1
   while depth > 0 {
     byte = try text.get(end)
-    if may_begin_citation(text, end)
-        and (after_letter_marker(text, end) is none or depth > max_remark_depth) {
+    if markers.may_begin_citation(text, end)
+        and (markers.after_letter_marker(text, end) is none or depth > max_remark_depth) {
       return none
     }
 
@@ -396,22 +307,11 @@ fn split_at_dash(text: Str, order: Order, whole: Mention, dash: Span) -> Item? {
   // The -104 of "§§ 12-101, -104–108" begins as the whole does.
   if text.get(whole.span.start) == '-' {
     var stem = whole.number
-    for _ in 1..dashes_in(text, whole.span).size { stem = stem.without_last_part() }
+    for _ in 1..numbers.dashes_in(text, whole.span).size { stem = stem.without_last_part() }
     first.number = try stem.with_last_part(first.number)
   }
 
   range_of(first, mention_of(text, order, last_start, whole.span.end))
-}
-
-fn dashes_in(text: Str, span: Span) -> List<Span> {
-  claim every dash in result { span.start <= dash.start }
-
-  var found = List<Span>()
-  for start in span.start..span.end {
-    if after_any(text, start, dashes) is some(end) { found.push(Span { start, end }) }
-  }
-
-  found
 }
 
 // One en dash among hyphens, as in 12-104–12-108, is a range's.
@@ -421,7 +321,7 @@ fn split_at_en_dash(text: Str, order: Order, whole: Mention) -> Item? {
     item.first().span.start == whole.span.start and has_sign(text, whole.span.start)
   }
 
-  all_dashes = dashes_in(text, whole.span)
+  all_dashes = numbers.dashes_in(text, whole.span)
   [dash] = all_dashes.filter(dash => dash.of(text) == en_dash) else return none
 
   if all_dashes.size > 1 { split_at_dash(text, order, whole, dash) } else { none }
@@ -430,7 +330,7 @@ fn split_at_en_dash(text: Str, order: Order, whole: Mention) -> Item? {
 // "§§ 101-110" is a range in some codes and one number in others, so it's read as one number. This
 // returns the other reading, for a caller that knows which sections there are.
 pub fn Mention.as_range(self, text: Str, order: Order) -> Item? {
-  all_dashes = dashes_in(text, @span)
+  all_dashes = numbers.dashes_in(text, @span)
   is_short = all_dashes.size % 2 == 0  // as in "§§ 12-101-110"
   dash = try if is_short { all_dashes.last() } else { all_dashes.get(all_dashes.size / 2) }
   split_at_dash(text, order, self, dash)
@@ -438,7 +338,7 @@ pub fn Mention.as_range(self, text: Str, order: Order) -> Item? {
 
 // Returns the readings in which one end has a part more than the other, as in "§§ 2000e–2000e–17".
 pub fn Mention.as_uneven_ranges(self, text: Str, order: Order) -> List<Item> {
-  all_dashes = dashes_in(text, @span)
+  all_dashes = numbers.dashes_in(text, @span)
   if all_dashes.is_empty() or all_dashes.size % 2 == 1 { return [] }
   middle = all_dashes.size / 2
   all_dashes[middle - 1..middle + 1].filter_map(dash => split_at_dash(text, order, self, dash))
@@ -616,22 +516,12 @@ fn has_own_title(text: Str, order: Order, previous: Number, first: Mention) -> B
   loop {
     end = item_end(text, item)
     start = joints.skip_joint(text, joints.semicolon_at(text, end).map(at => at + 1) else end)
-    if start == skip_space(text, end) or is_marked_number(text, start) { break }
+    if start == skip_space(text, end) or markers.is_marked_number(text, start) { break }
     mention = read_later_mention(text, order, start, item.stem()) else break
     item = read_item(text, order, mention, :plural)
   }
 
   is_before_stated_title(text, item_end(text, item))
-}
-
-fn is_plural_before_number(text: Str, at: Int) -> Bool {
-  claim if result { has_sign(text, at) }
-
-  marker = read_marker(text, at) else return false
-  start = skip_space(text, marker.span.end)
-  if not marker.is_plural or text.get(start) is not some('0'..='9' | '-') { return false }
-  proof signs.leads_directly(text, marker.span.end, start, signs.max_fillers)
-  true
 }
 
 // What the words before some numbers say about their list.
@@ -708,7 +598,7 @@ fn read_list(
     mention = read_later_mention(text, order, later, item.stem()) else break
     is_after_comma = joint.kind is :comma
     if lead.has_title
-        and is_marked_number(text, later)
+        and markers.is_marked_number(text, later)
         and (joint.is_conjunction()
           or is_after_comma
           or has_own_title(text, order, item.stem().number, mention)) {
@@ -717,7 +607,7 @@ fn read_list(
     }
 
     if joint.kind is :with_or { is_choice = true }
-    if is_plural_before_number(text, later) {
+    if markers.is_plural_before_number(text, later) {
       has_plural = true
       marking = :plural
       plural_from = plural_from else later
@@ -760,7 +650,7 @@ fn read_list(
 fn read_marked_list(text: Str, order: Order, at: Int, lead: Lead) -> Citation? {
   claim if result is some(found) { found.is_whole_in(text) and found.shows_from(text, at) }
 
-  claim if is_plain_citation(text, at) { result is not none }
+  claim if markers.is_plain_citation(text, at) { result is not none }
 
   marker = try read_marker(text, at)
   start = skip_space(text, marker.span.end)
@@ -774,7 +664,7 @@ fn read_marked_list(text: Str, order: Order, at: Int, lead: Lead) -> Citation? {
 // goes on with the list of an earlier citation.
 fn read_bare_list(text: Str, order: Order, at: Int, lead: Lead) -> Citation? {
   number = Span { start: at, end: try after_number(text, at) }
-  has_dash = not dashes_in(text, number).is_empty()
+  has_dash = not numbers.dashes_in(text, number).is_empty()
   if not has_dash and not lead.resumes { return none }
   marking: Marking = if lead.resumes { :singular } else { :unmarked }
   citation = try read_list(text, order, at, none, marking, Lead { ..lead, resumes: not has_dash })
@@ -829,7 +719,7 @@ fn read_citation(text: Str, order: Order, at: Int, lead: Lead = Lead {}) -> Cita
   claim if result is some(found) { found.is_whole_in(text) and found.shows_from(text, at) }
 
   claim if result is not none { at < text.size }
-  claim if is_plain_citation(text, at) { result is not none }
+  claim if markers.is_plain_citation(text, at) { result is not none }
 
   // This only saves time. 0xc2 is the first byte of §.
   if text.get(at) is not some('0'..='9' | 's' | 'S' | 't' | 'T' | 0xc2) { return none }
@@ -866,7 +756,8 @@ fn Mention.remark_divider(self, whole_text: Str) -> Int? {
   var opening: Int? = none
   for at in @pinpoint.start..@pinpoint.end {
     if text[at] is '(' | '[' { opening = at }
-    if after_letter_marker(text, at) is some(end) and is_digit_at(text, skip_space(text, end)) {
+    if markers.after_letter_marker(text, at) is some(end)
+        and is_digit_at(text, skip_space(text, end)) {
       return opening
     }
   }
@@ -958,7 +849,7 @@ pub fn find_all(
 
   // No plain citation is stepped over, whatever comes before it.
   claim every start in within.start..within.end {
-    if is_plain_citation(whole_text.bytes[..within.end], start) {
+    if markers.is_plain_citation(whole_text.bytes[..within.end], start) {
       any found in result { found.span.start <= start < found.span.end }
     }
   }
@@ -981,14 +872,14 @@ pub fn find_all(
     }
 
     invariant every start in within.start..at {
-      if is_plain_citation(text, start) {
+      if markers.is_plain_citation(text, start) {
         any earlier in found { earlier.span.start <= start < earlier.span.end }
       }
     }
 
     while dividers.last() is some(passed) and passed <= at { _ = dividers.pop() }
     part = text[..(dividers.last() else text.size)]
-    prove if is_plain_citation(text, at) { is_plain_citation(part, at) }
+    prove if markers.is_plain_citation(text, at) { markers.is_plain_citation(part, at) }
 
     var lead = lead_at(text, resumptions, at)
     lead.may_be_labels =

@@ -1,6 +1,7 @@
 // Reads a label such as the a. or b.2. of "§ 104(a)(1)a.", whose period may be the sentence's.
-import ./citations { after_parentheses, may_begin_citation }
+import ./citations { after_parentheses }
 import ./joints
+import ./markers
 import ./paragraphs
 import ./prose { after_any, is_capital_at, is_digit_at, is_word_at, skip_space }
 import ./scopes
@@ -42,7 +43,7 @@ pub fn has_own_period(text: Str, at: Int) -> Bool {
 fn after_parts(text: Str, at: Int) -> Int? {
   claim if result is some(end) { at <= end <= text.size }
 
-  if may_begin_citation(text, at) or scopes.after_act(text, at) is not none { return none }
+  if markers.may_begin_citation(text, at) or scopes.after_act(text, at) is not none { return none }
   var end = try after_part(text, at)
   while text.get(end) == '.' and is_word_at(text, end + 1) {
     if is_digit_at(text, end - 1) == is_digit_at(text, end + 1) { return none }

@@ -1,6 +1,6 @@
 // Finds the lines that head a title, a chapter or a section.
 import unicode
-import ./citations
+import ./markers
 import ./numbers { Number, Order, after_number }
 import ./prose { Span, after, after_any, is_capital_at, skip_space }
 import ./scopes
@@ -58,7 +58,7 @@ fn read_label(line: Str, at: Int, order: Order) -> (Level, Int)? {
     return (if is_chapter { :chapter } else { :part }, end)
   }
 
-  marker = citations.read_marker(line, at)
+  marker = markers.read_marker(line, at)
   start = skip_space(line, marker?.span.end else at)
   end = try after_number(line, start)
   number = Number(line[start..end], order)
@@ -156,11 +156,11 @@ fn has_text(after_label: Str) -> Bool {
 fn ending_of(previous: Ending, line: Str, heading: Heading?) -> Ending {
   var last = last_word(line)
   if last.is_empty() { return :finished }
-  if citations.after_letter_marker(last, 0) == last.size or ends_inside_range(line) {
+  if markers.after_letter_marker(last, 0) == last.size or ends_inside_range(line) {
     return :before_number
   }
 
-  if citations.read_marker(last, 0)?.span.end == last.size
+  if markers.read_marker(last, 0)?.span.end == last.size
       or after_any(last, 0, connectives) == last.size {
     return :mid_sentence
   }

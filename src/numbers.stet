@@ -341,3 +341,14 @@ pub fn Number.split_title(self) -> Section? {
   (title, some(number)) = @key.cut('-') else return none
   Section { title: Number.of_title(unpadded(title)), number: Number { key: number } }
 }
+
+pub fn dashes_in(text: Str, span: Span) -> List<Span> {
+  claim every dash in result { span.start <= dash.start }
+
+  var found = List<Span>()
+  for start in span.start..span.end {
+    if after_any(text, start, dashes) is some(end) { found.push(Span { start, end }) }
+  }
+
+  found
+}

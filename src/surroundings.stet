@@ -1,6 +1,7 @@
 // Reads the words around a citation that bear on it, though its offsets don't cover them.
 import ./citations { Citation }
 import ./joints
+import ./markers
 import ./prose { Span, skip_comma, skip_space }
 import ./scopes { Scope }
 
@@ -12,7 +13,7 @@ fn after_interruption(text: Str, closings: Map<Int, Int>, at: Int) -> Int? {
     end = citations.pinpoint_end(text, closing)
   }
 
-  if citations.first_in(text, Span { start: at, end }) is none { none } else { end }
+  if markers.first_in(text, Span { start: at, end }) is none { none } else { end }
 }
 
 // What follows a citation: any parentheses that interrupt it, and any words about its title.
@@ -31,7 +32,7 @@ pub fn read_sequel(text: Str, closings: Map<Int, Int>, citation: Citation) -> Se
   // The ", § 105," of "12 U.S.C. § 103, § 104, § 105, of title 30" is no remark on § 104.
   own_end = interruption_end else citation.span.end
   if citation.title_in_front() is not none
-      and citations.marker_after_joint(text, own_end) is not none {
+      and markers.marker_after_joint(text, own_end) is not none {
     return Sequel { scope: Scope {}, interruption_end, end: own_end }
   }
 
@@ -86,7 +87,7 @@ pub fn resumptions(text: Str, citation: Citation, sequel: Sequel, has_plural: Bo
 
   if citation.title_in_front() is not none {
     (_, end) = scopes.read_suffix(text, sequel.end)  // as in "Title 30, section 7 of this code"
-    if citations.marker_after_joint(text, end) is some(start) { starts.push(start) }
+    if markers.marker_after_joint(text, end) is some(start) { starts.push(start) }
   }
 
   starts

@@ -1,0 +1,108 @@
+// Reads a marker, such as "section" or §, and finds where a citation may begin.
+import ./joints
+import ./numbers { after_number }
+import ./prose { Span, after_any, is_digit_at, is_word_at, skip_space }
+import ./scopes
+import ./signs { has_sign, plural_markers, singular_markers }
+import ./subsections
+
+// The word or sign that introduces the numbers.
+pub data Marker { span: Span, is_plural: Bool }
+
+// Whether a marker is here whose number could stand alone, as that of "§ -105" couldn't.
+pub fn is_marked_number(text: Str, at: Int) -> Bool {
+  read_marker(text, at) is some(marker) and is_digit_at(text, skip_space(text, marker.span.end))
+}
+
+// Finds the § of " and § 104", ", or § 104" or ", § 104".
+pub fn marker_after_joint(text: Str, at: Int) -> Int? {
+  start = joints.skip_joint(text, at)
+  if start > skip_space(text, at) and is_marked_number(text, start) { start } else { none }
+}
+
+// Where the number would begin, if "section ", "Section " or "§ " begins a word here.
+spec fn after_plain_marker(text: [u8], at: Int) -> Int? {
+  if text.get(at - 1) is not some(' ' | '\n' | '(') or subsections.is_after_sub(text, at) {
+    return none
+  }
+
+  if appears_at(text, "section ", at) or appears_at(text, "Section ", at) { return at + 8 }
+  if appears_at(text, "§ ", at) { at + 3 } else { none }
+}
+
+// Whether words such as "section 12-104" or "§ 104" begin here, whatever follows them.
+pub spec fn is_plain_citation(text: [u8], at: Int) -> Bool {
+  after_plain_marker(text, at) is some(start) and is_digit_at(text, start)
+}
+
+const letter_markers: List<Text> = ["s.", "ss."]
+
+// These count only in lowercase, and where they begin a line or follow a space or "(".
+pub fn after_letter_marker(text: Str, at: Int) -> Int? {
+  end = try after_any(text, at, letter_markers)
+  is_apart =
+    text.get(at - 1) == '(' or prose.space_start(text, at) < at or prose.starts_line(text, at)
+  if is_apart and not text[at..end].has('S') { end } else { none }
+}
+
+pub fn read_marker(text: Str, at: Int) -> Marker? {
+  claim if result is some(marker) {
+    marker.span.start == at
+      and any word in (if marker.is_plural { plural_markers } else { singular_markers }) {
+        prose.is_at(text, at, word) and marker.span.end == at + word.size
+      }
+  }
+
+  claim if after_plain_marker(text, at) is some(start) {
+    result is some(marker) and marker.span.end == start - 1
+  }
+
+  // This only saves time.
+  if text.get(at) is not some('s' | 'S' | 0xc2) { return none }
+  if subsections.after_labels(text, at) is not none { return none }
+  if after_any(text, at, letter_markers) is not none and after_letter_marker(text, at) is none {
+    return none
+  }
+
+  if after_any(text, at, plural_markers) is some(end) {
+    return Marker { span: Span { start: at, end }, is_plural: true }
+  }
+
+  Marker {
+    span: Span { start: at, end: try after_any(text, at, singular_markers) },
+    is_plural: false,
+  }
+}
+
+// Whether these could be the first words of a citation.
+pub fn may_begin_citation(text: Str, at: Int) -> Bool {
+  if read_marker(text, at) is some(marker) {
+    return is_digit_at(text, skip_space(text, marker.span.end))
+  }
+
+  end = after_number(text, at) else return false
+  scopes.read_code_prefix(text, at) is not none
+    or numbers.dashes_in(text, Span { start: at, end })
+      .any(dash => not prose.is_letter_at(text, dash.end))
+}
+
+// Returns where the first citation may begin in this part of the text.
+pub fn first_in(text: Str, span: Span) -> Int? {
+  var at = span.start
+  while at < span.end {
+    if may_begin_citation(text, at) { return at }
+    at = if is_word_at(text, at) { numbers.token_end(text, at) } else { at + 1 }
+  }
+
+  none
+}
+
+pub fn is_plural_before_number(text: Str, at: Int) -> Bool {
+  claim if result { has_sign(text, at) }
+
+  marker = read_marker(text, at) else return false
+  start = skip_space(text, marker.span.end)
+  if not marker.is_plural or text.get(start) is not some('0'..='9' | '-') { return false }
+  proof signs.leads_directly(text, marker.span.end, start, signs.max_fillers)
+  true
+}
