@@ -1,9 +1,11 @@
 // Recognizes citations of sections, whatever they cite. This module knows nothing of the table.
+import ./cuts
 import ./dotted
 import ./joints
 import ./markers { Marker, read_marker }
 import ./numbers { Number, Order, after_number, en_dash }
 import ./paragraphs
+import ./pinpoints
 import ./prose { Span, after, after_any, is_digit_at, is_word_at, skip_comma, skip_space }
 import ./quantities
 import ./scopes { Scope }
@@ -142,117 +144,6 @@ spec fn is_divider(text: [u8], at: Int) -> Bool {
     and not (byte == ' ' and is_digit_at(text, at + 1))
 }
 
-// This keeps "s. 1 (s. 1 (s. 1 (…" from taking quadratic time.
-const max_remark_depth = 8
-
-// Reads a label such as (a) or (b-1), or a remark such as (other than subsection (b)) or
-// [repealed]. A remark that may hold a citation of its own is left alone, but for one such as (see
-// s. 3), which `remark_dividers` deals with.
-pub fn after_parentheses(text: Str, at: Int) -> Int? {
-  claim if result is some(end) { at <= end <= text.size }
-
-  opening = try text.get(at)
-  closing = try prose.closer_of(opening)
-  var end = at + 1, depth = 1
-  while depth > 0 {
-    byte = try text.get(end)
-    if markers.may_begin_citation(text, end)
-        and (markers.after_letter_marker(text, end) is none or depth > max_remark_depth) {
-      return none
-    }
-
-    if byte == opening { depth += 1 } else if byte == closing { depth -= 1 }
-    end = if is_word_at(text, end) { numbers.token_end(text, end) } else { end + 1 }
-  }
-
-  end
-}
-
-// Reads parentheses that may have space before them. A label on a new line is left alone.
-fn after_spaced_parentheses(text: Str, at: Int) -> Int? {
-  claim if result is some(end) { at <= end <= text.size }
-
-  start = skip_space(text, at)
-  end = try after_parentheses(text, start)
-  is_label = numbers.token_end(text, start + 1) + 1 == end
-  if is_label and prose.starts_line(text, start) { none } else { end }
-}
-
-// Skips the labels and remarks that follow a label, as far as a label on a new line.
-pub fn labels_end(text: Str, at: Int) -> Int {
-  claim at <= result <= max(at, text.size)
-
-  var end = at
-  loop {
-    end = after_spaced_parentheses(text, end)
-      else (if text.get(end - 1) == ')' { dotted.after_labels(text, end) } else { none })
-      else break
-  }
-
-  end
-}
-
-// Whether the words after a label are a paragraph's own, though they could go on with a citation,
-// as in "(2) Of the fees" or "(2) subsection (b) applies".
-pub fn begins_clause(text: Str, at: Int) -> Bool {
-  next = skip_space(text, at)
-  (prose.is_capital_at(text, next) and text.get(next + 1) is some('a'..='z'))
-    or subsections.after_subdivision(text, next) is not none
-}
-
-// Whether words about a citation's title or law come next. "In title 30" could begin a paragraph.
-pub fn is_before_title(text: Str, at: Int) -> Bool {
-  (scope, end) = scopes.read_suffix(text, at)
-  end > at
-    or scope.names_law
-    or (scopes.read_later_title(text, at).1 > at
-      and after(text, skip_space(text, at), "in") is none)
-}
-
-// Reads a label on the line below its number, if the citation goes on after it.
-fn after_wrapped_label(text: Str, at: Int) -> Int? {
-  claim if result is some(end) { at <= end <= text.size }
-
-  end = labels_end(text, try after_parentheses(text, skip_space(text, at)))
-  joint_end = after_any(text, skip_comma(text, end), joints.conjunctions + range_words)
-    else after(text, skip_space(text, end), ",")
-  goes_on = is_before_title(text, end)
-    or (joint_end is some(next) and joints.next_number(text, next) is not none)
-  if goes_on and not begins_clause(text, end) { end } else { none }
-}
-
-fn after_further_label(text: Str, at: Int) -> Int? {
-  if text.get(at - 1) is not some(')' | ']' | '.') { return none }
-  start = try joints.after_label_joint(text, at)
-  if text.get(start) == '(' { after_parentheses(text, start) } else { none }
-}
-
-// Reads the ", subsection A" of "section 12-104, subsection A".
-fn after_named_subdivision(text: Str, at: Int) -> Int? {
-  claim if result is some(end) { at <= end <= text.size }
-
-  noun_end = try subsections.after_subdivision(text, skip_comma(text, at))
-  label = skip_space(text, noun_end)
-  subsections.after_bare_labels(text, label, is_plural: prose.has_at(text, noun_end - 1, "s"))
-    else after_parentheses(text, label)
-}
-
-pub fn pinpoint_end(text: Str, at: Int) -> Int {
-  claim at <= result <= max(at, text.size)
-
-  var end = at
-  loop {
-    end = labels_end(text, end)
-    end = after_wrapped_label(text, end)
-      else after_further_label(text, end)
-      else after_named_subdivision(text, end)
-      else break
-  }
-
-  et = after(text, skip_comma(text, end), "et") else return end
-  after_any(text, skip_space(text, et), ["seq.", "seq"]) else end
-}
-
 fn mention_of(text: Str, order: Order, start: Int, end: Int) -> Mention {
   claim result.span == Span { start, end } and 0 <= start <= end <= result.pinpoint.end <= text.size
   claim result.number.written() == result.as_written(text)
@@ -260,7 +151,7 @@ fn mention_of(text: Str, order: Order, start: Int, end: Int) -> Mention {
   Mention {
     number: Number(text[start..end], order),
     span: Span { start, end },
-    pinpoint: Span { start: end, end: pinpoint_end(text, end) },
+    pinpoint: Span { start: end, end: pinpoints.pinpoint_end(text, end) },
   }
 }
 
@@ -802,7 +693,7 @@ fn Citation.ends_before_own_period(self, text: Str) -> Bool {
     and @items.last() is some(item)
     and item.last().pinpoint.end == @span.end
     and dotted.has_own_period(text, @span.end)
-    and pinpoint_end(text, item.last().span.end) > @span.end
+    and pinpoints.pinpoint_end(text, item.last().span.end) > @span.end
 }
 
 // What a list that goes on keeps from its earlier part.
@@ -902,12 +793,12 @@ pub fn find_all(
       signs.still_has_sign(text, part.size, within.start)
     }
 
-    var cuts = paragraphs.dividers(part, labels, citation.span)
-    if cuts.is_empty() { cuts = citation.dividers }
-    if cuts.is_empty() { cuts = citation.remark_dividers(part) }
-    if not cuts.is_empty() {
+    var places = cuts.above_paragraphs(part, labels, citation.span)
+    if places.is_empty() { places = citation.dividers }
+    if places.is_empty() { places = citation.remark_dividers(part) }
+    if not places.is_empty() {
       // Read it again, a part at a time.
-      dividers.extend(cuts.reversed())
+      dividers.extend(places.reversed())
       continue
     }
 

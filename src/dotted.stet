@@ -1,8 +1,8 @@
 // Reads a label such as the a. or b.2. of "§ 104(a)(1)a.", whose period may be the sentence's.
-import ./citations { after_parentheses }
 import ./joints
 import ./markers
 import ./paragraphs
+import ./parentheses { after_parentheses }
 import ./prose { after_any, is_capital_at, is_digit_at, is_word_at, skip_space }
 import ./scopes
 

@@ -1,8 +1,6 @@
 // Tells the label that starts a paragraph from one that a wrapped citation puts on a new line.
-import ./citations
 import ./numbers
-import ./prose { Span, after_any, is_digit_at, is_letter_at, is_word_at, skip_space }
-import ./signs
+import ./prose { Span, is_digit_at, is_word_at, skip_space }
 
 // Reads a label such as (a) or (b-1), or one letter or one or two digits before "." or ")".
 pub fn after_label(text: Str, at: Int) -> Int? {
@@ -94,45 +92,4 @@ pub fn find_all(text: Str, bounds: [Int]) -> List<Span> {
 pub fn within(labels: [Span], span: Span) -> [Span] {
   first = labels.partition_point(label => label.start < span.start)
   labels[first..labels.partition_point(label => label.start < span.end)]
-}
-
-// Whether the line above a label in a citation calls for it. That's so if it ends in a marker or
-// another word such as "title" that joins nothing, or inside a number.
-fn is_called_for(text: Str, label: Span) -> Bool {
-  end = prose.space_start(text, label.start)
-  if prose.has_blank_line(text[end..label.start]) { return false }
-  if text[..end].ends_with("§") { return true }
-  if numbers.dashes.first_where(dash => text[..end].ends_with(dash)) is some(dash) {
-    return is_word_at(text, end - dash.size - 1) and is_digit_at(text, label.start)
-  }
-
-  var word = end
-  while is_letter_at(text, word - 1) or text.get(word - 1) == '.' { word -= 1 }
-  word < end
-    and text.get(word - 1) is not some(')' | '0'..='9')
-    and after_any(text, word, signs.range_words + ["and", "or", "including"]) != end
-}
-
-// Returns the line breaks where a citation has to stop, since a paragraph starts below each.
-pub fn dividers(text: Str, labels: [Span], citation: Span) -> List<Int> {
-  claim every at in result { text.get(at) == '\n' }
-
-  var found = List<Int>(), next_label = text.size
-  for label in reverse within(labels, Span { start: citation.start + 1, end: citation.end }) {
-    end = citations.labels_end(text[..next_label], label.end)
-    next_label = label.start
-    if is_called_for(text, label) { continue }
-
-    // An "or" that only leads to the next paragraph takes the citation no further.
-    has_more = if found.last() is some(limit) {
-      end < limit and text[end..limit].bytes.any(byte => byte.is_digit() or byte == '(')
-    } else {
-      end < citation.end or (label.end <= citation.end and citations.is_before_title(text, end))
-    }
-
-    if has_more and not citations.begins_clause(text, end) { continue }
-    found.push(text[..label.start].find_last('\n') else panic("the label begins a later line"))
-  }
-
-  found.reversed()
 }

@@ -2,15 +2,16 @@
 import ./citations { Citation }
 import ./joints
 import ./markers
+import ./pinpoints
 import ./prose { Span, skip_comma, skip_space }
 import ./scopes { Scope }
 
 // Reads parentheses that hold another citation, with any labels and remarks beside them.
 // `closings` says where each pair ends, since looking from each citation would take quadratic time.
 fn after_interruption(text: Str, closings: Map<Int, Int>, at: Int) -> Int? {
-  var end = citations.pinpoint_end(text, at)
+  var end = pinpoints.pinpoint_end(text, at)
   while closings.get(skip_space(text, end)) is some(closing) {
-    end = citations.pinpoint_end(text, closing)
+    end = pinpoints.pinpoint_end(text, closing)
   }
 
   if markers.first_in(text, Span { start: at, end }) is none { none } else { end }
