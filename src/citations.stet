@@ -2,72 +2,18 @@
 import ./cuts
 import ./dotted
 import ./joints
-import ./markers { Marker, read_marker }
-import ./numbers { Number, Order, after_number, en_dash }
+import ./markers { Marker, Marking, read_marker }
+import ./mentions { Item, Mention, read_later_mention, read_mention }
+import ./numbers { Number, Order, after_number }
 import ./paragraphs
 import ./pinpoints
-import ./prose { Span, after, after_any, is_digit_at, is_word_at, skip_comma, skip_space }
+import ./prose { Span, is_digit_at, is_word_at, skip_space }
 import ./quantities
+import ./ranges
 import ./scopes { Scope }
-import ./signs { has_sign, range_words }
+import ./signs { has_sign }
 import ./subsections
 import ./surroundings
-
-// One section number in a citation. Its pinpoint is what follows it, such as (a)(1) or "et seq."
-pub data Mention { number: Number, span: Span, pinpoint: Span }
-
-spec fn lies_after(mention: Mention, at: Int, text: Str) -> Bool {
-  at <= mention.span.start <= mention.span.end <= mention.pinpoint.end <= text.size
-}
-
-pub type Item = single(Mention) | range(Mention, Mention)
-
-pub fn Item.first(self) -> Mention {
-  match self {
-    :single(first) | :range(first, _) => first
-  }
-}
-
-pub fn Item.last(self) -> Mention {
-  match self {
-    :single(last) | :range(_, last) => last
-  }
-}
-
-// The number as the text has it, with plain hyphens.
-pub spec fn Mention.as_written(self, text: [u8]) -> [u8] {
-  numbers.plain(text.slice(@span.start, @span.end) else [])
-}
-
-// Whether its number is all that stands there, with no digit before and no letter or digit after.
-// A short one, such as the -105 of "§§ 12-104, -105", gets its first parts from another.
-pub spec fn Mention.is_read_from(self, text: [u8]) -> Bool {
-  0 <= @span.start <= @span.end <= min(@pinpoint.end, text.size)
-    and (@number.written() == @as_written(text) or @number.completes(@as_written(text)))
-    and (text.get(@span.start) == '-' or text.get(@span.start - 1) is not some('0'..='9'))
-    and text.get(@span.end) is not some('0'..='9' | 'a'..='z' | 'A'..='Z')
-}
-
-// Whether it isn't cut out of a longer number. A single one is short only after a hyphen of its
-// own, as in "§§ 12-104, -105".
-pub spec fn Item.is_whole_in(self, text: [u8]) -> Bool {
-  (first, last) = (@first(), @last())
-  is_short = text.get(first.span.start) == '-'
-  first.is_read_from(text)
-    and last.is_read_from(text)
-    and (is_short
-      or (numbers.begins_whole(text, first.span.start)
-        and first.number.written() == first.as_written(text)))
-    and first.span.end <= last.span.end
-    and last.span.start < last.span.end
-    and is_word_at(text, last.span.end - 1)
-    and numbers.ends_whole(text, last.span.end)
-}
-
-spec fn Mention.is_whole_in(self, text: [u8]) -> Bool { Item.single(self).is_whole_in(text) }
-
-// What comes before a number in its list, which decides whether a hyphen can make a range.
-type Marking = unmarked | singular | plural | code_name
 
 // Where the next citation of a list with a title in front begins, and how far the list's semicolons
 // are known to reach.
@@ -114,13 +60,6 @@ pub spec fn Citation.shows_from(self, text: [u8], from: Int) -> Bool {
   }) and if @may_have_range() { has_sign(text, from) }
 }
 
-proof fn stays_whole(item: Item, text: [u8], cut: Int) {
-  require 0 <= cut <= text.size
-    and numbers.is_clean_cut(text, cut)
-    and item.is_whole_in(text[..cut])
-  claim item.is_whole_in(text)
-}
-
 // Whether a unit follows a number that has its own marker, as in "under this section 30 days".
 pub fn Citation.may_be_quantity(self, text: Str) -> Bool {
   @items.any(item => quantities.is_quantity(text, item.last().span.start))
@@ -144,253 +83,20 @@ spec fn is_divider(text: [u8], at: Int) -> Bool {
     and not (byte == ' ' and is_digit_at(text, at + 1))
 }
 
-fn mention_of(text: Str, order: Order, start: Int, end: Int) -> Mention {
-  claim result.span == Span { start, end } and 0 <= start <= end <= result.pinpoint.end <= text.size
-  claim result.number.written() == result.as_written(text)
-
-  Mention {
-    number: Number(text[start..end], order),
-    span: Span { start, end },
-    pinpoint: Span { start: end, end: pinpoints.pinpoint_end(text, end) },
-  }
-}
-
-fn read_mention(text: Str, order: Order, at: Int) -> Mention? {
-  claim if result is some(found) { lies_after(found, at, text) }
-  claim if result is some(found) {
-    found.span.start == at and is_digit_at(text, at) and found.is_whole_in(text)
-  }
-
-  claim if text.get(at - 1) == ' ' and is_digit_at(text, at) { result is not none }
-
-  if numbers.joined_byte(text, at) is some('0'..='9') { return none }
-  mention_of(text, order, at, try after_number(text, at))
-}
-
-// Returns none unless the second number could be the higher, since "moved from section 9 to section
-// 4" is no range. It may be short, as the 9 of "12-5 through 9" is.
-fn range_of(first: Mention, last: Mention) -> Item? {
-  claim if result is some(item) { item == :range(first, last) }
-
-  is_short_and_higher = not last.number.has_dash()
-    and first.number.with_last_part(last.number) is some(in_full)
-    and first.number < in_full
-  if first.number < last.number or is_short_and_higher { :range(first, last) } else { none }
-}
-
-fn split_at_dash(text: Str, order: Order, whole: Mention, dash: Span) -> Item? {
-  claim if result is some(item) {
-    whole.span.end <= item.last().pinpoint.end <= max(whole.span.end, text.size)
-  }
-
-  claim if result is some(item) and whole.is_whole_in(text) {
-    item is :range(_, _) and item.is_whole_in(text)
-  }
-
-  claim if result is some(item) {
-    item.first().span.start == whole.span.start
-      and numbers.digits_after_dash(text, dash.start) is not none
-  }
-
-  last_start = try numbers.digits_after_dash(text, dash.start)
-  var first = mention_of(text, order, whole.span.start, dash.start)
-
-  // The -104 of "§§ 12-101, -104–108" begins as the whole does.
-  if text.get(whole.span.start) == '-' {
-    var stem = whole.number
-    for _ in 1..numbers.dashes_in(text, whole.span).size { stem = stem.without_last_part() }
-    first.number = try stem.with_last_part(first.number)
-  }
-
-  range_of(first, mention_of(text, order, last_start, whole.span.end))
-}
-
-// One en dash among hyphens, as in 12-104–12-108, is a range's.
-fn split_at_en_dash(text: Str, order: Order, whole: Mention) -> Item? {
-  claim if result is some(item) and whole.is_whole_in(text) { item.is_whole_in(text) }
-  claim if result is some(item) {
-    item.first().span.start == whole.span.start and has_sign(text, whole.span.start)
-  }
-
-  all_dashes = numbers.dashes_in(text, whole.span)
-  [dash] = all_dashes.filter(dash => dash.of(text) == en_dash) else return none
-
-  if all_dashes.size > 1 { split_at_dash(text, order, whole, dash) } else { none }
-}
-
-// "§§ 101-110" is a range in some codes and one number in others, so it's read as one number. This
-// returns the other reading, for a caller that knows which sections there are.
-pub fn Mention.as_range(self, text: Str, order: Order) -> Item? {
-  all_dashes = numbers.dashes_in(text, @span)
-  is_short = all_dashes.size % 2 == 0  // as in "§§ 12-101-110"
-  dash = try if is_short { all_dashes.last() } else { all_dashes.get(all_dashes.size / 2) }
-  split_at_dash(text, order, self, dash)
-}
-
-// Returns the readings in which one end has a part more than the other, as in "§§ 2000e–2000e–17".
-pub fn Mention.as_uneven_ranges(self, text: Str, order: Order) -> List<Item> {
-  all_dashes = numbers.dashes_in(text, @span)
-  if all_dashes.is_empty() or all_dashes.size % 2 == 1 { return [] }
-  middle = all_dashes.size / 2
-  all_dashes[middle - 1..middle + 1].filter_map(dash => split_at_dash(text, order, self, dash))
-}
-
-// The -105 of "§§ 12-104, -105" is short for 12-105. This returns where its digits begin.
-fn short_number_digits(text: Str, at: Int) -> Int? {
-  if text.get(at) == '-' { numbers.digits_after_dash(text, at) } else { none }
-}
-
-// Returns where a number begins, after any marker.
-fn number_start(text: Str, at: Int) -> Int? {
-  claim if result is some(start) { at <= start and signs.leads_to_number(text, at, 1) }
-
-  next = skip_space(text, at)
-  marker_end = read_marker(text, next)?.span.end else next
-  start = skip_space(text, marker_end)
-  if not is_digit_at(text, start) and short_number_digits(text, start) is none { return none }
-  proof signs.leads_directly(text, marker_end, start, 0)
-  start
-}
-
-// Returns where the next number of a list or a range begins. It may have a marker of its own.
-fn later_number_start(text: Str, at: Int) -> Int? {
-  claim if result is some(start) {
-    at <= start and signs.leads_to_number(text, at, signs.max_fillers)
-  }
-
-  first = skip_space(text, at)
-  if after(text, first, "and") is some(and_end) {
-    second = skip_space(text, and_end)
-    return number_start(text, try after(text, second, "including"))
-  }
-
-  number_start(text, at)
-}
-
-fn read_later_mention(text: Str, order: Order, at: Int, previous: Mention) -> Mention? {
-  claim if result is some(found) { lies_after(found, at, text) and found.is_whole_in(text) }
-  claim if result is not none { signs.leads_to_number(text, at, signs.max_fillers) }
-
-  start = try later_number_start(text, at)
-  has_marker = read_marker(text, skip_space(text, at)) is not none
-  if not has_marker and quantities.is_quantity(text, short_number_digits(text, start) else start) {
-    return none
-  }
-
-  if short_number_digits(text, start) is some(digits) {
-    short = try read_mention(text, order, digits)
-    number = try previous.number.with_last_part(short.number)
-    proof numbers.leading_dash_is_dropped(text.bytes[start..short.span.end], digits - start)
-    return Mention { ..short, number, span: Span { start, end: short.span.end } }
-  }
-
-  // The 42 of "section 104 and 42 U.S.C. 1983" begins another citation.
-  if scopes.read_code_prefix(text, start) is some((_, next))
-      and later_number_start(text, next) is not none {
-    return none
-  }
-
-  read_mention(text, order, start)
-}
-
-// Whether its first part could be a title, as that of 105-a or 2000e-17 couldn't.
-fn may_carry_title(number: Number) -> Bool {
-  first = number.first_part()
-  is_digit_at(number.last_part(), 0) and first.size <= 2 and first.to_int() is not none
-}
-
-// Whether "to" makes a range with no plural before it, as it doesn't in "a notice under section
-// 12-104 to 500 owners".
-fn are_alike(first: Number, last: Number, has_marker: Bool) -> Bool {
-  if first.has_dash() == last.has_dash() { return true }
-  if may_carry_title(if first.has_dash() { first } else { last }) { return false }
-  has_marker or (last.has_dash() and "{last}".bytes.any(byte => byte.is_letter()))
-}
-
-// Whether the hyphen here has space on both sides, and begins no item such as "- section 105".
-fn is_spaced_hyphen(text: Str, previous_end: Int, at: Int) -> Bool {
-  next = skip_space(text, at + 1)
-  is_bullet = prose.starts_line(text, at)
-    and (not is_digit_at(text, next) or prose.has_blank_line(text[previous_end..at]))
-  previous_end < at and at + 1 < next and not is_bullet
-}
-
-// Unlike `range_of`, this takes the 30 of "§ 12-104 - 30 feet" to be short, and so lower.
-fn runs_upward(first: Number, last: Number) -> Bool {
-  is_short = not last.has_dash() and is_digit_at(first.last_part(), 0)
-  first < (if is_short { first.with_last_part(last) else last } else { last })
-}
-
-fn read_range(text: Str, order: Order, first: Mention, marking: Marking) -> Item? {
-  claim if result is some(item) and first.is_whole_in(text) { item.is_whole_in(text) }
-  claim if result is some(item) {
-    item.first() == first
-      and (marking is :plural | :code_name or has_sign(text, first.pinpoint.end))
-  }
-
-  next = skip_comma(text, first.pinpoint.end)
-  joint_end = after_any(text, next, range_words)
-  hyphen = skip_space(text, first.pinpoint.end)
-  if joint_end is none and marking is not :unmarked and after(text, hyphen, "-") is some(end) {
-    if marking is :singular and not is_spaced_hyphen(text, first.pinpoint.end, hyphen) {
-      return none
-    }
-
-    last = try read_later_mention(text, order, end, first)
-    if marking is not :plural and not runs_upward(first.number, last.number) { return none }
-    return range_of(first, last)
-  }
-
-  end = try joint_end
-  last = try read_later_mention(text, order, end, first)
-  if marking is not :plural and after(text, next, "to") is not none {
-    has_marker = read_marker(text, skip_space(text, end)) is not none
-    if not are_alike(first.number, last.number, has_marker) { return none }
-  }
-
-  range_of(first, last)
-}
-
-fn read_item(text: Str, order: Order, first: Mention, marking: Marking) -> Item {
-  claim if lies_after(first, first.span.start, text) {
-    first.span.start <= result.last().pinpoint.end <= text.size
-  }
-
-  claim if first.is_whole_in(text) { result.is_whole_in(text) }
-  claim result.first().span.start == first.span.start
-  claim if first.is_whole_in(text) and result is :range(_, _) {
-    marking is :plural | :code_name or has_sign(text, first.span.start)
-  }
-
-  split_at_en_dash(text, order, first)
-    else read_range(text, order, first, marking)
-    else :single(first)
-}
-
-fn item_end(text: Str, item: Item) -> Int {
-  end = item.last().pinpoint.end
-  after(text, skip_comma(text, end), "inclusive") else end
-}
-
-// The number that a short one after this item gets its first parts from.
-fn Item.stem(self) -> Mention {
-  if @last().number.has_dash() { @last() } else { @first() }
-}
-
 // Returns the semicolons that lead on from this item to others, and whether they divide a list such
 // as "101; 104; or 105". If each of the others has a marker, they're citations of their own.
 fn read_semicolons(text: Str, order: Order, first: Item, marking: Marking) -> (List<Int>, Bool) {
   claim every at in result.0 { at + 1 < text.size and is_divider(text, at) }
 
   var semicolons = List<Int>(), item = first, has_unmarked = false
-  while joints.semicolon_at(text, item_end(text, item)) is some(semicolon) {
+  while joints.semicolon_at(text, mentions.item_end(text, item)) is some(semicolon) {
     next = skip_space(text, semicolon + 1)
     start = joints.skip_conjunction(text, next)
     mention = read_later_mention(text, order, start, item.stem()) else break
     semicolons.push(semicolon)
     if read_marker(text, start) is none { has_unmarked = true }
     if start > next and semicolons.size > 1 { return (semicolons, has_unmarked) }
-    item = read_item(text, order, mention, marking)
+    item = ranges.read_item(text, order, mention, marking)
   }
 
   (semicolons, false)
@@ -403,16 +109,16 @@ fn has_own_title(text: Str, order: Order, previous: Number, first: Mention) -> B
     return true
   }
 
-  var item = read_item(text, order, first, :plural)
+  var item = ranges.read_item(text, order, first, :plural)
   loop {
-    end = item_end(text, item)
+    end = mentions.item_end(text, item)
     start = joints.skip_joint(text, joints.semicolon_at(text, end).map(at => at + 1) else end)
     if start == skip_space(text, end) or markers.is_marked_number(text, start) { break }
     mention = read_later_mention(text, order, start, item.stem()) else break
-    item = read_item(text, order, mention, :plural)
+    item = ranges.read_item(text, order, mention, :plural)
   }
 
-  is_before_stated_title(text, item_end(text, item))
+  is_before_stated_title(text, mentions.item_end(text, item))
 }
 
 // What the words before some numbers say about their list.
@@ -458,7 +164,7 @@ fn read_list(
   var plural_from: Int? = if marking is :plural | :code_name { start } else { none }
   var mention = try read_mention(text, order, start)
   loop {
-    invariant lies_after(mention, start, text) and mention.is_whole_in(text)
+    invariant mentions.lies_after(mention, start, text) and mention.is_whole_in(text)
     invariant every item in items {
       start <= item.first().span.start
         and (item is :single(_) or plural_from is not none or has_sign(text, start))
@@ -469,8 +175,8 @@ fn read_list(
 
     invariant every at in dividers { at + 1 < text.size and is_divider(text, at) }
 
-    item = read_item(text, order, mention, marking)
-    end = item_end(text, item)
+    item = ranges.read_item(text, order, mention, marking)
+    end = mentions.item_end(text, item)
     items.push(item)
     if lead.may_be_labels { break }
 
@@ -639,23 +345,6 @@ fn read_after_act(text: Str, order: Order, at: Int) -> Citation? {
   Citation { ..citation, follows_act: true }
 }
 
-// Returns the "(" or "[" before the first citation such as "s. 3" in the number's pinpoint.
-fn Mention.remark_divider(self, whole_text: Str) -> Int? {
-  claim if result is some(at) { whole_text.get(at) is some('(' | '[') }
-
-  text = whole_text[..@pinpoint.end]
-  var opening: Int? = none
-  for at in @pinpoint.start..@pinpoint.end {
-    if text[at] is '(' | '[' { opening = at }
-    if markers.after_letter_marker(text, at) is some(end)
-        and is_digit_at(text, skip_space(text, end)) {
-      return opening
-    }
-  }
-
-  none
-}
-
 // Whether each number means the same without those before it, their marker or a title of the list.
 fn Citation.is_plain_list(self, text: Str) -> Bool {
   @scope.title is :unstated | :this_title and @items.all(item => match item {
@@ -673,8 +362,8 @@ fn Citation.remark_dividers(self, text: Str) -> List<Int> {
 
   var dividers = List<Int>(), is_inside_list = false
   for item in @items {
-    if item is :range(first, _) and first.remark_divider(text) is not none { return [] }
-    dividers.push(item.last().remark_divider(text) else continue)
+    if item is :range(first, _) and cuts.remark_opening(text, first) is not none { return [] }
+    dividers.push(cuts.remark_opening(text, item.last()) else continue)
     end = item.last().pinpoint.end
     if end == @list.end and (@rest is none or joints.semicolon_at(text, end) is none) { break }
     has_marker = read_marker(text, joints.skip_joint(text, end)) is not none
@@ -786,7 +475,7 @@ pub fn find_all(
     prove every item in citation.items {
       if numbers.is_clean_cut(whole_text, within.end) { item.is_whole_in(whole_text) }
     } by {
-      stays_whole(item, whole_text, part.size)
+      mentions.stays_whole(item, whole_text, part.size)
     }
 
     prove citation.shows_from(text, within.start) by {

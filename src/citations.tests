@@ -83,8 +83,8 @@ expect items_of("moved from section 12-110 to section 12-104") == "12-110 12-104
 
 test "a number with a dash in its middle can be read as a range" {
   for (text, other) in [("§§ 101-110", "101..110"), ("§§ 1–4–1–8", "1-4..1-8"), ("§§ 9-2", "")] {
-    expect (all_in(text)[0].items[0].first().as_range(text, :whole).map(item => show(item)) else "")
-      == other
+    range = ranges.as_range(text, :whole, all_in(text)[0].items[0].first())
+    expect (range.map(item => show(item)) else "") == other
   }
 }
 

@@ -1,8 +1,9 @@
 // Rules out, in one search for all the renumbered sections at once, the passages that can't cite
 // any of them. Only the rest are parsed.
 import extra/multi_search
-import ./citations { Citation, Item }
+import ./citations { Citation }
 import ./code { Code }
+import ./mentions { Item }
 import ./numbers { Section, last_part_of }
 import ./prose { Span, is_at, is_digit_at, is_word_at }
 import ./references { Reading }

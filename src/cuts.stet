@@ -1,8 +1,10 @@
 // Finds where words that were read as one citation have to be cut, and read again in parts.
+import ./markers
+import ./mentions { Mention }
 import ./numbers { dashes }
 import ./paragraphs
 import ./pinpoints
-import ./prose { Span, after_any, is_digit_at, is_word_at }
+import ./prose { Span, after_any, is_digit_at, is_word_at, skip_space }
 import ./signs { range_words }
 
 // Whether the line above a label in a citation calls for it. That's so if it ends in a marker or
@@ -45,4 +47,21 @@ pub fn above_paragraphs(text: Str, labels: [Span], citation: Span) -> List<Int> 
   }
 
   found.reversed()
+}
+
+// Returns the "(" or "[" before the first citation such as "s. 3" in the number's pinpoint.
+pub fn remark_opening(whole_text: Str, mention: Mention) -> Int? {
+  claim if result is some(at) { whole_text.get(at) is some('(' | '[') }
+
+  text = whole_text[..mention.pinpoint.end]
+  var opening: Int? = none
+  for at in mention.pinpoint.start..mention.pinpoint.end {
+    if text[at] is '(' | '[' { opening = at }
+    if markers.after_letter_marker(text, at) is some(end)
+        and is_digit_at(text, skip_space(text, end)) {
+      return opening
+    }
+  }
+
+  none
 }

@@ -106,3 +106,6 @@ pub fn is_plural_before_number(text: Str, at: Int) -> Bool {
   proof signs.leads_directly(text, marker.span.end, start, signs.max_fillers)
   true
 }
+
+// What comes before a number in its list, which decides whether a hyphen can make a range.
+pub type Marking = unmarked | singular | plural | code_name

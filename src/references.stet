@@ -1,8 +1,10 @@
 // Works out which sections a citation means.
-import ./citations { Citation, Item }
+import ./citations { Citation }
 import ./code { Code }
+import ./mentions { Item }
 import ./numbers { Number, Section }
 import ./prose
+import ./ranges
 import ./renumbering { Move }
 
 // For a single section, `first` and `last` are the same.
@@ -53,12 +55,12 @@ fn settle_dash(code: Code, text: Str, title: Number, item: Item) -> Item {
 
   :single(whole) = item else return item
   if not whole.number.has_dash() or is_known(code, title, whole.number) { return item }
-  if whole.as_range(text, code.changes.order) is some(range)
+  if ranges.as_range(text, code.changes.order, whole) is some(range)
       and is_known(code, title, range.first().number) {
     return range
   }
 
-  whole.as_uneven_ranges(text, code.changes.order).first_where(
+  ranges.as_uneven_ranges(text, code.changes.order, whole).first_where(
     range => is_known(code, title, range.first().number)
       and is_known(code, title, range.last().number)
   ) else item

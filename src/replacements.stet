@@ -1,6 +1,7 @@
 // Words a citation anew, keeping as much of the drafter's wording as it can.
-import ./citations { Citation, Mention }
+import ./citations { Citation }
 import ./code { Code, Run }
+import ./mentions { Mention }
 import ./numbers { Number, Section, en_dash }
 import ./prose { Span }
 import ./references { Reading, Reference }
