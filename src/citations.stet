@@ -2,14 +2,14 @@
 import ./cuts
 import ./dotted
 import ./joints
+import ./lists
 import ./markers { Marker, Marking, read_marker }
-import ./mentions { Item, Mention, read_later_mention, read_mention }
+import ./mentions { Item }
 import ./numbers { Number, Order, after_number }
 import ./paragraphs
 import ./pinpoints
 import ./prose { Span, is_digit_at, is_word_at, skip_space }
 import ./quantities
-import ./ranges
 import ./scopes { Scope }
 import ./signs { has_sign }
 import ./subsections
@@ -24,10 +24,10 @@ pub data Citation {
   marker: Marker?,
   list: Span,  // the numbers and the words between them
   items: List<Item>,
-  is_choice: Bool,         // whether they're joined by "or"
-  has_loose_number: Bool,  // one that may be no section, as in "section 110, 30 feet"
-  has_plural: Bool,        // whether any of its markers is plural
-  plural_from: Int?,       // where a number such as 103-105 may begin to be a range
+  is_choice: Bool,           // whether they're joined by "or"
+  has_loose_number: Bool,    // one that may be no section, as in "section 110, 30 feet"
+  has_plural: Bool,          // whether any of its markers is plural
+  splits_dashes_from: Int?,  // where a number such as 103-105 may begin to be a range
 
   // Where to divide it, if it's really several, as "section 104, section 105 applies" is.
   // `find_all` does that. Any semicolons after it that divide no list are here too, so that a long
@@ -45,12 +45,12 @@ pub data Citation {
 // Whether its numbers are whole, and would be so in each of its parts.
 spec fn Citation.is_whole_in(self, text: [u8]) -> Bool {
   (every item in @items { item.is_whole_in(text) })
-    and every at in @dividers { at + 1 < text.size and is_divider(text, at) }
+    and every at in @dividers { at + 1 < text.size and markers.is_cut_point(text, at) }
 }
 
 // Whether it has a range, or may turn out to.
 pub spec fn Citation.may_have_range(self) -> Bool {
-  @plural_from is not none or any item in @items { item is :range(_, _) }
+  @splits_dashes_from is not none or any item in @items { item is :range(_, _) }
 }
 
 // Whether its numbers lie from here on, and so does a sign of any range.
@@ -74,51 +74,6 @@ pub fn Citation.title_in_front(self) -> Number? {
 // Whether it's like the § 104 of "42 U.S.C. § 1983 or § 104", which may be of either title.
 pub fn Citation.is_later_without_title(self) -> Bool {
   @earlier_title is not none and @marker is not none and not @scope.states_title()
-}
-
-// Whether it's a comma, a semicolon, a "(" or "[", or a space that no digit follows.
-spec fn is_divider(text: [u8], at: Int) -> Bool {
-  text.get(at) is some(byte)
-    and (byte is ',' | ';' | '(' | '[' or prose.may_be_space(byte))
-    and not (byte == ' ' and is_digit_at(text, at + 1))
-}
-
-// Returns the semicolons that lead on from this item to others, and whether they divide a list such
-// as "101; 104; or 105". If each of the others has a marker, they're citations of their own.
-fn read_semicolons(text: Str, order: Order, first: Item, marking: Marking) -> (List<Int>, Bool) {
-  claim every at in result.0 { at + 1 < text.size and is_divider(text, at) }
-
-  var semicolons = List<Int>(), item = first, has_unmarked = false
-  while joints.semicolon_at(text, mentions.item_end(text, item)) is some(semicolon) {
-    next = skip_space(text, semicolon + 1)
-    start = joints.skip_conjunction(text, next)
-    mention = read_later_mention(text, order, start, item.stem()) else break
-    semicolons.push(semicolon)
-    if read_marker(text, start) is none { has_unmarked = true }
-    if start > next and semicolons.size > 1 { return (semicolons, has_unmarked) }
-    item = ranges.read_item(text, order, mention, marking)
-  }
-
-  (semicolons, false)
-}
-
-// Whether a title follows the numbers from `first` to the next marker, or `first` may carry another
-// title than the number before it does.
-fn has_own_title(text: Str, order: Order, previous: Number, first: Mention) -> Bool {
-  if first.number.split_title() is some(own) and own.title != previous.split_title()?.title {
-    return true
-  }
-
-  var item = ranges.read_item(text, order, first, :plural)
-  loop {
-    end = mentions.item_end(text, item)
-    start = joints.skip_joint(text, joints.semicolon_at(text, end).map(at => at + 1) else end)
-    if start == skip_space(text, end) or markers.is_marked_number(text, start) { break }
-    mention = read_later_mention(text, order, start, item.stem()) else break
-    item = ranges.read_item(text, order, mention, :plural)
-  }
-
-  is_before_stated_title(text, mentions.item_end(text, item))
 }
 
 // What the words before some numbers say about their list.
@@ -155,90 +110,31 @@ fn read_list(
 
   claim if text.get(start - 1) == ' ' and is_digit_at(text, start) { result is not none }
 
-  is_plural = marker?.is_plural == true
-  var items = List<Item>(), is_choice = false, has_plural = is_plural, end = start
-  var dividers = List<Int>(), has_loose_number = false, ends_with_conjunction = false
-  var last_semicolon = lead.last_semicolon  // of the list, as far as that's known
-  var stray_semicolons = List<Int>(), rest: Rest? = none
-  var marking = first_marking
-  var plural_from: Int? = if marking is :plural | :code_name { start } else { none }
-  var mention = try read_mention(text, order, start)
-  loop {
-    invariant mentions.lies_after(mention, start, text) and mention.is_whole_in(text)
-    invariant every item in items {
-      start <= item.first().span.start
-        and (item is :single(_) or plural_from is not none or has_sign(text, start))
-    }
-
-    invariant (plural_from is not none) == (marking is :plural | :code_name)
-    invariant plural_from is none or first_marking is :plural | :code_name or has_sign(text, start)
-
-    invariant every at in dividers { at + 1 < text.size and is_divider(text, at) }
-
-    item = ranges.read_item(text, order, mention, marking)
-    end = mentions.item_end(text, item)
-    items.push(item)
-    if lead.may_be_labels { break }
-
-    if joints.semicolon_at(text, end) is some(at) and at > last_semicolon {
-      (ahead, is_list) = read_semicolons(text, order, item, marking)
-      if not is_list {
-        stray_semicolons = ahead
-        break
-      }
-
-      last_semicolon = ahead.last() else panic("a list has two")
-    }
-
-    joint = joints.read_joint(text, end) else break
-    later = joint.span.end
-    mention = read_later_mention(text, order, later, item.stem()) else break
-    is_after_comma = joint.kind is :comma
-    if lead.has_title
-        and markers.is_marked_number(text, later)
-        and (joint.is_conjunction()
-          or is_after_comma
-          or has_own_title(text, order, item.stem().number, mention)) {
-      rest = Rest { start: later, last_semicolon }
-      break
-    }
-
-    if joint.kind is :with_or { is_choice = true }
-    if markers.is_plural_before_number(text, later) {
-      has_plural = true
-      marking = :plural
-      plural_from = plural_from else later
-    } else if marking is :unmarked and read_marker(text, later) is not none {
-      marking = :singular
-    }
-
-    ends_with_conjunction = joint.is_conjunction()
-    if is_after_comma and not lead.has_title and read_marker(text, later) is not none {
-      dividers.push(end)
-    } else if is_after_comma and not mention.number.has_dash() {
-      has_loose_number = true
-    }
+  list = try if lead.may_be_labels {
+    lists.read_first(text, order, start, first_marking)
+  } else {
+    lists.read(text, order, start, first_marking, lead.has_title, lead.last_semicolon)
   }
 
-  // Commas are in doubt only after a singular marker or an earlier citation, with no "and" or "or"
-  // before the last item.
-  if (marker is none and not lead.resumes) or is_plural or ends_with_conjunction {
-    dividers.clear()
-    has_loose_number = false
+  // Commas are in doubt only after a singular marker or an earlier citation.
+  doubts_commas = if marker is some(own) { own.marking is :singular } else { lead.resumes }
+  var dividers: List<Int> = if doubts_commas { list.commas_before_markers() } else { [] }
+  var rest: Rest? = none
+  match list.ending {
+    :plain => {}
+    :next_citation(next) => rest = Rest { start: next, last_semicolon: list.last_semicolon }
+    :stray_semicolons(semicolons) => dividers.extend(semicolons)
   }
 
-  dividers.append(stray_semicolons)
-  span = Span { start: marker?.span.start else start, end }
-  list = Span { start, end }
   Citation {
-    span,
+    span: Span { start: marker?.span.start else start, end: list.span.end },
     marker,
-    list,
-    items,
-    is_choice,
-    has_loose_number,
-    has_plural,
-    plural_from,
+    list: list.span,
+    is_choice: list.is_choice(),
+    has_loose_number: doubts_commas and list.has_loose_number(),
+    has_plural: list.last_marking() is :plural,
+    splits_dashes_from: list.splits_dashes_from(),
+    items: list.items,
     dividers,
     rest,
   }
@@ -251,8 +147,7 @@ fn read_marked_list(text: Str, order: Order, at: Int, lead: Lead) -> Citation? {
 
   marker = try read_marker(text, at)
   start = skip_space(text, marker.span.end)
-  marking: Marking = if marker.is_plural { :plural } else { :singular }
-  citation = try read_list(text, order, start, marker, marking, lead)
+  citation = try read_list(text, order, start, marker, marker.marking, lead)
   proof signs.leads_directly(text, marker.span.end, start, signs.max_fillers)
   citation
 }
@@ -266,11 +161,6 @@ fn read_bare_list(text: Str, order: Order, at: Int, lead: Lead) -> Citation? {
   marking: Marking = if lead.resumes { :singular } else { :unmarked }
   citation = try read_list(text, order, at, none, marking, Lead { ..lead, resumes: not has_dash })
   Citation { ..citation, has_loose_number: lead.resumes }
-}
-
-// Whether words such as "of this title" or "of title 30" come next.
-fn is_before_stated_title(text: Str, at: Int) -> Bool {
-  scopes.read_suffix(text, at).0.states_title()
 }
 
 // Reads "12 U.S.C. § 104" or "12 U.S.C. 104". In "unlike 42 U.S.C., section 104 of this title", the
@@ -290,7 +180,10 @@ fn read_after_code(text: Str, order: Order, at: Int) -> Citation? {
   marking: Marking = if lead.has_title { :code_name } else { :unmarked }
   citation = try (read_marked_list(text, order, next, lead)
     else read_list(text, order, next, none, marking, lead))
-  if text[at..next].has(',') and is_before_stated_title(text, citation.list.end) { return none }
+  if text[at..next].has(',') and scopes.is_before_stated_title(text, citation.list.end) {
+    return none
+  }
+
   Citation { ..citation, span: Span { start: at, end: citation.list.end }, scope }
 }
 
@@ -446,7 +339,10 @@ pub fn find_all(
       within.start <= earlier.span.start <= earlier.span.end <= min(at, within.end)
     }
 
-    invariant every divider in dividers { divider < text.size and is_divider(text, divider) }
+    invariant every divider in dividers {
+      divider < text.size and markers.is_cut_point(text, divider)
+    }
+
     invariant every _, resumption in resumptions {
       if resumption.splits_dashes { has_sign(text, within.start) }
     }
@@ -503,14 +399,14 @@ pub fn find_all(
 
     at = placed.span.end
     if citation.marker is none and resumed?.splits_dashes == true {
-      placed.plural_from = citation.list.start
+      placed.splits_dashes_from = citation.list.start
     }
 
     (title_in_front, first) = (placed.title_in_front(), resumed?.first else found.size)
     sequel = surroundings.read_sequel(text, closings, placed)
     for start in surroundings.resumptions(text, placed, sequel, has_plural) {
       if not paragraphs.within(labels, Span { start, end: start + 1 }).is_empty() { continue }
-      splits_dashes = placed.plural_from is not none
+      splits_dashes = placed.splits_dashes_from is not none
       resumptions[start] = Resumption { title_in_front, first, has_plural, splits_dashes }
     }
 

@@ -1,3 +1,5 @@
+import ./ranges
+
 fn all_in(text: Str) -> List<Citation> { find_all(text, Span { start: 0, end: text.size }) }
 
 fn words_of(text: Str) -> List<Text> { all_in(text).map(citation => citation.span.of(text)) }

@@ -65,7 +65,7 @@ fn read_label(line: Str, at: Int, order: Order) -> (Level, Int)? {
 
   // With no marker, "12-104." is a heading, but "3." only labels a paragraph.
   is_section = match marker {
-    some(found) => not found.is_plural and after(line, at, "subsection") is none
+    some(found) => found.marking is :singular and after(line, at, "subsection") is none
     none => number.has_dash() and line.get(end) == '.'
   }
 

@@ -6,19 +6,17 @@ import ./scopes
 import ./signs { has_sign, plural_markers, singular_markers }
 import ./subsections
 
+// What comes before a number in its list. If it splits dashes, a number such as 103-105 may be a
+// range.
+pub table Marking | splits_dashes: Bool {
+  unmarked        | false
+  singular        | false
+  plural          | true
+  code_name       | true
+}
+
 // The word or sign that introduces the numbers.
-pub data Marker { span: Span, is_plural: Bool }
-
-// Whether a marker is here whose number could stand alone, as that of "§ -105" couldn't.
-pub fn is_marked_number(text: Str, at: Int) -> Bool {
-  read_marker(text, at) is some(marker) and is_digit_at(text, skip_space(text, marker.span.end))
-}
-
-// Finds the § of " and § 104", ", or § 104" or ", § 104".
-pub fn marker_after_joint(text: Str, at: Int) -> Int? {
-  start = joints.skip_joint(text, at)
-  if start > skip_space(text, at) and is_marked_number(text, start) { start } else { none }
-}
+pub data Marker { span: Span, marking: Marking } where marking is :singular | :plural
 
 // Where the number would begin, if "section ", "Section " or "§ " begins a word here.
 spec fn after_plain_marker(text: [u8], at: Int) -> Int? {
@@ -35,6 +33,14 @@ pub spec fn is_plain_citation(text: [u8], at: Int) -> Bool {
   after_plain_marker(text, at) is some(start) and is_digit_at(text, start)
 }
 
+// Whether it's a comma, a semicolon, a "(" or "[", or a space that no digit follows. So a cut there
+// parts no plain citation's marker from its number.
+pub spec fn is_cut_point(text: [u8], at: Int) -> Bool {
+  text.get(at) is some(byte)
+    and (byte is ',' | ';' | '(' | '[' or prose.may_be_space(byte))
+    and not (byte == ' ' and is_digit_at(text, at + 1))
+}
+
 const letter_markers: List<Text> = ["s.", "ss."]
 
 // These count only in lowercase, and where they begin a line or follow a space or "(".
@@ -48,7 +54,7 @@ pub fn after_letter_marker(text: Str, at: Int) -> Int? {
 pub fn read_marker(text: Str, at: Int) -> Marker? {
   claim if result is some(marker) {
     marker.span.start == at
-      and any word in (if marker.is_plural { plural_markers } else { singular_markers }) {
+      and any word in (if marker.marking is :plural { plural_markers } else { singular_markers }) {
         prose.is_at(text, at, word) and marker.span.end == at + word.size
       }
   }
@@ -65,13 +71,24 @@ pub fn read_marker(text: Str, at: Int) -> Marker? {
   }
 
   if after_any(text, at, plural_markers) is some(end) {
-    return Marker { span: Span { start: at, end }, is_plural: true }
+    return Marker { span: Span { start: at, end }, marking: :plural }
   }
 
   Marker {
     span: Span { start: at, end: try after_any(text, at, singular_markers) },
-    is_plural: false,
+    marking: :singular,
   }
+}
+
+// Whether a marker is here whose number could stand alone, as that of "§ -105" couldn't.
+pub fn is_marked_number(text: Str, at: Int) -> Bool {
+  read_marker(text, at) is some(marker) and is_digit_at(text, skip_space(text, marker.span.end))
+}
+
+// Finds the § of " and § 104", ", or § 104" or ", § 104".
+pub fn marker_after_joint(text: Str, at: Int) -> Int? {
+  start = joints.skip_joint(text, at)
+  if start > skip_space(text, at) and is_marked_number(text, start) { start } else { none }
 }
 
 // Whether these could be the first words of a citation.
@@ -97,15 +114,20 @@ pub fn first_in(text: Str, span: Span) -> Int? {
   none
 }
 
-pub fn is_plural_before_number(text: Str, at: Int) -> Bool {
+fn is_plural_before_number(text: Str, at: Int) -> Bool {
   claim if result { has_sign(text, at) }
 
   marker = read_marker(text, at) else return false
   start = skip_space(text, marker.span.end)
-  if not marker.is_plural or text.get(start) is not some('0'..='9' | '-') { return false }
+  if marker.marking is not :plural or text.get(start) is not some('0'..='9' | '-') { return false }
   proof signs.leads_directly(text, marker.span.end, start, signs.max_fillers)
   true
 }
 
-// What comes before a number in its list, which decides whether a hyphen can make a range.
-pub type Marking = unmarked | singular | plural | code_name
+// Returns the marking of the list's next number, which begins here or has its marker here.
+pub fn Marking.next(self, text: Str, at: Int) -> Marking {
+  claim if result.splits_dashes { @splits_dashes or has_sign(text, at) }
+
+  if is_plural_before_number(text, at) { return :plural }
+  if self is :unmarked and read_marker(text, at) is not none { :singular } else { self }
+}

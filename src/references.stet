@@ -130,13 +130,13 @@ spec fn looks_up(references: [Reference], item: Item) -> Bool {
 // Whether it looks up the citation's items and no others. After a plural marker or a code's name, a
 // number that's no section's may be looked up as a range instead.
 pub spec fn Reading.follows(self, code: Code, citation: Citation) -> Bool {
-  is_plural = citation.plural_from is not none
+  splits_dashes = citation.splits_dashes_from is not none
   (every item in citation.items {
     looks_up(@references, item)
-      or (is_plural and item is :single(whole) and not is_known(code, @title, whole.number))
+      or (splits_dashes and item is :single(whole) and not is_known(code, @title, whole.number))
   })
     and every cited in @references {
-      is_plural or any item in citation.items { cited.is_from(item) }
+      splits_dashes or any item in citation.items { cited.is_from(item) }
     }
 }
 
@@ -149,8 +149,8 @@ fn read_in(code: Code, text: Str, citation: Citation, title: Number) -> Reading 
   claim result.follows(code, citation) and begins_in_full(result.references)
 
   items = citation.items.map(item => {
-    is_plural = citation.plural_from is some(start) and start <= item.first().span.start
-    if is_plural { settle_dash(code, text, title, item) } else { item }
+    splits_dashes = citation.splits_dashes_from is some(start) and start <= item.first().span.start
+    if splits_dashes { settle_dash(code, text, title, item) } else { item }
   })
 
   is_stated = citation.scope.states_title()

@@ -237,6 +237,9 @@ pub fn read_suffix(text: Str, at: Int) -> (Scope, Int) {
   (scope, end)
 }
 
+// Whether words such as "of this title" or "of title 30" come next.
+pub fn is_before_stated_title(text: Str, at: Int) -> Bool { read_suffix(text, at).0.states_title() }
+
 fn likely(title: Number) -> Scope { Scope { title: :unclear, likely_title: title } }
 
 // Reads a remark between commas, which stays within its sentence, and returns its second comma.
