@@ -1,8 +1,10 @@
 // Finds where words that were read as one citation have to be cut, and read again in parts.
-import ./markers
+import ./joints
+import ./markers { read_marker }
 import ./mentions { Mention }
 import ./numbers { dashes }
 import ./paragraphs
+import ./phrases { Phrase }
 import ./pinpoints
 import ./prose { Span, after_any, is_digit_at, is_word_at, skip_space }
 import ./signs { range_words }
@@ -25,7 +27,7 @@ fn is_called_for(text: Str, label: Span) -> Bool {
 }
 
 // Returns the line breaks where a citation has to stop, since a paragraph starts below each.
-pub fn above_paragraphs(text: Str, labels: [Span], citation: Span) -> List<Int> {
+fn above_paragraphs(text: Str, labels: [Span], citation: Span) -> List<Int> {
   claim every at in result { text.get(at) == '\n' }
 
   var found = List<Int>(), next_label = text.size
@@ -50,7 +52,7 @@ pub fn above_paragraphs(text: Str, labels: [Span], citation: Span) -> List<Int> 
 }
 
 // Returns the "(" or "[" before the first citation such as "s. 3" in the number's pinpoint.
-pub fn remark_opening(whole_text: Str, mention: Mention) -> Int? {
+fn remark_opening(whole_text: Str, mention: Mention) -> Int? {
   claim if result is some(at) { whole_text.get(at) is some('(' | '[') }
 
   text = whole_text[..mention.pinpoint.end]
@@ -64,4 +66,58 @@ pub fn remark_opening(whole_text: Str, mention: Mention) -> Int? {
   }
 
   none
+}
+
+// Whether each number means the same without those before it, their marker or a title of the list.
+fn is_plain_list(text: Str, phrase: Phrase) -> Bool {
+  phrase.scope.title is :unstated | :this_title and phrase.list.items.all(item => match item {
+    :single(only) => not only.number.has_dash()
+    :range(first, last) => not first.number.has_dash()
+      and not last.number.has_dash()
+      and not text[first.pinpoint.end..last.span.start].has('-')
+  })
+}
+
+// Returns where to cut it so that "(see s. 3)" interrupts it, as "(see § 3)" does. It stays whole
+// if that could lose one of its own sections, as in "sections 101 (see s. 3) through 110".
+fn at_remarks(text: Str, phrase: Phrase) -> List<Int> {
+  claim every at in result { text.get(at) is some('(' | '[') }
+
+  var found = List<Int>(), is_inside_list = false
+  for item in phrase.list.items {
+    if item is :range(first, _) and remark_opening(text, first) is not none { return [] }
+    found.push(remark_opening(text, item.last()) else continue)
+    end = item.last().pinpoint.end
+    goes_on = phrase.list.ending is :next_citation(_) and joints.semicolon_at(text, end) is not none
+    if end == phrase.list.span.end and not goes_on { break }
+    has_marker = read_marker(text, joints.skip_joint(text, end)) is not none
+    if not has_marker and joints.number_after_conjunction(text, end) is none { return [] }
+    is_inside_list = true
+  }
+
+  if is_inside_list and not is_plain_list(text, phrase) { [] } else { found }
+}
+
+// Returns the commas that make it several citations, as "section 104, section 105 applies" is.
+fn at_commas(phrase: Phrase) -> List<Int> {
+  if phrase.doubts_commas { phrase.list.commas_before_markers() } else { [] }
+}
+
+// No citation reaches across these. Cutting there lets a long run of them be looked along just
+// once.
+fn at_stray_semicolons(phrase: Phrase) -> List<Int> {
+  if phrase.list.ending is :stray_semicolons(semicolons) { semicolons } else { [] }
+}
+
+// Returns the cuts of the first kind that the phrase needs, in order. Its parts may need others.
+// `labels` are those that start paragraphs.
+pub fn find_all(text: Str, labels: [Span], phrase: Phrase) -> List<Int> {
+  claim if phrase.list.is_whole_in(text) {
+    every at in result { at < text.size and markers.is_cut_point(text, at) }
+  }
+
+  line_breaks = above_paragraphs(text, labels, phrase.span)
+  if not line_breaks.is_empty() { return line_breaks }
+  punctuation = at_commas(phrase) + at_stray_semicolons(phrase)
+  if punctuation.is_empty() { at_remarks(text, phrase) } else { punctuation }
 }

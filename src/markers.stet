@@ -6,13 +6,27 @@ import ./scopes
 import ./signs { has_sign, plural_markers, singular_markers }
 import ./subsections
 
-// What comes before a number in its list. If it splits dashes, a number such as 103-105 may be a
-// range.
-pub table Marking | splits_dashes: Bool {
-  unmarked        | false
-  singular        | false
-  plural          | true
-  code_name       | true
+// What comes before a number in its list, which may have begun in an earlier citation. If it splits
+// dashes, a number such as 103-105 may be a range. If it has a plural, the list may go on at a
+// comma after parentheses.
+pub table Marking       | splits_dashes: Bool | has_plural: Bool {
+  unmarked              | false               | false
+  singular              | false               | false
+  plural                | true                | true
+  code_name             | true                | false
+  singular_after_plural | false               | true
+  resumed_plural        | true                | true
+  resumed_code_name     | true                | false
+}
+
+// The marking that a citation begins with, if it goes on with a list that ended in `earlier`. `own`
+// is its marker's, if it has one.
+pub table resumed(own: Marking, earlier: Marking) -> Marking {
+  :plural   | _                                => :plural
+  :unmarked | :plural or :resumed_plural       => :resumed_plural
+  :unmarked | :code_name or :resumed_code_name => :resumed_code_name
+  _         | :plural or :resumed_plural or :singular_after_plural => :singular_after_plural
+  _         | _                                => :singular
 }
 
 // The word or sign that introduces the numbers.

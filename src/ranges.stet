@@ -112,7 +112,8 @@ fn read_range(text: Str, order: Order, first: Mention, marking: Marking) -> Item
   joint_end = after_any(text, next, range_words)
   hyphen = skip_space(text, first.pinpoint.end)
   if joint_end is none and marking is not :unmarked and after(text, hyphen, "-") is some(end) {
-    if marking is :singular and not is_spaced_hyphen(text, first.pinpoint.end, hyphen) {
+    takes_any_hyphen = marking is :plural | :code_name
+    if not takes_any_hyphen and not is_spaced_hyphen(text, first.pinpoint.end, hyphen) {
       return none
     }
 

@@ -1,7 +1,7 @@
 // Reads the words around a citation that bear on it, though its offsets don't cover them.
-import ./citations { Citation }
 import ./joints
 import ./markers
+import ./phrases { Phrase }
 import ./pinpoints
 import ./prose { Span, skip_comma, skip_space }
 import ./scopes { Scope }
@@ -27,66 +27,68 @@ pub data Sequel {
   overrules_earlier_title: Bool = false,
 }
 
-pub fn read_sequel(text: Str, closings: Map<Int, Int>, citation: Citation) -> Sequel {
-  interruption_end = after_interruption(text, closings, citation.span.end)
+pub fn read_sequel(text: Str, closings: Map<Int, Int>, phrase: Phrase) -> Sequel {
+  interruption_end = after_interruption(text, closings, phrase.span.end)
 
   // The ", § 105," of "12 U.S.C. § 103, § 104, § 105, of title 30" is no remark on § 104.
-  own_end = interruption_end else citation.span.end
-  if citation.title_in_front() is not none
-      and markers.marker_after_joint(text, own_end) is not none {
+  own_end = interruption_end else phrase.span.end
+  if phrase.title_in_front() is not none and markers.marker_after_joint(text, own_end) is not none {
     return Sequel { scope: Scope {}, interruption_end, end: own_end }
   }
 
-  if citation.is_later_without_title() and scopes.after_this_title(text, own_end) is some(end) {
+  may_share_title = phrase.earlier_title() is not none
+    and phrase.marker is not none
+    and not phrase.scope.states_title()
+  if may_share_title and scopes.after_this_title(text, own_end) is some(end) {
     return Sequel { scope: Scope {}, interruption_end, end, overrules_earlier_title: true }
   }
 
   (scope, end) = match interruption_end {
     some(next) => scopes.read_cut_off_title(text, next)
-    none => scopes.read_later_title(text, citation.span.end)
+    none => scopes.read_later_title(text, phrase.span.end)
   }
 
   Sequel { scope, interruption_end, end }
 }
 
 // A title that the citation states itself always stands.
-pub fn scope_of(text: Str, citation: Citation, sequel: Sequel) -> Scope {
-  claim if citation.scope.title is not :unstated { result.title == citation.scope.title }
+pub fn scope_of(text: Str, phrase: Phrase, sequel: Sequel) -> Scope {
+  claim if phrase.scope.title is not :unstated { result.title == phrase.scope.title }
 
-  var scope = citation.scope
+  var scope = phrase.scope
   if scope.title is :unstated {
     scope = Scope { ..sequel.scope, names_division: scope.names_division }
   }
 
-  if scopes.is_after_law(text, citation.span.start) { scope.note_law() }
+  if scopes.is_after_law(text, phrase.span.start) { scope.note_law() }
   scope
 }
 
 // Whether it ends with words such as "of title 30" or "of this code", and not "of chapter 3".
-fn ends_with_title(text: Str, citation: Citation) -> Bool {
-  citation.span.end > citation.list.end
-    and (citation.scope.title is not :unstated
-      or prose.after_words(text, skip_comma(text, citation.list.end), "of this") is not none)
+fn ends_with_title(text: Str, phrase: Phrase) -> Bool {
+  phrase.span.end > phrase.list.span.end
+    and (phrase.scope.title is not :unstated
+      or prose.after_words(text, skip_comma(text, phrase.list.span.end), "of this") is not none)
 }
 
 // Returns where the 104 of "section 101 of title 30 or 104" or "§§ 101 (see § 3) and 104" begins.
 // After a plural marker, a comma does for the "and" of the second. There may be one of each, as in
 // "§§ 101 (see § 3), 104 as amended, of title 30 or 105". A list with a title in front goes on
 // at a marker too.
-pub fn resumptions(text: Str, citation: Citation, sequel: Sequel, has_plural: Bool) -> List<Int> {
+pub fn resumption_starts(text: Str, phrase: Phrase, sequel: Sequel) -> List<Int> {
   var starts = List<Int>()
-  if has_plural
+  if phrase.list.last_marking().has_plural
       and sequel.interruption_end is some(end)
       and joints.number_after_comma(text, end) is some(start) {
     starts.push(start)
   }
 
-  is_cut_off = sequel.end > citation.span.end or ends_with_title(text, citation)
+  is_cut_off = sequel.end > phrase.span.end or ends_with_title(text, phrase)
   if is_cut_off and joints.number_after_conjunction(text, sequel.end) is some(start) {
     starts.push(start)
   }
 
-  if citation.title_in_front() is not none {
+  if phrase.title_in_front() is not none {
     (_, end) = scopes.read_suffix(text, sequel.end)  // as in "Title 30, section 7 of this code"
     if markers.marker_after_joint(text, end) is some(start) { starts.push(start) }
   }
