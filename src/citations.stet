@@ -1,15 +1,21 @@
 // Recognizes citations of sections, whatever they cite. This module knows nothing of the table.
-import ./cuts
+//
+// It's the top of the reader, whose modules each import only those further down this list:
+// - scanner steps through a passage
+// - cuts and surroundings say where a phrase is cut, and what the words around it add
+// - phrases reads one citation's own words
+// - lists, ranges and mentions read its numbers
+// - pinpoints, dotted and parentheses read what follows each number
+// - markers, subsections, joints and quantities read the words before and between the numbers
+// - paragraphs, scopes, signs, numbers and prose read no citation
 import ./markers { Marker }
 import ./mentions { Item }
 import ./numbers { Number, Order }
-import ./paragraphs
-import ./phrases { Resumption }
-import ./prose { Span, is_word_at }
+import ./prose { Span }
 import ./quantities
+import ./scanner { Found }
 import ./scopes { Scope }
 import ./signs { has_sign }
-import ./subsections
 import ./surroundings
 
 pub data Citation {
@@ -50,6 +56,41 @@ pub fn Citation.is_later_without_title(self) -> Bool {
   @earlier_title is not none and @marker is not none and not @scope.states_title()
 }
 
+// The title in front of the list that it goes on with, unless the words after it overrule that.
+fn earlier_title_of(found: Found) -> Number? {
+  if found.sequel.overrules_earlier_title { none } else { found.phrase.earlier_title() }
+}
+
+// Returns the `later_numbers` of each citation that has any, by its index.
+fn later_numbers_by_head(all: [Found]) -> Map<Int, List<Number>> {
+  var by_head = Map<Int, List<Number>>()
+  for found in all {
+    head = found.phrase.resumption?.head else continue
+    if earlier_title_of(found) is none or found.phrase.scope.states_title() { continue }
+    by_head.get_or_insert(head, []).push(found.phrase.list.items[0].first().number)
+  }
+
+  by_head
+}
+
+fn citation_of(text: Str, take found: Found, take later_numbers: List<Number>) -> Citation {
+  earlier_title = earlier_title_of(found)
+  Found { phrase, sequel } = take found
+  Citation {
+    span: phrase.span,
+    marker: phrase.marker,
+    list: phrase.list.span,
+    is_choice: phrase.list.is_choice(),
+    has_loose_number: phrase.has_loose_number(),
+    splits_dashes_from: phrase.list.splits_dashes_from(),
+    scope: surroundings.scope_of(text, phrase, sequel),
+    follows_act: phrase.follows_act,
+    items: phrase.list.items,
+    earlier_title,
+    later_numbers,
+  }
+}
+
 // Returns the citations that lie wholly within this part of the text, in order. `labels` are those
 // that start paragraphs.
 pub fn find_all(
@@ -84,95 +125,12 @@ pub fn find_all(
   }
 
   text = whole_text[..within.end]
-  closings = prose.closings(text, within.start)
-  var found = List<Citation>(), at = within.start
-  var dividers = List<Int>()                // those that lie ahead, with the nearest last
-  var resumptions = Map<Int, Resumption>()  // where lists go on
-  var subsections_end = at
-  while at < text.size {
-    invariant within.start <= at
-    invariant every earlier in found {
-      within.start <= earlier.span.start <= earlier.span.end <= min(at, within.end)
-    }
-
-    invariant every divider in dividers {
-      divider < text.size and markers.is_cut_point(text, divider)
-    }
-
-    invariant every _, resumption in resumptions {
-      if resumption.marking.splits_dashes { has_sign(text, within.start) }
-    }
-
-    invariant every start in within.start..at {
-      if markers.is_plain_citation(text, start) {
-        any earlier in found { earlier.span.start <= start < earlier.span.end }
-      }
-    }
-
-    while dividers.last() is some(passed) and passed <= at { _ = dividers.pop() }
-    part = text[..(dividers.last() else text.size)]
-    prove if markers.is_plain_citation(text, at) { markers.is_plain_citation(part, at) }
-
-    is_alone = at < subsections_end and subsections.after_dashed_labels(text, at) is not none
-    var phrase = phrases.read(part, order, at, resumptions, is_alone)
-      else phrases.read_after_act(part, order, at, resumptions) else {
-        subsections_end = subsections.after_labels(part, at) else subsections_end
-
-        // Stepping over a whole token keeps 12-104 from being found in 112-104 or A-12-104.
-        at = if is_word_at(text, at) { numbers.token_end(text, at) } else { at + 1 }
-        continue
-      }
-
-    places = cuts.find_all(part, labels, phrase)
-    if not places.is_empty() {
-      // Read it again, a part at a time.
-      dividers.extend(places.reversed())
-      continue
-    }
-
-    // Where a cut follows a label's period, that only seemed to end the sentence.
-    if phrase.ends_before_own_period(text) {
-      phrase.span.end += 1
-      phrase.list.span.end += 1
-    }
-
-    at = phrase.span.end
-    sequel = surroundings.read_sequel(text, closings, phrase)
-    resumption = Resumption {
-      head: phrase.resumption?.head else found.size,
-      title_in_front: phrase.title_in_front(),
-      marking: phrase.list.last_marking(),
-    }
-
-    for start in surroundings.resumption_starts(text, phrase, sequel) {
-      if not paragraphs.within(labels, Span { start, end: start + 1 }).is_empty() { continue }
-      resumptions[start] = resumption
-    }
-
-    if phrase.list.ending is :next_citation(start) {
-      resumptions[start] = Resumption { ..resumption, last_semicolon: phrase.list.last_semicolon }
-    }
-
-    citation = Citation {
-      span: phrase.span,
-      marker: phrase.marker,
-      list: phrase.list.span,
-      items: phrase.list.items,
-      is_choice: phrase.list.is_choice(),
-      has_loose_number: phrase.has_loose_number(),
-      splits_dashes_from: phrase.list.splits_dashes_from(),
-      scope: surroundings.scope_of(text, phrase, sequel),
-      earlier_title: if sequel.overrules_earlier_title { none } else { phrase.earlier_title() },
-      follows_act: phrase.follows_act,
-      later_numbers: [],
-    }
-
-    if citation.earlier_title is not none and not citation.scope.states_title() {
-      found[resumption.head].later_numbers.push(citation.items[0].first().number)
-    }
-
-    found.push(citation)
+  all = scanner.find_all(text, within.start, order, labels)
+  later_numbers = later_numbers_by_head(all)
+  var citations = List<Citation>()
+  for index, found in take all {
+    citations.push(citation_of(text, found, later_numbers.get(index) else []))
   }
 
-  found
+  citations
 }

@@ -207,7 +207,7 @@ pub fn read_after_act(text: Str, order: Order, at: Int, resumptions: Resumptions
 }
 
 // Whether it ends with the a of "§ 104(1)a., § 105".
-pub fn Phrase.ends_before_own_period(self, text: Str) -> Bool {
+fn Phrase.ends_before_own_period(self, text: Str) -> Bool {
   claim if result { @span.end < text.size }
 
   if text.get(@span.end) != '.' { return false }
@@ -215,4 +215,15 @@ pub fn Phrase.ends_before_own_period(self, text: Str) -> Bool {
   last.pinpoint.end == @span.end
     and dotted.has_own_period(text, @span.end)
     and pinpoints.pinpoint_end(text, last.span.end) > @span.end
+}
+
+// A phrase that was read up to a cut may lack its last period, which only seemed to end the
+// sentence.
+pub fn Phrase.with_own_period(take self, text: Str) -> Phrase {
+  if @ends_before_own_period(text) {
+    @span.end += 1
+    @list.span.end += 1
+  }
+
+  self
 }

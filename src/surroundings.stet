@@ -1,6 +1,7 @@
 // Reads the words around a citation that bear on it, though its offsets don't cover them.
 import ./joints
 import ./markers
+import ./paragraphs
 import ./phrases { Phrase }
 import ./pinpoints
 import ./prose { Span, skip_comma, skip_space }
@@ -74,8 +75,8 @@ fn ends_with_title(text: Str, phrase: Phrase) -> Bool {
 // Returns where the 104 of "section 101 of title 30 or 104" or "§§ 101 (see § 3) and 104" begins.
 // After a plural marker, a comma does for the "and" of the second. There may be one of each, as in
 // "§§ 101 (see § 3), 104 as amended, of title 30 or 105". A list with a title in front goes on
-// at a marker too.
-pub fn resumption_starts(text: Str, phrase: Phrase, sequel: Sequel) -> List<Int> {
+// at a marker too. None goes on at one of `labels`, which start paragraphs.
+pub fn resumption_starts(text: Str, labels: [Span], phrase: Phrase, sequel: Sequel) -> List<Int> {
   var starts = List<Int>()
   if phrase.list.last_marking().has_plural
       and sequel.interruption_end is some(end)
@@ -93,5 +94,6 @@ pub fn resumption_starts(text: Str, phrase: Phrase, sequel: Sequel) -> List<Int>
     if markers.marker_after_joint(text, end) is some(start) { starts.push(start) }
   }
 
+  starts.retain(start => paragraphs.within(labels, Span { start, end: start + 1 }).is_empty())
   starts
 }
