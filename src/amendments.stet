@@ -204,7 +204,7 @@ const unfinished: List<Text> = [
 ]
 
 // A sentence that begins with one of these may be the text of an instruction before it.
-const doubtful_starts: List<Text> = ["\"", "“", "``", "'", "‘", "[", "#"]
+const doubtful_starts: List<Text> = quotations.opening_marks + ["[", "#"]
 
 // A period ends a sentence if a capital, a label, a section sign or a quotation follows, perhaps
 // past a closing mark.
@@ -213,7 +213,7 @@ fn next_sentence(text: Str, period: Int) -> Int? {
     period < start and every at in period + 1..start { not is_letter_at(text, at) }
   }
 
-  end = after_any(text, period + 1, ["\"", "”", "''", "'", "’"]) else period + 1
+  end = after_any(text, period + 1, quotations.closing_marks) else period + 1
   start = skip_space(text, end)
   is_start = is_capital_at(text, start)
     or after_any(text, start, ["(", "§"]) is not none

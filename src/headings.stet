@@ -3,6 +3,7 @@ import unicode
 import ./markers
 import ./numbers { Number, Order, after_number }
 import ./prose { Span, after, after_any, is_capital_at, skip_space }
+import ./quotations { closing_marks, opening_marks }
 import ./scopes
 
 pub type Level = title(Number) | chapter | part | section(Number)
@@ -16,8 +17,6 @@ pub fn is_of_any(number: Number, titles: [Number]) -> Bool {
   not titles.is_empty() and number.split_title() is some(section) and titles.has(section.title)
 }
 
-const closing_marks: List<Text> = ["\"", "”", "'", "’"]
-
 // Whether "defined" comes straight after a quotation.
 fn says_defined(words: Str) -> Bool {
   lower = words.lower_ascii()
@@ -27,7 +26,7 @@ fn says_defined(words: Str) -> Bool {
 // Whether a caption such as `“Fee” defined` follows the label. One that spells out its noun could
 // begin a sentence, as in `Section 5 “Fees” applies`, so it takes more than the quotation.
 fn is_quoted_caption(label: Str, rest: Str) -> Bool {
-  first_letter = after_any(rest, 0, ["\"", "“", "``", "'", "‘"]) else return false
+  first_letter = after_any(rest, 0, opening_marks) else return false
   caption = rest.trim_end().trim_suffix(".")
   is_capital_at(rest, first_letter)
     and (label.contains("§")

@@ -18,6 +18,15 @@ table Sign        | spelling: Str | kind: Kind | facing: Facing {
   right_single    | "’"           | :single    | :right
 }
 
+fn spellings(is_wanted: fn(Facing) -> Bool) -> List<Text> {
+  Sign.all.filter(sign => is_wanted(sign.facing)).map(sign => Text(sign.spelling))
+}
+
+// The marks that can open a quotation, those that can close one, and those that can do either.
+pub const opening_marks: List<Text> = spellings(facing => facing is not :right)
+pub const closing_marks: List<Text> = spellings(facing => facing is not :left)
+const straight_marks: List<Text> = spellings(facing => facing is :straight)
+
 data Mark { span: Span, kind: Kind, opens: Bool }
 
 // Whether a straight or curly double mark begins here.
@@ -87,7 +96,7 @@ fn is_opening(text: Str, span: Span, kind: Kind, previous: Mark?) -> Bool {
 
   var earlier = text[..span.start]
   before = earlier.next_back() else return true
-  next = after_any(text, span.end, ["\"", "'"]) else span.end  // It may open with another.
+  next = after_any(text, span.end, straight_marks) else span.end  // It may open with another.
   is_before_text = is_word_at(text, next) or after_any(text, next, ["(", "§"]) is not none
   if before is ':' | '-' | '—' | '/' | '*' | '_' { return is_before_text }
   if before is '"' | '\'' | '`' | '“' | '‘' { return is_before_text and previous?.opens == true }
@@ -188,18 +197,6 @@ pub data Quotation { kind: Kind, opening: Span, closing: Span? }
 
 pub fn Quotation.end(self) -> Int { @closing?.end else @opening.end }
 
-type Role = opening | reopening | closing | apostrophe
-
-fn role_of(text: Str, marks: [Mark], index: Int) -> Role {
-  mark = marks[index]
-  next = marks.get(index + 1)
-  if mark.opens {
-    if next is some(later) and may_continue(text, mark, later) { :reopening } else { :opening }
-  } else {
-    if next is some(later) and is_possessive(text, mark, later) { :apostrophe } else { :closing }
-  }
-}
-
 // Whether a sentence goes on after this mark, as it does after “Fee Act” in `“Fee Act”, and`.
 fn sentence_goes_on(text: Str, closing: Mark) -> Bool {
   text.get(skip_space(text, closing.span.end)) is some('a'..='z' | ',' | ')')
@@ -244,47 +241,93 @@ fn opens_inner(text: Str, opening: Mark, closing: Mark, later: Mark, is_near: Bo
 // A quotation that seems to have ended: its marks, by their indexes, and how many are around it.
 data Ended { reopenings: List<Int>, closing: Int, depth: Int }
 
-// Returns the indexes of the marks that only seem to reopen a quotation: none is open, or it goes
-// on after the mark that would then close it.
-fn find_false_reopenings(text: Str, marks: [Mark]) -> Set<Int> {
-  var found = Set<Int>(), ended: Ended? = none, paragraph_end = 0
-  var open = List<List<Int>>()  // the marks that have reopened each quotation that's open
-  for index, mark in marks {
-    role = role_of(text, marks, index)
-    if role is :reopening | :closing
-        and edit ended is some(last)
-        and last.depth == open.size
-        and last.reopenings.last() is some(doubtful) {
-      closing = marks[last.closing]
-      if paragraph_end < closing.span.end {
-        paragraph_end = prose.paragraph_end(text, closing.span.end)
-      }
+// The quotations around the mark that's being read.
+type Nesting {
+  open: List<List<Int>> = [],  // for each, the indexes of the marks that have reopened it
+  ended: Ended? = none,        // the last that was reopened, and then closed
+  paragraph_end: Int = 0,      // of the paragraph in which it was closed
+}
 
-      // Inside another quotation, a closing mark may well be that one's.
-      is_near = prose.space_start(text, mark.span.start) <= paragraph_end
-      if (open.is_empty() or is_phrase(text, marks[doubtful], closing))
-          and opens_inner(text, marks[doubtful], closing, mark, is_near) {
-        found.add(doubtful)
-        _ = last.reopenings.pop()
-        open.push(replace(edit last.reopenings, []))
-      }
+// Whether each mark that was taken to reopen a quotation comes before this index, and opens.
+spec fn Nesting.is_before(self, marks: [Mark], end: Int) -> Bool {
+  (every reopenings in @open { all_open_before(marks, reopenings, end) })
+    and if @ended is some(last) { all_open_before(marks, last.reopenings, end) }
+}
+
+spec fn all_open_before(marks: [Mark], indexes: [Int], end: Int) -> Bool {
+  every index in indexes { 0 <= index < end and marks.get(index)?.opens == true }
+}
+
+// A mark that closes or reopens a quotation may show that the last to end is still open, since its
+// last paragraph was really a quotation inside it. This returns the mark that began that one.
+fn Nesting.resume_ended(edit self, text: Str, marks: [Mark], index: Int) -> Int? {
+  claim if old @is_before(marks, index) {
+    @is_before(marks, index) and if result is some(inner) { all_open_before(marks, [inner], index) }
+  }
+
+  edit last = @ended else return none
+  if last.depth != @open.size { return none }
+  inner = try copy last.reopenings.last()
+  (opening, closing, mark) = (marks[inner], marks[last.closing], marks[index])
+  if @paragraph_end < closing.span.end {
+    @paragraph_end = prose.paragraph_end(text, closing.span.end)
+  }
+
+  // Inside another quotation, a closing mark may well be that one's.
+  if not @open.is_empty() and not is_phrase(text, opening, closing) { return none }
+  is_near = prose.space_start(text, mark.span.start) <= @paragraph_end
+  if not opens_inner(text, opening, closing, mark, is_near) { return none }
+  _ = last.reopenings.pop()
+  @open.push(replace(edit last.reopenings, []))
+  inner
+}
+
+type Role = opening | reopening | closing | apostrophe
+
+// Decides what each mark does, where all are of one kind. A mark that could begin a paragraph
+// reopens the quotation around it, unless there's none or a later mark shows otherwise.
+fn find_roles(text: Str, marks: [Mark]) -> List<(Span, Role)> {
+  claim result.size == marks.size and every i in 0..marks.size { marks[i].may_have(result[i]) }
+
+  var roles = List<(Span, Role)>(), nesting = Nesting {}
+  for index, mark in marks {
+    invariant roles.size == index and every i in 0..index { marks[i].may_have(roles[i]) }
+    invariant nesting.is_before(marks, index)
+
+    next = marks.get(index + 1)
+    if not mark.opens and next is some(later) and is_possessive(text, mark, later) {
+      roles.push((mark.span, :apostrophe))
+      continue
     }
 
-    match role {
-      :reopening if not open.is_empty() => open[open.size - 1].push(index)
-      :opening => open.push([])
-      :reopening => {
-        found.add(index)
-        open.push([])
+    may_reopen = mark.opens and next is some(later) and may_continue(text, mark, later)
+    if (may_reopen or not mark.opens) and nesting.resume_ended(text, marks, index) is some(inner) {
+      roles[inner].1 = :opening
+    }
+
+    if may_reopen and not nesting.open.is_empty() {
+      nesting.open[nesting.open.size - 1].push(index)
+      roles.push((mark.span, :reopening))
+    } else if mark.opens {
+      nesting.open.push([])
+      roles.push((mark.span, :opening))
+    } else {
+      if nesting.open.pop() is some(reopenings) and not reopenings.is_empty() {
+        nesting.ended = Ended { reopenings, closing: index, depth: nesting.open.size }
       }
-      :closing => if open.pop() is some(reopenings) and not reopenings.is_empty() {
-        ended = Ended { reopenings, closing: index, depth: open.size }
-      }
-      :apostrophe => {}
+
+      roles.push((mark.span, :closing))
     }
   }
 
-  found
+  roles
+}
+
+// Whether the role is this mark's, and suits the way that it faces.
+spec fn Mark.may_have(self, role: (Span, Role)) -> Bool {
+  role.0 == @span
+    and (role.1 is :opening | :reopening) == @opens
+    and (@kind is :single or role.1 is not :apostrophe)
 }
 
 // The mark that closes a quotation, for someone who reads on from this one with `depth` others open
@@ -384,13 +427,7 @@ fn find_of_kind(text: Str, all_marks: [Mark], kind: Kind) -> List<Quotation> {
   marks = all_marks.filter(mark => mark.kind == kind)
   prove are_in_order(marks)
   prove every mark in marks { mark.is_in(text) and mark.kind == kind }
-  false_reopenings = find_false_reopenings(text, marks)
-  roles = List.filled_by(marks.size, index => {
-    role = role_of(text, marks, index)
-    is_false = role is :reopening and false_reopenings.has(index)
-    (marks[index].span, if is_false { Role.opening } else { role })
-  })
-
+  roles = find_roles(text, marks)
   prove every i in 0..marks.size {
     roles[i].0 == marks[i].span
       and (roles[i].1 is :opening | :reopening) == marks[i].opens
