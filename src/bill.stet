@@ -1,6 +1,7 @@
 // The bill of conforming amendments, which makes the list's replacements and renumbers the
 // sections.
 import printf
+import ./checks { Check }
 import ./clauses { Amendment, Clause, Edit, Reach }
 import ./code { Code }
 import ./numbers { Section }
@@ -9,7 +10,6 @@ import ./prose { Span }
 import ./renumbering { Renumbering }
 import ./replacements
 import ./report { Entry, Group }
-import ./sweep { Check }
 import ./titles { Title }
 import ./wording { Wording }
 

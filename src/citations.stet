@@ -12,7 +12,6 @@ import ./markers { Marker }
 import ./mentions { Item }
 import ./numbers { Number, Order }
 import ./prose { Span }
-import ./quantities
 import ./scanner { Found }
 import ./scopes { Scope }
 import ./signs { has_sign }
@@ -44,16 +43,6 @@ pub spec fn Citation.shows_from(self, text: [u8], from: Int) -> Bool {
   (every item in @items {
     from <= item.first().span.start and item.last().span.end <= text.size
   }) and if @may_have_range() { has_sign(text, from) }
-}
-
-// Whether a unit follows a number that has its own marker, as in "under this section 30 days".
-pub fn Citation.may_be_quantity(self, text: Str) -> Bool {
-  @items.any(item => quantities.is_quantity(text, item.last().span.start))
-}
-
-// Whether it's like the § 104 of "42 U.S.C. § 1983 or § 104", which may be of either title.
-pub fn Citation.is_later_without_title(self) -> Bool {
-  @earlier_title is not none and @marker is not none and not @scope.states_title()
 }
 
 // The title in front of the list that it goes on with, unless the words after it overrule that.

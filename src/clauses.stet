@@ -1,6 +1,6 @@
 // Gathers the changes to one section into clauses, each of which says where it applies.
+import ./checks { Check }
 import ./places
-import ./sweep { Check }
 
 pub data Amendment { words: Text, replacement: Text, checks: List<Check> }
 

@@ -1,6 +1,7 @@
 // The list for the drafter, grouped by the section that contains each citation.
 import json { Json }
 import printf
+import ./checks { Check }
 import ./clues { Clues }
 import ./code { Code }
 import ./prose { LineCounter }
@@ -18,7 +19,7 @@ pub data Entry {
   text: Text,
   replacement: Text,
   renumbered: List<Change>,
-  checks: List<sweep.Check>,
+  checks: List<Check>,
 }
 
 pub data Group { title: Text, section: Text?, file: Text, citations: List<Entry> }

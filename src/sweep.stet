@@ -1,24 +1,14 @@
 // Finds the citations of renumbered sections in a title.
+import ./checks { Check, Evidence }
 import ./citations { Citation }
 import ./clues { Clues }
 import ./code { Code }
 import ./numbers { Number }
 import ./prose { Span }
-import ./references { Reading }
+import ./references
 import ./renumbering { Move }
 import ./replacements { Draft }
 import ./titles { Passage, Title }
-
-// A reason for the drafter to look at a citation before using its replacement.
-pub table Check | message: Str {
-  no_marker     | "it has no \"section\" or §, so it may not be a citation"
-  quantity      | "a unit follows its number, so it may not be a citation"
-  names_law     | "it names a law, which may not be this code"
-  title_guessed | "it doesn't say which title it means"
-  division      | "it names a chapter or part, which the section may have left"
-  reworded      | "its sections no longer fit its list or range, so it was reworded"
-  shared_title  | "a later citation may rely on the title that it changes"
-}
 
 pub data Finding {
   section: Number?,  // the one that contains it
@@ -26,29 +16,6 @@ pub data Finding {
   replacement: Text,
   moves: List<Move>,
   checks: List<Check>,
-}
-
-fn checks_for(
-  text: Str,
-  citation: Citation,
-  reading: Reading,
-  moves_along: Bool,
-  is_reworded: Bool,
-  changes_shared_title: Bool,
-) -> List<Check> {
-  scope = citation.scope
-  Check.all.filter(check => match check {
-    :no_marker =>
-      citation.has_loose_number or (citation.marker is none and scope.title is :unstated)
-    :quantity => citation.may_be_quantity(text)
-    :names_law => scope.names_law or citation.follows_act
-    :title_guessed => reading.is_guess
-      or (citation.is_later_without_title() and not reading.carries_title())
-      or (scope.title is :unclear and not scope.names_law)
-    :division => scope.names_division and not (scope.title is :this_title and moves_along)
-    :reworded => is_reworded
-    :shared_title => changes_shared_title
-  })
 }
 
 // Returns none if it cites no renumbered section.
@@ -108,28 +75,22 @@ fn examine(code: Code, title: Title, section: Number?, citation: Citation) -> Fi
   moves = reading.moves(code)
   if moves.is_empty() { return none }
 
-  // "This chapter" stays true when a chapter moves with the citing section and all that it cites.
-  var home = title.number, moves_along = false
-  if section is some(number) {
+  container = section.map(number => {
     place = code.changes.numbering.locate(title.number, number)
-    new_place = code.changes.new_place(place)
-    home = new_place.title
-    ends = reading.references.flat_map(item => [item.first, item.last])
-    moves_along = new_place != place
-      and moves.all(move => move.to.title == home)
-      and ends.all(end => code.changes.new_place(end) != end)
-  }
+    Move { from: place, to: code.changes.new_place(place) }
+  })
 
+  home = container?.to.title else title.number
   replacement =
     Draft { text: title.text, citation, reading, changes: code.changes, home }.replacement(code)
-  changes_shared_title = moves.any(move => move.to.title != reading.title)
-    and citation.later_numbers.any(
-      number => not references.carries_title(code, title.number, is_stated: false, number)
-    )
-  checks = checks_for(
-    title.text, citation, reading, moves_along, replacement.is_reworded, changes_shared_title,
-  )
-  Finding { section, span: citation.span, replacement: replacement.text, moves, checks }
+  evidence = Evidence { code, title, container, citation, reading, moves, replacement }
+  Finding {
+    section,
+    span: citation.span,
+    checks: Check.all.filter(check => evidence.calls_for(check)),
+    replacement: replacement.text,
+    moves,
+  }
 }
 
 // Whether each citation in the passage that cites a renumbered section is among the findings.
