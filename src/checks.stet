@@ -43,7 +43,7 @@ fn Evidence.may_share_title(self) -> Bool {
   @citation.earlier_title is not none
     and @citation.marker is not none
     and not @citation.scope.states_title()
-    and not @reading.carries_title()
+    and not @reading.took_title_from_number()
 }
 
 fn Evidence.leaves_title_open(self) -> Bool {

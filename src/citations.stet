@@ -80,13 +80,12 @@ fn citation_of(text: Str, take found: Found, take later_numbers: List<Number>) -
   }
 }
 
-// Returns the citations that lie wholly within this part of the text, in order. `labels` are those
-// that start paragraphs.
+// Returns the citations that lie wholly within this part of the text, in order.
 pub fn find_all(
   whole_text: Str,
   within: Span,
   order: Order = :whole,
-  labels: [Span] = [],
+  paragraph_labels: [Span] = [],
 ) -> List<Citation> {
   claim every found in result {
     within.start <= found.span.start <= found.span.end <= within.end
@@ -114,7 +113,7 @@ pub fn find_all(
   }
 
   text = whole_text[..within.end]
-  all = scanner.find_all(text, within.start, order, labels)
+  all = scanner.find_all(text, within.start, order, paragraph_labels)
   later_numbers = later_numbers_by_head(all)
   var citations = List<Citation>()
   for index, found in take all {

@@ -148,10 +148,10 @@ test "each side of a comma keeps its own title" {
   expect words_of("Subject to {first}, {second} applies") == [first, second]
 }
 
-test "a label isn't left in the middle, so no number is found in the rest of it" {
-  label = each("A-12-104", "A12-104", "A–12-104", "A-\n12-104", "II-12-104", "A.12-104")
-  expect items_of("section 5 of part {label}") == "5"
-  expect scope_of("section 5 of part {label} of title 7").title is :named(title, _)
+test "a part's number isn't left in the middle, so no number is found in the rest of it" {
+  number = each("A-12-104", "A12-104", "A–12-104", "A-\n12-104", "II-12-104", "A.12-104")
+  expect items_of("section 5 of part {number}") == "5"
+  expect scope_of("section 5 of part {number} of title 7").title is :named(title, _)
     and title == Number("7")
 }
 
@@ -178,7 +178,7 @@ table Pinpoint    | words: Str {
   remark          | " (relating to fees)"
   wrapped_remark  | "\n  (relating to\nfees)"
   with_number     | " (relating to class 1 felonies)"
-  with_labels     | " (other than subsection (b)(1) of this section)"
+  with_pinpoints  | " (other than subsection (b)(1) of this section)"
   named           | ", paragraph (2)"
   named_several   | ", subsections (a) and (b)"
   bare_digits     | ", subsection 1 or 2"
@@ -224,12 +224,12 @@ test "a law is noted whatever words lead up to its noun, and other things aren't
   expect not all_in("section 104 of {lead}{other}")[0].scope.names_law
 }
 
-table Entry | words: Str      | item: Str  | is_citation: Bool {
-  number    | "104"           | "104"      | false
-  labeled   | "105(a) or (b)" | "105"      | false
-  range     | "106 to 108"    | "106..108" | false
-  dashed    | "12-104"        | "12-104"   | true
-  marked    | "section 7"     | "7"        | true
+table Entry  | words: Str      | item: Str  | is_citation: Bool {
+  number     | "104"           | "104"      | false
+  pinpointed | "105(a) or (b)" | "105"      | false
+  range      | "106 to 108"    | "106..108" | false
+  dashed     | "12-104"        | "12-104"   | true
+  marked     | "section 7"     | "7"        | true
 }
 
 table Semicolon | words: Str {
@@ -284,23 +284,23 @@ test "no title reaches across any other semicolon" {
 
 expect not all_in("Code Section 104")[0].scope.names_law
 
-table Subsections | words: Str                 | is_plural: Bool {
-  one             | "2"                        | false
-  choice          | "1 or 2"                   | false
-  with_labels     | "1(a) or 2(b)(1)"          | false
-  through         | "1 through 2"              | false
-  to              | "1 to 2"                   | true
-  including       | "1 to and\nincluding 3"    | true
-  hyphen          | "1-3"                      | true
-  en_dash         | "9–12"                     | true
-  spaced          | "1 - 3"                    | true
-  range_first     | "1-3 and 5"                | true
-  range_between   | "1, 3-5, and 7"            | true
-  range_last      | "1 and 3 to 5"             | true
-  inclusive       | "1 to 3, inclusive, and 5" | true
-  labeled_list    | "1(a), 2, and 3(b)"        | true
-  labeled_range   | "1(a) through 3(b)"        | true
-  letters         | "A-C and E"                | true
+table Subsections  | words: Str                 | is_plural: Bool {
+  one              | "2"                        | false
+  choice           | "1 or 2"                   | false
+  with_pinpoints   | "1(a) or 2(b)(1)"          | false
+  through          | "1 through 2"              | false
+  to               | "1 to 2"                   | true
+  including        | "1 to and\nincluding 3"    | true
+  hyphen           | "1-3"                      | true
+  en_dash          | "9–12"                     | true
+  spaced           | "1 - 3"                    | true
+  range_first      | "1-3 and 5"                | true
+  range_between    | "1, 3-5, and 7"            | true
+  range_last       | "1 and 3 to 5"             | true
+  inclusive        | "1 to 3, inclusive, and 5" | true
+  pinpointed_list  | "1(a), 2, and 3(b)"        | true
+  pinpointed_range | "1(a) through 3(b)"        | true
+  letters          | "A-C and E"                | true
 }
 
 fn Subsections.text(self) -> Text {
@@ -324,7 +324,7 @@ test "subsections before their section cite none, though 1-3 could be a section'
   expect (text, found.map(it => show(it.items[0])).join(" ")) == (text, Text(cited))
 }
 
-test "a subsection with a label or a dash still cites a section if none follows" {
+test "a subsection with a pinpoint or a dash still cites a section if none follows" {
   number = each("104(a)", "12-104", "12-104(a)")
   rest = each(".", " of this title", " and subsection (b) of this section")
   expect items_of("{each("Subsection", "sub-section")} {number}{rest}") == number.cut('(').0
@@ -343,7 +343,7 @@ test "to makes a range of unlike numbers, unless one may carry a title or count 
   expect items_of("section 104-a to 500 owners") == "104-a 500"
 }
 
-test "a sentence keeps its period, and a label keeps its own" {
+test "a sentence keeps its period, and a pinpoint keeps its own" {
   cited = "§ 104(a)(1)" + each("a", "b.2", "iv", "a. or b")
   ending =
     each("", " The fee", "\n(2) a fee", "\nb. A fee", "\n\nof fees", "”", ")", " (See below.)")
@@ -352,7 +352,7 @@ test "a sentence keeps its period, and a label keeps its own" {
   expect words_of("See {cited}.{rest}")[0] == "{cited}."
 }
 
-test "other words after a label are no such label" {
+test "other words after a pinpoint are no such pinpoint" {
   expect words_of("§ 104(a)a., {each("i.e., fees", "A. Smith", "a fee")}") == ["§ 104(a)a."]
   expect items_of("§§ 104(a)1. and 2.5") == "104 2.5"
   expect items_of("§ 104(a)a. or s. 105") == "104 105"

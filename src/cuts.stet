@@ -33,7 +33,7 @@ fn above_paragraphs(text: Str, labels: [Span], citation: Span) -> List<Int> {
   var found = List<Int>(), next_label = text.size
   inside = paragraphs.within(labels, Span { start: citation.start + 1, end: citation.end })
   for label in reverse inside {
-    end = pinpoints.labels_end(text[..next_label], label.end)
+    end = pinpoints.run_end(text[..next_label], label.end)
     next_label = label.start
     if is_called_for(text, label) { continue }
 
@@ -110,7 +110,6 @@ fn at_stray_semicolons(phrase: Phrase) -> List<Int> {
 }
 
 // Returns the cuts of the first kind that the phrase needs, in order. Its parts may need others.
-// `labels` are those that start paragraphs.
 pub fn find_all(text: Str, labels: [Span], phrase: Phrase) -> List<Int> {
   claim if phrase.list.is_whole_in(text) {
     every at in result { at < text.size and markers.is_cut_point(text, at) }

@@ -1,4 +1,4 @@
-// Reads a label such as the a. or b.2. of "§ 104(a)(1)a.", whose period may be the sentence's.
+// Reads a pinpoint such as the a. or b.2. of "§ 104(a)(1)a.", whose period may be the sentence's.
 import ./joints
 import ./markers
 import ./paragraphs
@@ -24,7 +24,7 @@ fn is_mid_sentence(text: Str, at: Int) -> Bool {
     or after_any(text, at, ["–", "—"]) is not none
 }
 
-// Whether the period here is the label's own, since its sentence goes on.
+// Whether the period here is the pinpoint's own, since its sentence goes on.
 pub fn has_own_period(text: Str, at: Int) -> Bool {
   if text.get(at) != '.' { return false }
   next = skip_space(text, at + 1)
@@ -53,13 +53,14 @@ fn after_parts(text: Str, at: Int) -> Int? {
   end
 }
 
-// Reads a label that begins here, and any others in a list or a range with it, as in "a., b. or c."
-pub fn after_labels(text: Str, at: Int) -> Int? {
+// Reads a pinpoint that begins here, and any others in a list or a range with it, as in "a., b. or
+// c."
+pub fn after_pinpoints(text: Str, at: Int) -> Int? {
   claim if result is some(end) { at <= end <= text.size }
 
   var end = try after_parts(text, at)
   while has_own_period(text, end) {
-    next = joints.after_label_joint(text, end + 1) else return end + 1
+    next = joints.after_pinpoint_joint(text, end + 1) else return end + 1
     is_alike = if is_digit_at(text, next) {
       is_digit_at(text, end - 1)
     } else {

@@ -9,7 +9,7 @@ table Words     | text: Str {
   sign          | "§ 12-104"
   wide_sign     | "§\u{a0}12-104"
   wrapped       | "§\n 12-\n104"
-  labeled       | "§ 12-104(a)"
+  pinpointed    | "§ 12-104(a)"
   in_this_title | "§ 12-104 of this  title"
   elsewhere     | "§ 12-104 of title 30"
   doubtful      | "§ 12-104 thereof"

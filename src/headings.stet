@@ -8,8 +8,8 @@ import ./scopes
 
 pub type Level = title(Number) | chapter | part | section(Number)
 
-// The span runs from the start of the line to the end of the number. The caption after it is
-// ordinary text, which may hold a citation.
+// The span is its designation, such as "§ 12-104", from the start of the line to the end of the
+// number. The caption after it is ordinary text, which may hold a citation.
 pub data Heading { level: Level, span: Span }
 
 // Whether the number begins with one of these titles, as 12-104 does with 12.
@@ -23,14 +23,14 @@ fn says_defined(words: Str) -> Bool {
   closing_marks.any(mark => lower.contains("{mark} defined"))
 }
 
-// Whether a caption such as `“Fee” defined` follows the label. One that spells out its noun could
-// begin a sentence, as in `Section 5 “Fees” applies`, so it takes more than the quotation.
-fn is_quoted_caption(label: Str, rest: Str) -> Bool {
+// Whether a caption such as `“Fee” defined` follows the designation. One that spells out its noun
+// could begin a sentence, as in `Section 5 “Fees” applies`, so it takes more than the quotation.
+fn is_quoted_caption(designation: Str, rest: Str) -> Bool {
   first_letter = after_any(rest, 0, opening_marks) else return false
   caption = rest.trim_end().trim_suffix(".")
   is_capital_at(rest, first_letter)
-    and (label.contains("§")
-      or label.lower_ascii().contains("sec.")
+    and (designation.contains("§")
+      or designation.lower_ascii().contains("sec.")
       or says_defined(caption)
       or closing_marks.any(mark => caption.ends_with(mark)))
 }
@@ -46,7 +46,7 @@ fn is_before_caption(line: Str, at: Int) -> Bool {
     or is_quoted_caption(line[..at], line[next..])
 }
 
-fn read_label(line: Str, at: Int, order: Order) -> (Level, Int)? {
+fn read_designation(line: Str, at: Int, order: Order) -> (Level, Int)? {
   if line.get(at) is some('a'..='z') { return none }
   if scopes.read_title(line, at) is some(number) {
     return (:title(Number.of_title(number.of(line))), number.end)
@@ -77,12 +77,12 @@ fn read_heading(line: Str, order: Order) -> Heading? {
 
   var start = skip_space(line, after(line, 0, "\u{feff}") else 0)
   while line.get(start) == '#' { start += 1 }
-  (level, end) = try read_label(line, skip_space(line, start), order)
+  (level, end) = try read_designation(line, skip_space(line, start), order)
   if is_before_caption(line, end) { Heading { level, span: Span { start: 0, end } } } else { none }
 }
 
-// Whether the span begins a line that looks like a heading, and holds just its label.
-pub spec fn is_label(text: [u8], span: Span, order: Order) -> Bool {
+// Whether the span begins a line that looks like a heading, and holds just its designation.
+pub spec fn is_designation(text: [u8], span: Span, order: Order) -> Bool {
   text.get(span.start - 1) is none | some('\n') and any line: Text {
     appears_at(text, line, span.start)
       and read_heading(line, order) is some(heading)
@@ -137,8 +137,8 @@ fn ends_in_place_or_time(line: Str) -> Bool {
 }
 
 // Whether a section's text begins in what follows its number, as in "§ 5. Fees. A fee is due".
-fn has_text(after_label: Str) -> Bool {
-  rest = after_label.trim_prefix(".").trim()
+fn has_text(after_designation: Str) -> Bool {
+  rest = after_designation.trim_prefix(".").trim()
   if rest.get(0) == '(' and rest.get(2) == ')' { return true }
   is_short = rest.words().count() <= max_caption_words
   for at, byte in rest.bytes {
@@ -250,7 +250,7 @@ pub fn find_all(
     every j in i + 1..result.size { result[i].span.end <= result[j].span.start }
   }
 
-  claim every heading in result { is_label(text, heading.span, order) }
+  claim every heading in result { is_designation(text, heading.span, order) }
 
   var found = List<Heading>(), start = within.start, is_in_section = starts_in_section
   var previous: Ending = if text.get(start - 1) is none | some('\n') {

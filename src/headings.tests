@@ -3,9 +3,9 @@ fn levels(text: Str) -> List<Level> {
 }
 
 test "a section's heading has many forms" {
-  label = each("§ 12-104", "§12-104", "  Sec. 12-104", "SECTION 12-104", "## Section 12-104")
+  designation = each("§ 12-104", "§12-104", "  Sec. 12-104", "SECTION 12-104", "## Section 12-104")
   caption = each(". Fees", ".", "", "\r", " Fees", " - Fees", "—Fees", " [Repealed]")
-  expect levels("Text.\n{label}{caption}\nText.") == [:section(Number("12-104"))]
+  expect levels("Text.\n{designation}{caption}\nText.") == [:section(Number("12-104"))]
 }
 
 expect levels("12-104. Fees\n\n3. A fee is due.") == [:section(Number("12-104"))]

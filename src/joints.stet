@@ -66,7 +66,7 @@ pub fn number_after_comma(text: Str, at: Int) -> Int? {
 }
 
 // Reads the ", and " of "104(a), and (c)", or the "-" of "104(1)-(3)".
-pub fn after_label_joint(text: Str, at: Int) -> Int? {
+pub fn after_pinpoint_joint(text: Str, at: Int) -> Int? {
   claim if result is some(end) { at <= end }
 
   var next = skip_comma(text, at)

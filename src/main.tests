@@ -763,7 +763,8 @@ test "a bill counts the places that aren't listed, or are inside a longer citati
   expect_report(rows, [title_12], expected, "--bill ")
 }
 
-test "a bill may swap numbers, and counts a caption but not a heading's label" with scenarios {
+test "a bill may swap numbers, and counts a caption but not a heading's designation"
+    with scenarios {
   title_12 = """
     TITLE 12
 
@@ -1742,7 +1743,7 @@ test "a heading may have a quoted caption, or stand below a place or a time" wit
   expect_list("title,old,new\n12,104,204\n", [text], expected)
 }
 
-test "a citation goes on after a label such as a., a remark in brackets or a code's comma"
+test "a citation goes on after a pinpoint such as a., a remark in brackets or a code's comma"
     with scenarios {
   text = """
     TITLE 12

@@ -79,7 +79,7 @@ pub fn read_marker(text: Str, at: Int) -> Marker? {
 
   // This only saves time.
   if text.get(at) is not some('s' | 'S' | 0xc2) { return none }
-  if subsections.after_labels(text, at) is not none { return none }
+  if subsections.after_subsections(text, at) is not none { return none }
   if after_any(text, at, letter_markers) is not none and after_letter_marker(text, at) is none {
     return none
   }

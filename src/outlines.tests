@@ -23,7 +23,7 @@ table Style | labels: Str {
 
 table Cited | words: Str {
   plain     | "section 104"
-  labeled   | "section 104(a)"
+  pinpoint  | "section 104(a)"
   several   | "§§ 101 and 104(a), (b)"
   named     | "section 104, subsection 1"
   lettered  | "section 104, subsections A"

@@ -55,7 +55,7 @@ table Marker | words: Str {
 // Each cites 104. A ? stands where a number may carry its title.
 table Numbers | words: Str {
   alone       | "?104"
-  labeled     | "?104(a) (fees)"
+  pinpointed  | "?104(a) (fees)"
   onward      | "?104 et seq."
   list        | "?3 or ?104"
   range       | "?101 through § ?110"

@@ -1,4 +1,5 @@
-// Tells the label that starts a paragraph from one that a wrapped citation puts on a new line.
+// Tells a label, which is the (a) or the 2. that starts a paragraph, from a pinpoint or a number
+// that a wrapped citation puts on a new line.
 import ./numbers
 import ./prose { Span, is_digit_at, is_word_at, skip_space }
 

@@ -6,7 +6,7 @@ import ./prose { is_word_at }
 // This keeps "s. 1 (s. 1 (s. 1 (…" from taking quadratic time.
 const max_remark_depth = 8
 
-// Reads a label such as (a) or (b-1), or a remark such as (other than subsection (b)) or
+// Reads a pinpoint such as (a) or (b-1), or a remark such as (other than subsection (b)) or
 // [repealed]. A remark that may hold a citation of its own is left alone, but for one such as (see
 // s. 3), which `cuts.at_remarks` deals with.
 pub fn after_parentheses(text: Str, at: Int) -> Int? {

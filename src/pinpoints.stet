@@ -9,24 +9,26 @@ import ./scopes
 import ./signs { range_words }
 import ./subsections
 
-// Reads parentheses that may have space before them. A label on a new line is left alone.
+// Reads parentheses that may have space before them. What could be a paragraph's label is left
+// alone.
 fn after_spaced_parentheses(text: Str, at: Int) -> Int? {
   claim if result is some(end) { at <= end <= text.size }
 
   start = skip_space(text, at)
   end = try after_parentheses(text, start)
-  is_label = numbers.token_end(text, start + 1) + 1 == end
-  if is_label and prose.starts_line(text, start) { none } else { end }
+  is_one_word = numbers.token_end(text, start + 1) + 1 == end
+  if is_one_word and prose.starts_line(text, start) { none } else { end }
 }
 
-// Skips the labels and remarks that follow a label, as far as a label on a new line.
-pub fn labels_end(text: Str, at: Int) -> Int {
+// Skips pinpoints and remarks with no words between them, as far as what could be a paragraph's
+// label.
+pub fn run_end(text: Str, at: Int) -> Int {
   claim at <= result <= max(at, text.size)
 
   var end = at
   loop {
     end = after_spaced_parentheses(text, end)
-      else (if text.get(end - 1) == ')' { dotted.after_labels(text, end) } else { none })
+      else (if text.get(end - 1) == ')' { dotted.after_pinpoints(text, end) } else { none })
       else break
   }
 
@@ -50,11 +52,11 @@ pub fn is_before_title(text: Str, at: Int) -> Bool {
       and after(text, skip_space(text, at), "in") is none)
 }
 
-// Reads a label on the line below its number, if the citation goes on after it.
-fn after_wrapped_label(text: Str, at: Int) -> Int? {
+// Reads a pinpoint on the line below its number, if the citation goes on after it.
+fn after_wrapped_pinpoint(text: Str, at: Int) -> Int? {
   claim if result is some(end) { at <= end <= text.size }
 
-  end = labels_end(text, try after_parentheses(text, skip_space(text, at)))
+  end = run_end(text, try after_parentheses(text, skip_space(text, at)))
   joint_end = after_any(text, skip_comma(text, end), joints.conjunctions + range_words)
     else after(text, skip_space(text, end), ",")
   goes_on = is_before_title(text, end)
@@ -62,9 +64,9 @@ fn after_wrapped_label(text: Str, at: Int) -> Int? {
   if goes_on and not begins_clause(text, end) { end } else { none }
 }
 
-fn after_further_label(text: Str, at: Int) -> Int? {
+fn after_further_pinpoint(text: Str, at: Int) -> Int? {
   if text.get(at - 1) is not some(')' | ']' | '.') { return none }
-  start = try joints.after_label_joint(text, at)
+  start = try joints.after_pinpoint_joint(text, at)
   if text.get(start) == '(' { after_parentheses(text, start) } else { none }
 }
 
@@ -73,9 +75,9 @@ fn after_named_subdivision(text: Str, at: Int) -> Int? {
   claim if result is some(end) { at <= end <= text.size }
 
   noun_end = try subsections.after_subdivision(text, skip_comma(text, at))
-  label = skip_space(text, noun_end)
-  subsections.after_bare_labels(text, label, is_plural: prose.has_at(text, noun_end - 1, "s"))
-    else after_parentheses(text, label)
+  pinpoint = skip_space(text, noun_end)
+  subsections.after_bare_pinpoints(text, pinpoint, is_plural: prose.has_at(text, noun_end - 1, "s"))
+    else after_parentheses(text, pinpoint)
 }
 
 pub fn pinpoint_end(text: Str, at: Int) -> Int {
@@ -83,9 +85,9 @@ pub fn pinpoint_end(text: Str, at: Int) -> Int {
 
   var end = at
   loop {
-    end = labels_end(text, end)
-    end = after_wrapped_label(text, end)
-      else after_further_label(text, end)
+    end = run_end(text, end)
+    end = after_wrapped_pinpoint(text, end)
+      else after_further_pinpoint(text, end)
       else after_named_subdivision(text, end)
       else break
   }

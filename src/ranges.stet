@@ -74,7 +74,7 @@ pub fn as_uneven_ranges(text: Str, order: Order, whole: Mention) -> List<Item> {
 }
 
 // Whether its first part could be a title, as that of 105-a or 2000e-17 couldn't.
-fn may_carry_title(number: Number) -> Bool {
+fn has_title_like_prefix(number: Number) -> Bool {
   first = number.first_part()
   is_digit_at(number.last_part(), 0) and first.size <= 2 and first.to_int() is not none
 }
@@ -83,7 +83,7 @@ fn may_carry_title(number: Number) -> Bool {
 // 12-104 to 500 owners".
 fn are_alike(first: Number, last: Number, has_marker: Bool) -> Bool {
   if first.has_dash() == last.has_dash() { return true }
-  if may_carry_title(if first.has_dash() { first } else { last }) { return false }
+  if has_title_like_prefix(if first.has_dash() { first } else { last }) { return false }
   has_marker or (last.has_dash() and "{last}".bytes.any(byte => byte.is_letter()))
 }
 

@@ -206,7 +206,7 @@ fn read_in(code: Code, text: Str, citation: Citation, title: Number) -> Reading 
 }
 
 // Whether its first number was read as a title and a section, as 12-104 may be.
-pub fn Reading.carries_title(self) -> Bool {
+pub fn Reading.took_title_from_number(self) -> Bool {
   @references.first() is some(cited) and cited.item.first().number.split_title() == cited.first
 }
 

@@ -100,7 +100,7 @@ test "s. and ss. change places as § and §§ do" {
   expect replaced(by_title(), "ss. 4 and 7") == "!s. 40 of this title and s. 1 of title 14"
 }
 
-test "a title goes after a label's period, and before a sentence's" {
+test "a title goes after a pinpoint's period, and before a sentence's" {
   expect replaced(by_title(), "§ 7(a)(1)b.2. [fees] applies.") == "§ 1(a)(1)b.2. [fees] of title 14"
   expect replaced(by_title(), "§ 7(a)(1)a. It applies.") == "§ 1(a)(1)a of title 14"
 }

@@ -13,7 +13,7 @@ import ./surroundings { Sequel }
 type Reader {
   text: Str,
   order: Order,
-  labels: [Span],            // those that start paragraphs
+  labels: [Span],
   cuts: List<Int> = [],      // those that lie ahead, with the nearest last
   subsections_end: Int = 0,  // of the last words such as "subsections 1-3 and 5"
 }
@@ -39,7 +39,7 @@ fn Reader.read(edit self, at: Int, resumptions: Resumptions) -> Phrase? {
     result is some(phrase) and phrase.span.start == at < phrase.span.end
   }
 
-  is_alone = at < @subsections_end and subsections.after_dashed_labels(@text, at) is not none
+  is_alone = at < @subsections_end and subsections.after_dashed_range(@text, at) is not none
   loop {
     while @cuts.last() is some(passed) and passed <= at { _ = @cuts.pop() }
     part = @text[..(@cuts.last() else @text.size)]
@@ -47,7 +47,7 @@ fn Reader.read(edit self, at: Int, resumptions: Resumptions) -> Phrase? {
 
     phrase = phrases.read(part, @order, at, resumptions, is_alone)
       else phrases.read_after_act(part, @order, at, resumptions) else {
-        @subsections_end = subsections.after_labels(part, at) else @subsections_end
+        @subsections_end = subsections.after_subsections(part, at) else @subsections_end
         return none
       }
 
@@ -82,7 +82,7 @@ fn add_resumptions(edit resumptions: Resumptions, starts: [Int], phrase: Phrase,
 
 pub data Found { phrase: Phrase, sequel: Sequel }
 
-// Returns the phrases from here on, in order. `labels` are those that start paragraphs.
+// Returns the phrases from here on, in order.
 pub fn find_all(text: Str, from: Int, order: Order, labels: [Span]) -> List<Found> {
   claim every it in result {
     is_sound(it.phrase, text, from) and it.phrase.has_sign_from(text, from)

@@ -38,9 +38,9 @@ pub fn read_title(text: Str, at: Int) -> Span? {
 pub fn after_division(text: Str, at: Int) -> Int? {
   claim if result is some(end) { at < end <= text.size }
 
-  label = skip_space(text, try after_any(text, at, divisions))
-  if is_capital_at(text, label) and not is_letter_at(text, label + 1) { return label + 1 }
-  after_title_number(text, label)
+  start = skip_space(text, try after_any(text, at, divisions))
+  if is_capital_at(text, start) and not is_letter_at(text, start + 1) { return start + 1 }
+  after_title_number(text, start)
 }
 
 fn named(text: Str, number: Span) -> TitleWords { :named(Number.of_title(number.of(text)), number) }
@@ -199,7 +199,7 @@ fn Scope.read_link(edit self, text: Str, at: Int) -> Int? {
 
   if after_division(text, start) is some(end) {
     @names_division = true
-    return numbers.token_end(text, end - 1)  // The label may go on, as in "part A-1".
+    return numbers.token_end(text, end - 1)  // Its number may go on, as in "part A-1".
   }
 
   pointer_end =

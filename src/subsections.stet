@@ -1,4 +1,4 @@
-// Tells the labels of subsections from the numbers of sections.
+// Tells the numbers and letters of subsections from the numbers of sections.
 import ./joints
 import ./numbers { Number, after_number, dashes }
 import ./prose { after, after_any, is_digit_at, is_word_at, skip_comma, skip_space, word_end }
@@ -37,8 +37,8 @@ fn after_rest_of_sub(text: Str, at: Int) -> Int? {
   if is_after_sub(text, at) { end } else { none }
 }
 
-// Reads the 1-3 of "subsections 1-3", which has short labels and runs upward.
-pub fn after_dashed_labels(text: Str, at: Int) -> Int? {
+// Reads the 1-3 of "subsections 1-3", which has short ends and runs upward.
+pub fn after_dashed_range(text: Str, at: Int) -> Int? {
   claim if result is some(end) { at <= end <= text.size }
 
   dash = word_end(text, at)
@@ -53,10 +53,10 @@ pub fn after_dashed_labels(text: Str, at: Int) -> Int? {
 }
 
 // Reads the A or the 1 of "subsection A, paragraph 1".
-fn after_bare_label(text: Str, at: Int, is_plural: Bool) -> Int? {
+fn after_bare_pinpoint(text: Str, at: Int, is_plural: Bool) -> Int? {
   claim if result is some(end) { at <= end <= text.size }
 
-  if is_plural and after_dashed_labels(text, at) is some(end) { return end }
+  if is_plural and after_dashed_range(text, at) is some(end) { return end }
   end = word_end(text, at)
   if 1 <= end - at <= 2 and numbers.token_end(text, at) == end { end } else { none }
 }
@@ -83,12 +83,12 @@ fn after_range_word(text: Str, at: Int) -> Int? {
   prose.after_words(text, end, "and including") else end
 }
 
-// Reads the "1 or 2" of "subsection 1 or 2", or "1 to 3". A comma leads to a further label only
+// Reads the "1 or 2" of "subsection 1 or 2", or "1 to 3". A comma leads to a further pinpoint only
 // after a plural, since the 12 of "sections 10, subsection 1, and 12" is a section.
-pub fn after_bare_labels(text: Str, at: Int, is_plural: Bool) -> Int? {
+pub fn after_bare_pinpoints(text: Str, at: Int, is_plural: Bool) -> Int? {
   claim if result is some(end) { at <= end <= text.size }
 
-  var end = try after_bare_label(text, at, is_plural), is_last = false
+  var end = try after_bare_pinpoint(text, at, is_plural), is_last = false
   loop {
     joint = parentheses_end(text, end)
     range_end = after_range_word(text, joint)
@@ -101,20 +101,20 @@ pub fn after_bare_labels(text: Str, at: Int, is_plural: Bool) -> Int? {
     joint_end = range_end else conjunction_end else next
     if text[joint..joint_end].is_blank() or (is_last and range_end is none) { return end }
 
-    label = skip_space(text, joint_end)
-    label_end = after_bare_label(text, label, is_plural) else return end
+    pinpoint = skip_space(text, joint_end)
+    pinpoint_end = after_bare_pinpoint(text, pinpoint, is_plural) else return end
     is_alike = if is_digit_at(text, end - 1) {
-      is_digit_at(text, label)
+      is_digit_at(text, pinpoint)
     } else {
-      prose.is_capital_at(text, label)
+      prose.is_capital_at(text, pinpoint)
     }
 
     // So is the 12 of "sections 10, subsection 1(a) and 12".
-    is_section = not is_plural and joint > end and text.get(label_end) != '('
-    is_other = scopes.read_code_prefix(text, label) is not none
-      or (range_end is not none and quantities.is_quantity(text, label))
+    is_section = not is_plural and joint > end and text.get(pinpoint_end) != '('
+    is_other = scopes.read_code_prefix(text, pinpoint) is not none
+      or (range_end is not none and quantities.is_quantity(text, pinpoint))
     if not is_alike or is_section or is_other { return end }
-    end = label_end
+    end = pinpoint_end
     if conjunction_end is not none { is_last = true }
   }
 }
@@ -153,9 +153,9 @@ fn is_before_section(text: Str, at: Int) -> Bool {
 }
 
 // Reads "subsection 3", "subsections 1-3" or "subsection 2(a) of this section" to the end of its
-// labels. "Subsection 104(a)" and "subsection 12-104" cite a section instead. In "sub-section",
+// list. "Subsection 104(a)" and "subsection 12-104" cite a section instead. In "sub-section",
 // this begins after the hyphen.
-pub fn after_labels(text: Str, at: Int) -> Int? {
+pub fn after_subsections(text: Str, at: Int) -> Int? {
   claim if result is not none { prose.is_at(text, at, "su") or is_after_sub(text, at) }
 
   // This only saves time.
@@ -166,10 +166,10 @@ pub fn after_labels(text: Str, at: Int) -> Int? {
   start = skip_space(text, noun_end)
   end = after_number(text, start) else return noun_end
   number = Number(text[start..end])
-  has_label = text.get(end) == '('
-  is_range = prose.has_at(text, noun_end - 1, "s") and after_dashed_labels(text, start) is not none
+  has_pinpoint = text.get(end) == '('
+  is_range = prose.has_at(text, noun_end - 1, "s") and after_dashed_range(text, start) is not none
   if number.has_dash() and is_digit_at(number.last_part(), 0) and not is_range { return none }
-  labels_end = list_end(text, start)
-  is_plain = not has_label and (is_range or not number.has_dash())
-  if is_plain or is_before_section(text, labels_end) { labels_end } else { none }
+  last_end = list_end(text, start)
+  is_plain = not has_pinpoint and (is_range or not number.has_dash())
+  if is_plain or is_before_section(text, last_end) { last_end } else { none }
 }

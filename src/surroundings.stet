@@ -7,7 +7,7 @@ import ./pinpoints
 import ./prose { Span, skip_comma, skip_space }
 import ./scopes { Scope }
 
-// Reads parentheses that hold another citation, with any labels and remarks beside them.
+// Reads parentheses that hold another citation, with any pinpoints and remarks beside them.
 // `closings` says where each pair ends, since looking from each citation would take quadratic time.
 fn after_interruption(text: Str, closings: Map<Int, Int>, at: Int) -> Int? {
   var end = pinpoints.pinpoint_end(text, at)
@@ -75,7 +75,7 @@ fn ends_with_title(text: Str, phrase: Phrase) -> Bool {
 // Returns where the 104 of "section 101 of title 30 or 104" or "§§ 101 (see § 3) and 104" begins.
 // After a plural marker, a comma does for the "and" of the second. There may be one of each, as in
 // "§§ 101 (see § 3), 104 as amended, of title 30 or 105". A list with a title in front goes on
-// at a marker too. None goes on at one of `labels`, which start paragraphs.
+// at a marker too. None goes on at a paragraph's label.
 pub fn resumption_starts(text: Str, labels: [Span], phrase: Phrase, sequel: Sequel) -> List<Int> {
   var starts = List<Int>()
   if phrase.list.last_marking().has_plural

@@ -95,7 +95,9 @@ fn examine(code: Code, title: Title, section: Number?, citation: Citation) -> Fi
 
 // Whether each citation in the passage that cites a renumbered section is among the findings.
 spec fn lists_all(code: Code, title: Title, passage: Passage, findings: [Finding]) -> Bool {
-  if citations.find_all(title.text, passage.span, code.changes.order, title.labels) returns found {
+  if citations.find_all(
+    title.text, passage.span, code.changes.order, title.paragraph_labels,
+  ) returns found {
     every citation in found {
       if examine(code, title, passage.section, citation) is some(finding) { findings.has(finding) }
     }
@@ -122,7 +124,9 @@ proof fn needs_clue(code: Code, clues: Clues, title: Title, passage: Passage) {
 
   claim lists_all(code, title, passage, [])
 
-  if citations.find_all(title.text, passage.span, code.changes.order, title.labels) returns found {
+  if citations.find_all(
+    title.text, passage.span, code.changes.order, title.paragraph_labels,
+  ) returns found {
     prove every citation in found { examine(code, title, passage.section, citation) is none } by {
       if examine(code, title, passage.section, citation) is some(finding) {
         reading = references.resolve(code, title.text, title.number, citation)
@@ -175,7 +179,7 @@ pub fn sweep(code: Code, clues: Clues, title: Title) -> List<Finding> {
       continue
     }
 
-    found = citations.find_all(title.text, passage.span, code.changes.order, title.labels)
+    found = citations.find_all(title.text, passage.span, code.changes.order, title.paragraph_labels)
     for at, citation in found {
       invariant every finding in findings {
         every later in at..found.size { finding.span.end <= found[later].span.start }

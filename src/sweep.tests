@@ -147,7 +147,7 @@ test "in any jumble, the clues rule out no citation, and no two findings overlap
   code = code_of(moved, [text])
   title = code.titles[0]
   everything = title.passages.flat_map(
-    passage => citations.find_all(text, passage.span, labels: title.labels)
+    passage => citations.find_all(text, passage.span, paragraph_labels: title.paragraph_labels)
       .filter_map(citation => examine(code, title, passage.section, citation))
   )
   expect findings_in(text) == everything
@@ -177,7 +177,7 @@ data Link { joint: Joint, number: Cited }
 table Cited  | words: Str {
   in_full    | "12-104"
   short      | "105"
-  with_label | "104(a)"
+  pinpointed | "104(a)"
 }
 
 // A citation's words, and whether one of its numbers may be no section.

@@ -1,5 +1,5 @@
 // Divides a title's text into the passages that are searched: all but its amending quotations and
-// the numbers in its headings.
+// the designations of its headings.
 import ./amendments
 import ./headings
 import ./numbers { Number, Order }
@@ -10,7 +10,7 @@ import ./quotations
 // Text before a chapter's first section is in no section.
 pub data Passage { section: Number?, span: Span }
 
-// All that follows a section's label, with its amending text and the headings of its parts.
+// All that follows a section's designation, with its amending text and the headings of its parts.
 pub data Body { section: Number, span: Span }
 
 // Something in a title that may make the sweep wrong.
@@ -28,7 +28,7 @@ pub type Title {
   pub readonly quoted: List<Span>,  // amending text, with its marks
   pub readonly passages: List<Passage>,
   pub readonly bodies: List<Body>,
-  pub readonly labels: List<Span>,  // those that start paragraphs
+  pub readonly paragraph_labels: List<Span>,
   pub readonly warnings: List<Warning>,
   order: Order,  // of the numbers in its headings
 }
@@ -42,7 +42,7 @@ pub type Title {
   claim hides_plain_amendments(@text, @quoted)
   // What's listed under a section is in a body with its number.
   claim every passage in @passages { is_in_a_body(passage, @bodies) }
-  // All the rest is searched, apart from the labels of headings.
+  // All the rest is searched, apart from the designations of headings.
   claim every at in 0..@text.size {
     is_searched(@passages, at) or is_left_out(@text, @quoted, at, @order)
   }
@@ -77,8 +77,8 @@ spec fn is_searched(passages: [Passage], at: Int) -> Bool {
 }
 
 spec fn is_left_out(text: [u8], quoted: [Span], at: Int, order: Order) -> Bool {
-  (any span in quoted { span.start <= at < span.end }) or any label: Span {
-    label.start <= at < label.end and headings.is_label(text, label, order)
+  (any span in quoted { span.start <= at < span.end }) or any designation: Span {
+    designation.start <= at < designation.end and headings.is_designation(text, designation, order)
   }
 }
 
@@ -244,7 +244,8 @@ fn divide(
     bodies.push(Body { section: last, span: Span { start: body_start, end: text.size } })
   }
 
-  labels = paragraphs.find_all(text, bodies.flat_map(body => [body.span.start, body.span.end]))
+  paragraph_labels =
+    paragraphs.find_all(text, bodies.flat_map(body => [body.span.start, body.span.end]))
   warnings.sort_by_int(warning => warning.at)
   Title {
     number: try (known_number else number else number_in_name(file_name)),
@@ -253,7 +254,7 @@ fn divide(
     quoted,
     passages,
     bodies,
-    labels,
+    paragraph_labels,
     warnings,
     order,
   }

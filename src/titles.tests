@@ -39,7 +39,7 @@ test "a quotation that hides a heading is pointed out" {
     == [Warning { at: 13, doubt: :quoted_heading }]
 }
 
-test "a section's body runs from its label to the next section or chapter" {
+test "a section's body runs from its designation to the next section or chapter" {
   text =
     "Preface.\n§ 1. A.\nArticle I\nStrike \"B.\n§ 7. C.\"\n§ 1 D.\nCHAPTER 2\nE.\nCHAPTER 3\n§ 2."
   expect title_of(text).bodies.map(body => "{body.section}:{body.span.of(text)}")
