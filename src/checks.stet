@@ -1,5 +1,6 @@
 import ./citations { Citation }
 import ./code { Code }
+import ./numbers { Number }
 import ./quantities
 import ./references { Reading }
 import ./renumbering { Move }
@@ -27,6 +28,7 @@ pub data Evidence {
   reading: read Reading,
   moves: [Move],
   replacement: read Replacement,
+  later_numbers: [Number],  // as the function of that name gives them
 }
 
 fn Evidence.lacks_marker(self) -> Bool {
@@ -65,10 +67,23 @@ fn Evidence.may_have_left_division(self) -> Bool {
   not moves_along
 }
 
-// A later citation relies on the title in front unless its own number carries one.
+// Takes a passage's citations. By the index of each with a title in front, this returns the first
+// number of each later citation in its list whose words state no title.
+pub fn later_numbers(all: [Citation]) -> Map<Int, List<Number>> {
+  var by_head = Map<Int, List<Number>>()
+  for citation in all {
+    head = citation.head else continue
+    if citation.earlier_title is none or citation.scope.states_title() { continue }
+    by_head.get_or_insert(head, []).push(citation.items[0].first().number)
+  }
+
+  by_head
+}
+
+// Such a citation relies on the title in front unless its own number carries one.
 fn Evidence.changes_shared_title(self) -> Bool {
   @moves.any(move => move.to.title != @reading.title)
-    and @citation.later_numbers.any(
+    and @later_numbers.any(
       number => not references.carries_title(@code, @title.number, is_stated: false, number)
     )
 }

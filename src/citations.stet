@@ -11,11 +11,12 @@
 import ./markers { Marker }
 import ./mentions { Item }
 import ./numbers { Number, Order }
+import ./phrases { Phrase }
 import ./prose { Span }
-import ./scanner { Found }
+import ./scanner { Scanner }
 import ./scopes { Scope }
 import ./signs { has_sign }
-import ./surroundings
+import ./surroundings { Sequel }
 
 pub data Citation {
   span: Span,
@@ -28,9 +29,7 @@ pub data Citation {
   scope: Scope,
   earlier_title: Number?,  // the 12 of "12 U.S.C. § 103 or § 104", for its second part
   follows_act: Bool,       // as in the history note "ch. 646, § 104"
-
-  // After a title in front, the first number of each later citation whose words state none.
-  later_numbers: List<Number>,
+  head: Int?,              // the index of the citation that begins the list that it goes on with
 }
 
 // Whether it has a range, or may turn out to.
@@ -45,26 +44,7 @@ pub spec fn Citation.shows_from(self, text: [u8], from: Int) -> Bool {
   }) and if @may_have_range() { has_sign(text, from) }
 }
 
-// The title in front of the list that it goes on with, unless the words after it overrule that.
-fn earlier_title_of(found: Found) -> Number? {
-  if found.sequel.overrules_earlier_title { none } else { found.phrase.earlier_title() }
-}
-
-// Returns the `later_numbers` of each citation that has any, by its index.
-fn later_numbers_by_head(all: [Found]) -> Map<Int, List<Number>> {
-  var by_head = Map<Int, List<Number>>()
-  for found in all {
-    head = found.phrase.resumption?.head else continue
-    if earlier_title_of(found) is none or found.phrase.scope.states_title() { continue }
-    by_head.get_or_insert(head, []).push(found.phrase.list.items[0].first().number)
-  }
-
-  by_head
-}
-
-fn citation_of(text: Str, take found: Found, take later_numbers: List<Number>) -> Citation {
-  earlier_title = earlier_title_of(found)
-  Found { phrase, sequel } = take found
+fn citation_of(text: Str, take phrase: Phrase, sequel: Sequel) -> Citation {
   Citation {
     span: phrase.span,
     marker: phrase.marker,
@@ -73,10 +53,10 @@ fn citation_of(text: Str, take found: Found, take later_numbers: List<Number>) -
     has_loose_number: phrase.has_loose_number(),
     splits_dashes_from: phrase.list.splits_dashes_from(),
     scope: surroundings.scope_of(text, phrase, sequel),
+    earlier_title: if sequel.overrules_earlier_title { none } else { phrase.earlier_title() },
     follows_act: phrase.follows_act,
+    head: phrase.resumption?.head,
     items: phrase.list.items,
-    earlier_title,
-    later_numbers,
   }
 }
 
@@ -113,12 +93,26 @@ pub fn find_all(
   }
 
   text = whole_text[..within.end]
-  all = scanner.find_all(text, within.start, order, paragraph_labels)
-  later_numbers = later_numbers_by_head(all)
-  var citations = List<Citation>()
-  for index, found in take all {
-    citations.push(citation_of(text, found, later_numbers.get(index) else []))
-  }
+  var scanner = Scanner(text, within.start, order, paragraph_labels), found = List<Citation>()
+  loop {
+    invariant scanner.text == text and scanner.start == within.start
+    invariant every earlier in found {
+      within.start <= earlier.span.start <= earlier.span.end <= min(scanner.at, within.end)
+    }
 
-  citations
+    invariant every start in within.start..scanner.at {
+      if markers.is_plain_citation(text, start) {
+        any earlier in found { earlier.span.start <= start < earlier.span.end }
+      }
+    }
+
+    (phrase, sequel) = scanner.next() else return found
+    prove every item in phrase.list.items {
+      if numbers.is_clean_cut(whole_text, within.end) { item.is_whole_in(whole_text) }
+    } by {
+      mentions.stays_whole(item, whole_text, within.end)
+    }
+
+    found.push(citation_of(text, phrase, sequel))
+  }
 }

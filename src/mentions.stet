@@ -16,13 +16,13 @@ pub spec fn lies_after(mention: Mention, at: Int, text: Str) -> Bool {
 
 pub type Item = single(Mention) | range(Mention, Mention)
 
-pub fn Item.first(self) -> Mention {
+pub fn Item.first(self) -> read Mention {
   match self {
     :single(first) | :range(first, _) => first
   }
 }
 
-pub fn Item.last(self) -> Mention {
+pub fn Item.last(self) -> read Mention {
   match self {
     :single(last) | :range(_, last) => last
   }
@@ -154,6 +154,6 @@ pub fn item_end(text: Str, item: Item) -> Int {
 }
 
 // The number that a short one after this item gets its first parts from.
-pub fn Item.stem(self) -> Mention {
+pub fn Item.stem(self) -> read Mention {
   if @last().number.has_dash() { @last() } else { @first() }
 }

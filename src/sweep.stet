@@ -19,7 +19,13 @@ pub data Finding {
 }
 
 // Returns none if it cites no renumbered section.
-fn examine(code: Code, title: Title, section: Number?, citation: Citation) -> Finding? {
+fn examine(
+  code: Code,
+  title: Title,
+  section: Number?,
+  citation: Citation,
+  later_numbers: [Number],
+) -> Finding? {
   spec cited = references.resolve(code, title.text, title.number, citation).moves(code)
   claim (result is none) == cited.is_empty()
   claim if result is some(finding) {
@@ -83,7 +89,17 @@ fn examine(code: Code, title: Title, section: Number?, citation: Citation) -> Fi
   home = container?.to.title else title.number
   replacement =
     Draft { text: title.text, citation, reading, changes: code.changes, home }.replacement(code)
-  evidence = Evidence { code, title, container, citation, reading, moves, replacement }
+  evidence = Evidence {
+    code,
+    title,
+    container,
+    citation,
+    reading,
+    moves,
+    replacement,
+    later_numbers,
+  }
+
   Finding {
     section,
     span: citation.span,
@@ -98,8 +114,11 @@ spec fn lists_all(code: Code, title: Title, passage: Passage, findings: [Finding
   if citations.find_all(
     title.text, passage.span, code.changes.order, title.paragraph_labels,
   ) returns found {
-    every citation in found {
-      if examine(code, title, passage.section, citation) is some(finding) { findings.has(finding) }
+    every at in 0..found.size {
+      spec later = checks.later_numbers(found).get(at) else []
+      if examine(code, title, passage.section, found[at], later) is some(finding) {
+        findings.has(finding)
+      }
     }
   }
 }
@@ -108,7 +127,9 @@ spec fn lists_all(code: Code, title: Title, passage: Passage, findings: [Finding
 // text.
 spec fn Finding.comes_from(self, code: Code, title: Title, passage: Passage) -> Bool {
   any citation: Citation {
-    examine(code, title, passage.section, citation) == self
+    (any later: List<Number> {
+      examine(code, title, passage.section, citation, later) == self
+    })
       and passage.span.start <= citation.span.start
       and citation.span.end <= passage.span.end
       and every item in citation.items { item.is_whole_in(title.text) }
@@ -127,10 +148,12 @@ proof fn needs_clue(code: Code, clues: Clues, title: Title, passage: Passage) {
   if citations.find_all(
     title.text, passage.span, code.changes.order, title.paragraph_labels,
   ) returns found {
-    prove every citation in found { examine(code, title, passage.section, citation) is none } by {
-      if examine(code, title, passage.section, citation) is some(finding) {
-        reading = references.resolve(code, title.text, title.number, citation)
-        clues.show(code, title.text, passage.span, citation, reading, finding.moves[0])
+    prove every citation in found {
+      references.resolve(code, title.text, title.number, citation).moves(code).is_empty()
+    } by {
+      reading = references.resolve(code, title.text, title.number, citation)
+      if reading.moves(code).first() is some(move) {
+        clues.show(code, title.text, passage.span, citation, reading, move)
       }
     }
   }
@@ -180,6 +203,7 @@ pub fn sweep(code: Code, clues: Clues, title: Title) -> List<Finding> {
     }
 
     found = citations.find_all(title.text, passage.span, code.changes.order, title.paragraph_labels)
+    later_numbers = checks.later_numbers(found)
     for at, citation in found {
       invariant every finding in findings {
         every later in at..found.size { finding.span.end <= found[later].span.start }
@@ -191,12 +215,16 @@ pub fn sweep(code: Code, clues: Clues, title: Title) -> List<Finding> {
       }
 
       invariant every done in 0..at {
-        if examine(code, title, passage.section, found[done]) is some(finding) {
+        spec later = later_numbers.get(done) else []
+        if examine(code, title, passage.section, found[done], later) is some(finding) {
           findings.has(finding)
         }
       }
 
-      if examine(code, title, passage.section, citation) is some(finding) { findings.push(finding) }
+      later = later_numbers.get(at) else []
+      if examine(code, title, passage.section, citation, later) is some(finding) {
+        findings.push(finding)
+      }
     }
   }
 

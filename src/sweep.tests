@@ -49,17 +49,17 @@ test "a range is found though it names no renumbered section" {
   expect finding.moves.map(move => "{move.from.number}") == ["104", "105"]
 }
 
-fn checks(words: Str, number: Str = "12-101") -> List<Check> {
+fn checks_of(words: Str, number: Str = "12-101") -> List<Check> {
   findings_in(in_section("See {words}.", number))[0].checks
 }
 
 test "a doubtful citation is listed, with the doubt" {
-  expect checks("Form 12-104") == [:no_marker]
-  expect checks("section 12-104 of the Clean Air Act") == [:names_law]
-  expect checks("section 104 of such title") == [:title_guessed]
-  expect checks("sections 12-101 to 12-104") == [:reworded]
-  expect checks("section 12-104 of this chapter") == [:division]
-  expect checks("section 12-104 of this chapter", "12-105").is_empty()
+  expect checks_of("Form 12-104") == [:no_marker]
+  expect checks_of("section 12-104 of the Clean Air Act") == [:names_law]
+  expect checks_of("section 104 of such title") == [:title_guessed]
+  expect checks_of("sections 12-101 to 12-104") == [:reworded]
+  expect checks_of("section 12-104 of this chapter") == [:division]
+  expect checks_of("section 12-104 of this chapter", "12-105").is_empty()
 }
 
 test "after an act's number, a citation is listed as it is alone, with a check for the law" {
@@ -87,7 +87,7 @@ test "after an act's number, a citation is listed as it is alone, with a check f
 
 test "what only looks like an act's number adds no check" {
   lead = each("etc. 5,", "each. 5,", "ch. 646", "ch. 646, and", "ch. 646, § 3; see", "ch.,")
-  expect checks("{lead} § 104").is_empty()
+  expect checks_of("{lead} § 104").is_empty()
 }
 
 const scraps: List<Text> = [
@@ -146,10 +146,16 @@ test "in any jumble, the clues rule out no citation, and no two findings overlap
   text = in_section(picks.map(pick => scraps[Int(pick) % scraps.size][..]).join(""))
   code = code_of(moved, [text])
   title = code.titles[0]
-  everything = title.passages.flat_map(
-    passage => citations.find_all(text, passage.span, paragraph_labels: title.paragraph_labels)
-      .filter_map(citation => examine(code, title, passage.section, citation))
-  )
+  var everything = List<Finding>()
+  for passage in title.passages {
+    found = citations.find_all(text, passage.span, paragraph_labels: title.paragraph_labels)
+    later_numbers = checks.later_numbers(found)
+    for at, citation in found {
+      later = later_numbers.get(at) else []
+      everything.push(examine(code, title, passage.section, citation, later) else continue)
+    }
+  }
+
   expect findings_in(text) == everything
   expect everything.flat_map(finding => [finding.span.start, finding.span.end]).is_sorted()
 }
@@ -229,7 +235,7 @@ test "the end of the sentence before a citation isn't its title" {
   expect cited("{lead}Section 12-104 applies.") == ["Section 12-104"]
 }
 
-expect checks("1976 Code Section 12-104") == [:names_law]
+expect checks_of("1976 Code Section 12-104") == [:names_law]
 
 test "a citation that begins a sentence is listed as it is alone, however the last one ends" {
   number = each("5", "30", "1986", "title 30", "chapter 3")
@@ -245,8 +251,8 @@ test "a citation that begins a sentence is listed as it is alone, however the la
 
 test "the year of a code's edition is no title" {
   name = each("1976 Code", "2019 Minn. Stat.", "1988 U.S.C.")
-  expect checks("{name} {each("section 12-104", "12-104")}") == [:names_law]
-  expect checks("{name} § 104") == [:names_law, :title_guessed]
+  expect checks_of("{name} {each("section 12-104", "12-104")}") == [:names_law]
+  expect checks_of("{name} § 104") == [:names_law, :title_guessed]
 }
 
 test "a section's number isn't a quantity, whatever word follows it" {
@@ -255,7 +261,7 @@ test "a section's number isn't a quantity, whatever word follows it" {
 }
 
 test "with a marker of its own, a number before a unit is listed with a check" {
-  expect checks(each("this section 104 days", "section 101 or section 104 hours")) == [:quantity]
+  expect checks_of(each("this section 104 days", "section 101 or section 104 hours")) == [:quantity]
   expect cited("See section 101, 104 {each("days", "per centum", "business\ndays")}.").is_empty()
 }
 
@@ -266,7 +272,7 @@ test "this article may be wider than this title" {
 
 test "a law's name needn't begin with a capital" {
   law = each("the federal Clean Air Act", "the 1990 Act", "the act of June 5, 1990", "42 U.S.C.")
-  expect checks("section 12-104 of {law}") == [:names_law]
+  expect checks_of("section 12-104 of {law}") == [:names_law]
 }
 
 test "amending text stays hidden, however it's set and wherever its verb stands" {
@@ -280,7 +286,7 @@ test "amending text stays hidden, however it's set and wherever its verb stands"
   expect cited(instruction).is_empty()
 }
 
-expect checks("sections 12-104 and 12-110 of this chapter", "12-105") == [:division]
+expect checks_of("sections 12-104 and 12-110 of this chapter", "12-105") == [:division]
 
 test "this chapter goes unchecked only if the citing section and all that it cites move" (
   has_moved: List<Bool>,
@@ -288,7 +294,7 @@ test "this chapter goes unchecked only if the citing section and all that it cit
 ) {
   list = has_moved.map(it => if it { "12-105, " } else { "12-110, " }).join("") + "12-104"
   citing = if citing_has_moved { "12-105" } else { "12-101" }
-  expect checks("sections {list} of this chapter", citing).is_empty()
+  expect checks_of("sections {list} of this chapter", citing).is_empty()
     == (citing_has_moved and not has_moved.has(false))
 }
 
@@ -478,7 +484,7 @@ expect cited("See sections 101 (see s. 105), 104.") == ["sections 101 (see s. 10
 test "such a number doesn't take in the citation after it, or its title" {
   expect cited("See section 101 of title 30 or 104, section 105 of title 30.") == ["104"]
   expect cited("See section 101 of title 30 or 105 U.S.C. 104.").is_empty()
-  expect checks("section 101 of title 30 or 12-104 of this title") == [:no_marker]
+  expect checks_of("section 101 of title 30 or 12-104 of this title") == [:no_marker]
 }
 
 test "a title in front may be meant for it too" {
