@@ -149,11 +149,13 @@ proof fn needs_clue(code: Code, clues: Clues, title: Title, passage: Passage) {
     title.text, passage.span, code.changes.order, title.paragraph_labels,
   ) returns found {
     prove every citation in found {
-      references.resolve(code, title.text, title.number, citation).moves(code).is_empty()
+      every later: List<Number> {
+        examine(code, title, passage.section, citation, later) is none
+      }
     } by {
-      reading = references.resolve(code, title.text, title.number, citation)
-      if reading.moves(code).first() is some(move) {
-        clues.show(code, title.text, passage.span, citation, reading, move)
+      if examine(code, title, passage.section, citation, later) is some(finding) {
+        reading = references.resolve(code, title.text, title.number, citation)
+        clues.show(code, title.text, passage.span, citation, reading, finding.moves[0])
       }
     }
   }
