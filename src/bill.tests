@@ -1,13 +1,11 @@
-import ./clues { Clues }
 import ./numbers { Order }
-import ./samples { code_of }
+import ./samples { code_of, groups_of }
 
 // Returns what follows SEC. 1.
 fn drafted(table_text: Str, texts: [Str], order: Order = :whole) -> Text {
   first = "SEC. 1. Each amendment refers to the code as it stood before this act.\n"
   code = code_of(table_text, texts, order)
-  groups = report.gather(code, Clues.of(code.changes) else panic("the table is small"))
-  draft(code, groups).strip_prefix(first) else panic("it has no SEC. 1")
+  draft(code, groups_of(code)).strip_prefix(first) else panic("it has no SEC. 1")
 }
 
 test "with no row that changes something, nothing is renumbered" {

@@ -1,12 +1,10 @@
-import ./clues { Clues }
-import ./report
-import ./samples { code_of }
+import ./samples { code_of, groups_of }
 
 const rows = "title,old,new\n12,104,1204\n12,105,5\n"
 
 fn copies_of(texts: [Str]) -> List<Text> {
   code = code_of(rows, texts)
-  groups = report.gather(code, Clues.of(code.changes) else panic("the table is small"))
+  groups = groups_of(code)
   code.titles.map(title => conformed(title, groups).into_text() else panic("it's still UTF-8"))
 }
 

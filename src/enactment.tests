@@ -1,9 +1,8 @@
 // Carries out printed bills as a clerk would, with none of the bill's code, and compares the
 // changes with the list's.
 import ./bill
-import ./clues { Clues }
 import ./report { Group }
-import ./samples { code_of }
+import ./samples { code_of, groups_of }
 
 table Words     | text: Str {
   sign          | "§ 12-104"
@@ -144,7 +143,7 @@ test "carried out, the bill makes exactly the list's replacements" (parts: List<
   }
 
   code = code_of("title,old,new_title,new\n{each(Rows.all).text}", [text])
-  groups = report.gather(code, Clues.of(code.changes) else panic("the table is small"))
+  groups = groups_of(code)
   expect enacted(bill.draft(code, groups), sections) == listed(groups, at => {
     (start, above) = earlier.last_where(it => it.0 <= at) else panic("it's in a section")
     above + text[start..at]

@@ -1,13 +1,11 @@
 // Writes small codes from a plan that says what each citation means, and compares the sweep with
 // the plan. What's expected comes from the plan alone.
 import ./citations
-import ./clues { Clues }
 import ./code { Code }
 import ./numbers { Number, Order, Section }
 import ./prose { Span }
 import ./references
-import ./samples { code_of, title_with }
-import ./sweep
+import ./samples { code_of, findings_of, title_with }
 
 // Every title has the first five, whose digits overlap. The last two are free.
 const section_numbers = [4, 10, 104, 105, 1041, 7, 204]
@@ -256,8 +254,7 @@ fn Plan.cited_by(self, replacement: Str, home: Int) -> List<Place> {
 
 fn check_title(plan: Plan, code: Code, index: Int) {
   (_, expected) = plan.write(index + 1)
-  clues = Clues.of(code.changes) else panic("the table is small")
-  findings = sweep.sweep(code, clues, code.titles[index])
+  findings = findings_of(code, index)
   expect findings.map(finding => finding.span) == expected.map(wanted => wanted.span)
   for at, finding in findings {
     wanted = expected[at]

@@ -1,7 +1,5 @@
 // Writes each range in many ways, and expects it to cite the same sections in all of them.
-import ./clues { Clues }
-import ./samples { code_of, title_with }
-import ./sweep
+import ./samples { code_of, findings_of, title_with }
 
 // Each has a range's first section, one inside it and its last, and no other lies between them.
 table Series  | first: Str | middle: Str | last: Str {
@@ -17,8 +15,7 @@ table Series  | first: Str | middle: Str | last: Str {
 fn covers_middle(series: Series, words: Str) -> Bool {
   sections = title_with("12", "1 2 {series.first} {series.middle} {series.last}")
   code = code_of("title,old,new\n12,{series.middle},9000", ["{sections}See {words}."])
-  sweep.sweep(code, Clues.of(code.changes) else panic("the table is small"), code.titles[0])
-    .any(finding => not finding.moves.is_empty())
+  findings_of(code).any(finding => not finding.moves.is_empty())
 }
 
 table Lead     | words: Str {

@@ -1,11 +1,8 @@
-import ./samples { code_of, title_with }
+import ./samples { TitleNumber, code_of, findings_of, sweep_among_three }
 
 const moved = "old,new\n12-104,12-204\n12-105,12-205\n"
 
-fn findings_in(text: Str) -> List<Finding> {
-  code = code_of(moved, [text])
-  sweep(code, Clues.of(code.changes) else panic("the table is small"), code.titles[0])
-}
+fn findings_in(text: Str) -> List<Finding> { findings_of(code_of(moved, [text])) }
 
 fn in_section(words: Str, number: Str = "12-101") -> Text { "TITLE 12\n§ {number}. A.\n{words}" }
 
@@ -164,8 +161,7 @@ test "a title in front of a divided list may be meant for the rest of it" {
   text =
     "TITLE 30\n§ 104. A.\nSee " + each("12 U.S.C.", "Title 12,") + " § 103, § 104(a). See § 104."
   code = code_of("title,old,new\n12,104,204", [text])
-  findings = sweep(code, Clues.of(code.changes) else panic("the table is small"), code.titles[0])
-  [finding] = findings else panic("not one finding")
+  [finding] = findings_of(code) else panic("not one finding")
   expect finding.replacement == "§ 204(a)" and finding.checks == [:title_guessed]
 }
 
@@ -331,14 +327,10 @@ test "wherever an em dash joins numbers, two hyphens do the same" {
   expect described(words.replace("—", "--")) == described(words).map(it => it.replace("—", "--"))
 }
 
-type TitleNumber = Int where 1 <= it <= 3
-
 // Sweeps these words in title 2. Three titles each have a 104, which is renumbered in some.
 fn findings_among(renumbered: [TitleNumber], words: Str) -> List<Finding> {
   rows = renumbered.map(title => "{title},104,{title}000\n").join("")
-  texts = ["1", "2", "3"].map(title => title_with(title, "3 101 104 110"))
-  code = code_of("title,old,new\n{rows}", [texts[0], texts[1] + words, texts[2]])
-  sweep(code, Clues.of(code.changes) else panic("the table is small"), code.titles[1])
+  sweep_among_three("title,old,new\n{rows}", words).1
 }
 
 // Each goes before a title's number.

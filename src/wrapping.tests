@@ -1,10 +1,8 @@
 // Where a sentence's lines break makes no difference to what's listed.
-import ./clues { Clues }
 import ./numbers
 import ./prose
 import ./report
-import ./samples { code_of, title_with }
-import ./sweep
+import ./samples { code_of, findings_of, title_with }
 
 const tables: List<Text> = ["old,new\n12-104,12-204", "title,old,new\n12,12-104,12-204"]
 const line_breaks: List<Text> = ["\n", " \r\n\t "]
@@ -25,9 +23,7 @@ const cited: List<Text> = [
 // Returns what's listed if the first section of title 12 goes on with these words.
 fn listing(table_text: Str, words: Str) -> List<Text> {
   text = "TITLE 12\n§ 12-101.{words} See § 12-104(b).\n\n§ 12-104. B.\n\n§ 12-110. C.\n"
-  code = code_of(table_text, [text])
-  clues = Clues.of(code.changes) else panic("the table is small")
-  sweep.sweep(code, clues, code.titles[0]).map(
+  findings_of(code_of(table_text, [text])).map(
     found => "{found.section else panic("it's in no section")} {found.checks} "
       + report.one_line(found.replacement)
   )

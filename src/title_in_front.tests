@@ -1,10 +1,7 @@
 // Writes lists with a title in front from a plan, which says what each citation in them means.
-import ./clues { Clues }
-import ./samples { code_of, title_with }
-import ./sweep
+import ./samples { TitleNumber, code_of, findings_of, sweep_among_three }
 
 // Three titles each have a 104, which is renumbered in some. The list stands in title 2.
-type TitleNumber = Int where 1 <= it <= 3
 const home = 2
 
 // A citation's words, the title whose 104 it's listed for, and whether that's marked as a guess.
@@ -13,10 +10,8 @@ type Listed = (Text, Text, Bool)
 fn listing(is_across_code: Bool, renumbered: [TitleNumber], words: Str) -> List<Listed> {
   header = if is_across_code { "old,new" } else { "title,old,new" }
   rows = renumbered.map(it => if is_across_code { "{it}-104,{it}-204" } else { "{it},104,204" })
-  texts = ["1", "2", "3"].map(title => title_with(title, "3 101 104 110"))
-  text = "{texts[1]}See {words}."
-  code = code_of("{header}\n{rows.join("\n")}", [texts[0], text, texts[2]])
-  sweep.sweep(code, Clues.of(code.changes) else panic("the table is small"), code.titles[1]).map(
+  (text, findings) = sweep_among_three("{header}\n{rows.join("\n")}", "See {words}.")
+  findings.map(
     found => (
       Text(found.span.of(text)),
       found.moves.map(move => "{move.from.title}").join(" "),
@@ -143,8 +138,7 @@ test "a year, a law's name or a semicolon that makes no list leaves no title in 
 test "a guess at the title that it stands in is still worded for where its section ends up" {
   text = "TITLE 2\n§ 101. A.\nSee 3 U.S.C. § 3 or § 104.\n"
   code = code_of("title,old,new_title,new\n2,101,5,101\n2,104,2,204", [text])
-  clues = Clues.of(code.changes) else panic("the table is small")
-  expect sweep.sweep(code, clues, code.titles[0]).map(it => (it.replacement, it.checks))
+  expect findings_of(code).map(it => (it.replacement, it.checks))
     == [("§ 204 of title 2", [:title_guessed])]
 }
 
@@ -218,10 +212,8 @@ fn checks_after_move(is_across_code: Bool, from: Int, to: Int, words: Str) -> Li
     "title,old,new_title,new\n{from},101,{to},201"
   }
 
-  texts = ["1", "2", "3"].map(title => title_with(title, "3 101 104 110"))
-  code = code_of(table_text, [texts[0], "{texts[1]}See {words}.", texts[2]])
-  sweep.sweep(code, Clues.of(code.changes) else panic("the table is small"), code.titles[1])
-    .map(found => found.checks.map(check => Text(check.message)))
+  (_, findings) = sweep_among_three(table_text, "See {words}.")
+  findings.map(found => found.checks.map(check => Text(check.message)))
 }
 
 test "no title in front changes unchecked while a later citation states none" (
