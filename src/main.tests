@@ -1,5 +1,6 @@
 // These tests run the real main on a simulated machine.
 import server/scenarios { CommandResult, read_file, run_command, write_file }
+import ./samples { headings_of, title_with }
 
 const moves: [u8] = embed "../example/moves.csv"
 const navigation: [u8] = embed "../example/title-12.txt"
@@ -131,7 +132,7 @@ fn expect_report(
   with_tool(() => {
     write_file("moves.csv", table_text)
     for index, text in texts { write_file(names[index], text) }
-    expect run_command("{options}moves.csv {names.join(" ")}")
+    expect run_command("{options} moves.csv {names.join(" ")}")
       == CommandResult { stdout: expected, stderr }
   })
 }
@@ -266,7 +267,7 @@ test "a number may wrap at its hyphen" with scenarios {
       + `"text":"sections 12-101 through 12-\r\n  110",`
       + `"replacement":"sections 12-101 through 12-110 and 12-204","renumbered":[{"title":"12",`
       + `"old_number":"12-104","new_title":"12","new_number":"12-204"}],"checks":["reworded"]}]}]`
-  expect_report("old,new\n12-104,12-204\n", [vessels, title_30], "{expected}\n", "--json ")
+  expect_report("old,new\n12-104,12-204\n", [vessels, title_30], "{expected}\n", "--json")
 }
 
 test "an instruction hides what it quotes before its verb, and reenacted text" with scenarios {
@@ -429,23 +430,17 @@ test "a new number is written as the table has it" with scenarios {
   expect_report("old,new\n46b-15,46b-25\n", [text], expected, warning: warning)
 }
 
-// A title with these sections, which are separated by spaces, and a last one with these words.
-fn title_ending(title: Str, sections: Str, last: Str, words: Str) -> Text {
-  headed = sections.words().map(number => "§ {number}. Caption.\nText.\n\n").join("")
-  "TITLE {title}\n\n{headed}§ {last}. Last.\n{words}"
-}
-
 const decimal_move = "title,old,new\n12,609.185,609.3\n"
 
 fn decimal_title(words: Str) -> Text {
-  title_ending("12", "609.18 609.185 609.19 609.21", "610.01", words)
+  title_with("12", "609.18 609.185 609.19 609.21 610.01") + words
 }
 
 test "with --decimal, a range covers the fractions between its ends" with scenarios {
   text = decimal_title("See sections 609.18 to 609.21, but not sections 609.19 to 609.21.\n")
   expected = """
     Title 12, section 610.01 (title-12.txt)
-      line 16, bytes 140-165
+      line 7, bytes 114-139
         citation:    sections 609.18 to 609.21
         replacement: sections 609.18 through 609.21 and 609.3
         renumbered:  609.185 -> 609.3
@@ -454,13 +449,13 @@ test "with --decimal, a range covers the fractions between its ends" with scenar
     1 citation found, 1 to check.
 
     """
-  expect_report(decimal_move, [text], expected, "--decimal ")
+  expect_report(decimal_move, [text], expected, "--decimal")
 }
 
 test "without it, headings in decimal order get a warning" with scenarios {
   expected = """
     Title 12, section 610.01 (title-12.txt)
-      line 16, bytes 140-155
+      line 7, bytes 114-129
         citation:    section 609.185
         replacement: section 609.3
         renumbered:  609.185 -> 609.3
@@ -472,7 +467,7 @@ test "without it, headings in decimal order get a warning" with scenarios {
   expect_report(decimal_move, [decimal_title("See section 609.185.\n")], expected, warning: warning)
 }
 
-fn title_12_ending(words: Str) -> Text { title_ending("12", "2 3 101 104 105 106", "120", words) }
+fn title_12_ending(words: Str) -> Text { title_with("12", "2 3 101 104 105 106 120") + words }
 
 test "a mistyped row gets a warning" with scenarios {
   expect_report(
@@ -490,18 +485,18 @@ test "semicolons may divide a list, but don't lead to a paragraph's label" with 
     + "(a) 1. A permit under section 106; and\n2. A bond.\n"
   expected = """
     Title 12, section 120 (title-12.txt)
-      line 22, bytes 168-181
+      line 9, bytes 128-141
         citation:    §§ 104--106
         replacement: §§ 204--206
         renumbered:  104 -> 204
         renumbered:  105 -> 205
         renumbered:  106 -> 206
-      line 23, bytes 205-229
+      line 10, bytes 165-189
         citation:    section 101; 104; or 105
         replacement: section 101; 204; or 205
         renumbered:  104 -> 204
         renumbered:  105 -> 205
-      line 24, bytes 259-270
+      line 11, bytes 219-230
         citation:    section 106
         replacement: section 206
         renumbered:  106 -> 206
@@ -520,29 +515,29 @@ test "a title that's named further off is the one that's listed, with a check" w
     + "See section 106 (as added by section 3) of title 12.\nSee section 104.\n"
   expected = """
     Title 12, section 120 (title-12.txt)
-      line 22, bytes 168-179
+      line 9, bytes 128-139
         citation:    section 104
         replacement: section 204
         renumbered:  104 -> 204
         check:       it doesn't say which title it means
-      line 23, bytes 221-232
+      line 10, bytes 181-192
         citation:    section 105
         replacement: section 205
         renumbered:  105 -> 205
         check:       it doesn't say which title it means
 
     Title 30, section 120 (title-30.txt)
-      line 16, bytes 122-133
+      line 7, bytes 96-107
         citation:    section 104
         replacement: section 204
         renumbered:  104 -> 204
         check:       it doesn't say which title it means
-      line 17, bytes 149-160
+      line 8, bytes 123-134
         citation:    section 105
         replacement: section 205
         renumbered:  105 -> 205
         check:       it doesn't say which title it means
-      line 18, bytes 191-202
+      line 9, bytes 165-176
         citation:    section 106
         replacement: section 206
         renumbered:  106 -> 206
@@ -551,11 +546,7 @@ test "a title that's named further off is the one that's listed, with a check" w
     5 citations found, 5 to check.
 
     """
-  expect_report(
-    three_moves,
-    [title_12, title_ending("30", "3 104 105 106", "120", words)],
-    expected,
-  )
+  expect_report(three_moves, [title_12, title_with("30", "3 104 105 106 120") + words], expected)
 }
 
 test "a list goes on after its title, or a citation in parentheses" with scenarios {
@@ -563,13 +554,13 @@ test "a list goes on after its title, or a citation in parentheses" with scenari
     + "See section 101 of title 30 or 105 of this title.\n"
     + "It ends under section 101 of this title or 106 days after notice.\n"
   expected =
-    `[{"title":"12","section":"120","file":"title-12.txt","citations":[{"line":22,"start":209,`
-      + `"end":212,"text":"104","replacement":"204","renumbered":[{"title":"12","old_number":"104",`
-      + `"new_title":"12","new_number":"204"}],"checks":["no_marker"]},{"line":23,"start":245,`
-      + `"end":262,"text":"105 of this title","replacement":"205 of this title","renumbered":`
+    `[{"title":"12","section":"120","file":"title-12.txt","citations":[{"line":9,"start":169,`
+      + `"end":172,"text":"104","replacement":"204","renumbered":[{"title":"12","old_number":"104",`
+      + `"new_title":"12","new_number":"204"}],"checks":["no_marker"]},{"line":10,"start":205,`
+      + `"end":222,"text":"105 of this title","replacement":"205 of this title","renumbered":`
       + `[{"title":"12","old_number":"105","new_title":"12","new_number":"205"}],`
       + `"checks":["no_marker"]}]}]`
-  expect_report(three_moves, [title_12_ending(words)], "{expected}\n", "--json ")
+  expect_report(three_moves, [title_12_ending(words)], "{expected}\n", "--json")
 }
 
 test "a citation after a law's name gets its checks" with scenarios {
@@ -577,13 +568,13 @@ test "a citation after a law's name gets its checks" with scenarios {
     + "See 6 Del. Code § 106.\n"
   expected = """
     Title 12, section 120 (title-12.txt)
-      line 22, bytes 199-210
+      line 9, bytes 159-170
         citation:    section 104
         replacement: section 204
         renumbered:  104 -> 204
         check:       it names a law, which may not be this code
         check:       it doesn't say which title it means
-      line 22, bytes 233-244
+      line 9, bytes 193-204
         citation:    Section 105
         replacement: Section 205
         renumbered:  105 -> 205
@@ -600,20 +591,20 @@ test "s. and ss. are markers, in lowercase and as words of their own" with scena
     + "s. 106. That ends it under § 105.\n"
   expected = """
     Title 12, section 120 (title-12.txt)
-      line 22, bytes 176-182
+      line 9, bytes 136-142
         citation:    s. 104
         replacement: s. 204
         renumbered:  104 -> 204
-      line 22, bytes 191-206
+      line 9, bytes 151-166
         citation:    ss. 105 and 106
         replacement: ss. 205 and 206
         renumbered:  105 -> 205
         renumbered:  106 -> 206
-      line 24, bytes 282-288
+      line 11, bytes 242-248
         citation:    s. 106
         replacement: s. 206
         renumbered:  106 -> 206
-      line 24, bytes 309-315
+      line 11, bytes 269-275
         citation:    § 105
         replacement: § 205
         renumbered:  105 -> 205
@@ -728,7 +719,7 @@ test "a bill has a SEC. for each section that changes, and a clause for each cit
 
     """
   rows = "title,old,new\n12,105,205\n12,110,110\n12,104,204\n12,106,206\n"
-  expect_report(rows, [title_12, title_30], expected, "--bill ")
+  expect_report(rows, [title_12, title_30], expected, "--bill")
 }
 
 test "a bill counts the places that aren't listed, or are inside a longer citation" with scenarios {
@@ -760,7 +751,7 @@ test "a bill counts the places that aren't listed, or are inside a longer citati
 
     """
   rows = "title,old,new\n12,104,204\n"
-  expect_report(rows, [title_12], expected, "--bill ")
+  expect_report(rows, [title_12], expected, "--bill")
 }
 
 test "a bill may swap numbers, and counts a caption but not a heading's designation"
@@ -798,7 +789,7 @@ test "a bill may swap numbers, and counts a caption but not a heading's designat
 
     """
   rows = "title,old,new\n12,105,104\n12,104,105\n"
-  expect_report(rows, [title_12], expected, "--bill ")
+  expect_report(rows, [title_12], expected, "--bill")
 }
 
 test "a bill reads a wrapped number unbroken" with scenarios {
@@ -838,7 +829,7 @@ test "a bill reads a wrapped number unbroken" with scenarios {
     """
   rows = "old,new\n12-104,14-304\n5-20,5-21\n"
   warning = "the table renumbers title 5, which isn't among the files (if 5 isn't a title, give the table a title column)"
-  expect_report(rows, [title_12, title_30], expected, "--bill ", warning)
+  expect_report(rows, [title_12, title_30], expected, "--bill", warning)
 }
 
 test "a bill gives each check after its clause, and ends with what can't be drafted"
@@ -883,7 +874,7 @@ test "a bill gives each check after its clause, and ends with what can't be draf
 
     """
   rows = "title,old,new\n12,104,204\n"
-  expect_report(rows, [title_12], expected, "--bill ")
+  expect_report(rows, [title_12], expected, "--bill")
 }
 
 test "a bill takes --decimal, and has ordinals in digits after the tenth" with scenarios {
@@ -906,18 +897,12 @@ test "a bill takes --decimal, and has ordinals in digits after the tenth" with s
 
     """
   rows = "title,old,new\n12,609.2,610.2\n12,609.185,610.1\n"
-  expect_report(rows, [title_12], expected, "--bill --decimal ")
-}
-
-// Returns a title whose first section has these words, and whose others are alike.
-fn title_of_claims(title: Str, first: Str, words: Str, others: Str) -> Text {
-  rest = others.words().map(number => "\n§ {number}. Caption\nText.\n").join("")
-  "TITLE {title}\n\n§ {first}. Claims\n{words}{rest}"
+  expect_report(rows, [title_12], expected, "--bill --decimal")
 }
 
 fn expect_claims(table_text: Str, words: Str, expected: Str, options: Str = "") {
-  title_12 = title_of_claims("12", "101", words, "103 104 105 110")
-  title_30 = title_of_claims("30", "1", "Text.\n", "7 9 104 105")
+  title_12 = title_with("12", "101") + words + headings_of("103 104 105 110")
+  title_30 = title_with("30", "1 7 9 104 105")
   expect_report(table_text, [title_12, title_30], expected, options)
 }
 
@@ -934,19 +919,19 @@ test "a citation that follows a federal one is listed" with scenarios {
     """
   expected = """
     Title 12, section 101 (title-12.txt)
-      line 4, bytes 64-89
+      line 3, bytes 65-90
         citation:    section 104 of this title
         replacement: section 204 of this title
         renumbered:  104 -> 204
-      line 5, bytes 165-181
+      line 4, bytes 166-182
         citation:    § 7 of title 30
         replacement: § 8 of title 30
         renumbered:  7 -> 8
-      line 6, bytes 225-248
+      line 5, bytes 226-249
         citation:    § 104(a) of this title
         replacement: § 204(a) of this title
         renumbered:  104 -> 204
-      line 8, bytes 303-337
+      line 7, bytes 304-338
         citation:    sections 103 and 104 of this title
         replacement: sections 103 and 204 of this title
         renumbered:  104 -> 204
@@ -966,25 +951,25 @@ test "a title in front and a title after each keep to their own citation" with s
     """
   expected = """
     Title 12, section 101 (title-12.txt)
-      line 4, bytes 43-62
+      line 3, bytes 44-63
         citation:    Title 30, section 7
         replacement: Title 30, section 8
         renumbered:  7 -> 8
-      line 4, bytes 66-91
+      line 3, bytes 67-92
         citation:    section 104 of this title
         replacement: section 204 of this title
         renumbered:  104 -> 204
-      line 5, bytes 123-138
+      line 4, bytes 124-139
         citation:    30 Del. C. § 7
         replacement: 30 Del. C. § 8
         renumbered:  7 -> 8
         check:       it names a law, which may not be this code
-      line 6, bytes 201-207
+      line 5, bytes 202-208
         citation:    § 105
         replacement: § 605
         renumbered:  105 -> 605
         check:       it doesn't say which title it means
-      line 6, bytes 212-232
+      line 5, bytes 213-233
         citation:    § 104 of this title
         replacement: § 204 of this title
         renumbered:  104 -> 204
@@ -1004,15 +989,15 @@ test "a later number may carry its own title" with scenarios {
     """
   expected = """
     Title 12, section 12-101 (title-12.txt)
-      line 4, bytes 67-76
+      line 3, bytes 68-77
         citation:    § 12-104
         replacement: § 12-204
         renumbered:  12-104 -> 12-204
-      line 5, bytes 133-145
+      line 4, bytes 134-146
         citation:    section 30-7
         replacement: section 30-8
         renumbered:  30-7 -> 30-8
-      line 6, bytes 197-219
+      line 5, bytes 198-220
         citation:    §§ 12-104 and 12-110
         replacement: §§ 12-204 and 12-110
         renumbered:  12-104 -> 12-204
@@ -1020,8 +1005,8 @@ test "a later number may carry its own title" with scenarios {
     3 citations found, 0 to check.
 
     """
-  title_12 = title_of_claims("12", "12-101", words, "12-104 12-110")
-  title_30 = title_of_claims("30", "30-1", "Text.\n", "30-7")
+  title_12 = title_with("12", "12-101") + words + headings_of("12-104 12-110")
+  title_30 = title_with("30", "30-1 30-7")
   expect_report("old,new\n12-104,12-204\n30-7,30-8\n", [title_12, title_30], expected)
 }
 
@@ -1035,25 +1020,25 @@ test "a later citation with no title is guessed, with a check" with scenarios {
 
     """
   expected = `[{"title":"12","section":"101","file":"title-12.txt","citations":[`
-    + `{"line":4,"start":64,"end":70,"text":"§ 104","replacement":"§ 204",`
+    + `{"line":3,"start":65,"end":71,"text":"§ 104","replacement":"§ 204",`
     + `"renumbered":[{"title":"12","old_number":"104","new_title":"12","new_number":"204"}],`
     + `"checks":["title_guessed"]},`
-    + `{"line":5,"start":111,"end":117,"text":"§ 104","replacement":"§ 204",`
+    + `{"line":4,"start":112,"end":118,"text":"§ 104","replacement":"§ 204",`
     + `"renumbered":[{"title":"12","old_number":"104","new_title":"12","new_number":"204"}],`
     + `"checks":["title_guessed"]},`
-    + `{"line":6,"start":161,"end":172,"text":"section 105","replacement":"section 605",`
+    + `{"line":5,"start":162,"end":173,"text":"section 105","replacement":"section 605",`
     + `"renumbered":[{"title":"30","old_number":"105","new_title":"30","new_number":"605"}],`
     + `"checks":["title_guessed"]},`
-    + `{"line":7,"start":208,"end":219,"text":"section 104","replacement":"section 204",`
+    + `{"line":6,"start":209,"end":220,"text":"section 104","replacement":"section 204",`
     + `"renumbered":[{"title":"12","old_number":"104","new_title":"12","new_number":"204"}],`
     + `"checks":["title_guessed"]},`
-    + `{"line":8,"start":253,"end":259,"text":"s. 104","replacement":"s. 204",`
+    + `{"line":7,"start":254,"end":260,"text":"s. 104","replacement":"s. 204",`
     + `"renumbered":[{"title":"12","old_number":"104","new_title":"12","new_number":"204"}],`
     + `"checks":["title_guessed"]},`
-    + `{"line":8,"start":264,"end":280,"text":"§ 7 of title 30","replacement":"§ 8 of title 30",`
+    + `{"line":7,"start":265,"end":281,"text":"§ 7 of title 30","replacement":"§ 8 of title 30",`
     + `"renumbered":[{"title":"30","old_number":"7","new_title":"30","new_number":"8"}],`
     + `"checks":[]}]}]`
-  expect_claims(moves_in_both, words, "{expected}\n", "--json ")
+  expect_claims(moves_in_both, words, "{expected}\n", "--json")
 }
 
 test "no citation begins at a range's end or a bare number, or in a list with no title in front"
@@ -1068,17 +1053,17 @@ test "no citation begins at a range's end or a bare number, or in a list with no
     """
   expected = """
     Title 12, section 101 (title-12.txt)
-      line 4, bytes 43-66
+      line 3, bytes 44-67
         citation:    30 Del. C. §§ 9 and 7
         replacement: 30 Del. C. §§ 9 and 8
         renumbered:  7 -> 8
         check:       it names a law, which may not be this code
-      line 5, bytes 98-126
+      line 4, bytes 99-127
         citation:    30 Del. C. § 1 through § 9
         replacement: 30 Del. C. § 1 through § 9
         renumbered:  7 -> 8
         check:       it names a law, which may not be this code
-      line 7, bytes 194-228
+      line 6, bytes 195-229
         citation:    section 9 or section 7 of title 30
         replacement: section 9 or section 8 of title 30
         renumbered:  7 -> 8
@@ -1111,7 +1096,7 @@ test "a bill amends each citation of a list with a title in front" with scenario
 
     """
   rows = "title,old,new\n12,104,204\n30,7,8\n"
-  expect_claims(rows, words, expected, "--bill ")
+  expect_claims(rows, words, expected, "--bill")
 }
 
 const seals = "TITLE 5\n\n§ 1. Seal.\nThe seal is round.\n"
@@ -1438,17 +1423,6 @@ test "two runs at once leave one or the other's copy" with scenarios {
   })
 }
 
-// The texts are title 12 and, if there's a second, title 30.
-fn expect_list(table_text: Str, texts: [Str], expected: Str, options: Str = "") {
-  with_tool(() => {
-    names = ["title-12.txt", "title-30.txt"].first_items(texts.size)
-    write_file("moves.csv", table_text)
-    for index, name in names { write_file(name, texts[index]) }
-    ran = run_command("{options} moves.csv {names.join(" ")}")
-    expect (ran.exit_code, ran.stdout) == (0, Text(expected))
-  })
-}
-
 test "amending text stays hidden when a quotation inside it begins a line" with scenarios {
   text = """
     TITLE 12
@@ -1482,7 +1456,7 @@ test "amending text stays hidden when a quotation inside it begins a line" with 
     1 citation found, 0 to check.
 
     """
-  expect_list("title,old,new\n12,104,204\n", [text], expected)
+  expect_report("title,old,new\n12,104,204\n", [text], expected)
 }
 
 test "a paragraph's number isn't renumbered" with scenarios {
@@ -1538,7 +1512,7 @@ test "a paragraph's number isn't renumbered" with scenarios {
     3 citations found, 0 to check.
 
     """
-  expect_list("title,old,new\n12,2,22\n", [text], expected)
+  expect_report("title,old,new\n12,2,22\n", [text], expected)
 }
 
 test "a paragraph's label is no part of the citation above it" with scenarios {
@@ -1582,7 +1556,7 @@ test "a paragraph's label is no part of the citation above it" with scenarios {
     + `"replacement":"section 204(a) or\n(b) of title 30",`
     + `"renumbered":[{"title":"12","old_number":"104","new_title":"30","new_number":"204"}],"checks":[]}]}]`
     + "\n"
-  expect_list(
+  expect_report(
     "title,old,new_title,new\n12,104,30,204\n",
     [text, "TITLE 30\n\n§ 7. Fees.\n"],
     expected,
@@ -1626,7 +1600,7 @@ test "a subsection isn't renumbered" with scenarios {
     2 citations found, 0 to check.
 
     """
-  expect_list("title,old,new\n12,2,22\n12,104,204\n", [text], expected)
+  expect_report("title,old,new\n12,2,22\n12,104,204\n", [text], expected)
 }
 
 test "a range is found after a later plural or a code's name, or with a spaced hyphen"
@@ -1691,7 +1665,7 @@ test "a range is found after a later plural or a code's name, or with a spaced h
     5 citations found, 1 to check.
 
     """
-  expect_list(
+  expect_report(
     "title,old,new\n12,103,203\n12,104,204\n12,105,205\n12,106,306\n12,107,307\n12,108-a,308-a\n",
     [text],
     expected,
@@ -1740,7 +1714,7 @@ test "a heading may have a quoted caption, or stand below a place or a time" wit
     3 citations found, 1 to check.
 
     """
-  expect_list("title,old,new\n12,104,204\n", [text], expected)
+  expect_report("title,old,new\n12,104,204\n", [text], expected)
 }
 
 test "a citation goes on after a pinpoint such as a., a remark in brackets or a code's comma"
@@ -1773,7 +1747,7 @@ test "a citation goes on after a pinpoint such as a., a remark in brackets or a 
     + `"replacement":"§§ 103 [repealed], 204 and 105",`
     + `"renumbered":[{"title":"12","old_number":"104","new_title":"12","new_number":"204"}],"checks":[]}]}]`
     + "\n"
-  expect_list(
+  expect_report(
     "title,old,new\n12,104,204\n30,7,8\n",
     [text, "TITLE 30\n\n§ 7. Fees.\n\n§ 104. Fees.\n"],
     expected,
@@ -1810,7 +1784,7 @@ test "a title in front that changes gets a check if a later citation states none
     3 citations found, 1 to check.
 
     """
-  expect_list(
+  expect_report(
     "title,old,new_title,new\n30,7,5,8\n",
     [text, "TITLE 30\n\n§ 7. Fees.\n\n§ 9. Fees.\n"],
     expected,
@@ -1880,7 +1854,7 @@ test "a number before a unit is listed only with a marker of its own" with scena
       + `"old_number":"30","new_title":"12","new_number":"31"}],"checks":["quantity"]}]}]`
       + "\n"
   rows = "title,old,new\n12,30,31\n"
-  expect_report(rows, [title_12], expected, "--json ")
+  expect_report(rows, [title_12], expected, "--json")
 }
 
 test "a table may have semicolons, capitals, a § and a row that changes nothing" with scenarios {
@@ -2020,7 +1994,7 @@ test "a bill stops above a paragraph's label, and has the check for a shared tit
 
     """
   rows = "title,old,new_title,new\n12,2,12,22\n30,7,5,8\n"
-  expect_report(rows, [title_12, title_30], expected, "--bill ")
+  expect_report(rows, [title_12, title_30], expected, "--bill")
 }
 
 const scope_and_fees = "TITLE 12\n\n§ 101. Scope.\nSee section 104.\n\n§ 104. Fees.\n"
