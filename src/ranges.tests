@@ -1,5 +1,62 @@
-// Writes each range in many ways, and expects it to cite the same sections in all of them.
+import ./citations { all_in, items_of, show, words_of }
 import ./samples { code_of, findings_of, title_with }
+import ./sweep { described, findings_in, in_section }
+
+test "a range has many spellings" {
+  joint = each(
+    " through ",
+    " to ",
+    " thru ",
+    "–",
+    " – ",
+    " - ",
+    "—",
+    "(a) to ",
+    " through section ",
+    " to and including ",
+  )
+  end = each("12-108", "108")
+  expect items_of("sections 12-104{joint}{end}") == "12-104..{end}"
+}
+
+expect words_of("§§ 1 to 5, inclusive, and 9 apply") == ["§§ 1 to 5, inclusive, and 9"]
+expect items_of("moved from section 12-110 to section 12-104") == "12-110 12-104"
+
+test "a number with a dash in its middle can be read as a range" {
+  for (text, other) in [("§§ 101-110", "101..110"), ("§§ 1–4–1–8", "1-4..1-8"), ("§§ 9-2", "")] {
+    range = as_range(text, :whole, all_in(text)[0].items[0].first())
+    expect (range.map(item => show(item)) else "") == other
+  }
+}
+
+test "to makes a range of unlike numbers, unless one may carry a title or count something" {
+  expect items_of("section 105-a to section 107") == "105-a..107"
+  expect items_of("section 103 to section 105-1") == "103..105-1"
+  expect items_of("section 7 to section 12-104") == "7 12-104"
+  expect items_of("section 104-a to 500 owners") == "104-a 500"
+}
+
+test "two hyphens between numbers make a range" {
+  expect findings_in(in_section("See §§ 104--105.")).map(finding => finding.replacement)
+    == ["§§ 204--205"]
+}
+
+test "wherever an em dash joins numbers, two hyphens do the same" {
+  marker = each("§§ ", "section ", "12 U.S.C. ", "")
+  (first, last) = each(
+    ("101", "110"),
+    ("12-104", "105"),
+    ("12-101(a)", "12-110"),
+    ("110", "104"),
+    ("101(1)", "(3)"),
+  )
+  dash = each("—", " — ", "—\n")
+  words = "See {marker}{first}{dash}{last}"
+    + each(if dash == "—\n" { " apply." } else { "." }, " and 105.", " of title 30.", " days.")
+  expect described(words.replace("—", "--")) == described(words).map(it => it.replace("—", "--"))
+}
+
+// The rest write each range in many ways, and expect it to cite the same sections in all of them.
 
 // Each has a range's first section, one inside it and its last, and no other lies between them.
 table Series  | first: Str | middle: Str | last: Str {

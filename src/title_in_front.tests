@@ -246,3 +246,11 @@ test "a number that goes on with the list relies on it too, but nothing outside 
   )
   expect checks_after_move(false, 3, 1, "3 U.S.C. § 101{rest}")[0].has(shared_title) == is_relied_on
 }
+
+test "a title in front of a divided list may be meant for the rest of it" {
+  text =
+    "TITLE 30\n§ 104. A.\nSee " + each("12 U.S.C.", "Title 12,") + " § 103, § 104(a). See § 104."
+  code = code_of("title,old,new\n12,104,204", [text])
+  [finding] = findings_of(code) else panic("not one finding")
+  expect finding.replacement == "§ 204(a)" and finding.checks == [:title_guessed]
+}
