@@ -90,24 +90,49 @@ for folder in [".", "here", "linked"]:
     assert (ran.returncode, ran.stdout) == (3, b"") and f"{folder}/title-12.txt" in ran.stderr.decode()
     assert Path("title-12.txt").read_bytes() == original, folder
 
-# Each of these is repeated, mostly on one long line, before a citation that still has to be found.
-SCRAPS = ['Strike "a ', 'Strike "a", ', '"a" ', "subsection 1, ", "§ 1, ", "§ 1 (", "1-", "1 A. ", " "]
-SCRAPS += ["1-\n", "\n", "ch. 1, ", "Title 1, § 1, § 1, ", '"a" in ', '"A." ', "a.", "Code\n§ 1. "]
-SCRAPS += ["–", "to and ", "§§", "sections ", "to\u00a0", "Strike 'a \"b' ", "part A-"]
-SCRAPS += ["1-1 (", "1 A. 1 (", "§ 1 (a) ", "§ 1, clauses 1, "]
-SCRAPS += ["§ 1; ", "1-1; ", "§ 1; or ", "§ 1; 1; or ", "1--"]
-SCRAPS += ["§ 1 (§ 1) ", "(§ 1) ", "§ 1, a ", "§ 1, A.", "§ 1 (§ 1) and 1 (§ 1) and ", "§ 1 thereof or 1, "]
-SCRAPS += ["s. 1 (", "ss. ", "1 (s. 1) and ", "§ 1 (s. 1) and ", "(s. 1) ", "A Code § 1 "]
-SCRAPS += ["§§ 1 (§ 1), 1 (§ 1), "]
-SCRAPS += ["1 U.S.C. § 1 or ", "1 U.S.C. § 1 or § 1 (§ 1), ", "Title 1, § 1; 1; or "]
-SCRAPS += ['"a\n"A", ', '\n"A." ', '"a\n"A."\n6" ']
-SCRAPS += ["§ 1(a),\n\n(a),\n\n", "§ 1\n(a)\n", "§ 1 or\n\n1. "]
-SCRAPS += ["subsection 1(a) or ", "subsection 1(", "subsections 1-3, ", "sub-", "§ 1, subsections 1 to "]
-SCRAPS += ["§ 1 - ", "- ", ". ", "1 USC 1-2 "]
-SCRAPS += ["§ 1 [", "§ 1 [§ 1] ", "§ 1(a)a., ", "§ 1(a)a. (", "s. 1(a)a. [", "1 USC, § 1, "]
-for scrap in SCRAPS:
-    [group] = sweep([write_section(scrap * 100_000 + "x; section 12-104.")])
-    assert [citation["text"] for citation in group["citations"]] == ["section 12-104"], scrap
+# Each scrap is repeated, mostly on one long line, before a citation that still has to be found. It's
+# listed under the work that would be quadratic if each repeat looked along all the others.
+SCRAPS = {
+    "pairing marks that are nested or never closed": ['Strike "a ', "Strike 'a \"b' "],
+    "telling a reopened quotation from an inner one": ['"a\n"A", ', '\n"A." ', '"a\n"A."\n6" '],
+    "finding a sentence's end and its verb": ['Strike "a", ', '"a" ', '"a" in ', '"A." ', "a."],
+    "finding headings, and skipping space": [" ", "\n", "Code\n§ 1. "],
+    "finding a number's end": ["1-", "1-\n", "1--", "part A-"],
+    "looking for a number after a range's sign": [
+        "–", "- ", ". ", "to and ", "to\u00a0", "§§", "sections ", "ss. ",
+    ],
+    "reading a range at a hyphen": ["§ 1 - ", "1 USC 1-2 "],
+    "reading a title, a law or an act in front": [
+        "1 A. ", "ch. 1, ", "A Code § 1 ", "1 USC, § 1, ",
+    ],
+    "dividing a list at its commas": ["§ 1, ", "Title 1, § 1, § 1, "],
+    "judging whether semicolons make a list": ["§ 1; ", "1-1; ", "§ 1; or ", "§ 1; 1; or "],
+    "reading pinpoints": ["§ 1 (a) ", "§ 1, clauses 1, ", "§ 1(a)a., "],
+    "reading parentheses or brackets that are never closed": [
+        "§ 1 (", "1-1 (", "1 A. 1 (", "s. 1 (", "§ 1 [", "§ 1(a)a. (", "s. 1(a)a. [",
+    ],
+    "stepping over a citation that interrupts another": [
+        "§ 1 (§ 1) ", "(§ 1) ", "(s. 1) ", "§ 1 [§ 1] ",
+    ],
+    "looking for a title after a remark between commas": ["§ 1, a ", "§ 1, A."],
+    "going on with a list after an interruption": [
+        "§ 1 (§ 1) and 1 (§ 1) and ", "§ 1 thereof or 1, ", "1 (s. 1) and ", "§ 1 (s. 1) and ",
+        "§§ 1 (§ 1), 1 (§ 1), ",
+    ],
+    "handing on a title in front": [
+        "1 U.S.C. § 1 or ", "1 U.S.C. § 1 or § 1 (§ 1), ", "Title 1, § 1; 1; or ",
+    ],
+    "stopping above a paragraph's label": ["§ 1(a),\n\n(a),\n\n", "§ 1\n(a)\n", "§ 1 or\n\n1. "],
+    "finding the end of a list of subsections": [
+        "subsection 1, ", "subsection 1(a) or ", "subsection 1(", "subsections 1-3, ", "sub-",
+        "§ 1, subsections 1 to ",
+    ],
+}
+for work, scraps in SCRAPS.items():
+    for scrap in scraps:
+        [group] = sweep([write_section(scrap * 100_000 + "x; section 12-104.")])
+        texts = [citation["text"] for citation in group["citations"]]
+        assert texts == ["section 12-104"], (work, scrap)
 
 # One citation may seem to run through very many paragraphs.
 for scrap in [",\n\n(a)", "\n(a)", ",\n\n(a), subsection", "\n(a) and 1", " (\n\n(a)"]:
