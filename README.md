@@ -1,9 +1,22 @@
 # citesweep
 
-When sections of a code of laws are renumbered, citesweep lists every citation of them across the
-whole code, with its offsets and the text to put in its place, or drafts the bill that makes those
-changes. It can also write copies of the titles with those changes made. It never changes the files
-that you supply.
+When a legislature renumbers sections of a code of laws, its drafters have to find every citation of
+those sections and amend it. You give citesweep the code, as one text file for each title, and a table
+from old section numbers to new ones. It lists the citations of the renumbered sections across the
+whole code, each with the words to put in its place. It works out which title "this title" means, and
+it leaves alone the text that an amending instruction quotes. It never changes the files that you
+supply.
+
+## Running a renumbering
+The folder example/ holds two small titles and this table, which renumbers two sections of title 12:
+
+```
+title,old,new
+12,12-104,12-204
+12,12-105,12-205
+```
+
+**Start with the list.** These commands build the program and print it:
 
     stet release -o out/citesweep
     out/citesweep example/moves.csv example/title-*.txt
@@ -26,16 +39,86 @@ Title 30, section 12-107 (example/title-30.txt)
 2 citations found, 1 to check.
 ```
 
-Offsets are bytes from the start of the file, counted from 0, with the end excluded. A `check:` line
-means that you should read the citation before using its replacement. `--json` prints the same list
-for a program, with each citation's exact text. Warnings go to standard error.
+The citations are grouped by the section that contains them. Title 30 has a section 12-104 of its own,
+so its "section 12-104 of this title" isn't listed. A `check:` line means that you should read the
+citation before you use its replacement. Read any warnings too, which go to standard error.
 
-It exits with 0 after a sweep, 1 for a mistake in the table or the titles, 2 for a wrong command
-line or a file that can't be read, and 3 if output was lost or a copy can't be written.
+**Then compare the copies.** `--copies` also writes a copy of each title with the list's replacements
+made, so that you can read each change in its place:
 
-## The bill
+    out/citesweep --copies redline example/moves.csv example/title-*.txt
+    diff example/title-12.txt redline/title-12.txt
+
+**Then draft the bill.** `--bill` prints the same replacements as conforming amendments, with the
+renumbering itself at the end:
+
+    out/citesweep --bill example/moves.csv example/title-*.txt
+
+```
+SEC. 1. Each amendment refers to the code as it stood before this act.
+
+SEC. 2. Section 12-101 of title 12 is amended by striking “section 12-104(a) of this title” and inserting “section 12-204(a) of this title”.
+
+SEC. 3. Section 12-107 of title 30 is amended by striking “sections 12-101 through 12-110 of title 12” and inserting “sections 12-101 through 12-110 and 12-204 through 12-205 of title 12”.
+    [Check: its sections no longer fit its list or range, so it was reworded]
+
+SEC. 4. These sections are renumbered, all at once:
+  (1) Section 12-104 of title 12 becomes section 12-204 of title 12.
+  (2) Section 12-105 of title 12 becomes section 12-205 of title 12.
+```
+
+All three come from the same sweep. The list is for review, the copies are for a redline, and the bill
+is what gets enacted. The bill and the copies both include the replacements that still need checking,
+and only the bill marks them.
+
+## The seven checks
+A check is a doubt about one citation, which is listed all the same. `--json` prints the list for a
+program, and gives each check by its name.
+
+| Name | The list says | What it means |
+|-|-|-|
+| `no_marker` | it has no "section" or §, so it may not be a citation | A number may be something else, as in `Form 12-104` or the 30 of `section 110, 30 feet`. |
+| `quantity` | a unit follows its number, so it may not be a citation | The number may count something, as in `under this section 30 days`. |
+| `names_law` | it names a law, which may not be this code | The section may be another law's, as in `section 104 of the Clean Air Act`, `12 U.S.C. § 104` or the history note `ch. 646, § 104`. |
+| `title_guessed` | it doesn't say which title it means | The program had to choose a title, as it does for `section 104 of such title`. |
+| `division` | it names a chapter or part, which the section may have left | Words such as `of chapter 3` may no longer be true. `Of this chapter` gets no check if the citing section and all that it cites are renumbered into one title. |
+| `reworded` | its sections no longer fit its list or range, so it was reworded | More changed than its numbers and its title, as when one section leaves a range. |
+| `shared_title` | a later citation may rely on the title that it changes | If 7 moves to title 5, `Title 30, section 7 and section 9` seems to put section 9 there too. |
+
+## What's proved, and what's only tested
+Stet's compiler proves these things for every input on which the sweep finishes:
+- The search never steps over a plain citation, such as `section 104` or `§ 104`, outside what it took
+  for amending text or a heading.
+- Whatever is read as citing a renumbered section is listed once, with its offsets. What's read as a
+  range is listed for exactly the renumbered sections that it covers.
+- A plain quotation straight after a verb such as "striking" is never listed.
+- A number is never found inside a longer run of digits, so 12-104 isn't found in 12-1041.
+- With a `title` column, what's read as "of this title" or "of title 30" cites that title alone.
+- A replacement that wasn't reworded is the old words with the new numbers, and with the new title
+  where it needs one.
+- Given a section's changes and where its words begin and end, the bill's clauses strike those words
+  and no others.
+- Given a title and its part of the list, a copy has those replacements and no other change.
+
+That a citation's words are read as a person would read them is only tested. So it isn't proved that
+every citation is listed, or that every replacement means what the old words did, and
+[Limits](#limits) has cases where they don't. Finding headings, reading the table, most of the checks,
+the warnings and all that's printed are only tested too.
+[Where each proof stops](#where-each-proof-stops) gives the exact bounds.
+
+The rest of this page is for reference. NOTES.md has the rules that must always hold, and says how
+other doubtful cases are read.
+
+## The list and the exit statuses
+Offsets are bytes from the start of the file, counted from 0, with the end excluded. `--json` gives
+each citation's exact text, with its line breaks.
+
+The program exits with 0 after a sweep, 1 for a mistake in the table or the titles, 2 for a wrong
+command line or a file that can't be read, and 3 if output was lost or a copy can't be written.
+
+## How the bill is drafted
 `--bill` prints the bill of conforming amendments in place of the list, with the same warnings and
-exit statuses. It's refused with `--json`.
+exit statuses. It's refused with `--json`. This one shows each form that a clause can take:
 
 ```
 SEC. 1. Each amendment refers to the code as it stood before this act.
@@ -63,18 +146,11 @@ A clause strikes a citation's whole text. In quoting and comparing, any run of w
 space, and a number that's wrapped at its dash is unbroken.
 
 A place is anywhere in the section that those words stand, listed or not: in its caption, in amending
-text or inside a longer citation, but not in its heading's label. Case matters, and part of a longer
+text or inside a longer citation, but not in its heading's designation. Case matters, and part of a longer
 word or number is no place. So `§ 104` is in `§ 104(a)`, but not in `§ 1041`, `§ 104.1` or `§§ 104`.
 
-## Copies for a redline
-`--copies FOLDER` also writes a conformed copy of each title, to compare with the title itself. It
-goes with any other option, and what's printed is the same as without it.
-
-    out/citesweep --copies redline example/moves.csv example/title-*.txt
-    diff example/title-12.txt redline/title-12.txt
-
-**A copy includes the replacements that still need checking,** and nothing in it marks them. So read
-each `check:` in the list before you rely on a redline.
+## How the copies are written
+`--copies FOLDER` goes with any other option, and what's printed is the same as without it.
 
 Every title supplied gets a copy, named `title-N.txt` for its number as the list prints it. Each
 listed citation has its exact replacement there, as `--json` gives it, even outside any section, where
@@ -87,8 +163,8 @@ that case, or if a copy can't be written, it names what failed, prints no list o
 with 3. No copy is left half written, though some may then be new and others old. After a mistake in
 the command line or the input, nothing is written or made.
 
-## The table
-A CSV file, whose first row is one of these:
+## The table and the order of numbers
+The table is a CSV file, whose first row is one of these:
 
 | Columns | For a code in which |
 |-|-|
@@ -99,15 +175,17 @@ A CSV file, whose first row is one of these:
 A renumbered section gets a warning if its title was supplied and has no heading for it, since the
 row may be mistyped.
 
-Digits after a period sort by their value, so 104.2 comes before 104.10. If your code has 609.185
-between 609.18 and 609.19, give `--decimal`. They then sort as a fraction, in ranges and replacements
-alike. 104.1 and 104.10 are still different sections, and the shorter comes first. Without the option,
-a title gets a warning if one of its headings is out of order and wouldn't be with it.
+In a section's number, digits after a period sort by their value, so 104.2 comes before 104.10. If your
+code has 609.185 between 609.18 and 609.19, give `--decimal`. They then sort as a fraction, in ranges
+and replacements alike. 104.1 and 104.10 are still different sections, and the shorter comes first.
+Without the option, a title gets a warning if one of its headings is out of order and wouldn't be with
+it.
 
-## The titles
-One UTF-8 text file for each title. Its number comes from a heading such as `TITLE 12` above its
-first section, or else from a name such as title-12.txt. A section begins at a line such as
-`§ 12-104. Fees`, `Sec. 12-104.`, `Section 12-104 Fees`, `§ 6 “Fee” defined` or `12-104.`
+## Titles and their headings
+Each title is one UTF-8 text file. Its number comes from a heading such as `TITLE 12` above its first
+section, or else from a name such as title-12.txt. A section begins at a line such as `§ 12-104. Fees`,
+`Sec. 12-104.`, `Section 12-104 Fees`, `§ 6 “Fee” defined` or `12-104.` That line has a *designation*,
+which runs to the end of its number, and then any caption.
 
 A line that looks like that may be a citation that was wrapped. It's read as one, and not as a
 heading, in these cases too:
@@ -122,12 +200,11 @@ heading, in these cases too:
 - With an `old,new` table, its number begins with another title that's among the files or in the
   table, as 12-104 does in title 30. If title 30 really has a 12-104, use a `title` column.
 
-A citation such as `Section 104.` at the start of a line can still be taken for a heading, and
-missed. That's so after a blank line, or one that ends in a period, a semicolon, a parenthesis, an
-em dash, a digit or a capital. It's also so outside any section, and after the first line of a
-section that has neither a caption nor a label such as (a). A wrapped `Chapter 3.` can be taken for
-one too, and then ends its section. In those places, so can `§ 104 “Fees” applies`.
+## How citations are read
+A *marker* is a word or a sign such as `section` or `§`. A *pinpoint* follows a section's number, as
+`(a)(1)` does. A *label* starts a paragraph, as `(2)` or `2.` does.
 
+### The forms of a citation
 | Citations | Such as |
 |-|-|
 | One section | `section 12-104`, `Sec. 12-104(a)(1)`, `§ 12-104 et seq.`, `s. 104`, or just `12-104` |
@@ -142,18 +219,11 @@ white space or `(`. They begin no heading.
 After a singular marker, a hyphen makes a range only if it has space on both sides and runs upward, as
 in `§ 103 - 105`.
 
-In a list with a title in front, each later marker (`section`, `§`, `s.` and the like) after `and`,
-`or`, `and/or` or a comma begins a citation of its own. So `42 U.S.C. § 1983 or section 104 of this
-title` is two citations.
-- It means the title that follows it, or that its number carries. That title doesn't reach back to
-  earlier citations.
-- If it states none, it's listed for the title that it stands in if it's renumbered there, or else for
-  the title in front if it's renumbered there. Otherwise it's read like any citation with no title.
-  However it's listed, it gets the check that it doesn't say which title it means.
-- If it states none and the title in front changes, the first citation gets the check that a later one
-  may rely on that title. `--json` calls it `shared_title`.
-- A marker at a range's end begins nothing, and nor does a number with no marker.
+A number may wrap at its dash, if the next line begins with a digit after any indentation. The
+replacement has it unbroken. So a dash that only ends a line, as in `section 104-` above `1. Fees`,
+makes it 104-1. One that wraps before a letter, as 104-a may, is read as 104.
 
+### Where a list ends
 Where a list begins with a singular `section`, `Sec.` or `§`, and no `and` or `or` joins its last
 item, a comma may not mean a list:
 - A repeated `section`, `Sec.` or `§` after a comma begins a new citation.
@@ -170,30 +240,24 @@ citation, that number begins a citation of its own. So the 104 of `section 101 o
 of `sections 101 (as added by section 3) and 104` is listed, with a check. After a plural marker and
 such parentheses, a comma does the same, as in `sections 101 (see § 3), 104`.
 
+### Lists with a title in front
+In a list with a title in front, each later marker after `and`, `or`, `and/or` or a comma begins a
+citation of its own. So `42 U.S.C. § 1983 or section 104 of this title` is two citations.
+- It means the title that follows it, or that its number carries. That title doesn't reach back to
+  earlier citations.
+- If it states none, it's listed for the title that it stands in if it's renumbered there, or else for
+  the title in front if it's renumbered there. Otherwise it's read like any citation with no title.
+  However it's listed, it gets the `title_guessed` check.
+- If it states none and the title in front changes, the first citation gets the `shared_title` check.
+- A marker at a range's end begins nothing, and nor does a number with no marker.
+
+### Titles and laws that are named nearby
 A citation that states no title is listed with a check, as one `of such title` is, if these follow it:
 - `thereof`, `, title 30` or `in title 30`
 - `of title 30`, after one remark between commas or after parentheses that hold another citation
 
 If title 30's section is renumbered, that's the one listed. Those words are outside its offsets, so
 mend them yourself if the section changes titles.
-
-A number may wrap at its dash, if the next line begins with a digit after any indentation. The
-replacement has it unbroken. So a dash that only ends a line, as in `section 104-` above `1. Fees`,
-makes it 104-1. One that wraps before a letter, as 104-a may, is read as 104.
-
-A label such as `(2)`, or one or two digits before `.` or `)`, starts a paragraph if it begins a line,
-and either follows a blank line or an em dash, or its predecessor, as `(1)` is for `(2)`, begins an
-earlier line of the section. It's then no part of the citation above, unless it's straight below a
-marker or a word such as `title`, or the citation goes on after it, as in `or` above `(b) of title 30`.
-
-A label such as `a.` or `b.2.`, straight after one in parentheses, belongs to its number, and a remark
-in brackets is read as one in parentheses is. The label's last period is part of the citation only if
-the sentence plainly goes on, as it does with a lowercase word or a comma. So `under § 104(a)(1)a.
-The fee` may become `under § 204(a)(1)a of title 30. The fee`.
-
-`Subsection 104(a)` and `subsection 12-104` cite a section. `Subsection 2`, `subsections 1-3` and
-`section 101, subsections 1 to 2` name only subsections, and so does a number such as `2(a)` if `of
-this section` or `of section 101` follows its list.
 
 A citation straight after two capitalized words that end in `Code` or `Act`, as in `Internal Revenue
 Code section 104`, gets the checks that `section 104 of the Internal Revenue Code` does.
@@ -202,9 +266,22 @@ A citation straight after `ch.`, `c.` or `Pub. L.`, a number and a comma, as in 
 `ch. 646, § 104`, is listed with a check, since it may be a section of that act. A note in another
 form gets no such check, and nor does a later citation in the same note.
 
-NOTES.md says how other doubtful cases are read.
+### Paragraphs, pinpoints and subsections
+A label such as `(2)`, or one or two digits before `.` or `)`, starts a paragraph if it begins a line,
+and either follows a blank line or an em dash, or its predecessor, as `(1)` is for `(2)`, begins an
+earlier line of the section. It's then no part of the citation above, unless it's straight below a
+marker or a word such as `title`, or the citation goes on after it, as in `or` above `(b) of title 30`.
 
-## Amending text
+A pinpoint such as `a.` or `b.2.`, straight after one in parentheses, belongs to its number, and a
+remark in brackets is read as one in parentheses is. The pinpoint's last period is part of the citation
+only if the sentence plainly goes on, as it does with a lowercase word or a comma. So `under
+§ 104(a)(1)a. The fee` may become `under § 204(a)(1)a of title 30. The fee`.
+
+`Subsection 104(a)` and `subsection 12-104` cite a section. `Subsection 2`, `subsections 1-3` and
+`section 101, subsections 1 to 2` name only subsections, and so does a number such as `2(a)` if `of
+this section` or `of section 101` follows its list.
+
+## What counts as amending text
 If a sentence is an amending instruction, none of its quotations is searched, before or after the
 verb. These words make one:
 - Anywhere in it: `amends`, `reads as rewritten` or `read as rewritten`. Also `amended` or
@@ -220,9 +297,28 @@ verb. These words make one:
 A sentence runs to its period, through any semicolons.
 
 ## Limits
-Besides those on headings and wrapping above, these can lose a citation or list a wrong one. None
-gives a check or a warning unless it says so.
+These can lose a citation, list a wrong one or put one under the wrong section. The bill and the copies
+follow the list. None gives a check or a warning unless it says so.
 
+### Headings that are missed or mistaken
+The rules for headings, above, name the lines below which a real one is missed. There are these too:
+- A caption that begins with a digit, with no period before it, makes no heading. So `§ 30-2 911
+  service.` is read as a citation, and its text goes under the section above.
+- Outside a section, a heading straight below a line that ends in lowercase, such as a chapter's
+  caption, is missed unless one to eight words follow it on its line.
+- A citation such as `Section 104.` at the start of a line can be taken for a heading, and missed.
+  That's so after a blank line, or one that ends in a period, a semicolon, a parenthesis, an em dash, a
+  digit or a capital. It's also so outside any section, and after the first line of a section that has
+  neither a caption nor a label such as (a). Two headings with one number get no warning, since every
+  table of contents would set it off.
+- In those places, `§ 104 “Fees” applies` and `Section 104 Plans are exempt` can be taken for headings
+  too. So can a wrapped `Chapter 3.` or `Subchapter S Corporations pay`, which then ends its section.
+- A paragraph `2-a.`, or the `93-406.` below `Pub. L.`, is taken for a section's heading.
+- `TITLE 12` alone on its line is missed below a line such as `Delaware Code`, so the file's name has to
+  give the number.
+- A second title in a file is read as more of the first.
+
+### Citations that are lost
 Section 104 is lost in:
 - the singular `section 101–110`, which is read as one number
 - `§§ 100-110`, if there's no section 100, and `§§ 103-105-a`, unless there's a section at each end
@@ -238,36 +334,62 @@ Section 104 is lost in:
   104), 9`. Before a comma and a number, and wherever reading `s.` in parentheses could lose a section
   of the list around it, only that list is read and renumbered. That's so too in a list that goes on,
   as in `sections 1 (see § 3), 5 (see s. 104) through 9`.
-- `Section 104.` at the start of a line, if it's taken for a heading. Two headings with one number
-  get no warning, since every table of contents would set it off.
+- `section 101 nor 104`, `section 101, subd. 2, or 104`, `sections 101 through 103, both inclusive,
+  and 104` and `section 101 of this title, 104 of this title`, whose lists end at those words
+- `sections 101 through 105, except 104` or `(other than 104)`, where the exception keeps its old number
+- `§ 101-§ 110` and `§ § 101-110`, which aren't read as ranges
+- `sections 101 and 104 C.R.S. 1973` and `subsection 2 A.R.S. § 104`, since the number before a code's
+  name is taken for a title
+- `sec-` above `tion 104`, and `§ 104` with a hair space or a figure space
 
-Paragraphs:
+Shortened numbers are lost too:
+- `§§ 101-02` and `§§ 110-104` are each read as one number, so neither end is listed.
+- `§§ 775.082-.084`, `§§ 775.082 to .084` and `§§ 775.082, .083` cite only 775.082, and the rest stays
+  as it is.
+- A short number needs a plain hyphen. So `§§ 12–101 to –110` is no range, and `§§ 12–101, –105` is
+  read as one.
+
+### Words that are wrongly renumbered
+- An amount is taken for a section unless its unit is one of a few, such as `days` or `percent`. That's
+  so in `section 101 or 1 year`, `or 2,500 dollars`, `or 2 school years` and `or 2 times the damages`.
+- 104 is found in `section 104-aaa`, `section 104½` and `sections 1,104`. The heading `§ 104-aaa.` is
+  listed as a citation of 104 too.
+- A land description, as in `Section 2, Township 4 North`, is read as a citation.
+
+### Replacements that change a meaning
+- Only citations of moved sections are listed. So a section that moves to another title keeps its
+  `section 9 of this title`, though section 9 stays behind. Nor is a range listed that a section only
+  moves into.
+- A range that runs downward may come to run upward, as `sections 110 through 104` does when 104 becomes
+  204. It then cites all that lies between.
+- In `section 104 (see § 3) of this title`, `section 104, as amended, of this title` and `section 104.A
+  of this title`, the last words are no part of the citation. They stay as they are even if the section
+  changes titles, and the new title goes straight after the 104.
+- `This chapter` gets no check when the citing section and all that it cites move within a title,
+  though they may go to different chapters. The table doesn't say.
+
+### Paragraphs and subsections that are misread
 - A wrapped citation that fits the rule for paragraphs is cut short. So section 2 is lost in `section
   101 or` above `2. It may be waived`, if an earlier line of the section begins with `1.`
 - A paragraph that doesn't fit it is read as more of the citation. That's so if its predecessor is on
   the heading's line or after another label, as in `(a)(1)`, or if it begins as `(2) to 30 owners` does.
-
-Subsections:
 - `Subsection 2(a)` with no section after it cites section 2.
 - Two numbers of one or two digits that run upward, as in `subsections 12-15`, are a range of
   subsections. If a section has that very number it's listed, with a check, but not the rest of a list
   or a range that it begins.
 
-Titles:
+### Titles that are misread
 - `Title 30, section 104` always cites title 30, even in `Except as in title 30, section 104 applies`.
   So does `Section 104` straight below a caption that ends with `title 30`. In the same way, `Unlike
   42 U.S.C., section 104 applies` cites title 42, unless words such as `of this title` follow.
 - A title or a law in other words than those above is missed, and the citation is read as if it named
-  none. That's so in `section 104, chapter 3, title 30` and `I.R.C. § 104`, and for the first part of
-  `sections 104 (see § 3) and 105 of title 30`.
-- In `section 104 (see § 3) of this title`, the last words are no part of the citation. They get no
-  check, and stay as they are even if the section changes titles.
+  none. That's so in `section 104, chapter 3, title 30`, `sections 101 and 104, both of title 30`,
+  `section 104.A of title 30` and `I.R.C. § 104`, and for the first part of `sections 104 (see § 3) and
+  105 of title 30`.
 - With an `old,new` table, `section 12-104 and section 5-104 of this title` in title 5 is listed for
   title 12's 12-104, with a check.
-- `This chapter` gets no check when the citing section and all that it cites move within a title,
-  though they may go to different chapters. The table doesn't say.
 
-Lists with a title in front:
+### Lists with a title in front that are misread
 - A number with no marker, or at a range's end, is in the title in front. So this title's 104 is lost
   in `42 U.S.C. § 1983 or 104` and `30 Del. C. § 1 through § 104`, even before `of this title`. After
   `Title 30,` those words take the whole list or range instead, and title 30's sections are lost.
@@ -284,33 +406,40 @@ Lists with a title in front:
   as in `1976 Code § 3`, or a law's name is no title in front.
 - The `s. 104` of `42 U.S.C. § 1983 (see s. 104 of this title) and 1985` is lost, as above.
 
-Amending text:
-- It ends early at an inch mark, or in single marks at a possessive such as `owners'` if its closing
-  mark isn't next on that line. Citations in the rest of it are then listed.
+### Amending text that's listed, and other text that's hidden
+- Amending text ends early at an inch mark, or in single marks at a possessive such as `owners'` if its
+  closing mark isn't next on that line. Citations in the rest of it are then listed.
 - A quotation inside it that begins a line is told from a paragraph that reopens it by the marks that
   follow. If it reads like a paragraph itself, as `“(b) Fees”` or `“Pay now.”` does, the amending text
   has to close before its next paragraph, with a mark that couldn't be an inch mark or a possessive.
   Otherwise that text may end early. A stray closing mark after a last paragraph can make it run on.
-- Any sentence with an instruction's words hides its quotations, even `"Section 104 plan" means a plan
-  that is amended`.
 - An instruction in other words, or with its verb further off, as in `Strike all but "a"`, has its
   quotations searched.
+- So has a later sentence of `is amended as follows:` that has no such words of its own, as in `(b) In
+  paragraph (2), "section 104" becomes "section 9".`
+- An abbreviation such as the `St.` of `St. Louis` is taken to end an instruction's sentence.
+- A straight mark between a colon and a sign, as in `the following:"$5`, opens no quotation.
+- Doubled single marks that reopen each paragraph, as in `‘‘(a)`, aren't closed by `’’`. They hide the
+  text after the instruction as far as an apostrophe, or else get the warning that they're never closed.
+- Any sentence with an instruction's words hides its quotations, even `"Section 104 plan" means a plan
+  that is amended`.
+- So does a sentence that begins with a quotation straight after an instruction, and a quoted caption
+  that follows `§ 2. [Repealed]`.
 
-The bill:
+### Limits of the bill and the copies
 - Where headings in one title share a number, places are counted through them all, as one section.
   A line of contents such as `§ 104. Fees` is such a heading, so its caption is counted too.
 - A heading that's missed or mistaken moves the end of a section, and so can change a count.
+- A supplied file can't be read if its path goes through a link in the `--copies` folder and out of it.
+  The run exits with 2, and its message speaks of package.stet. Give the file's real path instead.
 
-## What's proved, and what's tested
-These hold for every input on which the sweep finishes. Each says where its proof stops. They share
-one gap: that a citation's words are read as a person would read them is only tested. So it isn't
-proved that every citation is listed, or that every replacement means what the old words did.
-REVIEWS.md has cases where they don't.
+## Where each proof stops
+These hold for every input on which the sweep finishes.
 
 **The list**
-- All of a title is searched, except what was taken for amending text and the label of a line that
-  looks like a heading. Which of those lines are headings, and so which section some text is in, is
-  only tested.
+- All of a title is searched, except what was taken for amending text and the designation of a line
+  that looks like a heading. Which of those lines are headings, and so which section some text is in,
+  is only tested.
 - A plain citation in that text is never stepped over. That's `section `, `Section ` or `§ ` after a
   space, a line break or `(`, and then a digit, unless `sub-` comes before. Finding the other forms,
   and the later numbers of a list, is only tested. So is where a citation ends, and with that the rules
@@ -398,6 +527,8 @@ REVIEWS.md has cases where they don't.
 The program is limited, when it's built and as it runs, to reading the files on its command line and
 writing in the folder that `--copies` names. It may also make the folders above that one.
 
+**The other tests**
+
 Also only tested: reading the table, the order of section numbers, the other checks, the warnings,
 line numbers, the `renumbered:` lines, and joining and printing the titles' lists. Generated codes, in
 both orders, are checked against the plan they were written from. Each replacement there has to cite
@@ -405,6 +536,7 @@ the same sections as before, both to the program's reader and to one that shares
 Sample sentences are wrapped after each lowercase word and at each dash, and have to give the same list.
 Lists of paragraphs, ranges, subsections and amending text are drawn in many styles, and have to be read
 as they were meant.
+
 A script sweeps a code of 50 titles and about 50 MB, drafts its bill and checks its copies. A code of
 125 MB takes about 2 seconds and 180 MB of memory. Its bill takes up to twice as long, if every
 section changes, and its copies add less than a second.
