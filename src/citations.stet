@@ -1,6 +1,6 @@
 // Recognizes citations of sections, whatever they cite. This module knows nothing of the table.
 //
-// It's the top of the reader, whose modules each import only those further down this list:
+// It's the top of the reader, whose modules each import only those named after them here:
 // - scanner steps through a passage
 // - cuts and surroundings say where a phrase is cut, and what the words around it add
 // - phrases reads one citation's own words

@@ -9,6 +9,7 @@ import ./signs { has_sign }
 import ./subsections
 import ./surroundings { Sequel }
 
+// It reads the text from `start` to its end, and has got as far as `at`.
 pub type Scanner {
   pub readonly text: Str,
   pub readonly start: Int,
