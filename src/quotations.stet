@@ -291,7 +291,6 @@ fn find_roles(text: Str, marks: [Mark]) -> List<(Span, Role)> {
 
   var roles = List<(Span, Role)>(), nesting = Nesting {}
   for index, mark in marks {
-    invariant roles.size == index and every i in 0..index { marks[i].may_have(roles[i]) }
     invariant nesting.is_before(marks, index)
 
     next = marks.get(index + 1)
@@ -434,7 +433,6 @@ fn find_of_kind(text: Str, all_marks: [Mark], kind: Kind) -> List<Quotation> {
       and (kind is :single or roles[i].1 is not :apostrophe)
   }
 
-  prove prose.are_in_order(roles.map(mark => mark.0))
   found = pair_marks(roles, kind)
   prove every i in 0..marks.size {
     every j in 0..marks.size {

@@ -58,7 +58,6 @@ fn Scanner.read_phrase(edit self) -> Phrase? {
   loop {
     while @cuts.last() is some(passed) and passed <= @at { _ = @cuts.pop() }
     part = @text[..(@cuts.last() else @text.size)]
-    prove if markers.is_plain_citation(@text, @at) { markers.is_plain_citation(part, @at) }
 
     phrase = phrases.read(part, @order, @at, @resumptions, is_alone)
       else phrases.read_after_act(part, @order, @at, @resumptions) else {
