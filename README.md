@@ -146,8 +146,9 @@ A clause strikes a citation's whole text. In quoting and comparing, any run of w
 space, and a number that's wrapped at its dash is unbroken.
 
 A place is anywhere in the section that those words stand, listed or not: in its caption, in amending
-text or inside a longer citation, but not in its heading's designation. Case matters, and part of a longer
-word or number is no place. So `§ 104` is in `§ 104(a)`, but not in `§ 1041`, `§ 104.1` or `§§ 104`.
+text or inside a longer citation, but not in its heading up to the number. Case matters, and part of a
+longer word or number is no place. So `§ 104` is in `§ 104(a)`, but not in `§ 1041`, `§ 104.1` or
+`§§ 104`.
 
 ## How the copies are written
 `--copies FOLDER` goes with any other option, and what's printed is the same as without it.
